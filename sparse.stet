@@ -1,0 +1,1 @@
+// Assembles sparse systems of equations inside the caller's arrays, and solves them.
