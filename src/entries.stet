@@ -14,9 +14,9 @@ const few = 96
 pub inline fn place_key(row: i32, column: i32) -> Int { Int(row) * (1 << 32) + Int(column) }
 
 // Rows and columns mustn't be negative. Entries at the same place end up in no particular order.
+// Each level of the recursion settles one more digit of a key, so it's at most nine deep.
 pub fn sort(edit rows: [i32], edit columns: [i32], edit values: [F64]) {
   require columns.size == rows.size, values.size == rows.size
-  max_depth 9  // Each level but the last settles one more digit of a 64-bit key.
 
   if rows.size <= few { return sort_few(edit rows, edit columns, edit values) }
 

@@ -1,0 +1,18 @@
+import math
+import random
+
+const huge = F64.max_value()
+
+expect total([]) == 0.0
+expect total([1e100, 1.0, -1e100]) == 1.0
+expect total([1e100, 1.0, 1e-100, -1e100, -1.0]) == 1e-100
+expect total([huge, huge, -huge]) == huge
+expect total([huge, huge]) == F64.infinity()
+
+test "a total is std's exact sum, however far apart its terms are in size" (seed: u32) {
+  var rng = random.new(seed)
+  for spread in [1, 30, 60, 1_000] {
+    terms = List.filled_by(rng.below(12), _ => rng.normal().ldexp(rng.between(-spread, spread)))
+    expect total(terms) == math.exact_sum(terms)
+  }
+}

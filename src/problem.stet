@@ -1,0 +1,19 @@
+// Why a call failed. Rows, columns and positions count from 0.
+
+pub data Place { row: Int, column: Int }
+
+// An entry, with its position in the caller's arrays.
+pub data Entry { position: Int, row: Int, column: Int, value: F64 }
+
+// The arrays that a caller passes.
+pub type Array = columns | values | row_starts
+
+// An array that has `size` items, where `needed` are called for.
+pub data WrongSize { array: Array, size: Int, needed: Int }
+
+pub type Problem =
+  | wrong_size(WrongSize)
+  // The entry's row or column is outside the matrix.
+  | entry_outside(Entry)
+  // The entry's value is infinite or NaN.
+  | entry_not_finite(Entry)
