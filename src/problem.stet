@@ -17,3 +17,16 @@ pub type Problem =
   | entry_outside(Entry)
   // The entry's value is infinite or NaN.
   | entry_not_finite(Entry)
+
+// Says what went wrong, in a sentence for a person.
+export fn explain(problem: Problem) -> Text {
+  match problem {
+    :wrong_size(wrong) => "{wrong.array.name} has {wrong.size} items, and needs {wrong.needed}"
+    :entry_outside(entry) => "{describe(entry)}, which is outside the matrix"
+    :entry_not_finite(entry) => "{describe(entry)}, and has to be finite"
+  }
+}
+
+fn describe(entry: Entry) -> Text {
+  "entry {entry.position} is {entry.value} at row {entry.row}, column {entry.column}"
+}

@@ -1,0 +1,44 @@
+// What the C++ tests share.
+#pragma once
+
+#include <cstdio>
+#include <cstdlib>
+#include <vector>
+
+#include "sparse.hpp"
+
+#define EXPECT(condition)                                                     \
+  do {                                                                        \
+    if (!(condition)) {                                                       \
+      std::fprintf(stderr, "%s:%d: failed: %s\n", __FILE__, __LINE__, #condition); \
+      std::exit(1);                                                           \
+    }                                                                         \
+  } while (false)
+
+struct Entries {
+  std::vector<int32_t> rows, columns;
+  std::vector<double> values;
+  std::vector<int64_t> row_starts;
+
+  explicit Entries(size_t size) : row_starts(size + 1) {}
+  bool operator==(const Entries &) const = default;
+
+  void add(int32_t row, int32_t column, double value) {
+    rows.push_back(row);
+    columns.push_back(column);
+    values.push_back(value);
+  }
+
+  sparse::Matrix assemble() { return sparse::assemble(rows, columns, values, row_starts); }
+};
+
+// Returns what `call` throws, which it has to.
+template <class Thrown = sparse::Failure, class Call>
+Thrown thrown_by(Call call) {
+  try {
+    call();
+  } catch (const Thrown &thrown) {
+    return thrown;
+  }
+  EXPECT(!"the call throws");
+}

@@ -1,0 +1,10 @@
+const entry = Entry { position: 7, row: 3, column: -1, value: 2.5 }
+
+expect explain(:wrong_size(WrongSize { array: :values, size: 2, needed: 3 }))
+  == "values has 2 items, and needs 3"
+
+expect explain(:entry_outside(entry))
+  == "entry 7 is 2.5 at row 3, column -1, which is outside the matrix"
+
+expect explain(:entry_not_finite(Entry { ..entry, column: 0, value: F64.nan() }))
+  == "entry 7 is NaN at row 3, column 0, and has to be finite"
