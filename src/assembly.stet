@@ -2,7 +2,7 @@
 
 import ./entries
 import ./exact
-import ./problem { Array, Entry, Problem, WrongSize }
+import ./problem { Entry, Problem, expect_at_least, expect_size }
 
 // Assembles a square matrix, and returns how many coefficients it has. Entry `k` is `values[k]` at
 // `rows[k]` and `columns[k]`. `row_starts` needs one more item than the matrix has rows.
@@ -23,20 +23,12 @@ export fn assemble(
 fn check_entries(rows: [i32], columns: [i32], values: [F64], start_count: Size) fails Problem {
   expect_size(:columns, columns.size, rows.size)
   expect_size(:values, values.size, rows.size)
-  if start_count == 0 {
-    fail :wrong_size(WrongSize { array: :row_starts, size: 0, needed: 1 })
-  }
+  expect_at_least(:row_starts, start_count, 1)
 
-  size = start_count - 1
   for position, row in rows {
     entry = Entry { position, row, column: columns[position], value: values[position] }
-    if not (0 <= entry.row < size and 0 <= entry.column < size) { fail :entry_outside(entry) }
-    if not entry.value.is_finite() { fail :entry_not_finite(entry) }
+    entry.check(start_count - 1)
   }
-}
-
-fn expect_size(array: Array, size: Int, needed: Int) fails Problem {
-  if size != needed { fail :wrong_size(WrongSize { array, size, needed }) }
 }
 
 // Replaces each run of sorted entries at one place by their sum, and returns how many are left.

@@ -1,5 +1,6 @@
 import math
 import random
+import ./problem { WrongSize }
 
 data Triplet { row: i32, column: i32, value: F64 }
 data Arrays { rows: List<i32>, columns: List<i32>, values: List<F64>, row_starts: List<Int> }

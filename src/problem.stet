@@ -17,6 +17,22 @@ pub type Problem =
   | entry_outside(Entry)
   // The entry's value is infinite or NaN.
   | entry_not_finite(Entry)
+  // This row's start or end is out of order or out of range, or its columns don't increase.
+  | row_not_compressed(Int)
+
+pub fn expect_size(array: Array, size: Int, needed: Int) fails Problem {
+  if size != needed { fail :wrong_size(WrongSize { array, size, needed }) }
+}
+
+pub fn expect_at_least(array: Array, size: Int, needed: Int) fails Problem {
+  if size < needed { fail :wrong_size(WrongSize { array, size, needed }) }
+}
+
+// Fails unless the entry can be part of a matrix that has `size` rows.
+pub inline fn Entry.check(self, size: Int) fails Problem {
+  if not (0 <= @row < size and 0 <= @column < size) { fail :entry_outside(self) }
+  if not @value.is_finite() { fail :entry_not_finite(self) }
+}
 
 // Says what went wrong, in a sentence for a person.
 export fn explain(problem: Problem) -> Text {
@@ -24,6 +40,7 @@ export fn explain(problem: Problem) -> Text {
     :wrong_size(wrong) => "{wrong.array.name} has {wrong.size} items, and needs {wrong.needed}"
     :entry_outside(entry) => "{describe(entry)}, which is outside the matrix"
     :entry_not_finite(entry) => "{describe(entry)}, and has to be finite"
+    :row_not_compressed(row) => "row {row} isn't a compressed row with increasing columns"
   }
 }
 

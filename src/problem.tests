@@ -8,3 +8,5 @@ expect explain(:entry_outside(entry))
 
 expect explain(:entry_not_finite(Entry { ..entry, column: 0, value: F64.nan() }))
   == "entry 7 is NaN at row 3, column 0, and has to be finite"
+
+expect explain(:row_not_compressed(4)) == "row 4 isn't a compressed row with increasing columns"
