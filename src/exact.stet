@@ -25,3 +25,13 @@ pub fn total(terms: [F64]) -> F64 {
 
   high + low
 }
+
+// Returns `target` less the sum of `coefficients[k] * x[columns[k]]`, rounded to the nearest F64.
+pub fn shortfall(target: F64, coefficients: [F64], columns: [i32], x: [F64]) -> F64 {
+  require columns.size == coefficients.size
+
+  var sum = math.ExactSum.new()
+  sum.add(target)
+  for k, coefficient in coefficients { sum.add_product(-coefficient, x[columns[k]]) }
+  sum.value()
+}

@@ -11,6 +11,9 @@ pub type Array = columns | values | row_starts
 // An array that has `size` items, where `needed` are called for.
 pub data WrongSize { array: Array, size: Int, needed: Int }
 
+// Two different values that were given for one unknown.
+pub data Conflict { unknown: Int, one: F64, other: F64 }
+
 pub type Problem =
   | wrong_size(WrongSize)
   // The entry's row or column is outside the matrix.
@@ -19,6 +22,11 @@ pub type Problem =
   | entry_not_finite(Entry)
   // This row's start or end is out of order or out of range, or its columns don't increase.
   | row_not_compressed(Int)
+  // The item at this position of `fixed` names an unknown that doesn't exist.
+  | fixed_outside(Int)
+  // The item at this position of `fixed` has a value that's infinite or NaN.
+  | fixed_not_finite(Int)
+  | fixed_twice(Conflict)
 
 pub fn expect_size(array: Array, size: Int, needed: Int) fails Problem {
   if size != needed { fail :wrong_size(WrongSize { array, size, needed }) }
@@ -41,6 +49,9 @@ export fn explain(problem: Problem) -> Text {
     :entry_outside(entry) => "{describe(entry)}, which is outside the matrix"
     :entry_not_finite(entry) => "{describe(entry)}, and has to be finite"
     :row_not_compressed(row) => "row {row} isn't a compressed row with increasing columns"
+    :fixed_outside(position) => "item {position} of fixed names an unknown that doesn't exist"
+    :fixed_not_finite(position) => "item {position} of fixed has a value that isn't finite"
+    :fixed_twice(given) => "unknown {given.unknown} is fixed at both {given.one} and {given.other}"
   }
 }
 

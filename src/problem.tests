@@ -10,3 +10,8 @@ expect explain(:entry_not_finite(Entry { ..entry, column: 0, value: F64.nan() })
   == "entry 7 is NaN at row 3, column 0, and has to be finite"
 
 expect explain(:row_not_compressed(4)) == "row 4 isn't a compressed row with increasing columns"
+expect explain(:fixed_outside(2)) == "item 2 of fixed names an unknown that doesn't exist"
+expect explain(:fixed_not_finite(2)) == "item 2 of fixed has a value that isn't finite"
+
+expect explain(:fixed_twice(Conflict { unknown: 5, one: 0.0, other: 1.5 }))
+  == "unknown 5 is fixed at both 0 and 1.5"

@@ -1,0 +1,48 @@
+// The equations `A x = b`, and how far an `x` is from satisfying them.
+
+import ./blocks { Blocks }
+import ./exact
+import ./matrix { Matrix }
+import ./problem { Conflict, Problem }
+import ./vectors
+
+// An unknown whose value is given. Its own equation is then left out.
+pub data Fixed { unknown: Int, value: F64 }
+
+pub data Equations { matrix: Matrix, rhs: [F64], fixed: [Fixed] }
+
+// Gives each fixed unknown its value. One may be listed twice, as where two edges of a mesh meet,
+// but not with different values.
+pub fn impose(fixed: [Fixed], edit x: [F64]) fails Problem {
+  for position, given in fixed {
+    if not 0 <= given.unknown < x.size { fail :fixed_outside(position) }
+    if not given.value.is_finite() { fail :fixed_not_finite(position) }
+    x[given.unknown] = given.value
+  }
+
+  for given in fixed {
+    if x[given.unknown] != given.value {
+      fail :fixed_twice(Conflict {
+        unknown: given.unknown,
+        one: given.value,
+        other: x[given.unknown],
+      })
+    }
+  }
+}
+
+// Returns one item of `b - A x`. It's exact but for one rounding, since plain arithmetic can round
+// a large error away when `x` is large.
+pub fn Equations.row_error(self, row: Int, x: [F64]) -> F64 {
+  exact.shortfall(@rhs[row], @matrix.values_of(row), @matrix.columns_of(row), x)
+}
+
+// Sets `residual` to `b - A x`, with 0 for each fixed unknown, and returns its length.
+pub fn Equations.measure_error(self, x: [F64], edit residual: [F64]) -> F64 {
+  residual.parallel_chunks(Blocks.of(residual.size).size, (first, edit block) => {
+    for at in 0..block.size { block[at] = @row_error(first + at, x) }
+  })
+
+  for given in @fixed { residual[given.unknown] = 0.0 }
+  vectors.length(residual)
+}

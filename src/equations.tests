@@ -1,0 +1,46 @@
+import ./samples { dense }
+
+fn fix(unknown: Int, value: F64) -> Fixed { Fixed { unknown, value } }
+
+test "fixed unknowns get their values, and the others keep theirs" {
+  var x = [1.0, 2.0, 3.0]
+  impose([fix(2, 0.1), fix(0, -0.0), fix(2, 0.1)], edit x)
+  expect x == [0.0, 2.0, 0.1] and x[0].bits() == F64(-0.0).bits()
+}
+
+test "bad fixed unknowns are named" {
+  var x = [0.0; 3]
+  expect impose([fix(0, 1.0), fix(each(-1, 3), 1.0)], edit x) fails :fixed_outside(1)
+  expect impose([fix(0, each(F64.nan(), F64.infinity()))], edit x) fails :fixed_not_finite(0)
+  expect impose([fix(2, 1.0), fix(0, 1.0), fix(2, 5.0)], edit x) fails :fixed_twice(Conflict {
+    unknown: 2,
+    ..,
+  })
+}
+
+test "the error leaves out the fixed unknowns' equations, but not their values" {
+  sample = dense([[2.0, -1.0, 0.0], [-1.0, 2.0, -1.0], [0.0, -1.0, 2.0]])
+  equations = Equations {
+    matrix: sample.matrix(),
+    rhs: [F64.nan(), 3.0, 0.0],
+    fixed: [fix(0, 1.0)],
+  }
+
+  var residual = [9.0; 3]
+  expect equations.measure_error([1.0, 1.0, 2.0], edit residual) == 5.0
+  expect residual == [0.0, 4.0, -3.0]
+}
+
+test "an error isn't rounded away beside large terms" {
+  sample = dense([[1.0, -1.0], [-1.0, 1.0]])
+  equations = Equations { matrix: sample.matrix(), rhs: [3.0, 4.0], fixed: [] }
+  var residual = [0.0; 2]
+  expect equations.measure_error([1e30, 1e30], edit residual) == 5.0
+}
+
+test "an error isn't lost in the rounding of a product" {
+  // In floats, 3 * (1 / 3) is 1.
+  sample = dense([[3.0]])
+  equations = Equations { matrix: sample.matrix(), rhs: [1.0], fixed: [] }
+  expect equations.row_error(0, [1.0 / 3.0]) == F64(1).ldexp(-54)
+}

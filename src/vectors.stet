@@ -1,0 +1,30 @@
+// Measures vectors whose items may be of any magnitude.
+
+import math
+
+// Returns the largest absolute value, or infinity if an item isn't finite.
+pub fn largest(items: [F64]) -> F64 {
+  var found = 0.0
+  for item in items {
+    if not item.is_finite() { return F64.infinity() }
+    if item.abs() > found { found = item.abs() }
+  }
+
+  found
+}
+
+// Returns the Euclidean length, or infinity if an item isn't finite. The items are scaled first,
+// since squares that underflowed would make a real error look like none.
+pub fn length(items: [F64]) -> F64 {
+  scale = largest(items)
+  if scale == 0.0 or not scale.is_finite() { return scale }
+  scale * math.sum_of(items, item => (item / scale) * (item / scale)).sqrt()
+}
+
+expect length([]) == 0.0
+expect length([1.0, F64.nan(), 2.0]) == F64.infinity()
+
+test "a length neither underflows nor overflows" {
+  unit = F64(1).ldexp(each(-1074, -600, 0, 600, 1020))
+  expect length([3.0 * unit, 0.0, -4.0 * unit]) == 5.0 * unit
+}
