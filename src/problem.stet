@@ -1,7 +1,5 @@
 // Why a call failed. Rows, columns and positions count from 0.
 
-pub data Place { row: Int, column: Int }
-
 // An entry, with its position in the caller's arrays.
 pub data Entry { position: Int, row: Int, column: Int, value: F64 }
 
@@ -13,6 +11,12 @@ pub data WrongSize { array: Array, size: Int, needed: Int }
 
 // Two different values that were given for one unknown.
 pub data Conflict { unknown: Int, one: F64, other: F64 }
+
+// The coefficient at `row` and `column` is `value`, and the one at `column` and `row` is `mirror`.
+pub data Asymmetry { row: Int, column: Int, value: F64, mirror: F64 }
+
+// A row's coefficient on the diagonal, which is 0 if it isn't stored.
+pub data Diagonal { row: Int, value: F64 }
 
 pub type Problem =
   | wrong_size(WrongSize)
@@ -27,6 +31,8 @@ pub type Problem =
   // The item at this position of `fixed` has a value that's infinite or NaN.
   | fixed_not_finite(Int)
   | fixed_twice(Conflict)
+  | not_symmetric(Asymmetry)
+  | diagonal_not_positive(Diagonal)
 
 pub fn expect_size(array: Array, size: Int, needed: Int) fails Problem {
   if size != needed { fail :wrong_size(WrongSize { array, size, needed }) }
@@ -52,6 +58,10 @@ export fn explain(problem: Problem) -> Text {
     :fixed_outside(position) => "item {position} of fixed names an unknown that doesn't exist"
     :fixed_not_finite(position) => "item {position} of fixed has a value that isn't finite"
     :fixed_twice(given) => "unknown {given.unknown} is fixed at both {given.one} and {given.other}"
+    :not_symmetric(pair) => "the matrix isn't symmetric: row {pair.row}, column {pair.column} "
+      + "is {pair.value}, but row {pair.column}, column {pair.row} is {pair.mirror}"
+    :diagonal_not_positive(diagonal) => "the matrix isn't positive definite: "
+      + "row {diagonal.row} has {diagonal.value} on the diagonal"
   }
 }
 

@@ -15,3 +15,9 @@ expect explain(:fixed_not_finite(2)) == "item 2 of fixed has a value that isn't 
 
 expect explain(:fixed_twice(Conflict { unknown: 5, one: 0.0, other: 1.5 }))
   == "unknown 5 is fixed at both 0 and 1.5"
+
+expect explain(:not_symmetric(Asymmetry { row: 1, column: 2, value: -1.0, mirror: 0.0 }))
+  == "the matrix isn't symmetric: row 1, column 2 is -1, but row 2, column 1 is 0"
+
+expect explain(:diagonal_not_positive(Diagonal { row: 3, value: -2.0 }))
+  == "the matrix isn't positive definite: row 3 has -2 on the diagonal"

@@ -1,0 +1,50 @@
+import ./equations { Fixed }
+import ./samples { dense }
+
+// Runs both checks, and returns the preconditioner.
+fn inspect(rows: [List<F64>], fixed_unknowns: [Int], tolerance: F64 = 0.0) -> List<F64> {
+  sample = dense(rows)
+  fixed = fixed_unknowns.map(unknown => Fixed { unknown, value: 0.0 })
+  var inverse = List.filled(rows.size, F64.nan())
+  invert_diagonal(Equations { matrix: sample.matrix(), rhs: [], fixed }, edit inverse)
+  check_symmetry(sample.matrix(), inverse, tolerance)
+  inverse
+}
+
+expect inspect([[2.0, -1.0], [-1.0, 4.0]], []) == [0.5, 0.25]
+
+test "even the largest diagonal isn't taken for a fixed unknown" {
+  expect inspect([[F64.max_value()]], [])[0] > 0.0
+}
+
+test "a diagonal that's negative or missing is named" {
+  value = each(-2.0, 0.0)
+  expect inspect([[1.0, 1.0], [1.0, value]], []) fails :diagonal_not_positive(Diagonal {
+    row: 1,
+    ..,
+  })
+}
+
+test "a coefficient that differs from its mirror is named, even if that's missing" {
+  expect inspect([[4.0, 1.0], [each(0.0, 1.5), 4.0]], []) fails :not_symmetric(Asymmetry {
+    row: 0,
+    column: 1,
+    ..,
+  })
+
+  expect inspect([[4.0, 0.0], [1.0, 4.0]], []) fails :not_symmetric(Asymmetry {
+    row: 1,
+    column: 0,
+    ..,
+  })
+}
+
+test "the tolerance for symmetry is relative to the diagonal" {
+  rows: List<List<F64>> = [[1e10, 3.0], [0.0, 1e14]]
+  expect inspect(rows, [], tolerance: 4e-12) succeeds
+  expect inspect(rows, [], tolerance: 2e-12) fails :not_symmetric(_)
+}
+
+test "a fixed unknown's row and column may hold anything" {
+  expect inspect([[-1.0, 7.0, 0.0], [3.0, 2.0, 1.0], [5.0, 1.0, 4.0]], [0]) == [0.0, 0.5, 0.25]
+}
