@@ -1,0 +1,147 @@
+// Conjugate gradients, preconditioned by the diagonal. This only proposes a correction: the
+// residual that it tracks drifts from the true one, so nothing here decides that a solve succeeded.
+
+import math
+import parallel
+import ./blocks { Blocks, max_blocks }
+import ./matrix { Matrix }
+
+// A direction `v` is flat if `v' A v` is at most this times `v' D v`, where D is the diagonal. The
+// rounding of the matrix's coefficients could account for that much.
+pub const flatness = 32.0 * F64.epsilon()
+
+pub type Ending =
+  | reached_goal
+  | out_of_iterations
+  // The matrix seems not to curve upward along `direction`.
+  | no_curvature
+  | overflowed
+
+pub data Run { ending: Ending, iterations: Int }
+
+// Looks for the `correction` that solves `A correction = residual`, until the residual is no longer
+// than `goal`. `inverse_diagonal` and `residual` are 0 for fixed unknowns, and so is the result.
+pub fn run(
+  matrix: Matrix,
+  inverse_diagonal: [F64],
+  goal: F64,
+  max_iterations: Size,
+  edit residual: [F64],
+  edit correction: [F64],
+  edit direction: [F64],
+  edit product: [F64],
+) -> Run {
+  claim 0 <= result.iterations <= max_iterations
+
+  correction.fill(0.0)
+  for row in 0..direction.size { direction[row] = inverse_diagonal[row] * residual[row] }
+
+  // `weighted` is r' D^-1 r for the residual r, and `weight` is v' D v for the direction v.
+  var weighted = math.dot(residual, direction)
+  var weight = weighted
+  for done in 0..max_iterations {
+    curvature = multiply(matrix, inverse_diagonal, direction, edit product)
+    if not curvature.is_finite() { return Run { ending: :overflowed, iterations: done + 1 } }
+
+    // The half leaves a margin, so that an exact test of the direction will agree.
+    if curvature <= 0.5 * flatness * weight {
+      return Run { ending: :no_curvature, iterations: done + 1 }
+    }
+
+    step = weighted / curvature
+    squares = update_residual(step, product, inverse_diagonal, edit residual)
+    carry = squares.weighted / weighted
+    advance(step, carry, residual, inverse_diagonal, edit correction, edit direction)
+    if squares.plain <= goal * goal { return Run { ending: :reached_goal, iterations: done + 1 } }
+
+    weighted = squares.weighted
+    weight = weighted + carry * carry * weight  // The new residual is orthogonal to the old v.
+  }
+
+  Run { ending: :out_of_iterations, iterations: max_iterations }
+}
+
+// Sets `product` to `A direction` for the free unknowns, and returns `direction' product`.
+fn multiply(matrix: Matrix, inverse_diagonal: [F64], direction: [F64], edit product: [F64]) -> F64 {
+  blocks = Blocks.of(product.size)
+  var sums = [0.0; max_blocks]
+  parallel.each_index(blocks.count, k => {
+    edit block = product.chunk_up_to(k, blocks.size)
+    sums[k] = multiply_block(matrix, k * blocks.size, inverse_diagonal, direction, edit block)
+  })
+
+  math.sum(sums[..blocks.count])
+}
+
+fn multiply_block(
+  matrix: Matrix,
+  first_row: Size,
+  inverse_diagonal: [F64],
+  direction: [F64],
+  edit product: [F64],
+) -> F64 {
+  var curvature = 0.0
+  for at in 0..product.size {
+    row = first_row + at
+    sum = row_product(matrix.values_of(row), matrix.columns_of(row), direction)
+    product[at] = if inverse_diagonal[row] == 0.0 { 0.0 } else { sum }
+    curvature += direction[row] * product[at]
+  }
+
+  curvature
+}
+
+inline fn row_product(values: [F64], columns: [i32], x: [F64]) -> F64 {
+  var sum = 0.0
+  for k, value in values { sum += value * x[columns[k]] }
+  sum
+}
+
+// The sum of a residual's squares, as they are and divided by the diagonal.
+data Squares { plain: F64, weighted: F64 }
+
+fn update_residual(
+  step: F64,
+  product: [F64],
+  inverse_diagonal: [F64],
+  edit residual: [F64],
+) -> Squares {
+  blocks = Blocks.of(residual.size)
+  var plain = [0.0; max_blocks], weighted = [0.0; max_blocks]
+  parallel.each_index(blocks.count, k => {
+    edit block = residual.chunk_up_to(k, blocks.size)
+    subtract(step, product.chunk_up_to(k, blocks.size), edit block)
+    inverses = inverse_diagonal.chunk_up_to(k, blocks.size)
+    plain[k] = math.dot(block, block)
+    weighted[k] = math.sum_of_pairs(block, inverses, (item, inverse) => item * inverse * item)
+  })
+
+  Squares { plain: math.sum(plain[..blocks.count]), weighted: math.sum(weighted[..blocks.count]) }
+}
+
+simd fn subtract(factor: F64, amounts: [F64], edit items: [F64]) {
+  require amounts.size == items.size
+
+  for at, amount in amounts { items[at] -= factor * amount }
+}
+
+// Moves the correction along the direction, and then turns the direction toward the new residual.
+fn advance(
+  step: F64,
+  carry: F64,
+  residual: [F64],
+  inverse_diagonal: [F64],
+  edit correction: [F64],
+  edit direction: [F64],
+) {
+  blocks = Blocks.of(residual.size)
+  parallel.each_index(blocks.count, k => {
+    edit moved = correction.chunk_up_to(k, blocks.size)
+    edit turned = direction.chunk_up_to(k, blocks.size)
+    inverses = inverse_diagonal.chunk_up_to(k, blocks.size)
+    for at, item in residual.chunk_up_to(k, blocks.size) {
+      moved[at] += step * turned[at]
+      turned[at] = inverses[at] * item + carry * turned[at]
+    }
+  })
+}
