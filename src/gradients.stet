@@ -25,12 +25,13 @@ pub fn run(
   matrix: Matrix,
   inverse_diagonal: [F64],
   goal: F64,
-  max_iterations: Size,
+  max_iterations: Int,
   edit residual: [F64],
   edit correction: [F64],
   edit direction: [F64],
   edit product: [F64],
 ) -> Run {
+  require max_iterations >= 0
   claim 0 <= result.iterations <= max_iterations
 
   correction.fill(0.0)

@@ -4,7 +4,11 @@
 pub data Entry { position: Int, row: Int, column: Int, value: F64 }
 
 // The arrays that a caller passes.
-pub type Array = columns | values | row_starts
+pub type Array = columns | values | row_starts | rhs | x | work
+
+pub data Item { array: Array, index: Int }
+
+pub type Option = relative_tolerance | absolute_tolerance | symmetry_tolerance | max_iterations
 
 // An array that has `size` items, where `needed` are called for.
 pub data WrongSize { array: Array, size: Int, needed: Int }
@@ -17,6 +21,15 @@ pub data Asymmetry { row: Int, column: Int, value: F64, mirror: F64 }
 
 // A row's coefficient on the diagonal, which is 0 if it isn't stored.
 pub data Diagonal { row: Int, value: F64 }
+
+// How far a solve got.
+pub data Report {
+  // The Euclidean length of `b - A x` over the free unknowns, recomputed from the matrix.
+  error: F64,
+  // The largest error that the options allow.
+  tolerance: F64,
+  iterations: Int,
+}
 
 pub type Problem =
   | wrong_size(WrongSize)
@@ -31,8 +44,16 @@ pub type Problem =
   // The item at this position of `fixed` has a value that's infinite or NaN.
   | fixed_not_finite(Int)
   | fixed_twice(Conflict)
+  | not_finite(Item)
+  | bad_option(Option)
   | not_symmetric(Asymmetry)
   | diagonal_not_positive(Diagonal)
+  // `work` starts with the last attempt, which can be the guess for another solve.
+  | out_of_iterations(Report)
+  // Rounding keeps the error above the tolerance. `work` starts with the last attempt.
+  | stalled(Report)
+  // The solution, or a number on the way to it, is too large for a float.
+  | overflowed
 
 pub fn expect_size(array: Array, size: Int, needed: Int) fails Problem {
   if size != needed { fail :wrong_size(WrongSize { array, size, needed }) }
@@ -58,13 +79,23 @@ export fn explain(problem: Problem) -> Text {
     :fixed_outside(position) => "item {position} of fixed names an unknown that doesn't exist"
     :fixed_not_finite(position) => "item {position} of fixed has a value that isn't finite"
     :fixed_twice(given) => "unknown {given.unknown} is fixed at both {given.one} and {given.other}"
+    :not_finite(item) => "item {item.index} of {item.array.name} isn't finite"
+    :bad_option(option) => "{option.name} has to be finite, and can't be negative"
     :not_symmetric(pair) => "the matrix isn't symmetric: row {pair.row}, column {pair.column} "
       + "is {pair.value}, but row {pair.column}, column {pair.row} is {pair.mirror}"
     :diagonal_not_positive(diagonal) => "the matrix isn't positive definite: "
       + "row {diagonal.row} has {diagonal.value} on the diagonal"
+    :out_of_iterations(report) => "max_iterations was reached: {describe_progress(report)}"
+    :stalled(report) => "rounding prevents further improvement: {describe_progress(report)}"
+    :overflowed => "a number overflowed: rescale the equations, or start from a smaller guess"
   }
 }
 
 fn describe(entry: Entry) -> Text {
   "entry {entry.position} is {entry.value} at row {entry.row}, column {entry.column}"
+}
+
+fn describe_progress(report: Report) -> Text {
+  "after {report.iterations.with_noun("iteration", "iterations")} the error is {report.error}, "
+    + "and the tolerance is {report.tolerance}"
 }

@@ -21,3 +21,16 @@ expect explain(:not_symmetric(Asymmetry { row: 1, column: 2, value: -1.0, mirror
 
 expect explain(:diagonal_not_positive(Diagonal { row: 3, value: -2.0 }))
   == "the matrix isn't positive definite: row 3 has -2 on the diagonal"
+
+expect explain(:not_finite(Item { array: :rhs, index: 6 })) == "item 6 of rhs isn't finite"
+
+expect explain(:bad_option(:max_iterations))
+  == "max_iterations has to be finite, and can't be negative"
+
+const report = Report { error: 0.5, tolerance: 1e-9, iterations: 20 }
+
+expect explain(:out_of_iterations(report))
+  == "max_iterations was reached: after 20 iterations the error is 0.5, and the tolerance is 1e-9"
+
+expect explain(:stalled(report)).starts_with("rounding prevents further improvement: after 20 ")
+expect explain(:overflowed).starts_with("a number overflowed")

@@ -1,0 +1,147 @@
+// Solves the equations by repeated improvement: it measures the error from the matrix, has
+// conjugate gradients propose a correction, and measures again.
+
+import ./equations { Equations, impose }
+import ./gradients
+import ./problem { Item, Problem, Report, expect_at_least, expect_size }
+import ./suitability
+
+// `solve` needs this many items of `work` for each unknown.
+export const work_per_unknown = 6
+
+export const default_relative_tolerance = 1e-8
+export const default_symmetry_tolerance = 1e-10
+export const default_max_iterations = 10_000
+
+// The error has to be within either tolerance. No option may be negative, infinite or NaN.
+pub data Options {
+  // As a fraction of the error that there is when every free unknown is 0.
+  relative_tolerance: F64 = default_relative_tolerance,
+  // In the units of `rhs`.
+  absolute_tolerance: F64 = 0.0,
+  // How far a coefficient may be from its mirror image, as a fraction of the geometric mean of
+  // their two diagonal coefficients.
+  symmetry_tolerance: F64 = default_symmetry_tolerance,
+  max_iterations: Int = default_max_iterations,
+}
+
+// Replaces the starting guess in `x` by the solution, or fails and leaves it alone. `work` is
+// scratch, except that some problems leave a vector at its start.
+export fn solve(equations: Equations, options: Options, edit x: [F64], edit work: [F64]) -> Report
+    fails Problem {
+  options.check()
+  equations.matrix.check()
+  size = equations.matrix.size()
+  expect_size(:rhs, equations.rhs.size, size)
+  expect_size(:x, x.size, size)
+  expect_at_least(:work, work.size, work_per_unknown * size)
+
+  tolerance = prepare(
+    equations,
+    options,
+    guess: x,
+    attempt: edit work[..size],
+    inverse_diagonal: edit work[size..2 * size],
+    residual: edit work[2 * size..3 * size],
+  )
+
+  report = improve(
+    equations,
+    tolerance,
+    options.max_iterations,
+    attempt: edit work[..size],
+    inverse_diagonal: work[size..2 * size],
+    residual: edit work[2 * size..3 * size],
+    correction: edit work[3 * size..4 * size],
+    direction: edit work[4 * size..5 * size],
+    product: edit work[5 * size..6 * size],
+  )
+
+  x.copy_from(work[..size])
+  report
+}
+
+fn Options.check(self) fails Problem {
+  if not is_tolerance(@relative_tolerance) { fail :bad_option(:relative_tolerance) }
+  if not is_tolerance(@absolute_tolerance) { fail :bad_option(:absolute_tolerance) }
+  if not is_tolerance(@symmetry_tolerance) { fail :bad_option(:symmetry_tolerance) }
+  if @max_iterations < 0 { fail :bad_option(:max_iterations) }
+}
+
+fn is_tolerance(value: F64) -> Bool { value.is_finite() and value >= 0.0 }
+
+// Checks what it can of the equations, computes the preconditioner, and sets the first attempt.
+// Returns the largest error that the options allow.
+fn prepare(
+  equations: Equations,
+  options: Options,
+  guess: [F64],
+  edit attempt: [F64],
+  edit inverse_diagonal: [F64],
+  edit residual: [F64],
+) -> F64 fails Problem {
+  attempt.fill(0.0)
+  impose(equations.fixed, edit attempt)
+  suitability.invert_diagonal(equations, edit inverse_diagonal)
+  suitability.check_symmetry(equations.matrix, inverse_diagonal, options.symmetry_tolerance)
+
+  // A fixed unknown's items of `rhs` and of the guess are never used, so they may be anything.
+  for index, inverse in inverse_diagonal {
+    if inverse == 0.0 { continue }
+    if not equations.rhs[index].is_finite() { fail :not_finite(Item { array: :rhs, index }) }
+    if not guess[index].is_finite() { fail :not_finite(Item { array: :x, index }) }
+  }
+
+  load = equations.measure_error(attempt, edit residual)
+  tolerance = max(options.absolute_tolerance, options.relative_tolerance * load)
+  if not (load.is_finite() and tolerance.is_finite()) { fail :overflowed }
+
+  // With no load, zero is the exact solution, which iterating from a guess would only approach.
+  if load > 0.0 { attempt.copy_from(guess) }
+  tolerance
+}
+
+// Corrects `attempt` in rounds, until its measured error is within the tolerance.
+fn improve(
+  equations: Equations,
+  tolerance: F64,
+  max_iterations: Int,
+  edit attempt: [F64],
+  inverse_diagonal: [F64],
+  edit residual: [F64],
+  edit correction: [F64],
+  edit direction: [F64],
+  edit product: [F64],
+) -> Report fails Problem {
+  var iterations = 0, last_error = F64.infinity()
+  loop {
+    impose(equations.fixed, edit attempt)
+    error = equations.measure_error(attempt, edit residual)
+    report = Report { error, tolerance, iterations }
+    if error <= tolerance { return report }
+    if not error.is_finite() { fail :overflowed }
+    if iterations == max_iterations { fail :out_of_iterations(report) }
+
+    // A round aims for a quarter of the error or less, so only rounding keeps it above a half.
+    if error > last_error / 2.0 { fail :stalled(report) }
+    goal = (tolerance / error).clamp(F64.epsilon(), 0.25)
+
+    // At length 1, the residual's squares stay in range whatever units the caller uses.
+    for edit item in residual { item /= error }
+    run = gradients.run(
+      equations.matrix,
+      inverse_diagonal,
+      goal,
+      max_iterations - iterations,
+      edit residual,
+      edit correction,
+      edit direction,
+      edit product,
+    )
+    if run.ending is :overflowed { fail :overflowed }
+
+    for row, amount in correction { attempt[row] += error * amount }
+    iterations += run.iterations
+    last_error = error
+  }
+}

@@ -1,0 +1,165 @@
+import ./equations { Fixed }
+import ./problem { WrongSize }
+import ./samples { Sample, chain, dense }
+
+// A solve's arguments.
+data Job {
+  sample: Sample,
+  rhs: List<F64>,
+  x: List<F64>,
+  work: List<F64>,
+  fixed: List<Fixed> = [],
+  options: Options = Options {},
+}
+
+// The guess is zero, and `work` is full of NaNs, since a solve mustn't rely on what's there.
+fn Job.new(sample: Sample, rhs: [F64]) -> Job {
+  work = List.filled(work_per_unknown * rhs.size, F64.nan())
+  Job { sample, rhs, x: List.filled(rhs.size, 0.0), work }
+}
+
+fn Job.solve(edit self) -> Report {
+  equations = Equations { matrix: @sample.matrix(), rhs: @rhs, fixed: @fixed }
+  solve(equations, @options, edit @x, edit @work)
+}
+
+// Returns why the solve failed, which it has to, with every bit of the guess left as it was.
+fn Job.problem(edit self) -> Problem {
+  guess = @x.map(item => item.bits())
+  _ = @solve() catch problem {
+    expect @x.map(item => item.bits()) == guess
+    return problem
+  }
+
+  panic("the solve should have failed")
+}
+
+fn are_near(found: [F64], expected: [F64]) -> Bool {
+  found.size == expected.size
+    and List
+      .filled_by(found.size, at => at)
+      .all(at => (found[at] - expected[at]).abs() <= 1e-7 * expected[at].abs())
+}
+
+// Its solution is 1, 2, 3, in units of `load / stiffness`.
+fn small_job(stiffness: F64 = 1.0, load: F64 = 1.0) -> Job {
+  var sample = dense([[4.0, 1.0, 0.0], [1.0, 3.0, 1.0], [0.0, 1.0, 2.0]])
+  for edit value in sample.values { value *= stiffness }
+  Job(sample, [6.0 * load, 10.0 * load, 8.0 * load])
+}
+
+test "a small system is solved" {
+  var job = small_job()
+  report = job.solve()
+  expect are_near(job.x, [1.0, 2.0, 3.0]) and report.iterations == 3
+  expect report.error <= report.tolerance and report.tolerance.is_near(1.41421e-7, 1e-12)
+}
+
+test "the units don't matter" {
+  (stiffness, load) =
+    each((1.0, 1e-300), (1.0, 1e300), (1e-300, 1e-300), (1e300, 1e300), (1e-150, 1e150))
+  var job = small_job(stiffness, load)
+  _ = job.solve()
+  expect are_near(job.x, [1.0, 2.0, 3.0].map(item => item * load / stiffness))
+}
+
+test "a guess that's good enough comes back as it is" {
+  var job = small_job()
+  job.x = [1.0, 2.0, 3.25]
+  job.options = Options { absolute_tolerance: 0.6, max_iterations: 0 }
+  expect job.solve() == Report { error: F64(0.3125).sqrt(), tolerance: 0.6, iterations: 0 }
+  expect job.x == [1.0, 2.0, 3.25]
+}
+
+test "a wild guess still leads to the solution" {
+  var job = small_job()
+  job.x = [1e200, -1e250, 1e100]
+  _ = job.solve()
+  expect are_near(job.x, [1.0, 2.0, 3.0])
+}
+
+test "with no load the solution is exactly zero, whatever the guess" {
+  var job = small_job(load: 0.0)
+  job.x = [0.1, 0.2, 0.3]
+  expect job.solve().error == 0.0 and job.x == [0.0, 0.0, 0.0]
+}
+
+test "fixed unknowns keep their exact values, and their loads and guesses aren't used" {
+  var job = Job(chain(4), [F64.nan(), 0.0, 0.0, 1e300])
+  job.x = [5.0, 5.0, 5.0, F64.nan()]
+  job.fixed = [Fixed { unknown: 3, value: 0.3 }, Fixed { unknown: 0, value: -0.0 }]
+  _ = job.solve()
+  expect are_near(job.x, [0.0, 0.1, 0.2, 0.3])
+  expect job.x[0].bits() == F64(-0.0).bits() and job.x[3] == 0.3
+}
+
+test "there may be no free unknowns, or none at all" {
+  var all_fixed = Job(dense([[0.0]]), [1.0]), empty = Job(Sample {}, [])
+  all_fixed.fixed = [Fixed { unknown: 0, value: 7.0 }]
+  expect all_fixed.solve().error == 0.0 and all_fixed.x == [7.0]
+  expect empty.solve().iterations == 0
+}
+
+test "a solve that runs out of iterations can be continued" {
+  var job = Job(chain(20, grounding: 0.5), List.filled(20, 1.0))
+  job.options.max_iterations = 4
+  :out_of_iterations(report) = job.problem() else panic("four iterations are too few")
+  expect report.iterations == 4 and report.error > report.tolerance
+
+  job.x = copy job.work[..20]
+  job.options = Options { absolute_tolerance: report.error, max_iterations: 0 }
+  expect job.solve().error == report.error
+}
+
+test "a tolerance that floats can't meet is reported, though plain arithmetic would meet it" {
+  var job = Job(dense([[3.0]]), [1.0])
+  job.options.relative_tolerance = 1e-20
+  :stalled(report) = job.problem() else panic("a third isn't a float")
+  expect report.error == F64(1).ldexp(-54) and job.work[0] == 1.0 / 3.0
+}
+
+test "overflow is never taken for success" {
+  var huge_solution = small_job(1e-200, 1e200)
+  var huge_load = Job(chain(2, grounding: 1.0), [1.5e308, 1.5e308])
+  var huge_guess = Job { ..small_job(), x: [1e308, 1e308, 1e308] }
+  expect huge_solution.problem() == :overflowed
+  expect huge_load.problem() == :overflowed
+  expect huge_guess.problem() == :overflowed
+}
+
+test "bad options are named" {
+  bad = each(-1.0, F64.nan(), F64.infinity())
+  for (options, name) in [
+    (Options { relative_tolerance: bad }, "relative_tolerance"),
+    (Options { absolute_tolerance: bad }, "absolute_tolerance"),
+    (Options { symmetry_tolerance: bad }, "symmetry_tolerance"),
+    (Options { max_iterations: -1 }, "max_iterations"),
+  ] {
+    var job = Job { ..small_job(), options }
+    expect job.problem() is :bad_option(option) and option.name == name
+  }
+}
+
+fn problem_of(take job: Job) -> Problem { job.problem() }
+
+test "bad arrays are named" {
+  good = small_job()
+  expect problem_of(Job { ..good, rhs: [1.0] })
+    == :wrong_size(WrongSize { array: :rhs, size: 1, needed: 3 })
+  expect problem_of(Job { ..good, x: [1.0] })
+    == :wrong_size(WrongSize { array: :x, size: 1, needed: 3 })
+  expect problem_of(Job { ..good, work: good.work[1..] })
+    == :wrong_size(WrongSize { array: :work, size: 17, needed: 18 })
+  expect problem_of(Job { ..good, rhs: [0.0, F64.nan(), 0.0] })
+    == :not_finite(Item { array: :rhs, index: 1 })
+  expect problem_of(Job { ..good, x: [0.0, 0.0, F64.infinity()] })
+    == :not_finite(Item { array: :x, index: 2 })
+  expect problem_of(Job { ..good, fixed: [Fixed { unknown: 3, value: 0.0 }] }) == :fixed_outside(0)
+  expect problem_of(Job { ..good, sample: Sample { ..good.sample, row_starts: [0, 9, 9, 9] } })
+    == :row_not_compressed(0)
+}
+
+test "an unsuitable matrix is refused before any iteration" {
+  expect problem_of(Job(dense([[2.0, 1.0], [0.0, 2.0]]), [1.0, 1.0])) is :not_symmetric(_)
+  expect problem_of(Job(dense([[2.0, 0.0], [0.0, -2.0]]), [1.0, 0.0])) is :diagonal_not_positive(_)
+}
