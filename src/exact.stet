@@ -35,3 +35,10 @@ pub fn shortfall(target: F64, coefficients: [F64], columns: [i32], x: [F64]) -> 
   for k, coefficient in coefficients { sum.add_product(-coefficient, x[columns[k]]) }
   sum.value()
 }
+
+// Adds `a * b * c` to `sum`. It's exact unless `a * b` overflows or underflows.
+pub fn add_triple_product(edit sum: math.ExactSum, a: F64, b: F64, c: F64) {
+  rounded = a * b
+  sum.add_product(rounded, c)
+  sum.add_product(a.mul_add(b, -rounded), c)
+}

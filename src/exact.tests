@@ -16,3 +16,12 @@ test "a total is std's exact sum, however far apart its terms are in size" (seed
     expect total(terms) == math.exact_sum(terms)
   }
 }
+
+test "a triple product keeps the bits that floats would drop" {
+  // (1 + e)^3 is 1 + 3e + 3e^2 + e^3.
+  e = F64.epsilon()
+  var sum = math.ExactSum.new()
+  add_triple_product(edit sum, 1.0 + e, 1.0 + e, 1.0 + e)
+  sum.add_all([-1.0, -3.0 * e, -3.0 * e * e])
+  expect sum.value() == e * e * e
+}

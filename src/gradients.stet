@@ -5,10 +5,7 @@ import math
 import parallel
 import ./blocks { Blocks, max_blocks }
 import ./matrix { Matrix }
-
-// A direction `v` is flat if `v' A v` is at most this times `v' D v`, where D is the diagonal. The
-// rounding of the matrix's coefficients could account for that much.
-pub const flatness = 32.0 * F64.epsilon()
+import ./suitability { flatness }
 
 pub type Ending =
   | reached_goal

@@ -22,6 +22,14 @@ pub data Asymmetry { row: Int, column: Int, value: F64, mirror: F64 }
 // A row's coefficient on the diagonal, which is 0 if it isn't stored.
 pub data Diagonal { row: Int, value: F64 }
 
+// Describes a vector `v` that's left at the start of `work`. It's 0 at each fixed unknown.
+pub data Direction {
+  // `v' A v / v' D v`, where D is the diagonal of A. For a suitable matrix it's always positive.
+  curvature: F64,
+  // The unknown that moves most along `v`, where `v` is 1.
+  peak: Int,
+}
+
 // How far a solve got.
 pub data Report {
   // The Euclidean length of `b - A x` over the free unknowns, recomputed from the matrix.
@@ -48,6 +56,10 @@ pub type Problem =
   | bad_option(Option)
   | not_symmetric(Asymmetry)
   | diagonal_not_positive(Diagonal)
+  // The curvature is negative.
+  | indefinite(Direction)
+  // The curvature is zero to within rounding, as when a part of a model isn't held in place.
+  | singular(Direction)
   // `work` starts with the last attempt, which can be the guess for another solve.
   | out_of_iterations(Report)
   // Rounding keeps the error above the tolerance. `work` starts with the last attempt.
@@ -85,6 +97,10 @@ export fn explain(problem: Problem) -> Text {
       + "is {pair.value}, but row {pair.column}, column {pair.row} is {pair.mirror}"
     :diagonal_not_positive(diagonal) => "the matrix isn't positive definite: "
       + "row {diagonal.row} has {diagonal.value} on the diagonal"
+    :indefinite(direction) => "the matrix isn't positive definite: its curvature is "
+      + "{direction.curvature} in a direction that's largest at unknown {direction.peak}"
+    :singular(direction) => "the matrix is singular to within rounding: nothing resists a motion "
+      + "that's largest at unknown {direction.peak}, so more unknowns may need to be fixed"
     :out_of_iterations(report) => "max_iterations was reached: {describe_progress(report)}"
     :stalled(report) => "rounding prevents further improvement: {describe_progress(report)}"
     :overflowed => "a number overflowed: rescale the equations, or start from a smaller guess"

@@ -34,3 +34,9 @@ expect explain(:out_of_iterations(report))
 
 expect explain(:stalled(report)).starts_with("rounding prevents further improvement: after 20 ")
 expect explain(:overflowed).starts_with("a number overflowed")
+
+expect explain(:indefinite(Direction { curvature: -0.5, peak: 8 }))
+  .ends_with("its curvature is -0.5 in a direction that's largest at unknown 8")
+
+expect explain(:singular(Direction { curvature: 0.0, peak: 8 }))
+  .contains("nothing resists a motion that's largest at unknown 8")

@@ -139,6 +139,11 @@ fn improve(
       edit product,
     )
     if run.ending is :overflowed { fail :overflowed }
+    if run.ending is :no_curvature
+        and suitability.judge_direction(equations.matrix, edit direction) is some(verdict) {
+      attempt.copy_from(direction)  // This is the start of `work`, where the caller will look.
+      fail verdict
+    }
 
     for row, amount in correction { attempt[row] += error * amount }
     iterations += run.iterations

@@ -1,5 +1,5 @@
 import ./equations { Fixed }
-import ./problem { WrongSize }
+import ./problem { Direction, WrongSize }
 import ./samples { Sample, chain, dense }
 
 // A solve's arguments.
@@ -162,4 +162,34 @@ test "bad arrays are named" {
 test "an unsuitable matrix is refused before any iteration" {
   expect problem_of(Job(dense([[2.0, 1.0], [0.0, 2.0]]), [1.0, 1.0])) is :not_symmetric(_)
   expect problem_of(Job(dense([[2.0, 0.0], [0.0, -2.0]]), [1.0, 0.0])) is :diagonal_not_positive(_)
+}
+
+test "an indefinite matrix comes with a direction that shows it" {
+  var job = Job(dense([[1.0, 2.0], [2.0, 1.0]]), [1.0, 0.0])
+  expect job.problem() == :indefinite(Direction { curvature: -0.6, peak: 0 })
+  expect job.work[..2] == [1.0, -0.5]
+}
+
+test "a part that nothing holds is found, and fixing one of its unknowns mends it" {
+  // There are two separate springs, and only the first is held.
+  springs = dense([
+    [0.3, -0.3, 0.0, 0.0],
+    [-0.3, 0.3, 0.0, 0.0],
+    [0.0, 0.0, 0.7, -0.7],
+    [0.0, 0.0, -0.7, 0.7],
+  ])
+
+  var job = Job { ..Job(springs, [0.0, 0.3, 0.0, 0.7]), fixed: [Fixed { unknown: 0, value: 1.0 }] }
+  :singular(direction) = job.problem() else panic("the second spring is loose")
+  expect direction.peak >= 2 and job.work[0] == 0.0 and job.work[1].abs() < 1e-7
+  expect are_near(job.work[2..4], [1.0, 1.0])
+
+  job.fixed.push(Fixed { unknown: direction.peak, value: 0.0 })
+  expect job.solve() succeeds
+}
+
+test "a singular matrix is solved if the loads balance" {
+  var job = Job(chain(3), [-1.0, 0.0, 1.0])
+  _ = job.solve()
+  expect (job.x[2] - job.x[0]).is_near(2.0, 1e-7)
 }

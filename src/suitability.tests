@@ -48,3 +48,20 @@ test "the tolerance for symmetry is relative to the diagonal" {
 test "a fixed unknown's row and column may hold anything" {
   expect inspect([[-1.0, 7.0, 0.0], [3.0, 2.0, 1.0], [5.0, 1.0, 4.0]], [0]) == [0.0, 0.5, 0.25]
 }
+
+fn verdict_on(coupling: F64, take direction: List<F64>) -> Problem? {
+  judge_direction(dense([[1.0, coupling], [coupling, 1.0]]).matrix(), edit direction)
+}
+
+test "a direction is judged by its curvature" {
+  expect verdict_on(2.0, [2.0, -4.0]) == :indefinite(Direction { curvature: -0.6, peak: 1 })
+  expect verdict_on(1.0, [1e-200, -1e-200]) == :singular(Direction { curvature: 0.0, peak: 0 })
+  expect verdict_on(1.0 - flatness, [1.0, -1.0]) is :singular(_)
+  expect verdict_on(1.0 + flatness, [1.0, -1.0]) is :singular(_)
+  expect verdict_on(1.0 + 2.0 * flatness, [1.0, -1.0]) is :indefinite(_)
+  expect verdict_on(1.0 - 2.0 * flatness, [1.0, -1.0]) is none
+}
+
+test "a direction that's zero or isn't finite shows nothing" {
+  expect verdict_on(2.0, [each(0.0, F64.nan(), F64.infinity()), 0.0]) is none
+}
