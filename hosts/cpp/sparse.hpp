@@ -13,7 +13,9 @@
 
 namespace sparse {
 
+using Fixed = sparse_Fixed;
 using Problem = sparse_Problem;
+using Report = sparse_Report;
 
 inline std::string explain(const Problem &problem) {
   sparse_Text text = sparse_explain(&problem);
@@ -34,6 +36,13 @@ struct Matrix {
   std::span<const int64_t> row_starts;
   std::span<const int32_t> columns;
   std::span<const double> values;
+};
+
+struct Options {
+  double relative_tolerance = sparse_default_relative_tolerance;
+  double absolute_tolerance = 0;
+  double symmetry_tolerance = sparse_default_symmetry_tolerance;
+  int64_t max_iterations = sparse_default_max_iterations;
 };
 
 namespace detail {
@@ -61,6 +70,29 @@ inline Matrix assemble(std::span<int32_t> rows, std::span<int32_t> columns, std:
                            {values.data(), values.size()}, {row_starts.data(), row_starts.size()});
   });
   return {row_starts, columns.first(count), values.first(count)};
+}
+
+// How many doubles `solve` needs in `work`.
+constexpr size_t work_size(size_t unknowns) { return sparse_work_per_unknown * unknowns; }
+
+// Replaces the starting guess in `x` by the solution, or throws a Failure and leaves it alone.
+inline Report solve(const Matrix &matrix, std::span<const double> rhs, std::span<const Fixed> fixed,
+                    std::span<double> x, std::span<double> work, const Options &options = {}) {
+  sparse_Equations equations = {
+      .matrix = {.row_starts = {matrix.row_starts.data(), matrix.row_starts.size()},
+                 .columns = {matrix.columns.data(), matrix.columns.size()},
+                 .values = {matrix.values.data(), matrix.values.size()}},
+      .rhs = {rhs.data(), rhs.size()},
+      .fixed = {fixed.data(), fixed.size()},
+  };
+  sparse_Options settings = {
+      .relative_tolerance = options.relative_tolerance,
+      .absolute_tolerance = options.absolute_tolerance,
+      .symmetry_tolerance = options.symmetry_tolerance,
+      .max_iterations = options.max_iterations,
+  };
+  return detail::result_of(
+      [&] { return sparse_solve(&equations, &settings, {x.data(), x.size()}, {work.data(), work.size()}); });
 }
 
 }  // namespace sparse

@@ -32,6 +32,17 @@ struct Entries {
   sparse::Matrix assemble() { return sparse::assemble(rows, columns, values, row_starts); }
 };
 
+// Returns the matrix times `x`, without the library's help and with more precision than a double's.
+inline std::vector<long double> product(const sparse::Matrix &matrix, std::span<const double> x) {
+  std::vector<long double> sums(matrix.row_starts.size() - 1);
+  for (size_t row = 0; row < sums.size(); row++) {
+    for (int64_t k = matrix.row_starts[row]; k < matrix.row_starts[row + 1]; k++) {
+      sums[row] += static_cast<long double>(matrix.values[k]) * x[matrix.columns[k]];
+    }
+  }
+  return sums;
+}
+
 // Returns what `call` throws, which it has to.
 template <class Thrown = sparse::Failure, class Call>
 Thrown thrown_by(Call call) {

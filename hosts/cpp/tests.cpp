@@ -1,5 +1,8 @@
 // Tests the built library as a C++ program sees it.
 #include <algorithm>
+#include <cfenv>
+#include <cmath>
+#include <thread>
 
 #include "testing.hpp"
 
@@ -38,9 +41,92 @@ static void refuses_overlapping_entries() {
   thrown_by<std::logic_error>([&] { sparse::assemble(entries.rows, entries.rows, entries.values, entries.row_starts); });
 }
 
+// A square net of unit springs, held at two corners and loaded unevenly.
+struct Net {
+  Entries entries;
+  sparse::Matrix matrix;
+  vector<double> rhs;
+  vector<sparse::Fixed> fixed;
+
+  explicit Net(int side) : entries(side * side), fixed{{0, 0.1}, {side * side - 1, -0.0}} {
+    for (int node = 0; node < side * side; node++) {
+      if (node % side > 0) join(node, node - 1);
+      if (node >= side) join(node, node - side);
+      rhs.push_back(0.001 * (node % 7));
+    }
+    matrix = entries.assemble();
+  }
+
+  void join(int a, int b) {
+    entries.add(a, a, 1), entries.add(b, b, 1);
+    entries.add(a, b, -1), entries.add(b, a, -1);
+  }
+
+  vector<double> solution() const {
+    vector<double> x(rhs.size()), work(sparse::work_size(x.size()));
+    sparse::solve(matrix, rhs, fixed, x, work);
+    return x;
+  }
+};
+
+static void reports_the_error_that_the_caller_finds() {
+  Net net(30);
+  Entries before = net.entries;
+  vector<double> x(900), work(sparse::work_size(900));
+  sparse::Report report = sparse::solve(net.matrix, net.rhs, net.fixed, x, work, {.relative_tolerance = 1e-6});
+
+  vector<long double> forces = product(net.matrix, x);
+  long double squares = 0;
+  for (int row = 1; row < 899; row++) squares += std::pow(net.rhs[row] - forces[row], 2);
+  EXPECT(std::abs(std::sqrt(squares) / report.error - 1) < 1e-5 && report.error <= report.tolerance);
+  EXPECT(x.front() == 0.1 && x.back() == 0 && std::signbit(x.back()));
+  EXPECT(net.entries == before);
+}
+
+static void gives_evidence_and_keeps_the_guess() {
+  Net net(30);
+  vector<double> x(900, 0.25), work(sparse::work_size(900));
+  sparse::Failure failure = thrown_by([&] { sparse::solve(net.matrix, net.rhs, {}, x, work); });
+  EXPECT(failure.problem.kind == sparse_Problem_singular);
+  for (long double force : product(net.matrix, work)) EXPECT(std::abs(force) < 1e-5);
+  EXPECT(work[failure.problem.singular.peak] == 1 && x == vector(900, 0.25));
+
+  failure = thrown_by([&] { sparse::solve(net.matrix, net.rhs, net.fixed, x, work, {.max_iterations = 5}); });
+  EXPECT(failure.problem.kind == sparse_Problem_out_of_iterations && failure.problem.out_of_iterations.iterations == 5);
+  EXPECT(x == vector(900, 0.25));
+}
+
+static void refuses_to_solve_over_its_own_input() {
+  Net net(3);
+  vector<double> before = net.rhs, work(sparse::work_size(9));
+  thrown_by<std::logic_error>([&] { sparse::solve(net.matrix, net.rhs, net.fixed, net.rhs, work); });
+  thrown_by<std::logic_error>([&] { sparse::solve(net.matrix, net.rhs, net.fixed, std::span(work).first(9), work); });
+  EXPECT(net.rhs == before);
+}
+
+static void gives_the_same_bits_however_it_is_called() {
+  const Net net(120);
+  sparse_limit_threads(1);
+  vector<double> expected = net.solution();
+  sparse_limit_threads(0);
+  EXPECT(net.solution() == expected);
+
+  // The exact sums depend on rounding to nearest.
+  std::fesetround(FE_UPWARD);
+  EXPECT(net.solution() == expected && std::fegetround() == FE_UPWARD);
+  std::fesetround(FE_TONEAREST);
+
+  vector<std::jthread> callers;
+  for (int i = 0; i < 3; i++) callers.emplace_back([&] { EXPECT(net.solution() == expected); });
+}
+
 int main() {
   assembles_in_the_callers_arrays();
   names_a_bad_entry();
   refuses_overlapping_entries();
+  reports_the_error_that_the_caller_finds();
+  gives_evidence_and_keeps_the_guess();
+  refuses_to_solve_over_its_own_input();
+  gives_the_same_bits_however_it_is_called();
   std::puts("The C++ tests passed.");
 }
