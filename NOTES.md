@@ -7,8 +7,8 @@
   unknowns. The distance from the true solution can't be known without solving the system.
 - **Does fixing an unknown change the matrix?** Decided no, so that one matrix serves many load
   cases, and reactions can still be worked out from it.
-- **Do threads count as memory?** Decided no. A large solve starts helper threads, which have their
-  own stacks, unless the caller limits it to one thread.
+- **Do threads count as memory?** Decided no. A large call starts helper threads, which have their
+  own stacks and some 50 KB of bookkeeping. The caller can limit it to one thread.
 
 ## What must always hold
 1. Each assembled row lists its columns in increasing order, once each.
@@ -18,4 +18,4 @@
 4. My fixed unknowns come back with exactly the values that I gave.
 5. A failed solve leaves my starting guess as it was.
 6. If I'm told that my matrix is unsuitable, the evidence is true and I can check it myself.
-7. All the memory is mine: the library works in my arrays, and keeps nothing between calls.
+7. The memory is mine: however large the system, the library works in my arrays and keeps no copy.

@@ -3,7 +3,7 @@
 
 import math
 import parallel
-import ./blocks { Blocks }
+import ./blocks { Blocks, max_blocks }
 import ./equations { Equations }
 import ./exact
 import ./matrix { Matrix }
@@ -27,21 +27,33 @@ pub fn invert_diagonal(equations: Equations, edit inverse: [F64]) fails Problem 
 // the geometric mean of their two diagonal coefficients. Measured against the coefficient itself,
 // one that should have canceled to zero would never pass.
 pub fn check_symmetry(matrix: Matrix, inverse_diagonal: [F64], tolerance: F64) fails Problem {
+  // The loop doesn't fail by itself, since it would then allocate room for each block's failure.
   blocks = Blocks.of(inverse_diagonal.size)
-  parallel.each_index(blocks.count, block => {
-    for at, inverse in inverse_diagonal.chunk_up_to(block, blocks.size) {
-      if inverse == 0.0 { continue }
-      row = block * blocks.size + at
-      values = matrix.values_of(row)
-      for k, column in matrix.columns_of(row) {
-        (value, mirror) = (values[k], matrix.at(column, row))
-        if value == mirror or inverse_diagonal[column] == 0.0 { continue }
-        if (value - mirror).abs() > tolerance / inverse.sqrt() / inverse_diagonal[column].sqrt() {
-          fail Problem.not_symmetric(Asymmetry { row, column, value, mirror })
-        }
-      }
+  var found: [Asymmetry?; max_blocks] = [none; max_blocks]
+  parallel.each_index(blocks.count, k => {
+    for row in k * blocks.size..min((k + 1) * blocks.size, inverse_diagonal.size) {
+      found[k] = find_asymmetry(matrix, row, inverse_diagonal, tolerance)
+      if found[k] is not none { break }
     }
   })
+
+  for first_in_block in found {
+    if first_in_block is some(pair) { fail :not_symmetric(pair) }
+  }
+}
+
+fn find_asymmetry(matrix: Matrix, row: Int, inverse_diagonal: [F64], tolerance: F64) -> Asymmetry? {
+  if inverse_diagonal[row] == 0.0 { return none }
+
+  values = matrix.values_of(row)
+  for k, column in matrix.columns_of(row) {
+    (value, mirror) = (values[k], matrix.at(column, row))
+    if value == mirror or inverse_diagonal[column] == 0.0 { continue }
+    allowed = tolerance / inverse_diagonal[row].sqrt() / inverse_diagonal[column].sqrt()
+    if (value - mirror).abs() > allowed { return Asymmetry { row, column, value, mirror } }
+  }
+
+  none
 }
 
 // A direction `v` is flat if `v' A v` is at most this times `v' D v`, where D is the diagonal. The

@@ -1,5 +1,5 @@
 import ./equations { Fixed }
-import ./samples { dense }
+import ./samples { chain, dense }
 
 // Runs both checks, and returns the preconditioner.
 fn inspect(rows: [List<F64>], fixed_unknowns: [Int], tolerance: F64 = 0.0) -> List<F64> {
@@ -37,6 +37,19 @@ test "a coefficient that differs from its mirror is named, even if that's missin
     column: 0,
     ..,
   })
+}
+
+test "an asymmetry is found in any block of rows" {
+  row = each(1, 2_048, 2_049, 4_999)
+  var sample = chain(5_000)
+  sample.values[sample.row_starts[row]] = -2.0
+  check_symmetry(sample.matrix(), List.filled(5_000, 0.5), 0.0) catch problem {
+    expect problem
+      == :not_symmetric(Asymmetry { row: row - 1, column: row, value: -1.0, mirror: -2.0 })
+    return
+  }
+
+  panic("the matrix isn't symmetric")
 }
 
 test "the tolerance for symmetry is relative to the diagonal" {

@@ -1,0 +1,110 @@
+// Runs and times systems of millions of entries, and counts the allocations that they cause.
+#include <atomic>
+#include <chrono>
+#include <cmath>
+#include <random>
+
+#include "testing.hpp"
+
+using std::vector;
+
+static std::atomic<size_t> allocated_bytes;
+
+// These take the place of glibc's, for the library too.
+extern "C" {
+void *__libc_malloc(size_t), *__libc_calloc(size_t, size_t), *__libc_realloc(void *, size_t);
+void *malloc(size_t size) noexcept { return allocated_bytes += size, __libc_malloc(size); }
+void *calloc(size_t n, size_t size) noexcept { return allocated_bytes += n * size, __libc_calloc(n, size); }
+void *realloc(void *block, size_t size) noexcept { return allocated_bytes += size, __libc_realloc(block, size); }
+}
+
+struct Cost {
+  double seconds;
+  size_t bytes;
+};
+
+template <class Call>
+static Cost cost_of(Call call) {
+  auto start = std::chrono::steady_clock::now();
+  size_t before = allocated_bytes;
+  call();
+  return {std::chrono::duration<double>(std::chrono::steady_clock::now() - start).count(), allocated_bytes - before};
+}
+
+struct Model {
+  const char *name;
+  Entries entries;
+  vector<sparse::Fixed> fixed;
+  vector<double> expected;  // The solution when there are no loads.
+};
+
+// A cube of trilinear bricks that conduct heat, with 64 entries for each. Its surface is held at
+// temperatures that vary linearly, so the inside has to do the same.
+static Model cube(int bricks) {
+  int side = bricks + 1;
+  Model model{"cube of bricks", Entries(side * side * side), {}, {}};
+  const double by_distance[] = {1.0 / 3, 0, -1.0 / 12, -1.0 / 12};
+  for (int node = 0; node < side * side * side; node++) {
+    int x = node % side, y = node / side % side, z = node / side / side;
+    model.expected.push_back((x + 2.0 * y + 3.0 * z) / bricks);
+    if (x % bricks == 0 || y % bricks == 0 || z % bricks == 0) model.fixed.push_back({node, model.expected[node]});
+    if (x == bricks || y == bricks || z == bricks) continue;
+
+    auto corner = [&](int c) { return node + (c & 1) + side * ((c >> 1 & 1) + side * (c >> 2)); };
+    for (int a = 0; a < 8; a++) {
+      for (int b = 0; b < 8; b++) model.entries.add(corner(a), corner(b), by_distance[__builtin_popcount(a ^ b)]);
+    }
+  }
+  return model;
+}
+
+// A hub with a spring to every other node, so one row is full. Holding one spoke holds them all.
+static Model hub(int size) {
+  Model model{"hub and spokes", Entries(size), {{1, 2.5}}, vector(size, 2.5)};
+  for (int spoke = 1; spoke < size; spoke++) {
+    model.entries.add(0, 0, 1), model.entries.add(spoke, spoke, 1);
+    model.entries.add(0, spoke, -1), model.entries.add(spoke, 0, -1);
+  }
+  return model;
+}
+
+static void shuffle(Entries &entries) {
+  std::mt19937_64 random(1);
+  for (size_t left = entries.rows.size(); left > 1; left--) {
+    size_t pick = random() % left;
+    std::swap(entries.rows[left - 1], entries.rows[pick]);
+    std::swap(entries.columns[left - 1], entries.columns[pick]);
+    std::swap(entries.values[left - 1], entries.values[pick]);
+  }
+}
+
+static void run(Model model) {
+  size_t size = model.expected.size();
+  shuffle(model.entries);
+  sparse::Matrix matrix;
+  Cost assembly = cost_of([&] { matrix = model.entries.assemble(); });
+  std::printf("%s: %zu unknowns, %zu entries, %zu coefficients, assembled in %.2f s\n", model.name, size,
+              model.entries.values.size(), matrix.values.size(), assembly.seconds);
+  EXPECT(assembly.bytes == 0);
+
+  // All of the hub's error passes through one spring, which can magnify it 1,000 times in `x`.
+  sparse::Options options{.relative_tolerance = 1e-9};
+  for (int threads : {1, 4}) {
+    vector<double> rhs(size), x(size), work(sparse::work_size(size));
+    sparse::Report report;
+    sparse_limit_threads(threads);
+    Cost solving = cost_of([&] { report = sparse::solve(matrix, rhs, model.fixed, x, work, options); });
+    std::printf("  thread limit %d: %lld iterations in %.2f s, error %.1e, %zu bytes allocated\n", threads,
+                static_cast<long long>(report.iterations), solving.seconds, report.error, solving.bytes);
+
+    // The runtime allocates 40 KB once for its parallel loops, and 7 KB whenever it starts helpers.
+    EXPECT(solving.bytes < 64 * 1024);
+    for (size_t i = 0; i < size; i++) EXPECT(std::abs(x[i] - model.expected[i]) < 1e-5);
+    for (sparse::Fixed given : model.fixed) EXPECT(x[given.unknown] == given.value);
+  }
+}
+
+int main(int argc, char **argv) {
+  run(cube(argc > 1 ? std::atoi(argv[1]) : 64));
+  run(hub(1'000'000));
+}
