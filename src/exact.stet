@@ -27,9 +27,34 @@ pub fn total(terms: [F64]) -> F64 {
 }
 
 // Returns `target` less the sum of `coefficients[k] * x[columns[k]]`, rounded to the nearest F64.
-pub fn shortfall(target: F64, coefficients: [F64], columns: [i32], x: [F64]) -> F64 {
+// As in std's exact sum, a product under 1e-291 may first lose up to the smallest float.
+pub simd fn shortfall(target: F64, coefficients: [F64], columns: [i32], x: [F64]) -> F64 {
   require columns.size == coefficients.size
 
+  // `high` is the plain sum, and `low` adds up all that its roundings lose.
+  var high = target, low = 0.0, low_magnitude = 0.0
+  for k, coefficient in coefficients {
+    item = x[columns[k]]
+    if item == 0.0 { continue }
+
+    product = -coefficient * item
+    product_lost = (-coefficient).mul_add(item, -product)
+    (new_high, sum_lost) = two_sum(high, product)
+    high = new_high
+    low += product_lost + sum_lost
+    low_magnitude += product_lost.abs() + sum_lost.abs() + underflow_allowance
+  }
+
+  // This is more than `low` can be off by. If that can't change the rounding, the answer is known.
+  doubt = low_magnitude * F64(2 * coefficients.size + 2) * F64.epsilon()
+  if high + (low - doubt) == high + (low + doubt) { return high + low }
+  slow_shortfall(target, coefficients, columns, x)
+}
+
+// Even times epsilon, this is more than a product can lose by underflowing.
+const underflow_allowance = 1e-290
+
+fn slow_shortfall(target: F64, coefficients: [F64], columns: [i32], x: [F64]) -> F64 {
   var sum = math.ExactSum.new()
   sum.add(target)
   for k, coefficient in coefficients { sum.add_product(-coefficient, x[columns[k]]) }

@@ -25,3 +25,23 @@ test "a triple product keeps the bits that floats would drop" {
   sum.add_all([-1.0, -3.0 * e, -3.0 * e * e])
   expect sum.value() == e * e * e
 }
+
+test "a shortfall is exact, however nearly it cancels and whatever its scale" (seed: u32) {
+  var rng = random.new(seed)
+  for (scale, spread) in [(0, 1), (0, 40), (0, 400), (-500, 30), (-535, 3), (505, 5)] {
+    size = rng.below(12)
+    coefficients =
+      List.filled_by(size, _ => rng.normal().ldexp(scale + rng.between(-spread, spread)))
+    x = List.filled_by(size, _ => F64(rng.below(4)) * rng.normal().ldexp(scale))
+    columns = List.filled_by(size, at => i32(at))
+    nearest = math.exact_dot(coefficients, x)
+    for target in [0.0, nearest, nearest * (1.0 + 1e-9)] {
+      expected = -math.exact_dot(coefficients + [-1.0], x + [target])
+      found = shortfall(target, coefficients, columns, x)
+      expect found == expected or not target.is_finite() and not found.is_finite()
+    }
+  }
+}
+
+// Three floats are needed to hold this sum on the way.
+expect shortfall(1e100, [1.0, 1e-100, 1e100, -1.0], [0, 0, 0, 0], [1.0]) == -1e-100
