@@ -81,18 +81,35 @@ fn multiply_block(
   var curvature = 0.0
   for at in 0..product.size {
     row = first_row + at
-    sum = row_product(matrix.values_of(row), matrix.columns_of(row), direction)
-    product[at] = if inverse_diagonal[row] == 0.0 { 0.0 } else { sum }
+    if inverse_diagonal[row] == 0.0 {
+      product[at] = 0.0
+      continue
+    }
+
+    product[at] = row_product(matrix, row, direction)
     curvature += direction[row] * product[at]
   }
 
   curvature
 }
 
-inline fn row_product(values: [F64], columns: [i32], x: [F64]) -> F64 {
-  var sum = 0.0
-  for k, value in values { sum += value * x[columns[k]] }
-  sum
+// How many coefficients ahead to fetch. The processor's own prefetching stops at each page's end.
+const lookahead = 512
+
+// Keeps four sums, so that each addition needn't wait for the one before.
+inline fn row_product(matrix: Matrix, row: Int, x: [F64]) -> F64 {
+  (values, columns) = (matrix.values_of(row), matrix.columns_of(row))
+  ahead = matrix.row_starts[row] + lookahead
+  var sums = [0.0; 4], k = 0
+  while k + 4 <= values.size {
+    matrix.values.prefetch(ahead + k)
+    matrix.columns.prefetch(ahead + k)
+    for lane in 0..4 { sums[lane] += values[k + lane] * x[columns[k + lane]] }
+    k += 4
+  }
+
+  for rest in k..values.size { sums[0] += values[rest] * x[columns[rest]] }
+  (sums[0] + sums[1]) + (sums[2] + sums[3])
 }
 
 // The sum of a residual's squares, as they are and divided by the diagonal.
