@@ -30,6 +30,13 @@ test "many entries are sorted, whether they're crowded or spread out" {
   expect_sorts(List.filled_by(count, _ => (Index(rng.below(height)), Index(rng.below(width)))))
 }
 
+test "entries are sorted when threads share them" {
+  var rng = random.new(1)
+  expect_sorts(
+    List.filled_by(2 * min_shared + 99, _ => (Index(rng.below(999)), Index(rng.below(99))))
+  )
+}
+
 test "keys that need every digit are sorted" {
   var places = List<(Index, Index)>.filled(2 * few, (0, 0))
   for bit in 0..31 {

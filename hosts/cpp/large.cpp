@@ -78,30 +78,32 @@ static void shuffle(Entries &entries) {
   }
 }
 
-static void run(Model model) {
+static void run(const Model &model, int threads) {
   size_t size = model.expected.size();
-  shuffle(model.entries);
+  Entries entries = model.entries;
+  vector<double> rhs(size), x(size), work(sparse::work_size(size));
   sparse::Matrix matrix;
-  Cost assembly = cost_of([&] { matrix = model.entries.assemble(); });
-  std::printf("%s: %zu unknowns, %zu entries, %zu coefficients, assembled in %.2f s\n", model.name, size,
-              model.entries.values.size(), matrix.values.size(), assembly.seconds);
-  EXPECT(assembly.bytes == 0);
+  sparse::Report report;
 
   // All of the hub's error passes through one spring, which can magnify it 1,000 times in `x`.
   sparse::Options options{.relative_tolerance = 1e-9};
-  for (int threads : {1, 4}) {
-    vector<double> rhs(size), x(size), work(sparse::work_size(size));
-    sparse::Report report;
-    sparse_limit_threads(threads);
-    Cost solving = cost_of([&] { report = sparse::solve(matrix, rhs, model.fixed, x, work, options); });
-    std::printf("  thread limit %d: %lld iterations in %.2f s, error %.1e, %zu bytes allocated\n", threads,
-                static_cast<long long>(report.iterations), solving.seconds, report.error, solving.bytes);
+  sparse_limit_threads(threads);
+  Cost assembly = cost_of([&] { matrix = entries.assemble(); });
+  Cost solving = cost_of([&] { report = sparse::solve(matrix, rhs, model.fixed, x, work, options); });
+  std::printf("  threads: %d, assembly: %.2f s, %lld iterations: %.2f s, allocated: %zu bytes\n", threads,
+              assembly.seconds, static_cast<long long>(report.iterations), solving.seconds,
+              assembly.bytes + solving.bytes);
 
-    // The runtime allocates 40 KB once for its parallel loops, and 7 KB whenever it starts helpers.
-    EXPECT(solving.bytes < 64 * 1024);
-    for (size_t i = 0; i < size; i++) EXPECT(std::abs(x[i] - model.expected[i]) < 1e-5);
-    for (sparse::Fixed given : model.fixed) EXPECT(x[given.unknown] == given.value);
-  }
+  // The runtime allocates 40 KB once for its parallel loops, and 7 KB whenever it starts helpers.
+  EXPECT(assembly.bytes + solving.bytes < 64 * 1024);
+  for (size_t i = 0; i < size; i++) EXPECT(std::abs(x[i] - model.expected[i]) < 1e-5);
+  for (sparse::Fixed given : model.fixed) EXPECT(x[given.unknown] == given.value);
+}
+
+static void run(Model model) {
+  std::printf("%s: %zu unknowns, %zu entries\n", model.name, model.expected.size(), model.entries.rows.size());
+  shuffle(model.entries);
+  for (int threads : {1, 4}) run(model, threads);
 }
 
 int main(int argc, char **argv) {
