@@ -11,10 +11,51 @@ pub data Fixed { unknown: Int, value: F64 }
 
 pub data Equations { matrix: Matrix, rhs: [F64], fixed: [Fixed] }
 
+pub spec fn has_fixed_values(x: [F64], fixed: [Fixed]) -> Bool {
+  every given in fixed {
+    0 <= given.unknown < x.size and x[given.unknown] == given.value
+  }
+}
+
+// The items of `b - A x`, with 0 for each fixed unknown.
+pub spec fn Equations.residual_of(self, x: [F64]) -> [F64] {
+  range_list(0, x.size).map(row => {
+    if @fixed.any(given => given.unknown == row) { 0.0 } else { @row_error(row, x) }
+  })
+}
+
+pub spec fn Equations.error_of(self, x: [F64]) -> F64 { vectors.length(@residual_of(x)) }
+
+// The vector that has the fixed values, and 0 for each free unknown.
+pub spec fn at_rest(fixed: [Fixed], size: Int) -> [F64] {
+  range_list(0, size).map(row => last_fixed_value(fixed, row, 0.0))
+}
+
+// The last value that `fixed` gives an unknown, if it gives any.
+spec fn last_fixed_value(fixed: [Fixed], unknown: Int, otherwise: F64) -> F64 {
+  last = fixed.last() else return otherwise
+  if last.unknown == unknown {
+    last.value
+  } else {
+    last_fixed_value(fixed[..fixed.size - 1], unknown, otherwise)
+  }
+}
+
 // Gives each fixed unknown its value. One may be listed twice, as where two edges of a mesh meet,
 // but not with different values.
 pub fn impose(fixed: [Fixed], edit x: [F64]) fails Problem {
+  claim if succeeds { has_fixed_values(x, fixed) }
+  claim if succeeds {
+    every row in 0..x.size {
+      identical(x[row], last_fixed_value(fixed, row, (old x)[row]))
+    }
+  }
+
   for position, given in fixed {
+    invariant every row in 0..x.size {
+      identical(x[row], last_fixed_value(fixed[..position], row, (old x)[row]))
+    }
+
     if not 0 <= given.unknown < x.size { fail :fixed_outside(position) }
     if not given.value.is_finite() { fail :fixed_not_finite(position) }
     x[given.unknown] = given.value
@@ -39,6 +80,10 @@ pub fn Equations.row_error(self, row: Int, x: [F64]) -> F64 {
 
 // Sets `residual` to `b - A x`, with 0 for each fixed unknown, and returns its length.
 pub fn Equations.measure_error(self, x: [F64], edit residual: [F64]) -> F64 {
+  require residual.size == x.size
+  claim identical(residual, @residual_of(x))
+  claim identical(result, @error_of(x))
+
   residual.parallel_chunks(Blocks.of(residual.size).size, (first, edit block) => {
     for at in 0..block.size { block[at] = @row_error(first + at, x) }
   })

@@ -28,8 +28,8 @@ pub fn run(
   edit direction: [F64],
   edit product: [F64],
 ) -> Run {
-  require max_iterations >= 0
-  claim 0 <= result.iterations <= max_iterations
+  require max_iterations > 0
+  claim 1 <= result.iterations <= max_iterations
 
   correction.fill(0.0)
   for row in 0..direction.size { direction[row] = inverse_diagonal[row] * residual[row] }

@@ -1,7 +1,7 @@
 // Solves the equations by repeated improvement: it measures the error from the matrix, has
 // conjugate gradients propose a correction, and measures again.
 
-import ./equations { Equations, impose }
+import ./equations { Equations, at_rest, has_fixed_values, impose }
 import ./gradients
 import ./problem { Item, Problem, Report, expect_at_least, expect_size }
 import ./suitability
@@ -29,6 +29,23 @@ pub data Options {
 // scratch, except that some problems leave a vector at its start.
 export fn solve(equations: Equations, options: Options, edit x: [F64], edit work: [F64]) -> Report
     fails Problem {
+  claim if fails { identical(x, old x) }
+  claim if succeeds { has_fixed_values(x, equations.fixed) }
+  claim if succeeds { identical(result.error, equations.error_of(x)) }
+
+  claim if succeeds {
+    result.error <= result.tolerance and result.tolerance.is_finite()
+  }
+
+  claim if succeeds {
+    identical(result.tolerance, options.tolerance_for(equations, x.size))
+  }
+
+  // No single equation is left further off than the tolerance, however the errors are combined.
+  tested claim if succeeds {
+    every item in equations.residual_of(x) { item.abs() <= result.tolerance }
+  }
+
   options.check()
   equations.matrix.check()
   size = equations.matrix.size()
@@ -61,6 +78,10 @@ export fn solve(equations: Equations, options: Options, edit x: [F64], edit work
   report
 }
 
+spec fn Options.tolerance_for(self, equations: Equations, size: Int) -> F64 {
+  max(@absolute_tolerance, @relative_tolerance * equations.error_of(at_rest(equations.fixed, size)))
+}
+
 fn Options.check(self) fails Problem {
   if not is_tolerance(@relative_tolerance) { fail :bad_option(:relative_tolerance) }
   if not is_tolerance(@absolute_tolerance) { fail :bad_option(:absolute_tolerance) }
@@ -80,6 +101,11 @@ fn prepare(
   edit inverse_diagonal: [F64],
   edit residual: [F64],
 ) -> F64 fails Problem {
+  claim if succeeds { result.is_finite() }
+  claim if succeeds {
+    identical(result, options.tolerance_for(equations, attempt.size))
+  }
+
   attempt.fill(0.0)
   impose(equations.fixed, edit attempt)
   suitability.invert_diagonal(equations, edit inverse_diagonal)
@@ -113,8 +139,19 @@ fn improve(
   edit direction: [F64],
   edit product: [F64],
 ) -> Report fails Problem {
+  require max_iterations >= 0
+  claim if succeeds { has_fixed_values(attempt, equations.fixed) }
+  claim if succeeds { identical(result.error, equations.error_of(attempt)) }
+
+  claim if succeeds {
+    result.error <= tolerance and identical(result.tolerance, tolerance)
+  }
+
   var iterations = 0, last_error = F64.infinity()
   loop {
+    invariant 0 <= iterations <= max_iterations
+    decreases max_iterations - iterations
+
     impose(equations.fixed, edit attempt)
     error = equations.measure_error(attempt, edit residual)
     report = Report { error, tolerance, iterations }
