@@ -193,3 +193,44 @@ test "a singular matrix is solved if the loads balance" {
   _ = job.solve()
   expect (job.x[2] - job.x[0]).is_near(2.0, 1e-7)
 }
+
+// What a careless caller might write into one of a sound solve's arguments.
+type Position = Int where 0 <= it < 7
+
+type Damage =
+  | row_start(Position, Int)
+  | column(Position, i32)
+  | coefficient(Position, F64)
+  | diagonal(Position, F64)
+  | load(Position, F64)
+  | guess(Position, F64)
+  | fix(Fixed)
+  | tolerances(F64, F64, F64)
+
+type Damages = List<Damage> where it.size <= 4
+
+test "whatever a solve is given, it returns a finite answer or keeps the guess" (damages: Damages) {
+  var job = Job(chain(7, grounding: 0.5), List.filled(7, 1.0))
+  for damage in damages {
+    match damage {
+      :row_start(at, start) => job.sample.row_starts[at + 1] = start
+      :column(at, column) => job.sample.columns[at] = column
+      :coefficient(at, value) => job.sample.values[at] = value
+      :diagonal(row, value) => job.sample.values[3 * row] = value
+      :load(row, value) => job.rhs[row] = value
+      :guess(row, value) => job.x[row] = value
+      :fix(given) => job.fixed.push(given)
+      :tolerances(relative_tolerance, absolute_tolerance, symmetry_tolerance) => {
+        job.options = Options { relative_tolerance, absolute_tolerance, symmetry_tolerance }
+      }
+    }
+  }
+
+  guess = job.x.map(item => item.bits())
+  _ = job.solve() catch _ {
+    expect job.x.map(item => item.bits()) == guess
+    return
+  }
+
+  expect job.x.all(item => item.is_finite())
+}
