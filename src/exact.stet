@@ -12,7 +12,8 @@ inline fn two_sum(a: F64, b: F64) -> (F64, F64) {
 
 // Returns the exact sum of the terms, rounded to the nearest F64.
 pub fn total(terms: [F64]) -> F64 {
-  tested claim if terms.all(term => term.is_finite()) { result == math.exact_sum(terms) }
+  tested claim result.is_nan() or result == math.exact_sum(terms)
+  tested claim result.is_nan() == math.exact_sum(terms).is_nan()
 
   // Two floats nearly always hold the sum exactly, and they're far quicker than std's wide sum.
   var high = 0.0, low = 0.0

@@ -30,6 +30,7 @@ pub data Options {
 export fn solve(equations: Equations, options: Options, edit x: [F64], edit work: [F64]) -> Report
     fails Problem {
   claim if fails { identical(x, old x) }
+  claim if fails problem { suitability.is_borne_out(problem, equations.matrix) }
   claim if succeeds { has_fixed_values(x, equations.fixed) }
   claim if succeeds { identical(result.error, equations.error_of(x)) }
 

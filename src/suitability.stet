@@ -9,9 +9,30 @@ import ./exact
 import ./matrix { Matrix }
 import ./problem { Asymmetry, Diagonal, Direction, Problem }
 
+// What a problem says of single coefficients is what the matrix holds, and it does rule the matrix
+// out. This is silent on the other kinds of problem.
+pub spec fn is_borne_out(problem: Problem, matrix: Matrix) -> Bool {
+  match problem {
+    :diagonal_not_positive(found) =>
+      identical(found.value, matrix.at(found.row, found.row)) and not (found.value > 0.0)
+    :not_symmetric(pair) => is_asymmetry(pair, matrix)
+    else => true
+  }
+}
+
+spec fn is_asymmetry(pair: Asymmetry, matrix: Matrix) -> Bool {
+  pair.value != pair.mirror
+    and identical(pair.mirror, matrix.at(pair.column, pair.row))
+    and any k, column in matrix.columns_of(pair.row) {
+      column == pair.column and identical(pair.value, matrix.values_of(pair.row)[k])
+    }
+}
+
 // Computes the preconditioner, which is 1 over each diagonal coefficient. A fixed unknown gets 0,
 // and no free one can, so this is also how the solver tells them apart.
 pub fn invert_diagonal(equations: Equations, edit inverse: [F64]) fails Problem {
+  claim if fails problem { is_borne_out(problem, equations.matrix) }
+
   inverse.fill(1.0)
   for given in equations.fixed { inverse[given.unknown] = 0.0 }
 
@@ -27,6 +48,8 @@ pub fn invert_diagonal(equations: Equations, edit inverse: [F64]) fails Problem 
 // the geometric mean of their two diagonal coefficients. Measured against the coefficient itself,
 // one that should have canceled to zero would never pass.
 pub fn check_symmetry(matrix: Matrix, inverse_diagonal: [F64], tolerance: F64) fails Problem {
+  claim if fails problem { is_borne_out(problem, matrix) }
+
   // The loop doesn't fail by itself, since it would then allocate room for each block's failure.
   blocks = Blocks.of(inverse_diagonal.size)
   var found: [Asymmetry?; max_blocks] = [none; max_blocks]
@@ -43,6 +66,8 @@ pub fn check_symmetry(matrix: Matrix, inverse_diagonal: [F64], tolerance: F64) f
 }
 
 fn find_asymmetry(matrix: Matrix, row: Int, inverse_diagonal: [F64], tolerance: F64) -> Asymmetry? {
+  claim if result is some(pair) { is_asymmetry(pair, matrix) }
+
   if inverse_diagonal[row] == 0.0 { return none }
 
   values = matrix.values_of(row)
