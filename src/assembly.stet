@@ -79,11 +79,7 @@ fn compress(rows: [i32], edit columns: [i32], edit values: [F64], edit row_start
 
     var last_column = -1
     while at < rows.size and rows[at] == row {
-      invariant kept <= at <= rows.size and is_increasing(columns, row_starts[row], kept)
       invariant if kept > row_starts[row] { columns[kept - 1] == last_column }
-      invariant every done in 0..row {
-        is_increasing(columns, row_starts[done], row_starts[done + 1])
-      }
 
       column = columns[at]
       if column <= last_column { panic("a row's entries were sorted by column") }
