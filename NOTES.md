@@ -19,3 +19,24 @@
 5. A failed solve leaves my starting guess as it was.
 6. If I'm told that my matrix is unsuitable, the evidence is true and I can check it myself.
 7. The memory is mine: however large the system, the library works in my arrays and keeps no copy.
+
+## Other rules that a user would notice
+- Rows and columns count from 0 and are 32-bit. The number of entries isn't limited to 32 bits.
+- The assembled matrix doesn't depend on the order of the entries, so symmetric entries give an
+  exactly symmetric matrix.
+- Entries that add up to zero keep their place. Ones whose sum overflows become an infinity, which
+  `solve` refuses and names.
+- `solve` takes compressed rows from any source, and checks them on every call.
+- An unknown may be fixed twice at equal values, but not at different ones. 0 and -0 count as equal,
+  and the later one is kept.
+- A fixed unknown's load and guess are ignored, even if they're NaN. Its row and column have to be
+  finite, but needn't be symmetric or have a diagonal.
+- Symmetry and the diagonal are checked first, even if the guess is already good enough. An
+  indefinite or singular matrix is only reported if the iteration meets the evidence. Otherwise, as
+  when a loose body's loads balance, the solve can succeed, with one of the solutions.
+- "Singular to within rounding" means that `|v' A v|` is at most 32 epsilons times `v' D v`, where D
+  is the diagonal.
+- If zero for every free unknown is an exact solution, that's the answer. Otherwise a guess that's
+  already within the tolerance comes back with only its fixed unknowns changed.
+- Each row's error is exact but for one rounding, except that a product under 1e-291 may be off by
+  the smallest double.

@@ -1,2 +1,94 @@
 # sparse
-Assembles and solves sparse systems of equations for a C++ program. SPEC.md says what it has to do.
+A library for C++ programs that assembles sparse systems of equations and solves them. It turns
+unordered entries into compressed rows inside your arrays, and solves by conjugate gradients,
+preconditioned by the diagonal. You get the solution with its remaining error, or the reason why not.
+
+```cpp
+#include <cstdio>
+#include <vector>
+#include "sparse.hpp"
+
+int main() {
+  // Two springs in a line, which share unknown 1. Entries may come in any order, and may repeat.
+  std::vector<int32_t> rows = {1, 1, 2, 2, 0, 0, 1, 1};
+  std::vector<int32_t> columns = {1, 2, 1, 2, 0, 1, 0, 1};
+  std::vector<double> values = {2, -2, -2, 2, 4, -4, -4, 4};
+  std::vector<int64_t> row_starts(3 + 1);
+
+  std::vector<double> loads = {0, 0, 1}, x(3), work(sparse::work_size(3));
+  std::vector<sparse::Fixed> fixed = {{.unknown = 0, .value = 0.5}};
+  try {
+    sparse::Matrix matrix = sparse::assemble(rows, columns, values, row_starts);
+    sparse::Report report = sparse::solve(matrix, loads, fixed, x, work, {.relative_tolerance = 1e-10});
+    std::printf("%g %g %g, error %g\n", x[0], x[1], x[2], report.error);  // 0.5 0.75 1.25
+  } catch (const sparse::Failure &failure) {
+    std::puts(failure.what());
+  }
+}
+```
+Save that as springs.cpp, and build it:
+```sh
+stet release sparse.stet --lib c -o out
+cc -O2 -c out/sparse_rt.c -o out/sparse_rt.o
+c++ -std=c++20 -O2 -Iout -Ihosts/cpp springs.cpp out/sparse_rt.o out/libsparse.a -pthread -o out/springs
+out/springs
+```
+hosts/cpp/sparse.hpp is the interface, and hosts/cpp/plate.cpp is a fuller caller, which draws the
+temperatures in a heated plate. `sh test/hosts.sh` builds and runs it, and the C++ tests.
+
+## Solving
+Give both triangles of the matrix. `x` holds your starting guess, and then the solution. The matrix
+isn't changed, so it can serve many loads and sets of fixed unknowns, on several threads at once.
+
+The *error* is the Euclidean length of `b - A x` over the free unknowns. It has to be within
+`absolute_tolerance` (0 by default), or within `relative_tolerance` (1e-8) times the error that there
+is when every free unknown is 0. In an ill-conditioned system, `x` can be much further off than that.
+
+A `sparse::Failure` has a sentence in `what()`, and the facts in `problem`:
+
+| `problem.kind` is `sparse_Problem_`… | Meaning | Evidence |
+|-|-|-|
+| `not_symmetric` | Two mirrored coefficients differ by more than `symmetry_tolerance` (1e-10) allows | Their place and values |
+| `diagonal_not_positive` | The matrix isn't positive definite | The row and its value |
+| `indefinite` | The same | `work` starts with a vector `v` for which `v' A v` is negative |
+| `singular` | Something isn't held in place, or is held too weakly for doubles to tell | `work` starts with a `v` for which `v' A v` is 0 to within rounding |
+| `out_of_iterations` | `max_iterations` (10,000) wasn't enough | The error, and `work` starts with the last attempt |
+| `stalled` | Rounding keeps the error above the tolerance | The same |
+| `overflowed` | A number was too large for a double | |
+
+The other kinds name a bad argument, and the generated sparse.h lists them. If an array that a call
+writes overlaps another argument, it throws `std::logic_error` and does nothing.
+
+## Time and memory
+Assembly needs no extra array, and solving needs `work`, of six doubles for each unknown. Large calls
+use every core, unless you call `sparse_limit_threads(n)`, and give the same bits on any number of
+them. The threads take their stacks and some 50 KB of heap, whatever the size of the system. Leave
+a call a little over 1 MB of stack.
+
+These times are from a Xeon, for a cube of a million unknowns (`dist/large 100`, after test/hosts.sh).
+
+| | 1 thread | 4 threads |
+|-|-|-|
+| Assembling 64 million shuffled entries into 27 million coefficients | 2.4 s | 1.4 s |
+| Solving, in 201 iterations | 5.1 s | 1.7 s |
+
+## What's proved
+These hold of every call that returns.
+- Assembly accepts exactly those entries that are finite and inside the matrix, in arrays of matching
+  sizes. If it refuses, it changes nothing.
+- A solve that succeeds reports the error that's recomputed from your matrix and the `x` that you
+  get, and that's within the tolerance that your options ask for. The arithmetic for one row's error,
+  and for the length, is only tested.
+- After a solve that succeeds, each fixed unknown equals the value that you gave.
+- A solve that fails leaves `x` as it was.
+- A coefficient that's reported as asymmetric does differ from its mirror image, and a diagonal that's
+  reported as not positive isn't. Looking a coefficient up is only tested.
+
+**Checked on every call:** each assembled row lists its columns in increasing order, once each. It's
+proved that assembly returns no other rows, but that rests on a check of the sort's output, which
+stops the call if it fails. The sort itself is only tested.
+
+**Only tested:** that each coefficient is the exact sum of its entries, rounded once; that suitable
+systems do get solved, as dense elimination solves them; that unsuitable ones are noticed, and only
+among the free unknowns; the evidence for `indefinite` and `singular`; that bad input causes no panic;
+the use of memory and threads; and the C++ header.
