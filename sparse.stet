@@ -1,4 +1,10 @@
 // Assembles sparse systems of equations inside the caller's arrays, and solves them.
+//
+// The library exports `assemble`, `solve` and `explain`, from the three modules below. Each has its
+// claims at its top. hosts/cpp/sparse.hpp wraps them for C++.
+
+pub module
 
 import ./src/assembly
+import ./src/problem
 import ./src/solver
