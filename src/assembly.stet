@@ -1,7 +1,6 @@
 // Turns unordered entries into compressed rows, inside the arrays that hold them.
 
-import ./entries
-import ./exact
+import ./compression
 import ./problem { Entry, Problem, expect_at_least, expect_size }
 
 // Assembles a square matrix, and returns how many coefficients it has. Entry `k` is `values[k]` at
@@ -15,7 +14,7 @@ export fn assemble(
   edit values: [F64],
   edit row_starts: [Int],
 ) -> Int fails Problem {
-  claim if succeeds {
+  tested claim if succeeds {
     has_ordered_rows(row_starts, columns) and row_starts.last() == result
   }
 
@@ -28,8 +27,10 @@ export fn assemble(
   }
 
   check_entries(rows, columns, values, row_starts.size)
-  entries.sort(edit rows, edit columns, edit values)
-  compress(rows, edit columns, edit values, edit row_starts)
+  count = compression.compress(edit rows, edit columns, edit values, 0, edit row_starts[1..])
+  row_starts[0] = 0
+  for row in 1..row_starts.size { row_starts[row] += row_starts[row - 1] }
+  count
 }
 
 // The rows follow one another from the start of `columns`, and each lists its columns in increasing
@@ -61,40 +62,4 @@ fn check_entries(rows: [i32], columns: [i32], values: [F64], start_count: Size) 
     entry = Entry { position, row, column: columns[position], value: values[position] }
     entry.check(start_count - 1)
   }
-}
-
-// Replaces each run of sorted entries at one place by their sum, and returns how many are left.
-fn compress(rows: [i32], edit columns: [i32], edit values: [F64], edit row_starts: [Int]) -> Int {
-  require columns.size == rows.size, values.size == rows.size, row_starts.size > 0
-  claim has_ordered_rows(row_starts, columns) and row_starts.last() == result
-
-  var at = 0, kept = 0
-  row_starts[0] = 0
-  for row in 0..row_starts.size - 1 {
-    invariant 0 <= kept <= at <= rows.size and row_starts[0] == 0 and row_starts[row] == kept
-    invariant every done in 0..row {
-      row_starts[done + 1] <= kept
-        and is_increasing(columns, row_starts[done], row_starts[done + 1])
-    }
-
-    var last_column = -1
-    while at < rows.size and rows[at] == row {
-      invariant if kept > row_starts[row] { columns[kept - 1] == last_column }
-
-      column = columns[at]
-      if column <= last_column { panic("a row's entries were sorted by column") }
-
-      var end = at + 1
-      while end < rows.size and rows[end] == row and columns[end] == column { end += 1 }
-
-      columns[kept] = column
-      values[kept] = exact.total(values[at..end])
-      (at, kept, last_column) = (end, kept + 1, Int(column))
-    }
-
-    row_starts[row + 1] = kept
-  }
-
-  if at != rows.size { panic("the entries were sorted by row") }
-  kept
 }

@@ -10,21 +10,31 @@ inline fn two_sum(a: F64, b: F64) -> (F64, F64) {
   (sum, (a - (sum - from_b)) + (b - from_b))
 }
 
+// A running sum in two floats. They nearly always hold it exactly, and they're far quicker than
+// std's wide sum.
+pub data PairSum { high: F64 = 0.0, low: F64 = 0.0 }
+
+// Returns what was lost in adding the term, so the sum is exact as long as that's always 0.
+pub inline fn PairSum.add(edit self, term: F64) -> F64 {
+  (high, carry) = two_sum(@high, term)
+  (low, lost) = two_sum(@low, carry)
+  (@high, @low) = (high, low)
+  lost
+}
+
+pub inline fn PairSum.value(self) -> F64 { @high + @low }
+
 // Returns the exact sum of the terms, rounded to the nearest F64.
 pub fn total(terms: [F64]) -> F64 {
   tested claim result.is_nan() or result == math.exact_sum(terms)
   tested claim result.is_nan() == math.exact_sum(terms).is_nan()
 
-  // Two floats nearly always hold the sum exactly, and they're far quicker than std's wide sum.
-  var high = 0.0, low = 0.0
+  var sum = PairSum {}
   for term in terms {
-    (new_high, carry) = two_sum(high, term)
-    (new_low, lost) = two_sum(low, carry)
-    if lost != 0.0 { return math.exact_sum(terms) }
-    (high, low) = (new_high, new_low)
+    if sum.add(term) != 0.0 { return math.exact_sum(terms) }
   }
 
-  high + low
+  sum.value()
 }
 
 // Returns `target` less the sum of `coefficients[k] * x[columns[k]]`, rounded to the nearest F64.

@@ -1,0 +1,261 @@
+// Compresses valid entries into rows, in place.
+//
+// The entries are dealt into buckets of neighboring rows, until a bucket fits in a buffer that
+// stays in the cache. It's copied there row by row, and each row is merged on its way back.
+
+import hint
+import ./entries
+import ./exact
+import ./merging { Merger, max_row_entries }
+
+// Moves the coefficients to the start of `columns` and `values`, and returns how many there are.
+// The entries' rows have to be those from `first_row` on that `lengths` has an item for, and each
+// item is set to its row's number of coefficients.
+pub fn compress(
+  edit rows: [i32],
+  edit columns: [i32],
+  edit values: [F64],
+  first_row: Int,
+  edit lengths: [Int],
+) -> Int {
+  // A buffer has to be zeroed, which for a small matrix would take longer than the work.
+  if rows.size <= small_buffer {
+    compress_with<small_buffer>(edit rows, edit columns, edit values, first_row, edit lengths)
+  } else {
+    compress_with<large_buffer>(edit rows, edit columns, edit values, first_row, edit lengths)
+  }
+}
+
+const small_buffer = 512
+const large_buffer = 1 << 15
+
+type Buffer<size> { columns: [i32; size], values: [F64; size] }
+
+fn compress_with<size>(
+  edit rows: [i32],
+  edit columns: [i32],
+  edit values: [F64],
+  first_row: Int,
+  edit lengths: [Int],
+) -> Int {
+  hint.no_inline()
+
+  var buffer = Buffer<size> { columns: [0; size], values: [0.0; size] }, merger = Merger.new()
+  compress_bucket(
+    Bucket { start: 0, end: rows.size, first_row, kept: 0 },
+    edit rows,
+    edit columns,
+    edit values,
+    edit lengths,
+    edit buffer,
+    edit merger,
+  )
+}
+
+// The entries at `start..end`. The `kept` coefficients of earlier buckets are at the arrays' start.
+data Bucket { start: Int, end: Int, first_row: Int, kept: Int }
+
+// Adds a bucket's coefficients to those that are kept, and returns how many there then are. Each
+// level of the recursion has at most half the rows of the one before, so it's shallow.
+fn compress_bucket<size>(
+  bucket: Bucket,
+  edit rows: [i32],
+  edit columns: [i32],
+  edit values: [F64],
+  edit lengths: [Int],
+  edit buffer: Buffer<size>,
+  edit merger: Merger,
+) -> Int {
+  Bucket { start, end, first_row, .. } = bucket
+  if end - start <= size {
+    group_by_row(
+      rows[start..end],
+      columns[start..end],
+      values[start..end],
+      first_row,
+      edit lengths,
+      edit buffer.columns,
+      edit buffer.values,
+    )
+
+    return bucket.kept + merge_rows(
+      buffer.columns,
+      buffer.values,
+      edit rows[bucket.kept..],
+      edit columns[bucket.kept..],
+      edit values[bucket.kept..],
+      edit lengths,
+      edit merger,
+    )
+  }
+
+  if lengths.size == 1 {
+    lengths[0] = compress_long_row(
+      start - bucket.kept,
+      edit rows[bucket.kept..end],
+      edit columns[bucket.kept..end],
+      edit values[bucket.kept..end],
+    )
+
+    return bucket.kept + lengths[0]
+  }
+
+  // The buckets are meant to be well within the buffer, since they're seldom even.
+  wanted = min((end - start).ceil_div(size / 2), max_buckets)
+  shift = Shift(min(u64((lengths.size - 1) / wanted).bit_width(), 31))
+  count = ((lengths.size - 1) >> shift) + 1
+  ends =
+    deal(edit rows[start..end], edit columns[start..end], edit values[start..end], first_row, shift)
+
+  var kept = bucket.kept, from = start
+  for k in 0..count {
+    kept = compress_bucket(
+      Bucket { start: from, end: start + ends[k], first_row: first_row + (k << shift), kept },
+      edit rows,
+      edit columns,
+      edit values,
+      edit lengths.chunk_up_to(k, 1 << shift),
+      edit buffer,
+      edit merger,
+    )
+    from = start + ends[k]
+  }
+
+  kept
+}
+
+const max_buckets = 256
+
+type Shift = Int where 0 <= it <= 31
+
+// Puts the entries in buckets of `1 << shift` rows each, and returns where each bucket ends.
+fn deal(
+  edit rows: [i32],
+  edit columns: [i32],
+  edit values: [F64],
+  first_row: Int,
+  shift: Shift,
+) -> [Int; max_buckets] {
+  require columns.size == rows.size, values.size == rows.size, 0 <= first_row < 1 << 31
+
+  // Neighboring entries are often in one bucket, and with one count each would wait for the last.
+  var counts = [[0; max_buckets]; 4]
+  for at, row in rows {
+    rows.prefetch(at + 512)
+    counts[at & 3][(Int(row) - first_row) >> shift] += 1
+  }
+
+  var ends = [0; max_buckets], next = [0; max_buckets], total = 0
+  for bucket in 0..max_buckets {
+    next[bucket] = total
+    for lane in 0..4 { total += counts[lane][bucket] }
+    ends[bucket] = total
+  }
+
+  // Each swap sends one entry to its bucket for good. The entry that comes back is left for a later
+  // round, since following it at once would make each swap wait for the one before.
+  var unplaced = rows.size
+  while unplaced > 0 {
+    for bucket, end in ends {
+      start = next[bucket]
+      for at in start..end {
+        home = (Int(rows[at]) - first_row) >> shift
+        to = next[home]
+        next[home] = to + 1
+        rows.prefetch(to + 16)
+        columns.prefetch(to + 16)
+        values.prefetch(to + 8)
+        rows.swap(at, to)
+        columns.swap(at, to)
+        values.swap(at, to)
+      }
+
+      unplaced -= end - start
+    }
+  }
+
+  ends
+}
+
+// Copies the entries in order of their rows, and sets `ends` to where each row's end.
+fn group_by_row(
+  rows: [i32],
+  columns: [i32],
+  values: [F64],
+  first_row: Int,
+  edit ends: [Int],
+  edit grouped_columns: [i32],
+  edit grouped_values: [F64],
+) {
+  require columns.size == rows.size, values.size == rows.size, 0 <= first_row < 1 << 31
+
+  ends.fill(0)
+  for row in rows { ends[row - first_row] += 1 }
+
+  var total = 0
+  for edit end in ends { total += replace(edit end, total) }
+
+  for at, row in rows {
+    to = ends[row - first_row]
+    ends[row - first_row] = to + 1
+    grouped_columns[to] = columns[at]
+    grouped_values[to] = values[at]
+  }
+}
+
+// Merges each row of the grouped entries into the start of `columns` and `values`, and replaces
+// where it ends by its length. Returns the number of coefficients.
+simd fn merge_rows(
+  grouped_columns: [i32],
+  grouped_values: [F64],
+  edit scratch: [i32],
+  edit columns: [i32],
+  edit values: [F64],
+  edit ends: [Int],
+  edit merger: Merger,
+) -> Int {
+  var start = 0, kept = 0
+  for edit end in ends {
+    (row_columns, row_values) = (grouped_columns[start..end], grouped_values[start..end])
+    edit to_columns = columns[kept..kept + row_columns.size]
+    edit to_values = values[kept..kept + row_columns.size]
+    length = if row_columns.size <= max_row_entries {
+      merger.merge(row_columns, row_values, edit to_columns, edit to_values)
+    } else {
+      to_columns.copy_from(row_columns)
+      to_values.copy_from(row_values)
+      compress_long_row(0, edit scratch[..row_columns.size], edit to_columns, edit to_values)
+    }
+
+    start = replace(edit end, length)
+    kept += length
+  }
+
+  kept
+}
+
+// Sorts one row's entries, which are those from `start` on, and moves their sums to the arrays'
+// start. Returns how many sums there are.
+fn compress_long_row(
+  start: Int,
+  edit scratch: [i32],
+  edit columns: [i32],
+  edit values: [F64],
+) -> Int {
+  hint.no_inline()
+
+  scratch[start..].fill(0)
+  entries.sort(edit scratch[start..], edit columns[start..], edit values[start..])
+
+  var at = start, kept = 0
+  while at < columns.size {
+    var end = at + 1
+    while end < columns.size and columns[end] == columns[at] { end += 1 }
+
+    columns[kept] = columns[at]
+    values[kept] = exact.total(values[at..end])
+    (at, kept) = (end, kept + 1)
+  }
+
+  kept
+}
