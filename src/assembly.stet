@@ -1,5 +1,7 @@
 // Turns unordered entries into compressed rows, inside the arrays that hold them.
 
+import parallel
+import ./blocks { max_blocks }
 import ./compression
 import ./problem { Entry, Problem, expect_at_least, expect_size }
 
@@ -58,8 +60,41 @@ fn check_entries(rows: [i32], columns: [i32], values: [F64], start_count: Size) 
   expect_size(:values, values.size, rows.size)
   expect_at_least(:row_starts, start_count, 1)
 
+  if are_all_sound(rows, columns, values, start_count - 1) { return }
+
   for position, row in rows {
     entry = Entry { position, row, column: columns[position], value: values[position] }
     entry.check(start_count - 1)
   }
+}
+
+// Checks the entries on all threads, without saying which is at fault.
+fn are_all_sound(rows: [i32], columns: [i32], values: [F64], size: Size) -> Bool {
+  require columns.size == rows.size, values.size == rows.size
+  tested claim result == are_valid(rows, columns, values, size)
+
+  block_size = max(rows.size.ceil_div(max_blocks), 1 << 16)
+  var is_sound = [true; max_blocks]
+  parallel.each_index(rows.size.ceil_div(block_size), k => {
+    is_sound[k] = are_sound(
+      rows.chunk_up_to(k, block_size),
+      columns.chunk_up_to(k, block_size),
+      values.chunk_up_to(k, block_size),
+      size,
+    )
+  })
+
+  is_sound.all(verdict => verdict)
+}
+
+simd fn are_sound(rows: [i32], columns: [i32], values: [F64], size: Size) -> Bool {
+  require columns.size == rows.size, values.size == rows.size
+
+  var faults = 0
+  for at, row in rows {
+    is_inside = (0 <= row) & (row < size) & (0 <= columns[at]) & (columns[at] < size)
+    faults += Int(not (is_inside & values[at].is_finite()))
+  }
+
+  faults == 0
 }

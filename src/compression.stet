@@ -1,11 +1,14 @@
 // Compresses valid entries into rows, in place.
 //
-// The entries are dealt into buckets of neighboring rows, until a bucket fits in a buffer that
-// stays in the cache. It's copied there row by row, and each row is merged on its way back.
+// They're first halved a few times, to share them among threads. Each thread deals its own into
+// buckets of neighboring rows, until a bucket fits in a buffer that stays in the cache. It's copied
+// there row by row, and each row is merged on its way back.
 
 import hint
+import parallel
 import ./entries
 import ./exact
+import ./halving
 import ./merging { Merger, max_row_entries }
 
 // Moves the coefficients to the start of `columns` and `values`, and returns how many there are.
@@ -17,12 +20,82 @@ pub fn compress(
   edit values: [F64],
   first_row: Int,
   edit lengths: [Int],
+  halvings: Int = default_halvings,
 ) -> Int {
   // A buffer has to be zeroed, which for a small matrix would take longer than the work.
   if rows.size <= small_buffer {
-    compress_with<small_buffer>(edit rows, edit columns, edit values, first_row, edit lengths)
-  } else {
-    compress_with<large_buffer>(edit rows, edit columns, edit values, first_row, edit lengths)
+    return compress_with<small_buffer>(
+      edit rows,
+      edit columns,
+      edit values,
+      first_row,
+      edit lengths,
+    )
+  }
+
+  if halvings == 0 or rows.size < min_shared or lengths.size == 1 {
+    return compress_with<large_buffer>(
+      edit rows,
+      edit columns,
+      edit values,
+      first_row,
+      edit lengths,
+    )
+  }
+
+  last_row = min(first_row + lengths.size - 1, Int(i32.max_value()))
+  pivot = halving.middle_row(rows, i32(min(first_row + 1, last_row)), i32(last_row))
+  cut = halving.halve(edit rows, edit columns, edit values, pivot)
+  (low, high) = rows.edit_split(cut, (edit low_rows, edit high_rows) => {
+    columns.edit_split(cut, (edit low_columns, edit high_columns) => {
+      values.edit_split(cut, (edit low_values, edit high_values) => {
+        lengths.edit_split(pivot - first_row, (edit low_lengths, edit high_lengths) => {
+          parallel.both_complete(
+            () => compress(
+              edit low_rows,
+              edit low_columns,
+              edit low_values,
+              first_row,
+              edit low_lengths,
+              halvings - 1,
+            ),
+            () => compress(
+              edit high_rows,
+              edit high_columns,
+              edit high_values,
+              pivot,
+              edit high_lengths,
+              halvings - 1,
+            ),
+          )
+        })
+      })
+    })
+  })
+
+  move_down(edit columns[low..cut + high], cut - low)
+  move_down(edit values[low..cut + high], cut - low)
+  low + high
+}
+
+// Each halving doubles the threads that can work, but is one more pass over shuffled entries.
+const default_halvings = 2
+
+// Fewer entries than this aren't worth sharing with another thread.
+const min_shared = 1 << 16
+
+// Moves the items from `gap` on to the start.
+fn move_down<T: Plain>(edit items: [T], gap: Int) {
+  if gap < min_shared { return items.copy_items(gap, 0, items.size - gap) }
+
+  // No more than the gap holds can be moved at once, or one thread could overwrite another's items.
+  for start in gap..items.size by gap {
+    items.edit_split(start, (edit front, edit back) => {
+      moved = back.first_items(gap)
+      front[start - gap..][..moved.size].parallel_chunks(1 << 15, (at, edit chunk) => {
+        chunk.copy_from(moved[at..at + chunk.size])
+      })
+    })
   }
 }
 
