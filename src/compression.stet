@@ -6,6 +6,7 @@
 
 import hint
 import parallel
+import ./dealing { Bands }
 import ./entries
 import ./exact
 import ./halving
@@ -100,7 +101,7 @@ fn move_down<T: Plain>(edit items: [T], gap: Int) {
 }
 
 const small_buffer = 512
-const large_buffer = 1 << 15
+const large_buffer = 40_000
 
 type Buffer<size> { columns: [i32; size], values: [F64; size] }
 
@@ -129,7 +130,7 @@ fn compress_with<size>(
 data Bucket { start: Int, end: Int, first_row: Int, kept: Int }
 
 // Adds a bucket's coefficients to those that are kept, and returns how many there then are. Each
-// level of the recursion has at most half the rows of the one before, so it's shallow.
+// level of the recursion has about half the rows or fewer, so it's shallow.
 fn compress_bucket<size>(
   bucket: Bucket,
   edit rows: [i32],
@@ -141,7 +142,7 @@ fn compress_bucket<size>(
 ) -> Int {
   Bucket { start, end, first_row, .. } = bucket
   if end - start <= size {
-    group_by_row(
+    dealing.group_by_row(
       rows[start..end],
       columns[start..end],
       values[start..end],
@@ -174,106 +175,26 @@ fn compress_bucket<size>(
   }
 
   // The buckets are meant to be well within the buffer, since they're seldom even.
-  wanted = min((end - start).ceil_div(size / 2), max_buckets)
-  shift = Shift(min(u64((lengths.size - 1) / wanted).bit_width(), 31))
-  count = ((lengths.size - 1) >> shift) + 1
+  bands = Bands.of(first_row, lengths.size, (end - start).ceil_div(size / 2))
   ends =
-    deal(edit rows[start..end], edit columns[start..end], edit values[start..end], first_row, shift)
+    dealing.deal(bands, edit rows[start..end], edit columns[start..end], edit values[start..end])
 
   var kept = bucket.kept, from = start
-  for k in 0..count {
+  for band in 0..bands.count {
+    (low, high) = (bands.start_of(band), bands.start_of(band + 1))
     kept = compress_bucket(
-      Bucket { start: from, end: start + ends[k], first_row: first_row + (k << shift), kept },
+      Bucket { start: from, end: start + ends[band], first_row: first_row + low, kept },
       edit rows,
       edit columns,
       edit values,
-      edit lengths.chunk_up_to(k, 1 << shift),
+      edit lengths[low..high],
       edit buffer,
       edit merger,
     )
-    from = start + ends[k]
+    from = start + ends[band]
   }
 
   kept
-}
-
-const max_buckets = 256
-
-type Shift = Int where 0 <= it <= 31
-
-// Puts the entries in buckets of `1 << shift` rows each, and returns where each bucket ends.
-fn deal(
-  edit rows: [i32],
-  edit columns: [i32],
-  edit values: [F64],
-  first_row: Int,
-  shift: Shift,
-) -> [Int; max_buckets] {
-  require columns.size == rows.size, values.size == rows.size, 0 <= first_row < 1 << 31
-
-  // Neighboring entries are often in one bucket, and with one count each would wait for the last.
-  var counts = [[0; max_buckets]; 4]
-  for at, row in rows {
-    rows.prefetch(at + 512)
-    counts[at & 3][(Int(row) - first_row) >> shift] += 1
-  }
-
-  var ends = [0; max_buckets], next = [0; max_buckets], total = 0
-  for bucket in 0..max_buckets {
-    next[bucket] = total
-    for lane in 0..4 { total += counts[lane][bucket] }
-    ends[bucket] = total
-  }
-
-  // Each swap sends one entry to its bucket for good. The entry that comes back is left for a later
-  // round, since following it at once would make each swap wait for the one before.
-  var unplaced = rows.size
-  while unplaced > 0 {
-    for bucket, end in ends {
-      start = next[bucket]
-      for at in start..end {
-        home = (Int(rows[at]) - first_row) >> shift
-        to = next[home]
-        next[home] = to + 1
-        rows.prefetch(to + 16)
-        columns.prefetch(to + 16)
-        values.prefetch(to + 8)
-        rows.swap(at, to)
-        columns.swap(at, to)
-        values.swap(at, to)
-      }
-
-      unplaced -= end - start
-    }
-  }
-
-  ends
-}
-
-// Copies the entries in order of their rows, and sets `ends` to where each row's end.
-fn group_by_row(
-  rows: [i32],
-  columns: [i32],
-  values: [F64],
-  first_row: Int,
-  edit ends: [Int],
-  edit grouped_columns: [i32],
-  edit grouped_values: [F64],
-) {
-  require columns.size == rows.size, values.size == rows.size, 0 <= first_row < 1 << 31
-
-  ends.fill(0)
-  for row in rows { ends[row - first_row] += 1 }
-
-  var total = 0
-  for edit end in ends { total += replace(edit end, total) }
-
-  for at, row in rows {
-    to = ends[row - first_row]
-    ends[row - first_row] = to + 1
-    grouped_columns[to] = columns[at]
-    grouped_values[to] = values[at]
-  }
 }
 
 // Merges each row of the grouped entries into the start of `columns` and `values`, and replaces

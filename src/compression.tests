@@ -68,3 +68,19 @@ test "sums that overflow on the way, or are of zeros, are exact too" {
   terms: List<F64> = each([huge, huge, -huge].list(), [-huge, -huge], [-0.0], [-0.0, -0.0])
   expect_as_plain(1, terms.map(value => Triplet { row: 0, column: 0, value }))
 }
+
+test "entries are compressed when threads share them" {
+  set_time_limit(120s)
+
+  // The last has few duplicates, so its second half has only a short way to move down.
+  (height, width) = each((3_000, 5), (2, 9), (3_000, 3_000))
+  var rng = random.new(height + width)
+  expect_as_plain(height, scattered(edit rng, 2 * min_shared + 999, height, width, 3))
+}
+
+test "items are moved down over a gap that's shorter or longer than they are" {
+  (gap, count) = each((0, 5), (3, 10), (min_shared, 0), (min_shared, 7), (min_shared, 150_000))
+  var items = List.filled_by(gap + count, at => at - gap)
+  move_down(edit items, gap)
+  expect items[..count] == List.filled_by(count, at => at)[..]
+}

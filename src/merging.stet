@@ -1,19 +1,27 @@
 // Turns one row's entries, in any order, into its coefficients.
 
 import hint
-import ./exact
-import ./numbering { Numbering }
+import ./exact { PairSum }
+import ./tally { Tally }
 
 // Ordering a row takes time in the square of its length, so a longer one is better off sorted.
-pub const max_row_entries = 504
+pub const max_row_entries = 512
 
-const capacity = max_row_entries + 8
+const lanes = 16
 
-// Scratch space that serves one row after another. Between rows, every sum is 0.
-pub type Merger { columns: Numbering<capacity, 2048>, sums: [exact.PairSum; capacity] }
+// Scratch space that serves one row after another.
+pub type Merger {
+  sums: Tally<PairSum, 1024>,
+  distinct: [i32; max_row_entries],
+  ranks: [u32; max_row_entries],
+}
 
 pub inline fn Merger.new() -> Merger {
-  Merger { columns: Numbering.new(), sums: [exact.PairSum {}; capacity] }
+  Merger {
+    sums: Tally.new(PairSum {}),
+    distinct: [0; max_row_entries],
+    ranks: [0; max_row_entries],
+  }
 }
 
 // Writes each of the row's columns once, in increasing order, with the exact sum of its values.
@@ -28,16 +36,21 @@ pub inline fn Merger.merge(
   require columns.size <= max_row_entries, values.size == columns.size
 
   var lost = 0.0
-  for at, column in columns { lost += @sums[@columns.number(column)].add(values[at]).abs() }
+  for at, column in columns {
+    @sums.update(column, (edit sum) => { lost += sum.add(values[at]).abs() })
+  }
 
-  count = @columns.count
-  @columns.each_ranked((number, column, rank) => {
-    merged_columns[rank] = column
-    merged_values[rank] = @sums[number].value()
+  count = @sums.count
+  @sums.list_keys(edit @distinct)
+  rank(@distinct, count, edit @ranks)
+
+  var next = 0
+  @sums.drain((column, sum) => {
+    merged_columns[@ranks[next]] = column
+    merged_values[@ranks[next]] = sum.value()
+    next += 1
   })
 
-  @sums[..count].fill(exact.PairSum {})
-  @columns.clear()
   if lost != 0.0 {
     sum_slowly(columns, values, merged_columns[..count], edit merged_values)
   }
@@ -45,18 +58,33 @@ pub inline fn Merger.merge(
   count
 }
 
+// Finds how many of the first `count` keys are less than each. In vectors, that beats sorting them.
+inline fn rank(keys: [i32; max_row_entries], count: Size, edit ranks: [u32; max_row_entries]) {
+  require count <= max_row_entries
+
+  for group in 0..count.ceil_div(lanes) {
+    var own = [i32(0); lanes], below = [u32(0); lanes]
+    for lane in 0..lanes { own[lane] = keys[group * lanes + lane] }
+    for other in keys[..count] {
+      for lane in 0..lanes { below[lane] = below[lane] +% u32(other < own[lane]) }
+    }
+
+    for lane in 0..lanes { ranks[group * lanes + lane] = below[lane] }
+  }
+}
+
 // This is for a row with a sum that two floats can't hold.
 fn sum_slowly(columns: [i32], values: [F64], merged_columns: [i32], edit merged_values: [F64]) {
   hint.no_inline()
 
   var terms = [0.0; max_row_entries]
-  for rank, wanted in merged_columns {
+  for place, wanted in merged_columns {
     var count = 0
     for at, column in columns {
       terms[count] = values[at]
       count += Int(column == wanted)
     }
 
-    merged_values[rank] = exact.total(terms[..count])
+    merged_values[place] = exact.total(terms[..count])
   }
 }
