@@ -1,3 +1,4 @@
+import random
 import ./problem { WrongSize }
 import ./samples { Sample, dense }
 
@@ -43,4 +44,23 @@ test "arrays of the wrong size are refused" {
     size: 1,
     needed: 3,
   })
+}
+
+test "the quick check passes just the rows that the plain one does" (seed: u32) {
+  var rng = random.new(seed)
+  for _ in 0..50 {
+    var sample = dense(List.filled_by(5, _ => List.filled_by(5, _ => F64(rng.below(3) / 2))))
+    count = sample.columns.size
+    match rng.below(4) {
+      0 => sample.row_starts[rng.between(1, 5)] = rng.between(-1, count + 1)
+      1 if count > 0 => sample.columns[rng.below(count)] = i32(rng.between(-1, 5))
+      2 if count > 0 => sample.values[rng.below(count)] = F64.nan()
+      else => {}
+    }
+
+    (matrix, cut) = (sample.matrix(), rng.between(1, 4))
+    var is_sound = true
+    matrix.find_fault() catch _ { is_sound = false }
+    expect (matrix.has_sound_rows(0, cut) and matrix.has_sound_rows(cut, 5)) == is_sound
+  }
 }

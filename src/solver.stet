@@ -110,7 +110,12 @@ fn prepare(
   attempt.fill(0.0)
   impose(equations.fixed, edit attempt)
   suitability.invert_diagonal(equations, edit inverse_diagonal)
-  suitability.check_symmetry(equations.matrix, inverse_diagonal, options.symmetry_tolerance)
+  suitability.check_symmetry(
+    equations.matrix,
+    inverse_diagonal,
+    options.symmetry_tolerance,
+    edit residual,
+  )
 
   // A fixed unknown's items of `rhs` and of the guess are never used, so they may be anything.
   for index, inverse in inverse_diagonal {

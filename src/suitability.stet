@@ -7,6 +7,7 @@ import ./blocks { Blocks, max_blocks }
 import ./equations { Equations }
 import ./exact
 import ./matrix { Matrix }
+import ./mirrors
 import ./problem { Asymmetry, Diagonal, Direction, Problem }
 
 // What a problem says of single coefficients is what the matrix holds, and it does rule the matrix
@@ -36,19 +37,34 @@ pub fn invert_diagonal(equations: Equations, edit inverse: [F64]) fails Problem 
   inverse.fill(1.0)
   for given in equations.fixed { inverse[given.unknown] = 0.0 }
 
-  for row in 0..inverse.size {
-    if inverse[row] == 0.0 { continue }
-    value = equations.matrix.at(row, row)
-    if not (value > 0.0) { fail :diagonal_not_positive(Diagonal { row, value }) }
-    inverse[row] = 1.0 / value
-  }
+  inverse.parallel_chunks(Blocks.of(inverse.size).size, (first, edit block) => {
+    for at, edit item in block {
+      if item == 0.0 { continue }
+      value = equations.matrix.at(first + at, first + at)
+      item = if value > 0.0 { 1.0 / value } else { -1.0 }
+    }
+  })
+
+  row = inverse.find_where(item => item < 0.0) else return
+  value = equations.matrix.at(row, row)
+  if value > 0.0 { panic("only a row whose diagonal isn't positive was marked") }
+  fail :diagonal_not_positive(Diagonal { row, value })
 }
 
 // Fails at the first coefficient that differs from its mirror image by more than `tolerance` times
 // the geometric mean of their two diagonal coefficients. Measured against the coefficient itself,
 // one that should have canceled to zero would never pass.
-pub fn check_symmetry(matrix: Matrix, inverse_diagonal: [F64], tolerance: F64) fails Problem {
+pub fn check_symmetry(matrix: Matrix, inverse_diagonal: [F64], tolerance: F64, edit scratch: [F64])
+    fails Problem {
   claim if fails problem { is_borne_out(problem, matrix) }
+
+  // The search below is far slower, and is only needed to name a coefficient, or if one is stored
+  // without its mirror image.
+  if mirrors.all_match(matrix, edit scratch, (row, column, value, mirror) => {
+    is_clearly_allowed(value - mirror, inverse_diagonal[row], inverse_diagonal[column], tolerance)
+  }) {
+    return
+  }
 
   // The loop doesn't fail by itself, since it would then allocate room for each block's failure.
   blocks = Blocks.of(inverse_diagonal.size)
@@ -79,6 +95,12 @@ fn find_asymmetry(matrix: Matrix, row: Int, inverse_diagonal: [F64], tolerance: 
   }
 
   none
+}
+
+// Returns true only if `find_asymmetry` would allow the difference between two unknowns, whose
+// inverse diagonals are given. It leaves a close call to that, and so needs no root or division.
+inline fn is_clearly_allowed(difference: F64, one: F64, other: F64, tolerance: F64) -> Bool {
+  one == 0.0 or other == 0.0 or 2.0 * difference.abs() * max(one, other) < tolerance
 }
 
 // A direction `v` is flat if `v' A v` is at most this times `v' D v`, where D is the diagonal. The
