@@ -5,6 +5,7 @@ import math
 import parallel
 import ./blocks { Blocks, max_blocks }
 import ./matrix { Matrix }
+import ./nodes { Width }
 import ./suitability { flatness }
 
 pub type Ending =
@@ -20,6 +21,7 @@ pub data Run { ending: Ending, iterations: Int }
 // than `goal`. `inverse_diagonal` and `residual` are 0 for fixed unknowns, and so is the result.
 pub fn run(
   matrix: Matrix,
+  width: Width,
   inverse_diagonal: [F64],
   goal: F64,
   max_iterations: Int,
@@ -38,7 +40,12 @@ pub fn run(
   var weighted = math.dot(residual, direction)
   var weight = weighted
   for done in 0..max_iterations {
-    curvature = multiply(matrix, inverse_diagonal, direction, edit product)
+    curvature = match width {
+      1 => multiply<1>(matrix, inverse_diagonal, direction, edit product)
+      2 => multiply<2>(matrix, inverse_diagonal, direction, edit product)
+      else => multiply<3>(matrix, inverse_diagonal, direction, edit product)
+    }
+
     if not curvature.is_finite() { return Run { ending: :overflowed, iterations: done + 1 } }
 
     // The half leaves a margin, so that an exact test of the direction will agree.
@@ -60,56 +67,46 @@ pub fn run(
 }
 
 // Sets `product` to `A direction` for the free unknowns, and returns `direction' product`.
-fn multiply(matrix: Matrix, inverse_diagonal: [F64], direction: [F64], edit product: [F64]) -> F64 {
-  blocks = Blocks.of(product.size)
+fn multiply<width>(
+  matrix: Matrix,
+  inverse_diagonal: [F64],
+  direction: [F64],
+  edit product: [F64],
+) -> F64 {
+  blocks = Blocks.of(product.size / width)
   var sums = [0.0; max_blocks]
   parallel.each_index(blocks.count, k => {
-    edit block = product.chunk_up_to(k, blocks.size)
-    sums[k] = multiply_block(matrix, k * blocks.size, inverse_diagonal, direction, edit block)
+    edit block = product.chunk_up_to(k, width * blocks.size)
+    inverses = inverse_diagonal.chunk_up_to(k, width * blocks.size)
+    multiply_block<width>(matrix, k * blocks.size, inverses, direction, edit block)
+    sums[k] = math.dot(direction.chunk_up_to(k, width * blocks.size), block)
   })
 
   math.sum(sums[..blocks.count])
 }
 
-fn multiply_block(
+simd fn multiply_block<width>(
   matrix: Matrix,
-  first_row: Size,
-  inverse_diagonal: [F64],
+  first_node: Size,
+  inverses: [F64],
   direction: [F64],
   edit product: [F64],
-) -> F64 {
-  var curvature = 0.0
-  for at in 0..product.size {
-    row = first_row + at
-    if inverse_diagonal[row] == 0.0 {
-      product[at] = 0.0
-      continue
+) {
+  require inverses.size == product.size
+
+  for at in 0..product.size / width {
+    is_fixed = width == 1 and inverses[at] == 0.0
+    sums = if is_fixed {
+      [0.0; width]
+    } else {
+      nodes.product<width>(matrix, first_node + at, direction)
     }
 
-    product[at] = row_product(matrix, row, direction)
-    curvature += direction[row] * product[at]
+    for part in 0..width {
+      row = width * at + part
+      product[row] = if inverses[row] == 0.0 { 0.0 } else { sums[part] }
+    }
   }
-
-  curvature
-}
-
-// How many coefficients ahead to fetch. The processor's own prefetching stops at each page's end.
-const lookahead = 512
-
-// Keeps four sums, so that each addition needn't wait for the one before.
-inline fn row_product(matrix: Matrix, row: Int, x: [F64]) -> F64 {
-  (values, columns) = (matrix.values_of(row), matrix.columns_of(row))
-  ahead = matrix.row_starts[row] + lookahead
-  var sums = [0.0; 4], k = 0
-  while k + 4 <= values.size {
-    matrix.values.prefetch(ahead + k)
-    matrix.columns.prefetch(ahead + k)
-    for lane in 0..4 { sums[lane] += values[k + lane] * x[columns[k + lane]] }
-    k += 4
-  }
-
-  for rest in k..values.size { sums[0] += values[rest] * x[columns[rest]] }
-  (sums[0] + sums[1]) + (sums[2] + sums[3])
 }
 
 // The sum of a residual's squares, as they are and divided by the diagonal.

@@ -8,6 +8,7 @@ fn run_on(sample: Sample, rhs: [F64], max_iterations: Size = 100) -> Outcome {
   var residual = copy rhs, correction = copy dirty, direction = copy dirty, product = copy dirty
   ended = run(
     sample.matrix(),
+    nodes.width_of(sample.matrix()),
     inverse,
     1e-12,
     max_iterations,

@@ -3,6 +3,7 @@
 
 import ./equations { Equations, at_rest, has_fixed_values, impose }
 import ./gradients
+import ./nodes
 import ./problem { Item, Problem, Report, expect_at_least, expect_size }
 import ./suitability
 
@@ -153,6 +154,7 @@ fn improve(
     result.error <= tolerance and identical(result.tolerance, tolerance)
   }
 
+  width = nodes.width_of(equations.matrix)
   var iterations = 0, last_error = F64.infinity()
   loop {
     invariant 0 <= iterations <= max_iterations
@@ -173,6 +175,7 @@ fn improve(
     for edit item in residual { item /= error }
     run = gradients.run(
       equations.matrix,
+      width,
       inverse_diagonal,
       goal,
       max_iterations - iterations,

@@ -1,0 +1,138 @@
+// Views a matrix as links between nodes. A node is `width` unknowns in a row, such as a point's
+// three displacements. Its rows have the same columns, which are whole nodes, so each link is a
+// square of coefficients.
+
+import parallel
+import ./blocks { Blocks, max_blocks }
+import ./matrix { Matrix }
+
+pub type Width = Int where 1 <= it <= 3
+
+// Compressed rows, however their columns are stored.
+pub trait Rows {
+  type Label: Plain
+  start_of(self, row: Int) -> Int
+  coefficients(self) -> [F64]
+
+  // Has an item for each coefficient. Only the first of each link has to name its column.
+  labels(self) -> [Self.Label]
+  column_in(self, label: Self.Label) -> Int
+}
+
+pub Matrix is Rows {
+  Label = i32
+  inline fn start_of(self, row: Int) -> Int { @row_starts[row] }
+  inline fn coefficients(self) -> [F64] { @values }
+  inline fn labels(self) -> [i32] { @columns }
+  inline fn column_in(self, label: i32) -> Int { label }
+}
+
+// Returns the widest nodes that the matrix's pattern allows.
+pub fn width_of(matrix: Matrix) -> Width {
+  if has_width<3>(matrix) { 3 } else if has_width<2>(matrix) { 2 } else { 1 }
+}
+
+fn has_width<width>(matrix: Matrix) -> Bool {
+  if matrix.size() == 0 or matrix.size() % width != 0 or not is_node<width>(matrix, 0) {
+    return false
+  }
+
+  nodes = matrix.size() / width
+  blocks = Blocks.of(nodes)
+  var are_nodes = [true; max_blocks]
+  parallel.each_index(blocks.count, k => {
+    var node = k * blocks.size
+    end = min(node + blocks.size, nodes)
+    while node < end and is_node<width>(matrix, node) { node += 1 }
+    are_nodes[k] = node == end
+  })
+
+  are_nodes.all(verdict => verdict)
+}
+
+inline fn is_node<width>(matrix: Matrix, node: Int) -> Bool {
+  columns = matrix.columns_of(width * node)
+  if columns.size % width != 0 { return false }
+
+  for part in 1..width {
+    if matrix.columns_of(width * node + part) != columns { return false }
+  }
+
+  // The columns increase, so a link's first and last say what the others are.
+  for k in 0..columns.size by width {
+    if columns[k] % width != 0 or columns[k + width - 1] != columns[k] + (width - 1) {
+      return false
+    }
+  }
+
+  true
+}
+
+// How far ahead to fetch for each row. The processor's own prefetching stops at each page's end.
+const lookahead = 384
+
+// Returns a node's items of the matrix times `x`. Call it from a `simd fn`.
+pub inline fn product<width>(rows: any Rows, node: Int, x: [F64]) -> [F64; width] {
+  start: Size = rows.start_of(width * node)
+  labels = rows.labels()[start..rows.start_of(width * node + 1)]
+  values = rows.coefficients()[start..start + width * labels.size]
+  ahead = start + width * lookahead
+  var sums = [0.0; width], k = 0
+  if width == 1 {
+    while k + 4 <= labels.size {
+      rows.labels().prefetch(ahead + k)
+      rows.coefficients().prefetch(ahead + k)
+      sums[0] += (
+        values[k] * x[rows.column_in(labels[k])] + values[k + 1] * x[rows.column_in(labels[k + 1])]
+      )
+        + (
+          values[k + 2] * x[rows.column_in(labels[k + 2])]
+            + values[k + 3] * x[rows.column_in(labels[k + 3])]
+        )
+      k += 4
+    }
+
+    while k < labels.size {
+      sums[0] += values[k] * x[rows.column_in(labels[k])]
+      k += 1
+    }
+
+    return sums
+  }
+
+  // Each row of a link is one vector. Its lanes past `width` hold rubbish, and are never added in.
+  // A link with nothing after it to read is left to the plain loop below.
+  var lanes = [[0.0; 4]; width]
+  while k + 4 <= labels.size {
+    column = rows.column_in(labels[k])
+    if column + 4 > x.size { break }
+
+    rows.labels().prefetch(start + 4 * values.size + k)
+    rows.coefficients().prefetch(ahead + width * k)
+    rows.coefficients().prefetch(ahead + width * k + 4)
+    items = x[column..column + 4]
+    for part in 0..width {
+      link = values[part * labels.size + k..][..4]
+      for lane in 0..4 { lanes[part][lane] += link[lane] * items[lane] }
+    }
+
+    k += width
+  }
+
+  for part in 0..width {
+    for lane in 0..width { sums[part] += lanes[part][lane] }
+  }
+
+  while k < labels.size {
+    items = x[rows.column_in(labels[k])..][..width]
+    for part in 0..width {
+      for lane in 0..width {
+        sums[part] += values[part * labels.size + k + lane] * items[lane]
+      }
+    }
+
+    k += width
+  }
+
+  sums
+}
