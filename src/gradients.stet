@@ -95,7 +95,7 @@ simd fn multiply_block<width>(
   require inverses.size == product.size
 
   for at in 0..product.size / width {
-    is_fixed = width == 1 and inverses[at] == 0.0
+    is_fixed = nodes.is_fixed<width>(inverses, at)
     sums = if is_fixed {
       [0.0; width]
     } else {

@@ -68,6 +68,45 @@ inline fn is_node<width>(matrix: Matrix, node: Int) -> Bool {
   true
 }
 
+// A node's coefficients with one neighbor, which may be itself.
+pub type Link<width> = [[F64; width]; width]
+
+// Calls `visit` with each of a node's neighbors and the link to it.
+pub inline fn each_link<width>(rows: any Rows, node: Int, visit: fn(Int, Link<width>)) {
+  start: Size = rows.start_of(width * node)
+  labels = rows.labels()[start..rows.start_of(width * node + 1)]
+  values = rows.coefficients()[start..start + width * labels.size]
+  for link_number in 0..labels.size / width {
+    var link = [[0.0; width]; width]
+    k = width * link_number
+    for part in 0..width {
+      items = values[part * labels.size + k..][..width]
+      for lane in 0..width { link[part][lane] = items[lane] }
+    }
+
+    visit(rows.column_in(labels[k]) / width, link)
+  }
+}
+
+// Calls `visit` with each other neighbor and its pull on the node, and returns the node's own
+// stiffness. Those are the traces of the links, with the sign that they usually have taken off. In
+// elasticity the traces are a heat equation on the same mesh.
+pub inline fn each_pull<width>(rows: any Rows, node: Int, visit: fn(Int, F64)) -> F64 {
+  var stiffness = 0.0
+  each_link<width>(rows, node, (neighbor, link) => {
+    var trace = link[0][0]
+    for part in 1..width { trace += link[part][part] }
+    if neighbor == node { stiffness = trace } else { visit(neighbor, -trace) }
+  })
+
+  stiffness
+}
+
+// A fixed unknown is one whose item of `inverses` is 0.
+pub inline fn is_fixed<width>(inverses: [F64], node: Int) -> Bool {
+  inverses.chunk(node, width).all(inverse => inverse == 0.0)
+}
+
 // How far ahead to fetch for each row. The processor's own prefetching stops at each page's end.
 const lookahead = 384
 

@@ -40,6 +40,41 @@ pub fn chain(size: Int, grounding: F64 = 0.0, end_grounding: F64 = 0.0) -> Sampl
   sample
 }
 
+// A square net of nodes that have `width` unknowns each. The springs along a line of the net have
+// stiffness `grain`, and those between lines have 1. Nothing holds it, so it's singular.
+pub fn net(side: Int, width: Int = 1, grain: F64 = 1.0) -> Sample {
+  var sample = Sample {}
+  for row in 0..width * side * side {
+    (node, part) = (row / width, row % width)
+    springs = [
+      (node - side, if node >= side { 1.0 } else { 0.0 }),
+      (node - 1, if node % side > 0 { grain } else { 0.0 }),
+      (node + 1, if node % side < side - 1 { grain } else { 0.0 }),
+      (node + side, if node < side * side - side { 1.0 } else { 0.0 }),
+    ].filter(spring => spring.1 != 0.0)
+
+    links = springs.map(spring => (spring.0, -spring.1)) + [(node, springs.sum(spring => spring.1))]
+    for (neighbor, value) in links.sorted_by(link => link.0) {
+      for lane in 0..width {
+        sample.add(width * neighbor + lane, if lane == part { value } else { value / 4.0 })
+      }
+    }
+
+    sample.row_starts.push(sample.columns.size)
+  }
+
+  sample
+}
+
+// One over each diagonal coefficient, or 0 for the first `fixed_count` unknowns.
+pub fn Sample.inverses(self, fixed_count: Int = 0) -> List<F64> {
+  List.filled_by(@matrix().size(), row => if row < fixed_count {
+    0.0
+  } else {
+    1.0 / @matrix().at(row, row)
+  })
+}
+
 fn Sample.add(edit self, column: Int, value: F64) {
   @columns.push(i32(column))
   @values.push(value)

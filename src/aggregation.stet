@@ -1,0 +1,106 @@
+// Gathers nodes into aggregates, each of which becomes one node of a coarser level. An aggregate is
+// a root, the neighbors that it's tied to, and some of the nodes that are left between those.
+
+import ./blocks { Blocks }
+import ./nodes { Rows }
+import ./words { number_in, word }
+
+// These stand in place of an aggregate's number.
+const unplaced = 1 << 32
+const fixed = unplaced + 1
+
+// Returns the aggregate that an item of `aggregates` names, if any.
+pub inline fn aggregate_in(item: F64) -> i32? { i32.of(number_in(item)) }
+
+// Sets each node's item of `aggregates`, and returns how many aggregates there are. Fixed nodes,
+// and those that their neighbors hardly affect, get none.
+pub fn aggregate<width>(
+  rows: any Rows,
+  inverses: [F64],
+  edit aggregates: [F64],
+  edit scratch: [F64],
+) -> Size {
+  require scratch.size == aggregates.size
+
+  block_size = Blocks.of(aggregates.size).size
+  scratch.parallel_chunks(block_size, (first, edit block) => {
+    for at, edit item in block {
+      item = word(if nodes.is_fixed<width>(inverses, first + at) { fixed } else { unplaced })
+    }
+  })
+
+  count = plant_roots<width>(rows, edit scratch)
+  aggregates.parallel_chunks(block_size, (first, edit block) => {
+    for at, edit item in block { item = attach<width>(rows, first + at, scratch) }
+  })
+
+  count
+}
+
+// Makes a root of each node in turn whose ties are all to nodes that are still unplaced.
+fn plant_roots<width>(rows: any Rows, edit aggregates: [F64]) -> Size {
+  var count = 0
+  for node in 0..aggregates.size {
+    if number_in(aggregates[node]) != unplaced { continue }
+    weakest = weakest_tie<width>(rows, node, aggregates) else continue
+
+    var is_clear = true
+    _ = nodes.each_pull<width>(rows, node, (neighbor, pull) => {
+      if is_clear and pull >= weakest { is_clear = number_in(aggregates[neighbor]) >= unplaced }
+    })
+
+    if not is_clear { continue }
+
+    aggregates[node] = word(count)
+    _ = nodes.each_pull<width>(rows, node, (neighbor, pull) => {
+      if pull >= weakest and number_in(aggregates[neighbor]) == unplaced {
+        aggregates[neighbor] = word(count)
+      }
+    })
+
+    count += 1
+  }
+
+  count
+}
+
+// A pull is strong if it's at least this fraction of the node's strongest.
+const strong = 0.25
+
+// Returns the least pull that ties a neighbor to the node, or none if it shouldn't be a root.
+inline fn weakest_tie<width>(rows: any Rows, node: Int, aggregates: [F64]) -> F64? {
+  var strongest = 0.0, nearest = node, total = 0.0
+  stiffness = nodes.each_pull<width>(rows, node, (neighbor, pull) => {
+    nearest = if pull > strongest { neighbor } else { nearest }
+    strongest = if pull > strongest { pull } else { strongest }
+    total += if pull > 0.0 { pull } else { 0.0 }
+  })
+
+  // The diagonal alone deals with a node that's held mostly by the ground.
+  if not (total > 0.25 * stiffness) or number_in(aggregates[nearest]) < unplaced { return none }
+
+  var neighbors = 0, strong_ones = 0
+  _ = nodes.each_pull<width>(rows, node, (_, pull) => {
+    neighbors += 1
+    strong_ones += Int(pull >= strong * strongest)
+  })
+
+  // Where many pulls are strong, and most, the material has no grain, and the weak ones are
+  // accidents of the element's shape. A cubic brick has no pull at all along its edges.
+  has_grain = strong_ones < 6 or 5 * strong_ones < 3 * neighbors
+  if has_grain { strong * strongest } else { -F64.infinity() }
+}
+
+// Returns a node's final item. One that's unplaced joins the placed neighbor that pulls it most.
+inline fn attach<width>(rows: any Rows, node: Int, planted: [F64]) -> F64 {
+  var item = planted[node], strongest = 0.0
+  if number_in(item) != unplaced { return item }
+
+  _ = nodes.each_pull<width>(rows, node, (neighbor, pull) => {
+    if pull > strongest and number_in(planted[neighbor]) < unplaced {
+      (item, strongest) = (planted[neighbor], pull)
+    }
+  })
+
+  item
+}

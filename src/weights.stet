@@ -1,0 +1,132 @@
+// Says how each node takes its value from the aggregates near it. A node starts with just its own
+// aggregate's value, and one step of damped Jacobi blends in its neighbors' (smoothed aggregation).
+//
+// Only a node's largest few weights are kept, in whole 255ths, and they serve all of its unknowns.
+// A weight and its aggregate take 31 bits, so there are two in a word, and no row needs a start.
+
+import ./aggregation { aggregate_in }
+import ./blocks { Blocks }
+import ./nodes { Rows }
+import ./tally { Tally }
+import ./words { number_in, word }
+
+const aggregate_bits = 23
+const entry_bits = aggregate_bits + 8
+const whole = 255
+
+pub const max_aggregates = 1 << aggregate_bits
+
+// A bending solid needs all eight weights of a brick's corners, while heat does well with four.
+pub inline fn words_per_node(width: Int) -> Size {
+  if width == 1 { 2 } else { 4 }
+}
+
+const fractions: List<F64> = List.filled_by(whole + 1, count => F64(count) / F64(whole))
+
+// Calls `visit` with each aggregate that a node draws on, and its weight.
+pub inline fn each_weight<width>(weights: [F64], node: Int, visit: fn(Int, F64)) {
+  own = weights.chunk(node, words_per_node(width))
+  for k in 0..words_per_node(width) {
+    pair = number_in(own[k])
+    for half in 0..2 {
+      entry = (pair >> (half * entry_bits)) & ((1 << entry_bits) - 1)
+      if entry == 0 { return }
+      visit(entry & (max_aggregates - 1), fractions[entry >> aggregate_bits])
+    }
+  }
+}
+
+// Sets all the nodes' weights. There can't be more than `max_aggregates`.
+pub fn find<width>(rows: any Rows, inverses: [F64], aggregates: [F64], edit weights: [F64]) {
+  require weights.size == words_per_node(width) * aggregates.size
+
+  per_node = words_per_node(width)
+  weights.parallel_chunks(per_node * Blocks.of(aggregates.size).size, (start, edit block) => {
+    var pulls = Tally<F64, 128>.new(0.0)
+    block.fill(word(0))
+    for at in 0..block.size / per_node {
+      node = start / per_node + at
+      if nodes.is_fixed<width>(inverses, node) { continue }
+      weigh<width>(rows, node, aggregates, edit pulls, edit block.chunk(at, per_node))
+    }
+  })
+}
+
+// A smaller weight does little but fill the coarser matrix.
+const min_weight = 0.015
+
+inline fn weigh<width>(
+  rows: any Rows,
+  node: Int,
+  aggregates: [F64],
+  edit pulls: Tally<F64, 128>,
+  edit own: [F64],
+) {
+  var strongest = 0.0
+  stiffness = nodes.each_pull<width>(rows, node, (neighbor, pull) => {
+    strongest = if pull > strongest { pull } else { strongest }
+    if pull != 0.0
+        and aggregate_in(aggregates[neighbor]) is some(aggregate)
+        and pulls.has_room_for(2) {
+      pulls.update(aggregate, (edit sum) => { sum += pull })
+    }
+  })
+
+  // Interpolation is then linear along a line of nodes, and in a mesh of cubic bricks.
+  damping = if 2.0 * strongest >= stiffness {
+    2.0 / 3.0
+  } else {
+    min(stiffness / (3.0 * strongest), 8.0 / 9.0)
+  }
+
+  if aggregate_in(aggregates[node]) is some(aggregate) {
+    pulls.update(aggregate, (edit sum) => { sum += stiffness * (1.0 - damping) / damping })
+  }
+
+  // These are entries with finer weights, largest first.
+  var best = [0; 8], total = 0.0
+  scale = damping / stiffness
+  pulls.drain((aggregate, sum) => {
+    weight = scale * sum
+    total += weight
+    var entry = if weight >= min_weight {
+      (weight * 65_536.0).to_int_clamped(0, 1 << 20) << aggregate_bits | Int(aggregate)
+    } else {
+      0
+    }
+
+    for k in 0..2 * words_per_node(width) {
+      (best[k], entry) = (max(best[k], entry), min(best[k], entry))
+    }
+  })
+
+  pack<width>(best, (total * F64(whole) + 0.5).to_int_clamped(0, whole), edit own)
+}
+
+// Scales the weights to add up to exactly `total`, so that a constant is interpolated as itself.
+inline fn pack<width>(best: [Int; 8], total: Int, edit own: [F64]) {
+  if best[0] == 0 { return }
+
+  var sum = 0, entries = [0; 8]
+  for k in 0..2 * words_per_node(width) { sum += best[k] >> aggregate_bits }
+
+  // Rounding the running sum keeps each share within one of what it should be.
+  scale = F64(total) / F64(sum)
+  var running = 0, given = 0, count = 0
+  for k in 0..2 * words_per_node(width) {
+    running += best[k] >> aggregate_bits
+    share = (scale * F64(running) + 0.5).to_int_clamped(0, total) - given
+    given += share
+    entries[count] = if share > 0 {
+      share << aggregate_bits | (best[k] & (max_aggregates - 1))
+    } else {
+      0
+    }
+
+    count += Int(share > 0)
+  }
+
+  for k, edit pair in own {
+    pair = word(entries[2 * k] | (entries[2 * k + 1] << entry_bits))
+  }
+}
