@@ -41,7 +41,8 @@ pub inline fn Merger.merge(
   }
 
   count = @sums.count
-  @sums.list_keys(edit @distinct)
+  edit distinct = @distinct
+  @sums.each_key((at, column) => { distinct[at] = column })
   rank(@distinct, count, edit @ranks)
 
   var next = 0

@@ -12,6 +12,7 @@ pub type Width = Int where 1 <= it <= 3
 pub trait Rows {
   type Label: Plain
   start_of(self, row: Int) -> Int
+  prefetch_start(self, row: Int)
   coefficients(self) -> [F64]
 
   // Has an item for each coefficient. Only the first of each link has to name its column.
@@ -22,6 +23,7 @@ pub trait Rows {
 pub Matrix is Rows {
   Label = i32
   inline fn start_of(self, row: Int) -> Int { @row_starts[row] }
+  inline fn prefetch_start(self, row: Int) { @row_starts.prefetch(row) }
   inline fn coefficients(self) -> [F64] { @values }
   inline fn labels(self) -> [i32] { @columns }
   inline fn column_in(self, label: i32) -> Int { label }
@@ -100,6 +102,18 @@ pub inline fn each_pull<width>(rows: any Rows, node: Int, visit: fn(Int, F64)) -
   })
 
   stiffness
+}
+
+// Returns how many neighbors a node has, counting itself.
+pub inline fn degree<width>(rows: any Rows, node: Int) -> Int {
+  (rows.start_of(width * node + 1) - rows.start_of(width * node)) / width
+}
+
+// Starts to fetch the first few dozen of a node's coefficients.
+pub inline fn prefetch<width>(rows: any Rows, node: Int) {
+  start = rows.start_of(width * node)
+  for line in 0..2 { rows.labels().prefetch(start + 16 * line) }
+  for line in 0..4 { rows.coefficients().prefetch(start + 8 * line) }
 }
 
 // A fixed unknown is one whose item of `inverses` is 0.

@@ -33,9 +33,9 @@ pub inline fn Tally.update(edit self, key: i32, add: fn(edit Sum)) {
   add(edit @sums[slot])
 }
 
-// Copies the keys to the start of `keys`, in the order that they came.
-pub inline fn Tally.list_keys(self, edit keys: [i32]) {
-  for at, slot in @used[..@count] { keys[at] = @keys[slot] }
+// Calls `visit` with each key's place in the order that they came, and the key.
+pub inline fn Tally.each_key(self, visit: fn(Int, i32)) {
+  for at, slot in @used[..@count] { visit(at, @keys[slot]) }
 }
 
 // Empties it, and calls `visit` with each key and its sum, in the order that they came.

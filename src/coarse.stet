@@ -1,0 +1,220 @@
+// Computes a coarser level's matrix, `P' A P`, where P is the matrix of the weights.
+
+import parallel
+import ./nodes { Link, Rows }
+import ./tally { Tally }
+import ./weights { each_weight, words_per_node }
+import ./words { number_in, word }
+
+// Compressed rows in words. The first coefficient of each link has its column in place of its last
+// few bits, which a preconditioner can spare. A row's links are in no order.
+pub data Packed { starts: [F64], values: [F64], column_mask: Size }
+
+pub fn Packed.of(starts: [F64], values: [F64]) -> Packed {
+  Packed { starts, values, column_mask: mask_for(starts.size - 1) }
+}
+
+fn mask_for(size: Int) -> Size { (1 << u64(size).bit_width()) - 1 }
+
+pub Packed is Rows {
+  Label = F64
+  inline fn start_of(self, row: Int) -> Int { number_in(@starts[row]) }
+  inline fn prefetch_start(self, row: Int) { @starts.prefetch(row) }
+  inline fn coefficients(self) -> [F64] { @values }
+  inline fn labels(self) -> [F64] { @values }
+  inline fn column_in(self, label: F64) -> Int { Int(label.bits() & u64(@column_mask)) }
+}
+
+inline fn labeled(value: F64, column: Int, mask: Size) -> F64 {
+  F64.from_bits((value.bits() & ~u64(mask)) | u64(column))
+}
+
+const max_parts = 32
+
+// Writes the matrix to `starts` and the start of `room`, and returns how many coefficients it has.
+// Returns none if they don't fit or aren't finite, or a row is too long to be worth having.
+// `scratch` needs three items for each of the finer level's unknowns.
+pub fn multiply<width>(
+  rows: any Rows,
+  inverses: [F64],
+  weights: [F64],
+  edit starts: [F64],
+  edit room: [F64],
+  edit scratch: [F64],
+) -> Size? {
+  aggregate_count = (starts.size - 1) / width
+  list_supports<width>(weights, edit scratch[..aggregate_count], edit scratch[aggregate_count..])
+  supports = Supports { ends: scratch[..aggregate_count], halves: scratch[aggregate_count..] }
+
+  // Each part writes to its own share of the room, and puts its rows' lengths in `starts`.
+  part_size = max(aggregate_count.ceil_div(max_parts), 16)
+  parts = aggregate_count.ceil_div(part_size)
+  share = room.size / parts
+  var counts: [Size?; max_parts] = [0; max_parts]
+  edit lengths = starts[1..]
+  parallel.each_index(parts, k => {
+    counts[k] = multiply_part<width>(
+      rows,
+      inverses,
+      weights,
+      supports,
+      k * part_size,
+      edit lengths.chunk_up_to(k, width * part_size),
+      edit room.chunk(k, share),
+    )
+  })
+
+  var total = 0
+  for k in 0..parts {
+    count = try counts[k]
+    room.copy_items(k * share, total, count)
+    total += count
+  }
+
+  starts[0] = word(0)
+  for row in 1..starts.size {
+    starts[row] = word(number_in(starts[row - 1]) + number_in(starts[row]))
+  }
+
+  total
+}
+
+// The nodes that draw on each aggregate, two to a word.
+data Supports { ends: [F64], halves: [F64] }
+
+inline fn Supports.start_of(self, aggregate: Int) -> Int {
+  if aggregate == 0 { 0 } else { number_in(@ends[aggregate - 1]) }
+}
+
+inline fn Supports.node_at(self, at: Size) -> Int {
+  (number_in(@halves[at / 2]) >> (31 * (at % 2))) & ((1 << 31) - 1)
+}
+
+fn list_supports<width>(weights: [F64], edit ends: [F64], edit halves: [F64]) {
+  node_count = weights.size / words_per_node(width)
+  ends.fill(word(0))
+  for node in 0..node_count {
+    each_weight<width>(weights, node, (aggregate, _) => {
+      ends[aggregate] = word(number_in(ends[aggregate]) + 1)
+    })
+  }
+
+  var total = 0
+  for edit end in ends { total += number_in(replace(edit end, word(total))) }
+
+  halves[..total.ceil_div(2)].fill(word(0))
+  for node in 0..node_count {
+    each_weight<width>(weights, node, (aggregate, _) => {
+      at = number_in(ends[aggregate])
+      ends[aggregate] = word(at + 1)
+      halves[at / 2] = word(number_in(halves[at / 2]) | (node << (31 * (at % 2))))
+    })
+  }
+}
+
+simd fn multiply_part<width>(
+  rows: any Rows,
+  inverses: [F64],
+  weights: [F64],
+  supports: Supports,
+  first_aggregate: Int,
+  edit lengths: [F64],
+  edit room: [F64],
+) -> Size? {
+  // These hold an aggregate's row of `P' A`, and of `P' A P`.
+  var by_node = Tally<Link<width>, 2048>.new([[0.0; width]; width])
+  var by_aggregate = Tally<Link<width>, 1024>.new([[0.0; width]; width])
+  var used = 0, is_finite = true
+  mask = mask_for(width * supports.ends.size)
+  last = supports.start_of(supports.ends.size) - 1
+  for offset in 0..lengths.size / width {
+    aggregate = first_aggregate + offset
+    for at in supports.start_of(aggregate)..supports.start_of(aggregate + 1) {
+      far = supports.node_at(min(at + 12, last))
+      rows.prefetch_start(width * far)
+      weights.prefetch(words_per_node(width) * far)
+      nodes.prefetch<width>(rows, supports.node_at(min(at + 4, last)))
+
+      node = supports.node_at(at)
+      if not by_node.has_room_for(nodes.degree<width>(rows, node)) {
+        if not spread<width>(inverses, weights, edit by_node, edit by_aggregate) { return none }
+        if not by_node.has_room_for(nodes.degree<width>(rows, node)) { return none }
+      }
+
+      var factors = [0.0; width], weight = 0.0
+      each_weight<width>(weights, node, (other, its) => {
+        weight = if other == aggregate { its } else { weight }
+      })
+
+      for part in 0..width {
+        factors[part] = if width == 1 or inverses[width * node + part] != 0.0 {
+          weight
+        } else {
+          0.0
+        }
+      }
+
+      nodes.each_link<width>(rows, node, (neighbor, link) => {
+        by_node.update(i32(neighbor), (edit sum) => {
+          for part in 0..width {
+            for lane in 0..width { sum[part][lane] += factors[part] * link[part][lane] }
+          }
+        })
+      })
+    }
+
+    if not spread<width>(inverses, weights, edit by_node, edit by_aggregate) { return none }
+    length = width * by_aggregate.count
+    if width * length > room.size - used { return none }
+
+    var k = used
+    by_aggregate.drain((other, link) => {
+      for part in 0..width {
+        for lane in 0..width {
+          room[k + part * length + lane] = link[part][lane]
+          is_finite &= link[part][lane].is_finite()
+        }
+      }
+
+      room[k] = labeled(link[0][0], width * Int(other), mask)
+      k += width
+    })
+
+    lengths.chunk(offset, width).fill(word(length))
+    used += width * length
+  }
+
+  if is_finite { used } else { none }
+}
+
+// Multiplies what's in `by_node` by P, and moves it to `by_aggregate`. Returns whether it fits.
+inline fn spread<width>(
+  inverses: [F64],
+  weights: [F64],
+  edit by_node: Tally<Link<width>, 2048>,
+  edit by_aggregate: Tally<Link<width>, 1024>,
+) -> Bool {
+  by_node.each_key((_, node) => weights.prefetch(words_per_node(width) * Int(node)))
+
+  var fits = true
+  by_node.drain((node, sum) => {
+    var link = sum
+    for lane in 0..width {
+      if width > 1 and inverses[width * Int(node) + lane] == 0.0 {
+        for part in 0..width { link[part][lane] = 0.0 }
+      }
+    }
+
+    fits = by_aggregate.has_room_for(2 * words_per_node(width))
+    if not fits { return }
+    each_weight<width>(weights, node, (aggregate, weight) => {
+      by_aggregate.update(i32(aggregate), (edit total) => {
+        for part in 0..width {
+          for lane in 0..width { total[part][lane] += weight * link[part][lane] }
+        }
+      })
+    })
+  })
+
+  fits
+}
