@@ -13,10 +13,12 @@ const fixed = unplaced + 1
 pub inline fn aggregate_in(item: F64) -> i32? { i32.of(number_in(item)) }
 
 // Sets each node's item of `aggregates`, and returns how many aggregates there are. Fixed nodes,
-// and those that their neighbors hardly affect, get none.
+// and those that their neighbors hardly affect, get none. Following the material's grain makes
+// better aggregates, but more of them.
 pub fn aggregate<width>(
   rows: any Rows,
   inverses: [F64],
+  follows_grain: Bool,
   edit aggregates: [F64],
   edit scratch: [F64],
 ) -> Size {
@@ -29,7 +31,7 @@ pub fn aggregate<width>(
     }
   })
 
-  count = plant_roots<width>(rows, edit scratch)
+  count = plant_roots<width>(rows, follows_grain, edit scratch)
   aggregates.parallel_chunks(block_size, (first, edit block) => {
     for at, edit item in block { item = attach<width>(rows, first + at, scratch) }
   })
@@ -38,11 +40,11 @@ pub fn aggregate<width>(
 }
 
 // Makes a root of each node in turn whose ties are all to nodes that are still unplaced.
-fn plant_roots<width>(rows: any Rows, edit aggregates: [F64]) -> Size {
+fn plant_roots<width>(rows: any Rows, follows_grain: Bool, edit aggregates: [F64]) -> Size {
   var count = 0
   for node in 0..aggregates.size {
     if number_in(aggregates[node]) != unplaced { continue }
-    weakest = weakest_tie<width>(rows, node, aggregates) else continue
+    weakest = weakest_tie<width>(rows, node, follows_grain, aggregates) else continue
 
     var is_clear = true
     _ = nodes.each_pull<width>(rows, node, (neighbor, pull) => {
@@ -68,7 +70,12 @@ fn plant_roots<width>(rows: any Rows, edit aggregates: [F64]) -> Size {
 const strong = 0.25
 
 // Returns the least pull that ties a neighbor to the node, or none if it shouldn't be a root.
-inline fn weakest_tie<width>(rows: any Rows, node: Int, aggregates: [F64]) -> F64? {
+inline fn weakest_tie<width>(
+  rows: any Rows,
+  node: Int,
+  follows_grain: Bool,
+  aggregates: [F64],
+) -> F64? {
   var strongest = 0.0, nearest = node, total = 0.0
   stiffness = nodes.each_pull<width>(rows, node, (neighbor, pull) => {
     nearest = if pull > strongest { neighbor } else { nearest }
@@ -78,6 +85,8 @@ inline fn weakest_tie<width>(rows: any Rows, node: Int, aggregates: [F64]) -> F6
 
   // The diagonal alone deals with a node that's held mostly by the ground.
   if not (total > 0.25 * stiffness) or number_in(aggregates[nearest]) < unplaced { return none }
+
+  if not follows_grain { return -F64.infinity() }
 
   var neighbors = 0, strong_ones = 0
   _ = nodes.each_pull<width>(rows, node, (_, pull) => {

@@ -3,8 +3,13 @@ import ./samples { Sample, chain, net }
 // Returns each node's aggregate, or -1.
 fn aggregates_of<width>(sample: Sample, fixed_count: Int = 0) -> List<Int> {
   var aggregates = List.filled(sample.matrix().size() / width, F64.nan()), scratch = copy aggregates
-  count =
-    aggregate<width>(sample.matrix(), sample.inverses(fixed_count), edit aggregates, edit scratch)
+  count = aggregate<width>(
+    sample.matrix(),
+    sample.inverses(fixed_count),
+    true,
+    edit aggregates,
+    edit scratch,
+  )
   found = aggregates.map(item => Int(aggregate_in(item) else -1))
   expect Set.of(found + [-1]) == Set.of(List.filled_by(count + 1, number => number - 1))
   found

@@ -6,18 +6,18 @@ fn run_on(sample: Sample, rhs: [F64], max_iterations: Size = 100) -> Outcome {
   inverse = List.filled_by(rhs.size, row => 1.0 / sample.matrix().at(row, row))
   dirty = List.filled(rhs.size, F64.nan())
   var residual = copy rhs, correction = copy dirty, direction = copy dirty, product = copy dirty
+  var memory = List.filled(8 * rhs.size, F64.nan()), scratch = List.filled(3 * rhs.size, F64.nan())
+  system = System(sample.matrix(), inverse, edit memory, edit scratch)
   ended = run(
-    sample.matrix(),
-    nodes.width_of(sample.matrix()),
-    inverse,
+    system,
     1e-12,
     max_iterations,
     edit residual,
     edit correction,
     edit direction,
     edit product,
+    edit memory,
   )
-
   Outcome { run: ended, correction }
 }
 

@@ -55,66 +55,92 @@ pub fn build<width>(
   edit memory: [F64],
   edit scratch: [F64],
 ) -> Hierarchy {
+  (hierarchy, is_complete) = try_building<width>(rows, inverses, true, edit memory, edit scratch)
+  if is_complete {
+    hierarchy
+  } else {
+    try_building<width>(rows, inverses, false, edit memory, edit scratch).0
+  }
+}
+
+// Also returns whether it has all the levels that it should.
+fn try_building<width>(
+  rows: any Rows,
+  inverses: [F64],
+  follows_grain: Bool,
+  edit memory: [F64],
+  edit scratch: [F64],
+) -> (Hierarchy, Bool) {
   var hierarchy = Hierarchy.empty(), start = 0
-  var next = coarsen<width>(rows, inverses, edit memory, edit scratch)
+  var next = coarsen<width>(rows, inverses, follows_grain, edit memory, edit scratch)
 
   // Factoring this many unknowns costs about as much as a few iterations.
   max_factored = min(inverses.size.isqrt(), 640)
-  while next is some(level) and hierarchy.count < max_levels {
+  while next is :built(level) and hierarchy.count < max_levels {
     hierarchy.slots[hierarchy.count] = level
     hierarchy.count += 1
     end = start + level.end()
     next = memory[start..].edit_split(level.end(), (edit own, edit rest) => {
       if level.size > max_factored or cholesky.triangle_size(level.size) > rest.size {
-        return coarsen<width>(level.matrix(own), level.smoother(own), edit rest, edit scratch)
+        return coarsen<width>(
+          level.matrix(own),
+          level.smoother(own),
+          follows_grain,
+          edit rest,
+          edit scratch,
+        )
       }
 
       cholesky.factor<width>(level.matrix(own), edit rest[..cholesky.triangle_size(level.size)])
       hierarchy.is_factored = true
-      none
+      Outcome.not_needed
     })
 
     start = end
   }
 
-  hierarchy
+  (hierarchy, next is :not_needed)
 }
 
-// Builds the next level at the start of `memory`, if it's worth having and fits.
+type Outcome = built(Level) | not_needed | too_large
+
+// Builds the next level at the start of `memory`.
 fn coarsen<width>(
   rows: any Rows,
   inverses: [F64],
+  follows_grain: Bool,
   edit memory: [F64],
   edit scratch: [F64],
-) -> Level? {
+) -> Outcome {
   node_count = inverses.size / width
   weight_count = words_per_node(width) * node_count
-  if weight_count >= memory.size { return none }
+  if weight_count >= memory.size { return :too_large }
 
   aggregates = aggregation.aggregate<width>(
     rows,
     inverses,
+    follows_grain,
     edit scratch[..node_count],
     edit scratch[node_count..2 * node_count],
   )
+  if aggregates == 0 { return :not_needed }
+
   size = width * aggregates
   values_start = weight_count + size + 1
   values_end = memory.size - 4 * size
-  if aggregates == 0
-      or aggregates > min(node_count / 2, max_aggregates)
-      or values_start > values_end {
-    return none
+  if aggregates > min(node_count / 2, max_aggregates) or values_start > values_end {
+    return :too_large
   }
 
   weights.find<width>(rows, inverses, scratch[..node_count], edit memory[..weight_count])
-  coefficient_count = try coarse.multiply<width>(
+  coefficient_count = coarse.multiply<width>(
     rows,
     inverses,
     memory[..weight_count],
     edit memory[weight_count..values_start],
     edit memory[values_start..values_end],
     edit scratch,
-  )
+  ) else return :too_large
 
   windows = transfer.plan<width>(memory[..weight_count], node_count)
   level = Level { size, weight_count, coefficient_count, windows }
@@ -122,7 +148,7 @@ fn coarsen<width>(
     find_smoother(level.matrix(front), edit back[..size])
   })
 
-  level
+  :built(level)
 }
 
 // A row of zeros still has its columns' bits, which come to less than this.

@@ -14,7 +14,7 @@ const min_panel_size = 2048
 // Mirror images may be far apart, so they're fetched in batches.
 const batch_size = 128
 
-data Pair { row: i32, column: i32, position: Int, mirror_position: Int }
+data Pair { row: Int, column: i32, position: Int, mirror_position: Int }
 
 // Returns whether each coefficient's mirror image is stored, and either equals it or is let off by
 // `may_differ`. That's given the row, the column and the two values. `cursors` is scratch.
@@ -56,7 +56,7 @@ inline fn match_panel(
     var k = count_below(columns, first)
     while k < columns.size and columns[k] < limit {
       position = matrix.row_starts[row] + k
-      batch[count] = Pair { row: i32(row), column: columns[k], position, mirror_position: 0 }
+      batch[count] = Pair { row, column: columns[k], position, mirror_position: 0 }
       cursors.prefetch(columns[k] - first)
       (count, k) = (count + 1, k + 1)
       if count == batch_size {
@@ -97,7 +97,9 @@ inline fn match_batch(
   }
 
   batch.all(pair => {
-    if matrix.columns.get(pair.mirror_position) != pair.row { return false }
+    column = matrix.columns.get(pair.mirror_position) else return false
+    if column != pair.row { return false }
+
     (value, mirror) = (matrix.values[pair.position], matrix.values[pair.mirror_position])
     value == mirror or may_differ(pair.row, pair.column, value, mirror)
   })

@@ -2,13 +2,18 @@
 // conjugate gradients propose a correction, and measures again.
 
 import ./equations { Equations, at_rest, has_fixed_values, impose }
-import ./gradients
-import ./nodes
+import ./gradients { System }
+import ./levels { Hierarchy }
 import ./problem { Item, Problem, Report, expect_at_least, expect_size }
 import ./suitability
+import ./vectors
 
-// `solve` needs this many items of `work` for each unknown.
-export const work_per_unknown = 6
+// Give `solve` this many items of `work` for each unknown.
+export const work_per_unknown = 14
+
+// It needs only this many. The rest hold coarser levels, without which it takes far more
+// iterations.
+export const min_work_per_unknown = 6
 
 export const default_relative_tolerance = 1e-8
 export const default_symmetry_tolerance = 1e-10
@@ -53,7 +58,7 @@ export fn solve(equations: Equations, options: Options, edit x: [F64], edit work
   size = equations.matrix.size()
   expect_size(:rhs, equations.rhs.size, size)
   expect_size(:x, x.size, size)
-  expect_at_least(:work, work.size, work_per_unknown * size)
+  expect_at_least(:work, work.size, min_work_per_unknown * size)
 
   tolerance = prepare(
     equations,
@@ -71,9 +76,8 @@ export fn solve(equations: Equations, options: Options, edit x: [F64], edit work
     attempt: edit work[..size],
     inverse_diagonal: work[size..2 * size],
     residual: edit work[2 * size..3 * size],
-    correction: edit work[3 * size..4 * size],
-    direction: edit work[4 * size..5 * size],
-    product: edit work[5 * size..6 * size],
+    scratch: edit work[3 * size..6 * size],
+    memory: edit work[6 * size..],
   )
 
   x.copy_from(work[..size])
@@ -142,9 +146,8 @@ fn improve(
   edit attempt: [F64],
   inverse_diagonal: [F64],
   edit residual: [F64],
-  edit correction: [F64],
-  edit direction: [F64],
-  edit product: [F64],
+  edit scratch: [F64],
+  edit memory: [F64],
 ) -> Report fails Problem {
   require max_iterations >= 0
   claim if succeeds { has_fixed_values(attempt, equations.fixed) }
@@ -154,7 +157,14 @@ fn improve(
     result.error <= tolerance and identical(result.tolerance, tolerance)
   }
 
-  width = nodes.width_of(equations.matrix)
+  size = attempt.size
+  var system = System {
+    matrix: equations.matrix,
+    inverse_diagonal,
+    width: 1,
+    hierarchy: Hierarchy.empty(),
+  }
+
   var iterations = 0, last_error = F64.infinity()
   loop {
     invariant 0 <= iterations <= max_iterations
@@ -171,28 +181,42 @@ fn improve(
     if error > last_error / 2.0 { fail :stalled(report) }
     goal = (tolerance / error).clamp(F64.epsilon(), 0.25)
 
+    if iterations == 0 {
+      system = System(equations.matrix, inverse_diagonal, edit memory, edit scratch)
+    }
+
     // At length 1, the residual's squares stay in range whatever units the caller uses.
     for edit item in residual { item /= error }
     run = gradients.run(
-      equations.matrix,
-      width,
-      inverse_diagonal,
+      system,
       goal,
       max_iterations - iterations,
       edit residual,
-      edit correction,
-      edit direction,
-      edit product,
+      correction: edit scratch[..size],
+      direction: edit scratch[size..2 * size],
+      product: edit scratch[2 * size..],
+      edit memory,
     )
+    iterations += run.iterations
+
+    // The levels could magnify mere rounding in a model that's loose but balanced, or overflow
+    // where the matrix doesn't. So the round is tried again without them before anything is
+    // concluded.
+    if run.ending is :overflowed | :no_curvature and system.has_levels() {
+      system.hierarchy = Hierarchy.empty()
+      continue
+    }
+
     if run.ending is :overflowed { fail :overflowed }
     if run.ending is :no_curvature
-        and suitability.judge_direction(equations.matrix, edit direction) is some(verdict) {
-      attempt.copy_from(direction)  // This is the start of `work`, where the caller will look.
+        and suitability.judge_direction(equations.matrix, edit scratch[size..2 * size])
+          is some(verdict) {
+      // This is the start of `work`, where the caller will look.
+      attempt.copy_from(scratch[size..2 * size])
       fail verdict
     }
 
-    for row, amount in correction { attempt[row] += error * amount }
-    iterations += run.iterations
+    vectors.add(error, scratch[..size], edit attempt)
     last_error = error
   }
 }

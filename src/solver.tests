@@ -1,6 +1,6 @@
 import ./equations { Fixed }
 import ./problem { Direction, WrongSize }
-import ./samples { Sample, chain, dense }
+import ./samples { Sample, chain, dense, net }
 
 // A solve's arguments.
 data Job {
@@ -148,7 +148,7 @@ test "bad arrays are named" {
     == :wrong_size(WrongSize { array: :rhs, size: 1, needed: 3 })
   expect problem_of(Job { ..good, x: [1.0] })
     == :wrong_size(WrongSize { array: :x, size: 1, needed: 3 })
-  expect problem_of(Job { ..good, work: good.work[1..] })
+  expect problem_of(Job { ..good, work: good.work[..17] })
     == :wrong_size(WrongSize { array: :work, size: 17, needed: 18 })
   expect problem_of(Job { ..good, rhs: [0.0, F64.nan(), 0.0] })
     == :not_finite(Item { array: :rhs, index: 1 })
@@ -192,6 +192,67 @@ test "a singular matrix is solved if the loads balance" {
   var job = Job(chain(3), [-1.0, 0.0, 1.0])
   _ = job.solve()
   expect (job.x[2] - job.x[0]).is_near(2.0, 1e-7)
+}
+
+// A net that's large enough for coarser levels, with its first line of nodes held.
+fn net_job(width: Int, grain: F64 = 1.0) -> Job {
+  side = [33, 23, 19][width - 1]
+  rhs = List.filled_by(width * side * side, row => F64(row % 7) - 2.0)
+  fixed = List.filled_by(width * side, unknown => Fixed { unknown, value: F64(unknown % 3) })
+  Job { ..Job(net(side, width, grain), rhs), fixed }
+}
+
+// The plain version: with the least work there's no room for levels.
+fn Job.with_least_work(self) -> Job {
+  Job { ..self, work: @work[..min_work_per_unknown * @x.size] }
+}
+
+test "coarser levels find what the diagonal alone does, in less than half the iterations" {
+  set_time_limit(120s)
+
+  (width, grain) = each((1, 1.0), (1, 40.0), (2, 1.0), (3, 1.0))
+  var job = net_job(width, grain)
+  job.fixed.push(Fixed { unknown: 500, value: -3.0 })  // This is only a part of a wide node.
+  var plain = job.with_least_work()
+  (report, plain_report) = (job.solve(), plain.solve())
+  expect 2 * report.iterations < plain_report.iterations
+    and report.tolerance == plain_report.tolerance
+  for at, expected in plain.x { expect job.x[at].is_near(expected, 1e-4) }
+}
+
+test "a large model is solved with any amount of work, in any units" {
+  set_time_limit(120s)
+
+  (items, unit) = each((8, 1.0), (9, 1.0), (10, 1.0), (14, 1e-300), (14, 1e306))
+  var job = net_job(1)
+  job.work.truncate(items * job.x.size + 7)
+  for edit value in job.sample.values { value *= unit }
+  for edit load in job.rhs { load *= unit / 1e4 }
+  for edit given in job.fixed { given.value = 0.0 }
+  expect job.solve() succeeds
+}
+
+test "a large loose model is solved if its loads balance, and is singular if they don't" {
+  set_time_limit(120s)
+
+  var job = Job { ..net_job(1), fixed: [] }
+  expect job.problem() is :singular(_)
+  expect job.work[..job.x.size].all(motion => motion.is_near(1.0, 1e-4))
+
+  mean = job.rhs.sum() / F64(job.rhs.size)
+  for edit load in job.rhs { load -= mean }
+  expect job.solve().iterations < 50
+}
+
+test "a large model that's indefinite is found out" {
+  var job = net_job(1)
+  for row in 0..job.x.size {
+    for k in job.sample.row_starts[row]..job.sample.row_starts[row + 1] {
+      if job.sample.columns[k] == row { job.sample.values[k] -= 0.1 }
+    }
+  }
+
+  expect job.problem() is :indefinite(_)
 }
 
 // What a careless caller might write into one of a sound solve's arguments.

@@ -2,6 +2,7 @@
 
 import parallel
 import ./blocks { Blocks }
+import ./vectors
 import ./weights { each_weight, words_per_node }
 
 const max_parts = 64
@@ -85,7 +86,8 @@ pub fn restrict<width>(
       first = width * Int(windows.first_aggregates[k])
       (low, high) = (max(start, first), min(start + block.size, first + window_size))
       if low < high {
-        add(
+        vectors.add_here(
+          1.0,
           scratch.chunk(k, window_size)[low - first..high - first],
           edit block[low - start..high - start],
         )
@@ -109,12 +111,6 @@ simd fn restrict_part<width>(
       for part in 0..width { sums[part] += weight * items[part] }
     })
   }
-}
-
-simd fn add(amounts: [F64], edit items: [F64]) {
-  require amounts.size == items.size
-
-  for at, amount in amounts { items[at] += amount }
 }
 
 // Adds `P coarse` to a block of nodes, except where `inverses` says that an unknown is fixed.

@@ -1,6 +1,23 @@
-// Measures vectors whose items may be of any magnitude.
+// Adds and measures vectors whose items may be of any magnitude.
 
 import math
+import ./blocks { Blocks }
+
+// Adds `factor` times each amount to its item, on all threads.
+pub fn add(factor: F64, amounts: [F64], edit items: [F64]) {
+  require amounts.size == items.size
+
+  items.parallel_chunks(Blocks.of(items.size).size, (first, edit block) => {
+    add_here(factor, amounts[first..first + block.size], edit block)
+  })
+}
+
+// Does the same on this thread.
+pub simd fn add_here(factor: F64, amounts: [F64], edit items: [F64]) {
+  require amounts.size == items.size
+
+  for at, amount in amounts { items[at] += factor * amount }
+}
 
 // Returns the largest absolute value, or infinity if an item isn't finite.
 pub fn largest(items: [F64]) -> F64 {

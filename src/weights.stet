@@ -63,11 +63,15 @@ inline fn weigh<width>(
   edit own: [F64],
 ) {
   var strongest = 0.0
-  stiffness = nodes.each_pull<width>(rows, node, (neighbor, pull) => {
+  var stiffness = nodes.each_pull<width>(rows, node, (_, pull) => {
     strongest = if pull > strongest { pull } else { strongest }
-    if pull != 0.0
-        and aggregate_in(aggregates[neighbor]) is some(aggregate)
-        and pulls.has_room_for(2) {
+  })
+
+  // A neighbor that hardly pulls is taken to move with the node, which keeps the weights few.
+  _ = nodes.each_pull<width>(rows, node, (neighbor, pull) => {
+    if not (pull > 0.1 * strongest) {
+      stiffness -= pull
+    } else if aggregate_in(aggregates[neighbor]) is some(aggregate) and pulls.has_room_for(2) {
       pulls.update(aggregate, (edit sum) => { sum += pull })
     }
   })
