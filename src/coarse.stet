@@ -14,7 +14,7 @@ pub fn Packed.of(starts: [F64], values: [F64]) -> Packed {
   Packed { starts, values, column_mask: mask_for(starts.size - 1) }
 }
 
-fn mask_for(size: Int) -> Size { (1 << u64(size).bit_width()) - 1 }
+pub fn mask_for(size: Int) -> Size { (1 << u64(size).bit_width()) - 1 }
 
 pub Packed is Rows {
   Label = F64
@@ -25,7 +25,7 @@ pub Packed is Rows {
   inline fn column_in(self, label: F64) -> Int { Int(label.bits() & u64(@column_mask)) }
 }
 
-inline fn labeled(value: F64, column: Int, mask: Size) -> F64 {
+pub inline fn labeled(value: F64, column: Int, mask: Size) -> F64 {
   F64.from_bits((value.bits() & ~u64(mask)) | u64(column))
 }
 

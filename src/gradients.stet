@@ -7,10 +7,9 @@
 import math
 import parallel
 import ./blocks { Blocks, max_blocks }
-import ./levels { Hierarchy }
-import ./matrix { Matrix }
+import ./levels { Hierarchy, Level }
 import ./multigrid
-import ./nodes { Width }
+import ./nodes { Rows }
 import ./suitability { flatness }
 import ./transfer
 import ./vectors
@@ -25,104 +24,69 @@ pub type Ending =
 
 pub data Run { ending: Ending, iterations: Int }
 
-// A matrix and its preconditioner. `inverse_diagonal` is 0 for fixed unknowns.
-pub data System { matrix: Matrix, inverse_diagonal: [F64], width: Width, hierarchy: Hierarchy }
+// A run ends once the residual is no longer than `goal`.
+pub data Limits { goal: F64, max_iterations: Int }
 
-// With fewer unknowns, coarser levels cost more than they save.
-const min_coarsened = 1_000
-
-// Builds what levels it can in `memory`. `scratch` needs three items for each unknown.
-pub fn System.new(
-  matrix: Matrix,
+// Looks for the correction that solves `A correction = residual`. `scratch` has three vectors, and
+// is left with the correction and then the last direction. `memory` has the levels. For a fixed
+// unknown `inverse_diagonal` and `residual` are 0, and so are the results.
+pub fn run<width>(
+  rows: any Rows,
   inverse_diagonal: [F64],
-  edit memory: [F64],
+  hierarchy: Hierarchy,
+  limits: Limits,
+  edit residual: [F64],
   edit scratch: [F64],
-) -> System {
-  width = nodes.width_of(matrix)
-  hierarchy = match width {
-    _ if matrix.size() < min_coarsened => Hierarchy.empty()
-    1 => levels.build<1>(matrix, inverse_diagonal, edit memory, edit scratch)
-    2 => levels.build<2>(matrix, inverse_diagonal, edit memory, edit scratch)
-    else => levels.build<3>(matrix, inverse_diagonal, edit memory, edit scratch)
-  }
+  edit memory: [F64],
+) -> Run {
+  require limits.max_iterations > 0
+  claim 1 <= result.iterations <= limits.max_iterations
 
-  System { matrix, inverse_diagonal, width, hierarchy }
+  size = residual.size
+  iterate<width>(
+    rows,
+    Preconditioner {
+      inverse_diagonal,
+      levels: hierarchy.levels(),
+      is_factored: hierarchy.is_factored,
+    },
+    limits,
+    edit residual,
+    correction: edit scratch[..size],
+    direction: edit scratch[size..2 * size],
+    product: edit scratch[2 * size..3 * size],
+    edit memory,
+  )
 }
 
-// Looks for the `correction` that solves `A correction = residual`, until the residual is no longer
-// than `goal`. `residual` is 0 for fixed unknowns, and so is the result. `memory` has the levels.
-pub fn run(
-  system: System,
-  goal: F64,
-  max_iterations: Int,
+data Preconditioner { inverse_diagonal: [F64], levels: [Level], is_factored: Bool }
+
+fn iterate<width>(
+  rows: any Rows,
+  preconditioner: Preconditioner,
+  limits: Limits,
   edit residual: [F64],
   edit correction: [F64],
   edit direction: [F64],
   edit product: [F64],
   edit memory: [F64],
 ) -> Run {
-  require max_iterations > 0
-  claim 1 <= result.iterations <= max_iterations
+  require limits.max_iterations > 0
+  claim 1 <= result.iterations <= limits.max_iterations
 
-  match system.width {
-    1 => run_with<1>(
-      system,
-      goal,
-      max_iterations,
-      edit residual,
-      edit correction,
-      edit direction,
-      edit product,
-      edit memory,
-    )
-    2 => run_with<2>(
-      system,
-      goal,
-      max_iterations,
-      edit residual,
-      edit correction,
-      edit direction,
-      edit product,
-      edit memory,
-    )
-    else => run_with<3>(
-      system,
-      goal,
-      max_iterations,
-      edit residual,
-      edit correction,
-      edit direction,
-      edit product,
-      edit memory,
-    )
-  }
-}
-
-fn run_with<width>(
-  system: System,
-  goal: F64,
-  max_iterations: Int,
-  edit residual: [F64],
-  edit correction: [F64],
-  edit direction: [F64],
-  edit product: [F64],
-  edit memory: [F64],
-) -> Run {
-  require max_iterations > 0
-  claim 1 <= result.iterations <= max_iterations
-
-  inverse_diagonal = system.inverse_diagonal
+  inverse_diagonal = preconditioner.inverse_diagonal
   correction.fill(0.0)
   direction.fill(0.0)
 
-  // `weighted` is r' M r for the residual r and the preconditioner M.
+  // The first step is of nothing, and carries nothing over.
   var squares = update_residual(0.0, direction, inverse_diagonal, edit residual)
   var step = 0.0, last_weighted = F64.infinity()
-  for done in 0..max_iterations {
-    weighted = system.diagonal_share() * squares.weighted
-      + system.run_cycle<width>(residual, edit memory, edit product)
+  for done in 0..limits.max_iterations {
+    // This is r' M r, for the residual r and the preconditioner M.
+    weighted = preconditioner.diagonal_share(width) * squares.weighted
+      + preconditioner.run_cycle<width>(residual, edit memory, edit product)
     weight = advance<width>(
-      system,
+      preconditioner,
       memory,
       step,
       weighted / last_weighted,
@@ -130,7 +94,7 @@ fn run_with<width>(
       edit correction,
       edit direction,
     )
-    curvature = multiply<width>(system.matrix, inverse_diagonal, direction, edit product)
+    curvature = multiply<width>(rows, inverse_diagonal, direction, edit product)
     if not curvature.is_finite() { return Run { ending: :overflowed, iterations: done + 1 } }
 
     // The half leaves a margin, so that an exact test of the direction will agree.
@@ -140,39 +104,36 @@ fn run_with<width>(
 
     (step, last_weighted) = (weighted / curvature, weighted)
     squares = update_residual(step, product, inverse_diagonal, edit residual)
-    if squares.plain <= goal * goal {
+    if squares.plain <= limits.goal * limits.goal {
       vectors.add(step, direction, edit correction)
       return Run { ending: :reached_goal, iterations: done + 1 }
     }
   }
 
   vectors.add(step, direction, edit correction)
-  Run { ending: :out_of_iterations, iterations: max_iterations }
+  Run { ending: :out_of_iterations, iterations: limits.max_iterations }
 }
 
-pub fn System.has_levels(self) -> Bool { not @hierarchy.levels().is_empty() }
-
 // How much the inverse diagonal counts beside the cycle. In elasticity it overshoots more.
-fn System.diagonal_share(self) -> F64 {
-  if @has_levels() and @width > 1 { 0.6 } else { 1.0 }
+fn Preconditioner.diagonal_share(self, width: Int) -> F64 {
+  if width > 1 and not @levels.is_empty() { 0.6 } else { 1.0 }
 }
 
 // Leaves the cycle's solution in `memory`, and returns its part of r' M r.
-fn System.run_cycle<width>(self, residual: [F64], edit memory: [F64], edit scratch: [F64]) -> F64 {
-  level = @hierarchy.levels().first() else return 0.0
-  multigrid.cycle<width>(
-    @hierarchy.levels(),
-    @hierarchy.is_factored,
-    residual,
-    edit memory,
-    edit scratch,
-  )
+fn Preconditioner.run_cycle<width>(
+  self,
+  residual: [F64],
+  edit memory: [F64],
+  edit scratch: [F64],
+) -> F64 {
+  level = @levels.first() else return 0.0
+  multigrid.cycle<width>(@levels, @is_factored, residual, edit memory, edit scratch)
   math.dot(memory[level.vectors_start()..][..level.size], multigrid.solution_in(memory, level))
 }
 
 // Sets `product` to `A direction` for the free unknowns, and returns `direction' product`.
 fn multiply<width>(
-  matrix: Matrix,
+  rows: any Rows,
   inverse_diagonal: [F64],
   direction: [F64],
   edit product: [F64],
@@ -182,7 +143,7 @@ fn multiply<width>(
   parallel.each_index(blocks.count, k => {
     edit block = product.chunk_up_to(k, width * blocks.size)
     inverses = inverse_diagonal.chunk_up_to(k, width * blocks.size)
-    multiply_block<width>(matrix, k * blocks.size, inverses, direction, edit block)
+    multiply_block<width>(rows, k * blocks.size, inverses, direction, edit block)
     sums[k] = math.dot(direction.chunk_up_to(k, width * blocks.size), block)
   })
 
@@ -190,7 +151,7 @@ fn multiply<width>(
 }
 
 simd fn multiply_block<width>(
-  matrix: Matrix,
+  rows: any Rows,
   first_node: Size,
   inverses: [F64],
   direction: [F64],
@@ -203,7 +164,7 @@ simd fn multiply_block<width>(
     sums = if is_fixed {
       [0.0; width]
     } else {
-      nodes.product<width>(matrix, first_node + at, direction)
+      nodes.product<width>(rows, first_node + at, direction)
     }
 
     for part in 0..width {
@@ -238,7 +199,7 @@ fn update_residual(
 // Moves the correction along the direction, and then turns the direction toward the preconditioned
 // residual. Returns v' D v for the new direction v and the diagonal D.
 fn advance<width>(
-  system: System,
+  preconditioner: Preconditioner,
   memory: [F64],
   step: F64,
   carry: F64,
@@ -251,17 +212,17 @@ fn advance<width>(
   var sums = [0.0; max_blocks]
   parallel.each_index(blocks.count, k => {
     edit turned = direction.chunk_up_to(k, size)
-    inverses = system.inverse_diagonal.chunk_up_to(k, size)
+    inverses = preconditioner.inverse_diagonal.chunk_up_to(k, size)
     turn(
       step,
       carry,
-      system.diagonal_share(),
+      preconditioner.diagonal_share(width),
       inverses,
       residual.chunk_up_to(k, size),
       edit correction.chunk_up_to(k, size),
       edit turned,
     )
-    if system.hierarchy.levels().first() is some(level) {
+    if preconditioner.levels.first() is some(level) {
       weights = level.weights(memory).chunk_up_to(k, words_per_node(width) * blocks.size)
       transfer.interpolate<width>(
         weights,

@@ -4,21 +4,18 @@ data Outcome { run: Run, correction: List<F64> }
 
 fn run_on(sample: Sample, rhs: [F64], max_iterations: Size = 100) -> Outcome {
   inverse = List.filled_by(rhs.size, row => 1.0 / sample.matrix().at(row, row))
-  dirty = List.filled(rhs.size, F64.nan())
-  var residual = copy rhs, correction = copy dirty, direction = copy dirty, product = copy dirty
-  var memory = List.filled(8 * rhs.size, F64.nan()), scratch = List.filled(3 * rhs.size, F64.nan())
-  system = System(sample.matrix(), inverse, edit memory, edit scratch)
-  ended = run(
-    system,
-    1e-12,
-    max_iterations,
+  var residual = copy rhs, scratch = List.filled(3 * rhs.size, F64.nan()), memory = List<F64>()
+  limits = Limits { goal: 1e-12, max_iterations }
+  ended = run<1>(
+    sample.matrix(),
+    inverse,
+    Hierarchy.empty(),
+    limits,
     edit residual,
-    edit correction,
-    edit direction,
-    edit product,
+    edit scratch,
     edit memory,
   )
-  Outcome { run: ended, correction }
+  Outcome { run: ended, correction: scratch[..rhs.size] }
 }
 
 test "three unknowns take three iterations" {

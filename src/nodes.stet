@@ -112,8 +112,8 @@ pub inline fn degree<width>(rows: any Rows, node: Int) -> Int {
 // Starts to fetch the first few dozen of a node's coefficients.
 pub inline fn prefetch<width>(rows: any Rows, node: Int) {
   start = rows.start_of(width * node)
-  for line in 0..2 { rows.labels().prefetch(start + 16 * line) }
-  for line in 0..4 { rows.coefficients().prefetch(start + 8 * line) }
+  for line in 0..3 { rows.labels().prefetch(start + 13 * line) }
+  for line in 0..5 { rows.coefficients().prefetch(start + 7 * line) }
 }
 
 // A fixed unknown is one whose item of `inverses` is 0.

@@ -2,18 +2,17 @@
 // conjugate gradients propose a correction, and measures again.
 
 import ./equations { Equations, at_rest, has_fixed_values, impose }
-import ./gradients { System }
-import ./levels { Hierarchy }
+import ./plan { Plan, best_memory_size, level_items }
+import ./matrix { Matrix }
 import ./problem { Item, Problem, Report, expect_at_least, expect_size }
 import ./suitability
 import ./vectors
 
-// Give `solve` this many items of `work` for each unknown.
-export const work_per_unknown = 14
-
-// It needs only this many. The rest hold coarser levels, without which it takes far more
-// iterations.
+// `solve` needs this many items of `work` for each unknown.
 export const min_work_per_unknown = 6
+
+// With this many it has room for coarser levels too, and takes far fewer iterations.
+export const work_per_unknown = min_work_per_unknown + level_items
 
 export const default_relative_tolerance = 1e-8
 export const default_symmetry_tolerance = 1e-10
@@ -29,6 +28,13 @@ pub data Options {
   // their two diagonal coefficients.
   symmetry_tolerance: F64 = default_symmetry_tolerance,
   max_iterations: Int = default_max_iterations,
+}
+
+// Returns the size of `work` with which `solve` is fastest. That's more than `work_per_unknown` for
+// each unknown if the matrix is large and its neighbors are far apart, to make room to renumber it.
+export fn best_work_size(matrix: Matrix) -> Int fails Problem {
+  matrix.check()
+  min_work_per_unknown * matrix.size() + best_memory_size(matrix)
 }
 
 // Replaces the starting guess in `x` by the solution, or fails and leaves it alone. `work` is
@@ -158,13 +164,7 @@ fn improve(
   }
 
   size = attempt.size
-  var system = System {
-    matrix: equations.matrix,
-    inverse_diagonal,
-    width: 1,
-    hierarchy: Hierarchy.empty(),
-  }
-
+  var plan = Plan.plain()
   var iterations = 0, last_error = F64.infinity()
   loop {
     invariant 0 <= iterations <= max_iterations
@@ -177,33 +177,38 @@ fn improve(
     if not error.is_finite() { fail :overflowed }
     if iterations == max_iterations { fail :out_of_iterations(report) }
 
-    // A round aims for a quarter of the error or less, so only rounding keeps it above a half.
-    if error > last_error / 2.0 { fail :stalled(report) }
-    goal = (tolerance / error).clamp(F64.epsilon(), 0.25)
-
-    if iterations == 0 {
-      system = System(equations.matrix, inverse_diagonal, edit memory, edit scratch)
+    // A round aims for a quarter of the error or less, so only rounding keeps it above a half. That
+    // may be the rounding of a renumbered matrix, in which case the caller's own is tried.
+    is_stalled = error > last_error / 2.0
+    if is_stalled and not plan.is_renumbered() { fail :stalled(report) }
+    if iterations == 0 or is_stalled {
+      plan = Plan(
+        equations.matrix,
+        inverse_diagonal,
+        may_renumber: not is_stalled,
+        edit memory,
+        edit scratch,
+      )
     }
 
     // At length 1, the residual's squares stay in range whatever units the caller uses.
     for edit item in residual { item /= error }
-    run = gradients.run(
-      system,
+    goal = (tolerance / error).clamp(F64.epsilon(), 0.25)
+    run = plan.run(
+      equations.matrix,
+      inverse_diagonal,
       goal,
       max_iterations - iterations,
       edit residual,
-      correction: edit scratch[..size],
-      direction: edit scratch[size..2 * size],
-      product: edit scratch[2 * size..],
+      edit scratch,
       edit memory,
     )
     iterations += run.iterations
 
-    // The levels could magnify mere rounding in a model that's loose but balanced, or overflow
-    // where the matrix doesn't. So the round is tried again without them before anything is
-    // concluded.
-    if run.ending is :overflowed | :no_curvature and system.has_levels() {
-      system.hierarchy = Hierarchy.empty()
+    // Levels could magnify mere rounding in a model that's loose but balanced, or overflow where
+    // the matrix doesn't. So the round is tried again without them before anything is concluded.
+    if run.ending is :overflowed | :no_curvature and not plan.is_plain() {
+      (plan, last_error) = (Plan.plain(plan.width), F64.infinity())
       continue
     }
 

@@ -59,6 +59,12 @@ auto result_of(Call call) {
   return result.ok;
 }
 
+inline sparse_Matrix view_of(const Matrix &matrix) {
+  return {.row_starts = {matrix.row_starts.data(), matrix.row_starts.size()},
+          .columns = {matrix.columns.data(), matrix.columns.size()},
+          .values = {matrix.values.data(), matrix.values.size()}};
+}
+
 }  // namespace detail
 
 // Sorts the entries in place and adds up duplicates. `row_starts` needs one more item than the
@@ -72,16 +78,21 @@ inline Matrix assemble(std::span<int32_t> rows, std::span<int32_t> columns, std:
   return {row_starts, columns.first(count), values.first(count)};
 }
 
-// How many doubles `solve` needs in `work`.
+// How many doubles to give `solve` in `work`.
 constexpr size_t work_size(size_t unknowns) { return sparse_work_per_unknown * unknowns; }
+
+// How many doubles make `solve` fastest on this matrix. For a large one whose unknowns are numbered
+// irregularly, that's more than `work_size`, so that there's room to renumber them.
+inline size_t best_work_size(const Matrix &matrix) {
+  sparse_Matrix view = detail::view_of(matrix);
+  return detail::result_of([&] { return sparse_best_work_size(&view); });
+}
 
 // Replaces the starting guess in `x` by the solution, or throws a Failure and leaves it alone.
 inline Report solve(const Matrix &matrix, std::span<const double> rhs, std::span<const Fixed> fixed,
                     std::span<double> x, std::span<double> work, const Options &options = {}) {
   sparse_Equations equations = {
-      .matrix = {.row_starts = {matrix.row_starts.data(), matrix.row_starts.size()},
-                 .columns = {matrix.columns.data(), matrix.columns.size()},
-                 .values = {matrix.values.data(), matrix.values.size()}},
+      .matrix = detail::view_of(matrix),
       .rhs = {rhs.data(), rhs.size()},
       .fixed = {fixed.data(), fixed.size()},
   };

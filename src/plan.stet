@@ -1,0 +1,137 @@
+// Chooses how conjugate gradients are run on a matrix, by its shape and the memory that there is.
+
+import ./gradients { Run }
+import ./levels { Hierarchy }
+import ./matrix { Matrix }
+import ./nodes { Width }
+import ./renumbering { Renumbered }
+
+// With fewer unknowns, coarser levels cost more than they save.
+const min_coarsened = 1_000
+
+// This many items for each unknown hold the levels of most meshes.
+pub const level_items = 8
+
+// Renumbering has to leave at least this many, or it would cost the levels, which matter more.
+const min_level_items = 5
+
+// The memory holds the renumbered matrix, if there is one, and then the levels.
+pub type Plan { pub readonly width: Width, renumbered: Renumbered?, hierarchy: Hierarchy }
+
+// Uses the inverse diagonal alone, and no memory.
+pub fn Plan.plain(width: Width = 1) -> Plan {
+  Plan { width, renumbered: none, hierarchy: Hierarchy.empty() }
+}
+
+// Returns how much memory the fastest plan is likely to need.
+pub fn best_memory_size(matrix: Matrix) -> Size {
+  size = matrix.size()
+  if size < min_coarsened { return 0 }
+  if not is_worth_renumbering(matrix, nodes.width_of(matrix)) { return level_items * size }
+
+  Renumbered { size, coefficient_count: renumbering.most_kept(matrix) }.end() + level_items * size
+}
+
+// A wide node's unknowns share their cache lines, so there's less to gain.
+fn is_worth_renumbering(matrix: Matrix, width: Width) -> Bool {
+  width == 1 and renumbering.is_scattered(matrix)
+}
+
+// Builds what it can in `memory`. `scratch` needs three items for each unknown.
+pub fn Plan.new(
+  matrix: Matrix,
+  inverses: [F64],
+  may_renumber: Bool,
+  edit memory: [F64],
+  edit scratch: [F64],
+) -> Plan {
+  var plan = Plan.plain(nodes.width_of(matrix))
+  if matrix.size() < min_coarsened { return plan }
+
+  room = memory.size - min_level_items * matrix.size()
+  if may_renumber and room > 0 and is_worth_renumbering(matrix, plan.width) {
+    plan.renumbered = renumbering.renumber(matrix, inverses, edit memory[..room], edit scratch)
+  }
+
+  plan.hierarchy = if plan.renumbered is some(renumbered) {
+    memory.edit_split(renumbered.end(), (edit front, edit rest) => {
+      levels.build<1>(renumbered.matrix(front), renumbered.inverses(front), edit rest, edit scratch)
+    })
+  } else {
+    match plan.width {
+      1 => levels.build<1>(matrix, inverses, edit memory, edit scratch)
+      2 => levels.build<2>(matrix, inverses, edit memory, edit scratch)
+      else => levels.build<3>(matrix, inverses, edit memory, edit scratch)
+    }
+  }
+
+  plan
+}
+
+pub fn Plan.is_renumbered(self) -> Bool { @renumbered is not none }
+
+pub fn Plan.is_plain(self) -> Bool { @renumbered is none and @hierarchy.levels().is_empty() }
+
+// Does what `gradients.run` does, in the caller's numbering, and spoils `residual`. The direction
+// that it leaves in `scratch` is only of use if the plan is plain.
+pub fn Plan.run(
+  self,
+  matrix: Matrix,
+  inverses: [F64],
+  goal: F64,
+  max_iterations: Int,
+  edit residual: [F64],
+  edit scratch: [F64],
+  edit memory: [F64],
+) -> Run {
+  require max_iterations > 0
+  claim 1 <= result.iterations <= max_iterations
+
+  limits = gradients.Limits { goal, max_iterations }
+  renumbered = @renumbered else return match @width {
+    1 => gradients.run<1>(
+      matrix,
+      inverses,
+      @hierarchy,
+      limits,
+      edit residual,
+      edit scratch,
+      edit memory,
+    )
+    2 => gradients.run<2>(
+      matrix,
+      inverses,
+      @hierarchy,
+      limits,
+      edit residual,
+      edit scratch,
+      edit memory,
+    )
+    else => gradients.run<3>(
+      matrix,
+      inverses,
+      @hierarchy,
+      limits,
+      edit residual,
+      edit scratch,
+      edit memory,
+    )
+  }
+
+  (size, end) = (residual.size, renumbered.end())
+  renumbered.to_new(memory, edit residual, edit scratch[..size])
+  run = memory.edit_split(end, (edit front, edit rest) => {
+    gradients.run<1>(
+      renumbered.matrix(front),
+      renumbered.inverses(front),
+      @hierarchy,
+      limits,
+      edit residual,
+      edit scratch,
+      edit rest,
+    )
+  })
+
+  renumbered.to_old(memory, edit scratch[..size], edit residual)
+  run
+}
