@@ -42,6 +42,8 @@ pub fn total(terms: [F64]) -> F64 {
 pub simd fn shortfall(target: F64, coefficients: [F64], columns: [i32], x: [F64]) -> F64 {
   require columns.size == coefficients.size
 
+  if coefficients.size >= 4 * lanes { return long_shortfall(target, coefficients, columns, x) }
+
   // `high` is the plain sum, and `low` adds up all that its roundings lose.
   var high = target, low = 0.0, low_magnitude = 0.0
   for k, coefficient in coefficients {
@@ -58,6 +60,87 @@ pub simd fn shortfall(target: F64, coefficients: [F64], columns: [i32], x: [F64]
 
   // This is more than `low` can be off by. If that can't change the rounding, the answer is known.
   doubt = low_magnitude * F64(2 * coefficients.size + 2) * F64.epsilon()
+  if high + (low - doubt) == high + (low + doubt) { return high + low }
+  slow_shortfall(target, coefficients, columns, x)
+}
+
+const lanes = 4
+
+// A sum in three floats. Only `rest` is rounded, and `rest_magnitude` bounds its roundings.
+data TripleSum { high: F64, low: F64, rest: F64, rest_magnitude: F64 }
+
+// Returns the sum with two more terms, of which the second is far smaller.
+inline fn TripleSum.plus(self, term: F64, small_term: F64) -> TripleSum {
+  (high, carry) = two_sum(@high, term)
+  (middle, carry_lost) = two_sum(@low, carry)
+  (low, small_lost) = two_sum(middle, small_term)
+  TripleSum {
+    high,
+    low,
+    rest: @rest + (carry_lost + small_lost),
+    rest_magnitude: @rest_magnitude + (carry_lost.abs() + small_lost.abs()),
+  }
+}
+
+// Does the same in vectors. In a stiff solid a row cancels to its last few bits, and two floats
+// would leave the rounding in doubt, so this keeps three.
+inline fn long_shortfall(target: F64, coefficients: [F64], columns: [i32], x: [F64]) -> F64 {
+  require columns.size == coefficients.size
+
+  var highs = [0.0; lanes], lows = [0.0; lanes], rests = [0.0; lanes], magnitudes = [0.0; lanes]
+  var k = 0, is_all_zero = true
+  while k < coefficients.size {
+    coefficients.prefetch(k + 512)
+    columns.prefetch(k + 512)
+    var factors = [0.0; lanes], items = [0.0; lanes]
+    if k + lanes <= coefficients.size {
+      for lane in 0..lanes {
+        (factors[lane], items[lane]) = (coefficients[k + lane], x[columns[k + lane]])
+      }
+    } else {
+      // The last group overlaps the one before, and leaves out what that had.
+      start = coefficients.size - lanes
+      for lane in 0..lanes {
+        factors[lane] = if start + lane >= k { coefficients[start + lane] } else { 0.0 }
+      }
+
+      for lane in 0..lanes { items[lane] = x[columns[start + lane]] }
+    }
+
+    k += lanes
+    var nonzero = 0
+    for lane in 0..lanes { nonzero |= Int(items[lane] != 0.0) }
+    if nonzero == 0 { continue }
+
+    is_all_zero = false
+    for lane in 0..lanes {
+      product = -factors[lane] * items[lane]
+      sum = TripleSum {
+        high: highs[lane],
+        low: lows[lane],
+        rest: rests[lane],
+        rest_magnitude: magnitudes[lane],
+      }.plus(product, (-factors[lane]).mul_add(items[lane], -product))
+
+      (highs[lane], lows[lane], rests[lane], magnitudes[lane]) =
+        (sum.high, sum.low, sum.rest, sum.rest_magnitude)
+    }
+  }
+
+  if is_all_zero { return target + 0.0 }
+
+  var sum = TripleSum { high: target, low: 0.0, rest: 0.0, rest_magnitude: 0.0 }
+  for lane in 0..lanes {
+    sum = sum.plus(highs[lane], lows[lane])
+    sum.rest += rests[lane]
+    sum.rest_magnitude += magnitudes[lane]
+  }
+
+  (high, middle) = two_sum(sum.high, sum.low)
+  low = middle + sum.rest
+  count = F64(2 * coefficients.size + 2)
+  doubt =
+    (count * (sum.rest_magnitude + count * underflow_allowance) + 2.0 * low.abs()) * F64.epsilon()
   if high + (low - doubt) == high + (low + doubt) { return high + low }
   slow_shortfall(target, coefficients, columns, x)
 }

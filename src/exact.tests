@@ -29,7 +29,7 @@ test "a triple product keeps the bits that floats would drop" {
 test "a shortfall is exact, however nearly it cancels and whatever its scale" (seed: u32) {
   var rng = random.new(seed)
   for (scale, spread) in [(0, 1), (0, 40), (0, 400), (-500, 30), (-535, 3), (505, 5)] {
-    size = rng.below(12)
+    size = rng.below([12, 90][rng.below(2)])
     coefficients =
       List.filled_by(size, _ => rng.normal().ldexp(scale + rng.between(-spread, spread)))
     x = List.filled_by(size, _ => F64(rng.below(4)) * rng.normal().ldexp(scale))

@@ -66,7 +66,7 @@ export fn solve(equations: Equations, options: Options, edit x: [F64], edit work
   expect_size(:x, x.size, size)
   expect_at_least(:work, work.size, min_work_per_unknown * size)
 
-  tolerance = prepare(
+  start = prepare(
     equations,
     options,
     guess: x,
@@ -77,7 +77,7 @@ export fn solve(equations: Equations, options: Options, edit x: [F64], edit work
 
   report = improve(
     equations,
-    tolerance,
+    start,
     options.max_iterations,
     attempt: edit work[..size],
     inverse_diagonal: work[size..2 * size],
@@ -104,7 +104,7 @@ fn Options.check(self) fails Problem {
 fn is_tolerance(value: F64) -> Bool { value.is_finite() and value >= 0.0 }
 
 // Checks what it can of the equations, computes the preconditioner, and sets the first attempt.
-// Returns the largest error that the options allow.
+// Reports on that attempt, and leaves its residual.
 fn prepare(
   equations: Equations,
   options: Options,
@@ -112,10 +112,12 @@ fn prepare(
   edit attempt: [F64],
   edit inverse_diagonal: [F64],
   edit residual: [F64],
-) -> F64 fails Problem {
-  claim if succeeds { result.is_finite() }
+) -> Report fails Problem {
+  claim if succeeds { result.tolerance.is_finite() and result.iterations == 0 }
+  claim if succeeds { has_fixed_values(attempt, equations.fixed) }
+  claim if succeeds { identical(result.error, equations.error_of(attempt)) }
   claim if succeeds {
-    identical(result, options.tolerance_for(equations, attempt.size))
+    identical(result.tolerance, options.tolerance_for(equations, attempt.size))
   }
 
   attempt.fill(0.0)
@@ -129,8 +131,10 @@ fn prepare(
   )
 
   // A fixed unknown's items of `rhs` and of the guess are never used, so they may be anything.
+  var is_guess_zero = true
   for index, inverse in inverse_diagonal {
     if inverse == 0.0 { continue }
+    is_guess_zero &= guess[index].bits() == 0
     if not equations.rhs[index].is_finite() { fail :not_finite(Item { array: :rhs, index }) }
     if not guess[index].is_finite() { fail :not_finite(Item { array: :x, index }) }
   }
@@ -140,14 +144,17 @@ fn prepare(
   if not (load.is_finite() and tolerance.is_finite()) { fail :overflowed }
 
   // With no load, zero is the exact solution, which iterating from a guess would only approach.
-  if load > 0.0 { attempt.copy_from(guess) }
-  tolerance
+  if is_guess_zero or load == 0.0 { return Report { error: load, tolerance, iterations: 0 } }
+
+  attempt.copy_from(guess)
+  impose(equations.fixed, edit attempt)
+  Report { error: equations.measure_error(attempt, edit residual), tolerance, iterations: 0 }
 }
 
 // Corrects `attempt` in rounds, until its measured error is within the tolerance.
 fn improve(
   equations: Equations,
-  tolerance: F64,
+  start: Report,
   max_iterations: Int,
   edit attempt: [F64],
   inverse_diagonal: [F64],
@@ -156,22 +163,24 @@ fn improve(
   edit memory: [F64],
 ) -> Report fails Problem {
   require max_iterations >= 0
+  proved require has_fixed_values(attempt, equations.fixed)
+  proved require identical(start.error, equations.error_of(attempt))
   claim if succeeds { has_fixed_values(attempt, equations.fixed) }
   claim if succeeds { identical(result.error, equations.error_of(attempt)) }
 
   claim if succeeds {
-    result.error <= tolerance and identical(result.tolerance, tolerance)
+    result.error <= start.tolerance and identical(result.tolerance, start.tolerance)
   }
 
-  size = attempt.size
+  (size, tolerance) = (attempt.size, start.tolerance)
   var plan = Plan.plain()
-  var iterations = 0, last_error = F64.infinity()
+  var iterations = 0, error = start.error, last_error = F64.infinity()
   loop {
     invariant 0 <= iterations <= max_iterations
+    invariant has_fixed_values(attempt, equations.fixed)
+    invariant identical(error, equations.error_of(attempt))
     decreases max_iterations - iterations
 
-    impose(equations.fixed, edit attempt)
-    error = equations.measure_error(attempt, edit residual)
     report = Report { error, tolerance, iterations }
     if error <= tolerance { return report }
     if not error.is_finite() { fail :overflowed }
@@ -192,7 +201,7 @@ fn improve(
     }
 
     // At length 1, the residual's squares stay in range whatever units the caller uses.
-    for edit item in residual { item /= error }
+    vectors.divide(edit residual, error)
     goal = (tolerance / error).clamp(F64.epsilon(), 0.25)
     run = plan.run(
       equations.matrix,
@@ -209,6 +218,7 @@ fn improve(
     // the matrix doesn't. So the round is tried again without them before anything is concluded.
     if run.ending is :overflowed | :no_curvature and not plan.is_plain() {
       (plan, last_error) = (Plan.plain(plan.width), F64.infinity())
+      error = equations.measure_error(attempt, edit residual)
       continue
     }
 
@@ -222,6 +232,7 @@ fn improve(
     }
 
     vectors.add(error, scratch[..size], edit attempt)
-    last_error = error
+    impose(equations.fixed, edit attempt)
+    (last_error, error) = (error, equations.measure_error(attempt, edit residual))
   }
 }

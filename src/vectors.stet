@@ -19,15 +19,19 @@ pub simd fn add_here(factor: F64, amounts: [F64], edit items: [F64]) {
   for at, amount in amounts { items[at] += factor * amount }
 }
 
-// Returns the largest absolute value, or infinity if an item isn't finite.
-pub fn largest(items: [F64]) -> F64 {
-  var found = 0.0
-  for item in items {
-    if not item.is_finite() { return F64.infinity() }
-    if item.abs() > found { found = item.abs() }
-  }
+pub fn divide(edit items: [F64], divisor: F64) {
+  items.parallel_chunks(Blocks.of(items.size).size, (_, edit block) => {
+    for edit item in block { item /= divisor }
+  })
+}
 
-  found
+// Returns the largest absolute value, or infinity if an item isn't finite.
+simd fn largest(items: [F64]) -> F64 {
+  // Without their signs, floats are in the order of their bits, and NaN comes last.
+  var found = 0
+  for item in items { found = max(found, Int(item.bits() & ((1 << 63) - 1))) }
+  magnitude = F64.from_bits(u64(found))
+  if magnitude.is_finite() { magnitude } else { F64.infinity() }
 }
 
 // Returns the Euclidean length, or infinity if an item isn't finite. The items are scaled first,
