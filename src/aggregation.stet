@@ -33,25 +33,25 @@ pub fn aggregate<width>(
 
   count = plant_roots<width>(rows, follows_grain, edit scratch)
   aggregates.parallel_chunks(block_size, (first, edit block) => {
-    for at, edit item in block { item = attach<width>(rows, first + at, scratch) }
+    attach_all<width>(rows, first, scratch, edit block)
   })
 
   count
 }
 
 // Makes a root of each node in turn whose ties are all to nodes that are still unplaced.
-fn plant_roots<width>(rows: any Rows, follows_grain: Bool, edit aggregates: [F64]) -> Size {
+simd fn plant_roots<width>(rows: any Rows, follows_grain: Bool, edit aggregates: [F64]) -> Size {
   var count = 0
   for node in 0..aggregates.size {
     if number_in(aggregates[node]) != unplaced { continue }
-    weakest = weakest_tie<width>(rows, node, follows_grain, aggregates) else continue
+    nodes.prefetch<width>(rows, min(node + 16, aggregates.size - 1))
 
-    var is_clear = true
-    _ = nodes.each_pull<width>(rows, node, (neighbor, pull) => {
-      if is_clear and pull >= weakest { is_clear = number_in(aggregates[neighbor]) >= unplaced }
-    })
+    // Most nodes are ruled out here, by one of their first few neighbors.
+    strongest = nodes.strongest_pull<width>(rows, node)
+    if is_tied_to_placed<width>(rows, node, strong * strongest, aggregates) { continue }
 
-    if not is_clear { continue }
+    weakest = weakest_tie<width>(rows, node, follows_grain, strongest) else continue
+    if is_tied_to_placed<width>(rows, node, weakest, aggregates) { continue }
 
     aggregates[node] = word(count)
     _ = nodes.each_pull<width>(rows, node, (neighbor, pull) => {
@@ -66,6 +66,17 @@ fn plant_roots<width>(rows: any Rows, follows_grain: Bool, edit aggregates: [F64
   count
 }
 
+inline fn is_tied_to_placed<width>(
+  rows: any Rows,
+  node: Int,
+  weakest: F64,
+  aggregates: [F64],
+) -> Bool {
+  nodes.any_pull<width>(rows, node, (neighbor, pull) => {
+    (pull >= weakest) & (number_in(aggregates[neighbor]) < unplaced)
+  })
+}
+
 // A pull is strong if it's at least this fraction of the node's strongest.
 const strong = 0.25
 
@@ -74,30 +85,29 @@ inline fn weakest_tie<width>(
   rows: any Rows,
   node: Int,
   follows_grain: Bool,
-  aggregates: [F64],
+  strongest: F64,
 ) -> F64? {
-  var strongest = 0.0, nearest = node, total = 0.0
-  stiffness = nodes.each_pull<width>(rows, node, (neighbor, pull) => {
-    nearest = if pull > strongest { neighbor } else { nearest }
-    strongest = if pull > strongest { pull } else { strongest }
+  var total = 0.0, neighbors = 0, strong_ones = 0
+  stiffness = nodes.each_pull<width>(rows, node, (_, pull) => {
     total += if pull > 0.0 { pull } else { 0.0 }
-  })
-
-  // The diagonal alone deals with a node that's held mostly by the ground.
-  if not (total > 0.25 * stiffness) or number_in(aggregates[nearest]) < unplaced { return none }
-
-  if not follows_grain { return -F64.infinity() }
-
-  var neighbors = 0, strong_ones = 0
-  _ = nodes.each_pull<width>(rows, node, (_, pull) => {
     neighbors += 1
     strong_ones += Int(pull >= strong * strongest)
   })
 
+  // The diagonal alone deals with a node that's held mostly by the ground.
+  if not (total > 0.25 * stiffness) { return none }
+
   // Where many pulls are strong, and most, the material has no grain, and the weak ones are
   // accidents of the element's shape. A cubic brick has no pull at all along its edges.
   has_grain = strong_ones < 6 or 5 * strong_ones < 3 * neighbors
-  if has_grain { strong * strongest } else { -F64.infinity() }
+  if has_grain and follows_grain { strong * strongest } else { -F64.infinity() }
+}
+
+simd fn attach_all<width>(rows: any Rows, first: Size, planted: [F64], edit block: [F64]) {
+  for at, edit item in block {
+    nodes.prefetch<width>(rows, min(first + at + 16, planted.size - 1))
+    item = attach<width>(rows, first + at, planted)
+  }
 }
 
 // Returns a node's final item. One that's unplaced joins the placed neighbor that pulls it most.
@@ -106,9 +116,10 @@ inline fn attach<width>(rows: any Rows, node: Int, planted: [F64]) -> F64 {
   if number_in(item) != unplaced { return item }
 
   _ = nodes.each_pull<width>(rows, node, (neighbor, pull) => {
-    if pull > strongest and number_in(planted[neighbor]) < unplaced {
-      (item, strongest) = (planted[neighbor], pull)
-    }
+    other = planted[neighbor]
+    counted = if number_in(other) < unplaced { pull } else { 0.0 }
+    item = if counted > strongest { other } else { item }
+    strongest = if counted > strongest { counted } else { strongest }
   })
 
   item

@@ -5,6 +5,7 @@
 import parallel
 import ./blocks { Blocks, max_blocks }
 import ./matrix { Matrix }
+import ./vectors { gather }
 
 pub type Width = Int where 1 <= it <= 3
 
@@ -104,6 +105,48 @@ pub inline fn each_pull<width>(rows: any Rows, node: Int, visit: fn(Int, F64)) -
   stiffness
 }
 
+// Returns the strongest pull on a node, or 0.
+pub inline fn strongest_pull<width>(rows: any Rows, node: Int) -> F64 {
+  var strongest = 0.0
+  if width > 1 or degree<width>(rows, node) < 4 {
+    _ = each_pull<width>(rows, node, (_, pull) => {
+      strongest = if pull > strongest { pull } else { strongest }
+    })
+
+    return strongest
+  }
+
+  // The diagonal is positive, so it can be left in. The last group may overlap the one before.
+  values = rows.coefficients()[rows.start_of(node)..rows.start_of(node + 1)]
+  var least = [0.0; 4]
+  for k in 0..values.size by 4 {
+    group = values[min(k, values.size - 4)..][..4]
+    for lane in 0..4 {
+      least[lane] = if group[lane] < least[lane] { group[lane] } else { least[lane] }
+    }
+  }
+
+  for lane in 0..4 {
+    strongest = if -least[lane] > strongest { -least[lane] } else { strongest }
+  }
+
+  strongest
+}
+
+// Returns whether `test` holds of any neighbor and its pull. The node's own pull is negative.
+pub inline fn any_pull<width>(rows: any Rows, node: Int, test: fn(Int, F64) -> Bool) -> Bool {
+  start: Size = rows.start_of(width * node)
+  labels = rows.labels()[start..rows.start_of(width * node + 1)]
+  values = rows.coefficients()[start..start + width * labels.size]
+  for link in 0..labels.size / width {
+    var pull = 0.0
+    for part in 0..width { pull -= values[part * labels.size + width * link + part] }
+    if test(rows.column_in(labels[width * link]) / width, pull) { return true }
+  }
+
+  false
+}
+
 // Returns how many neighbors a node has, counting itself.
 pub inline fn degree<width>(rows: any Rows, node: Int) -> Int {
   (rows.start_of(width * node + 1) - rows.start_of(width * node)) / width
@@ -132,24 +175,7 @@ pub inline fn product<width>(rows: any Rows, node: Int, x: [F64]) -> [F64; width
   ahead = start + width * lookahead
   var sums = [0.0; width], k = 0
   if width == 1 {
-    while k + 4 <= labels.size {
-      rows.labels().prefetch(ahead + k)
-      rows.coefficients().prefetch(ahead + k)
-      sums[0] += (
-        values[k] * x[rows.column_in(labels[k])] + values[k + 1] * x[rows.column_in(labels[k + 1])]
-      )
-        + (
-          values[k + 2] * x[rows.column_in(labels[k + 2])]
-            + values[k + 3] * x[rows.column_in(labels[k + 3])]
-        )
-      k += 4
-    }
-
-    while k < labels.size {
-      sums[0] += values[k] * x[rows.column_in(labels[k])]
-      k += 1
-    }
-
+    sums[0] = row_product(rows, start, labels.size, x)
     return sums
   }
 
@@ -188,4 +214,43 @@ pub inline fn product<width>(rows: any Rows, node: Int, x: [F64]) -> [F64; width
   }
 
   sums
+}
+
+inline fn row_product(rows: any Rows, start: Size, length: Size, x: [F64]) -> F64 {
+  (labels, values) =
+    (rows.labels()[start..start + length], rows.coefficients()[start..start + length])
+  var sum = 0.0, k = 0
+  if length >= 8 {
+    var lanes = [0.0; 8]
+    while k + 8 <= length {
+      rows.labels().prefetch(start + k + lookahead)
+      rows.coefficients().prefetch(start + k + lookahead)
+      var columns = [u32(0); 8]
+      for lane in 0..8 { columns[lane] = u32.wrap(rows.column_in(labels[k + lane])) }
+      items = gather(x, columns)
+      for lane in 0..8 { lanes[lane] += values[k + lane] * items[lane] }
+      k += 8
+    }
+
+    var halves = [0.0; 4]
+    for lane in 0..4 { halves[lane] = lanes[lane] + lanes[lane + 4] }
+    sum = (halves[0] + halves[2]) + (halves[1] + halves[3])
+  }
+
+  rows.labels().prefetch(start + k + lookahead)
+  rows.coefficients().prefetch(start + k + lookahead)
+  if k + 4 <= length {
+    for lane in 0..4 {
+      sum += values[k + lane] * x[rows.column_in(labels[k + lane])]
+    }
+
+    k += 4
+  }
+
+  for lane in 0..3 {
+    if k + lane >= length { break }
+    sum += values[k + lane] * x[rows.column_in(labels[k + lane])]
+  }
+
+  sum
 }

@@ -3,7 +3,7 @@
 import parallel
 import ./blocks { Blocks }
 import ./vectors
-import ./weights { each_weight, words_per_node }
+import ./weights { draw_four, each_weight, words_per_node }
 
 const max_parts = 64
 
@@ -104,6 +104,8 @@ simd fn restrict_part<width>(
 ) {
   window.fill(0.0)
   for node in 0..fine.size / width {
+    weights.prefetch(words_per_node(width) * node + 256)
+    fine.prefetch(width * node + 256)
     var items = [0.0; width]
     for part in 0..width { items[part] = fine[width * node + part] }
     each_weight<width>(weights, node, (aggregate, weight) => {
@@ -116,7 +118,16 @@ simd fn restrict_part<width>(
 // Adds `P coarse` to a block of nodes, except where `inverses` says that an unknown is fixed.
 // `weights` and `inverses` start at the same node as the block.
 pub simd fn interpolate<width>(weights: [F64], inverses: [F64], coarse: [F64], edit block: [F64]) {
-  for node in 0..block.size / width {
+  grouped = if width == 1 { block.size / 4 * 4 } else { 0 }
+  for first in 0..grouped by 4 {
+    weights.prefetch(2 * first + 256)
+    drawn = draw_four(weights, first, coarse)
+    edit items = block[first..first + 4]
+    for k in 0..4 { items[k] += drawn[k] }
+  }
+
+  for node in grouped..block.size / width {
+    weights.prefetch(words_per_node(width) * node + 256)
     var sums = [0.0; width]
     each_weight<width>(weights, node, (aggregate, weight) => {
       items = coarse.chunk(aggregate, width)

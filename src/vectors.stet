@@ -1,6 +1,7 @@
 // Adds and measures vectors whose items may be of any magnitude.
 
 import math
+import cpu/simd
 import ./blocks { Blocks }
 
 // Adds `factor` times each amount to its item, on all threads.
@@ -17,6 +18,19 @@ pub simd fn add_here(factor: F64, amounts: [F64], edit items: [F64]) {
   require amounts.size == items.size
 
   for at, amount in amounts { items[at] += factor * amount }
+}
+
+// Returns the items at eight positions. In a `simd fn` it's one instruction, after one check.
+pub inline fn gather(items: [F64], positions: [u32; 8]) -> [F64; 8] {
+  simd.enable_gathers()
+
+  var last: u32 = 0
+  for lane in 0..8 { last = max(last, positions[lane]) }
+  if last >= items.size { panic("the positions are inside the vector") }
+
+  var found = [0.0; 8]
+  for lane in 0..8 { found[lane] = items[positions[lane]] }
+  found
 }
 
 pub fn divide(edit items: [F64], divisor: F64) {

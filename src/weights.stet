@@ -8,6 +8,7 @@ import ./aggregation { aggregate_in }
 import ./blocks { Blocks }
 import ./nodes { Rows }
 import ./tally { Tally }
+import ./vectors { gather }
 import ./words { number_in, word }
 
 const aggregate_bits = 23
@@ -36,20 +37,58 @@ pub inline fn each_weight<width>(weights: [F64], node: Int, visit: fn(Int, F64))
   }
 }
 
+// Returns what four narrow nodes draw from the aggregates' values. An unused entry draws nothing.
+pub inline fn draw_four(weights: [F64], first_node: Size, coarse: [F64]) -> [F64; 4] {
+  pairs = weights[2 * first_node..2 * first_node + 8]
+  var sums = [0.0; 8], found = [0.0; 4]
+  for half in 0..2 {
+    var entries = [u32(0); 8], aggregates = [u32(0); 8]
+    for k in 0..8 {
+      entries[k] = u32.wrap(pairs[k].bits() >> (half * entry_bits)) & ((1 << entry_bits) - 1)
+    }
+
+    for k in 0..8 { aggregates[k] = entries[k] & (max_aggregates - 1) }
+    items = gather(coarse, aggregates)
+    for k in 0..8 { sums[k] += F64(i32(entries[k] >> aggregate_bits)) * items[k] }
+  }
+
+  for node in 0..4 {
+    found[node] = (sums[2 * node] + sums[2 * node + 1]) * (1.0 / F64(whole))
+  }
+
+  found
+}
+
 // Sets all the nodes' weights. There can't be more than `max_aggregates`.
 pub fn find<width>(rows: any Rows, inverses: [F64], aggregates: [F64], edit weights: [F64]) {
   require weights.size == words_per_node(width) * aggregates.size
 
   per_node = words_per_node(width)
   weights.parallel_chunks(per_node * Blocks.of(aggregates.size).size, (start, edit block) => {
-    var pulls = Tally<F64, 128>.new(0.0)
-    block.fill(word(0))
-    for at in 0..block.size / per_node {
-      node = start / per_node + at
-      if nodes.is_fixed<width>(inverses, node) { continue }
-      weigh<width>(rows, node, aggregates, edit pulls, edit block.chunk(at, per_node))
-    }
+    weigh_all<width>(rows, start / per_node, inverses, aggregates, edit block)
   })
+}
+
+simd fn weigh_all<width>(
+  rows: any Rows,
+  first: Size,
+  inverses: [F64],
+  aggregates: [F64],
+  edit block: [F64],
+) {
+  var pulls = Tally<F64, 128>.new(0.0)
+  block.fill(word(0))
+  for at in 0..block.size / words_per_node(width) {
+    nodes.prefetch<width>(rows, min(first + at + 16, aggregates.size - 1))
+    if nodes.is_fixed<width>(inverses, first + at) { continue }
+    weigh<width>(
+      rows,
+      first + at,
+      aggregates,
+      edit pulls,
+      edit block.chunk(at, words_per_node(width)),
+    )
+  }
 }
 
 // A smaller weight does little but fill the coarser matrix.
