@@ -116,7 +116,7 @@ fn iterate<width>(
 
 // How much the inverse diagonal counts beside the cycle. In elasticity it overshoots more.
 fn Preconditioner.diagonal_share(self, width: Int) -> F64 {
-  if width > 1 and not @levels.is_empty() { 0.6 } else { 1.0 }
+  if width > 1 and not @levels.is_empty() { 0.5 } else { 1.0 }
 }
 
 // Leaves the cycle's solution in `memory`, and returns its part of r' M r.

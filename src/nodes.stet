@@ -227,6 +227,12 @@ inline fn row_product(rows: any Rows, start: Size, length: Size, x: [F64]) -> F6
       rows.coefficients().prefetch(start + k + lookahead)
       var columns = [u32(0); 8]
       for lane in 0..8 { columns[lane] = u32.wrap(rows.column_in(labels[k + lane])) }
+
+      // A stored zero isn't worth a cache miss.
+      for lane in 0..8 {
+        columns[lane] = if values[k + lane] == 0.0 { 0 } else { columns[lane] }
+      }
+
       items = gather(x, columns)
       for lane in 0..8 { lanes[lane] += values[k + lane] * items[lane] }
       k += 8

@@ -1,6 +1,7 @@
 // Carries vectors between a level and the next coarser one. P is the matrix of the weights.
 
 import parallel
+import cpu/simd512
 import ./blocks { Blocks }
 import ./vectors
 import ./weights { draw_four, each_weight, words_per_node }
@@ -106,7 +107,7 @@ simd fn restrict_part<width>(
   for node in 0..fine.size / width {
     weights.prefetch(words_per_node(width) * node + 256)
     fine.prefetch(width * node + 256)
-    var items = [0.0; width]
+    var items = [0.0; 4]
     for part in 0..width { items[part] = fine[width * node + part] }
     each_weight<width>(weights, node, (aggregate, weight) => {
       edit sums = window.chunk(aggregate - first_aggregate, width)
@@ -118,6 +119,8 @@ simd fn restrict_part<width>(
 // Adds `P coarse` to a block of nodes, except where `inverses` says that an unknown is fixed.
 // `weights` and `inverses` start at the same node as the block.
 pub simd fn interpolate<width>(weights: [F64], inverses: [F64], coarse: [F64], edit block: [F64]) {
+  simd512.enable()
+
   grouped = if width == 1 { block.size / 4 * 4 } else { 0 }
   for first in 0..grouped by 4 {
     weights.prefetch(2 * first + 256)
@@ -128,7 +131,9 @@ pub simd fn interpolate<width>(weights: [F64], inverses: [F64], coarse: [F64], e
 
   for node in grouped..block.size / width {
     weights.prefetch(words_per_node(width) * node + 256)
-    var sums = [0.0; width]
+
+    // Three items would be zeroed by two stores that overlap, which stalls the next load.
+    var sums = [0.0; 4]
     each_weight<width>(weights, node, (aggregate, weight) => {
       items = coarse.chunk(aggregate, width)
       for part in 0..width { sums[part] += weight * items[part] }
