@@ -31,6 +31,11 @@ pub inline fn labeled(value: F64, column: Int, mask: Size) -> F64 {
 
 const max_parts = 32
 
+// A node with more neighbors than this, such as a hub, would fill a coarser level.
+pub const max_degree = 1024
+
+const node_slots = 2 * max_degree
+
 // Writes the matrix to `starts` and the start of `room`, and returns how many coefficients it has.
 // Returns none if they don't fit or aren't finite, or a row is too long to be worth having.
 // `scratch` needs three items for each of the finer level's unknowns.
@@ -122,7 +127,7 @@ simd fn multiply_part<width>(
   edit room: [F64],
 ) -> Size? {
   // These hold an aggregate's row of `P' A`, and of `P' A P`.
-  var by_node = Tally<Link<width>, 2048>.new([[0.0; width]; width])
+  var by_node = Tally<Link<width>, node_slots>.new([[0.0; width]; width])
   var by_aggregate = Tally<Link<width>, 1024>.new([[0.0; width]; width])
   var used = 0, is_finite = true
   mask = mask_for(width * supports.ends.size)
@@ -191,7 +196,7 @@ simd fn multiply_part<width>(
 inline fn spread<width>(
   inverses: [F64],
   weights: [F64],
-  edit by_node: Tally<Link<width>, 2048>,
+  edit by_node: Tally<Link<width>, node_slots>,
   edit by_aggregate: Tally<Link<width>, 1024>,
 ) -> Bool {
   by_node.each_key((_, node) => weights.prefetch(words_per_node(width) * Int(node)))

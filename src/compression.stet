@@ -105,6 +105,15 @@ const large_buffer = 40_000
 
 type Buffer<size> { columns: [i32; size], values: [F64; size] }
 
+// The entries up to `end` have been dealt into bands, whose rows start at `low`. The first `done`
+// of those bands have been begun.
+data Dealt { bands: Bands, low: Int, end: Int, done: Int }
+
+// Each dealing leaves about half the rows or fewer in a band.
+const max_dealings = 64
+
+// Nothing that this calls may recurse. A recursive call stops unless the stack has room for the
+// library's largest frame, so the caller would need room for this buffer twice over.
 fn compress_with<size>(
   edit rows: [i32],
   edit columns: [i32],
@@ -115,86 +124,77 @@ fn compress_with<size>(
   hint.no_inline()
 
   var buffer = Buffer<size> { columns: [0; size], values: [0.0; size] }, merger = Merger.new()
-  compress_bucket(
-    Bucket { start: 0, end: rows.size, first_row, kept: 0 },
-    edit rows,
-    edit columns,
-    edit values,
-    edit lengths,
-    edit buffer,
-    edit merger,
-  )
+  var dealings = [Dealt { bands: Bands.of(0, 1, 1), low: 0, end: 0, done: 0 }; max_dealings]
+
+  // The next bucket is the entries at `start..end`, whose lengths go at `low..high`.
+  var start = 0, end = rows.size, low = 0, high = lengths.size, depth = 0, kept = 0
+  loop {
+    if end - start > size and high - low > 1 {
+      // The bands are meant to be well within the buffer, since they're seldom even.
+      bands = Bands.of(first_row + low, high - low, (end - start).ceil_div(size / 2))
+      dealing.deal(bands, edit rows[start..end], edit columns[start..end], edit values[start..end])
+      dealings[depth] = Dealt { bands, low, end, done: 0 }
+      depth += 1
+    } else {
+      kept += compress_bucket(
+        start - kept,
+        edit rows[kept..end],
+        edit columns[kept..end],
+        edit values[kept..end],
+        first_row + low,
+        edit lengths[low..high],
+        edit buffer,
+        edit merger,
+      )
+      (start, low) = (end, high)
+    }
+
+    while depth > 0 and dealings[depth - 1].done == dealings[depth - 1].bands.count { depth -= 1 }
+    if depth == 0 { return kept }
+
+    edit dealt = dealings[depth - 1]
+    dealt.done += 1
+    high = dealt.low + dealt.bands.start_of(dealt.done)
+    end = start + rows[start..dealt.end].partition_point(row => row < first_row + high)
+  }
 }
 
-// The entries at `start..end`. The `kept` coefficients of earlier buckets are at the arrays' start.
-data Bucket { start: Int, end: Int, first_row: Int, kept: Int }
-
-// Adds a bucket's coefficients to those that are kept, and returns how many there then are. Each
-// level of the recursion has about half the rows or fewer, so it's shallow.
+// Moves the coefficients of the entries from `start` on to the arrays' start, and returns how many
+// there are. Either those entries fit in the buffer, or they're all in one row.
 fn compress_bucket<size>(
-  bucket: Bucket,
+  start: Int,
   edit rows: [i32],
   edit columns: [i32],
   edit values: [F64],
+  first_row: Int,
   edit lengths: [Int],
   edit buffer: Buffer<size>,
   edit merger: Merger,
 ) -> Int {
-  Bucket { start, end, first_row, .. } = bucket
-  if end - start <= size {
-    dealing.group_by_row(
-      rows[start..end],
-      columns[start..end],
-      values[start..end],
-      first_row,
-      edit lengths,
-      edit buffer.columns,
-      edit buffer.values,
-    )
-
-    return bucket.kept + merge_rows(
-      buffer.columns,
-      buffer.values,
-      edit rows[bucket.kept..],
-      edit columns[bucket.kept..],
-      edit values[bucket.kept..],
-      edit lengths,
-      edit merger,
-    )
+  if rows.size - start > size {
+    lengths[0] = compress_long_row(start, edit rows, edit columns, edit values)
+    return lengths[0]
   }
 
-  if lengths.size == 1 {
-    lengths[0] = compress_long_row(
-      start - bucket.kept,
-      edit rows[bucket.kept..end],
-      edit columns[bucket.kept..end],
-      edit values[bucket.kept..end],
-    )
+  dealing.group_by_row(
+    rows[start..],
+    columns[start..],
+    values[start..],
+    first_row,
+    edit lengths,
+    edit buffer.columns,
+    edit buffer.values,
+  )
 
-    return bucket.kept + lengths[0]
-  }
-
-  // The buckets are meant to be well within the buffer, since they're seldom even.
-  bands = Bands.of(first_row, lengths.size, (end - start).ceil_div(size / 2))
-  ends =
-    dealing.deal(bands, edit rows[start..end], edit columns[start..end], edit values[start..end])
-
-  var kept = bucket.kept, from = start
-  for band in 0..bands.count {
-    (low, high) = (bands.start_of(band), bands.start_of(band + 1))
-    kept = compress_bucket(
-      Bucket { start: from, end: start + ends[band], first_row: first_row + low, kept },
-      edit rows,
-      edit columns,
-      edit values,
-      edit lengths[low..high],
-      edit buffer,
-      edit merger,
-    )
-    from = start + ends[band]
-  }
-
-  kept
+  merge_rows(
+    buffer.columns,
+    buffer.values,
+    edit rows,
+    edit columns,
+    edit values,
+    edit lengths,
+    edit merger,
+  )
 }
 
 // Merges each row of the grouped entries into the start of `columns` and `values`, and replaces

@@ -60,13 +60,8 @@ inline fn each_run(with_runs: Bool, rows: [i32], visit: fn(Size, Size)) {
   }
 }
 
-// Puts the entries in order of their bands, in place, and returns where each band's entries end.
-pub simd fn deal(
-  bands: Bands,
-  edit rows: [i32],
-  edit columns: [i32],
-  edit values: [F64],
-) -> [Int; max_bands] {
+// Puts the entries in order of their bands, in place.
+pub simd fn deal(bands: Bands, edit rows: [i32], edit columns: [i32], edit values: [F64]) {
   require columns.size == rows.size, values.size == rows.size
 
   with_runs = has_runs(rows)
@@ -96,8 +91,6 @@ pub simd fn deal(
       }
     }
   }
-
-  ends
 }
 
 // Swaps each entry in `start..end` with the one at the next place in its band.

@@ -24,13 +24,9 @@ test "dealt entries are in their bands, with or without runs" (seed: u32) {
   bands = Bands.of(5, 40, rng.between(1, 50))
   var rows = copy given, columns = List.filled_by(given.size, at => i32(at))
   var values = columns.map(origin => F64(origin))
-  ends = deal(bands, edit rows, edit columns, edit values)
+  deal(bands, edit rows, edit columns, edit values)
 
   expect rows.map(row => bands.band_of(row)).is_sorted()
-  for band in 0..bands.count {
-    expect ends[band] == given.count(row => bands.band_of(row) <= band)
-  }
-
   expect columns.sorted() == List.filled_by(given.size, at => i32(at))
   expect rows == columns.map(origin => given[origin])
   expect values == columns.map(origin => F64(origin))

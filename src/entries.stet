@@ -2,9 +2,9 @@
 // of three arrays.
 //
 // It's a radix sort from the top digit down, so its time is linear whatever the order of the input,
-// and however long a row is.
-
-import parallel
+// and however long a row is. Assembly uses it for rows that are too long to merge.
+//
+// It runs with assembly's large buffer on the stack, so it doesn't recurse or wait for threads.
 
 const digit_bits = 8
 const bucket_count = 1 << digit_bits
@@ -12,72 +12,41 @@ const bucket_count = 1 << digit_bits
 // Up to this many entries, comparing every pair in vectors is faster than another digit.
 const few = 96
 
-// Fewer entries than this aren't worth sharing with another thread.
-const min_shared = 1 << 16
-
 // Returns a number that orders places by row and then by column, if neither is negative.
 pub inline fn place_key(row: i32, column: i32) -> Int { Int(row) * (1 << 32) + Int(column) }
 
+// Each pass over a bucket settles one more digit of a key, so no more than this are ever waiting.
+const max_waiting = 64 / digit_bits * bucket_count
+
 // Rows and columns mustn't be negative. Entries at the same place end up in no particular order.
-// Each level of the recursion settles one more digit of a key, so it's shallow for any input.
 pub fn sort(edit rows: [i32], edit columns: [i32], edit values: [F64]) {
   require columns.size == rows.size, values.size == rows.size
 
-  if rows.size <= few { return sort_few(edit rows, edit columns, edit values) }
-
-  varying = varying_bits(rows, columns)
-  if varying == 0 { return }
-
-  shift = max(varying.bit_width() - digit_bits, 0)
-  ends = distribute(edit rows, edit columns, edit values, shift)
-  sort_buckets(0, ends, edit rows, edit columns, edit values)
-}
-
-// Sorts each bucket that the arrays hold. Bucket `k` ends at `ends[k] - offset`.
-fn sort_buckets(
-  offset: Int,
-  ends: [Int],
-  edit rows: [i32],
-  edit columns: [i32],
-  edit values: [F64],
-) {
-  if rows.size >= min_shared and ends.size > 1 {
-    half = ends.size / 2
-    cut = ends[half - 1] - offset
-    rows.edit_split(cut, (edit low_rows, edit high_rows) => {
-      columns.edit_split(cut, (edit low_columns, edit high_columns) => {
-        values.edit_split(cut, (edit low_values, edit high_values) => {
-          _ = parallel.both_complete(
-            () => sort_buckets(
-              offset,
-              ends[..half],
-              edit low_rows,
-              edit low_columns,
-              edit low_values,
-            ),
-            () => sort_buckets(
-              offset + cut,
-              ends[half..],
-              edit high_rows,
-              edit high_columns,
-              edit high_values,
-            ),
-          )
-        })
-      })
-    })
-
-    return
-  }
-
-  var start = 0
-  for end_with_offset in ends {
-    end = end_with_offset - offset
-    if end - start > 1 {
-      sort(edit rows[start..end], edit columns[start..end], edit values[start..end])
+  var waiting = [(0, 0); max_waiting], count = 1
+  waiting[0] = (0, rows.size)
+  while count > 0 {
+    count -= 1
+    (start, end) = waiting[count]
+    if end - start <= few {
+      sort_few(edit rows[start..end], edit columns[start..end], edit values[start..end])
+      continue
     }
 
-    start = end
+    varying = varying_bits(rows[start..end], columns[start..end])
+    if varying == 0 { continue }
+
+    shift = max(varying.bit_width() - digit_bits, 0)
+    ends =
+      distribute(edit rows[start..end], edit columns[start..end], edit values[start..end], shift)
+    var from = start
+    for offset in ends {
+      if start + offset - from > 1 {
+        waiting[count] = (from, start + offset)
+        count += 1
+      }
+
+      from = start + offset
+    }
   }
 }
 

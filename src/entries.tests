@@ -30,11 +30,9 @@ test "many entries are sorted, whether they're crowded or spread out" {
   expect_sorts(List.filled_by(count, _ => (Index(rng.below(height)), Index(rng.below(width)))))
 }
 
-test "entries are sorted when threads share them" {
+test "entries are sorted when there are several levels of buckets" {
   var rng = random.new(1)
-  expect_sorts(
-    List.filled_by(2 * min_shared + 99, _ => (Index(rng.below(999)), Index(rng.below(99))))
-  )
+  expect_sorts(List.filled_by(131_171, _ => (Index(rng.below(999)), Index(rng.below(99)))))
 }
 
 test "keys that need every digit are sorted" {

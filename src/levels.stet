@@ -115,6 +115,12 @@ fn coarsen<width>(
   node_count = inverses.size / width
   weight_count = words_per_node(width) * node_count
   if weight_count >= memory.size { return :too_large }
+  for node in 0..node_count {
+    if nodes.degree<width>(rows, node) > coarse.max_degree
+        and not nodes.is_fixed<width>(inverses, node) {
+      return :too_large
+    }
+  }
 
   aggregates = aggregation.aggregate<width>(
     rows,

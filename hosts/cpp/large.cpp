@@ -2,9 +2,10 @@
 #include <atomic>
 #include <chrono>
 #include <cmath>
-#include <random>
 
-#include "testing.hpp"
+#include <pthread.h>
+
+#include "models.hpp"
 
 using std::vector;
 
@@ -31,7 +32,7 @@ static Cost cost_of(Call call) {
   return {std::chrono::duration<double>(std::chrono::steady_clock::now() - start).count(), allocated_bytes - before};
 }
 
-struct Model {
+struct Known {
   const char *name;
   Entries entries;
   vector<sparse::Fixed> fixed;
@@ -40,9 +41,9 @@ struct Model {
 
 // A cube of trilinear bricks that conduct heat, with 64 entries for each. Its surface is held at
 // temperatures that vary linearly, so the inside has to do the same.
-static Model cube(int bricks) {
+static Known cube(int bricks) {
   int side = bricks + 1;
-  Model model{"cube of bricks", Entries(side * side * side), {}, {}};
+  Known model{"cube of bricks", Entries(side * side * side), {}, {}};
   const double by_distance[] = {1.0 / 3, 0, -1.0 / 12, -1.0 / 12};
   for (int node = 0; node < side * side * side; node++) {
     int x = node % side, y = node / side % side, z = node / side / side;
@@ -59,8 +60,8 @@ static Model cube(int bricks) {
 }
 
 // A hub with a spring to every other node, so one row is full. Holding one spoke holds them all.
-static Model hub(int size) {
-  Model model{"hub and spokes", Entries(size), {{1, 2.5}}, vector(size, 2.5)};
+static Known hub(int size) {
+  Known model{"hub and spokes", Entries(size), {{1, 2.5}}, vector(size, 2.5)};
   for (int spoke = 1; spoke < size; spoke++) {
     model.entries.add(0, 0, 1), model.entries.add(spoke, spoke, 1);
     model.entries.add(0, spoke, -1), model.entries.add(spoke, 0, -1);
@@ -68,17 +69,7 @@ static Model hub(int size) {
   return model;
 }
 
-static void shuffle(Entries &entries) {
-  std::mt19937_64 random(1);
-  for (size_t left = entries.rows.size(); left > 1; left--) {
-    size_t pick = random() % left;
-    std::swap(entries.rows[left - 1], entries.rows[pick]);
-    std::swap(entries.columns[left - 1], entries.columns[pick]);
-    std::swap(entries.values[left - 1], entries.values[pick]);
-  }
-}
-
-static void run(const Model &model, int threads) {
+static void run(const Known &model, int threads) {
   size_t size = model.expected.size();
   Entries entries = model.entries;
   vector<double> rhs(size), x(size), work(sparse::work_size(size));
@@ -100,13 +91,84 @@ static void run(const Model &model, int threads) {
   for (sparse::Fixed given : model.fixed) EXPECT(x[given.unknown] == given.value);
 }
 
-static void run(Model model) {
+static void run(Known model) {
   std::printf("%s: %zu unknowns, %zu entries\n", model.name, model.expected.size(), model.entries.rows.size());
   shuffle(model.entries);
   for (int threads : {1, 4}) run(model, threads);
 }
 
+// Gives the unknowns new numbers at random.
+static Model scrambled(Model model) {
+  vector<int> number(model.loads.size());
+  std::iota(number.begin(), number.end(), 0);
+  std::ranges::shuffle(number, std::mt19937_64(3));
+  for (int32_t &row : model.entries.rows) row = number[row];
+  for (int32_t &column : model.entries.columns) column = number[column];
+  for (sparse::Fixed &given : model.fixed) given.unknown = number[given.unknown];
+  vector<double> loads = model.loads;
+  for (size_t row = 0; row < loads.size(); row++) model.loads[number[row]] = loads[row];
+  return model;
+}
+
+// Solves with the least work, which means the diagonal alone, and compares the faster ways with that.
+static void agrees_with_any_work(Model model, bool is_scattered) {
+  size_t size = model.loads.size();
+  sparse::Matrix matrix = model.entries.assemble();
+  EXPECT((sparse::best_work_size(matrix) > sparse::work_size(size)) == is_scattered);
+
+  int64_t iterations = 0;
+  auto solution = [&](size_t work_size, int threads) {
+    vector<double> x(size), work(work_size, NAN);
+    sparse_limit_threads(threads);
+    Cost cost = cost_of([&] { iterations = sparse::solve(matrix, model.loads, model.fixed, x, work).iterations; });
+    EXPECT(cost.bytes < 64 * 1024);
+    return x;
+  };
+
+  vector<double> plain = solution(sparse_min_work_per_unknown * size, 4);
+  int64_t plain_iterations = iterations;
+  double largest = std::abs(std::ranges::max(plain, {}, [](double item) { return std::abs(item); }));
+  for (size_t work_size : {sparse::work_size(size), sparse::best_work_size(matrix)}) {
+    vector<double> x = solution(work_size, 4);
+    std::printf("%s: %lld iterations with %zu doubles for each unknown, and %lld with the least\n", model.name,
+                static_cast<long long>(iterations), work_size / size, static_cast<long long>(plain_iterations));
+    EXPECT(2 * iterations < plain_iterations && solution(work_size, 1) == x);
+    for (size_t i = 0; i < size; i++) EXPECT(std::abs(x[i] - plain[i]) < 1e-5 * largest);
+  }
+}
+
+// A renumbered matrix is rounded, and that mustn't decide the outcome.
+static void sees_past_renumbering() {
+  Model model = scrambled(heated_sheet(320));
+  size_t size = model.loads.size();
+  int32_t anchor = model.fixed[0].unknown;
+  model.entries.add(anchor, anchor, 1e-7);
+  sparse::Matrix matrix = model.entries.assemble();
+  vector<double> x(size), work(sparse::best_work_size(matrix));
+  sparse_limit_threads(4);
+  sparse::Failure failure = thrown_by([&] { sparse::solve(matrix, model.loads, model.fixed, x, work, {.relative_tolerance = 1e-20}); });
+  EXPECT(failure.problem.kind == sparse_Problem_stalled && x == vector<double>(size));
+
+  // With nothing fixed, it's held only by a spring that's weaker than that rounding.
+  sparse::solve(matrix, model.loads, {}, x, work, {.relative_tolerance = 1e-2});
+  EXPECT(std::abs(x[anchor] * 1e-7 / (size * 1e-4) - 1) < 1e-2);
+}
+
+static void runs_on_the_stack_that_it_asks_for() {
+  pthread_attr_t attributes;
+  pthread_attr_init(&attributes);
+  pthread_attr_setstacksize(&attributes, sparse_stet_stack);
+  pthread_t thread;
+  auto work = [](void *) -> void * { return run(hub(200'000)), agrees_with_any_work(steel_bar(30, 9), false), nullptr; };
+  EXPECT(pthread_create(&thread, &attributes, work, nullptr) == 0 && pthread_join(thread, nullptr) == 0);
+}
+
 int main(int argc, char **argv) {
   run(cube(argc > 1 ? std::atoi(argv[1]) : 64));
   run(hub(1'000'000));
+  agrees_with_any_work(mixed_cube(50), true);
+  agrees_with_any_work(heated_sheet(200), false);
+  agrees_with_any_work(scrambled(heated_sheet(320)), true);
+  sees_past_renumbering();
+  runs_on_the_stack_that_it_asks_for();
 }
