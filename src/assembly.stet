@@ -68,31 +68,57 @@ fn check_entries(rows: [i32], columns: [i32], values: [F64], start_count: Size) 
   }
 }
 
-// Checks the entries on all threads, without saying which is at fault.
+// Checks the entries on all threads, without saying which is at fault. It only has to be right when
+// it returns true.
 fn are_all_sound(rows: [i32], columns: [i32], values: [F64], size: Size) -> Bool {
   require columns.size == rows.size, values.size == rows.size
-  tested claim result == are_valid(rows, columns, values, size)
+  claim if result { are_valid(rows, columns, values, size) }
 
   block_size = max(rows.size.ceil_div(max_blocks), 1 << 16)
+  count = rows.size.ceil_div(block_size)
   var is_sound = [true; max_blocks]
-  parallel.each_index(rows.size.ceil_div(block_size), k => {
-    is_sound[k] = are_sound(
-      rows.chunk_up_to(k, block_size),
-      columns.chunk_up_to(k, block_size),
-      values.chunk_up_to(k, block_size),
-      size,
-    )
+  parallel.each_index(count, k => {
+    is_sound[k] =
+      are_sound(rows, columns, values, size, k * block_size, min((k + 1) * block_size, rows.size))
   })
 
-  is_sound.all(verdict => verdict)
+  var checked = 0
+  for k in 0..count {
+    invariant checked == min(k * block_size, rows.size)
+    invariant every at in 0..checked { is_valid(rows[at], columns[at], values[at], size) }
+
+    if not is_sound[k] { return false }
+    checked = min((k + 1) * block_size, rows.size)
+  }
+
+  checked == rows.size
 }
 
-simd fn are_sound(rows: [i32], columns: [i32], values: [F64], size: Size) -> Bool {
-  require columns.size == rows.size, values.size == rows.size
+spec fn is_valid(row: i32, column: i32, value: F64, size: Int) -> Bool {
+  0 <= row < size and 0 <= column < size and value.is_finite()
+}
+
+simd fn are_sound(
+  rows: [i32],
+  columns: [i32],
+  values: [F64],
+  size: Size,
+  start: Size,
+  end: Size,
+) -> Bool {
+  require columns.size == rows.size, values.size == rows.size, end <= rows.size
+  claim if result {
+    every at in start..end { is_valid(rows[at], columns[at], values[at], size) }
+  }
 
   var faults = 0
-  for at, row in rows {
-    is_inside = (0 <= row) & (row < size) & (0 <= columns[at]) & (columns[at] < size)
+  for at in start..end {
+    invariant 0 <= faults <= at - start
+    invariant if faults == 0 {
+      every done in start..at { is_valid(rows[done], columns[done], values[done], size) }
+    }
+
+    is_inside = (0 <= rows[at]) & (rows[at] < size) & (0 <= columns[at]) & (columns[at] < size)
     faults += Int(not (is_inside & values[at].is_finite()))
   }
 

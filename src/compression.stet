@@ -15,6 +15,7 @@ import ./merging { Merger, max_row_entries }
 // Moves the coefficients to the start of `columns` and `values`, and returns how many there are.
 // The entries' rows have to be those from `first_row` on that `lengths` has an item for, and each
 // item is set to its row's number of coefficients.
+// allow(may-not-terminate): `halvings` counts down to 0.
 pub fn compress(
   edit rows: [i32],
   edit columns: [i32],

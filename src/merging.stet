@@ -67,7 +67,7 @@ inline fn rank(keys: [i32; max_row_entries], count: Size, edit ranks: [u32; max_
     var own = [i32(0); lanes], below = [u32(0); lanes]
     for lane in 0..lanes { own[lane] = keys[group * lanes + lane] }
     for other in keys[..count] {
-      for lane in 0..lanes { below[lane] = below[lane] +% u32(other < own[lane]) }
+      for lane in 0..lanes { below[lane] = below[lane] + u32(other < own[lane]) }
     }
 
     for lane in 0..lanes { ranks[group * lanes + lane] = below[lane] }

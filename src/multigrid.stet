@@ -44,6 +44,8 @@ pub fn cycle<width>(
     }
 
     (one, two) = (level.size, 2 * level.size)
+
+    // allow(may-not-terminate): each call has one level fewer, and there are 16 at most.
     improve<width>(
       system,
       levels[1..],
