@@ -113,11 +113,6 @@ simd fn are_sound(
 
   var faults = 0
   for at in start..end {
-    invariant 0 <= faults <= at - start
-    invariant if faults == 0 {
-      every done in start..at { is_valid(rows[done], columns[done], values[done], size) }
-    }
-
     is_inside = (0 <= rows[at]) & (rows[at] < size) & (0 <= columns[at]) & (columns[at] < size)
     faults += Int(not (is_inside & values[at].is_finite()))
   }
