@@ -4,7 +4,6 @@
 // buckets of neighboring rows, until a bucket fits in a buffer that stays in the cache. It's copied
 // there row by row, and each row is merged on its way back.
 
-import hint
 import parallel
 import ./dealing { Bands }
 import ./entries
@@ -114,16 +113,15 @@ data Dealt { bands: Bands, low: Int, end: Int, done: Int }
 const max_dealings = 64
 
 // Nothing that this calls may recurse. A recursive call stops unless the stack has room for the
-// library's largest frame, so the caller would need room for this buffer twice over.
-fn compress_with<size>(
+// library's largest frame, so the caller would need room for this buffer twice over. It's a
+// `simd fn` so that it's never inlined, which would put the buffer in each frame of `compress`.
+simd fn compress_with<size>(
   edit rows: [i32],
   edit columns: [i32],
   edit values: [F64],
   first_row: Int,
   edit lengths: [Int],
 ) -> Int {
-  hint.no_inline()
-
   var buffer = Buffer<size> { columns: [0; size], values: [0.0; size] }, merger = Merger.new()
   var dealings = [Dealt { bands: Bands.of(0, 1, 1), low: 0, end: 0, done: 0 }; max_dealings]
 
@@ -237,8 +235,6 @@ fn compress_long_row(
   edit columns: [i32],
   edit values: [F64],
 ) -> Int {
-  hint.no_inline()
-
   scratch[start..].fill(0)
   entries.sort(edit scratch[start..], edit columns[start..], edit values[start..])
 

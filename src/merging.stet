@@ -1,6 +1,5 @@
 // Turns one row's entries, in any order, into its coefficients.
 
-import hint
 import ./exact { PairSum }
 import ./tally { Tally }
 
@@ -76,8 +75,6 @@ inline fn rank(keys: [i32; max_row_entries], count: Size, edit ranks: [u32; max_
 
 // This is for a row with a sum that two floats can't hold.
 fn sum_slowly(columns: [i32], values: [F64], merged_columns: [i32], edit merged_values: [F64]) {
-  hint.no_inline()
-
   var terms = [0.0; max_row_entries]
   for place, wanted in merged_columns {
     var count = 0

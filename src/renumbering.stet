@@ -4,7 +4,6 @@
 // The iteration then runs on rounded coefficients in the new order. That's safe, since it only
 // proposes a correction, and the error is always measured from the caller's matrix.
 
-import hint
 import parallel
 import ./blocks { Blocks, max_blocks }
 import ./coarse { Packed, labeled, mask_for }
@@ -18,7 +17,6 @@ const min_size = 100_000
 
 // Returns whether rows that follow one another seldom read the same cache lines of a vector.
 pub fn is_scattered(matrix: Matrix) -> Bool {
-  hint.no_inline()
   if matrix.size() < min_size { return false }
 
   var lines = Tally<Bool, 512>.new(false), reads = 0, misses = 0
