@@ -7,6 +7,10 @@
   unknowns. The distance from the true solution can't be known without solving the system.
 - **Does fixing an unknown change the matrix?** Decided no, so that one matrix serves many load
   cases, and reactions can still be worked out from it.
+- **May tuning change a solution's last digits?** Decided yes. The spec calls for preconditioned
+  conjugate gradients, and not for one preconditioner, so any answer within the tolerance is right.
+- **Is a renumbered matrix a copy, under rule 7?** It's a rounded one, in the caller's `work`, and
+  isn't used after the call. `work_size` doesn't make room for one, and `best_work_size` does.
 - **Do threads count as memory?** Decided no. A large call starts helper threads, which have their
   own stacks and some 50 KB of bookkeeping. The caller can limit it to one thread.
 
@@ -38,5 +42,10 @@
   is the diagonal.
 - If zero for every free unknown is an exact solution, that's the answer. Otherwise a guess that's
   already within the tolerance comes back with only its fixed unknowns changed.
+- A solution's last digits, and the number of iterations, can depend on the size of `work`. `solve`
+  may write to all of it.
+- `indefinite`, `singular` and an overflow in the iteration are only reported once the diagonal alone
+  has met them too, so they take as long as without coarser levels. All attempts count toward
+  `max_iterations`.
 - Each row's error is exact but for one rounding, except that a product under 1e-291 may be off by
   the smallest double.

@@ -1,7 +1,8 @@
 # sparse
 A library for C++ programs that assembles sparse systems of equations and solves them. It turns
 unordered entries into compressed rows inside your arrays, and solves by conjugate gradients,
-preconditioned by the diagonal. You get the solution with its remaining error, or the reason why not.
+preconditioned by the diagonal and algebraic multigrid. You get the solution with its remaining
+error, or the reason why not.
 
 ```cpp
 #include <cstdio>
@@ -34,7 +35,7 @@ c++ -std=c++20 -O2 -Iout -Ihosts/cpp springs.cpp out/sparse_rt.o out/libsparse.a
 out/springs
 ```
 hosts/cpp/sparse.hpp is the interface, and hosts/cpp/plate.cpp is a fuller caller, which draws the
-temperatures in a heated plate. `sh test/hosts.sh` builds and runs it, and the C++ tests.
+temperatures in a heated plate. `sh test/hosts.sh` builds and runs it, the C++ tests and the bench.
 
 ## Solving
 Give both triangles of the matrix. `x` holds your starting guess, and then the solution. The matrix
@@ -60,17 +61,33 @@ The other kinds name a bad argument, and the generated sparse.h lists them. If a
 writes overlaps another argument, it throws `std::logic_error` and does nothing.
 
 ## Time and memory
-Assembly needs no extra array, and solving needs `work`, of six doubles for each unknown. Large calls
-use every core, unless you call `sparse_limit_threads(n)`, and give the same bits on any number of
-them. The threads take their stacks and some 50 KB of heap, whatever the size of the system. Leave
-a call a little over 1 MB of stack.
+Assembly needs no extra array, and `rows` can be freed afterward. Solving needs `work`, and is faster
+with more of it:
 
-These times are from a Xeon, for a cube of a million unknowns (`dist/large 100`, after test/hosts.sh).
-
-| | 1 thread | 4 threads |
+| Size of `work` | Doubles for each unknown | What `solve` does with it |
 |-|-|-|
-| Assembling 64 million shuffled entries into 27 million coefficients | 2.4 s | 1.4 s |
-| Solving, in 201 iterations | 5.1 s | 1.7 s |
+| `sparse_min_work_per_unknown * unknowns` | 6 | Preconditions by the diagonal alone |
+| `sparse::work_size(unknowns)` | 14 | Adds coarser levels, from 1,000 unknowns up. On a mesh that takes a tenth of the iterations, or fewer if it's large |
+| `sparse::best_work_size(matrix)` | 14, or 17 and a row's nonzero coefficients | Also renumbers a large matrix whose neighbors are far apart, as a mesher leaves them |
+
+Any size from the least up will do, and `solve` builds what fits. Number a node's two or three
+unknowns together, and give each link's whole square of entries, zeros too, so that it can find the
+nodes. A row with over 1,024 neighbors rules out coarser levels, unless its unknown is fixed.
+
+Large calls use every core, unless you call `sparse_limit_threads(n)`, and give the same bits on any
+number of them. Most of assembly uses four at most. The threads take their stacks and some 50 KB of
+heap, whatever the size of the system. Leave a call `sparse_stet_stack` bytes of stack, which is
+about 650 KB.
+
+These times are from four cores of a shared Xeon, and vary by a third from run to run. They're for
+`best_work_size`, and include allocating `work` (`dist/bench`, after test/hosts.sh).
+
+| Model | Unknowns | Entries | Assembly | Solving | Iterations | `work` |
+|-|-|-|-|-|-|-|
+| A steel bar of bricks | 301,875 | 53 million | 0.3 s | 1.0 s | 75 | 34 MB |
+| A cube of mixed bricks, numbered at random | 1,030,301 | 64 million | 0.55 s | 2.1 s | 23 | 309 MB |
+| The same cube, with `work_size` | | | | 2.8 s | 24 | 115 MB |
+| A heated sheet | 1,000,000 | 8 million | 0.07 s | 0.6 s | 25 | 112 MB |
 
 ## What's proved
 These hold of every call that returns.
@@ -84,11 +101,8 @@ These hold of every call that returns.
 - A coefficient that's reported as asymmetric does differ from its mirror image, and a diagonal that's
   reported as not positive isn't. Looking a coefficient up is only tested.
 
-**Checked on every call:** each assembled row lists its columns in increasing order, once each. It's
-proved that assembly returns no other rows, but that rests on a check of the sort's output, which
-stops the call if it fails. The sort itself is only tested.
-
-**Only tested:** that each coefficient is the exact sum of its entries, rounded once; that suitable
-systems do get solved, as dense elimination solves them; that unsuitable ones are noticed, and only
-among the free unknowns; the evidence for `indefinite` and `singular`; that bad input causes no panic;
-the use of memory and threads; and the C++ header.
+**Only tested:** that each assembled row lists its columns in increasing order, once each; that each
+coefficient is the exact sum of its entries, rounded once; that suitable systems do get solved, as
+dense elimination solves them, and to the same answer within the tolerance with any size of `work`;
+that unsuitable ones are noticed, and only among the free unknowns; the evidence for `indefinite` and
+`singular`; that bad input causes no panic; the use of memory, stack and threads; and the C++ header.
