@@ -67,7 +67,7 @@ with more of it:
 | Size of `work` | Doubles for each unknown | What `solve` does with it |
 |-|-|-|
 | `sparse_min_work_per_unknown * unknowns` | 6 | Preconditions by the diagonal alone |
-| `sparse::work_size(unknowns)` | 14 | Adds coarser levels, from 1,000 unknowns up. On a mesh that takes a tenth of the iterations, or fewer if it's large |
+| `sparse::work_size(unknowns)` | 14 | Adds coarser levels, from 1,000 unknowns up. On a large mesh that often takes a tenth of the iterations, or fewer |
 | `sparse::best_work_size(matrix)` | 14, or 17 and a row's nonzero coefficients | Also renumbers a large matrix whose neighbors are far apart, as a mesher leaves them |
 
 Any size from the least up will do, and `solve` builds what fits. Number a node's two or three
