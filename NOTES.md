@@ -1,18 +1,7 @@
 # Notes
 
 ## Open questions about the spec
-- **Which matrices are suitable?** Taken to be those that are symmetric and positive definite once
-  the fixed unknowns are left out, with both triangles given.
-- **What is the "remaining error"?** Taken to be the Euclidean length of `b - A x` over the free
-  unknowns. The distance from the true solution can't be known without solving the system.
-- **Does fixing an unknown change the matrix?** Decided no, so that one matrix serves many load
-  cases, and reactions can still be worked out from it.
-- **May tuning change a solution's last digits?** Decided yes. The spec calls for preconditioned
-  conjugate gradients, and not for one preconditioner, so any answer within the tolerance is right.
-- **Is a renumbered matrix a copy, under rule 7?** It's a rounded one, in the caller's `work`, and
-  isn't used after the call. `work_size` doesn't make room for one, and `best_work_size` does.
-- **Do threads count as memory?** Decided no. A large call starts helper threads, which have their
-  own stacks and some 50 KB of bookkeeping. The caller can limit it to one thread.
+None.
 
 ## What must always hold
 1. Each assembled row lists its columns in increasing order, once each.
@@ -25,6 +14,19 @@
 7. The memory is mine: however large the system, the library works in my arrays and keeps no copy.
 
 ## Other rules that a user would notice
+The owner has settled these six readings of the spec:
+- A matrix is suitable if it's symmetric and positive definite once the fixed unknowns are left out,
+  with both triangles given.
+- The "remaining error" is the Euclidean length of `b - A x` over the free unknowns.
+- Fixing an unknown doesn't change the matrix, so one matrix serves many load cases, and reactions can
+  still be worked out from it.
+- Tuning may change a solution's last digits. Any answer within the tolerance is right.
+- A renumbered matrix in the caller's `work` isn't a copy under rule 7. `best_work_size` makes room for
+  one, and `work_size` doesn't.
+- Threads don't count as memory under rule 7. A large call starts helpers, which have their own stacks
+  and some 50 KB of bookkeeping. The caller can limit it to one thread.
+
+The rest:
 - Rows and columns count from 0 and are 32-bit. The number of entries isn't limited to 32 bits.
 - The assembled matrix doesn't depend on the order of the entries, so symmetric entries give an
   exactly symmetric matrix.
