@@ -20,6 +20,19 @@ struct System {
 
   explicit System(const Mesh &mesh) : model(model_of(mesh)), matrix(model.entries.assemble()) {}
 
+  // Leaves out the coefficients that are zero, or are no more than this fraction of the largest.
+  void drop_zeros(double fraction) {
+    double limit = fraction * std::ranges::max(matrix.values);
+    Entries kept(size());
+    for (size_t row = 0; row < size(); row++) {
+      for (int64_t k = matrix.row_starts[row]; k < matrix.row_starts[row + 1]; k++) {
+        if (std::abs(matrix.values[k]) > limit) kept.add(row, matrix.columns[k], matrix.values[k]);
+      }
+    }
+    model.entries = kept;
+    matrix = model.entries.assemble();
+  }
+
   size_t size() const { return model.loads.size(); }
   size_t least_work() const { return sparse_min_work_per_unknown * size(); }
   std::set<size_t> more_work() const { return {sparse::work_size(size()), sparse::best_work_size(matrix)}; }
@@ -77,6 +90,83 @@ static void the_limit_counts_every_iteration() {
   }
 }
 
+// Draws a mesh of some thousands of unknowns, which may be plane or, if it's solid, a single layer.
+static Mesh draw_mesh(int seed, bool is_solid, Numbering numbering) {
+  std::mt19937_64 random(seed);
+  auto pick = [&]<class T>(std::initializer_list<T> choices) { return choices.begin()[random() % choices.size()]; };
+  Mesh mesh{.bricks = {0, 0, pick({0, is_solid ? 1 : 3, 2, 6})}, .is_solid = is_solid, .numbering = numbering};
+  mesh.degree = is_solid ? pick({1, 1, 1, 2}) : pick({1, 1, 2, 3});
+
+  // Three nodes would lose an unknown at once, which leaves all the others side by side.
+  if (numbering == with_rollers && mesh.bricks[2] == 1) mesh.degree = 1;
+
+  mesh.sides[random() % 3] *= pick({1.0, 1.0, 0.5, 2.0});
+  mesh.poisson = pick({0.0, 0.25, 0.3, 0.45});
+  mesh.jitter = pick({0.0, 0.0, 0.2}) / mesh.degree;
+  mesh.contrast = pick({1.0, 1.0, 10.0});
+  while (mesh.parts() * mesh.node_count() < 4'000) mesh.bricks[random() % 3 == 0]++;
+  return mesh;
+}
+
+// Checks each outcome of more work against the least work's.
+template <class Rule>
+static void expect_of(const System &system, int seed, Rule holds) {
+  Outcome least = system.solve(system.least_work(), {.relative_tolerance = 1e-6});
+  for (size_t work_size : system.more_work()) {
+    Outcome more = system.solve(work_size, {.relative_tolerance = 1e-6});
+    if (!holds(more, least)) {
+      std::fprintf(stderr, "seed %d: %lld iterations, and %lld with the least work\n", seed,
+                   static_cast<long long>(more.iterations), static_cast<long long>(least.iterations));
+    }
+    EXPECT(holds(more, least));
+  }
+}
+
+// An iteration with levels costs about twice as much. So more work has to halve the iterations, or
+// else do just what the least work does. Either way, any limit that the least meets is enough.
+static bool does_no_harm(const Outcome &more, const Outcome &least) {
+  return (more.iterations == least.iterations && more.x == least.x) || 2 * more.iterations < least.iterations;
+}
+
+// Doing without levels everywhere would do no harm, but would fail these two.
+static bool uses_levels(const Outcome &more, const Outcome &least) { return more.x != least.x; }
+static bool gains(const Outcome &more, const Outcome &least) { return more.iterations < least.iterations; }
+
+static void try_drawn_meshes(int rounds) {
+  for (int round = 0, seed = 0; round < rounds; round++) {
+    for (Numbering numbering : {by_component, one_more, with_rollers, shuffled, parts_shuffled}) {
+      seed++;
+      expect_of(System(draw_mesh(seed, true, numbering)), seed, does_no_harm);
+    }
+    for (Numbering numbering : {by_node, nodes_shuffled, without_clamped}) {
+      seed++;
+      expect_of(System(draw_mesh(seed, true, numbering)), seed, uses_levels);
+    }
+    for (Numbering numbering : {by_node, shuffled}) {
+      seed++;
+      expect_of(System(draw_mesh(seed, false, numbering)), seed, gains);
+    }
+
+    // Without its zeros, README.md only answers for a solid of equal linear elements.
+    Mesh mesh = draw_mesh(++seed, true, round % 3 == 0 ? shuffled : by_component);
+    for (int &count : mesh.bricks) count *= mesh.degree;
+    mesh.degree = 1, mesh.jitter = 0, mesh.contrast = 1;
+    System system(mesh);
+    system.drop_zeros(round % 2 * 1e-12);
+    expect_of(system, seed, does_no_harm);
+  }
+}
+
+// A single layer's two faces have rows with the same columns, as a solid's directions do.
+static void heat_in_one_layer_gains() {
+  for (double thickness : {0.3, 1.0, 3.0}) {
+    for (Numbering numbering : {by_node, shuffled}) {
+      Mesh mesh{.bricks = {50, 1, 50}, .sides = {1, thickness, 1}, .is_solid = false, .numbering = numbering};
+      expect_of(System(mesh), 0, gains);
+    }
+  }
+}
+
 int main(int argc, char **argv) {
   if (argc > 1 && argv[1] == std::string("slow")) {
     is_solved("rubber by component", rubber(by_component), 2.40338e-5);
@@ -85,9 +175,12 @@ int main(int argc, char **argv) {
     takes_at_most_a_quarter_longer("bar by component", bar(by_component), 2.36505e-5);
     takes_at_most_a_quarter_longer("bar with one more", bar(one_more), 2.36505e-5);
     takes_at_most_a_quarter_longer("bar shuffled", bar(shuffled), 2.36505e-5);
+    try_drawn_meshes(60);
     return 0;
   }
 
+  try_drawn_meshes(5);
+  heat_in_one_layer_gains();
   is_solved("bar by node", bar(by_node), 2.36505e-5, 100);
   is_solved("heat in cubes", block(1), 3.49784, 80);
   is_solved("heat in long bricks", block(2), 2.59763, 80);
