@@ -1,5 +1,6 @@
 // Chooses how conjugate gradients are run on a matrix, by its shape and the memory that there is.
 
+import ./directions
 import ./gradients { Run }
 import ./levels { Hierarchy }
 import ./matrix { Matrix }
@@ -47,6 +48,9 @@ pub fn Plan.new(
 ) -> Plan {
   var plan = Plan.plain(nodes.width_of(matrix))
   if matrix.size() < min_coarsened { return plan }
+
+  // It isn't renumbered either, so that it takes exactly the iterations that the least work does.
+  if directions.are_mixed(matrix, inverses, plan.width) { return plan }
 
   room = memory.size - min_level_items * matrix.size()
   if may_renumber and room > 0 and is_worth_renumbering(matrix, plan.width) {

@@ -169,6 +169,7 @@ static void heat_in_one_layer_gains() {
 
 int main(int argc, char **argv) {
   if (argc > 1 && argv[1] == std::string("slow")) {
+    is_solved("panel by component", panel(), 2.20980e-3);
     is_solved("rubber by component", rubber(by_component), 2.40338e-5);
     is_solved("rubber with one more", rubber(one_more), 2.40338e-5);
     is_solved("rubber by node", rubber(by_node), 2.40338e-5, 1'600);
@@ -186,5 +187,4 @@ int main(int argc, char **argv) {
   is_solved("heat in long bricks", block(2), 2.59763, 80);
   is_solved("heat in flat bricks", block(0.25), 4.32610, 80);
   the_limit_counts_every_iteration();
-  is_solved("panel by component", panel(), 2.20980e-3);
 }
