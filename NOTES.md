@@ -1,7 +1,10 @@
 # Notes
 
 ## Open questions about the spec
-None.
+- **May a solid whose nodes' unknowns are side by side be slower with more work?** It has to keep its
+  speed, and also to take at most a quarter longer than with the least work. Those clash where levels
+  don't pay, as in a solid of a few thousand unknowns or one with a heavy diagonal, which can take
+  twice as long. Decided that it keeps its levels, since the matrix doesn't show where they'll pay.
 
 ## What must always hold
 1. Each assembled row lists its columns in increasing order, once each.
@@ -12,6 +15,7 @@ None.
 5. A failed solve leaves my starting guess as it was.
 6. If I'm told that my matrix is unsuitable, the evidence is true and I can check it myself.
 7. The memory is mine: however large the system, the library works in my arrays and keeps no copy.
+8. A solve gives the same bits on any number of threads.
 
 ## Other rules that a user would notice
 The owner has settled these six readings of the spec:
@@ -46,6 +50,9 @@ The rest:
   already within the tolerance comes back with only its fixed unknowns changed.
 - A solution's last digits, and the number of iterations, can depend on the size of `work`. `solve`
   may write to all of it.
+- A solid whose nodes' unknowns aren't side by side is solved with more work if it is with the least,
+  in at most a quarter more time. README.md says which ones `solve` can fail to recognize.
+- `best_work_size` doesn't look for such a solid, so it may ask for room that `solve` doesn't use.
 - `indefinite`, `singular` and an overflow in the iteration are only reported once the diagonal alone
   has met them too, so they take as long as without coarser levels. All attempts count toward
   `max_iterations`.

@@ -36,6 +36,8 @@ out/springs
 ```
 hosts/cpp/sparse.hpp is the interface, and hosts/cpp/plate.cpp is a fuller caller, which draws the
 temperatures in a heated plate. `sh test/hosts.sh` builds and runs it, the C++ tests and the bench.
+test/more_work.sh compares sizes of `work` on meshes in many numberings, and slow/more_work.sh does so
+on large ones.
 
 ## Solving
 Give both triangles of the matrix. `x` holds your starting guess, and then the solution. The matrix
@@ -61,8 +63,8 @@ The other kinds name a bad argument, and the generated sparse.h lists them. If a
 writes overlaps another argument, it throws `std::logic_error` and does nothing.
 
 ## Time and memory
-Assembly needs no extra array, and `rows` can be freed afterward. Solving needs `work`, and is faster
-with more of it:
+Assembly needs no extra array, and `rows` can be freed afterward. Solving needs `work`, and many
+matrices are solved faster with more of it:
 
 | Size of `work` | Doubles for each unknown | What `solve` does with it |
 |-|-|-|
@@ -70,9 +72,27 @@ with more of it:
 | `sparse::work_size(unknowns)` | 14 | Adds coarser levels, from 1,000 unknowns up. On a large mesh that often takes a tenth of the iterations, or fewer |
 | `sparse::best_work_size(matrix)` | 14, or 17 and a row's nonzero coefficients | Also renumbers a large matrix whose neighbors are far apart, as a mesher leaves them |
 
-Any size from the least up will do, and `solve` builds what fits. Number a node's two or three
-unknowns together, and give each link's whole square of entries, zeros too, so that it can find the
-nodes. A row with over 1,024 neighbors rules out coarser levels, unless its unknown is fixed.
+Any size from the least up will do, and `solve` builds what fits. It follows one rule: **it adds levels
+unless they would mix a solid's directions.**
+- **These gain from more work:** heat and other models with one unknown at each node, and solids in
+  which every node's two or three displacements are side by side, in the same order. Give each link's
+  whole square of entries, zeros too, so that `solve` can find the nodes.
+- **Any other solid gains nothing,** and is solved just as with the least work. That's so if it's
+  numbered by component or shuffled, has an extra unknown, or has some of a node's displacements
+  taken out. To gain, number it node by node, keep supported displacements in the system and list
+  them in `fixed`, and pad an extra unknown to a whole node with fixed ones, storing the zeros of its
+  links.
+- A row with over 1,024 neighbors rules out levels too, unless its unknown is fixed.
+
+`solve` knows a solid from a sample of its rows: they have the same columns as a neighbor's, or many
+equal and opposite coefficients. That can mislead it. A solid whose zeros were left out may pass for
+heat, unless it's made of equal linear bricks or rectangles, and may then take twice as long as with
+the least work. Heat in a single layer of elements may pass for a solid if they're warped, quadratic
+or cubic, and then gains nothing until it has a second layer.
+
+Levels also cost more than they save on some models that get them, such as those with a few thousand
+unknowns, very flat bricks or a heavy diagonal. **If more work is slower, or runs out of iterations,
+give the least.**
 
 Large calls use every core, unless you call `sparse_limit_threads(n)`, and give the same bits on any
 number of them. Most of assembly uses four at most. The threads take their stacks and some 50 KB of
@@ -104,5 +124,6 @@ These hold of every call that returns.
 **Only tested:** that each assembled row lists its columns in increasing order, once each; that each
 coefficient is the exact sum of its entries, rounded once; that suitable systems do get solved, as
 dense elimination solves them, and to the same answer within the tolerance with any size of `work`;
-that unsuitable ones are noticed, and only among the free unknowns; the evidence for `indefinite` and
+which matrices gain from more work, and that other solids lose nothing by it;
+that unsuitable matrices are noticed, and only among the free unknowns; the evidence for `indefinite` and
 `singular`; that bad input causes no panic; the use of memory, stack and threads; and the C++ header.

@@ -11,7 +11,7 @@ import ./vectors
 // `solve` needs this many items of `work` for each unknown.
 export const min_work_per_unknown = 6
 
-// With this many it has room for coarser levels too, and takes far fewer iterations.
+// With this many it has room for coarser levels too, which save most iterations where they suit.
 export const work_per_unknown = min_work_per_unknown + level_items
 
 export const default_relative_tolerance = 1e-8
