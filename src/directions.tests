@@ -1,4 +1,3 @@
-import arrays
 import random
 import ./nodes
 import ./samples { Sample, chain, dense, net }
@@ -99,7 +98,8 @@ test "a row that's too long to tally is passed over" {
 }
 
 test "no coefficient is too large or small to look at" (values: [F64; 3]) {
-  [one, two, three] = arrays.map(values, value => if value.is_finite() { value } else { 1.0 })
+  finite = values.map(value => if value.is_finite() { value } else { 1.0 })
+  (one, two, three) = (finite[0], finite[1], finite[2])
   diagonal = max(one.abs(), 5e-324)
   _ = dense([[diagonal, two, three], [two, diagonal, two], [three, two, diagonal]]).is_mixed()
 }
