@@ -10,6 +10,9 @@ const min_block_size = 2048
 pub data Blocks { count: Size, size: Size }
 
 pub fn Blocks.of(rows: Size) -> Blocks {
+  claim result.count <= max_blocks and result.size > 0
+  claim (result.count - 1) * result.size < rows <= result.count * result.size
+
   size = max(rows.ceil_div(max_blocks), min_block_size)
   Blocks { count: rows.ceil_div(size), size }
 }

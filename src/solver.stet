@@ -33,6 +33,8 @@ pub data Options {
 // Returns the size of `work` with which `solve` is fastest. That's more than `work_per_unknown` for
 // each unknown if the matrix is large and its neighbors are far apart, to make room to renumber it.
 export fn best_work_size(matrix: Matrix) -> Int fails Problem {
+  claim succeeds == matrix.is_sound()
+
   matrix.check()
   min_work_per_unknown * matrix.size() + best_memory_size(matrix)
 }
@@ -43,6 +45,7 @@ export fn solve(equations: Equations, options: Options, edit x: [F64], edit work
     fails Problem {
   claim if fails { identical(x, old x) }
   claim if fails problem { suitability.is_borne_out(problem, equations.matrix) }
+  claim if succeeds { equations.matrix.is_sound() }
   claim if succeeds { has_fixed_values(x, equations.fixed) }
   claim if succeeds { identical(result.error, equations.error_of(x)) }
 
