@@ -1,5 +1,7 @@
 // Counting sorts of entries by their rows. An entry is the items at one position of three arrays.
 
+import ./keyed { triples }
+
 pub const max_bands = 512
 
 // Divides `height` rows from `first_row` on into bands of about the same height.
@@ -63,6 +65,7 @@ inline fn each_run(with_runs: Bool, rows: [i32], visit: fn(Size, Size)) {
 // Puts the entries in order of their bands, in place.
 pub simd fn deal(bands: Bands, edit rows: [i32], edit columns: [i32], edit values: [F64]) {
   require columns.size == rows.size, values.size == rows.size
+  claim is_permutation(triples(rows, columns, values), triples(old rows, old columns, old values))
 
   with_runs = has_runs(rows)
   var ends = [0; max_bands], next = [0; max_bands], total = 0
@@ -81,7 +84,17 @@ pub simd fn deal(bands: Bands, edit rows: [i32], edit columns: [i32], edit value
   // round, since following it at once would make each swap wait for the one before.
   var unplaced = rows.size
   while unplaced > 0 {
+    invariant is_permutation(
+      triples(rows, columns, values),
+      triples(old rows, old columns, old values),
+    )
+
     for band, end in ends[..bands.count] {
+      invariant is_permutation(
+        triples(rows, columns, values),
+        triples(old rows, old columns, old values),
+      )
+
       start = next[band]
       unplaced -= end - start
       if with_runs {
@@ -104,14 +117,22 @@ inline fn send_entries(
   edit values: [F64],
 ) {
   require columns.size == rows.size, values.size == rows.size, end <= rows.size
+  claim is_permutation(triples(rows, columns, values), triples(old rows, old columns, old values))
 
   for at in start..end {
+    invariant is_permutation(
+      triples(rows, columns, values),
+      triples(old rows, old columns, old values),
+    )
+
+    spec before = triples(rows, columns, values)
     home = bands.band_of(rows[at])
     to = next[home]
     rows.swap(at, to)
     columns.swap(at, to)
     values.swap(at, to)
     next[home] = to + 1
+    proof keyed.exchanged(before, triples(rows, columns, values), at, to, 1)
 
     // The processor can't follow this many places by itself.
     prefetch(rows, columns, values, to + 2)
@@ -130,15 +151,23 @@ inline fn send_runs(
   edit values: [F64],
 ) {
   require columns.size == rows.size, values.size == rows.size, end <= rows.size
+  claim is_permutation(triples(rows, columns, values), triples(old rows, old columns, old values))
 
   var at = start
   while at < end {
+    invariant is_permutation(
+      triples(rows, columns, values),
+      triples(old rows, old columns, old values),
+    )
+
     home = bands.band_of(rows[at])
     to: Size = next[home]
     if starts_run(rows[..end], at) and (to == at or (to - at).abs() >= run) {
+      spec before = triples(rows, columns, values)
       swap_runs(edit rows, at, to)
       swap_runs(edit columns, at, to)
       swap_runs(edit values, at, to)
+      proof keyed.exchanged(before, triples(rows, columns, values), at, to, run)
       prefetch(rows, columns, values, to + 128)
       prefetch(rows, columns, values, at + 128)
       (next[home], at) = (to + run, at + run)

@@ -3,6 +3,7 @@
 
 import masks
 import parallel
+import ./keyed { triples }
 
 const stripes = 16
 const sample_size = 2048
@@ -29,12 +30,14 @@ pub fn middle_row(rows: [i32], low: i32, high: i32) -> i32 {
 // Moves the entries whose row is below `pivot` to the front, and returns how many there are.
 pub fn halve(edit rows: [i32], edit columns: [i32], edit values: [F64], pivot: i32) -> Int {
   require columns.size == rows.size, values.size == rows.size
+  claim is_permutation(triples(rows, columns, values), triples(old rows, old columns, old values))
 
   size = rows.size / stripes
   var counts = [0; stripes]
   parallel.each_index(stripes, k => { counts[k] = count_below(rows.chunk(k, size), pivot) })
 
   cut = counts.sum() + count_below(rows[stripes * size..], pivot)
+  proof keyed.split(rows, columns, values, cut, cut)
   exchange_in_stripes(
     pivot,
     edit rows[..cut],
@@ -45,6 +48,7 @@ pub fn halve(edit rows: [i32], edit columns: [i32], edit values: [F64], pivot: i
     edit values[cut..],
   )
 
+  proof keyed.split(rows, columns, values, cut, cut)
   cut
 }
 
@@ -67,10 +71,32 @@ fn exchange_in_stripes(
   edit high_columns: [i32],
   edit high_values: [F64],
 ) {
+  require low_columns.size == low_rows.size, low_values.size == low_rows.size
+  require high_columns.size == high_rows.size, high_values.size == high_rows.size
+  spec given = triples(old low_rows, old low_columns, old low_values)
+    + triples(old high_rows, old high_columns, old high_values)
+  claim is_permutation(
+    triples(low_rows, low_columns, low_values) + triples(high_rows, high_columns, high_values),
+    given,
+  )
+
   // Each thread takes a stripe of each side. What's left after the last stripe is a short one.
   (low_size, high_size) = (low_rows.size / stripes, high_rows.size / stripes)
   var settled = [Pair { low: 0, high: 0 }; stripes + 1]
   parallel.each_index(stripes, k => {
+    invariant is_permutation(
+      triples(low_rows, low_columns, low_values) + triples(high_rows, high_columns, high_values),
+      given,
+    )
+
+    proof keyed.split(low_rows, low_columns, low_values, k * low_size, k * low_size + low_size)
+    proof keyed.split(
+      high_rows,
+      high_columns,
+      high_values,
+      k * high_size,
+      k * high_size + high_size,
+    )
     settled[k] = exchange(
       pivot,
       edit low_rows.chunk(k, low_size),
@@ -80,15 +106,30 @@ fn exchange_in_stripes(
       edit high_columns.chunk(k, high_size),
       edit high_values.chunk(k, high_size),
     )
+    proof keyed.split(low_rows, low_columns, low_values, k * low_size, k * low_size + low_size)
+    proof keyed.split(
+      high_rows,
+      high_columns,
+      high_values,
+      k * high_size,
+      k * high_size + high_size,
+    )
   })
 
   // One stripe of each two ran out first, so what the others have left is matched up here.
   var low = 0, high = 0
   while low <= stripes and high <= stripes {
+    invariant is_permutation(
+      triples(low_rows, low_columns, low_values) + triples(high_rows, high_columns, high_values),
+      given,
+    )
+
     low_start = low * low_size + settled[low].low
     high_start = high * high_size + settled[high].high
     low_end = if low == stripes { low_rows.size } else { (low + 1) * low_size }
     high_end = if high == stripes { high_rows.size } else { (high + 1) * high_size }
+    proof keyed.split(low_rows, low_columns, low_values, low_start, low_end)
+    proof keyed.split(high_rows, high_columns, high_values, high_start, high_end)
     more = exchange(
       pivot,
       edit low_rows[low_start..low_end],
@@ -99,6 +140,8 @@ fn exchange_in_stripes(
       edit high_values[high_start..high_end],
     )
 
+    proof keyed.split(low_rows, low_columns, low_values, low_start, low_end)
+    proof keyed.split(high_rows, high_columns, high_values, high_start, high_end)
     settled[low].low += more.low
     settled[high].high += more.high
     if low_start + more.low == low_end { low += 1 }
@@ -119,9 +162,20 @@ simd fn exchange(
 ) -> Pair {
   require low_columns.size == low_rows.size, low_values.size == low_rows.size
   require high_columns.size == high_rows.size, high_values.size == high_rows.size
+  spec given = triples(old low_rows, old low_columns, old low_values)
+    + triples(old high_rows, old high_columns, old high_values)
+  claim is_permutation(
+    triples(low_rows, low_columns, low_values) + triples(high_rows, high_columns, high_values),
+    given,
+  )
 
   var low = Strays {}, high = Strays {}
   loop {
+    invariant is_permutation(
+      triples(low_rows, low_columns, low_values) + triples(high_rows, high_columns, high_values),
+      given,
+    )
+
     low.refill(low_rows, row => row >= pivot)
     high.refill(high_rows, row => row < pivot)
     if low.mask == 0 or high.mask == 0 {
@@ -129,6 +183,13 @@ simd fn exchange(
     }
 
     while low.mask != 0 and high.mask != 0 {
+      invariant is_permutation(
+        triples(low_rows, low_columns, low_values) + triples(high_rows, high_columns, high_values),
+        given,
+      )
+
+      spec before =
+        triples(low_rows, low_columns, low_values) + triples(high_rows, high_columns, high_values)
       (one, other) = (low.take_first(), high.take_first())
       low_columns.prefetch(one + 256)
       low_values.prefetch(one + 256)
@@ -137,6 +198,13 @@ simd fn exchange(
       swap(edit low_rows[one], edit high_rows[other])
       swap(edit low_columns[one], edit high_columns[other])
       swap(edit low_values[one], edit high_values[other])
+      proof keyed.exchanged(
+        before,
+        triples(low_rows, low_columns, low_values) + triples(high_rows, high_columns, high_values),
+        one,
+        low_rows.size + other,
+        1,
+      )
     }
   }
 }
