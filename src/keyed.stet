@@ -81,3 +81,13 @@ pub proof fn exchanged(before: [Triple], after: [Triple], one: Int, other: Int, 
     prove identical(after, front + second + middle + first + back)
   }
 }
+
+// Where an item of a permutation was before.
+pub spec fn source_of<T: Exact>(after: [T], before: [T], at: Int) -> Int {
+  opaque
+
+  require is_permutation(after, before), 0 <= at < after.size
+  claim 0 <= result < before.size and identical(before[result], after[at])
+
+  before.find_where(item => identical(item, after[at])) else 0
+}
