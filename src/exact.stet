@@ -24,13 +24,43 @@ pub inline fn PairSum.add(edit self, term: F64) -> F64 {
 
 pub inline fn PairSum.value(self) -> F64 { @high + @low }
 
+// The pair after one more term, and what was lost.
+pub fn PairSum.plus(self, term: F64) -> (PairSum, F64) {
+  var sum = copy self
+  lost = sum.add(term)
+  (sum, lost)
+}
+
+pub spec fn pair_sum(terms: [F64]) -> PairSum {
+  last = terms.last() else return PairSum {}
+  pair_sum(terms[..terms.size - 1]).plus(last).0
+}
+
+// Nothing is lost in adding the terms to a pair.
+pub spec fn fit_in_pair(terms: [F64]) -> Bool {
+  last = terms.last() else return true
+  earlier = terms[..terms.size - 1]
+  fit_in_pair(earlier) and pair_sum(earlier).plus(last).1 == 0.0
+}
+
+// The value comes from a pair that lost nothing of the terms, or from std's exact sum of them.
+pub spec fn is_total(value: F64, terms: [F64]) -> Bool {
+  opaque
+
+  (fit_in_pair(terms) and identical(value, pair_sum(terms).value()))
+    or (terms.size <= 1 << 48 and identical(value, math.exact_sum(terms)))
+}
+
 // Returns the exact sum of the terms, rounded to the nearest F64.
 pub fn total(terms: [F64]) -> F64 {
+  claim is_total(result, terms)
   tested claim result.is_nan() or result == math.exact_sum(terms)
   tested claim result.is_nan() == math.exact_sum(terms).is_nan()
 
   var sum = PairSum {}
-  for term in terms {
+  for at, term in terms {
+    invariant fit_in_pair(terms[..at]) and identical(sum, pair_sum(terms[..at]))
+
     if sum.add(term) != 0.0 { return math.exact_sum(terms) }
   }
 
