@@ -1,6 +1,9 @@
 // Counting sorts of entries by their rows. An entry is the items at one position of three arrays.
 
-import ./keyed { triples }
+part proofs/dealing
+
+import ./counting { below }
+import ./keyed { triples, zip }
 
 pub const max_bands = 512
 
@@ -29,6 +32,10 @@ pub fn Bands.start_of(self, band: Int) -> Int { min((band << 48).ceil_div(@scale
 const run = 8
 
 inline fn starts_run(rows: [i32], at: Size) -> Bool {
+  claim if result {
+    at + run <= rows.size and every k in at..at + run { rows[k] == rows[at] }
+  }
+
   if at + run > rows.size { return false }
 
   var differences: i32 = 0
@@ -44,7 +51,7 @@ inline fn has_runs(rows: [i32]) -> Bool {
 }
 
 // Calls `visit` with the position and the length of each run, and of each entry that isn't in one.
-inline fn each_run(with_runs: Bool, rows: [i32], visit: fn(Size, Size)) {
+inline fn each_run(with_runs: Bool, rows: [i32], visit: fn(Int, Size)) {
   if not with_runs {
     for at in 0..rows.size { visit(at, 1) }
     return
@@ -208,18 +215,46 @@ pub simd fn group_by_row(
 ) {
   require columns.size == rows.size, values.size == rows.size
   require grouped_values.size == grouped_columns.size
+  proved require grouped_columns.size >= rows.size
+  claim every row in rows { first_row <= row < first_row + ends.size }
+  claim identical(
+    keyed.pieces(zip(grouped_columns, grouped_values), ends),
+    keyed.by_key(triples(rows, columns, values), first_row, ends.size),
+  )
 
+  spec homes = offsets(rows, first_row)
   with_runs = has_runs(rows)
   ends.fill(0)
   each_run(with_runs, rows, (at, length) => {
+    invariant at <= rows.size and every k in 0..at { 0 <= homes[k] < ends.size }
+    invariant every home in 0..ends.size { ends[home] == homes[..at].count_of(home) }
+
+    proof run_is_counted(homes, at, length, ends.size)
     rows.prefetch(at + 512)
     ends[rows[at] - first_row] += length
   })
 
   var total = 0
-  for edit end in ends { total += replace(edit end, total) }
+  prove below(homes, 0) == 0
+  for done, edit end in ends {
+    invariant total == below(homes, done)
+    invariant every home in 0..done { ends[home] == below(homes, home) }
+    invariant every home in done..ends.size { ends[home] == homes.count_of(home) }
+
+    total += replace(edit end, total)
+  }
 
   each_run(with_runs, rows, (at, length) => {
+    invariant at <= rows.size and every home in 0..ends.size {
+      ends[home] == below(homes, home) + homes[..at].count_of(home)
+    }
+
+    invariant are_placed(homes, at, columns, grouped_columns)
+    invariant are_placed(homes, at, values, grouped_values)
+
+    spec earlier_columns = grouped_columns
+    spec earlier_values = grouped_values
+    proof run_is_counted(homes, at, length, ends.size)
     to: Size = ends[rows[at] - first_row]
     ends[rows[at] - first_row] = to + length
     columns.prefetch(at + 256)
@@ -228,5 +263,9 @@ pub simd fn group_by_row(
     grouped_values.prefetch(to + 2 * length)
     grouped_columns[to..to + length].copy_from(columns[at..at + length])
     grouped_values[to..to + length].copy_from(values[at..at + length])
+    proof run_is_placed(homes, at, length, to, columns, earlier_columns, grouped_columns)
+    proof run_is_placed(homes, at, length, to, values, earlier_values, grouped_values)
   })
+
+  proof rows_are_grouped(rows, columns, values, first_row, ends, grouped_columns, grouped_values)
 }

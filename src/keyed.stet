@@ -91,3 +91,32 @@ pub spec fn source_of<T: Exact>(after: [T], before: [T], at: Int) -> Int {
 
   before.find_where(item => identical(item, after[at])) else 0
 }
+
+// The items under each of `count` keys from `first` on.
+pub spec fn by_key<T: Exact>(pairs: [(i32, T)], first: Int, count: Int) -> [List<T>] {
+  opaque
+
+  claim result.size == max(count, 0)
+  claim every k in 0..count { identical(result[k], under(pairs, first + k)) }
+
+  if count <= 0 {
+    []
+  } else {
+    by_key(pairs, first, count - 1) + [under(pairs, first + count - 1)]
+  }
+}
+
+// The items from one end to the next. The first piece starts at 0.
+pub spec fn piece<T: Exact>(items: [T], ends: [Int], at: Int) -> [T] {
+  (start, end) = (ends.get(at - 1) else 0, ends.get(at) else 0)
+  if 0 <= start <= end <= items.size { items[start..end] } else { [] }
+}
+
+pub spec fn pieces<T: Exact>(items: [T], ends: [Int]) -> [List<T>] {
+  opaque
+
+  claim result.size == ends.size
+  claim every at in 0..ends.size { identical(result[at], piece(items, ends, at)) }
+
+  range_list(0, ends.size).map(at => piece(items, ends, at))
+}
