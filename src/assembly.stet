@@ -1,8 +1,12 @@
 // Turns unordered entries into compressed rows, inside the arrays that hold them.
 
+part proofs/assembly
+
 import parallel
 import ./blocks { max_blocks }
+import ./compressed { is_row }
 import ./compression
+import ./keyed { Triple, triples, under }
 import ./problem { Entry, Problem, expect_at_least, expect_size }
 
 // Assembles a square matrix, and returns how many coefficients it has. Entry `k` is `values[k]` at
@@ -16,9 +20,19 @@ export fn assemble(
   edit values: [F64],
   edit row_starts: [Int],
 ) -> Int fails Problem {
-  tested claim if succeeds {
+  spec given = triples(old rows, old columns, old values)
+
+  claim if succeeds {
     has_ordered_rows(row_starts, columns) and row_starts.last() == result
   }
+
+  // No entry is lost: its row has its column.
+  claim if succeeds {
+    every entry in given { keyed.piece(columns, row_starts, entry.0 + 1).has(entry.1.0) }
+  }
+
+  // Nothing is made up or counted twice: each coefficient is the sum of the entries at its place.
+  claim if succeeds { has_sums(given, row_starts, columns, values) }
 
   claim succeeds == are_valid(old rows, old columns, old values, row_starts.size - 1)
   claim if fails {
@@ -30,21 +44,40 @@ export fn assemble(
 
   check_entries(rows, columns, values, row_starts.size)
   count = compression.compress(edit rows, edit columns, edit values, 0, edit row_starts[1..])
+  spec lengths = row_starts[1..]
   row_starts[0] = 0
-  for row in 1..row_starts.size { row_starts[row] += row_starts[row - 1] }
+  for row in 1..row_starts.size {
+    invariant every k in 0..row { row_starts[k] == lengths[..k].sum() }
+    invariant every k in row..row_starts.size { row_starts[k] == lengths[k - 1] }
+
+    row_starts[row] += row_starts[row - 1]
+  }
+
+  proof rows_are_found(given, lengths, row_starts, columns, values, count)
+  proof rows_keep_rules(given, row_starts, columns, values)
   count
 }
 
 // The rows follow one another from the start of `columns`, and each lists its columns in increasing
-// order, once each.
+// order, once each. They're all inside the matrix.
 spec fn has_ordered_rows(row_starts: [Int], columns: [i32]) -> Bool {
   row_starts.size > 0 and row_starts[0] == 0 and every row in 0..row_starts.size - 1 {
     is_increasing(columns, row_starts[row], row_starts[row + 1])
+      and every k in row_starts[row]..row_starts[row + 1] { 0 <= columns[k] < row_starts.size - 1 }
   }
 }
 
 spec fn is_increasing(columns: [i32], start: Int, end: Int) -> Bool {
   0 <= start <= end <= columns.size and every k in start + 1..end { columns[k - 1] < columns[k] }
+}
+
+spec fn has_sums(entries: [Triple], row_starts: [Int], columns: [i32], values: [F64]) -> Bool {
+  every row in 0..row_starts.size - 1 {
+    every k in row_starts[row]..row_starts[row + 1] {
+      0 <= k < min(columns.size, values.size)
+        and compressed.is_sum(values[k], under(under(entries, row), columns[k]))
+    }
+  }
 }
 
 spec fn are_valid(rows: [i32], columns: [i32], values: [F64], size: Int) -> Bool {

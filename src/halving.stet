@@ -30,6 +30,7 @@ pub fn middle_row(rows: [i32], low: i32, high: i32) -> i32 {
 // Moves the entries whose row is below `pivot` to the front, and returns how many there are.
 pub fn halve(edit rows: [i32], edit columns: [i32], edit values: [F64], pivot: i32) -> Int {
   require columns.size == rows.size, values.size == rows.size
+  claim 0 <= result <= rows.size
   claim is_permutation(triples(rows, columns, values), triples(old rows, old columns, old values))
 
   size = rows.size / stripes

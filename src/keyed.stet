@@ -120,3 +120,46 @@ pub spec fn pieces<T: Exact>(items: [T], ends: [Int]) -> [List<T>] {
 
   range_list(0, ends.size).map(at => piece(items, ends, at))
 }
+
+pub proof fn under_join<T: Exact>(front: [(i32, T)], back: [(i32, T)], key: Int) {
+  claim identical(under(front + back, key), under(front, key) + under(back, key))
+
+  if back.size > 0 {
+    under_join(front, back[..back.size - 1], key)
+    prove identical((front + back)[..front.size + back.size - 1], front + back[..back.size - 1])
+  }
+}
+
+proof fn under_filters<T: Exact>(pairs: [(i32, T)], key: Int) {
+  claim identical(under(pairs, key), pairs.filter(pair => pair.0 == key).map(pair => pair.1))
+
+  if pairs.size > 0 { under_filters(pairs[..pairs.size - 1], key) }
+}
+
+pub proof fn under_permutation<T: Exact>(one: [(i32, T)], other: [(i32, T)], key: Int) {
+  require is_permutation(one, other)
+  claim is_permutation(under(one, key), under(other, key))
+
+  under_filters(one, key)
+  under_filters(other, key)
+  permutation_filter(one, other, pair => pair.0 == key)
+  permutation_map(
+    one.filter(pair => pair.0 == key),
+    other.filter(pair => pair.0 == key),
+    pair => pair.1,
+  )
+}
+
+// No entry's column is negative, or as great as `size`.
+pub spec fn have_columns_below(entries: [Triple], size: Int) -> Bool {
+  entries.all(entry => 0 <= entry.1.0 < size)
+}
+
+pub proof fn cells_have_columns_below(entries: [Triple], row: Int, size: Int) {
+  require have_columns_below(entries, size)
+  claim every cell in under(entries, row) { 0 <= cell.0 < size }
+
+  if entries.size > 0 {
+    cells_have_columns_below(entries[..entries.size - 1], row, size)
+  }
+}

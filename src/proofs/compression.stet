@@ -1,0 +1,187 @@
+part of compression
+
+// No column is negative.
+pub spec fn have_columns(given: [Triple]) -> Bool { keyed.have_columns_below(given, 1 << 31) }
+
+spec fn are_cells(cells: [Cell]) -> Bool {
+  every cell in cells { cell.0 >= 0 }
+}
+
+proof fn parts_have_columns(given: [Triple], front: [Triple], back: [Triple]) {
+  require have_columns(given), is_permutation(front + back, given)
+  claim have_columns(front) and have_columns(back)
+
+  permutation_all(front + back, given, entry => 0 <= entry.1.0)
+  prove every k in 0..front.size { identical(front[k], (front + back)[k]) }
+  prove every k in 0..back.size { identical(back[k], (front + back)[front.size + k]) }
+}
+
+proof fn rows_have_columns(given: [Triple], first_row: Int, count: Int) {
+  require have_columns(given)
+  claim every k in 0..count { are_cells(keyed.by_key(given, first_row, count)[k]) } by {
+    keyed.cells_have_columns_below(given, first_row + k, 1 << 31)
+  }
+}
+
+proof fn view_part(rows: [i32], columns: [i32], values: [F64], start: Int, end: Int) {
+  require 0 <= start <= end <= rows.size, columns.size == rows.size, values.size == rows.size
+  claim identical(
+    triples(rows, columns, values)[start..end],
+    triples(rows[start..end], columns[start..end], values[start..end]),
+  )
+}
+
+proof fn bucket_is_dealt(
+  given: [Triple],
+  done: [Triple],
+  before: [Triple],
+  after: [Triple],
+  start: Int,
+  end: Int,
+) {
+  require 0 <= start <= end <= before.size, after.size == before.size
+  require is_permutation(done + before[start..], given),
+    is_permutation(after[start..end], before[start..end])
+  require every k in end..before.size { identical(after[k], before[k]) }
+  claim is_permutation(done + after[start..], given)
+
+  prove identical(before[start..], before[start..end] + before[end..])
+  prove identical(after[start..], after[start..end] + before[end..])
+  prove is_permutation(done + after[start..], done + before[start..])
+
+  permutation_transitive(done + after[start..], done + before[start..], given)
+}
+
+proof fn bucket_is_taken(given: [Triple], done: [Triple], all: [Triple], start: Int, end: Int) {
+  require 0 <= start <= end <= all.size,
+    is_permutation(done + all[start..], given),
+    have_columns(given)
+  claim is_permutation(done + all[start..end] + all[end..], given) and have_columns(all[start..end])
+
+  prove identical(done + all[start..], done + all[start..end] + all[end..])
+
+  parts_have_columns(given, done, all[start..])
+}
+
+proof fn bucket_is_added(
+  done: [Triple],
+  bucket: [Triple],
+  first_row: Int,
+  lengths: [Int],
+  columns: [i32],
+  values: [F64],
+  low: Int,
+  front: Int,
+) {
+  require 0 <= low <= lengths.size, 0 <= front <= min(columns.size, values.size)
+  require hold(done, first_row, lengths[..low], columns[..front], values[..front])
+  require hold(bucket, first_row + low, lengths[low..], columns[front..], values[front..])
+  claim hold(done + bucket, first_row, lengths, columns, values)
+
+  compressed.joined(
+    done,
+    first_row,
+    lengths[..low],
+    columns[..front],
+    values[..front],
+    bucket,
+    lengths[low..],
+    columns[front..],
+    values[front..],
+  )
+  prove lengths[..low] + lengths[low..] == lengths
+    and columns[..front] + columns[front..] == columns
+  prove identical(values[..front] + values[front..], values)
+}
+
+spec fn are_ordered(cells: [Cell]) -> Bool {
+  every j in 0..cells.size {
+    every i in 0..j { cells[i].0 <= cells[j].0 }
+  }
+}
+
+proof fn cells_are_sorted(
+  zeros: [i32],
+  columns: [i32],
+  values: [F64],
+  new_rows: [i32],
+  new_columns: [i32],
+  new_values: [F64],
+) {
+  spec before = triples(zeros, columns, values)
+  spec after = triples(new_rows, new_columns, new_values)
+
+  require columns.size == zeros.size, values.size == zeros.size, every row in zeros { row == 0 }
+  require new_rows.size == zeros.size, new_columns.size == zeros.size, new_values.size == zeros.size
+  require is_permutation(after, before), entries.is_ordered(entries.keys_of(new_rows, new_columns))
+
+  claim is_permutation(zip(new_columns, new_values), zip(columns, values))
+  claim are_ordered(zip(new_columns, new_values))
+
+  permutation_map(after, before, entry => entry.1)
+  prove identical(before.map(entry => entry.1), zip(columns, values))
+  prove identical(after.map(entry => entry.1), zip(new_columns, new_values))
+  permutation_all(after, before, entry => entry.0 == 0)
+  prove every k in 0..after.size {
+    entries.keys_of(new_rows, new_columns)[k] == zip(new_columns, new_values)[k].0
+  } by {
+    prove after[k].0 == 0
+  }
+}
+
+proof fn run_has_terms(cells: [Cell], at: Int, terms: [F64], column: i32) {
+  require 0 <= at <= cells.size - terms.size, every k in 0..at { cells[k].0 != column }
+  require every k in 0..terms.size { identical(cells[at + k], (column, terms[k])) }
+  claim identical(under(cells[..at + terms.size], column), terms)
+  decreases terms.size
+
+  last = terms.size - 1
+  if last >= 0 {
+    run_has_terms(cells, at, terms[..last], column)
+    prove identical(cells[..at + terms.size][..at + last], cells[..at + last])
+    prove identical(cells[at + last], (column, terms[last]))
+  }
+}
+
+// The next run of sorted cells that share a column makes the row's next coefficient.
+proof fn run_is_added(
+  cells: [Cell],
+  at: Int,
+  terms: [F64],
+  columns: [i32],
+  values: [F64],
+  column: i32,
+  value: F64,
+) {
+  spec end = at + terms.size
+
+  require 0 <= at < end <= cells.size, are_ordered(cells), at == 0 or cells[at - 1].0 < cells[at].0
+  require every k in 0..terms.size { identical(cells[at + k], (column, terms[k])) }
+  require is_row(cells[..at], columns, values), exact.is_total(value, terms)
+
+  claim is_row(cells[..end], columns + [column], values + [value])
+
+  unfold is_row(cells[..at], columns, values)
+  prove every k in at..end { cells[k].0 == column } by {
+    prove identical(cells[at + (k - at)], (column, terms[k - at]))
+  }
+
+  prove every k in 0..at { cells[k].0 < column }
+  run_has_terms(cells, at, terms, column)
+  compressed.total_is_sum(value, terms)
+  prove identical(cells[..end], cells[..at] + cells[at..end])
+  prove every k, earlier in columns {
+    earlier < column and compressed.is_sum(values[k], under(cells[..end], earlier))
+  } by {
+    unfold compressed.is_sum(values[k], under(cells[..at], earlier))
+    prove earlier < column
+    keyed.under_join(cells[..at], cells[at..end], earlier)
+    prove under(cells[at..end], earlier).size == 0
+  }
+
+  prove every k in 0..end { (columns + [column]).has(cells[k].0) } by {
+    if k < at { prove columns.has(cells[..at][k].0) }
+  }
+
+  unfold is_row(cells[..end], columns + [column], values + [value])
+}
