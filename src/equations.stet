@@ -11,9 +11,18 @@ pub data Fixed { unknown: Int, value: F64 }
 
 pub data Equations { matrix: Matrix, rhs: [F64], fixed: [Fixed] }
 
+// Each fixed unknown equals every value that it's given, and has the very bits of the last one. So
+// 0 won't do for -0.
 pub spec fn has_fixed_values(x: [F64], fixed: [Fixed]) -> Bool {
-  every given in fixed {
+  (every given in fixed {
     0 <= given.unknown < x.size and x[given.unknown] == given.value
+  }) and has_last_bits(x, fixed)
+}
+
+spec fn has_last_bits(x: [F64], fixed: [Fixed]) -> Bool {
+  every position, given in fixed {
+    (0 <= given.unknown < x.size and identical(x[given.unknown], given.value))
+      or any later in position + 1..fixed.size { fixed[later].unknown == given.unknown }
   }
 }
 
@@ -52,6 +61,7 @@ pub fn impose(fixed: [Fixed], edit x: [F64]) fails Problem {
   }
 
   for position, given in fixed {
+    invariant has_last_bits(x, fixed[..position])
     invariant every row in 0..x.size {
       identical(x[row], last_fixed_value(fixed[..position], row, (old x)[row]))
     }

@@ -8,6 +8,13 @@ test "fixed unknowns get their values, and the others keep theirs" {
   expect x == [0.0, 2.0, 0.1] and x[0].bits() == F64(-0.0).bits()
 }
 
+test "of 0 and -0 for one unknown, the later is kept" {
+  var x = [1.0]
+  zero = each(0.0, -0.0)
+  impose([fix(0, -zero), fix(0, zero)], edit x)
+  expect x[0].bits() == zero.bits()
+}
+
 test "bad fixed unknowns are named" {
   var x = [0.0; 3]
   expect impose([fix(0, 1.0), fix(each(-1, 3), 1.0)], edit x) fails :fixed_outside(1)
