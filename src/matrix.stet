@@ -38,6 +38,8 @@ pub spec fn Matrix.is_in_row(self, k: Int, row: Int) -> Bool {
 
 // What the arrays say that a coefficient is, without any of the code's searching.
 pub spec fn Matrix.coefficient(self, row: Int, column: Int) -> F64 {
+  opaque
+
   @coefficient_before(@columns.size, row, column)
 }
 

@@ -116,6 +116,7 @@ fn prepare(
   edit inverse_diagonal: [F64],
   edit residual: [F64],
 ) -> Report fails Problem {
+  proved require equations.matrix.is_sound()
   claim if succeeds { result.tolerance.is_finite() and result.iterations == 0 }
   claim if succeeds { has_fixed_values(attempt, equations.fixed) }
   claim if succeeds { identical(result.error, equations.error_of(attempt)) }

@@ -56,12 +56,15 @@ pub fn invert_diagonal(equations: Equations, edit inverse: [F64]) fails Problem 
 // one that should have canceled to zero would never pass.
 pub fn check_symmetry(matrix: Matrix, inverse_diagonal: [F64], tolerance: F64, edit scratch: [F64])
     fails Problem {
+  proved require matrix.is_sound()
   claim if fails problem { is_borne_out(problem, matrix) }
 
   // The search below is far slower, and is only needed to name a coefficient, or if one is stored
   // without its mirror image.
   if mirrors.all_match(matrix, edit scratch, (row, column, value, mirror) => {
-    is_clearly_allowed(value - mirror, inverse_diagonal[row], inverse_diagonal[column], tolerance)
+    inverse_diagonal.get(row) is some(one)
+      and inverse_diagonal.get(column) is some(other)
+      and is_clearly_allowed(value - mirror, one, other, tolerance)
   }) {
     return
   }

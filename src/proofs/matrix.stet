@@ -35,6 +35,23 @@ pub proof fn columns_increase(matrix: Matrix, row: Int) {
   }
 }
 
+pub proof fn stored_is_coefficient(matrix: Matrix, k: Int, row: Int) {
+  claim if matrix.is_sound() and matrix.is_in_row(k, row) {
+    identical(matrix.coefficient(row, matrix.columns[k]), matrix.values[k])
+  }
+
+  if matrix.is_in_row(k, row) {
+    coefficient_is_stored(matrix, matrix.columns.size, row, matrix.columns[k])
+  }
+}
+
+pub proof fn coefficient_is_stored_or_zero(matrix: Matrix, row: Int, column: Int) {
+  claim identical(matrix.coefficient(row, column), 0.0)
+    or any k in 0..matrix.columns.size { matrix.is_in_row(k, row) and matrix.columns[k] == column }
+
+  coefficient_is_stored(matrix, matrix.columns.size, row, column)
+}
+
 // A sound row stores a column once or not at all.
 proof fn coefficient_is_stored(matrix: Matrix, end: Int, row: Int, column: Int) {
   spec found = matrix.coefficient_before(end, row, column)
