@@ -84,6 +84,9 @@ pub fn check_symmetry(matrix: Matrix, inverse_diagonal: [F64], tolerance: F64, e
   }
 }
 
+// This keeps a difference that's just at the tolerance from being reported.
+const rounding_margin = 1.0 + 4.0 * F64.epsilon()
+
 fn find_asymmetry(matrix: Matrix, row: Int, inverse_diagonal: [F64], tolerance: F64) -> Asymmetry? {
   claim if result is some(pair) { is_asymmetry(pair, matrix) }
 
@@ -93,8 +96,12 @@ fn find_asymmetry(matrix: Matrix, row: Int, inverse_diagonal: [F64], tolerance: 
   for k, column in matrix.columns_of(row) {
     (value, mirror) = (values[k], matrix.at(column, row))
     if value == mirror or inverse_diagonal[column] == 0.0 { continue }
-    allowed = tolerance / inverse_diagonal[row].sqrt() / inverse_diagonal[column].sqrt()
-    if (value - mirror).abs() > allowed { return Asymmetry { row, column, value, mirror } }
+
+    // The inverses won't do here, since that of a tiny diagonal overflows.
+    mean = matrix.at(row, row).sqrt() * matrix.at(column, column).sqrt()
+    if (value - mirror).abs() > tolerance * mean * rounding_margin {
+      return Asymmetry { row, column, value, mirror }
+    }
   }
 
   none

@@ -59,6 +59,20 @@ test "the tolerance for symmetry is relative to the diagonal" {
   expect inspect(rows, [], tolerance: 2e-12) fails :not_symmetric(_)
 }
 
+test "a diagonal whose inverse overflows still counts toward the tolerance" {
+  // The geometric mean is 1e-5.
+  rows: List<List<F64>> = [[1e-310, 1e-20], [2e-20, 1e300]]
+  expect inspect(rows, [], tolerance: 2e-15) succeeds
+  expect inspect(rows, [], tolerance: 5e-16) fails :not_symmetric(_)
+}
+
+test "a difference of exactly the tolerance is allowed" {
+  diagonal = F64(each(1..20))
+  rows: List<List<F64>> = [[diagonal, diagonal / 4.0], [diagonal / 2.0, diagonal]]
+  expect inspect(rows, [], tolerance: 0.25) succeeds
+  expect inspect(rows, [], tolerance: 0.25 - 1e-15) fails :not_symmetric(_)
+}
+
 test "a fixed unknown's row and column may hold anything" {
   expect inspect([[-1.0, 7.0, 0.0], [3.0, 2.0, 1.0], [5.0, 1.0, 4.0]], [0]) == [0.0, 0.5, 0.25]
 }
