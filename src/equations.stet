@@ -26,6 +26,10 @@ spec fn has_last_bits(x: [F64], fixed: [Fixed]) -> Bool {
   }
 }
 
+pub spec fn Equations.is_free(self, unknown: Int) -> Bool {
+  0 <= unknown < @matrix.row_starts.size - 1 and not @fixed.any(given => given.unknown == unknown)
+}
+
 // The items of `b - A x`, with 0 for each fixed unknown.
 pub spec fn Equations.residual_of(self, x: [F64]) -> [F64] {
   range_list(0, x.size).map(row => {

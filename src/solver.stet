@@ -44,8 +44,15 @@ export fn best_work_size(matrix: Matrix) -> Int fails Problem {
 export fn solve(equations: Equations, options: Options, edit x: [F64], edit work: [F64]) -> Report
     fails Problem {
   claim if fails { identical(x, old x) }
-  claim if fails problem { suitability.is_borne_out(problem, equations.matrix) }
-  claim if succeeds { equations.matrix.is_sound() }
+  claim if fails problem {
+    suitability.is_borne_out(problem, equations, options.symmetry_tolerance)
+  }
+
+  claim if succeeds {
+    equations.matrix.is_sound()
+      and suitability.seems_suitable(equations, options.symmetry_tolerance)
+  }
+
   claim if succeeds { has_fixed_values(x, equations.fixed) }
   claim if succeeds { identical(result.error, equations.error_of(x)) }
 
@@ -117,6 +124,14 @@ fn prepare(
   edit residual: [F64],
 ) -> Report fails Problem {
   proved require equations.matrix.is_sound()
+  claim if fails problem {
+    suitability.is_borne_out(problem, equations, options.symmetry_tolerance)
+  }
+
+  claim if succeeds {
+    suitability.seems_suitable(equations, options.symmetry_tolerance)
+  }
+
   claim if succeeds { result.tolerance.is_finite() and result.iterations == 0 }
   claim if succeeds { has_fixed_values(attempt, equations.fixed) }
   claim if succeeds { identical(result.error, equations.error_of(attempt)) }
@@ -127,12 +142,7 @@ fn prepare(
   attempt.fill(0.0)
   impose(equations.fixed, edit attempt)
   suitability.invert_diagonal(equations, edit inverse_diagonal)
-  suitability.check_symmetry(
-    equations.matrix,
-    inverse_diagonal,
-    options.symmetry_tolerance,
-    edit residual,
-  )
+  suitability.check_symmetry(equations, inverse_diagonal, options.symmetry_tolerance, edit residual)
 
   // A fixed unknown's items of `rhs` and of the guess are never used, so they may be anything.
   var is_guess_zero = true
@@ -169,6 +179,7 @@ fn improve(
   require max_iterations >= 0
   proved require has_fixed_values(attempt, equations.fixed)
   proved require identical(start.error, equations.error_of(attempt))
+  claim if fails problem { problem is not :diagonal_not_positive(_) | :not_symmetric(_) }
   claim if succeeds { has_fixed_values(attempt, equations.fixed) }
   claim if succeeds { identical(result.error, equations.error_of(attempt)) }
 

@@ -1,48 +1,124 @@
 // Finds evidence that a matrix doesn't suit conjugate gradients, which need it to be symmetric and
 // positive definite. Only the rows and columns of free unknowns matter.
 
+part proofs/suitability
+
 import math
 import parallel
 import ./blocks { Blocks, max_blocks }
 import ./equations { Equations }
 import ./exact
-import ./matrix { Matrix }
+import ./matrix { Matrix, coefficient_is_stored_or_zero, stored_is_coefficient }
 import ./mirrors
 import ./problem { Asymmetry, Diagonal, Direction, Problem }
 
-// What a problem says of single coefficients is what the matrix holds, and it does rule the matrix
-// out. This is silent on the other kinds of problem.
-pub spec fn is_borne_out(problem: Problem, matrix: Matrix) -> Bool {
+// What a problem says of single coefficients is what the matrix holds, among its free unknowns, and
+// it does rule the matrix out.
+pub spec fn is_borne_out(problem: Problem, equations: Equations, tolerance: F64) -> Bool {
   match problem {
-    :diagonal_not_positive(found) =>
-      identical(found.value, matrix.at(found.row, found.row)) and not (found.value > 0.0)
-    :not_symmetric(pair) => is_asymmetry(pair, matrix)
+    :diagonal_not_positive(found) => equations.is_free(found.row)
+      and identical(found.value, equations.matrix.coefficient(found.row, found.row))
+      and not (found.value > 0.0)
+    :not_symmetric(pair) => is_asymmetry(pair, equations, tolerance)
     else => true
   }
 }
 
-spec fn is_asymmetry(pair: Asymmetry, matrix: Matrix) -> Bool {
-  pair.value != pair.mirror
-    and identical(pair.mirror, matrix.at(pair.column, pair.row))
-    and any k, column in matrix.columns_of(pair.row) {
-      column == pair.column and identical(pair.value, matrix.values_of(pair.row)[k])
-    }
+spec fn is_asymmetry(pair: Asymmetry, equations: Equations, tolerance: F64) -> Bool {
+  opaque
+
+  matrix = equations.matrix
+  equations.is_free(pair.row)
+    and equations.is_free(pair.column)
+    and identical(pair.value, matrix.coefficient(pair.row, pair.column))
+    and identical(pair.mirror, matrix.coefficient(pair.column, pair.row))
+    and pair.value != pair.mirror
+    and is_too_large(
+      pair.value - pair.mirror,
+      matrix.coefficient(pair.row, pair.row),
+      matrix.coefficient(pair.column, pair.column),
+      tolerance,
+    )
 }
+
+// The difference is over `tolerance` times the geometric mean of two diagonal coefficients, by more
+// than the rounding of that product.
+spec fn is_too_large(difference: F64, one: F64, other: F64, tolerance: F64) -> Bool {
+  difference.abs() > tolerance * (one.sqrt() * other.sqrt()) * (1.0 + 4.0 * F64.epsilon())
+}
+
+// Among the free unknowns, the diagonal is positive and no asymmetry is over the tolerance.
+pub spec fn seems_suitable(equations: Equations, tolerance: F64) -> Bool {
+  opaque
+
+  every row in 0..equations.matrix.row_starts.size - 1 {
+    if equations.is_free(row) {
+      equations.matrix.coefficient(row, row) > 0.0 and every column in 0..row {
+        if equations.is_free(column) { is_mirrored(equations.matrix, row, column, tolerance) }
+      }
+    }
+  }
+}
+
+// That what's clearly allowed is never too large is only tested, since it's a matter of rounding.
+spec fn is_mirrored(matrix: Matrix, row: Int, column: Int, tolerance: F64) -> Bool {
+  opaque
+
+  (value, mirror) = (matrix.coefficient(row, column), matrix.coefficient(column, row))
+  (one, other) = (matrix.coefficient(row, row), matrix.coefficient(column, column))
+  value == mirror
+    or not is_too_large(value - mirror, one, other, tolerance)
+    or not is_too_large(mirror - value, other, one, tolerance)
+    or 2.0 * (value - mirror).abs() * max(inverse_of(one), inverse_of(other)) < tolerance
+}
+
+// It's 0 for each fixed unknown, and the inverse of a positive diagonal for each free one.
+pub spec fn is_preconditioner(inverse: [F64], equations: Equations) -> Bool {
+  inverse.size == equations.matrix.row_starts.size - 1 and every row, item in inverse {
+    diagonal = equations.matrix.coefficient(row, row)
+    if equations.is_free(row) {
+      diagonal > 0.0 and item != 0.0 and identical(item, inverse_of(diagonal))
+    } else {
+      item == 0.0
+    }
+  }
+}
+
+// No finite number's inverse rounds to 0, but the prover needs the `max` to see that.
+inline fn inverse_of(diagonal: F64) -> F64 { max(1.0 / diagonal, 5e-324) }
 
 // Computes the preconditioner, which is 1 over each diagonal coefficient. A fixed unknown gets 0,
 // and no free one can, so this is also how the solver tells them apart.
 pub fn invert_diagonal(equations: Equations, edit inverse: [F64]) fails Problem {
-  claim if fails problem { is_borne_out(problem, equations.matrix) }
+  require inverse.size == equations.matrix.size()
+  proved require equations.matrix.is_sound()
+  claim if succeeds { is_preconditioner(inverse, equations) }
+  claim if fails problem {
+    problem is :diagonal_not_positive(_) and is_borne_out(problem, equations, 0.0)
+  }
 
   inverse.fill(1.0)
-  for given in equations.fixed { inverse[given.unknown] = 0.0 }
+  for position, given in equations.fixed {
+    invariant every row in 0..inverse.size {
+      identical(
+        inverse[row],
+        if equations.fixed[..position].any(each => each.unknown == row) { 0.0 } else { 1.0 },
+      )
+    }
+
+    inverse[given.unknown] = 0.0
+  }
 
   inverse.parallel_chunks(Blocks.of(inverse.size).size, (first, edit block) => {
-    for at, edit item in block {
-      if item == 0.0 { continue }
-      value = equations.matrix.at(first + at, first + at)
-      item = if value > 0.0 { 1.0 / value } else { -1.0 }
+    invariant every row in 0..min(first, inverse.size) {
+      identical(inverse[row], marked(equations, row))
     }
+
+    invariant every row in first..inverse.size {
+      identical(inverse[row], if equations.is_free(row) { 1.0 } else { 0.0 })
+    }
+
+    invert_block(equations, first, edit block)
   })
 
   row = inverse.find_where(item => item < 0.0) else return
@@ -51,49 +127,145 @@ pub fn invert_diagonal(equations: Equations, edit inverse: [F64]) fails Problem 
   fail :diagonal_not_positive(Diagonal { row, value })
 }
 
+// Inverts the diagonal for each item that isn't 0, or writes -1 if it isn't positive.
+inline fn invert_block(equations: Equations, first: Size, edit block: [F64]) {
+  proved require equations.matrix.is_sound(), first + block.size <= equations.matrix.size()
+  proved require every at, item in block {
+    identical(item, if equations.is_free(first + at) { 1.0 } else { 0.0 })
+  }
+
+  claim every at, item in block { identical(item, marked(equations, first + at)) }
+
+  for at, edit item in block {
+    invariant every k in 0..at { identical(block[k], marked(equations, first + k)) }
+
+    if item == 0.0 { continue }
+    value = equations.matrix.at(first + at, first + at)
+    item = if value > 0.0 { inverse_of(value) } else { -1.0 }
+  }
+}
+
 // Fails at the first coefficient that differs from its mirror image by more than `tolerance` times
 // the geometric mean of their two diagonal coefficients. Measured against the coefficient itself,
 // one that should have canceled to zero would never pass.
-pub fn check_symmetry(matrix: Matrix, inverse_diagonal: [F64], tolerance: F64, edit scratch: [F64])
-    fails Problem {
-  proved require matrix.is_sound()
-  claim if fails problem { is_borne_out(problem, matrix) }
+pub fn check_symmetry(
+  equations: Equations,
+  inverse_diagonal: [F64],
+  tolerance: F64,
+  edit scratch: [F64],
+) fails Problem {
+  proved require equations.matrix.is_sound(), is_preconditioner(inverse_diagonal, equations)
+  claim if succeeds { seems_suitable(equations, tolerance) }
+  claim if fails problem {
+    problem is :not_symmetric(_) and is_borne_out(problem, equations, tolerance)
+  }
 
   // The search below is far slower, and is only needed to name a coefficient, or if one is stored
   // without its mirror image.
-  if mirrors.all_match(matrix, edit scratch, (row, column, value, mirror) => {
-    inverse_diagonal.get(row) is some(one)
-      and inverse_diagonal.get(column) is some(other)
-      and is_clearly_allowed(value - mirror, one, other, tolerance)
-  }) {
-    return
-  }
+  if is_clearly_symmetric(equations, inverse_diagonal, tolerance, edit scratch) { return }
 
   // The loop doesn't fail by itself, since it would then allocate room for each block's failure.
   blocks = Blocks.of(inverse_diagonal.size)
   var found: [Asymmetry?; max_blocks] = [none; max_blocks]
   parallel.each_index(blocks.count, k => {
-    for row in k * blocks.size..min((k + 1) * blocks.size, inverse_diagonal.size) {
-      found[k] = find_asymmetry(matrix, row, inverse_diagonal, tolerance)
-      if found[k] is not none { break }
+    invariant every each in found {
+      if each is some(pair) { is_asymmetry(pair, equations, tolerance) }
     }
+
+    invariant if found[..k].all(each => each is none) {
+      every row in 0..min(k * blocks.size, inverse_diagonal.size) {
+        is_row_mirrored(equations, row, tolerance)
+      }
+    }
+
+    end = min((k + 1) * blocks.size, inverse_diagonal.size)
+    found[k] = find_asymmetry(equations, k * blocks.size, end, inverse_diagonal, tolerance)
   })
 
-  for first_in_block in found {
+  for k, first_in_block in found {
+    invariant found[..k].all(each => each is none)
+
     if first_in_block is some(pair) { fail :not_symmetric(pair) }
   }
+
+  proof rows_are_mirrored(equations, inverse_diagonal, tolerance)
+}
+
+// It only has to be right when it returns true.
+fn is_clearly_symmetric(
+  equations: Equations,
+  inverse_diagonal: [F64],
+  tolerance: F64,
+  edit scratch: [F64],
+) -> Bool {
+  proved require equations.matrix.is_sound(), is_preconditioner(inverse_diagonal, equations)
+  claim if result { seems_suitable(equations, tolerance) }
+
+  is_matched = mirrors.all_match(equations.matrix, edit scratch, (row, column, value, mirror) => {
+    inverse_diagonal.get(row) is some(one)
+      and inverse_diagonal.get(column) is some(other)
+      and is_clearly_allowed(value - mirror, one, other, tolerance)
+  })
+
+  prove every row in 0..inverse_diagonal.size {
+    every column in 0..row {
+      if is_matched and equations.is_free(row) and equations.is_free(column) {
+        is_mirrored(equations.matrix, row, column, tolerance)
+      }
+    }
+  }
+
+  is_matched
 }
 
 // This keeps a difference that's just at the tolerance from being reported.
 const rounding_margin = 1.0 + 4.0 * F64.epsilon()
 
-fn find_asymmetry(matrix: Matrix, row: Int, inverse_diagonal: [F64], tolerance: F64) -> Asymmetry? {
-  claim if result is some(pair) { is_asymmetry(pair, matrix) }
+// Returns the first asymmetry in the rows `first..end`.
+fn find_asymmetry(
+  equations: Equations,
+  first: Int,
+  end: Int,
+  inverse_diagonal: [F64],
+  tolerance: F64,
+) -> Asymmetry? {
+  proved require equations.matrix.is_sound(), is_preconditioner(inverse_diagonal, equations)
+  claim if result is some(pair) { is_asymmetry(pair, equations, tolerance) }
+  claim if result is none {
+    every row in first..end { is_row_mirrored(equations, row, tolerance) }
+  }
 
+  for row in first..end {
+    invariant every done in first..row { is_row_mirrored(equations, done, tolerance) }
+
+    if find_in_row(equations, row, inverse_diagonal, tolerance) is some(pair) { return pair }
+  }
+
+  none
+}
+
+fn find_in_row(
+  equations: Equations,
+  row: Int,
+  inverse_diagonal: [F64],
+  tolerance: F64,
+) -> Asymmetry? {
+  proved require equations.matrix.is_sound(), is_preconditioner(inverse_diagonal, equations)
+  claim if result is some(pair) { is_asymmetry(pair, equations, tolerance) }
+  claim if result is none { is_row_mirrored(equations, row, tolerance) }
+
+  matrix = equations.matrix
   if inverse_diagonal[row] == 0.0 { return none }
 
   values = matrix.values_of(row)
   for k, column in matrix.columns_of(row) {
+    invariant every done in matrix.row_starts[row]..matrix.row_starts[row] + k {
+      if equations.is_free(matrix.columns[done]) {
+        is_mirrored(matrix, row, matrix.columns[done], tolerance)
+      }
+    }
+
+    proof stored_is_coefficient(matrix, matrix.row_starts[row] + k, row)
     (value, mirror) = (values[k], matrix.at(column, row))
     if value == mirror or inverse_diagonal[column] == 0.0 { continue }
 
@@ -107,7 +279,7 @@ fn find_asymmetry(matrix: Matrix, row: Int, inverse_diagonal: [F64], tolerance: 
   none
 }
 
-// Returns true only if `find_asymmetry` would allow the difference between two unknowns, whose
+// Returns true only if `find_in_row` would allow the difference between two unknowns, whose
 // inverse diagonals are given. It leaves a close call to that, and so needs no root or division.
 inline fn is_clearly_allowed(difference: F64, one: F64, other: F64, tolerance: F64) -> Bool {
   one == 0.0 or other == 0.0 or 2.0 * difference.abs() * max(one, other) < tolerance

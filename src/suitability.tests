@@ -6,9 +6,10 @@ fn inspect(rows: [List<F64>], fixed_unknowns: [Int], tolerance: F64 = 0.0) -> Li
   sample = dense(rows)
   fixed = fixed_unknowns.map(unknown => Fixed { unknown, value: 0.0 })
   var inverse = List.filled(rows.size, F64.nan())
-  invert_diagonal(Equations { matrix: sample.matrix(), rhs: [], fixed }, edit inverse)
+  equations = Equations { matrix: sample.matrix(), rhs: [], fixed }
+  invert_diagonal(equations, edit inverse)
   var scratch = copy inverse
-  check_symmetry(sample.matrix(), inverse, tolerance, edit scratch)
+  check_symmetry(equations, inverse, tolerance, edit scratch)
   inverse
 }
 
@@ -44,7 +45,8 @@ test "an asymmetry is found in any block of rows" {
   row = each(1, 2_048, 2_049, 4_999)
   var sample = chain(5_000), scratch = List.filled(5_000, F64.nan())
   sample.values[sample.row_starts[row]] = -2.0
-  check_symmetry(sample.matrix(), List.filled(5_000, 0.5), 0.0, edit scratch) catch problem {
+  equations = Equations { matrix: sample.matrix(), rhs: [], fixed: [] }
+  check_symmetry(equations, List.filled(5_000, 0.5), 0.0, edit scratch) catch problem {
     expect problem
       == :not_symmetric(Asymmetry { row: row - 1, column: row, value: -1.0, mirror: -2.0 })
     return
