@@ -64,6 +64,16 @@ export fn solve(equations: Equations, options: Options, edit x: [F64], edit work
     identical(result.tolerance, options.tolerance_for(equations, x.size))
   }
 
+  claim if succeeds { 0 <= result.iterations <= options.max_iterations }
+
+  claim if fails problem {
+    is_true_of(problem, equations, options.max_iterations, work[..min(x.size, work.size)])
+  }
+
+  claim if fails problem and problem is :stalled(report) | :out_of_iterations(report) {
+    identical(report.tolerance, options.tolerance_for(equations, x.size))
+  }
+
   // No single equation is left further off than the tolerance, however the errors are combined.
   tested claim if succeeds {
     every item in equations.residual_of(x) { item.abs() <= result.tolerance }
@@ -100,6 +110,30 @@ export fn solve(equations: Equations, options: Options, edit x: [F64], edit work
   report
 }
 
+// What a problem says of the vector that comes with it is true.
+spec fn is_true_of(
+  problem: Problem,
+  equations: Equations,
+  max_iterations: Int,
+  vector: [F64],
+) -> Bool {
+  match problem {
+    :out_of_iterations(report) =>
+      falls_short(report, equations, vector) and report.iterations == max_iterations
+    :stalled(report) =>
+      falls_short(report, equations, vector) and 0 < report.iterations < max_iterations
+    else => suitability.is_shown_by(problem, equations, vector)
+  }
+}
+
+// The attempt has the fixed values, and the error that's reported, which is over the tolerance.
+spec fn falls_short(report: Report, equations: Equations, attempt: [F64]) -> Bool {
+  has_fixed_values(attempt, equations.fixed)
+    and identical(report.error, equations.error_of(attempt))
+    and report.error.is_finite()
+    and report.error > report.tolerance
+}
+
 spec fn Options.tolerance_for(self, equations: Equations, size: Int) -> F64 {
   max(@absolute_tolerance, @relative_tolerance * equations.error_of(at_rest(equations.fixed, size)))
 }
@@ -124,6 +158,10 @@ fn prepare(
   edit residual: [F64],
 ) -> Report fails Problem {
   proved require equations.matrix.is_sound()
+  claim if fails problem {
+    problem is not :indefinite(_) | :singular(_) | :stalled(_) | :out_of_iterations(_)
+  }
+
   claim if fails problem {
     suitability.is_borne_out(problem, equations, options.symmetry_tolerance)
   }
@@ -179,6 +217,13 @@ fn improve(
   require max_iterations >= 0
   proved require has_fixed_values(attempt, equations.fixed)
   proved require identical(start.error, equations.error_of(attempt))
+  proved require start.tolerance.is_finite()
+  claim if succeeds { 0 <= result.iterations <= max_iterations }
+  claim if fails problem { is_true_of(problem, equations, max_iterations, attempt) }
+  claim if fails problem and problem is :stalled(report) | :out_of_iterations(report) {
+    identical(report.tolerance, start.tolerance)
+  }
+
   claim if fails problem { problem is not :diagonal_not_positive(_) | :not_symmetric(_) }
   claim if succeeds { has_fixed_values(attempt, equations.fixed) }
   claim if succeeds { identical(result.error, equations.error_of(attempt)) }
@@ -194,6 +239,7 @@ fn improve(
     invariant 0 <= iterations <= max_iterations
     invariant has_fixed_values(attempt, equations.fixed)
     invariant identical(error, equations.error_of(attempt))
+    invariant iterations > 0 or identical(last_error, F64.infinity())
     decreases max_iterations - iterations
 
     report = Report { error, tolerance, iterations }
@@ -239,10 +285,13 @@ fn improve(
 
     if run.ending is :overflowed { fail :overflowed }
     if run.ending is :no_curvature
-        and suitability.judge_direction(equations.matrix, edit scratch[size..2 * size])
-          is some(verdict) {
+        and suitability.judge_direction(equations, edit scratch[size..2 * size]) is some(verdict) {
       // This is the start of `work`, where the caller will look.
       attempt.copy_from(scratch[size..2 * size])
+
+      // Saying this makes the proof quick.
+      prove identical(attempt, scratch[size..2 * size])
+        and suitability.is_shown_by(verdict, equations, attempt)
       fail verdict
     }
 

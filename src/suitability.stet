@@ -292,13 +292,60 @@ pub const flatness = 32.0 * F64.epsilon()
 // Below this, products that underflowed could sway the verdict on a direction.
 const min_weight = 1e-280
 
+// The vector is evidence of this problem, if that's one of the two that come with a direction.
+pub spec fn is_shown_by(problem: Problem, equations: Equations, vector: [F64]) -> Bool {
+  match problem {
+    :indefinite(found) =>
+      describes(found, equations, vector) and found.curvature < -32.0 * F64.epsilon()
+    :singular(found) =>
+      describes(found, equations, vector) and found.curvature.abs() <= 32.0 * F64.epsilon()
+    else => true
+  }
+}
+
+// The vector moves a free unknown by 1, moves no fixed one, and has the curvature that's reported.
+spec fn describes(found: Direction, equations: Equations, vector: [F64]) -> Bool {
+  equations.is_free(found.peak)
+    and vector.get(found.peak) == 1.0
+    and (every given in equations.fixed { vector.get(given.unknown) == 0.0 })
+    and curvature_of(equations.matrix, vector) == found.curvature
+}
+
 // Scales a suspect direction so that its largest item is 1, and returns what it shows of the
-// matrix, if anything. The sums are exact, so that rounding never condemns a sound matrix.
-pub fn judge_direction(matrix: Matrix, edit direction: [F64]) -> Problem? {
+// matrix, if anything. Nothing is taken on trust from the iteration, not even its zeros.
+pub fn judge_direction(equations: Equations, edit direction: [F64]) -> Problem? {
+  require direction.size == equations.matrix.size()
+  claim if result is some(problem) {
+    problem is :indefinite(_) | :singular(_) and is_shown_by(problem, equations, direction)
+  }
+
+  for position, given in equations.fixed {
+    invariant every done in equations.fixed[..position] { direction.get(done.unknown) == 0.0 }
+
+    direction[given.unknown] = 0.0
+  }
+
   peak = try direction.find_max_by(item => item.abs())
   scale = direction[peak]
-  for edit item in direction { item /= scale }
+  if scale == 0.0 or not scale.is_finite() { return none }
 
+  spec unscaled = direction
+  for at, edit item in direction {
+    invariant every k in 0..at {
+      (unscaled[k] != 0.0 or direction[k] == 0.0) and (k != peak or direction[k] == 1.0)
+    }
+
+    item /= scale
+  }
+
+  found = Direction { curvature: try curvature_of(equations.matrix, direction), peak }
+  if found.curvature < -flatness { return :indefinite(found) }
+  if found.curvature <= flatness { :singular(found) } else { none }
+}
+
+// Returns `v' A v / v' D v`, unless floats can't tell. The sums are exact, so that rounding never
+// condemns a sound matrix.
+fn curvature_of(matrix: Matrix, direction: [F64]) -> F64? {
   var whole = math.ExactSum.new(), diagonal = math.ExactSum.new()
   for row, item in direction {
     values = matrix.values_of(row)
@@ -312,8 +359,5 @@ pub fn judge_direction(matrix: Matrix, edit direction: [F64]) -> Problem? {
 
   weight = diagonal.value()
   if not (weight.is_finite() and weight >= min_weight) { return none }
-
-  found = Direction { curvature: whole.value() / weight, peak }
-  if found.curvature < -flatness { return :indefinite(found) }
-  if found.curvature <= flatness { :singular(found) } else { none }
+  whole.value() / weight
 }

@@ -80,7 +80,8 @@ test "a fixed unknown's row and column may hold anything" {
 }
 
 fn verdict_on(coupling: F64, take direction: List<F64>) -> Problem? {
-  judge_direction(dense([[1.0, coupling], [coupling, 1.0]]).matrix(), edit direction)
+  sample = dense([[1.0, coupling], [coupling, 1.0]])
+  judge_direction(Equations { matrix: sample.matrix(), rhs: [], fixed: [] }, edit direction)
 }
 
 test "a direction is judged by its curvature" {
