@@ -89,6 +89,13 @@ pub fn impose(fixed: [Fixed], edit x: [F64]) fails Problem {
 // Returns one item of `b - A x`. It's exact but for one rounding, since plain arithmetic can round
 // a large error away when `x` is large.
 pub fn Equations.row_error(self, row: Int, x: [F64]) -> F64 {
+  spec start = @matrix.row_starts.get(row) else 0
+  spec end = @matrix.row_starts.get(row + 1) else 0
+  claim identical(
+    result,
+    exact.shortfall(@rhs[row], @matrix.values[start..end], @matrix.columns[start..end], x),
+  )
+
   exact.shortfall(@rhs[row], @matrix.values_of(row), @matrix.columns_of(row), x)
 }
 

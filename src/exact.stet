@@ -71,6 +71,10 @@ pub fn total(terms: [F64]) -> F64 {
 // As in std's exact sum, a product under 1e-291 may first lose up to the smallest float.
 pub simd fn shortfall(target: F64, coefficients: [F64], columns: [i32], x: [F64]) -> F64 {
   require columns.size == coefficients.size
+  tested claim if result.is_finite() {
+    result == -math.exact_dot(coefficients + [-1.0], columns.map(column => x[column]) + [target])
+      or coefficients.any(coefficient => not coefficient.is_finite())
+  }
 
   if coefficients.size >= 4 * lanes { return long_shortfall(target, coefficients, columns, x) }
 

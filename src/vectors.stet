@@ -41,9 +41,18 @@ pub fn divide(edit items: [F64], divisor: F64) {
 
 // Returns the largest absolute value, or infinity if an item isn't finite.
 simd fn largest(items: [F64]) -> F64 {
+  claim if result.is_finite() {
+    every item in items { item.abs() <= result }
+  }
+
   // Without their signs, floats are in the order of their bits, and NaN comes last.
   var found = 0
-  for item in items { found = max(found, Int(item.bits() & ((1 << 63) - 1))) }
+  for at, item in items {
+    invariant 0 <= found and every k in 0..at { items[k].bits() & ((1 << 63) - 1) <= found }
+
+    found = max(found, Int(item.bits() & ((1 << 63) - 1)))
+  }
+
   magnitude = F64.from_bits(u64(found))
   if magnitude.is_finite() { magnitude } else { F64.infinity() }
 }
@@ -51,6 +60,12 @@ simd fn largest(items: [F64]) -> F64 {
 // Returns the Euclidean length, or infinity if an item isn't finite. The items are scaled first,
 // since squares that underflowed would make a real error look like none.
 pub fn length(items: [F64]) -> F64 {
+  claim if result.is_finite() {
+    every item in items { item.is_finite() }
+  }
+
+  tested claim every item in items { not (item.abs() > result) }
+
   scale = largest(items)
   if scale == 0.0 or not scale.is_finite() { return scale }
   scale * math.sum_of(items, item => (item / scale) * (item / scale)).sqrt()
