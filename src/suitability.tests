@@ -1,5 +1,7 @@
+import random
 import ./equations { Fixed }
 import ./samples { chain, dense }
+import ./whole { drawn, product }
 
 // Runs both checks, and returns the preconditioner.
 fn inspect(rows: [List<F64>], fixed_unknowns: [Int], tolerance: F64 = 0.0) -> List<F64> {
@@ -75,6 +77,25 @@ test "a difference of exactly the tolerance is allowed" {
   expect inspect(rows, [], tolerance: 0.25 - 1e-15) fails :not_symmetric(_)
 }
 
+test "an asymmetry is refused just when whole numbers say so, whatever the diagonal" (seed: u32) {
+  var rng = random.new(seed)
+  for (low, high) in [(0, 0), (-3, 3), (-1040, 1023), (-1040, -1010), (1021, 1023)] {
+    (one, other) = (drawn(edit rng, low, high).abs(), drawn(edit rng, low, high).abs())
+    tolerance = drawn(edit rng, -30, -6).abs()
+
+    // Only the first two can pass the quick check.
+    share = [0.01, 0.49, 0.51, 0.99, 1.01, 1.99, 4.0][rng.below(7)]
+    value = share * tolerance * one.sqrt() * other.sqrt()
+    rows: List<List<F64>> = [[one, value], [2.0 * value, other]]
+    allowed = product([tolerance, tolerance, one, other])
+    if product([value, value, 1.0, 1.0]).compare(allowed) <= 0 {
+      expect inspect(rows, [], tolerance) succeeds
+    } else if value > 1e-320 {  // Below that, the smallest float is over a thousandth of it.
+      expect inspect(rows, [], tolerance) fails :not_symmetric(_)
+    }
+  }
+}
+
 test "a fixed unknown's row and column may hold anything" {
   expect inspect([[-1.0, 7.0, 0.0], [3.0, 2.0, 1.0], [5.0, 1.0, 4.0]], [0]) == [0.0, 0.5, 0.25]
 }
@@ -95,4 +116,16 @@ test "a direction is judged by its curvature" {
 
 test "a direction that's zero or isn't finite shows nothing" {
   expect verdict_on(2.0, [each(0.0, F64.nan(), F64.infinity()), 0.0]) is none
+}
+
+test "a direction can't use a fixed unknown to condemn the free ones" {
+  sample = dense([[1.0, 2.0], [2.0, 1.0]])
+  equations = Equations {
+    matrix: sample.matrix(),
+    rhs: [],
+    fixed: [Fixed { unknown: 1, value: 3.0 }],
+  }
+
+  var direction = [1.0, -1.0]
+  expect judge_direction(equations, edit direction) is none
 }

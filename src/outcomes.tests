@@ -1,0 +1,154 @@
+// Solves drawn systems in all sorts of units, and checks whatever comes back in whole numbers. The
+// claims of `solve` share the library's arithmetic for an error and a curvature, and this doesn't.
+
+import big { Integer }
+import random
+import ./equations { Equations, Fixed }
+import ./problem { Direction, Problem, Report }
+import ./samples { dense }
+import ./solver { Options, min_work_per_unknown, solve }
+import ./whole { drawn, product, sum }
+
+data System { rows: List<List<F64>>, rhs: List<F64>, fixed: List<Fixed>, options: Options }
+
+// Nodes joined by springs. It may be loose, have a negative spring, or be a little asymmetric.
+fn drawn_system(edit rng: random.Rng) -> System {
+  size = [2, 3, 6, 17][rng.below(4)]
+  unit = F64(1).ldexp([-700, 0, 0, 700][rng.below(4)])
+  var rows = List.filled(size, List.filled(size, 0.0))
+  for one in 1..size {
+    // Every node is joined to the first, so that row can be long.
+    for other in [0, rng.below(one)] {
+      stiffness = unit * (0.1 + rng.float()) * if rng.below(4 * size) == 0 { -1.5 } else { 1.0 }
+      for (row, column) in [(one, other), (other, one)] {
+        rows[row][row] += stiffness
+        rows[row][column] -= stiffness
+      }
+    }
+  }
+
+  if rng.below(3) == 0 {
+    rows[rng.below(size)][rng.below(size)] += unit * drawn(edit rng, -35, -30)
+  }
+
+  options = Options {
+    relative_tolerance: [1e-3, 1e-12, 0.0][rng.below(3)],
+    max_iterations: [2, 200, 200][rng.below(3)],
+  }
+
+  unknowns = rng.sample(List.filled_by(size, at => at), rng.below(3))
+  fixed = unknowns.map(unknown => Fixed { unknown, value: [-0.0, rng.normal()][rng.below(2)] })
+  System { rows, rhs: List.filled_by(size, _ => unit * rng.normal()), fixed, options }
+}
+
+fn System.free(self) -> List<Int> {
+  List.filled_by(@rhs.size, at => at).filter(at => not @fixed.any(given => given.unknown == at))
+}
+
+fn System.error(self, x: [F64]) -> F64 {
+  columns = List.filled_by(x.size, at => i32(at))
+  errors = @free().map(row => whole.shortfall(@rhs[row], @rows[row], columns, x))
+  whole.nearest(whole.length(errors), 2) else panic("the error is finite")
+}
+
+fn are_close(found: F64, expected: F64) -> Bool {
+  (found - expected).abs() <= 4.0 * F64.epsilon() * expected.abs()
+}
+
+// Compares the squares of the difference and of what's allowed.
+fn System.is_asymmetric(self, row: Int, column: Int) -> Bool {
+  difference = product([@rows[row][column], 1.0]).sub(product([@rows[column][row], 1.0]))
+  if difference.is_zero() { return false }
+
+  tolerance = @options.symmetry_tolerance
+  allowed = product([tolerance, tolerance, @rows[row][row], @rows[column][column]])
+  difference.mul(difference).compare(allowed) > 0
+}
+
+fn System.expect_true_report(self, report: Report, x: [F64]) {
+  var at_rest = List.filled(x.size, 0.0)
+  for given in @fixed {
+    expect x[given.unknown].bits() == given.value.bits()
+    at_rest[given.unknown] = given.value
+  }
+
+  expect are_close(report.error, @error(x))
+  expect are_close(report.tolerance, @options.relative_tolerance * @error(at_rest))
+  for row in @free() {
+    expect @rows[row][row] > 0.0 and not @free().any(column => @is_asymmetric(row, column))
+  }
+}
+
+// Checks a direction, and returns its curvature.
+fn System.curvature(self, found: Direction, v: [F64]) -> F64 {
+  expect v[found.peak] == 1.0 and v.all(item => item.abs() <= 1.0)
+  expect @fixed.all(given => v[given.unknown] == 0.0)
+
+  var terms = List<Integer>(), weights = List<Integer>()
+  for row, values in @rows {
+    weights.push(product([v[row], values[row], v[row]]))
+    for column, value in values {
+      if value != 0.0 { terms.push(product([v[row], value, v[column]])) }
+    }
+  }
+
+  expected = sum(terms).divide_to_float(sum(weights)) else panic("the diagonal is positive")
+  expect are_close(found.curvature, expected)
+  expected
+}
+
+// Returns the name of the problem.
+fn System.judge(self, problem: Problem, vector: [F64]) -> Text {
+  match problem {
+    :diagonal_not_positive(found) => {
+      expect @free().has(found.row) and found.value == @rows[found.row][found.row]
+      expect found.value <= 0.0
+      "diagonal_not_positive"
+    }
+    :not_symmetric(pair) => {
+      expect @free().has(pair.row) and @free().has(pair.column)
+      expect @is_asymmetric(pair.row, pair.column)
+      "not_symmetric"
+    }
+    :indefinite(found) => {
+      expect @curvature(found, vector) < -31.9 * F64.epsilon()
+      "indefinite"
+    }
+    :singular(found) => {
+      expect @curvature(found, vector).abs() <= 32.1 * F64.epsilon()
+      "singular"
+    }
+    :stalled(report) | :out_of_iterations(report) => {
+      @expect_true_report(report, vector)
+      expect report.error > report.tolerance
+      if problem is :stalled(_) { "stalled" } else { "out_of_iterations" }
+    }
+    else => panic("the arguments are sound, and far from overflowing")
+  }
+}
+
+// Solves a drawn system, checks the outcome, and returns its name.
+fn checked_outcome(seed: Int) -> Text {
+  var rng = random.new(seed)
+  system = drawn_system(edit rng)
+  (sample, size) = (dense(system.rows), system.rhs.size)
+  guess = List.filled_by(size, _ => rng.normal())
+  var x = copy guess, work = List.filled(min_work_per_unknown * size, F64.nan())
+  equations = Equations { matrix: sample.matrix(), rhs: system.rhs, fixed: system.fixed }
+  report = solve(equations, system.options, edit x, edit work) catch problem {
+    expect x == guess
+    return system.judge(problem, work[..size])
+  }
+
+  system.expect_true_report(report, x)
+  expect report.error <= report.tolerance
+  "solved"
+}
+
+test "whatever a solve says is true in whole numbers" (seed: u32) { _ = checked_outcome(seed) }
+
+test "the drawn systems end in all seven ways" {
+  set_time_limit(120s)
+
+  expect Set.of(List.filled_by(150, seed => checked_outcome(seed))).size == 7
+}
