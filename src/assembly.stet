@@ -88,6 +88,7 @@ spec fn are_valid(rows: [i32], columns: [i32], values: [F64], size: Int) -> Bool
 
 fn check_entries(rows: [i32], columns: [i32], values: [F64], start_count: Size) fails Problem {
   claim succeeds == are_valid(rows, columns, values, start_count - 1)
+  claim never panics
 
   expect_size(:columns, columns.size, rows.size)
   expect_size(:values, values.size, rows.size)

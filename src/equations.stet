@@ -26,6 +26,14 @@ spec fn has_last_bits(x: [F64], fixed: [Fixed]) -> Bool {
   }
 }
 
+// The matrix is sound, and it, `rhs` and `fixed` are all for this many unknowns.
+pub spec fn Equations.are_sound(self, size: Int) -> Bool {
+  @matrix.is_sound()
+    and @matrix.row_starts.size == size + 1
+    and @rhs.size == size
+    and every given in @fixed { 0 <= given.unknown < size }
+}
+
 pub spec fn Equations.is_free(self, unknown: Int) -> Bool {
   0 <= unknown < @matrix.row_starts.size - 1 and not @fixed.any(given => given.unknown == unknown)
 }
@@ -102,11 +110,17 @@ pub fn Equations.row_error(self, row: Int, x: [F64]) -> F64 {
 // Sets `residual` to `b - A x`, with 0 for each fixed unknown, and returns its length.
 pub fn Equations.measure_error(self, x: [F64], edit residual: [F64]) -> F64 {
   require residual.size == x.size
+  proved require @are_sound(x.size)
+  claim never panics
   claim identical(residual, @residual_of(x))
   claim identical(result, @error_of(x))
 
   residual.parallel_chunks(Blocks.of(residual.size).size, (first, edit block) => {
-    for at in 0..block.size { block[at] = @row_error(first + at, x) }
+    for at in 0..block.size {
+      prove @matrix.is_sound_row(first + at)
+      prove every column in @matrix.columns_of(first + at) { 0 <= column < x.size }
+      block[at] = @row_error(first + at, x)
+    }
   })
 
   for given in @fixed { residual[given.unknown] = 0.0 }

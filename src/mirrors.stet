@@ -52,6 +52,7 @@ pub inline fn all_match(
 ) -> Bool {
   require cursors.size == matrix.size()
   proved require matrix.is_sound()
+  claim never panics
   claim if result { all_agree(matrix, 0, cursors.size, may_differ) }
 
   panel_size = max(cursors.size.ceil_div(max_panels), min_panel_size)
@@ -76,6 +77,7 @@ inline fn match_panel(
   may_differ: fn(Int, Int, F64, F64) -> Bool,
 ) -> Bool {
   proved require matrix.is_sound(), 0 <= first <= matrix.row_starts.size - 1 - cursors.size
+  claim never panics
   claim if result { all_agree(matrix, first, first + cursors.size, may_differ) }
 
   for at, edit cursor in cursors {
@@ -94,7 +96,7 @@ inline fn match_panel(
   end = first + cursors.size
   var batch = [Pair { row: 0, column: 0, position: 0, mirror_position: 0 }; batch_size], count = 0
   for row in first..matrix.size() {
-    invariant 0 <= count < batch_size and are_pairs(matrix, batch[..count])
+    invariant 0 <= count < batch_size and are_pairs(matrix, first, cursors.size, batch[..count])
     invariant are_behind(matrix, first, cursors, may_differ)
     invariant are_met(matrix, first, cursors, batch[..count], row, 0, may_differ)
 
@@ -109,7 +111,9 @@ inline fn match_panel(
     var k = count_below(columns, first)
     proof start_is_met(matrix, first, cursors, batch[..count], row, start + k, may_differ)
     while k < columns.size and columns[k] < limit {
-      invariant 0 <= k and 0 <= count < batch_size and are_pairs(matrix, batch[..count])
+      invariant 0 <= k
+        and 0 <= count < batch_size
+        and are_pairs(matrix, first, cursors.size, batch[..count])
       invariant are_behind(matrix, first, cursors, may_differ)
       invariant are_met(matrix, first, cursors, batch[..count], row, start + k, may_differ)
 
@@ -186,8 +190,9 @@ inline fn match_batch(
   may_differ: fn(Int, Int, F64, F64) -> Bool,
 ) -> Bool {
   proved require matrix.is_sound(),
-    are_pairs(matrix, batch),
+    are_pairs(matrix, first, cursors.size, batch),
     are_behind(matrix, first, cursors, may_differ)
+  claim never panics
   claim have_advanced(old cursors, cursors)
   claim if result { are_behind(matrix, first, cursors, may_differ) }
   claim if result {
@@ -204,6 +209,7 @@ inline fn match_batch(
     }
 
     invariant are_handed_out(first, old cursors, cursors, batch[..at])
+    invariant every each in cursors { position_in(each) <= matrix.columns.size + at }
 
     spec before = cursors
     spec earlier = batch[..at]

@@ -83,6 +83,8 @@ pub inline fn Entry.check(self, size: Int) fails Problem {
 
 // Says what went wrong, in a sentence for a person.
 export fn explain(problem: Problem) -> Text {
+  claim never panics
+
   match problem {
     :wrong_size(wrong) => "{wrong.array.name} has {wrong.size} items, and needs {wrong.needed}"
     :entry_outside(entry) => "{describe(entry)}, which is outside the matrix"

@@ -157,7 +157,11 @@ fn prepare(
   edit inverse_diagonal: [F64],
   edit residual: [F64],
 ) -> Report fails Problem {
+  spec size = equations.matrix.size()
   proved require equations.matrix.is_sound()
+  proved require equations.rhs.size == size, guess.size == size, attempt.size == size
+  proved require inverse_diagonal.size == size, residual.size == size
+  claim never panics
   claim if fails problem {
     problem is not :indefinite(_) | :singular(_) | :stalled(_) | :out_of_iterations(_)
   }
@@ -217,7 +221,7 @@ fn improve(
   require max_iterations >= 0
   proved require has_fixed_values(attempt, equations.fixed)
   proved require identical(start.error, equations.error_of(attempt))
-  proved require start.tolerance.is_finite()
+  proved require start.tolerance.is_finite(), equations.are_sound(attempt.size)
   claim if succeeds { 0 <= result.iterations <= max_iterations }
   claim if fails problem { is_true_of(problem, equations, max_iterations, attempt) }
   claim if fails problem and problem is :stalled(report) | :out_of_iterations(report) {

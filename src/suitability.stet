@@ -91,7 +91,8 @@ inline fn inverse_of(diagonal: F64) -> F64 { max(1.0 / diagonal, 5e-324) }
 // and no free one can, so this is also how the solver tells them apart.
 pub fn invert_diagonal(equations: Equations, edit inverse: [F64]) fails Problem {
   require inverse.size == equations.matrix.size()
-  proved require equations.matrix.is_sound()
+  proved require equations.are_sound(inverse.size)
+  claim never panics
   claim if succeeds { is_preconditioner(inverse, equations) }
   claim if fails problem {
     problem is :diagonal_not_positive(_) and is_borne_out(problem, equations, 0.0)
@@ -122,9 +123,7 @@ pub fn invert_diagonal(equations: Equations, edit inverse: [F64]) fails Problem 
   })
 
   row = inverse.find_where(item => item < 0.0) else return
-  value = equations.matrix.at(row, row)
-  if value > 0.0 { panic("only a row whose diagonal isn't positive was marked") }
-  fail :diagonal_not_positive(Diagonal { row, value })
+  fail :diagonal_not_positive(Diagonal { row, value: equations.matrix.at(row, row) })
 }
 
 // Inverts the diagonal for each item that isn't 0, or writes -1 if it isn't positive.
@@ -135,6 +134,7 @@ inline fn invert_block(equations: Equations, first: Size, edit block: [F64]) {
   }
 
   claim every at, item in block { identical(item, marked(equations, first + at)) }
+  claim never panics
 
   for at, edit item in block {
     invariant every k in 0..at { identical(block[k], marked(equations, first + k)) }
@@ -155,6 +155,8 @@ pub fn check_symmetry(
   edit scratch: [F64],
 ) fails Problem {
   proved require equations.matrix.is_sound(), is_preconditioner(inverse_diagonal, equations)
+  proved require scratch.size == inverse_diagonal.size
+  claim never panics
   claim if succeeds { seems_suitable(equations, tolerance) }
   claim if fails problem {
     problem is :not_symmetric(_) and is_borne_out(problem, equations, tolerance)
@@ -199,6 +201,8 @@ fn is_clearly_symmetric(
   edit scratch: [F64],
 ) -> Bool {
   proved require equations.matrix.is_sound(), is_preconditioner(inverse_diagonal, equations)
+  proved require scratch.size == inverse_diagonal.size
+  claim never panics
   claim if result { seems_suitable(equations, tolerance) }
 
   is_matched = mirrors.all_match(equations.matrix, edit scratch, (row, column, value, mirror) => {
@@ -235,6 +239,9 @@ fn find_asymmetry(
     every row in first..end { is_row_mirrored(equations, row, tolerance) }
   }
 
+  claim never panics
+  proved require 0 <= first, end <= inverse_diagonal.size
+
   for row in first..end {
     invariant every done in first..row { is_row_mirrored(equations, done, tolerance) }
 
@@ -253,6 +260,8 @@ fn find_in_row(
   proved require equations.matrix.is_sound(), is_preconditioner(inverse_diagonal, equations)
   claim if result is some(pair) { is_asymmetry(pair, equations, tolerance) }
   claim if result is none { is_row_mirrored(equations, row, tolerance) }
+  claim never panics
+  proved require 0 <= row < inverse_diagonal.size
 
   matrix = equations.matrix
   if inverse_diagonal[row] == 0.0 { return none }
@@ -315,6 +324,8 @@ spec fn describes(found: Direction, equations: Equations, vector: [F64]) -> Bool
 // matrix, if anything. Nothing is taken on trust from the iteration, not even its zeros.
 pub fn judge_direction(equations: Equations, edit direction: [F64]) -> Problem? {
   require direction.size == equations.matrix.size()
+  proved require equations.are_sound(direction.size)
+  claim never panics
   claim if result is some(problem) {
     problem is :indefinite(_) | :singular(_) and is_shown_by(problem, equations, direction)
   }

@@ -6,12 +6,12 @@ spec fn position_in(cursor: F64) -> Int {
   number_in(cursor)
 }
 
-// Each is a coefficient below the diagonal.
-spec fn are_pairs(matrix: Matrix, batch: [Pair]) -> Bool {
+// Each is a coefficient below the diagonal, in the panel's columns.
+spec fn are_pairs(matrix: Matrix, first: Int, width: Int, batch: [Pair]) -> Bool {
   every pair in batch {
     matrix.is_in_row(pair.position, pair.row)
       and matrix.columns[pair.position] == pair.column
-      and 0 <= pair.column < pair.row
+      and 0 <= first <= pair.column < min(pair.row, first + width)
   }
 }
 
@@ -25,7 +25,7 @@ spec fn is_behind(
   opaque
 
   0 <= row < matrix.row_starts.size - 1
-    and matrix.row_starts[row] <= cursor
+    and matrix.row_starts[row] <= cursor <= matrix.columns.size
     and every k in 0..cursor {
       if matrix.is_in_row(k, row) and matrix.columns[k] > row {
         agrees(matrix, matrix.columns[k], row, may_differ)
@@ -303,6 +303,8 @@ proof fn batch_is_checked(
       prove is_given(batch, first + at, k)
     }
 
+    prove position_in(cursor) == position_in(before[at])
+      or is_given(batch, first + at, position_in(cursor) - 1)
     unfold is_behind(matrix, first + at, position_in(cursor), may_differ)
   }
 
