@@ -8,7 +8,7 @@
 // guide. This looks for two other marks. It's a guess, which only chooses the preconditioner.
 
 import ./coarse { max_degree }
-import ./matrix { Matrix }
+import ./matrix { Matrix, coefficient_is_stored_or_zero }
 import ./nodes { Width }
 import ./tally { Tally }
 
@@ -23,9 +23,14 @@ const slots = 2 * max_degree
 // Returns whether over a quarter of the sampled rows are a solid's, and out of line with nodes of
 // this width. `inverses` is 0 for each fixed unknown.
 pub fn are_mixed(matrix: Matrix, inverses: [F64], width: Width) -> Bool {
+  proved require matrix.goes_with(inverses), inverses.size > 0
+  claim never panics
+
   var sums = Tally<F64, slots>.new(0.0), signs = Tally<Signs, slots>.new(Signs {})
   var sampled = 0, mixed = 0
   for sample in 1..=sample_count {
+    invariant sums.count == 0 and signs.is_clear(Signs {})
+
     // Rows are drawn by their length, so the short ones of springs count for little.
     position = (F64(sample) * golden_ratio % 1.0) * F64(matrix.row_starts[matrix.size()])
     row = matrix.row_starts[1..matrix.size()].partition_point(start => F64(start) <= position)
@@ -60,6 +65,15 @@ fn is_in_line(values: [F64], inverse: F64, part: Int, width: Width) -> Bool {
 // Returns the first of the longest rows among a usable one's columns. That's an element's corner,
 // where heat has no twins. It does have some inside a cubic element.
 fn corner_near(matrix: Matrix, inverses: [F64], row: Int) -> Int {
+  proved require matrix.goes_with(inverses), 0 <= row < inverses.size, inverses[row] != 0.0
+  proved require matrix.row_starts[row + 1] - matrix.row_starts[row] <= max_degree
+  claim never panics
+  claim 0 <= result < inverses.size
+    and matrix.row_starts[result + 1] - matrix.row_starts[result] <= max_degree
+
+  proof coefficient_is_stored_or_zero(matrix, row, row)
+  prove any column in matrix.columns_of(row) { column == row }
+  prove every column in matrix.columns_of(row) { matrix.is_sound_row(column) }
   matrix.columns_of(row).max_by(other => {
     if is_usable(matrix, inverses, other) { matrix.columns_of(other).size } else { 0 }
   }) else panic("a free row has its diagonal")
@@ -69,6 +83,13 @@ fn corner_near(matrix: Matrix, inverses: [F64], row: Int) -> Int {
 // are the temperatures on the two faces of a single layer of bricks, but those two rows are alike
 // once each point's coefficients are added up.
 fn has_unlike_twin(matrix: Matrix, row: Int, inverse: F64, edit sums: Tally<F64, slots>) -> Bool {
+  proved require matrix.is_sound(), 0 <= row < matrix.size(), sums.count == 0
+  proved require matrix.row_starts[row + 1] - matrix.row_starts[row] <= max_degree
+  claim never panics
+  claim sums.count == 0
+
+  prove every column in matrix.columns_of(row) { matrix.is_sound_row(column) }
+
   // In a single layer of a solid, the first twin may be the same direction on the other face.
   columns = matrix.columns_of(row)
   twin = columns.last_where(other => other != row and matrix.columns_of(other) == columns)
@@ -76,6 +97,8 @@ fn has_unlike_twin(matrix: Matrix, row: Int, inverse: F64, edit sums: Tally<F64,
 
   (own, its) = (matrix.values_of(row), matrix.values_of(twin))
   for k, column in columns {
+    invariant sums.count <= k
+
     // Twins get the same key, and other neighbors seldom do.
     theirs = matrix.columns_of(column)
     point = (theirs.first() else 0) ^ (theirs.last() else 0)
@@ -88,12 +111,19 @@ fn has_unlike_twin(matrix: Matrix, row: Int, inverse: F64, edit sums: Tally<F64,
 }
 
 // How many of a row's coefficients of one size have each sign.
-data Signs { positive: Int = 0, negative: Int = 0 }
+data Signs { positive: u16 = 0, negative: u16 = 0 }
 
 // Returns whether a third of a row's coefficients are in equal and opposite pairs, as those between
 // two directions are in a regular mesh. Such a mesh has no twins if its many zeros were left out.
 fn cancels_in_pairs(values: [F64], inverse: F64, edit signs: Tally<Signs, slots>) -> Bool {
-  for value in values {
+  proved require values.size <= max_degree, signs.is_clear(Signs {})
+  claim never panics
+  claim signs.is_clear(Signs {})
+
+  for k, value in values {
+    invariant signs.count <= k and signs.is_valid(Signs {})
+    invariant every count in signs.all_sums() { count.positive <= k and count.negative <= k }
+
     // Rounding to 24 bits hides the error of assembly, and turns what should be zero into 0.
     size = (value.abs() * inverse * F64(1 << 24) + 0.5).to_int_clamped(0, i32.max_value())
     if size == 0 { continue }
@@ -104,8 +134,8 @@ fn cancels_in_pairs(values: [F64], inverse: F64, edit signs: Tally<Signs, slots>
 
   var paired = 0, others = -1  // The diagonal is left out.
   signs.drain((_, count) => {
-    others += count.positive + count.negative
-    if count.positive == count.negative { paired += 2 * count.positive }
+    others += Int(count.positive) + count.negative
+    if count.positive == count.negative { paired += 2 * Int(count.positive) }
   })
 
   paired > 0 and 3 * paired >= others

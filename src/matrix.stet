@@ -36,6 +36,13 @@ pub spec fn Matrix.is_in_row(self, k: Int, row: Int) -> Bool {
     and k < @values.size
 }
 
+// It's sound, and each unknown whose item of `inverses` isn't 0 has a diagonal.
+pub spec fn Matrix.goes_with(self, inverses: [F64]) -> Bool {
+  @is_sound()
+    and inverses.size == @row_starts.size - 1
+    and every row, inverse in inverses { inverse == 0.0 or @coefficient(row, row) > 0.0 }
+}
+
 // What the arrays say that a coefficient is, without any of the code's searching.
 pub spec fn Matrix.coefficient(self, row: Int, column: Int) -> F64 {
   opaque

@@ -32,10 +32,16 @@ pub Matrix is Rows {
 
 // Returns the widest nodes that the matrix's pattern allows.
 pub fn width_of(matrix: Matrix) -> Width {
+  proved require matrix.is_sound()
+  claim never panics
+
   if has_width<3>(matrix) { 3 } else if has_width<2>(matrix) { 2 } else { 1 }
 }
 
 fn has_width<width>(matrix: Matrix) -> Bool {
+  proved require matrix.is_sound()
+  claim never panics
+
   if matrix.size() == 0 or matrix.size() % width != 0 or not is_node<width>(matrix, 0) {
     return false
   }
@@ -54,6 +60,14 @@ fn has_width<width>(matrix: Matrix) -> Bool {
 }
 
 inline fn is_node<width>(matrix: Matrix, node: Int) -> Bool {
+  proved require matrix.is_sound(),
+    0 <= node,
+    width * node + width <= matrix.size(),
+    1 <= width <= 3
+  claim never panics
+
+  prove every part in 0..width { matrix.is_sound_row(width * node + part) }
+  prove matrix.is_sound_row(width * node)
   columns = matrix.columns_of(width * node)
   if columns.size % width != 0 { return false }
 
@@ -63,7 +77,7 @@ inline fn is_node<width>(matrix: Matrix, node: Int) -> Bool {
 
   // The columns increase, so a link's first and last say what the others are.
   for k in 0..columns.size by width {
-    if columns[k] % width != 0 or columns[k + width - 1] != columns[k] + (width - 1) {
+    if columns[k] % width != 0 or columns[k + width - 1] != Int(columns[k]) + (width - 1) {
       return false
     }
   }

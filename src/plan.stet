@@ -26,6 +26,9 @@ pub fn Plan.plain(width: Width = 1) -> Plan {
 
 // Returns how much memory the fastest plan is likely to need.
 pub fn best_memory_size(matrix: Matrix) -> Size {
+  proved require matrix.is_sound()
+  claim never panics
+
   size = matrix.size()
   if size < min_coarsened { return 0 }
   if not is_worth_renumbering(matrix, nodes.width_of(matrix)) { return level_items * size }
@@ -35,6 +38,8 @@ pub fn best_memory_size(matrix: Matrix) -> Size {
 
 // A wide node's unknowns share their cache lines, so there's less to gain.
 fn is_worth_renumbering(matrix: Matrix, width: Width) -> Bool {
+  proved require matrix.is_sound()
+
   width == 1 and renumbering.is_scattered(matrix)
 }
 
@@ -46,6 +51,8 @@ pub fn Plan.new(
   edit memory: [F64],
   edit scratch: [F64],
 ) -> Plan {
+  proved require matrix.goes_with(inverses)
+
   var plan = Plan.plain(nodes.width_of(matrix))
   if matrix.size() < min_coarsened { return plan }
 

@@ -7,7 +7,7 @@
 import parallel
 import ./blocks { Blocks, max_blocks }
 import ./coarse { Packed, labeled, mask_for }
-import ./matrix { Matrix }
+import ./matrix { Matrix, rows_follow_in_order }
 import ./nodes
 import ./tally { Tally }
 import ./words { number_in, word }
@@ -17,12 +17,20 @@ const min_size = 100_000
 
 // Returns whether rows that follow one another seldom read the same cache lines of a vector.
 pub fn is_scattered(matrix: Matrix) -> Bool {
+  proved require matrix.is_sound()
+  claim never panics
+
+  proof rows_follow_in_order(matrix)
   if matrix.size() < min_size { return false }
 
   var lines = Tally<Bool, 512>.new(false), reads = 0, misses = 0
   for sample in 0..64 {
+    invariant lines.count == 0
+
     start = matrix.row_starts[matrix.size() / 64 * sample]
-    for column in matrix.columns[start..matrix.row_starts[matrix.size()]].first_items(256) {
+    for k, column in matrix.columns[start..matrix.row_starts[matrix.size()]].first_items(256) {
+      invariant lines.count <= k
+
       lines.update(column / 8, _ => {})
       reads += 1
     }
@@ -70,15 +78,37 @@ inline fn is_kept(value: F64, inverse_diagonal: F64) -> Bool {
 
 // Returns at least as many as the coefficients that `renumber` will keep.
 pub fn most_kept(matrix: Matrix) -> Size {
+  proved require matrix.is_sound()
+  claim never panics
+  claim result <= matrix.columns.size
+
+  proof rows_follow_in_order(matrix)
   blocks = Blocks.of(matrix.size())
   var counts = [0; max_blocks]
   parallel.each_index(blocks.count, k => {
-    for row in k * blocks.size..min((k + 1) * blocks.size, matrix.size()) {
-      counts[k] += count_in_row(matrix.values_of(row), 1.0 / matrix.at(row, row))
-    }
+    invariant every count in counts { count >= 0 }
+    invariant counts[..k].sum() <= matrix.row_starts[min(k * blocks.size, matrix.size())]
+
+    counts[k] = most_kept_in(matrix, k * blocks.size, min((k + 1) * blocks.size, matrix.size()))
   })
 
-  counts.sum()
+  counts[..blocks.count].sum()
+}
+
+fn most_kept_in(matrix: Matrix, first: Int, end: Int) -> Int {
+  proved require matrix.is_sound(), 0 <= first <= end <= matrix.size()
+  claim never panics
+  claim 0 <= result <= matrix.row_starts[end] - matrix.row_starts[first]
+
+  var count = 0
+  for row in first..end {
+    invariant 0 <= count <= matrix.row_starts[row] - matrix.row_starts[first]
+
+    prove matrix.is_sound_row(first) and matrix.is_sound_row(row)
+    count += count_in_row(matrix.values_of(row), 1.0 / matrix.at(row, row))
+  }
+
+  count
 }
 
 // Returns none if `memory` is too small. `scratch` needs two items for each unknown.
@@ -133,6 +163,8 @@ fn count_kept(matrix: Matrix, inverses: [F64], edit counts: [F64]) -> Size {
 }
 
 simd fn count_in_row(values: [F64], inverse: F64) -> Int {
+  claim 0 <= result <= values.size
+
   var count = 0
   for line in 0..4 { values.prefetch(512 + 8 * line) }
   for value in values { count += Int(is_kept(value, inverse)) }

@@ -34,6 +34,7 @@ pub data Options {
 // each unknown if the matrix is large and its neighbors are far apart, to make room to renumber it.
 export fn best_work_size(matrix: Matrix) -> Int fails Problem {
   claim succeeds == matrix.is_sound()
+  claim never panics
 
   matrix.check()
   min_work_per_unknown * matrix.size() + best_memory_size(matrix)
@@ -175,6 +176,7 @@ fn prepare(
   }
 
   claim if succeeds { result.tolerance.is_finite() and result.iterations == 0 }
+  claim if succeeds { equations.matrix.goes_with(inverse_diagonal) }
   claim if succeeds { has_fixed_values(attempt, equations.fixed) }
   claim if succeeds { identical(result.error, equations.error_of(attempt)) }
   claim if succeeds {
@@ -222,6 +224,7 @@ fn improve(
   proved require has_fixed_values(attempt, equations.fixed)
   proved require identical(start.error, equations.error_of(attempt))
   proved require start.tolerance.is_finite(), equations.are_sound(attempt.size)
+  proved require equations.matrix.goes_with(inverse_diagonal)
   claim if succeeds { 0 <= result.iterations <= max_iterations }
   claim if fails problem { is_true_of(problem, equations, max_iterations, attempt) }
   claim if fails problem and problem is :stalled(report) | :out_of_iterations(report) {

@@ -19,6 +19,13 @@ pub spec fn Tally.key_at(self, at: Int) -> i32 { @keys.get(@used.get(at) else 0)
 
 pub spec fn Tally.sum_at(self, at: Int) -> Sum { @sums.get(@used.get(at) else 0) else @zero }
 
+// Every slot's sum, whether or not it has a key.
+pub spec fn Tally.all_sums(self) -> [Sum] { @sums }
+
+pub spec fn Tally.is_clear(self, zero: Sum) -> Bool {
+  @count == 0 and @is_valid(zero) and every sum in @sums { identical(sum, zero) }
+}
+
 pub spec fn Tally.is_valid(self, zero: Sum) -> Bool {
   are_hashed(@keys, @used[..@count])
     and identical(@zero, zero)
@@ -28,6 +35,10 @@ pub spec fn Tally.is_valid(self, zero: Sum) -> Bool {
 // Each key has one slot, which is listed, and a search for it meets no vacant slot on the way.
 spec fn are_hashed(keys: [i32], used: [u16]) -> Bool {
   opaque
+
+  claim if result and used.size == 0 {
+    every key in keys { key < 0 }
+  }
 
   claim if result {
     every slot in used { slot < keys.size and keys[slot] >= 0 }

@@ -20,6 +20,21 @@ proof fn falls_split(columns: [i32], start: Int, middle: Int, end: Int) {
   if 0 <= middle < end { falls_split(columns, start, middle, end - 1) }
 }
 
+pub proof fn rows_follow_in_order(matrix: Matrix) {
+  require matrix.is_sound()
+  claim every start in matrix.row_starts {
+    0 <= start <= matrix.row_starts[matrix.row_starts.size - 1] <= matrix.columns.size
+  }
+
+  prove every k in 1..matrix.row_starts.size {
+    matrix.row_starts[k - 1] <= matrix.row_starts[k] <= matrix.columns.size
+  } by {
+    prove matrix.is_sound_row(k - 1)
+  }
+
+  starts_increase(matrix.row_starts)
+}
+
 proof fn starts_increase(starts: [Int]) {
   require every k in 1..starts.size { starts[k - 1] <= starts[k] }
   claim every later in 0..starts.size {
