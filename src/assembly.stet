@@ -46,12 +46,7 @@ export fn assemble(
   count = compression.compress(edit rows, edit columns, edit values, 0, edit row_starts[1..])
   spec lengths = row_starts[1..]
   row_starts[0] = 0
-  for row in 1..row_starts.size {
-    invariant every k in 0..row { row_starts[k] == lengths[..k].sum() }
-    invariant every k in row..row_starts.size { row_starts[k] == lengths[k - 1] }
-
-    row_starts[row] += row_starts[row - 1]
-  }
+  for row in 1..row_starts.size { row_starts[row] += row_starts[row - 1] }
 
   proof rows_are_found(given, lengths, row_starts, columns, values, count)
   proof rows_keep_rules(given, row_starts, columns, values)

@@ -16,13 +16,6 @@ pub spec fn is_sum(value: F64, terms: [F64]) -> Bool {
 
 spec data Terms { terms: List<F64> }
 
-pub proof fn total_is_sum(value: F64, terms: [F64]) {
-  claim if terms.size > 0 and exact.is_total(value, terms) { is_sum(value, terms) }
-
-  order = Terms { terms }
-  prove identical(order.terms, terms) and is_permutation(order.terms, terms)
-}
-
 // The row lists just the cells' columns, in increasing order, each with the sum of its values.
 pub spec fn is_row(cells: [Cell], columns: [i32], values: [F64]) -> Bool {
   opaque

@@ -93,14 +93,6 @@ pub fn compress(
     })
   })
 
-  prove hold(low_entries, first_row, lengths[..pivot - first_row], columns[..low], values[..low])
-  prove hold(
-    high_entries,
-    pivot,
-    lengths[pivot - first_row..],
-    columns[cut..cut + high],
-    values[cut..cut + high],
-  )
   spec joined_columns = columns[..low] + columns[cut..cut + high]
   spec joined_values = values[..low] + values[cut..cut + high]
   proof compressed.joined(
@@ -114,10 +106,8 @@ pub fn compress(
     columns[cut..cut + high],
     values[cut..cut + high],
   )
-  prove lengths[..pivot - first_row] + lengths[pivot - first_row..] == lengths
   move_down(edit columns[low..cut + high], cut - low)
   move_down(edit values[low..cut + high], cut - low)
-  prove columns[..low + high] == joined_columns and identical(values[..low + high], joined_values)
   proof compressed.reordered(
     low_entries + high_entries,
     triples(old rows, old columns, old values),
@@ -145,7 +135,6 @@ fn move_down<T: Plain>(edit items: [T], gap: Int) {
   // No more than the gap holds can be moved at once, or one thread could overwrite another's items.
   for start in gap..items.size by gap {
     invariant every k in 0..start - gap { identical(items[k], (old items)[k + gap]) }
-    invariant every k in start..items.size { identical(items[k], (old items)[k]) }
 
     items.edit_split(start, (edit front, edit back) => {
       moved = back.first_items(gap)
@@ -200,6 +189,8 @@ simd fn compress_with<size>(
     invariant 0 <= kept <= start <= end <= rows.size
       and 0 <= low <= lengths.size
       and merger.is_clear()
+
+    // Each entry is either done or still to come, and the rows so far hold those that are done.
     invariant is_permutation(done + triples(rows, columns, values)[start..], given)
     invariant hold(done, first_row, lengths[..low], columns[..kept], values[..kept])
 
@@ -229,14 +220,6 @@ simd fn compress_with<size>(
         edit lengths[low..high],
         edit buffer,
         edit merger,
-      )
-      prove hold(done, first_row, lengths[..low], columns[..front], values[..front])
-      prove hold(
-        before[start..end],
-        first_row + low,
-        lengths[low..high],
-        columns[front..kept],
-        values[front..kept],
       )
       proof bucket_is_added(
         done,
@@ -292,7 +275,6 @@ fn compress_bucket<size>(
     }
 
     spec cells = zip(columns[start..], values[start..])
-    prove every k in start..rows.size { columns[k] == given[k - start].1.0 }
     lengths[0] = compress_long_row(start, edit rows, edit columns, edit values)
     proof compressed.one_row(
       given,
@@ -319,7 +301,6 @@ fn compress_bucket<size>(
     rows_have_columns(given, first_row, lengths.size)
   }
 
-  prove given.all(entry => first_row <= entry.0 < first_row + lengths.size)
   merge_rows(
     buffer.columns,
     buffer.values,
@@ -350,14 +331,12 @@ simd fn merge_rows(
 
   var start = 0, kept = 0
   for row in 0..ends.size {
-    invariant merger.is_clear() and 0 <= kept <= min(columns.size, values.size)
     invariant start == ((old ends).get(row - 1) else 0)
       and every k in row..ends.size { ends[k] == (old ends)[k] }
     invariant are_rows(rows[..row], ends[..row], columns[..kept], values[..kept])
 
     end = ends[row]
     (row_columns, row_values) = (grouped_columns[start..end], grouped_values[start..end])
-    prove identical(zip(row_columns, row_values), rows[row])
     length = merge_row(
       row_columns,
       row_values,
@@ -367,9 +346,6 @@ simd fn merge_rows(
       edit merger,
     )
     start = replace(edit ends[row], length)
-    prove are_rows(rows[..row], ends[..row], columns[..kept], values[..kept])
-    prove is_row(rows[row], columns[kept..kept + length], values[kept..kept + length])
-    proof compressed.row_is_added(rows, ends, columns, values, row, kept)
     kept += length
   }
 
@@ -392,7 +368,6 @@ inline fn merge_row(
   claim merger.is_clear() and 0 <= result <= columns.size
   claim is_row(zip(columns, values), to_columns[..result], to_values[..result])
 
-  prove every k in 0..columns.size { columns[k] == zip(columns, values)[k].0 }
   if columns.size <= max_row_entries {
     return merger.merge(columns, values, edit to_columns, edit to_values)
   }
@@ -431,26 +406,18 @@ fn compress_long_row(
 
   var at = start, kept = 0
   while at < columns.size {
-    invariant 0 <= kept <= at - start and at <= columns.size
     invariant every k in at..columns.size { identical((columns[k], values[k]), cells[k - start]) }
     invariant at == start or at == columns.size or cells[at - start - 1].0 < cells[at - start].0
+
+    // The coefficients so far are the whole row of the cells that have been read.
     invariant is_row(cells[..at - start], columns[..kept], values[..kept])
 
     var end = at + 1
-    while end < columns.size and columns[end] == columns[at] {
-      invariant at < end <= columns.size and every k in at..end { columns[k] == columns[at] }
-
-      end += 1
-    }
+    while end < columns.size and columns[end] == columns[at] { end += 1 }
 
     spec front_columns = columns[..kept]
     spec front_values = values[..kept]
     spec terms = values[at..end]
-    prove every k in 0..terms.size {
-      identical(cells[at - start + k], (columns[at], terms[k]))
-    } by {
-      prove identical((columns[at + k], values[at + k]), cells[at + k - start])
-    }
 
     columns[kept] = columns[at]
     values[kept] = exact.total(values[at..end])
@@ -463,8 +430,6 @@ fn compress_long_row(
       columns[kept],
       values[kept],
     )
-    prove columns[..kept + 1] == front_columns + [columns[kept]]
-      and identical(values[..kept + 1], front_values + [values[kept]])
     (at, kept) = (end, kept + 1)
   }
 

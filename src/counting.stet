@@ -34,13 +34,6 @@ pub proof fn count_grows(keys: [Int], at: Int, end: Int) {
   if end > at + 1 { count_grows(keys, at, end - 1) }
 }
 
-proof fn place_is_in_bucket(keys: [Int], at: Int) {
-  require 0 <= at < keys.size
-  claim below(keys, keys[at]) <= place(keys, at) < below(keys, keys[at] + 1)
-
-  count_grows(keys, at, keys.size)
-}
-
 // Each position gets a place of its own, in the order of the keys.
 pub spec fn are_places(keys: [Int], places: [Int]) -> Bool {
   places.size == keys.size
@@ -65,8 +58,6 @@ proof fn two_places(keys: [Int], i: Int, j: Int) {
   claim if keys[i] < keys[j] or (keys[i] == keys[j] and i < j) { place(keys, i) < place(keys, j) }
   claim if keys[i] < keys[j] { below(keys, keys[i]) < below(keys, keys[j]) }
 
-  place_is_in_bucket(keys, i)
-  place_is_in_bucket(keys, j)
   if i < j { count_grows(keys, i, j) }
 }
 
@@ -76,13 +67,9 @@ pub proof fn places_are_in_order(keys: [Int]) {
     every j in 0..keys.size {
       if keys[i] < keys[j] { below(keys, keys[i]) < below(keys, keys[j]) }
     }
-  } by {
-    two_places(keys, i, j)
   }
 
-  prove every at in 0..keys.size { 0 <= place(keys, at) < keys.size } by {
-    place_is_in_bucket(keys, at)
-  }
+  prove every at in 0..keys.size { 0 <= place(keys, at) < keys.size }
 
   prove every i in 0..keys.size {
     every j in 0..keys.size {
@@ -116,9 +103,6 @@ pub proof fn scattered<T: Exact>(items: [T], to: [Int], out: [T]) {
       to[..last].map(k => if k == last { to[last] } else { k }),
       moved[..last],
     )
-    permutation_swapped(out, to[last], last)
-    prove identical(moved, moved[..last] + [items[last]])
-    prove identical(items, items[..last] + [items[last]])
   }
 }
 
@@ -169,7 +153,6 @@ pub proof fn dealing_starts(given: [Int], next: [Int]) {
   claim is_dealing(given, given, next, given.size)
 
   room_at_first(given, next)
-  prove below(given, 0) == 0 and below(given, next.size) == given.size
 }
 
 proof fn room_shrinks(given: [Int], next: [Int], home: Int) {
@@ -177,13 +160,7 @@ proof fn room_shrinks(given: [Int], next: [Int], home: Int) {
   claim room(given, next.with_item_at(home, next[home] + 1)) == room(given, next) - 1
 
   last = next.size - 1
-  if home < last {
-    room_shrinks(given, next[..last], home)
-    prove next.with_item_at(home, next[home] + 1)[..last]
-      == next[..last].with_item_at(home, next[home] + 1)
-  } else {
-    prove next.with_item_at(home, next[home] + 1)[..last] == next[..last]
-  }
+  if home < last { room_shrinks(given, next[..last], home) }
 }
 
 proof fn run_and_stray(homes: [Int], home: Int, start: Int, end: Int, stray: Int) {
@@ -198,17 +175,6 @@ proof fn run_and_stray(homes: [Int], home: Int, start: Int, end: Int, stray: Int
   if last >= 0 {
     run_and_stray(homes[..last], home, min(start, last), min(end, last), stray)
   }
-}
-
-pub proof fn next_is_in_bucket(
-  given: [Int],
-  homes: [Int],
-  next: [Int],
-  unplaced: Int,
-  bucket: Int,
-) {
-  require is_dealing(given, homes, next, unplaced), 0 <= bucket < next.size
-  claim below(given, bucket) <= next[bucket] <= below(given, bucket + 1)
 }
 
 // An item that isn't placed yet has room in its own bucket, and a swap sends it there.
@@ -229,24 +195,9 @@ pub proof fn dealing_goes_on(
   claim 0 <= to < homes.size
     and is_dealing(given, homes.swapped(at, to), next.with_item_at(home, to + 1), unplaced - 1)
 
-  unfold is_dealing(given, homes, next, unplaced)
-  prove every other in 0..next.size { not below(given, other) <= at < next[other] } by {
-    starts_leave_room(given, other + 1, bucket)
-    starts_leave_room(given, bucket + 1, other)
-  }
-
   run_and_stray(homes, home, below(given, home), to, at)
-  permutation_count_of(homes, given, home)
-  prove below(given, home) <= to < below(given, home + 1)
-  prove every other in 0..next.size { not below(given, other) <= to < next[other] } by {
-    starts_leave_room(given, other + 1, home)
-    starts_leave_room(given, home + 1, other)
-  }
 
   room_shrinks(given, next, home)
-  permutation_swapped(homes, at, to)
-  permutation_transitive(homes.swapped(at, to), homes, given)
-  unfold is_dealing(given, homes.swapped(at, to), next.with_item_at(home, to + 1), unplaced - 1)
 }
 
 proof fn no_room(given: [Int], next: [Int]) {
@@ -274,19 +225,14 @@ proof fn full_buckets(given: [Int], homes: [Int], count: Int) {
     below(given, homes[at]) <= at < below(given, homes[at] + 1)
   }
 
-  if count > 0 {
-    full_buckets(given, homes, count - 1)
-    prove every at in below(given, count - 1)..below(given, count) { homes[at] == count - 1 }
-  }
+  if count > 0 { full_buckets(given, homes, count - 1) }
 }
 
 pub proof fn dealing_ends(given: [Int], homes: [Int], next: [Int], unplaced: Int) {
   require is_dealing(given, homes, next, unplaced), unplaced <= 0
   claim is_dealt(given, homes)
 
-  unfold is_dealing(given, homes, next, unplaced)
   no_room(given, next)
-  permutation_all(given, homes, home => 0 <= home < next.size)
   prove below(given, 0) == 0 and below(given, next.size) == given.size
   full_buckets(given, homes, next.size)
 }

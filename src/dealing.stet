@@ -91,17 +91,7 @@ pub simd fn deal(bands: Bands, edit rows: [i32], edit columns: [i32], edit value
   // round, since following it at once would make each swap wait for the one before.
   var unplaced = rows.size
   while unplaced > 0 {
-    invariant is_permutation(
-      triples(rows, columns, values),
-      triples(old rows, old columns, old values),
-    )
-
     for band, end in ends[..bands.count] {
-      invariant is_permutation(
-        triples(rows, columns, values),
-        triples(old rows, old columns, old values),
-      )
-
       start = next[band]
       unplaced -= end - start
       if with_runs {
@@ -127,11 +117,6 @@ inline fn send_entries(
   claim is_permutation(triples(rows, columns, values), triples(old rows, old columns, old values))
 
   for at in start..end {
-    invariant is_permutation(
-      triples(rows, columns, values),
-      triples(old rows, old columns, old values),
-    )
-
     spec before = triples(rows, columns, values)
     home = bands.band_of(rows[at])
     to = next[home]
@@ -162,11 +147,6 @@ inline fn send_runs(
 
   var at = start
   while at < end {
-    invariant is_permutation(
-      triples(rows, columns, values),
-      triples(old rows, old columns, old values),
-    )
-
     home = bands.band_of(rows[at])
     to: Size = next[home]
     if starts_run(rows[..end], at) and (to == at or (to - at).abs() >= run) {
@@ -235,11 +215,9 @@ pub simd fn group_by_row(
   })
 
   var total = 0
-  prove below(homes, 0) == 0
   for done, edit end in ends {
     invariant total == below(homes, done)
     invariant every home in 0..done { ends[home] == below(homes, home) }
-    invariant every home in done..ends.size { ends[home] == homes.count_of(home) }
 
     total += replace(edit end, total)
   }
@@ -248,9 +226,6 @@ pub simd fn group_by_row(
     invariant at <= rows.size and every home in 0..ends.size {
       ends[home] == below(homes, home) + homes[..at].count_of(home)
     }
-
-    invariant are_placed(homes, at, columns, grouped_columns)
-    invariant are_placed(homes, at, values, grouped_values)
 
     spec earlier_columns = grouped_columns
     spec earlier_values = grouped_values

@@ -29,8 +29,6 @@ pub fn are_mixed(matrix: Matrix, inverses: [F64], width: Width) -> Bool {
   var sums = Tally<F64, slots>.new(0.0), signs = Tally<Signs, slots>.new(Signs {})
   var sampled = 0, mixed = 0
   for sample in 1..=sample_count {
-    invariant sums.count == 0 and signs.is_clear(Signs {})
-
     // Rows are drawn by their length, so the short ones of springs count for little.
     position = (F64(sample) * golden_ratio % 1.0) * F64(matrix.row_starts[matrix.size()])
     row = matrix.row_starts[1..matrix.size()].partition_point(start => F64(start) <= position)
@@ -72,8 +70,6 @@ fn corner_near(matrix: Matrix, inverses: [F64], row: Int) -> Int {
     and matrix.row_starts[result + 1] - matrix.row_starts[result] <= max_degree
 
   proof coefficient_is_stored_or_zero(matrix, row, row)
-  prove any column in matrix.columns_of(row) { column == row }
-  prove every column in matrix.columns_of(row) { matrix.is_sound_row(column) }
   matrix.columns_of(row).max_by(other => {
     if is_usable(matrix, inverses, other) { matrix.columns_of(other).size } else { 0 }
   }) else panic("a free row has its diagonal")
@@ -88,8 +84,6 @@ fn has_unlike_twin(matrix: Matrix, row: Int, inverse: F64, edit sums: Tally<F64,
   claim never panics
   claim sums.count == 0
 
-  prove every column in matrix.columns_of(row) { matrix.is_sound_row(column) }
-
   // In a single layer of a solid, the first twin may be the same direction on the other face.
   columns = matrix.columns_of(row)
   twin = columns.last_where(other => other != row and matrix.columns_of(other) == columns)
@@ -97,8 +91,6 @@ fn has_unlike_twin(matrix: Matrix, row: Int, inverse: F64, edit sums: Tally<F64,
 
   (own, its) = (matrix.values_of(row), matrix.values_of(twin))
   for k, column in columns {
-    invariant sums.count <= k
-
     // Twins get the same key, and other neighbors seldom do.
     theirs = matrix.columns_of(column)
     point = (theirs.first() else 0) ^ (theirs.last() else 0)

@@ -54,22 +54,16 @@ pub fn sort(edit rows: [i32], edit columns: [i32], edit values: [F64]) {
   proof all_is_waiting(keys_of(rows, columns), waiting[..1])
   while count > 0 {
     invariant 0 <= count <= max_waiting and are_places(triples(rows, columns, values))
-    invariant is_permutation(
-      triples(rows, columns, values),
-      triples(old rows, old columns, old values),
-    )
     invariant is_ordered_but_for(keys_of(rows, columns), waiting[..count])
 
     count -= 1
     (start, end) = waiting[count]
     spec before = triples(rows, columns, values)
-    prove waiting[..count + 1] == waiting[..count] + [(start, end)]
     proof view_part(rows, columns, values, start, end)
     if end - start <= few {
       sort_few(edit rows[start..end], edit columns[start..end], edit values[start..end])
       proof view_part(rows, columns, values, start, end)
       proof part_is_shuffled(before, triples(rows, columns, values), waiting[..count], start, end)
-      proof part_is_done(keys_of(rows, columns), waiting[..count], start, end)
       continue
     }
 
@@ -98,7 +92,6 @@ pub fn sort(edit rows: [i32], edit columns: [i32], edit values: [F64]) {
       if start + offset - from > 1 {
         waiting[count] = (from, start + offset)
         count += 1
-        prove waiting[..count] == earlier + [(from, start + offset)]
       }
 
       from = start + offset
@@ -123,19 +116,10 @@ simd fn varying_bits(rows: [i32], columns: [i32]) -> u64 {
       is_within(rows[k], rows[0], row_bits) and is_within(columns[k], columns[0], column_bits)
     }
 
-    prove every k in 0..at + 1 {
-      is_within(rows[k], rows[0], row_bits | (row ^ rows[0]))
-        and is_within(columns[k], columns[0], column_bits | (columns[at] ^ columns[0]))
-    } by {
-      more_bits(rows[k], rows[0], row_bits, row)
-      more_bits(columns[k], columns[0], column_bits, columns[at])
-    }
-
     row_bits |= row ^ rows[0]
     column_bits |= columns[at] ^ columns[0]
   }
 
-  proof key_has_halves(row_bits, column_bits)
   u64(place_key(row_bits, column_bits))
 }
 
@@ -185,23 +169,11 @@ fn distribute(
   var unplaced = rows.size
   proof counting.dealing_starts(given, next)
   while unplaced > 0 {
-    invariant is_permutation(
-      triples(rows, columns, values),
-      triples(old rows, old columns, old values),
-    )
-    invariant homes == digits(rows, columns, shift)
-      and counting.is_dealing(given, homes, next, unplaced)
-
     for bucket, end in ends {
-      invariant is_permutation(
-        triples(rows, columns, values),
-        triples(old rows, old columns, old values),
-      )
       invariant homes == digits(rows, columns, shift)
         and counting.is_dealing(given, homes, next, unplaced)
 
       start = next[bucket]
-      proof counting.next_is_in_bucket(given, homes, next, unplaced, bucket)
       for at in start..end {
         invariant is_permutation(
           triples(rows, columns, values),
@@ -214,10 +186,8 @@ fn distribute(
         proof counting.dealing_goes_on(given, homes, next, unplaced - (at - start), bucket, at)
         home = digit(rows[at], columns[at], shift)
         to = next[home]
-        spec advanced = next[..].with_item_at(home, to + 1)
         prove home == homes[at]
         next[home] = to + 1
-        prove next[..] == advanced
         rows.swap(at, to)
         columns.swap(at, to)
         values.swap(at, to)
@@ -270,6 +240,7 @@ simd fn sort_few(edit rows: [i32], edit columns: [i32], edit values: [F64]) {
       ties[min(below(given, key_given), few - 1)] == given[..at].count_of(key_given)
     }
 
+    // Each entry so far is where a stable sort would put it.
     invariant every k in 0..at {
       identical((rows[places[k]], (columns[places[k]], values[places[k]])), unsorted[k])
     }
@@ -283,7 +254,6 @@ simd fn sort_few(edit rows: [i32], edit columns: [i32], edit values: [F64]) {
 
     prove rank == below(given, key)
     prove rank + ties[min(rank, few - 1)] == places[at]
-    proof key_has_halves(unsorted[at].0, unsorted[at].1.0)
 
     to = rank + Int(ties[rank])
     ties[rank] += 1

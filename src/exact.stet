@@ -24,7 +24,7 @@ pub inline fn PairSum.add(edit self, term: F64) -> F64 {
 
 pub inline fn PairSum.value(self) -> F64 { @high + @low }
 
-// The pair after one more term, and what was lost.
+// The pair after one more term, and what was lost. It's for claims, which can't call `add`.
 pub fn PairSum.plus(self, term: F64) -> (PairSum, F64) {
   var sum = copy self
   lost = sum.add(term)

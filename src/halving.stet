@@ -172,11 +172,6 @@ simd fn exchange(
 
   var low = Strays {}, high = Strays {}
   loop {
-    invariant is_permutation(
-      triples(low_rows, low_columns, low_values) + triples(high_rows, high_columns, high_values),
-      given,
-    )
-
     low.refill(low_rows, row => row >= pivot)
     high.refill(high_rows, row => row < pivot)
     if low.mask == 0 or high.mask == 0 {
@@ -184,11 +179,6 @@ simd fn exchange(
     }
 
     while low.mask != 0 and high.mask != 0 {
-      invariant is_permutation(
-        triples(low_rows, low_columns, low_values) + triples(high_rows, high_columns, high_values),
-        given,
-      )
-
       spec before =
         triples(low_rows, low_columns, low_values) + triples(high_rows, high_columns, high_values)
       (one, other) = (low.take_first(), high.take_first())

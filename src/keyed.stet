@@ -72,24 +72,11 @@ pub proof fn exchanged(before: [Triple], after: [Triple], one: Int, other: Int, 
   claim is_permutation(after, before)
 
   (low, high) = (min(one, other), max(one, other))
-  if one == other {
-    prove identical(after, before)
-  } else {
+  if one == other {} else {
     (front, middle, back) = (before[..low], before[low + length..high], before[high + length..])
     (first, second) = (before[low..low + length], before[high..high + length])
-    prove identical(before, front + first + middle + second + back)
     prove identical(after, front + second + middle + first + back)
   }
-}
-
-// Where an item of a permutation was before.
-pub spec fn source_of<T: Exact>(after: [T], before: [T], at: Int) -> Int {
-  opaque
-
-  require is_permutation(after, before), 0 <= at < after.size
-  claim 0 <= result < before.size and identical(before[result], after[at])
-
-  before.find_where(item => identical(item, after[at])) else 0
 }
 
 // The items under each of `count` keys from `first` on.
@@ -124,10 +111,7 @@ pub spec fn pieces<T: Exact>(items: [T], ends: [Int]) -> [List<T>] {
 pub proof fn under_join<T: Exact>(front: [(i32, T)], back: [(i32, T)], key: Int) {
   claim identical(under(front + back, key), under(front, key) + under(back, key))
 
-  if back.size > 0 {
-    under_join(front, back[..back.size - 1], key)
-    prove identical((front + back)[..front.size + back.size - 1], front + back[..back.size - 1])
-  }
+  if back.size > 0 { under_join(front, back[..back.size - 1], key) }
 }
 
 proof fn under_filters<T: Exact>(pairs: [(i32, T)], key: Int) {
@@ -141,13 +125,6 @@ pub proof fn under_permutation<T: Exact>(one: [(i32, T)], other: [(i32, T)], key
   claim is_permutation(under(one, key), under(other, key))
 
   under_filters(one, key)
-  under_filters(other, key)
-  permutation_filter(one, other, pair => pair.0 == key)
-  permutation_map(
-    one.filter(pair => pair.0 == key),
-    other.filter(pair => pair.0 == key),
-    pair => pair.1,
-  )
 }
 
 // No entry's column is negative, or as great as `size`.

@@ -72,8 +72,6 @@ pub fn Matrix.at(self, row: Int, column: Int) -> F64 {
 
   columns = @columns_of(row)
   found = columns.partition_point(stored => stored < column)
-  proof columns_increase(self, row)
-  proof coefficient_is_stored(self, @columns.size, row, column)
   if found < columns.size and columns[found] == column { @values_of(row)[found] } else { 0.0 }
 }
 
@@ -115,7 +113,6 @@ simd fn Matrix.has_sound_rows(self, first: Int, end: Int) -> Bool {
   (columns, values, size) = (@columns[low..high], @values[low..high], @size())
   var faults = 0
   for k, column in columns {
-    invariant 0 <= faults <= k
     invariant if faults == 0 {
       every at in low..low + k { 0 <= @columns[at] < size and @values[at].is_finite() }
     }

@@ -62,7 +62,6 @@ pub inline fn Merger.merge(
     distinct[at] = column
   })
 
-  prove @distinct[..count] == keys
   rank(@distinct, count, edit @ranks)
   spec places = ranks_of(keys)
   proof ranks_are_places(keys)
@@ -73,7 +72,6 @@ pub inline fn Merger.merge(
       merged_columns[places[k]] == keys[k] and identical(merged_values[places[k]], sums[k].value())
     }
 
-    prove column == keys[next] and identical(sum, sums[next]) and @ranks[next] == places[next]
     merged_columns[@ranks[next]] = column
     merged_values[@ranks[next]] = sum.value()
     next += 1
@@ -106,11 +104,9 @@ inline fn add_up(columns: [i32], values: [F64], edit sums: Sums) -> F64 {
   var lost = 0.0
   for at, column in columns {
     invariant sums.is_valid(PairSum {}) and sums.count <= at and not (lost < 0.0)
-    invariant are_sums(cells[..at], keys_in(sums), sums_in(sums), lost == 0.0)
 
     spec before = sums
     more = add_one(column, values[at], edit sums)
-    proof losses_add_up(lost, more)
     proof one_more(
       cells[..at + 1],
       keys_in(before),
@@ -146,16 +142,6 @@ inline fn add_one(column: i32, value: F64, edit sums: Sums) -> F64 {
   var lost = 0.0
   sums.update(column, (edit sum) => { lost = sum.add(value) })
   prove any at in 0..sums.count { keys_in(sums)[at] == column }
-  spec at = keys_in(sums).find_where(key => key == column) else 0
-  prove is_added_at(
-    at,
-    (column, value),
-    keys_in(old sums),
-    sums_in(old sums),
-    keys_in(sums),
-    sums_in(sums),
-    lost,
-  )
   lost
 }
 
@@ -165,8 +151,6 @@ inline fn rank(keys: [i32; max_row_entries], count: Size, edit ranks: [u32; max_
   claim every k in 0..count { ranks[k] == rank_of(keys[..count], keys[k]) }
 
   for group in 0..count.ceil_div(lanes) {
-    invariant every k in 0..group * lanes { ranks[k] == rank_of(keys[..count], keys[k]) }
-
     var own = [i32(0); lanes], below = [u32(0); lanes]
     for lane in 0..lanes { own[lane] = keys[group * lanes + lane] }
     for at, other in keys[..count] {
@@ -187,10 +171,6 @@ fn sum_slowly(columns: [i32], values: [F64], merged_columns: [i32], edit merged_
 
   var terms = [0.0; max_row_entries]
   for place, wanted in merged_columns {
-    invariant every k in 0..place {
-      exact.is_total(merged_values[k], under(cells, merged_columns[k]))
-    }
-
     var count = 0
     for at, column in columns {
       invariant 0 <= count <= max_row_entries

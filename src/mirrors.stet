@@ -58,10 +58,6 @@ pub inline fn all_match(
   panel_size = max(cursors.size.ceil_div(max_panels), min_panel_size)
   var matched = [true; max_panels]
   parallel.each_index(cursors.size.ceil_div(panel_size), k => {
-    invariant if matched[..k].all(verdict => verdict) {
-      all_agree(matrix, 0, min(k * panel_size, cursors.size), may_differ)
-    }
-
     edit own = cursors.chunk_up_to(k, panel_size)
     matched[k] = match_panel(matrix, k * panel_size, edit own, may_differ)
   })
@@ -88,8 +84,6 @@ inline fn match_panel(
     row = first + at
     proof columns_increase(matrix, row)
     start = matrix.row_starts[row] + count_below(matrix.columns_of(row), row + 1)
-    prove every k in matrix.row_starts[row]..start { matrix.columns[k] <= row }
-    prove is_behind(matrix, row, start, may_differ) and position_in(word(start)) == start
     cursor = word(start)
   }
 
@@ -97,16 +91,12 @@ inline fn match_panel(
   var batch = [Pair { row: 0, column: 0, position: 0, mirror_position: 0 }; batch_size], count = 0
   for row in first..matrix.size() {
     invariant 0 <= count < batch_size and are_pairs(matrix, first, cursors.size, batch[..count])
-    invariant are_behind(matrix, first, cursors, may_differ)
     invariant are_met(matrix, first, cursors, batch[..count], row, 0, may_differ)
 
     proof columns_increase(matrix, row)
     (columns, limit) = (matrix.columns_of(row), min(row, end))
     spec start = matrix.row_starts[row]
-    if columns.is_empty() or columns[0] >= limit {
-      proof row_is_met(matrix, first, cursors, batch[..count], row, 0, may_differ)
-      continue
-    }
+    if columns.is_empty() or columns[0] >= limit { continue }
 
     var k = count_below(columns, first)
     proof start_is_met(matrix, first, cursors, batch[..count], row, start + k, may_differ)
@@ -114,7 +104,6 @@ inline fn match_panel(
       invariant 0 <= k
         and 0 <= count < batch_size
         and are_pairs(matrix, first, cursors.size, batch[..count])
-      invariant are_behind(matrix, first, cursors, may_differ)
       invariant are_met(matrix, first, cursors, batch[..count], row, start + k, may_differ)
 
       spec earlier = batch[..count]
@@ -141,8 +130,6 @@ inline fn match_panel(
         )
       }
     }
-
-    proof row_is_met(matrix, first, cursors, batch[..count], row, start + k, may_differ)
   }
 
   spec waiting = batch[..count]
@@ -162,8 +149,6 @@ inline fn match_panel(
 
   // A cursor that isn't at its row's end has missed a coefficient, or strayed into another row.
   for at, cursor in cursors {
-    invariant every k in 0..at { position_in(cursors[k]) == matrix.row_starts[first + k + 1] }
-
     if number_in(cursor) != matrix.row_starts[first + at + 1] { return false }
   }
 
@@ -202,12 +187,6 @@ inline fn match_batch(
   }
 
   for at, edit pair in batch {
-    invariant every k in 0..batch.size {
-      batch[k].row == (old batch)[k].row
-        and batch[k].column == (old batch)[k].column
-        and batch[k].position == (old batch)[k].position
-    }
-
     invariant are_handed_out(first, old cursors, cursors, batch[..at])
     invariant every each in cursors { position_in(each) <= matrix.columns.size + at }
 
@@ -223,9 +202,7 @@ inline fn match_batch(
     proof one_is_handed_out(first, old cursors, before, earlier, cursors, batch[..at + 1])
   }
 
-  for at, pair in batch {
-    invariant every k in 0..at { is_checked(matrix, batch[k], may_differ) }
-
+  for pair in batch {
     column = matrix.columns.get(pair.mirror_position) else return false
     if column != pair.row { return false }
 
@@ -233,9 +210,7 @@ inline fn match_batch(
     if not (value == mirror or may_differ(pair.row, pair.column, value, mirror)) { return false }
     proof stored_is_coefficient(matrix, pair.position, pair.row)
     proof stored_is_coefficient(matrix, pair.mirror_position, pair.column)
-    prove is_checked(matrix, pair, may_differ) by {
-      unfold agrees(matrix, pair.row, pair.column, may_differ)
-    }
+    prove is_checked(matrix, pair, may_differ)
   }
 
   proof batch_is_checked(matrix, first, old cursors, cursors, batch, may_differ)

@@ -67,7 +67,6 @@ inline fn is_node<width>(matrix: Matrix, node: Int) -> Bool {
   claim never panics
 
   prove every part in 0..width { matrix.is_sound_row(width * node + part) }
-  prove matrix.is_sound_row(width * node)
   columns = matrix.columns_of(width * node)
   if columns.size % width != 0 { return false }
 

@@ -7,7 +7,7 @@
 import parallel
 import ./blocks { Blocks, max_blocks }
 import ./coarse { Packed, labeled, mask_for }
-import ./matrix { Matrix, rows_follow_in_order }
+import ./matrix { Matrix }
 import ./nodes
 import ./tally { Tally }
 import ./words { number_in, word }
@@ -20,13 +20,10 @@ pub fn is_scattered(matrix: Matrix) -> Bool {
   proved require matrix.is_sound()
   claim never panics
 
-  proof rows_follow_in_order(matrix)
   if matrix.size() < min_size { return false }
 
   var lines = Tally<Bool, 512>.new(false), reads = 0, misses = 0
   for sample in 0..64 {
-    invariant lines.count == 0
-
     start = matrix.row_starts[matrix.size() / 64 * sample]
     for k, column in matrix.columns[start..matrix.row_starts[matrix.size()]].first_items(256) {
       invariant lines.count <= k
@@ -82,11 +79,9 @@ pub fn most_kept(matrix: Matrix) -> Size {
   claim never panics
   claim result <= matrix.columns.size
 
-  proof rows_follow_in_order(matrix)
   blocks = Blocks.of(matrix.size())
   var counts = [0; max_blocks]
   parallel.each_index(blocks.count, k => {
-    invariant every count in counts { count >= 0 }
     invariant counts[..k].sum() <= matrix.row_starts[min(k * blocks.size, matrix.size())]
 
     counts[k] = most_kept_in(matrix, k * blocks.size, min((k + 1) * blocks.size, matrix.size()))
@@ -104,7 +99,6 @@ fn most_kept_in(matrix: Matrix, first: Int, end: Int) -> Int {
   for row in first..end {
     invariant 0 <= count <= matrix.row_starts[row] - matrix.row_starts[first]
 
-    prove matrix.is_sound_row(first) and matrix.is_sound_row(row)
     count += count_in_row(matrix.values_of(row), 1.0 / matrix.at(row, row))
   }
 

@@ -137,8 +137,6 @@ inline fn invert_block(equations: Equations, first: Size, edit block: [F64]) {
   claim never panics
 
   for at, edit item in block {
-    invariant every k in 0..at { identical(block[k], marked(equations, first + k)) }
-
     if item == 0.0 { continue }
     value = equations.matrix.at(first + at, first + at)
     item = if value > 0.0 { inverse_of(value) } else { -1.0 }
@@ -243,8 +241,6 @@ fn find_asymmetry(
   proved require 0 <= first, end <= inverse_diagonal.size
 
   for row in first..end {
-    invariant every done in first..row { is_row_mirrored(equations, done, tolerance) }
-
     if find_in_row(equations, row, inverse_diagonal, tolerance) is some(pair) { return pair }
   }
 
@@ -268,12 +264,6 @@ fn find_in_row(
 
   values = matrix.values_of(row)
   for k, column in matrix.columns_of(row) {
-    invariant every done in matrix.row_starts[row]..matrix.row_starts[row] + k {
-      if equations.is_free(matrix.columns[done]) {
-        is_mirrored(matrix, row, matrix.columns[done], tolerance)
-      }
-    }
-
     proof stored_is_coefficient(matrix, matrix.row_starts[row] + k, row)
     (value, mirror) = (values[k], matrix.at(column, row))
     if value == mirror or inverse_diagonal[column] == 0.0 { continue }

@@ -105,29 +105,18 @@ inline fn Tally.slot_for(edit self, key: i32) -> Int {
 
   var slot = Int((u32.wrap(key) *% 0x9e37_79b1) / u32((1 << 32) / slots))
 
-  prove slot == home_of(key, slots)
-  prove not is_fair or is_passed(@keys, key, slot)
-
   // This is 0 for the same key, and negative for a vacant slot.
   while (@keys[slot] ^ key) > 0 {
     invariant not is_fair or is_passed(@keys, key, slot)
 
     proof xor_compares(@keys[slot], key)
-    prove not is_fair or (slot + 1) & (slots - 1) == if slot + 1 == slots { 0 } else { slot + 1 }
     slot = (slot + 1) & (slots - 1)
   }
 
   proof xor_compares(@keys[slot], key)
-  proof search_ends(@keys, @used[..@count], key, u16(slot))
   @used[@count] = u16(slot)
   @count -= @keys[slot] >> 31
   @keys[slot] = key
-  prove not is_fair
-    or if @count == old @count {
-      @keys[..] == (old @keys)[..] and @used[..@count] == (old @used)[..old @count]
-    } else {
-      @used[..@count] == (old @used)[..old @count] + [u16(slot)]
-    }
 
   slot
 }

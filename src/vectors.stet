@@ -47,11 +47,7 @@ simd fn largest(items: [F64]) -> F64 {
 
   // Without their signs, floats are in the order of their bits, and NaN comes last.
   var found = 0
-  for at, item in items {
-    invariant 0 <= found and every k in 0..at { items[k].bits() & ((1 << 63) - 1) <= found }
-
-    found = max(found, Int(item.bits() & ((1 << 63) - 1)))
-  }
+  for item in items { found = max(found, Int(item.bits() & ((1 << 63) - 1))) }
 
   magnitude = F64.from_bits(u64(found))
   if magnitude.is_finite() { magnitude } else { F64.infinity() }

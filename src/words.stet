@@ -8,6 +8,4 @@ pub inline fn word(number: Word) -> F64 { F64.from_bits(u64(number)) }
 
 pub inline fn number_in(word: F64) -> Word { Word(word.bits() & ((1 << 62) - 1)) }
 
-pub proof fn number_comes_back(number: Word) { claim number_in(word(number)) == number }
-
 test "a number comes back from its word" (number: Word) { expect number_in(word(number)) == number }

@@ -29,7 +29,6 @@ proof fn rows_are_found(
   claim row_starts[0] == 0 and row_starts[lengths.size] == count
   claim every row in 0..lengths.size { has_row(entries, row_starts, columns, values, row) }
 
-  unfold compressed.hold(entries, 0, lengths, columns[..count], values[..count])
   prove every row in 0..lengths.size { has_row(entries, row_starts, columns, values, row) } by {
     compressed.row_is_found(
       keyed.by_key(entries, 0, lengths.size),
@@ -62,15 +61,7 @@ proof fn row_keeps_rules(
 
   claim every entry in entries { entry.0 != row or columns[start..end].has(entry.1.0) }
 
-  unfold is_row(under(entries, row), columns[start..end], values[start..end])
   keyed.cells_have_columns_below(entries, row, size)
-  prove every k in start..end {
-    0 <= columns[k] < size and compressed.is_sum(values[k], under(under(entries, row), columns[k]))
-  } by {
-    prove columns[k] == columns[start..end][k - start]
-      and identical(values[k], values[start..end][k - start])
-    unfold compressed.is_sum(values[k], under(under(entries, row), columns[k]))
-  }
 
   entries_have_places(entries, row, columns[start..end])
 }
@@ -103,16 +94,5 @@ proof fn rows_keep_rules(entries: [Triple], row_starts: [Int], columns: [i32], v
       row_starts[entry.0],
       row_starts[entry.0 + 1],
     )
-  }
-
-  prove every row in 0..size {
-    is_increasing(columns, row_starts[row], row_starts[row + 1])
-      and every k in row_starts[row]..row_starts[row + 1] {
-        0 <= k < values.size
-          and 0 <= columns[k] < size
-          and compressed.is_sum(values[k], under(under(entries, row), columns[k]))
-      }
-  } by {
-    row_keeps_rules(entries, size, row, columns, values, row_starts[row], row_starts[row + 1])
   }
 }

@@ -3,29 +3,16 @@ part of compressed
 proof fn sum_reordered(value: F64, terms: [F64], others: [F64]) {
   require is_sum(value, terms), is_permutation(terms, others)
   claim is_sum(value, others)
-
-  permutation_size(terms, others)
-  unfold is_sum(value, terms)
-  unfold is_sum(value, others)
-  prove every order: Terms {
-    if is_permutation(order.terms, terms) { is_permutation(order.terms, others) }
-  } by {
-    permutation_transitive(order.terms, terms, others)
-  }
 }
 
 pub proof fn row_reordered(cells: [Cell], others: [Cell], columns: [i32], values: [F64]) {
   require is_row(cells, columns, values), is_permutation(cells, others)
   claim is_row(others, columns, values)
 
-  unfold is_row(cells, columns, values)
-  permutation_all(others, cells, cell => columns.has(cell.0))
   prove every k in 0..columns.size { is_sum(values[k], under(others, columns[k])) } by {
     keyed.under_permutation(cells, others, columns[k])
     sum_reordered(values[k], under(cells, columns[k]), under(others, columns[k]))
   }
-
-  unfold is_row(others, columns, values)
 }
 
 proof fn rows_reordered(
@@ -40,8 +27,6 @@ proof fn rows_reordered(
   claim are_rows(others, lengths, columns, values)
   decreases lengths.size
 
-  unfold are_rows(rows, lengths, columns, values)
-  unfold are_rows(others, lengths, columns, values)
   if lengths.last() is some(length) {
     (last, start) = (lengths.size - 1, columns.size - length)
     rows_reordered(rows[..last], others[..last], lengths[..last], columns[..start], values[..start])
@@ -61,7 +46,6 @@ pub proof fn reordered(
   require hold(entries, first_row, lengths, columns, values), is_permutation(entries, others)
   claim hold(others, first_row, lengths, columns, values)
 
-  unfold hold(entries, first_row, lengths, columns, values)
   (rows, other_rows) =
     (by_key(entries, first_row, lengths.size), by_key(others, first_row, lengths.size))
   prove every k in 0..rows.size { is_permutation(rows[k], other_rows[k]) } by {
@@ -69,29 +53,6 @@ pub proof fn reordered(
   }
 
   rows_reordered(rows, other_rows, lengths, columns, values)
-  permutation_all(others, entries, entry => first_row <= entry.0 < first_row + lengths.size)
-  unfold hold(others, first_row, lengths, columns, values)
-}
-
-pub proof fn row_is_added(
-  rows: [List<Cell>],
-  lengths: [Int],
-  columns: [i32],
-  values: [F64],
-  row: Int,
-  start: Int,
-) {
-  require 0 <= row < min(rows.size, lengths.size)
-
-  spec end = start + lengths[row]
-
-  require 0 <= start <= end <= min(columns.size, values.size)
-  require are_rows(rows[..row], lengths[..row], columns[..start], values[..start])
-  require is_row(rows[row], columns[start..end], values[start..end])
-
-  claim are_rows(rows[..row + 1], lengths[..row + 1], columns[..end], values[..end])
-
-  unfold are_rows(rows[..row + 1], lengths[..row + 1], columns[..end], values[..end])
 }
 
 proof fn rows_joined(
@@ -114,7 +75,6 @@ proof fn rows_joined(
   )
   decreases more_lengths.size
 
-  unfold are_rows(more_rows, more_lengths, more_columns, more_values)
   if more_lengths.last() is some(length) {
     (last, start) = (more_lengths.size - 1, more_columns.size - length)
     rows_joined(
@@ -126,18 +86,6 @@ proof fn rows_joined(
       more_lengths[..last],
       more_columns[..start],
       more_values[..start],
-    )
-    prove identical((rows + more_rows)[..rows.size + last], rows + more_rows[..last])
-    prove (lengths + more_lengths)[..rows.size + last] == lengths + more_lengths[..last]
-    prove (columns + more_columns)[..columns.size + start] == columns + more_columns[..start]
-    prove identical((values + more_values)[..columns.size + start], values + more_values[..start])
-    prove (columns + more_columns)[columns.size + start..] == more_columns[start..]
-    prove identical((values + more_values)[columns.size + start..], more_values[start..])
-    unfold are_rows(
-      rows + more_rows,
-      lengths + more_lengths,
-      columns + more_columns,
-      values + more_values,
     )
   }
 }
@@ -167,30 +115,14 @@ pub proof fn joined(
     values + more_values,
   )
 
-  unfold hold(entries, first_row, lengths, columns, values)
-  unfold hold(more, next_row, more_lengths, more_columns, more_values)
   (rows, more_rows) =
     (by_key(entries, first_row, lengths.size), by_key(more, next_row, more_lengths.size))
   all = by_key(entries + more, first_row, lengths.size + more_lengths.size)
   prove every k in 0..all.size { identical(all[k], (rows + more_rows)[k]) } by {
     keyed.under_join(entries, more, first_row + k)
-    if k < lengths.size {
-      prove under(more, first_row + k).size == 0
-    } else {
-      prove under(entries, first_row + k).size == 0
-      prove identical(more_rows[k - lengths.size], under(more, first_row + k))
-    }
   }
 
-  prove identical(all, rows + more_rows)
   rows_joined(rows, lengths, columns, values, more_rows, more_lengths, more_columns, more_values)
-  unfold hold(
-    entries + more,
-    first_row,
-    lengths + more_lengths,
-    columns + more_columns,
-    values + more_values,
-  )
 }
 
 proof fn all_in_row(entries: [Triple], cells: [Cell], row: Int) {
@@ -216,8 +148,6 @@ pub proof fn one_row(
   claim hold(entries, row, lengths, columns, values)
 
   all_in_row(entries, cells, row)
-  unfold are_rows(by_key(entries, row, 1), lengths, columns, values) 2
-  unfold hold(entries, row, lengths, columns, values)
 }
 
 // A row starts after the lengths of those before it.
@@ -236,7 +166,6 @@ pub proof fn row_is_found(
     and is_row(rows[row], columns[start..end], values[start..end])
   decreases lengths.size
 
-  unfold are_rows(rows, lengths, columns, values)
   last = lengths.size - 1
   cut = columns.size - lengths[last]
   if row < last {

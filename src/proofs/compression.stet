@@ -10,17 +10,11 @@ spec fn are_cells(cells: [Cell]) -> Bool {
 proof fn parts_have_columns(given: [Triple], front: [Triple], back: [Triple]) {
   require have_columns(given), is_permutation(front + back, given)
   claim have_columns(front) and have_columns(back)
-
-  permutation_all(front + back, given, entry => 0 <= entry.1.0)
-  prove every k in 0..front.size { identical(front[k], (front + back)[k]) }
-  prove every k in 0..back.size { identical(back[k], (front + back)[front.size + k]) }
 }
 
 proof fn rows_have_columns(given: [Triple], first_row: Int, count: Int) {
   require have_columns(given)
-  claim every k in 0..count { are_cells(keyed.by_key(given, first_row, count)[k]) } by {
-    keyed.cells_have_columns_below(given, first_row + k, 1 << 31)
-  }
+  claim every k in 0..count { are_cells(keyed.by_key(given, first_row, count)[k]) }
 }
 
 proof fn view_part(rows: [i32], columns: [i32], values: [F64], start: Int, end: Int) {
@@ -45,11 +39,7 @@ proof fn bucket_is_dealt(
   require every k in end..before.size { identical(after[k], before[k]) }
   claim is_permutation(done + after[start..], given)
 
-  prove identical(before[start..], before[start..end] + before[end..])
   prove identical(after[start..], after[start..end] + before[end..])
-  prove is_permutation(done + after[start..], done + before[start..])
-
-  permutation_transitive(done + after[start..], done + before[start..], given)
 }
 
 proof fn bucket_is_taken(given: [Triple], done: [Triple], all: [Triple], start: Int, end: Int) {
@@ -57,10 +47,6 @@ proof fn bucket_is_taken(given: [Triple], done: [Triple], all: [Triple], start: 
     is_permutation(done + all[start..], given),
     have_columns(given)
   claim is_permutation(done + all[start..end] + all[end..], given) and have_columns(all[start..end])
-
-  prove identical(done + all[start..], done + all[start..end] + all[end..])
-
-  parts_have_columns(given, done, all[start..])
 }
 
 proof fn bucket_is_added(
@@ -89,9 +75,6 @@ proof fn bucket_is_added(
     columns[front..],
     values[front..],
   )
-  prove lengths[..low] + lengths[low..] == lengths
-    and columns[..front] + columns[front..] == columns
-  prove identical(values[..front] + values[front..], values)
 }
 
 spec fn are_ordered(cells: [Cell]) -> Bool {
@@ -118,14 +101,10 @@ proof fn cells_are_sorted(
   claim is_permutation(zip(new_columns, new_values), zip(columns, values))
   claim are_ordered(zip(new_columns, new_values))
 
-  permutation_map(after, before, entry => entry.1)
   prove identical(before.map(entry => entry.1), zip(columns, values))
   prove identical(after.map(entry => entry.1), zip(new_columns, new_values))
-  permutation_all(after, before, entry => entry.0 == 0)
   prove every k in 0..after.size {
     entries.keys_of(new_rows, new_columns)[k] == zip(new_columns, new_values)[k].0
-  } by {
-    prove after[k].0 == 0
   }
 }
 
@@ -136,11 +115,7 @@ proof fn run_has_terms(cells: [Cell], at: Int, terms: [F64], column: i32) {
   decreases terms.size
 
   last = terms.size - 1
-  if last >= 0 {
-    run_has_terms(cells, at, terms[..last], column)
-    prove identical(cells[..at + terms.size][..at + last], cells[..at + last])
-    prove identical(cells[at + last], (column, terms[last]))
-  }
+  if last >= 0 { run_has_terms(cells, at, terms[..last], column) }
 }
 
 // The next run of sorted cells that share a column makes the row's next coefficient.
@@ -161,27 +136,10 @@ proof fn run_is_added(
 
   claim is_row(cells[..end], columns + [column], values + [value])
 
-  unfold is_row(cells[..at], columns, values)
-  prove every k in at..end { cells[k].0 == column } by {
-    prove identical(cells[at + (k - at)], (column, terms[k - at]))
-  }
-
-  prove every k in 0..at { cells[k].0 < column }
   run_has_terms(cells, at, terms, column)
-  compressed.total_is_sum(value, terms)
-  prove identical(cells[..end], cells[..at] + cells[at..end])
   prove every k, earlier in columns {
     earlier < column and compressed.is_sum(values[k], under(cells[..end], earlier))
   } by {
-    unfold compressed.is_sum(values[k], under(cells[..at], earlier))
-    prove earlier < column
     keyed.under_join(cells[..at], cells[at..end], earlier)
-    prove under(cells[at..end], earlier).size == 0
   }
-
-  prove every k in 0..end { (columns + [column]).has(cells[k].0) } by {
-    if k < at { prove columns.has(cells[..at][k].0) }
-  }
-
-  unfold is_row(cells[..end], columns + [column], values + [value])
 }

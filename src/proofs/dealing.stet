@@ -23,11 +23,7 @@ proof fn run_stays_together(homes: [Int], at: Int, later: Int) {
   claim counting.place(homes, later)
     == below(homes, homes[at]) + homes[..at].count_of(homes[at]) + later - at
 
-  unfold counting.place(homes, later)
-  if later > at {
-    unfold counting.place(homes, later - 1)
-    run_stays_together(homes, at, later - 1)
-  }
+  if later > at { run_stays_together(homes, at, later - 1) }
 }
 
 // The first `count` items have been copied to their places.
@@ -69,9 +65,6 @@ proof fn run_is_placed<T: Exact>(
   prove every k in 0..at { not to <= places[k] < to + length } by {
     if to <= places[k] < to + length { prove places[places[k] - to + at] == places[k] }
   }
-
-  unfold are_placed(homes, at, items, before)
-  unfold are_placed(homes, at + length, items, after)
 }
 
 proof fn row_is_grouped(
@@ -110,18 +103,7 @@ proof fn row_is_grouped(
       home,
       count - 1,
     )
-    entries = triples(rows, columns, values)
-    prove identical(entries[..count][..count - 1], entries[..count - 1])
-    if homes[count - 1] == home {
-      prove counting.places(homes)[count - 1] == end - 1 by {
-        unfold counting.place(homes, count - 1)
-      }
-
-      unfold are_placed(homes, rows.size, columns, grouped_columns)
-      unfold are_placed(homes, rows.size, values, grouped_values)
-      prove end <= grouped_columns.size
-        and identical(zip(grouped_columns, grouped_values)[end - 1], entries[count - 1].1)
-    }
+    if homes[count - 1] == home { prove counting.places(homes)[count - 1] == end - 1 }
   }
 }
 

@@ -36,18 +36,6 @@ proof fn none_is_waiting(keys: [Int], waiting: [(Int, Int)]) {
   claim is_ordered(keys)
 }
 
-proof fn last_range(waiting: [(Int, Int)], start: Int, end: Int, size: Int) {
-  claim every j in 0..size {
-    every i in 0..j {
-      share_range(waiting + [(start, end)], i, j)
-        == (share_range(waiting, i, j) or (start <= i and j < end))
-    }
-  }
-
-  prove (waiting + [(start, end)])[waiting.size] == (start, end)
-  prove every k in 0..waiting.size { (waiting + [(start, end)])[k] == waiting[k] }
-}
-
 // Says the same of the last range apart from the others.
 spec fn is_ordered_around(keys: [Int], waiting: [(Int, Int)], start: Int, end: Int) -> Bool {
   0 <= start <= end <= keys.size
@@ -65,25 +53,12 @@ spec fn is_ordered_around(keys: [Int], waiting: [(Int, Int)], start: Int, end: I
 proof fn last_is_apart(keys: [Int], waiting: [(Int, Int)], start: Int, end: Int) {
   claim is_ordered_but_for(keys, waiting + [(start, end)])
     == is_ordered_around(keys, waiting, start, end)
-
-  last_range(waiting, start, end, keys.size)
-  unfold is_ordered_but_for(keys, waiting + [(start, end)])
-  prove (waiting + [(start, end)])[waiting.size] == (start, end)
-  prove every k in 0..waiting.size { (waiting + [(start, end)])[k] == waiting[k] }
-  prove if every range in waiting { range.1 <= start } {
-    every j in start..keys.size {
-      every i in 0..j { not share_range(waiting, i, j) }
-    }
-  }
 }
 
 proof fn part_is_done(keys: [Int], waiting: [(Int, Int)], start: Int, end: Int) {
   require 0 <= start <= end <= keys.size
   require is_ordered_but_for(keys, waiting + [(start, end)]), is_ordered(keys[start..end])
   claim is_ordered_but_for(keys, waiting)
-
-  last_is_apart(keys, waiting, start, end)
-  prove every k in start..end { keys[k] == keys[start..end][k - start] }
 }
 
 proof fn part_is_cut(keys: [Int], waiting: [(Int, Int)], start: Int, from: Int, at: Int, end: Int) {
@@ -91,21 +66,6 @@ proof fn part_is_cut(keys: [Int], waiting: [(Int, Int)], start: Int, from: Int, 
   require is_ordered_but_for(keys, waiting + [(from, end)]), is_cut(keys[start..end], at - start)
   claim is_ordered_but_for(keys, waiting + [(from, at)] + [(at, end)])
   claim if at - from <= 1 { is_ordered_but_for(keys, waiting + [(at, end)]) }
-
-  last_is_apart(keys, waiting, from, end)
-  prove every i in from..at {
-    every j in at..end { keys[i] <= keys[j] }
-  } by {
-    prove keys[start..end][i - start] <= keys[start..end][j - start]
-  }
-
-  prove is_ordered_around(keys, waiting + [(from, at)], at, end) by {
-    last_range(waiting, from, at, keys.size)
-  }
-
-  prove if at - from <= 1 { is_ordered_around(keys, waiting, at, end) }
-  last_is_apart(keys, waiting + [(from, at)], at, end)
-  last_is_apart(keys, waiting, at, end)
 }
 
 spec fn key_of(entry: keyed.Triple) -> Int { Int(entry.0) * (1 << 32) + Int(entry.1.0) }
@@ -131,22 +91,6 @@ proof fn view_part(rows: [i32], columns: [i32], values: [F64], start: Int, end: 
   }
 }
 
-proof fn keys_are_shuffled(
-  before: [Int],
-  after: [Int],
-  waiting: [(Int, Int)],
-  start: Int,
-  end: Int,
-) {
-  require after.size == before.size, is_ordered_around(before, waiting, start, end)
-  require every k in 0..before.size { start <= k < end or after[k] == before[k] }
-  require every k in start..end {
-    any from in start..end { after[k] == before[from] }
-  }
-
-  claim is_ordered_around(after, waiting, start, end)
-}
-
 proof fn part_is_shuffled(
   before: [keyed.Triple],
   after: [keyed.Triple],
@@ -162,21 +106,10 @@ proof fn part_is_shuffled(
   claim is_ordered_but_for(keys_in(after), waiting + [(start, end)])
 
   prove is_permutation(after, before) by {
-    prove identical(before, before[..start] + before[start..end] + before[end..])
     prove identical(after, before[..start] + after[start..end] + before[end..])
   }
 
-  permutation_all(after, before, entry => entry.0 >= 0 and entry.1.0 >= 0)
-  prove every k in start..end {
-    any from in start..end { keys_in(after)[k] == keys_in(before)[from] }
-  } by {
-    from = keyed.source_of(after[start..end], before[start..end], k - start)
-    prove keys_in(after)[k] == keys_in(before)[start + from]
-  }
-
   last_is_apart(keys_in(before), waiting, start, end)
-  keys_are_shuffled(keys_in(before), keys_in(after), waiting, start, end)
-  last_is_apart(keys_in(after), waiting, start, end)
 }
 
 // The two numbers differ only in these bits.
@@ -184,17 +117,6 @@ spec fn is_within(one: i32, other: i32, bits: i32) -> Bool {
   opaque
 
   (one ^ other) & ~bits == 0
-}
-
-proof fn more_bits(one: i32, first: i32, bits: i32, next: i32) {
-  claim if one == next or is_within(one, first, bits) {
-    is_within(one, first, bits | (next ^ first))
-  }
-}
-
-proof fn key_has_halves(row: i32, column: i32) {
-  require row >= 0, column >= 0
-  claim place_key(row, column) >> 32 == row and i32.wrap(place_key(row, column)) == column
 }
 
 spec fn vary_only_in(rows: [i32], columns: [i32], bits: u64) -> Bool {
@@ -231,11 +153,7 @@ proof fn one_top_agrees(
   claim top(place_key(row, column), dropped) == top(place_key(first_row, first_column), dropped)
 
   (key, first) = (u64(place_key(row, column)), u64(place_key(first_row, first_column)))
-  prove (key ^ first) & ~bits == 0
-  if dropped < 64 {
-    prove bits >> dropped == 0
-    prove key >> dropped == first >> dropped by bits
-  }
+  if dropped < 64 { prove key >> dropped == first >> dropped by bits }
 }
 
 proof fn tops_agree(rows: [i32], columns: [i32], bits: u64, dropped: Int) {
@@ -253,16 +171,6 @@ proof fn tops_agree(rows: [i32], columns: [i32], bits: u64, dropped: Int) {
 proof fn top_is_kept(before: [keyed.Triple], after: [keyed.Triple], dropped: Int) {
   require share_top(before, dropped), is_permutation(after, before)
   claim share_top(after, dropped)
-
-  permutation_size(after, before)
-  permutation_all(after, before, entry => entry.0 >= 0 and entry.1.0 >= 0)
-  if before.size > 0 {
-    permutation_all(
-      after,
-      before,
-      entry => top(key_of(entry), dropped) == top(key_of(before[0]), dropped),
-    )
-  }
 }
 
 spec fn digit_of(row: i32, column: i32, shift: Shift) -> Int {
@@ -291,12 +199,6 @@ proof fn digit_decides(row: i32, column: i32, other_row: i32, other_column: i32,
   require digit_of(row, column, shift) < digit_of(other_row, other_column, shift)
 
   claim key <= other
-
-  unfold digit_of(row, column, shift)
-  unfold digit_of(other_row, other_column, shift)
-  unfold top(key, shift + digit_bits)
-  unfold top(other, shift + digit_bits)
-  prove key <= other by { cases shift }
 }
 
 proof fn bucket_ends_at_cut(
@@ -314,14 +216,9 @@ proof fn bucket_ends_at_cut(
 
   (keys, homes, end) =
     (keys_of(rows, columns), digits(rows, columns, shift), below(given, bucket + 1))
-  entries = triples(rows, columns, values)
   prove every i in 0..end {
     every j in end..keys.size { keys[i] <= keys[j] }
   } by {
-    counting.starts_leave_room(given, bucket + 1, homes[i])
-    counting.starts_leave_room(given, homes[j] + 1, bucket + 1)
-    prove homes[i] < homes[j]
-    prove top(key_of(entries[i]), shift + digit_bits) == top(key_of(entries[j]), shift + digit_bits)
     digit_decides(rows[i], columns[i], rows[j], columns[j], shift)
   }
 }

@@ -20,21 +20,6 @@ proof fn falls_split(columns: [i32], start: Int, middle: Int, end: Int) {
   if 0 <= middle < end { falls_split(columns, start, middle, end - 1) }
 }
 
-pub proof fn rows_follow_in_order(matrix: Matrix) {
-  require matrix.is_sound()
-  claim every start in matrix.row_starts {
-    0 <= start <= matrix.row_starts[matrix.row_starts.size - 1] <= matrix.columns.size
-  }
-
-  prove every k in 1..matrix.row_starts.size {
-    matrix.row_starts[k - 1] <= matrix.row_starts[k] <= matrix.columns.size
-  } by {
-    prove matrix.is_sound_row(k - 1)
-  }
-
-  starts_increase(matrix.row_starts)
-}
-
 proof fn starts_increase(starts: [Int]) {
   require every k in 1..starts.size { starts[k - 1] <= starts[k] }
   claim every later in 0..starts.size {
@@ -54,31 +39,9 @@ pub proof fn stored_is_coefficient(matrix: Matrix, k: Int, row: Int) {
   claim if matrix.is_sound() and matrix.is_in_row(k, row) {
     identical(matrix.coefficient(row, matrix.columns[k]), matrix.values[k])
   }
-
-  if matrix.is_in_row(k, row) {
-    coefficient_is_stored(matrix, matrix.columns.size, row, matrix.columns[k])
-  }
 }
 
 pub proof fn coefficient_is_stored_or_zero(matrix: Matrix, row: Int, column: Int) {
   claim identical(matrix.coefficient(row, column), 0.0)
     or any k in 0..matrix.columns.size { matrix.is_in_row(k, row) and matrix.columns[k] == column }
-
-  coefficient_is_stored(matrix, matrix.columns.size, row, column)
-}
-
-// A sound row stores a column once or not at all.
-proof fn coefficient_is_stored(matrix: Matrix, end: Int, row: Int, column: Int) {
-  spec found = matrix.coefficient_before(end, row, column)
-  claim every k in 0..end {
-    if matrix.is_sound_row(row) and matrix.is_in_row(k, row) and matrix.columns[k] == column {
-      identical(found, matrix.values[k])
-    }
-  }
-
-  claim identical(found, 0.0)
-    or any k in 0..end { matrix.is_in_row(k, row) and matrix.columns[k] == column }
-
-  columns_increase(matrix, row)
-  if end > 0 { coefficient_is_stored(matrix, end - 1, row, column) }
 }

@@ -59,20 +59,6 @@ spec fn is_added_at(
     }
 }
 
-proof fn losses_add_up(lost: F64, more: F64) {
-  require not (lost < 0.0)
-  claim not (lost + more.abs() < 0.0)
-  claim if lost + more.abs() == 0.0 { lost == 0.0 and more == 0.0 }
-}
-
-proof fn one_more_term(sum: PairSum, terms: [F64], was_exact: Bool, term: F64, is_exact: Bool) {
-  require is_pair_sum(sum, terms, was_exact),
-    not is_exact or (was_exact and sum.plus(term).1 == 0.0)
-  claim is_pair_sum(sum.plus(term).0, terms + [term], is_exact)
-
-  prove identical((terms + [term])[..terms.size], terms)
-}
-
 proof fn one_more(
   cells: [Cell],
   keys: [i32],
@@ -92,27 +78,6 @@ proof fn one_more(
 
   require not is_exact or (was_exact and lost == 0.0)
   claim are_sums(cells, new_keys, new_sums, is_exact)
-
-  (earlier, cell) = (cells[..cells.size - 1], cells[cells.size - 1])
-  at = new_keys.find_where(key => key == cell.0) else 0
-  prove is_added_at(at, cell, keys, sums, new_keys, new_sums, lost)
-  unfold are_sums(earlier, keys, sums, was_exact)
-  prove if at == keys.size { under(earlier, cell.0).size == 0 }
-  one_more_term(sums.get(at) else PairSum {}, under(earlier, cell.0), was_exact, cell.1, is_exact)
-  prove every k, key in new_keys {
-    under(cells, key).size > 0 and is_pair_sum(new_sums[k], under(cells, key), is_exact)
-  } by {
-    if k != at {
-      prove identical(under(cells, key), under(earlier, key))
-      prove is_pair_sum(sums[k], under(earlier, key), was_exact)
-    }
-  }
-
-  prove every k, each in cells { new_keys.has(each.0) } by {
-    if k < earlier.size { prove keys.has(earlier[k].0) }
-  }
-
-  unfold are_sums(cells, new_keys, new_sums, is_exact)
 }
 
 spec fn rank_of(keys: [i32], key: i32) -> Int {
@@ -145,9 +110,7 @@ proof fn ranks_are_places(keys: [i32]) {
   require are_distinct(keys)
 
   spec places = ranks_of(keys)
-  claim every at in 0..keys.size { 0 <= places[at] < keys.size } by {
-    rank_grows(keys, keys[at], keys[at])
-  }
+  claim every at in 0..keys.size { 0 <= places[at] < keys.size }
 
   claim every i in 0..keys.size {
     every j in 0..keys.size {
@@ -191,30 +154,14 @@ proof fn ranked(
     every k, column in columns { exact.is_total(values[k], under(cells, column)) }
   }
 
-  ranks_are_places(keys)
   counting.scattered(keys, places, columns)
-  unfold are_sums(cells, keys, sums, is_exact)
   prove every at, key in keys {
     not is_exact or exact.is_total(sums[at].value(), under(cells, key))
-  } by {
-    unfold is_pair_sum(sums[at], under(cells, key), is_exact)
-    unfold exact.is_total(sums[at].value(), under(cells, key))
   }
-
-  prove every k in 1..columns.size { columns[k - 1] < columns[k] }
-  prove every at, key in keys { columns.has(key) } by { prove columns[places[at]] == key }
-  unfold are_columns(cells, columns)
 }
 
 proof fn totals_make_row(cells: [Cell], columns: [i32], values: [F64]) {
   require are_columns(cells, columns), values.size == columns.size
   require every k, column in columns { exact.is_total(values[k], under(cells, column)) }
   claim is_row(cells, columns, values)
-
-  unfold are_columns(cells, columns)
-  prove every k, column in columns { compressed.is_sum(values[k], under(cells, column)) } by {
-    compressed.total_is_sum(values[k], under(cells, column))
-  }
-
-  unfold is_row(cells, columns, values)
 }

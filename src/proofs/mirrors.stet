@@ -111,9 +111,6 @@ proof fn start_is_met(
   }
 
   claim are_met(matrix, first, cursors, waiting, row, end, may_differ)
-
-  unfold are_met(matrix, first, cursors, waiting, row, 0, may_differ)
-  unfold are_met(matrix, first, cursors, waiting, row, end, may_differ)
 }
 
 proof fn pair_is_met(
@@ -130,51 +127,6 @@ proof fn pair_is_met(
   require waiting.size == earlier.size + 1, waiting[..earlier.size] == earlier
   require waiting[earlier.size].row == row, waiting[earlier.size].column == matrix.columns[k]
   claim are_met(matrix, first, cursors, waiting, row, k + 1, may_differ)
-
-  unfold are_met(matrix, first, cursors, earlier, row, k, may_differ)
-  unfold are_met(matrix, first, cursors, waiting, row, k + 1, may_differ)
-}
-
-proof fn row_is_met(
-  matrix: Matrix,
-  first: Int,
-  cursors: [F64],
-  waiting: [Pair],
-  row: Int,
-  end: Int,
-  may_differ: fn(Int, Int, F64, F64) -> Bool,
-) {
-  require are_met(matrix, first, cursors, waiting, row, end, may_differ)
-  require every k in end..matrix.columns.size {
-    if matrix.is_in_row(k, row) { matrix.columns[k] >= min(row, first + cursors.size) }
-  }
-
-  claim are_met(matrix, first, cursors, waiting, row + 1, 0, may_differ)
-
-  unfold are_met(matrix, first, cursors, waiting, row, end, may_differ)
-  unfold are_met(matrix, first, cursors, waiting, row + 1, 0, may_differ)
-}
-
-proof fn waiting_is_settled(
-  matrix: Matrix,
-  first: Int,
-  cursors: [F64],
-  waiting: [Pair],
-  row: Int,
-  column: Int,
-  may_differ: fn(Int, Int, F64, F64) -> Bool,
-) {
-  require every pair in waiting {
-    is_settled(matrix, first, cursors, pair.row, pair.column, may_differ)
-  }
-
-  claim if is_waiting(waiting, row, column) {
-    is_settled(matrix, first, cursors, row, column, may_differ)
-  }
-
-  if waiting.size > 0 {
-    waiting_is_settled(matrix, first, cursors, waiting[..waiting.size - 1], row, column, may_differ)
-  }
 }
 
 proof fn batch_is_met(
@@ -195,19 +147,6 @@ proof fn batch_is_met(
   }
 
   claim are_met(matrix, first, cursors, left, last_row, end, may_differ)
-
-  unfold are_met(matrix, first, before, waiting, last_row, end, may_differ)
-  prove every row in first..last_row + 1 {
-    every column in first..row {
-      if is_waiting(waiting, row, column) {
-        is_settled(matrix, first, cursors, row, column, may_differ)
-      }
-    }
-  } by {
-    waiting_is_settled(matrix, first, cursors, waiting, row, column, may_differ)
-  }
-
-  unfold are_met(matrix, first, cursors, left, last_row, end, may_differ)
 }
 
 // Each pair got a position that its column's cursor passed, and each of those went to a pair.
@@ -260,9 +199,6 @@ proof fn one_is_handed_out(
   }
 
   claim are_handed_out(first, at_first, cursors, batch)
-
-  unfold are_handed_out(first, at_first, before, earlier)
-  unfold are_handed_out(first, at_first, cursors, batch)
 }
 
 // The pair agrees, if the position that it was given is really in its column's row.
@@ -289,31 +225,6 @@ proof fn batch_is_checked(
   claim every pair in batch {
     is_settled(matrix, first, cursors, pair.row, pair.column, may_differ)
   }
-
-  unfold are_handed_out(first, before, cursors, batch)
-  prove every at, cursor in cursors {
-    is_behind(matrix, first + at, position_in(cursor), may_differ)
-  } by {
-    unfold is_behind(matrix, first + at, position_in(before[at]), may_differ)
-    prove every k in position_in(before[at])..position_in(cursor) {
-      if matrix.is_in_row(k, first + at) {
-        agrees(matrix, matrix.columns[k], first + at, may_differ)
-      }
-    } by {
-      prove is_given(batch, first + at, k)
-    }
-
-    prove position_in(cursor) == position_in(before[at])
-      or is_given(batch, first + at, position_in(cursor) - 1)
-    unfold is_behind(matrix, first + at, position_in(cursor), may_differ)
-  }
-
-  prove every pair in batch {
-    is_settled(matrix, first, cursors, pair.row, pair.column, may_differ)
-  } by {
-    prove is_behind(matrix, pair.column, position_in(before[pair.column - first]), may_differ)
-    unfold is_behind(matrix, pair.column, position_in(before[pair.column - first]), may_differ)
-  }
 }
 
 proof fn pair_agrees(
@@ -332,10 +243,4 @@ proof fn pair_agrees(
   require are_behind(matrix, first, cursors, may_differ)
   require position_in(cursors[column - first]) == matrix.row_starts[column + 1]
   claim agrees(matrix, row, column, may_differ)
-
-  unfold are_met(matrix, first, cursors, waiting, matrix.row_starts.size - 1, 0, may_differ)
-  unfold is_behind(matrix, column, position_in(cursors[column - first]), may_differ)
-  coefficient_is_stored_or_zero(matrix, row, column)
-  coefficient_is_stored_or_zero(matrix, column, row)
-  unfold agrees(matrix, row, column, may_differ)
 }

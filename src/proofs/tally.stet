@@ -12,28 +12,6 @@ proof fn xor_compares(stored: i32, key: i32) {
   claim stored >> 31 == -Int(stored < 0)
 }
 
-proof fn search_ends(keys: [i32], used: [u16], key: i32, slot: u16) {
-  require slot < keys.size
-
-  spec is_fair = key >= 0 and are_hashed(keys, used) and is_passed(keys, key, slot)
-  claim if is_fair and keys[slot] < 0 { are_hashed(keys.with_item_at(slot, key), used + [slot]) }
-  claim if is_fair and keys[slot] >= 0 {
-    any at in 0..used.size { used[at] == slot }
-  }
-
-  unfold are_hashed(keys, used)
-  if is_fair and keys[slot] < 0 {
-    home = home_of(key, keys.size)
-    prove every other in 0..keys.size { keys[other] != key } by {
-      prove other == slot or is_on_way(home, other, slot) or is_on_way(home, slot, other)
-    }
-
-    prove (used + [slot])[used.size] == slot
-      and every at in 0..used.size { (used + [slot])[at] == used[at] }
-    unfold are_hashed(keys.with_item_at(slot, key), used + [slot])
-  }
-}
-
 proof fn emptied(keys: [i32], used: [u16], after: [i32]) {
   claim if are_hashed(keys, used)
       and after.size == keys.size
@@ -41,7 +19,4 @@ proof fn emptied(keys: [i32], used: [u16], after: [i32]) {
       and every slot in 0..keys.size { after[slot] < 0 or keys[slot] >= 0 } {
     are_hashed(after, used[..0])
   }
-
-  unfold are_hashed(keys, used)
-  unfold are_hashed(after, used[..0])
 }
