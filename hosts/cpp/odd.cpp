@@ -55,7 +55,8 @@ static void assembles_lopsided_entries(Draws &draws) {
 // Springs join each node to near ones, to any, or to a few hubs. They may be of wildly different
 // strengths, or negative, and a zero may be stored without its mirror image.
 static Entries odd_network(Draws &draws, int nodes, int width) {
-  int shape = draws.below(4), links = draws.one_of({1, 2, nodes > 10'000 ? 3 : 14}), hubs = draws.one_of({1, 3, 40});
+  int shape = draws.below(4), links = draws.one_of({1, 2, 14}), hubs = draws.one_of({1, 3, 40});
+  if (nodes >= 100'000) shape = 1, links = std::min(links, 6);  // It's then worth renumbering.
   int spread = draws.one_of({1, 1, 30, 600}), scale = spread > 30 ? -300 : draws.one_of({0, 0, 0, -1030, -1000, 980});
   int negatives = draws.one_of({0, 0, 1, 20}), lone_zeros = draws.one_of({0, 0, 0, 50});
   double grounding = draws.one_of({0, 1, 1000}) / 1000.0;
