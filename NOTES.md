@@ -44,6 +44,8 @@ The rest:
 - Symmetry and the diagonal are checked first, even if the guess is already good enough. An
   indefinite or singular matrix is only reported if the iteration meets the evidence. Otherwise, as
   when a loose body's loads balance, the solve can succeed, with one of the solutions.
+- Mirrored coefficients may differ by exactly what `symmetry_tolerance` allows, and by up to a few
+  epsilons of that more, so that rounding doesn't condemn a matrix.
 - "Singular to within rounding" means that `|v' A v|` is at most 32 epsilons times `v' D v`, where D
   is the diagonal.
 - If zero for every free unknown is an exact solution, that's the answer. Otherwise a guess that's

@@ -110,20 +110,51 @@ These times are from four cores of a shared Xeon, and vary by a third from run t
 | A heated sheet | 1,000,000 | 8 million | 0.07 s | 0.6 s | 25 | 112 MB |
 
 ## What's proved
-These hold of every call that returns.
-- Assembly accepts exactly those entries that are finite and inside the matrix, in arrays of matching
-  sizes. If it refuses, it changes nothing.
-- A solve that succeeds reports the error that's recomputed from your matrix and the `x` that you
-  get, and that's within the tolerance that your options ask for. The arithmetic for one row's error,
-  and for the length, is only tested.
-- After a solve that succeeds, each fixed unknown equals the value that you gave.
-- A solve that fails leaves `x` as it was.
-- A coefficient that's reported as asymmetric does differ from its mirror image, and a diagonal that's
-  reported as not positive isn't. Looking a coefficient up is only tested.
+These hold of every call that returns. The claims are at the top of `assemble` and `solve`, and most
+lemmas are in src/proofs/.
 
-**Only tested:** that each assembled row lists its columns in increasing order, once each; that each
-coefficient is the exact sum of its entries, rounded once; that suitable systems do get solved, as
-dense elimination solves them, and to the same answer within the tolerance with any size of `work`;
-which matrices gain from more work, and that other solids lose nothing by it;
-that unsuitable matrices are noticed, and only among the free unknowns; the evidence for `indefinite` and
-`singular`; that bad input causes no panic; the use of memory, stack and threads; and the C++ header.
+**Assembly**
+- It accepts exactly those entries that are finite and inside the matrix, in arrays of matching sizes.
+  If it refuses, it changes nothing.
+- Each row lists its columns in increasing order, once each, and they're inside the matrix.
+- Every entry has a coefficient at its place, and every coefficient is added up from just the entries
+  at its place, each once. That this addition is exact but for one rounding is only tested.
+- That the first passes send each entry to the right bucket of rows isn't proved, but is checked on
+  every call. A slip there would throw `std::logic_error`, and couldn't give you a wrong matrix.
+
+**A solve that succeeds**
+- Your matrix had well-formed rows and finite values. `best_work_size` accepts exactly those matrices.
+- The reported error is recomputed from your matrix and the `x` that you get, and is within the
+  tolerance that your options ask for. The arithmetic for one row's error, and for the length, is only
+  tested. Both are rounded, so the true error may differ in its last digits.
+- Each fixed unknown has the very bits of the last value that you gave it, so -0 stays -0.
+- Among the free unknowns, the diagonal is positive, and each coefficient was compared with its mirror
+  image. Their difference is within `symmetry_tolerance`, as worked out in doubles, or passed a quick
+  bound. That the quick bound is the stricter of the two is only tested.
+
+**A solve that fails**
+- `x` is left as it was.
+- `not_symmetric` and `diagonal_not_positive` name free unknowns, and give the values that your arrays
+  hold there. The difference is over the tolerance, as worked out in doubles, and the diagonal isn't
+  positive.
+- With `indefinite` and `singular`, the vector in `work` is 0 at each fixed unknown and 1 at the peak.
+  Its curvature is the one reported, which is below -32 epsilons or within 32 epsilons of 0. The
+  arithmetic for the curvature is only tested.
+- With `stalled` and `out_of_iterations`, the attempt in `work` has your fixed values and the reported
+  error, which is over your tolerance. The count of iterations is at your limit for the second, and
+  under it for the first. That rounding is the cause of a stall isn't proved.
+
+**No input causes a panic** in `explain`, `best_work_size`, the checks of the entries, the matrix, the
+fixed unknowns and symmetry, measuring the error, judging a direction, or recognizing a solid. For the
+rest of assembly, and for the iteration, its coarser levels and renumbering, that's only tested, as by
+hosts/cpp/odd.cpp. Their indexes and sums are checked at run time, and a panic throws
+`std::logic_error`. It isn't proved that a call ends.
+
+The arithmetic that's only tested is compared with whole numbers that never round (src/whole.tests),
+both piece by piece and in the answers and evidence of whole solves (src/outcomes.tests).
+
+**Also only tested:** that suitable systems do get solved, as dense elimination solves them, and to the
+same answer within the tolerance with any size of `work`; which matrices gain from more work, and that
+other solids lose nothing by it; that indefinite and singular matrices are noticed; `overflowed`, and
+the details of a problem with an argument; the same bits on any number of threads; the use of memory
+and stack; and the C++ header.
