@@ -147,7 +147,7 @@ lemmas are in src/proofs/.
 **No input causes a panic** in `explain`, `best_work_size`, the checks of the entries, the matrix, the
 fixed unknowns and symmetry, measuring the error, judging a direction, or recognizing a solid. For the
 rest of assembly, and for the iteration, its coarser levels and renumbering, that's only tested, as by
-hosts/cpp/odd.cpp. Their indexes and sums are checked at run time, and a panic throws
+test/odd.sh. Their indexes and sums are checked at run time, and a panic throws
 `std::logic_error`. It isn't proved that a call ends.
 
 The arithmetic that's only tested is compared with whole numbers that never round (src/whole.tests),
