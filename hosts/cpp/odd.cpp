@@ -1,6 +1,6 @@
 // Gives the library large inputs that no mesh would, for the parts that aren't proved never to panic:
 // assembly's sorts, the coarser levels and renumbering. A panic throws std::logic_error, which ends
-// this program. `dist/odd FIRST COUNT` tries those seeds, and names each.
+// this program. `sh test/odd.sh FIRST COUNT` tries those seeds, and names each.
 #include <algorithm>
 #include <cmath>
 #include <cstring>
