@@ -97,19 +97,6 @@ static void run(Known model) {
   for (int threads : {1, 4}) run(model, threads);
 }
 
-// Gives the unknowns new numbers at random.
-static Model scrambled(Model model) {
-  vector<int> number(model.loads.size());
-  std::iota(number.begin(), number.end(), 0);
-  std::ranges::shuffle(number, std::mt19937_64(3));
-  for (int32_t &row : model.entries.rows) row = number[row];
-  for (int32_t &column : model.entries.columns) column = number[column];
-  for (sparse::Fixed &given : model.fixed) given.unknown = number[given.unknown];
-  vector<double> loads = model.loads;
-  for (size_t row = 0; row < loads.size(); row++) model.loads[number[row]] = loads[row];
-  return model;
-}
-
 // Solves with the least work, which means the diagonal alone, and compares the faster ways with that.
 static void agrees_with_any_work(Model model, bool is_scattered) {
   size_t size = model.loads.size();

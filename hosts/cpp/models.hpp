@@ -32,6 +32,19 @@ inline void shuffle(Entries &entries) {
   }
 }
 
+// Gives the unknowns new numbers at random.
+inline Model scrambled(Model model) {
+  std::vector<int> number(model.loads.size());
+  std::iota(number.begin(), number.end(), 0);
+  std::ranges::shuffle(number, std::mt19937_64(3));
+  for (int32_t &row : model.entries.rows) row = number[row];
+  for (int32_t &column : model.entries.columns) column = number[column];
+  for (sparse::Fixed &given : model.fixed) given.unknown = number[given.unknown];
+  std::vector<double> loads = model.loads;
+  for (size_t row = 0; row < loads.size(); row++) model.loads[number[row]] = loads[row];
+  return model;
+}
+
 // The stiffness of a steel brick with eight nodes, by Gauss quadrature. Bit `d` of a corner's number
 // says which end of axis `d` it's at.
 inline std::array<std::array<double, 24>, 24> steel_brick(std::array<double, 3> sides) {
