@@ -37,4 +37,44 @@ static void solves_bands_of_metal() {
   }
 }
 
-int main() { solves_bands_of_metal(); }
+// The stronger material is in bands across a strip, in islands, in one broad band, or in spots.
+static Model draw_sheet(int seed, double contrast) {
+  std::mt19937_64 random(seed);
+  auto fraction = [&] { return random() % 1000 / 1000.0; };
+  int shape = seed % 4, period = 30 + random() % 50, width = shape == 0 ? 4 + random() % 8 : 320;
+  double base = 0.5 + fraction(), unevenness = random() % 3 == 0;
+  return sheet(105'000 / width, width, [&](int x, int y) {
+    bool is_strong[] = {x / (20 * period) % 2 && x * width < 100'000, x / period % 2 && y / period % 2,
+                        x > period && x < 4 * period, x > 1 && x < 320 && random() % 1000 == 0};
+    return (base + unevenness * fraction()) * (is_strong[shape] ? contrast : 1);
+  });
+}
+
+// Whatever the recommended work solves, the best work does too, and nowhere near as slowly as the
+// diagonal alone. The bound is wide since a renumbered matrix gets other levels, which on islands can
+// take seven times the iterations, and its rounding can call for a second round.
+static void best_work_keeps_up(int seed) {
+  // With more contrast than these, a sheet could be singular to within rounding. A strip is sooner.
+  double contrast = std::pow(10, (seed % 4 == 0 ? 6 : 9) - seed % 5);
+  Model model = draw_sheet(seed, contrast);
+  size_t size = model.loads.size();
+  sparse::Matrix matrix = model.entries.assemble();
+  EXPECT(sparse::best_work_size(matrix) > sparse::work_size(size));
+
+  // Doubles can't hold the answer to much better than this tolerance.
+  sparse::Options options{.relative_tolerance = std::max(1e-8, 1e-13 * contrast)};
+  vector<double> x(size), work(sparse::work_size(size), NAN);
+  int64_t recommended = sparse::solve(matrix, model.loads, model.fixed, x, work, options).iterations;
+
+  x.assign(size, 0), work.assign(sparse::best_work_size(matrix), NAN);
+  int64_t best = sparse::solve(matrix, model.loads, model.fixed, x, work, options).iterations;
+  std::fprintf(stderr, "seed %d, contrast %g: %lld iterations, and %lld with the recommended work\n", seed, contrast,
+               static_cast<long long>(best), static_cast<long long>(recommended));
+  EXPECT(best <= 20 * recommended);
+}
+
+// `sh test/contrast.sh COUNT` draws that many sheets. Each 20 have every shape at every contrast.
+int main(int argc, char **argv) {
+  for (int seed = 0; seed < (argc > 1 ? std::atoi(argv[1]) : 20); seed++) best_work_keeps_up(seed);
+  solves_bands_of_metal();
+}
