@@ -2,7 +2,9 @@
 // coefficient of such a matrix costs a cache miss, which makes a pass over it several times slower.
 //
 // The iteration then runs on rounded coefficients in the new order. That's safe, since it only
-// proposes a correction, and the error is always measured from the caller's matrix.
+// proposes a correction, and the error is always measured from the caller's matrix. But it can be
+// a poor correction where materials are very unequal, so `solve` may have to go back to that
+// matrix.
 
 import parallel
 import ./blocks { Blocks, max_blocks }

@@ -209,6 +209,10 @@ fn prepare(
   Report { error: equations.measure_error(attempt, edit residual), tolerance, iterations: 0 }
 }
 
+// The second round on a renumbered matrix makes up for its rounding. If that isn't enough, the
+// rounding outweighs the model's weakest links, and each further round would gain little.
+const max_renumbered_rounds = 2
+
 // Corrects `attempt` in rounds, until its measured error is within the tolerance.
 fn improve(
   equations: Equations,
@@ -241,7 +245,7 @@ fn improve(
 
   (size, tolerance) = (attempt.size, start.tolerance)
   var plan = Plan.plain()
-  var iterations = 0, error = start.error, last_error = F64.infinity()
+  var rounds = 0, iterations = 0, error = start.error, last_error = F64.infinity()
   loop {
     invariant 0 <= iterations <= max_iterations
     invariant has_fixed_values(attempt, equations.fixed)
@@ -254,15 +258,17 @@ fn improve(
     if not error.is_finite() { fail :overflowed }
     if iterations == max_iterations { fail :out_of_iterations(report) }
 
-    // A round aims for a quarter of the error or less, so only rounding keeps it above a half. That
-    // may be the rounding of a renumbered matrix, in which case the caller's own is tried.
+    // A round aims for a quarter of the error or less, so only rounding keeps it above a half.
     is_stalled = error > last_error / 2.0
     if is_stalled and not plan.is_renumbered() { fail :stalled(report) }
-    if iterations == 0 or is_stalled {
+
+    // A renumbered matrix is rounded. Once that holds the solve back, the caller's own takes over.
+    is_held_back = plan.is_renumbered() and (is_stalled or rounds == max_renumbered_rounds)
+    if rounds == 0 or is_held_back {
       plan = Plan(
         equations.matrix,
         inverse_diagonal,
-        may_renumber: not is_stalled,
+        may_renumber: rounds == 0,
         edit memory,
         edit scratch,
       )
@@ -280,13 +286,19 @@ fn improve(
       edit scratch,
       edit memory,
     )
-    iterations += run.iterations
+    (rounds, iterations) = (rounds + 1, iterations + run.iterations)
 
-    // Levels could magnify mere rounding in a model that's loose but balanced, or overflow where
-    // the matrix doesn't. So the round is tried again without them before anything is concluded.
+    // A renumbered matrix may be indefinite where the caller's isn't. Levels could magnify mere
+    // rounding in a model that's loose but balanced, or overflow where the matrix doesn't. So the
+    // round is tried again without the one, and then the other, before anything is concluded.
     if run.ending is :overflowed | :no_curvature and not plan.is_plain() {
-      (plan, last_error) = (Plan.plain(plan.width), F64.infinity())
-      error = equations.measure_error(attempt, edit residual)
+      plan = if plan.is_renumbered() {
+        Plan(equations.matrix, inverse_diagonal, may_renumber: false, edit memory, edit scratch)
+      } else {
+        Plan.plain(plan.width)
+      }
+
+      (last_error, error) = (F64.infinity(), equations.measure_error(attempt, edit residual))
       continue
     }
 
