@@ -188,6 +188,14 @@ test "a part that nothing holds is found, and fixing one of its unknowns mends i
   expect job.solve() succeeds
 }
 
+test "an unsuitable matrix is found out in tiny units too" {
+  unit = 1e-300
+  var indefinite = Job(dense([[unit, 2.0 * unit], [2.0 * unit, unit]]), [unit, 0.0])
+  var loose = Job(dense([[unit, -unit], [-unit, unit]]), [unit, 0.0])
+  expect indefinite.problem() is :indefinite(_)
+  expect loose.problem() is :singular(_)
+}
+
 test "a singular matrix is solved if the loads balance" {
   var job = Job(chain(3), [-1.0, 0.0, 1.0])
   _ = job.solve()
