@@ -14,7 +14,7 @@ data System { rows: List<List<F64>>, rhs: List<F64>, fixed: List<Fixed>, options
 // Nodes joined by springs. It may be loose, have a negative spring, or be a little asymmetric.
 fn drawn_system(edit rng: random.Rng) -> System {
   size = [2, 3, 6, 17][rng.below(4)]
-  unit = F64(1).ldexp([-700, 0, 0, 700][rng.below(4)])
+  unit = F64(1).ldexp([-950, -700, 0, 0, 700][rng.below(5)])
   var rows = List.filled(size, List.filled(size, 0.0))
   for one in 1..size {
     // Every node is joined to the first, so that row can be long.
@@ -49,6 +49,12 @@ fn System.error(self, x: [F64]) -> F64 {
   columns = List.filled_by(x.size, at => i32(at))
   errors = @free().map(row => whole.shortfall(@rhs[row], @rows[row], columns, x))
   whole.nearest(whole.length(errors), 2) else panic("the error is finite")
+}
+
+// Rounding `x` to floats can leave an error of about an epsilon of this.
+fn System.largest_force(self, x: [F64]) -> F64 {
+  forces = @free().map(row => List.filled_by(x.size, at => (@rows[row][at] * x[at]).abs()).sum())
+  forces.max() else panic("there's an error, so some unknown is free")
 }
 
 fn are_close(found: F64, expected: F64) -> Bool {
@@ -121,7 +127,11 @@ fn System.judge(self, problem: Problem, vector: [F64]) -> Text {
     :stalled(report) | :out_of_iterations(report) => {
       @expect_true_report(report, vector)
       expect report.error > report.tolerance
-      if problem is :stalled(_) { "stalled" } else { "out_of_iterations" }
+      if problem is :out_of_iterations(_) { return "out_of_iterations" }
+
+      // Rounding is blamed only for an error that's small enough to be its doing.
+      expect report.error <= 16.0 * F64.epsilon() * @largest_force(vector)
+      "stalled"
     }
     else => panic("the arguments are sound, and far from overflowing")
   }
