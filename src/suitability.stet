@@ -346,19 +346,27 @@ pub fn judge_direction(equations: Equations, edit direction: [F64]) -> Problem? 
 
 // Returns `v' A v / v' D v`, unless floats can't tell. The sums are exact, so that rounding never
 // condemns a sound matrix.
-fn curvature_of(matrix: Matrix, direction: [F64]) -> F64? {
+inline fn curvature_of(matrix: Matrix, direction: [F64]) -> F64? {
+  // The direction's length doesn't matter, so in extreme units another keeps the sums in range.
+  curvature_at_scale(matrix, direction, 1.0)
+    else curvature_at_scale(matrix, direction, F64(1).ldexp(300))
+    else curvature_at_scale(matrix, direction, F64(1).ldexp(-32))
+}
+
+// Returns none if, with the direction times `scale`, a sum is too small or too large.
+fn curvature_at_scale(matrix: Matrix, direction: [F64], scale: F64) -> F64? {
   var whole = math.ExactSum.new(), diagonal = math.ExactSum.new()
-  for row, item in direction {
-    values = matrix.values_of(row)
+  for row, unscaled in direction {
+    (values, item) = (matrix.values_of(row), scale * unscaled)
     for k, column in matrix.columns_of(row) {
-      exact.add_triple_product(edit whole, values[k], item, direction[column])
+      exact.add_triple_product(edit whole, values[k], item, scale * direction[column])
       if column == row {
         exact.add_triple_product(edit diagonal, values[k], item, item)
       }
     }
   }
 
-  weight = diagonal.value()
-  if not (weight.is_finite() and weight >= min_weight) { return none }
-  whole.value() / weight
+  (energy, weight) = (whole.value(), diagonal.value())
+  if not (energy.is_finite() and weight.is_finite() and weight >= min_weight) { return none }
+  energy / weight
 }

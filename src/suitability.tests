@@ -114,6 +114,19 @@ test "a direction is judged by its curvature" {
   expect verdict_on(1.0 - 2.0 * flatness, [1.0, -1.0]) is none
 }
 
+test "a direction is judged alike in the smallest units and the largest" {
+  unit = F64(1).ldexp(each(-1074, -1000, -930, 0, 1022))
+  for (coupling, verdict) in [
+    (3.0, Problem.indefinite(Direction { curvature: -0.5, peak: 0 })),
+    (2.0, Problem.singular(Direction { curvature: 0.0, peak: 0 })),
+  ] {
+    sample = dense([[2.0 * unit, coupling * unit], [coupling * unit, 2.0 * unit]])
+    var direction = [1.0, -1.0]
+    equations = Equations { matrix: sample.matrix(), rhs: [], fixed: [] }
+    expect judge_direction(equations, edit direction) == verdict
+  }
+}
+
 test "a direction that's zero or isn't finite shows nothing" {
   expect verdict_on(2.0, [each(0.0, F64.nan(), F64.infinity()), 0.0]) is none
 }
