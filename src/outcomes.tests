@@ -157,6 +157,10 @@ fn checked_outcome(seed: Int) -> Text {
 
 test "whatever a solve says is true in whole numbers" (seed: u32) { _ = checked_outcome(seed) }
 
+test "a loose model in tiny units is singular, though its last direction is huge" {
+  expect checked_outcome(3_127_648_874) == "singular"
+}
+
 test "the drawn systems end in all seven ways" {
   set_time_limit(120s)
 
