@@ -85,7 +85,7 @@ fn iterate<width>(
     // This is r' M r, for the residual r and the preconditioner M.
     weighted = preconditioner.diagonal_share(width) * squares.weighted
       + preconditioner.run_cycle<width>(residual, edit memory, edit product)
-    weight = advance<width>(
+    flat_curvature = advance<width>(
       preconditioner,
       memory,
       step,
@@ -97,10 +97,7 @@ fn iterate<width>(
     curvature = multiply<width>(rows, inverse_diagonal, direction, edit product)
     if not curvature.is_finite() { return Run { ending: :overflowed, iterations: done + 1 } }
 
-    // The half leaves a margin, so that an exact test of the direction will agree.
-    if curvature <= 0.5 * flatness * weight {
-      return Run { ending: :no_curvature, iterations: done + 1 }
-    }
+    if curvature <= flat_curvature { return Run { ending: :no_curvature, iterations: done + 1 } }
 
     (step, last_weighted) = (weighted / curvature, weighted)
     squares = update_residual(step, product, inverse_diagonal, edit residual)
@@ -196,8 +193,12 @@ fn update_residual(
   Squares { plain: math.sum(plain[..blocks.count]), weighted: math.sum(weighted[..blocks.count]) }
 }
 
+// The half leaves a margin, so that an exact test of a direction will agree that it's flat.
+const clear_flatness = 0.5 * flatness
+
 // Moves the correction along the direction, and then turns the direction toward the preconditioned
-// residual. Returns v' D v for the new direction v and the diagonal D.
+// residual. Returns `clear_flatness` times v' D v, for the new direction v and the diagonal D. That
+// factor is taken into each term, since v' D v may overflow while v' A v is neither flat nor huge.
 fn advance<width>(
   preconditioner: Preconditioner,
   memory: [F64],
@@ -235,7 +236,7 @@ fn advance<width>(
     sums[k] = math.sum_of_pairs(turned, inverses, (item, inverse) => if inverse == 0.0 {
       0.0
     } else {
-      item / inverse * item
+      item / inverse * (clear_flatness * item)
     })
   })
 
