@@ -5,6 +5,18 @@
   speed, and also to take at most a quarter longer than with the least work. Those clash where levels
   don't pay, as in a solid of a few thousand unknowns or one with a heavy diagonal, which can take
   twice as long. Decided that it keeps its levels, since the matrix doesn't show where they'll pay.
+- **Should a penalty be able to swamp the relative tolerance?** Hold a sheet's edge at 20 by adding
+  1e20 to its diagonals and 2e21 to its loads. It's "solved" in one iteration, with the far edge at 0
+  or at 2,328, by the size of `work`, where 20 is right. The error is within the tolerance as it's
+  defined, so README.md only warns of it. The alternative is to also require a small error with each
+  row scaled by its diagonal, which would change when other solves end.
+- **Should a large loose model be called `singular` as soon as the levels show it?** A strip of 20,000
+  by 5 nodes is solved in 23 iterations. With nothing fixed it runs out of iterations, whether or not
+  its loads balance, since the diagonal alone has to confirm the evidence. Reporting it at once would
+  explain the failure, but would refuse some loose, balanced models that are solved today.
+- **May `best_work_size` be slower than `work_size`?** With islands of a material that's 1e5 to 1e9
+  times stronger, it took up to 15 times the iterations, each at about half the cost. An unrounded
+  renumbered matrix would take away part of that, but needs a larger `work`, so it's left as it is.
 
 ## What must always hold
 1. Each assembled row lists its columns in increasing order, once each.
@@ -55,8 +67,11 @@ The rest:
 - A solid whose nodes' unknowns aren't side by side is solved with more work if it is with the least,
   in at most a quarter more time. README.md says which ones `solve` can fail to recognize.
 - `best_work_size` doesn't look for such a solid, so it may ask for room that `solve` doesn't use.
+- A renumbered matrix is given up for the caller's own, with levels, if it breaks down, stalls or
+  hasn't met the tolerance in two rounds of improvement.
 - `indefinite`, `singular` and an overflow in the iteration are only reported once the diagonal alone
   has met them too, so they take as long as without coarser levels. All attempts count toward
   `max_iterations`.
 - Each row's error is exact but for one rounding, except that a product under 1e-291 may be off by
-  the smallest double.
+  the smallest double. So if every force is under 5e-324, as with stiffnesses and fixed values of
+  1e-200, there seems to be no load, and the free unknowns come back as 0.

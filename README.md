@@ -37,7 +37,7 @@ out/springs
 hosts/cpp/sparse.hpp is the interface, and hosts/cpp/plate.cpp is a fuller caller, which draws the
 temperatures in a heated plate. `sh test/hosts.sh` builds and runs it, the C++ tests and the bench.
 test/more_work.sh compares sizes of `work` on meshes in many numberings, and slow/more_work.sh does so
-on large ones.
+on large ones. test/contrast.sh compares them on very unequal materials.
 
 ## Solving
 Give both triangles of the matrix. `x` holds your starting guess, and then the solution. The matrix
@@ -46,6 +46,9 @@ isn't changed, so it can serve many loads and sets of fixed unknowns, on several
 The *error* is the Euclidean length of `b - A x` over the free unknowns. It has to be within
 `absolute_tolerance` (0 by default), or within `relative_tolerance` (1e-8) times the error that there
 is when every free unknown is 0. In an ill-conditioned system, `x` can be much further off than that.
+
+**List known values in `fixed`, and don't impose them by a huge diagonal and load.** Such a penalty
+makes the relative tolerance so wide that the other unknowns pass unsolved, and a tight one may stall.
 
 A `sparse::Failure` has a sentence in `what()`, and the facts in `problem`:
 
@@ -59,6 +62,10 @@ A `sparse::Failure` has a sentence in `what()`, and the facts in `problem`:
 | `stalled` | Rounding keeps the error above the tolerance | The same |
 | `overflowed` | A number was too large for a double | |
 
+A matrix is only called `indefinite` or `singular` once the diagonal alone has shown it. On a large or
+slender model that can take more than `max_iterations`, so after `out_of_iterations`, check that
+every part is held.
+
 The other kinds name a bad argument, and the generated sparse.h lists them. If an array that a call
 writes overlaps another argument, it throws `std::logic_error` and does nothing.
 
@@ -70,7 +77,7 @@ matrices are solved faster with more of it:
 |-|-|-|
 | `sparse_min_work_per_unknown * unknowns` | 6 | Preconditions by the diagonal alone |
 | `sparse::work_size(unknowns)` | 14 | Adds coarser levels, from 1,000 unknowns up. On a large mesh that often takes a tenth of the iterations, or fewer |
-| `sparse::best_work_size(matrix)` | 14, or 17 and a row's nonzero coefficients | Also renumbers a large matrix whose neighbors are far apart, as a mesher leaves them |
+| `sparse::best_work_size(matrix)` | 14 (6 under 1,000 unknowns), or 17 and a row's nonzero coefficients | Also renumbers a large matrix whose neighbors are far apart, as a mesher leaves them |
 
 Any size from the least up will do, and `solve` builds what fits. It follows one rule: **it adds levels
 unless they would mix a solid's directions.**
@@ -93,6 +100,10 @@ or cubic, and then gains nothing until it has a second layer.
 Levels also cost more than they save on some models that get them, such as those with a few thousand
 unknowns, very flat bricks or a heavy diagonal. **If more work is slower, or runs out of iterations,
 give the least.**
+
+Renumbering rounds the coefficients that the iteration uses, and leads to other levels. Where
+materials differ by thousands of times, `best_work_size` can then be several times slower than
+`work_size`, so time both.
 
 Large calls use every core, unless you call `sparse_limit_threads(n)`, and give the same bits on any
 number of them. Most of assembly uses four at most. The threads take their stacks and some 50 KB of
@@ -126,7 +137,8 @@ lemmas are in src/proofs/.
 - Your matrix had well-formed rows and finite values. `best_work_size` accepts exactly those matrices.
 - The reported error is recomputed from your matrix and the `x` that you get, and is within the
   tolerance that your options ask for. The arithmetic for one row's error, and for the length, is only
-  tested. Both are rounded, so the true error may differ in its last digits.
+  tested. Both are rounded, so the true error may differ in its last digits, and a force that's too
+  small for a double (under 5e-324) counts as none.
 - Each fixed unknown has the very bits of the last value that you gave it, so -0 stays -0.
 - Among the free unknowns, the diagonal is positive, and each coefficient was compared with its mirror
   image. Their difference is within `symmetry_tolerance`, as worked out in doubles, or passed a quick
@@ -142,7 +154,7 @@ lemmas are in src/proofs/.
   arithmetic for the curvature is only tested.
 - With `stalled` and `out_of_iterations`, the attempt in `work` has your fixed values and the reported
   error, which is over your tolerance. The count of iterations is at your limit for the second, and
-  under it for the first. That rounding is the cause of a stall isn't proved.
+  under it for the first. That rounding is the cause of a stall is only tested.
 
 **No input causes a panic** in `explain`, `best_work_size`, the checks of the entries, the matrix, the
 fixed unknowns and symmetry, measuring the error, judging a direction, or recognizing a solid. For the
@@ -155,6 +167,6 @@ both piece by piece and in the answers and evidence of whole solves (src/outcome
 
 **Also only tested:** that suitable systems do get solved, as dense elimination solves them, and to the
 same answer within the tolerance with any size of `work`; which matrices gain from more work, and that
-other solids lose nothing by it; that indefinite and singular matrices are noticed; `overflowed`, and
-the details of a problem with an argument; the same bits on any number of threads; the use of memory
-and stack; and the C++ header.
+other solids lose nothing by it; that `best_work_size` solves what `work_size` does; that indefinite
+and singular matrices are noticed; `overflowed`, and the details of a problem with an argument; the
+same bits on any number of threads; the use of memory and stack; and the C++ header.
