@@ -40,6 +40,20 @@ pub fn chain(size: Int, grounding: F64 = 0.0, end_grounding: F64 = 0.0) -> Sampl
   sample
 }
 
+// Nodes in a line, joined by links of these strengths. Nothing holds it.
+pub fn line(links: [F64]) -> Sample {
+  var sample = Sample {}
+  for row in 0..=links.size {
+    (left, right) = (links.get(row - 1), links.get(row))
+    if left is some(strength) { sample.add(row - 1, -strength) }
+    sample.add(row, (left else 0.0) + (right else 0.0))
+    if right is some(strength) { sample.add(row + 1, -strength) }
+    sample.row_starts.push(sample.columns.size)
+  }
+
+  sample
+}
+
 // A square net of nodes that have `width` unknowns each. The springs along a line of the net have
 // stiffness `grain`, and those between lines have 1. Nothing holds it, so it's singular.
 pub fn net(side: Int, width: Int = 1, grain: F64 = 1.0) -> Sample {

@@ -1,6 +1,6 @@
 import ./equations { Fixed }
 import ./problem { Direction, WrongSize }
-import ./samples { Sample, chain, dense, net }
+import ./samples { Sample, chain, dense, line, net }
 
 // A solve's arguments.
 data Job {
@@ -200,6 +200,27 @@ test "a singular matrix is solved if the loads balance" {
   var job = Job(chain(3), [-1.0, 0.0, 1.0])
   _ = job.solve()
   expect (job.x[2] - job.x[0]).is_near(2.0, 1e-7)
+}
+
+// README.md's two springs, with unknown 0 held at 0.5 by a penalty.
+fn penalty_job(penalty: F64) -> Job {
+  springs = dense([[4.0 + penalty, -4.0, 0.0], [-4.0, 6.0, -2.0], [0.0, -2.0, 2.0]])
+  Job(springs, [0.5 * penalty, 0.0, 1.0])
+}
+
+test "a penalty doesn't let the other unknowns pass unsolved" {
+  var job = penalty_job(each(1e12, 1e20, 1e30))
+  job.work.truncate(each(min_work_per_unknown, work_per_unknown) * 3)
+  _ = job.solve()
+  expect are_near(job.x, [0.5, 0.75, 1.25])
+}
+
+test "a good conductor doesn't let a poor one pass unsolved" {
+  var job = Job(line(List.filled(100, 1e12) + List.filled(100, 1.0)), List.filled(201, 0.0))
+  job.work.truncate(each(min_work_per_unknown, work_per_unknown) * 201)
+  job.fixed = [Fixed { unknown: 0, value: 100.0 }, Fixed { unknown: 200, value: 0.0 }]
+  _ = job.solve()
+  for at, found in job.x { expect found.is_near(F64(min(100, 200 - at)), 0.01) }
 }
 
 // A net that's large enough for coarser levels, with its first line of nodes held.

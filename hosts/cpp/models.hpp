@@ -139,3 +139,41 @@ inline Model heated_sheet(int side, double grain = 1) {
   }
   return model;
 }
+
+// A grid with x changing fastest, and no loads or supports. Node (x, y) is linked to the one before it
+// along each axis by `strength(x, y, axis)`, unless that's 0.
+template <class Strength>
+Model linked_grid(int width, int height, Strength strength) {
+  Model model("grid", width * height, size_t{8} * width * height);
+  auto link = [&](int a, int b, double value) {
+    if (value == 0) return;
+    model.entries.add(a, a, value), model.entries.add(a, b, -value);
+    model.entries.add(b, a, -value), model.entries.add(b, b, value);
+  };
+  for (int node = 0; node < width * height; node++) {
+    int x = node % width, y = node / width;
+    if (x > 0) link(node, node - 1, strength(x, y, 0));
+    if (y > 0) link(node, node - width, strength(x, y, 1));
+  }
+  return model;
+}
+
+inline Model linked_grid(int width, int height) {
+  return linked_grid(width, height, [](int, int, int) { return 1.0; });
+}
+
+// Fixes the edge x = 0 of a grid that's this wide.
+inline Model with_edge_fixed(Model model, int width, double value) {
+  for (size_t node = 0; node < model.loads.size(); node += width) model.fixed.push_back({int64_t(node), value});
+  return model;
+}
+
+// Imposes the known values by a large diagonal and load, and leaves nothing fixed.
+inline Model with_penalties(Model model, double penalty) {
+  for (sparse::Fixed given : model.fixed) {
+    model.entries.add(given.unknown, given.unknown, penalty);
+    model.loads[given.unknown] += penalty * given.value;
+  }
+  model.fixed.clear();
+  return model;
+}
