@@ -47,6 +47,34 @@ pub spec fn Equations.residual_of(self, x: [F64]) -> [F64] {
 
 pub spec fn Equations.error_of(self, x: [F64]) -> F64 { vectors.length(@residual_of(x)) }
 
+// Each free unknown's item of `b - A x`, divided by its diagonal coefficient.
+spec fn Equations.scaled_residual_of(self, x: [F64]) -> [F64] {
+  range_list(0, x.size).map(row => {
+    if @fixed.any(given => given.unknown == row) {
+      0.0
+    } else {
+      @row_error(row, x) / @matrix.coefficient(row, row)
+    }
+  })
+}
+
+pub spec fn Equations.scaled_error_of(self, x: [F64]) -> F64 {
+  vectors.length(@scaled_residual_of(x))
+}
+
+// The same, with what rounding can account for in place of each row's error.
+spec fn Equations.allowances_of(self, x: [F64]) -> [F64] {
+  range_list(0, x.size).map(row => {
+    if @fixed.any(given => given.unknown == row) {
+      0.0
+    } else {
+      @row_allowance(row, x) / @matrix.coefficient(row, row)
+    }
+  })
+}
+
+pub spec fn Equations.allowance_of(self, x: [F64]) -> F64 { vectors.length(@allowances_of(x)) }
+
 // The vector that has the fixed values, and 0 for each free unknown.
 pub spec fn at_rest(fixed: [Fixed], size: Int) -> [F64] {
   range_list(0, size).map(row => last_fixed_value(fixed, row, 0.0))
@@ -105,6 +133,18 @@ pub fn Equations.row_error(self, row: Int, x: [F64]) -> F64 {
   )
 
   exact.shortfall(@rhs[row], @matrix.values_of(row), @matrix.columns_of(row), x)
+}
+
+// Rounding can account for an error of this fraction of a row's terms.
+pub const rounding = 16.0 * F64.epsilon()
+
+// Returns that fraction of a row's load and products, added without their signs. It's taken of each
+// term, since their whole sum may overflow.
+pub inline fn Equations.row_allowance(self, row: Int, x: [F64]) -> F64 {
+  values = @matrix.values_of(row)
+  var sum = rounding * @rhs[row].abs()
+  for k, column in @matrix.columns_of(row) { sum += (values[k] * (rounding * x[column])).abs() }
+  sum
 }
 
 // Sets `residual` to `b - A x`, with 0 for each fixed unknown, and returns its length.

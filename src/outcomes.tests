@@ -41,6 +41,22 @@ fn drawn_system(edit rng: random.Rng) -> System {
   System { rows, rhs: List.filled_by(size, _ => unit * rng.normal()), fixed, options }
 }
 
+// Holds one unknown by a penalty, or makes one spring far stiffer than the others.
+fn System.stiffen(edit self, edit rng: random.Rng) {
+  one = rng.between(1, @rhs.size - 1)
+  if rng.below(2) == 0 {
+    penalty = @rows[one][one].abs().ldexp(rng.between(10, 100))
+    @rows[one][one] += penalty
+    @rhs[one] += penalty * rng.normal()
+  } else {
+    stiffness = @rows[one][0].abs().ldexp(rng.between(10, 40))
+    for (row, column) in [(one, 0), (0, one)] {
+      @rows[row][row] += stiffness
+      @rows[row][column] -= stiffness
+    }
+  }
+}
+
 fn System.free(self) -> List<Int> {
   List.filled_by(@rhs.size, at => at).filter(at => not @fixed.any(given => given.unknown == at))
 }
@@ -49,6 +65,37 @@ fn System.error(self, x: [F64]) -> F64 {
   columns = List.filled_by(x.size, at => i32(at))
   errors = @free().map(row => whole.shortfall(@rhs[row], @rows[row], columns, x))
   whole.nearest(whole.length(errors), 2) else panic("the error is finite")
+}
+
+// Returns the length, over the free unknowns, of each row's amount divided by its diagonal.
+fn System.scaled_length(self, amount_in: fn(Int) -> Integer) -> F64 {
+  var items = List<Integer>()
+  for row in @free() {
+    item = amount_in(row).divide_to_float(product([@rows[row][row], 1.0]))
+    items.push(whole.units(item else panic("the item is finite")))
+  }
+
+  whole.nearest(whole.length(items), 1) else panic("the length is finite")
+}
+
+fn System.scaled_error(self, x: [F64]) -> F64 {
+  columns = List.filled_by(x.size, at => i32(at))
+  @scaled_length(row => whole.shortfall(@rhs[row], @rows[row], columns, x))
+}
+
+fn System.scaled_tolerance(self, x: [F64]) -> F64 {
+  terms = @scaled_length(row => {
+    products = List.filled_by(x.size, at => product([@rows[row][at].abs(), x[at].abs()]))
+    sum(products).add(product([@rhs[row].abs(), 1.0]))
+  })
+
+  max(@options.relative_tolerance * @scaled_error(@at_rest()), 16.0 * F64.epsilon() * terms)
+}
+
+fn System.at_rest(self) -> List<F64> {
+  var x = List.filled(@rhs.size, 0.0)
+  for given in @fixed { x[given.unknown] = given.value }
+  x
 }
 
 // Rounding `x` to floats can leave an error of about an epsilon of this.
@@ -72,14 +119,9 @@ fn System.is_asymmetric(self, row: Int, column: Int) -> Bool {
 }
 
 fn System.expect_true_report(self, report: Report, x: [F64]) {
-  var at_rest = List.filled(x.size, 0.0)
-  for given in @fixed {
-    expect x[given.unknown].bits() == given.value.bits()
-    at_rest[given.unknown] = given.value
-  }
-
+  for given in @fixed { expect x[given.unknown].bits() == given.value.bits() }
   expect are_close(report.error, @error(x))
-  expect are_close(report.tolerance, @options.relative_tolerance * @error(at_rest))
+  expect are_close(report.tolerance, @options.relative_tolerance * @error(@at_rest()))
   for row in @free() {
     expect @rows[row][row] > 0.0 and not @free().any(column => @is_asymmetric(row, column))
   }
@@ -138,9 +180,10 @@ fn System.judge(self, problem: Problem, vector: [F64]) -> Text {
 }
 
 // Solves a drawn system, checks the outcome, and returns its name.
-fn checked_outcome(seed: Int) -> Text {
+fn checked_outcome(seed: Int, has_stiff_part: Bool = false) -> Text {
   var rng = random.new(seed)
-  system = drawn_system(edit rng)
+  var system = drawn_system(edit rng)
+  if has_stiff_part { system.stiffen(edit rng) }
   (sample, size) = (dense(system.rows), system.rhs.size)
   guess = List.filled_by(size, _ => rng.normal())
   var x = copy guess, work = List.filled(min_work_per_unknown * size, F64.nan())
@@ -152,10 +195,15 @@ fn checked_outcome(seed: Int) -> Text {
 
   system.expect_true_report(report, x)
   expect report.error <= report.tolerance
+  expect system.scaled_error(x) <= 1.000001 * system.scaled_tolerance(x)
   "solved"
 }
 
 test "whatever a solve says is true in whole numbers" (seed: u32) { _ = checked_outcome(seed) }
+
+test "it's true with a penalty or a stiff spring too" (seed: u32) {
+  _ = checked_outcome(seed, has_stiff_part: true)
+}
 
 test "a loose model in tiny units is singular, though its last direction is huge" {
   expect checked_outcome(3_127_648_874) == "singular"

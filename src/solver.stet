@@ -65,6 +65,12 @@ export fn solve(equations: Equations, options: Options, edit x: [F64], edit work
     identical(result.tolerance, options.tolerance_for(equations, x.size))
   }
 
+  // However stiff one part of the model is, it doesn't let the others pass unsolved.
+  claim if succeeds {
+    equations.error_of(x) <= options.absolute_tolerance
+      or equations.scaled_error_of(x) <= options.scaled_tolerance_for(equations, x)
+  }
+
   claim if succeeds { 0 <= result.iterations <= options.max_iterations }
 
   claim if fails problem {
@@ -137,6 +143,11 @@ spec fn falls_short(report: Report, equations: Equations, attempt: [F64]) -> Boo
 
 spec fn Options.tolerance_for(self, equations: Equations, size: Int) -> F64 {
   max(@absolute_tolerance, @relative_tolerance * equations.error_of(at_rest(equations.fixed, size)))
+}
+
+spec fn Options.scaled_tolerance_for(self, equations: Equations, x: [F64]) -> F64 {
+  at_first = equations.scaled_error_of(at_rest(equations.fixed, x.size))
+  max(@relative_tolerance * at_first, equations.allowance_of(x))
 }
 
 fn Options.check(self) fails Problem {

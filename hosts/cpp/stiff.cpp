@@ -1,7 +1,7 @@
 // Solves models in which a penalty or one stiff part has far larger forces than the rest.
 #include <set>
 
-#include "models.hpp"
+#include "meshes.hpp"
 
 using std::vector;
 
@@ -58,7 +58,40 @@ static void takes_no_longer_on_an_ordinary_sheet() {
   EXPECT(system.solve(x, sparse::work_size(system.size())).iterations <= 24);
 }
 
-int main() {
+// A sheet or a solid with known values on one side. It may be large and numbered at random.
+static Model draw_model(int seed) {
+  std::mt19937_64 random(seed);
+  auto between = [&](int low, int high) { return low + int(random() % (high - low + 1)); };
+  bool is_large = seed % 8 == 0;
+  int width = is_large ? 330 : between(20, 90), height = is_large ? 310 : between(20, 90);
+  Model model = seed % 2 ? model_of({.bricks = {between(8, 30), between(6, 20), 3 * between(0, 1)}})
+                         : with_edge_fixed(linked_grid(width, height), width, 0);
+  double size = seed % 2 ? 1e-6 : 100;
+  for (sparse::Fixed &given : model.fixed) given.value = size * between(900, 1100) / 999;
+  model.loads.back() += 1;
+  return is_large ? scrambled(model) : model;
+}
+
+// However large the penalty, it gives the answer that fixing those unknowns does.
+static void penalties_act_as_fixed_values(int seed) {
+  Model model = draw_model(seed);
+  System fixed(model);
+  vector<double> expected(fixed.size());
+  fixed.solve(expected, sparse::work_size(fixed.size()));
+
+  double penalty = std::ranges::max(fixed.matrix.values) * std::pow(10, 8 + seed * 7 % 90);
+  double largest = std::ranges::max(expected);
+  System system(with_penalties(model, penalty));
+  for (size_t work_size : system.work_sizes()) {
+    vector<double> x(system.size());
+    system.solve(x, work_size);
+    for (size_t at = 0; at < x.size(); at++) EXPECT(std::abs(x[at] - expected[at]) < 1e-4 * largest);
+  }
+}
+
+// `sh test/stiff.sh COUNT` draws that many models.
+int main(int argc, char **argv) {
+  for (int seed = 0; seed < (argc > 1 ? std::atoi(argv[1]) : 40); seed++) penalties_act_as_fixed_values(seed);
   for (double penalty : {1e8, 1e12, 1e20, 1e30}) solves_a_sheet_held_by(penalty);
   moves_a_bar_held_by_penalties();
   takes_no_longer_on_an_ordinary_sheet();
