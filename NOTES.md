@@ -5,11 +5,6 @@
   speed, and also to take at most a quarter longer than with the least work. Those clash where levels
   don't pay, as in a solid of a few thousand unknowns or one with a heavy diagonal, which can take
   twice as long. Decided that it keeps its levels, since the matrix doesn't show where they'll pay.
-- **Should a penalty be able to swamp the relative tolerance?** Hold a sheet's edge at 20 by adding
-  1e20 to its diagonals and 2e21 to its loads. It's "solved" in one iteration, with the far edge at 0
-  or at 2,328, by the size of `work`, where 20 is right. The error is within the tolerance as it's
-  defined, so README.md only warns of it. The alternative is to also require a small error with each
-  row scaled by its diagonal, which would change when other solves end.
 - **Should a large loose model be called `singular` as soon as the levels show it?** A strip of 20,000
   by 5 nodes is solved in 23 iterations. With nothing fixed it runs out of iterations, whether or not
   its loads balance, since the diagonal alone has to confirm the evidence. Reporting it at once would
@@ -21,8 +16,8 @@
 ## What must always hold
 1. Each assembled row lists its columns in increasing order, once each.
 2. No entry is lost or counted twice: each coefficient is the sum of the entries given for it.
-3. I'm told "solved" only if the error, recomputed from my matrix and the answer that I get, is
-   within my tolerance.
+3. I'm told "solved" only if the answer that I get, checked afresh against my matrix, is within my
+   absolute tolerance or passes both tests: of the error, and of the scaled error.
 4. My fixed unknowns come back with exactly the values that I gave.
 5. A failed solve leaves my starting guess as it was.
 6. If I'm told that my matrix is unsuitable, the evidence is true and I can check it myself.
@@ -61,7 +56,10 @@ The rest:
 - "Singular to within rounding" means that `|v' A v|` is at most 32 epsilons times `v' D v`, where D
   is the diagonal.
 - If zero for every free unknown is an exact solution, that's the answer. Otherwise a guess that's
-  already within the tolerance comes back with only its fixed unknowns changed.
+  already good enough by rule 3 comes back with only its fixed unknowns changed.
+- A solve has stalled when a round of improvement halves neither the error nor the scaled error.
+- If the scaled tolerance is too large for a double, the solve fails with `overflowed`, unless the
+  error is within the absolute tolerance.
 - A solution's last digits, and the number of iterations, can depend on the size of `work`. `solve`
   may write to all of it.
 - A solid whose nodes' unknowns aren't side by side is solved with more work if it is with the least,

@@ -43,12 +43,30 @@ on large ones. test/contrast.sh compares them on very unequal materials.
 Give both triangles of the matrix. `x` holds your starting guess, and then the solution. The matrix
 isn't changed, so it can serve many loads and sets of fixed unknowns, on several threads at once.
 
-The *error* is the Euclidean length of `b - A x` over the free unknowns. It has to be within
-`absolute_tolerance` (0 by default), or within `relative_tolerance` (1e-8) times the error that there
-is when every free unknown is 0. In an ill-conditioned system, `x` can be much further off than that.
+An answer is accepted if its error is within `absolute_tolerance` (0 by default), or if it passes two
+tests:
+1. The *error* is the Euclidean length of `b - A x` over the free unknowns. It has to be within
+   `relative_tolerance` (1e-8) times the error that there is when every free unknown is 0.
+2. The *scaled error* is the same length, with each row's error divided by its diagonal coefficient.
+   It too has to be within `relative_tolerance` times what it is when every free unknown is 0. To allow
+   for rounding, it may instead be within 16 epsilons of that length taken with each row's terms: its
+   load and each coefficient times its unknown, added without their signs.
 
-**List known values in `fixed`, and don't impose them by a huge diagonal and load.** Such a penalty
-makes the relative tolerance so wide that the other unknowns pass unsolved, and a tight one may stall.
+The report has `error` and `scaled_error`, and the most that they may be in `tolerance` and
+`scaled_tolerance`. The same rule decides whether your guess is already good enough.
+
+**Penalties work.** You may impose a value by a huge diagonal and load, and the second test keeps the
+other unknowns from passing unsolved, as it does beside a stiff part. Listing the value in `fixed` is
+still better: it's then exact, and with levels can take a third of the iterations. A penalty of over
+about 1e100 times the other coefficients may stall.
+
+**The tests can't promise that `x` is close to the true solution.** They bound errors in the equations:
+- In an ill-conditioned system, `x` can be much further off than the tolerance. A stiff part that's
+  held only by soft ones, or unknowns that are tied to each other by a penalty, can be out of place as
+  a whole, since a force that would move them is divided by their large diagonals.
+- Each is one length over the whole model, so unknowns that are far smaller than the others, as in
+  other units, may have few correct digits.
+- An `absolute_tolerance` that's as wide as a penalty's rounding can let the rest pass unsolved.
 
 A `sparse::Failure` has a sentence in `what()`, and the facts in `problem`:
 
@@ -58,8 +76,8 @@ A `sparse::Failure` has a sentence in `what()`, and the facts in `problem`:
 | `diagonal_not_positive` | The matrix isn't positive definite | The row and its value |
 | `indefinite` | The same | `work` starts with a vector `v` for which `v' A v` is negative |
 | `singular` | Something isn't held in place, or is held too weakly for doubles to tell | `work` starts with a `v` for which `v' A v` is 0 to within rounding |
-| `out_of_iterations` | `max_iterations` (10,000) wasn't enough | The error, and `work` starts with the last attempt |
-| `stalled` | Rounding keeps the error above the tolerance | The same |
+| `out_of_iterations` | `max_iterations` (10,000) wasn't enough | The report, and `work` starts with the last attempt |
+| `stalled` | Rounding keeps an error above its tolerance | The same |
 | `overflowed` | A number was too large for a double | |
 
 A matrix is only called `indefinite` or `singular` once the diagonal alone has shown it. On a large or

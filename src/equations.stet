@@ -1,5 +1,6 @@
 // The equations `A x = b`, and how far an `x` is from satisfying them.
 
+import parallel
 import ./blocks { Blocks }
 import ./exact
 import ./matrix { Matrix }
@@ -147,22 +148,90 @@ pub inline fn Equations.row_allowance(self, row: Int, x: [F64]) -> F64 {
   sum
 }
 
-// Sets `residual` to `b - A x`, with 0 for each fixed unknown, and returns its length.
-pub fn Equations.measure_error(self, x: [F64], edit residual: [F64]) -> F64 {
-  require residual.size == x.size
+// Three lengths over the free unknowns. In the last two, each row is divided by its diagonal.
+pub data Errors {
+  plain: F64,
+  scaled: F64,
+  // The scaled error that rounding can account for.
+  allowance: F64,
+}
+
+pub spec fn Equations.errors_of(self, x: [F64]) -> Errors {
+  Errors { plain: @error_of(x), scaled: @scaled_error_of(x), allowance: @allowance_of(x) }
+}
+
+// Sets `residual` to `b - A x`, with 0 for each fixed unknown. `scratch` needs two such vectors.
+pub fn Equations.measure(self, x: [F64], edit residual: [F64], edit scratch: [F64]) -> Errors {
+  proved require residual.size == x.size, scratch.size >= 2 * x.size, @are_sound(x.size)
+  claim never panics
+  claim identical(residual, @residual_of(x))
+  claim identical(result, @errors_of(x))
+
+  @measure_into(x, edit residual, edit scratch[..x.size], edit scratch[x.size..2 * x.size])
+}
+
+fn Equations.measure_into(
+  self,
+  x: [F64],
+  edit residual: [F64],
+  edit scaled: [F64],
+  edit allowances: [F64],
+) -> Errors {
+  proved require residual.size == x.size, scaled.size == x.size, allowances.size == x.size
   proved require @are_sound(x.size)
   claim never panics
   claim identical(residual, @residual_of(x))
-  claim identical(result, @error_of(x))
+  claim identical(result, @errors_of(x))
 
-  residual.parallel_chunks(Blocks.of(residual.size).size, (first, edit block) => {
-    for at in 0..block.size {
-      prove @matrix.is_sound_row(first + at)
-      prove every column in @matrix.columns_of(first + at) { 0 <= column < x.size }
-      block[at] = @row_error(first + at, x)
+  blocks = Blocks.of(x.size)
+  parallel.each_index(blocks.count, k => {
+    @measure_block(
+      k * blocks.size,
+      x,
+      edit residual.chunk_up_to(k, blocks.size),
+      edit scaled.chunk_up_to(k, blocks.size),
+      edit allowances.chunk_up_to(k, blocks.size),
+    )
+  })
+
+  for given in @fixed {
+    (residual[given.unknown], scaled[given.unknown], allowances[given.unknown]) = (0.0, 0.0, 0.0)
+  }
+
+  // A length takes one thread, so large vectors are measured side by side.
+  var lengths = [0.0; 3]
+  lengths.parallel_chunks(if blocks.count > 1 { 1 } else { 3 }, (first, edit share) => {
+    for at, edit length in share {
+      length = match first + at {
+        0 => vectors.length(residual)
+        1 => vectors.length(scaled)
+        else => vectors.length(allowances)
+      }
     }
   })
 
-  for given in @fixed { residual[given.unknown] = 0.0 }
-  vectors.length(residual)
+  Errors { plain: lengths[0], scaled: lengths[1], allowance: lengths[2] }
+}
+
+fn Equations.measure_block(
+  self,
+  first: Size,
+  x: [F64],
+  edit residual: [F64],
+  edit scaled: [F64],
+  edit allowances: [F64],
+) {
+  proved require scaled.size == residual.size, allowances.size == residual.size
+  proved require first + residual.size <= x.size, @are_sound(x.size)
+  claim never panics
+
+  for at in 0..residual.size {
+    row = first + at
+    prove @matrix.is_sound_row(row)
+    prove every column in @matrix.columns_of(row) { 0 <= column < x.size }
+    residual[at] = @row_error(row, x)
+    diagonal = @matrix.at(row, row)
+    scaled[at] = residual[at] / diagonal
+    allowances[at] = @row_allowance(row, x) / diagonal
+  }
 }

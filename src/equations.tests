@@ -33,16 +33,24 @@ test "the error leaves out the fixed unknowns' equations, but not their values" 
     fixed: [fix(0, 1.0)],
   }
 
-  var residual = [9.0; 3]
-  expect equations.measure_error([1.0, 1.0, 2.0], edit residual) == 5.0
+  var residual = [9.0; 3], scratch = [9.0; 6]
+  errors = equations.measure([1.0, 1.0, 2.0], edit residual, edit scratch)
+  expect errors.plain == 5.0 and errors.scaled == 2.5
+  expect errors.allowance == rounding * vectors.length([8.0 / 2.0, 5.0 / 2.0])
   expect residual == [0.0, 4.0, -3.0]
 }
 
 test "an error isn't rounded away beside large terms" {
   sample = dense([[1.0, -1.0], [-1.0, 1.0]])
   equations = Equations { matrix: sample.matrix(), rhs: [3.0, 4.0], fixed: [] }
-  var residual = [0.0; 2]
-  expect equations.measure_error([1e30, 1e30], edit residual) == 5.0
+  var residual = [0.0; 2], scratch = [0.0; 4]
+  expect equations.measure([1e30, 1e30], edit residual, edit scratch).plain == 5.0
+}
+
+test "a row's allowance doesn't overflow when the sum of its terms would" {
+  sample = dense([[1e308, -1e308], [-1e308, 1e308]])
+  equations = Equations { matrix: sample.matrix(), rhs: [0.0, 0.0], fixed: [] }
+  expect equations.row_allowance(0, [1.0, 1.0]) == 2.0 * rounding * 1e308
 }
 
 test "an error isn't lost in the rounding of a product" {

@@ -7,6 +7,7 @@
 import math
 import parallel
 import ./blocks { Blocks, max_blocks }
+import ./equations { rounding }
 import ./levels { Hierarchy, Level }
 import ./multigrid
 import ./nodes { Rows }
@@ -24,8 +25,9 @@ pub type Ending =
 
 pub data Run { ending: Ending, iterations: Int }
 
-// A run ends once the residual is no longer than `goal`.
-pub data Limits { goal: F64, max_iterations: Int }
+// A run ends once the residual is no longer than `goal`, and no longer than `scaled_goal` when it's
+// divided by the diagonal. Within `absolute_goal`, the second doesn't matter.
+pub data Limits { goal: F64, scaled_goal: F64, absolute_goal: F64, max_iterations: Int }
 
 // Looks for the correction that solves `A correction = residual`. `scratch` has three vectors, and
 // is left with the correction and then the last direction. `memory` has the levels. For a fixed
@@ -81,6 +83,7 @@ fn iterate<width>(
   // The first step is of nothing, and carries nothing over.
   var squares = update_residual(0.0, direction, inverse_diagonal, edit residual)
   var step = 0.0, last_weighted = F64.infinity()
+  var scaled_goal = limits.scaled_goal, has_allowance = false
   for done in 0..limits.max_iterations {
     // This is r' M r, for the residual r and the preconditioner M.
     weighted = preconditioner.diagonal_share(width) * squares.weighted
@@ -101,7 +104,20 @@ fn iterate<width>(
 
     (step, last_weighted) = (weighted / curvature, weighted)
     squares = update_residual(step, product, inverse_diagonal, edit residual)
-    if squares.plain <= limits.goal * limits.goal {
+    if not (squares.plain <= limits.goal * limits.goal) { continue }
+
+    var is_done = squares.plain <= limits.absolute_goal * limits.absolute_goal
+      or is_scaled_within(scaled_goal, residual, inverse_diagonal)
+
+    // The answer's allowance for rounding wasn't known at the start. It costs a pass over the
+    // matrix, so it's only estimated if it could matter, and only once.
+    if not is_done and not has_allowance {
+      allowance = allowance_for<width>(rows, inverse_diagonal, correction, edit product)
+      (scaled_goal, has_allowance) = (max(scaled_goal, allowance), true)
+      is_done = is_scaled_within(scaled_goal, residual, inverse_diagonal)
+    }
+
+    if is_done {
       vectors.add(step, direction, edit correction)
       return Run { ending: :reached_goal, iterations: done + 1 }
     }
@@ -109,6 +125,49 @@ fn iterate<width>(
 
   vectors.add(step, direction, edit correction)
   Run { ending: :out_of_iterations, iterations: limits.max_iterations }
+}
+
+// Returns whether the residual, divided by the diagonal, is no longer than `goal`. As a multiple of
+// the goal, an item's square is only out of range where that can't change the answer.
+fn is_scaled_within(goal: F64, residual: [F64], inverse_diagonal: [F64]) -> Bool {
+  blocks = Blocks.of(residual.size)
+  var sums = [0.0; max_blocks]
+  parallel.each_index(blocks.count, k => {
+    sums[k] = math.sum_of_pairs(
+      residual.chunk_up_to(k, blocks.size),
+      inverse_diagonal.chunk_up_to(k, blocks.size),
+      (item, inverse) => (item * inverse / goal).powi(2),
+    )
+  })
+
+  math.sum(sums[..blocks.count]) <= 1.0
+}
+
+// Returns the scaled error that rounding can account for in `A correction`.
+fn allowance_for<width>(
+  rows: any Rows,
+  inverse_diagonal: [F64],
+  correction: [F64],
+  edit scratch: [F64],
+) -> F64 {
+  scratch.parallel_chunks(width * Blocks.of(scratch.size / width).size, (first, edit block) => {
+    for at in 0..block.size by width {
+      var sums = [0.0; width]
+      nodes.each_link<width>(rows, (first + at) / width, (neighbor, link) => {
+        for part in 0..width {
+          for lane in 0..width {
+            sums[part] += (link[part][lane] * correction[width * neighbor + lane]).abs()
+          }
+        }
+      })
+
+      for part in 0..width {
+        block[at + part] = rounding * sums[part] * inverse_diagonal[first + at + part]
+      }
+    }
+  })
+
+  vectors.length(scratch)
 }
 
 // How much the inverse diagonal counts beside the cycle. In elasticity it overshoots more.

@@ -122,6 +122,10 @@ fn System.expect_true_report(self, report: Report, x: [F64]) {
   for given in @fixed { expect x[given.unknown].bits() == given.value.bits() }
   expect are_close(report.error, @error(x))
   expect are_close(report.tolerance, @options.relative_tolerance * @error(@at_rest()))
+  expect are_close(report.scaled_error, @scaled_error(x))
+
+  // A row's terms are added in floats.
+  expect report.scaled_tolerance.is_near(@scaled_tolerance(x), 1e-14 * report.scaled_tolerance)
   for row in @free() {
     expect @rows[row][row] > 0.0 and not @free().any(column => @is_asymmetric(row, column))
   }
@@ -168,10 +172,12 @@ fn System.judge(self, problem: Problem, vector: [F64]) -> Text {
     }
     :stalled(report) | :out_of_iterations(report) => {
       @expect_true_report(report, vector)
-      expect report.error > report.tolerance
+      expect report.error > report.tolerance or report.scaled_error > report.scaled_tolerance
       if problem is :out_of_iterations(_) { return "out_of_iterations" }
 
-      // Rounding is blamed only for an error that's small enough to be its doing.
+      // Rounding is blamed only for an error that's small enough to be its doing. The scaled
+      // tolerance already allows for it.
+      expect report.error > report.tolerance
       expect report.error <= 16.0 * F64.epsilon() * @largest_force(vector)
       "stalled"
     }
@@ -194,8 +200,7 @@ fn checked_outcome(seed: Int, has_stiff_part: Bool = false) -> Text {
   }
 
   system.expect_true_report(report, x)
-  expect report.error <= report.tolerance
-  expect system.scaled_error(x) <= 1.000001 * system.scaled_tolerance(x)
+  expect report.error <= report.tolerance and report.scaled_error <= report.scaled_tolerance
   "solved"
 }
 

@@ -1,7 +1,7 @@
 // Chooses how conjugate gradients are run on a matrix, by its shape and the memory that there is.
 
 import ./directions
-import ./gradients { Run }
+import ./gradients { Limits, Run }
 import ./levels { Hierarchy }
 import ./matrix { Matrix }
 import ./nodes { Width }
@@ -89,16 +89,14 @@ pub fn Plan.run(
   self,
   matrix: Matrix,
   inverses: [F64],
-  goal: F64,
-  max_iterations: Int,
+  limits: Limits,
   edit residual: [F64],
   edit scratch: [F64],
   edit memory: [F64],
 ) -> Run {
-  require max_iterations > 0
-  claim 1 <= result.iterations <= max_iterations
+  require limits.max_iterations > 0
+  claim 1 <= result.iterations <= limits.max_iterations
 
-  limits = gradients.Limits { goal, max_iterations }
   renumbered = @renumbered else return match @width {
     1 => gradients.run<1>(
       matrix,

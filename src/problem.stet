@@ -37,6 +37,10 @@ pub data Report {
   // The largest error that the options allow.
   tolerance: F64,
   iterations: Int,
+  // The same length as `error`, with each row's error divided by its diagonal coefficient.
+  scaled_error: F64,
+  // The most that the scaled error may be, unless the error is within the absolute tolerance.
+  scaled_tolerance: F64,
 }
 
 pub type Problem =
@@ -62,7 +66,7 @@ pub type Problem =
   | singular(Direction)
   // `work` starts with the last attempt, which can be the guess for another solve.
   | out_of_iterations(Report)
-  // Rounding keeps the error above the tolerance. `work` starts with the last attempt.
+  // Rounding keeps an error above its tolerance. `work` starts with the last attempt.
   | stalled(Report)
   // The solution, or a number on the way to it, is too large for a float.
   | overflowed
@@ -113,7 +117,13 @@ fn describe(entry: Entry) -> Text {
   "entry {entry.position} is {entry.value} at row {entry.row}, column {entry.column}"
 }
 
+// Gives the figures of the first test that isn't passed.
 fn describe_progress(report: Report) -> Text {
-  "after {report.iterations.with_noun("iteration", "iterations")} the error is {report.error}, "
-    + "and the tolerance is {report.tolerance}"
+  after = "after {report.iterations.with_noun("iteration", "iterations")}"
+  if report.error > report.tolerance {
+    "{after} the error is {report.error}, and the tolerance is {report.tolerance}"
+  } else {
+    "{after} the scaled error is {report.scaled_error}, "
+      + "and the scaled tolerance is {report.scaled_tolerance}"
+  }
 }

@@ -27,10 +27,19 @@ expect explain(:not_finite(Item { array: :rhs, index: 6 })) == "item 6 of rhs is
 expect explain(:bad_option(:max_iterations))
   == "max_iterations has to be finite, and can't be negative"
 
-const report = Report { error: 0.5, tolerance: 1e-9, iterations: 20 }
+const report = Report {
+  error: 0.5,
+  tolerance: 1e-9,
+  iterations: 20,
+  scaled_error: 0.25,
+  scaled_tolerance: 1e-7,
+}
 
 expect explain(:out_of_iterations(report))
   == "max_iterations was reached: after 20 iterations the error is 0.5, and the tolerance is 1e-9"
+
+expect explain(:out_of_iterations(Report { ..report, tolerance: 0.5 }))
+  .ends_with("after 20 iterations the scaled error is 0.25, and the scaled tolerance is 1e-7")
 
 expect explain(:stalled(report)).starts_with("rounding prevents further improvement: after 20 ")
 expect explain(:overflowed).starts_with("a number overflowed")

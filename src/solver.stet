@@ -1,11 +1,12 @@
 // Solves the equations by repeated improvement: it measures the error from the matrix, has
 // conjugate gradients propose a correction, and measures again.
 
-import ./equations { Equations, at_rest, has_fixed_values, impose }
+import ./equations { Equations, Errors, at_rest, has_fixed_values, impose }
 import ./plan { Plan, best_memory_size, level_items }
 import ./matrix { Matrix }
 import ./problem { Item, Problem, Report, expect_at_least, expect_size }
 import ./suitability
+import ./tolerances { Tolerances, has_stalled }
 import ./vectors
 
 // `solve` needs this many items of `work` for each unknown.
@@ -18,9 +19,10 @@ export const default_relative_tolerance = 1e-8
 export const default_symmetry_tolerance = 1e-10
 export const default_max_iterations = 10_000
 
-// The error has to be within either tolerance. No option may be negative, infinite or NaN.
+// The error has to be within the absolute tolerance, or both it and the scaled error within the
+// relative one. No option may be negative, infinite or NaN.
 pub data Options {
-  // As a fraction of the error that there is when every free unknown is 0.
+  // As a fraction of what each error is when every free unknown is 0.
   relative_tolerance: F64 = default_relative_tolerance,
   // In the units of `rhs`.
   absolute_tolerance: F64 = 0.0,
@@ -54,31 +56,22 @@ export fn solve(equations: Equations, options: Options, edit x: [F64], edit work
       and suitability.seems_suitable(equations, options.symmetry_tolerance)
   }
 
-  claim if succeeds { has_fixed_values(x, equations.fixed) }
-  claim if succeeds { identical(result.error, equations.error_of(x)) }
+  claim if succeeds { is_report_on(x, result, equations, options) }
 
   claim if succeeds {
     result.error <= result.tolerance and result.tolerance.is_finite()
   }
 
-  claim if succeeds {
-    identical(result.tolerance, options.tolerance_for(equations, x.size))
-  }
-
   // However stiff one part of the model is, it doesn't let the others pass unsolved.
   claim if succeeds {
-    equations.error_of(x) <= options.absolute_tolerance
-      or equations.scaled_error_of(x) <= options.scaled_tolerance_for(equations, x)
+    result.error <= options.absolute_tolerance
+      or (result.scaled_error <= result.scaled_tolerance and result.scaled_tolerance.is_finite())
   }
 
   claim if succeeds { 0 <= result.iterations <= options.max_iterations }
 
   claim if fails problem {
-    is_true_of(problem, equations, options.max_iterations, work[..min(x.size, work.size)])
-  }
-
-  claim if fails problem and problem is :stalled(report) | :out_of_iterations(report) {
-    identical(report.tolerance, options.tolerance_for(equations, x.size))
+    is_true_of(problem, equations, options, work[..min(x.size, work.size)])
   }
 
   // No single equation is left further off than the tolerance, however the errors are combined.
@@ -100,12 +93,13 @@ export fn solve(equations: Equations, options: Options, edit x: [F64], edit work
     attempt: edit work[..size],
     inverse_diagonal: edit work[size..2 * size],
     residual: edit work[2 * size..3 * size],
+    scratch: edit work[3 * size..6 * size],
   )
 
   report = improve(
     equations,
+    options,
     start,
-    options.max_iterations,
     attempt: edit work[..size],
     inverse_diagonal: work[size..2 * size],
     residual: edit work[2 * size..3 * size],
@@ -121,24 +115,38 @@ export fn solve(equations: Equations, options: Options, edit x: [F64], edit work
 spec fn is_true_of(
   problem: Problem,
   equations: Equations,
-  max_iterations: Int,
+  options: Options,
   vector: [F64],
 ) -> Bool {
   match problem {
-    :out_of_iterations(report) =>
-      falls_short(report, equations, vector) and report.iterations == max_iterations
-    :stalled(report) =>
-      falls_short(report, equations, vector) and 0 < report.iterations < max_iterations
+    :out_of_iterations(report) => falls_short(vector, report, equations, options)
+      and report.iterations == options.max_iterations
+    :stalled(report) => falls_short(vector, report, equations, options)
+      and 0 < report.iterations < options.max_iterations
     else => suitability.is_shown_by(problem, equations, vector)
   }
 }
 
-// The attempt has the fixed values, and the error that's reported, which is over the tolerance.
-spec fn falls_short(report: Report, equations: Equations, attempt: [F64]) -> Bool {
-  has_fixed_values(attempt, equations.fixed)
-    and identical(report.error, equations.error_of(attempt))
+// The report is true of the attempt, and shows that it fails one of the two tests.
+spec fn falls_short(
+  attempt: [F64],
+  report: Report,
+  equations: Equations,
+  options: Options,
+) -> Bool {
+  is_report_on(attempt, report, equations, options)
     and report.error.is_finite()
-    and report.error > report.tolerance
+    and report.error > options.absolute_tolerance
+    and (report.error > report.tolerance or report.scaled_error > report.scaled_tolerance)
+}
+
+// `x` has the fixed values, and each figure is what the equations and the options make it.
+spec fn is_report_on(x: [F64], report: Report, equations: Equations, options: Options) -> Bool {
+  has_fixed_values(x, equations.fixed)
+    and identical(report.error, equations.error_of(x))
+    and identical(report.tolerance, options.tolerance_for(equations, x.size))
+    and identical(report.scaled_error, equations.scaled_error_of(x))
+    and identical(report.scaled_tolerance, options.scaled_tolerance_for(equations, x))
 }
 
 spec fn Options.tolerance_for(self, equations: Equations, size: Int) -> F64 {
@@ -159,8 +167,21 @@ fn Options.check(self) fails Problem {
 
 fn is_tolerance(value: F64) -> Bool { value.is_finite() and value >= 0.0 }
 
+// What a solve has to reach, and the errors of its first attempt.
+data Start { tolerances: Tolerances, errors: Errors }
+
+spec fn Start.is_for(self, attempt: [F64], equations: Equations, options: Options) -> Bool {
+  at_first = equations.scaled_error_of(at_rest(equations.fixed, attempt.size))
+  identical(@errors, equations.errors_of(attempt))
+    and identical(@tolerances.absolute, options.absolute_tolerance)
+    and identical(@tolerances.plain, options.tolerance_for(equations, attempt.size))
+    and identical(@tolerances.scaled, options.relative_tolerance * at_first)
+    and @tolerances.plain.is_finite()
+    and @tolerances.absolute <= @tolerances.plain
+}
+
 // Checks what it can of the equations, computes the preconditioner, and sets the first attempt.
-// Reports on that attempt, and leaves its residual.
+// Leaves that attempt's residual.
 fn prepare(
   equations: Equations,
   options: Options,
@@ -168,11 +189,13 @@ fn prepare(
   edit attempt: [F64],
   edit inverse_diagonal: [F64],
   edit residual: [F64],
-) -> Report fails Problem {
+  edit scratch: [F64],
+) -> Start fails Problem {
   spec size = equations.matrix.size()
   proved require equations.matrix.is_sound()
   proved require equations.rhs.size == size, guess.size == size, attempt.size == size
-  proved require inverse_diagonal.size == size, residual.size == size
+  proved require inverse_diagonal.size == size, residual.size == size, scratch.size >= 2 * size
+  proved require is_tolerance(options.absolute_tolerance)
   claim never panics
   claim if fails problem {
     problem is not :indefinite(_) | :singular(_) | :stalled(_) | :out_of_iterations(_)
@@ -186,13 +209,9 @@ fn prepare(
     suitability.seems_suitable(equations, options.symmetry_tolerance)
   }
 
-  claim if succeeds { result.tolerance.is_finite() and result.iterations == 0 }
   claim if succeeds { equations.matrix.goes_with(inverse_diagonal) }
   claim if succeeds { has_fixed_values(attempt, equations.fixed) }
-  claim if succeeds { identical(result.error, equations.error_of(attempt)) }
-  claim if succeeds {
-    identical(result.tolerance, options.tolerance_for(equations, attempt.size))
-  }
+  claim if succeeds { result.is_for(attempt, equations, options) }
 
   attempt.fill(0.0)
   impose(equations.fixed, edit attempt)
@@ -208,69 +227,63 @@ fn prepare(
     if not guess[index].is_finite() { fail :not_finite(Item { array: :x, index }) }
   }
 
-  load = equations.measure_error(attempt, edit residual)
-  tolerance = max(options.absolute_tolerance, options.relative_tolerance * load)
-  if not (load.is_finite() and tolerance.is_finite()) { fail :overflowed }
+  load = equations.measure(attempt, edit residual, edit scratch)
+  allowed = Tolerances {
+    absolute: options.absolute_tolerance,
+    plain: max(options.absolute_tolerance, options.relative_tolerance * load.plain),
+    scaled: options.relative_tolerance * load.scaled,
+  }
+
+  if not (load.plain.is_finite() and allowed.plain.is_finite()) { fail :overflowed }
 
   // With no load, zero is the exact solution, which iterating from a guess would only approach.
-  if is_guess_zero or load == 0.0 { return Report { error: load, tolerance, iterations: 0 } }
+  if is_guess_zero or load.plain == 0.0 { return Start { tolerances: allowed, errors: load } }
 
   attempt.copy_from(guess)
   impose(equations.fixed, edit attempt)
-  Report { error: equations.measure_error(attempt, edit residual), tolerance, iterations: 0 }
+  Start { tolerances: allowed, errors: equations.measure(attempt, edit residual, edit scratch) }
 }
 
 // The second round on a renumbered matrix makes up for its rounding. If that isn't enough, the
 // rounding outweighs the model's weakest links, and each further round would gain little.
 const max_renumbered_rounds = 2
 
-// Corrects `attempt` in rounds, until its measured error is within the tolerance.
+// Corrects `attempt` in rounds, until its measured errors are within the tolerances.
 fn improve(
   equations: Equations,
-  start: Report,
-  max_iterations: Int,
+  options: Options,
+  start: Start,
   edit attempt: [F64],
   inverse_diagonal: [F64],
   edit residual: [F64],
   edit scratch: [F64],
   edit memory: [F64],
 ) -> Report fails Problem {
-  require max_iterations >= 0
-  proved require has_fixed_values(attempt, equations.fixed)
-  proved require identical(start.error, equations.error_of(attempt))
-  proved require start.tolerance.is_finite(), equations.are_sound(attempt.size)
+  require options.max_iterations >= 0
+  proved require has_fixed_values(attempt, equations.fixed), equations.are_sound(attempt.size)
+  proved require start.is_for(attempt, equations, options)
   proved require equations.matrix.goes_with(inverse_diagonal)
-  claim if succeeds { 0 <= result.iterations <= max_iterations }
-  claim if fails problem { is_true_of(problem, equations, max_iterations, attempt) }
-  claim if fails problem and problem is :stalled(report) | :out_of_iterations(report) {
-    identical(report.tolerance, start.tolerance)
-  }
-
+  proved require residual.size == attempt.size, scratch.size == 3 * attempt.size
+  claim if succeeds { 0 <= result.iterations <= options.max_iterations }
+  claim if fails problem { is_true_of(problem, equations, options, attempt) }
   claim if fails problem { problem is not :diagonal_not_positive(_) | :not_symmetric(_) }
-  claim if succeeds { has_fixed_values(attempt, equations.fixed) }
-  claim if succeeds { identical(result.error, equations.error_of(attempt)) }
+  claim if succeeds { is_report_on(attempt, result, equations, options) }
+  claim if succeeds { start.tolerances.are_met_in(result) }
 
-  claim if succeeds {
-    result.error <= start.tolerance and identical(result.tolerance, start.tolerance)
-  }
-
-  (size, tolerance) = (attempt.size, start.tolerance)
+  (size, max_iterations) = (attempt.size, options.max_iterations)
   var plan = Plan.plain()
-  var rounds = 0, iterations = 0, error = start.error, last_error = F64.infinity()
+  var rounds = 0, iterations = 0, errors = start.errors, is_stalled = false
   loop {
     invariant 0 <= iterations <= max_iterations
     invariant has_fixed_values(attempt, equations.fixed)
-    invariant identical(error, equations.error_of(attempt))
-    invariant iterations > 0 or identical(last_error, F64.infinity())
+    invariant identical(errors, equations.errors_of(attempt))
+    invariant iterations > 0 or not is_stalled
     decreases max_iterations - iterations
 
-    report = Report { error, tolerance, iterations }
-    if error <= tolerance { return report }
-    if not error.is_finite() { fail :overflowed }
+    report = start.tolerances.report(errors, iterations)
+    if start.tolerances.are_met_in(report) { return report }
+    if not (report.error.is_finite() and report.scaled_tolerance.is_finite()) { fail :overflowed }
     if iterations == max_iterations { fail :out_of_iterations(report) }
-
-    // A round aims for a quarter of the error or less, so only rounding keeps it above a half.
-    is_stalled = error > last_error / 2.0
     if is_stalled and not plan.is_renumbered() { fail :stalled(report) }
 
     // A renumbered matrix is rounded. Once that holds the solve back, the caller's own takes over.
@@ -286,13 +299,11 @@ fn improve(
     }
 
     // At length 1, the residual's squares stay in range whatever units the caller uses.
-    vectors.divide(edit residual, error)
-    goal = (tolerance / error).clamp(F64.epsilon(), 0.25)
+    vectors.divide(edit residual, report.error)
     run = plan.run(
       equations.matrix,
       inverse_diagonal,
-      goal,
-      max_iterations - iterations,
+      start.tolerances.limits_from(report, max_iterations),
       edit residual,
       edit scratch,
       edit memory,
@@ -309,7 +320,7 @@ fn improve(
         Plan.plain(plan.width)
       }
 
-      (last_error, error) = (F64.infinity(), equations.measure_error(attempt, edit residual))
+      (errors, is_stalled) = (equations.measure(attempt, edit residual, edit scratch), false)
       continue
     }
 
@@ -325,8 +336,9 @@ fn improve(
       fail verdict
     }
 
-    vectors.add(error, scratch[..size], edit attempt)
+    vectors.add(report.error, scratch[..size], edit attempt)
     impose(equations.fixed, edit attempt)
-    (last_error, error) = (error, equations.measure_error(attempt, edit residual))
+    corrected = equations.measure(attempt, edit residual, edit scratch)
+    (errors, is_stalled) = (corrected, has_stalled(errors, corrected))
   }
 }

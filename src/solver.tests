@@ -67,7 +67,8 @@ test "a guess that's good enough comes back as it is" {
   var job = small_job()
   job.x = [1.0, 2.0, 3.25]
   job.options = Options { absolute_tolerance: 0.6, max_iterations: 0 }
-  expect job.solve() == Report { error: F64(0.3125).sqrt(), tolerance: 0.6, iterations: 0 }
+  report = job.solve()
+  expect report.error == F64(0.3125).sqrt() and report.tolerance == 0.6 and report.iterations == 0
   expect job.x == [1.0, 2.0, 3.25]
 }
 
@@ -213,6 +214,70 @@ test "a penalty doesn't let the other unknowns pass unsolved" {
   job.work.truncate(each(min_work_per_unknown, work_per_unknown) * 3)
   _ = job.solve()
   expect are_near(job.x, [0.5, 0.75, 1.25])
+}
+
+test "the report gives the scaled error, and the most that it may be" {
+  var job = penalty_job(1e20)
+  report = job.solve()
+  expect report.tolerance == 5e11 and report.scaled_tolerance.is_near(7.0711e-9, 5e-14)
+  expect report.scaled_error <= report.scaled_tolerance
+}
+
+test "a guess has to pass both tests, unless it's within the absolute tolerance" {
+  var job = Job { ..penalty_job(1e20), x: [0.5, 0.0, 0.0] }
+  job.options.max_iterations = 0
+  :out_of_iterations(report) = job.problem() else panic("only the held unknown is right")
+  expect report.error < report.tolerance and report.scaled_error > 0.6
+
+  job.options.absolute_tolerance = 3.0
+  expect job.solve().scaled_error == report.scaled_error and job.x == [0.5, 0.0, 0.0]
+
+  (job.x, job.options.absolute_tolerance) = ([0.5, 0.75, 1.25], 0.0)
+  expect job.solve() succeeds
+}
+
+test "the iteration stops at the absolute tolerance, whatever the scaled error" {
+  var job = Job(chain(40, grounding: 1.0), List.filled(40, 1.0))
+  job.sample.values[0] += 1e10
+  job.rhs[0] += 1e10
+  job.options.absolute_tolerance = 1e-3
+  report = job.solve()
+  expect report.error <= 1e-3 and report.scaled_error > report.scaled_tolerance
+}
+
+// A beam of 10 m in 100 cubic elements, with a deflection and a rotation at each node.
+fn cantilever_job() -> Job {
+  length = 0.1
+  (turn, square) = (6.0 * length, length * length)
+  element = [
+    [12.0, turn, -12.0, turn],
+    [turn, 4.0 * square, -turn, 2.0 * square],
+    [-12.0, -turn, 12.0, -turn],
+    [turn, 2.0 * square, -turn, 4.0 * square],
+  ]
+
+  var rows = List.filled(202, List.filled(202, 0.0)), loads = List.filled(202, 0.0)
+  for first in 0..200 by 2 {
+    for k in 0..16 {
+      rows[first + k / 4][first + k % 4] += 2.1e7 / (square * length) * element[k / 4][k % 4]
+    }
+  }
+
+  loads[200] = 1000.0
+  fixed = [Fixed { unknown: 0, value: 0.0 }, Fixed { unknown: 1, value: 0.0 }]
+  Job { ..Job(dense(rows), loads), fixed }
+}
+
+test "a scaled error that rounding can account for costs no more iterations" {
+  set_time_limit(120s)
+
+  var job = cantilever_job()
+  report = job.solve()
+  expect job.x[200].is_near(0.0158730, 5e-8)
+
+  // The first test alone takes this many, and leaves the scaled error over its relative bound.
+  expect report.iterations <= 879
+  expect report.scaled_error > 1e-8 * 1000.0 / job.sample.matrix().at(200, 200)
 }
 
 test "a good conductor doesn't let a poor one pass unsolved" {

@@ -106,7 +106,7 @@ static void solves_odd_network(Draws &draws, bool is_large) {
     sparse_limit_threads(threads);
     try {
       sparse::Report report = sparse::solve(matrix, rhs, fixed, x, work, {.max_iterations = 40});
-      EXPECT(report.error <= report.tolerance);
+      EXPECT(report.error <= report.tolerance && report.scaled_error <= report.scaled_tolerance);
       for (sparse::Fixed given : fixed) EXPECT(have_same_bits({x[given.unknown]}, {given.value}));
       return std::pair(std::to_string(report.iterations), x);
     } catch (const sparse::Failure &failure) {

@@ -38,6 +38,20 @@ static void solves_a_sheet_held_by(double penalty) {
   }
 }
 
+static void says_which_test_is_unmet() {
+  System system(with_penalties(warm_sheet(), 1e20));
+  for (size_t work_size : system.work_sizes()) {
+    vector<double> x(system.size());
+    sparse::Failure failure = thrown_by([&] { system.solve(x, work_size, {.max_iterations = 3}); });
+    EXPECT(failure.problem.kind == sparse_Problem_out_of_iterations && x == vector<double>(system.size()));
+
+    double figure = 0, limit = 0;
+    std::sscanf(failure.what(), "max_iterations was reached: after 3 iterations the scaled error is %lf, and the "
+                                "scaled tolerance is %lf", &figure, &limit);
+    EXPECT(figure == failure.problem.out_of_iterations.scaled_error && figure > limit && limit > 0);
+  }
+}
+
 static void moves_a_bar_held_by_penalties() {
   Model model = steel_bar(60, 10);
   std::ranges::fill(model.loads, 0);
@@ -93,6 +107,7 @@ static void penalties_act_as_fixed_values(int seed) {
 int main(int argc, char **argv) {
   for (int seed = 0; seed < (argc > 1 ? std::atoi(argv[1]) : 40); seed++) penalties_act_as_fixed_values(seed);
   for (double penalty : {1e8, 1e12, 1e20, 1e30}) solves_a_sheet_held_by(penalty);
+  says_which_test_is_unmet();
   moves_a_bar_held_by_penalties();
   takes_no_longer_on_an_ordinary_sheet();
   std::puts("The stiff models were solved.");

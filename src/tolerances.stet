@@ -1,0 +1,58 @@
+// The two tests that an answer has to pass. A stiff part or a penalty has such large forces that
+// the plain error hides all the others, so the scaled error has to be small too.
+
+import ./equations { Errors }
+import ./gradients { Limits }
+import ./problem { Report }
+
+// What the options allow of one set of equations.
+pub data Tolerances {
+  // An error within this is enough by itself.
+  absolute: F64,
+  plain: F64,
+  // This is before any allowance for rounding, which depends on the answer.
+  scaled: F64,
+}
+
+pub fn Tolerances.report(self, errors: Errors, iterations: Int) -> Report {
+  Report {
+    error: errors.plain,
+    tolerance: @plain,
+    iterations,
+    scaled_error: errors.scaled,
+    scaled_tolerance: max(@scaled, errors.allowance),
+  }
+}
+
+pub fn Tolerances.are_met_in(self, report: Report) -> Bool {
+  report.error <= @absolute
+    or (report.error <= report.tolerance
+      and report.scaled_error <= report.scaled_tolerance
+      and report.scaled_tolerance.is_finite())
+}
+
+// Says when to end a round that starts from this report, with its residual scaled to length 1.
+pub fn Tolerances.limits_from(self, report: Report, max_iterations: Int) -> Limits {
+  Limits {
+    goal: goal_for(1.0, report.tolerance / report.error),
+    scaled_goal: goal_for(
+      report.scaled_error / report.error,
+      report.scaled_tolerance / report.error,
+    ),
+    absolute_goal: min(@absolute / report.error, most_left),
+    max_iterations: max_iterations - report.iterations,
+  }
+}
+
+// A round aims to leave at most this much of an error that's over its tolerance.
+const most_left = 0.25
+
+fn goal_for(error: F64, tolerance: F64) -> F64 {
+  if error <= tolerance { return tolerance }
+  min(max(tolerance, F64.epsilon() * error), most_left * error)
+}
+
+// A round aims for a quarter of one error or less, so only rounding keeps both above a half.
+pub fn has_stalled(before: Errors, after: Errors) -> Bool {
+  after.plain > before.plain / 2.0 and after.scaled > before.scaled / 2.0
+}
