@@ -338,6 +338,14 @@ test "a large loose model is solved if its loads balance, and is singular if the
   expect job.solve().iterations < 50
 }
 
+test "a large loose model is singular in the iterations that it takes when it's held" {
+  set_time_limit(120s)
+
+  var held = net_job(1), loose = Job { ..net_job(1), fixed: [] }
+  loose.options.max_iterations = held.solve().iterations
+  expect loose.problem() is :singular(_)
+}
+
 test "a large model that's indefinite is found out" {
   var job = net_job(1)
   for row in 0..job.x.size {
