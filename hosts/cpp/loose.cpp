@@ -8,29 +8,41 @@ using std::vector;
 struct Outcome {
   bool is_solved;
   int64_t iterations;  // If it's solved.
-  int64_t peak;        // If it's singular.
+  int64_t peak;        // If it's singular, as is the next.
+  vector<double> motion;
 };
 
 struct System {
   Model model;
   sparse::Matrix matrix;
+  vector<double> guess;
 
-  explicit System(Model given) : model(std::move(given)), matrix(model.entries.assemble()) {}
+  explicit System(Model given) : model(std::move(given)), matrix(model.entries.assemble()), guess(size()) {}
 
   size_t size() const { return model.loads.size(); }
   std::set<size_t> more_work() const { return {sparse::work_size(size()), sparse::best_work_size(matrix)}; }
 
   // It has to be solved, or be singular with true evidence and the guess left alone.
   Outcome solve(size_t work_size, sparse::Options options = {}) const {
-    vector<double> x(size()), work(work_size, NAN);
+    vector<double> x = guess, work(work_size, NAN);
     try {
-      return {true, sparse::solve(matrix, model.loads, model.fixed, x, work, options).iterations, -1};
+      return {true, sparse::solve(matrix, model.loads, model.fixed, x, work, options).iterations, -1, {}};
     } catch (const sparse::Failure &failure) {
       if (failure.problem.kind != sparse_Problem_singular) std::fprintf(stderr, "%s\n", failure.what());
-      EXPECT(failure.problem.kind == sparse_Problem_singular && x == vector<double>(size()));
+      EXPECT(failure.problem.kind == sparse_Problem_singular && x == guess);
       EXPECT(work[failure.problem.singular.peak] == 1);
       expect_flat(work);
-      return {false, -1, failure.problem.singular.peak};
+      work.resize(size());
+      return {false, -1, failure.problem.singular.peak, work};
+    }
+  }
+
+  bool is_solved_by_the_diagonal(sparse::Options options) const {
+    vector<double> x = guess, work(sparse_min_work_per_unknown * size());
+    try {
+      return sparse::solve(matrix, model.loads, model.fixed, x, work, options), true;
+    } catch (const sparse::Failure &) {
+      return false;
     }
   }
 
@@ -83,11 +95,99 @@ static void a_balanced_grid_is_solved_or_else_singular() {
   for (size_t work_size : slender.more_work()) slender.solve(work_size, {.relative_tolerance = 1e-10, .max_iterations = 1'000});
 }
 
-int main() {
+// The rounding of so large a correction is over the tolerance, and mustn't pass for a push.
+static void a_balanced_grid_is_solved_from_a_wild_guess() {
+  System system = balanced_grid(100, 100);
+  for (size_t at = 0; at < system.size(); at++) system.guess[at] = 1e12 * (at / (system.size() - 1.0) - 0.5);
+  for (size_t work_size : system.more_work()) EXPECT(system.solve(work_size).is_solved);
+}
+
+// A sheet, a strip, or a block that's solid or conducts heat, which is held on one side and loaded on
+// the other. It may be large and numbered at random.
+static Model draw_held(int seed) {
+  std::mt19937_64 random(seed);
+  auto between = [&](int low, int high) { return low + int(random() % (high - low + 1)); };
+  if (seed % 2) {
+    bool is_solid = seed % 4 == 1;
+    return model_of({.bricks = {between(24, 40), between(12, 20), is_solid ? 3 * between(1, 2) : 4},
+                     .is_solid = is_solid, .jitter = 0.1 * between(0, 2), .contrast = double(between(1, 10))});
+  }
+
+  bool is_large = seed % 10 == 0;
+  int height = seed % 4 ? between(4, 9) : between(40, 90), width = (is_large ? 110'000 : 6'000) / height;
+  double strength = 0.1 * between(5, 30), unevenness = between(0, 1);
+  Model model = linked_grid(width, height, [&](int, int, int) { return strength + unevenness * between(0, 99) / 33; });
+  model.loads.back() = 1;
+  return is_large ? scrambled(with_edge_fixed(model, width, 0)) : with_edge_fixed(model, width, 0);
+}
+
+// Puts a copy of a model beside it, with no link between them and none of its supports.
+static Model with_loose_copy(const Model &held, const Model &loose) {
+  int size = held.loads.size();
+  Model both("both", 2 * size, 0);
+  for (auto [model, first] : {std::pair(&held, 0), std::pair(&loose, size)}) {
+    const Entries &own = model->entries;
+    for (size_t k = 0; k < own.rows.size(); k++) both.entries.add(first + own.rows[k], first + own.columns[k], own.values[k]);
+    std::ranges::copy(model->loads, both.loads.begin() + first);
+  }
+  both.fixed = held.fixed;
+  return both;
+}
+
+// Whether it's alone, or beside a part that's fixed or held by penalties, a loaded loose part is named
+// in about the iterations that it takes when it's held. A renumbered matrix can add two rounds.
+static void a_pushed_part_is_singular_at_once(int seed) {
+  Model loose = draw_held(seed), held = loose;
+  System reference(held);
+  loose.fixed.clear();
+  double stiffness = std::ranges::max(reference.matrix.values);
+  for (sparse::Fixed &given : held.fixed) given.value = 300 / stiffness;
+
+  int company = seed % 3;
+  System system(company == 0 ? loose : with_loose_copy(company == 1 ? held : with_penalties(held, 1e20 * stiffness), loose));
+  for (size_t work_size : system.more_work()) {
+    int64_t times = (company == 2 ? 4 : 2) + (work_size > sparse::work_size(system.size()) ? 2 : 0);
+    int64_t limit = times * reference.solve(sparse::work_size(reference.size())).iterations;
+    Outcome limited = system.solve(work_size, {.max_iterations = limit});
+    EXPECT(limited.peak >= int64_t(system.size() - loose.loads.size()));
+
+    // Had it gone on with the diagonal alone, that would have found other evidence.
+    EXPECT(system.solve(work_size).motion == limited.motion);
+  }
+}
+
+// A loose model's loads balance, or miss by less than the tolerance, and there may be a guess. If
+// the diagonal alone solves it, more work does too. With fewer iterations it may be singular instead.
+static void balanced_loads_are_solved(int seed) {
+  System system(draw_held(seed));
+  sparse::Options options{.relative_tolerance = std::pow(10, -6 - seed / 2 % 6)};
+  vector<double> answer(system.size());
+  for (size_t at = 0; at < answer.size(); at++) answer[at] = std::sin(1e-3 * at);
+  std::ranges::copy(product(system.matrix, answer), system.model.loads.begin());
+  system.model.loads[0] += seed % 3 * options.relative_tolerance * std::ranges::max(system.model.loads);
+  system.model.fixed.clear();
+  for (size_t at = 0; at < answer.size(); at++) system.guess[at] = seed % 7 / 4 * std::cos(at);
+
+  if (!system.is_solved_by_the_diagonal(options)) return;
+  for (size_t work_size : system.more_work()) {
+    EXPECT(system.solve(work_size, options).is_solved);
+    system.solve(work_size, {.relative_tolerance = options.relative_tolerance, .max_iterations = 1'000});
+  }
+}
+
+// `sh test/loose.sh COUNT` draws that many models.
+int main(int argc, char **argv) {
+  for (int seed = 0; seed < (argc > 1 ? std::atoi(argv[1]) : 30); seed++) {
+    if (argc > 1) std::fprintf(stderr, "seed %d\n", seed);
+    a_pushed_part_is_singular_at_once(seed);
+    if (seed % 10 != 0) balanced_loads_are_solved(seed);  // The diagonal alone is too slow on the largest.
+  }
+
   a_loose_grid_is_singular(20'000, 5);
   a_loose_grid_is_singular(1'000, 1'000);
   a_loose_half_is_named_if_it_has_a_load();
   a_loose_panel_is_singular();
   a_balanced_grid_is_solved_or_else_singular();
+  a_balanced_grid_is_solved_from_a_wild_guess();
   std::puts("The loose models were solved or explained.");
 }
