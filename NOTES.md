@@ -1,17 +1,7 @@
 # Notes
 
 ## Open questions about the spec
-- **May a solid whose nodes' unknowns are side by side be slower with more work?** It has to keep its
-  speed, and also to take at most a quarter longer than with the least work. Those clash where levels
-  don't pay, as in a solid of a few thousand unknowns or one with a heavy diagonal, which can take
-  twice as long. Decided that it keeps its levels, since the matrix doesn't show where they'll pay.
-- **Should a large loose model be called `singular` as soon as the levels show it?** A strip of 20,000
-  by 5 nodes is solved in 23 iterations. With nothing fixed it runs out of iterations, whether or not
-  its loads balance, since the diagonal alone has to confirm the evidence. Reporting it at once would
-  explain the failure, but would refuse some loose, balanced models that are solved today.
-- **May `best_work_size` be slower than `work_size`?** With islands of a material that's 1e5 to 1e9
-  times stronger, it took up to 15 times the iterations, each at about half the cost. An unrounded
-  renumbered matrix would take away part of that, but needs a larger `work`, so it's left as it is.
+None.
 
 ## What must always hold
 1. Each assembled row lists its columns in increasing order, once each.
@@ -20,12 +10,13 @@
    absolute tolerance or passes both tests: of the error, and of the scaled error.
 4. My fixed unknowns come back with exactly the values that I gave.
 5. A failed solve leaves my starting guess as it was.
-6. If I'm told that my matrix is unsuitable, the evidence is true and I can check it myself.
+6. If I'm told that my matrix is unsuitable, the evidence is true and I can check it myself. A solve
+   that has met such evidence is either solved or gives it to me.
 7. The memory is mine: however large the system, the library works in my arrays and keeps no copy.
 8. A solve gives the same bits on any number of threads.
 
 ## Other rules that a user would notice
-The owner has settled these six readings of the spec:
+The owner has settled these eight readings of the spec:
 - A matrix is suitable if it's symmetric and positive definite once the fixed unknowns are left out,
   with both triangles given.
 - The "remaining error" is the Euclidean length of `b - A x` over the free unknowns.
@@ -36,6 +27,10 @@ The owner has settled these six readings of the spec:
   one, and `work_size` doesn't.
 - Threads don't count as memory under rule 7. A large call starts helpers, which have their own stacks
   and some 50 KB of bookkeeping. The caller can limit it to one thread.
+- A solid whose nodes' unknowns are side by side keeps its levels, even where they don't pay. One of a
+  few thousand unknowns, or with a heavy diagonal, can take twice as long as with the least work.
+- `best_work_size` may be slower than `work_size` on very unequal materials. With islands that are 1e5
+  to 1e9 times stronger, it has taken 15 times the iterations.
 
 The rest:
 - Rows and columns count from 0 and are 32-bit. The number of entries isn't limited to 32 bits.
@@ -67,9 +62,10 @@ The rest:
 - `best_work_size` doesn't look for such a solid, so it may ask for room that `solve` doesn't use.
 - A renumbered matrix is given up for the caller's own, with levels, if it breaks down, stalls or
   hasn't met the tolerance in two rounds of improvement.
-- `indefinite`, `singular` and an overflow in the iteration are only reported once the diagonal alone
-  has met them too, so they take as long as without coarser levels. All attempts count toward
-  `max_iterations`.
+- README.md's rule for a push decides when `indefinite` is reported too. Evidence that the diagonal
+  alone meets is reported at once, and any that a renumbered matrix meets only if the solve fails.
+- An overflow in the iteration is only reported once the diagonal alone has met it too. All attempts
+  count toward `max_iterations`.
 - Each row's error is exact but for one rounding, except that a product under 1e-291 may be off by
   the smallest double. So if every force is under 5e-324, as with stiffnesses and fixed values of
   1e-200, there seems to be no load, and the free unknowns come back as 0.

@@ -80,9 +80,18 @@ A `sparse::Failure` has a sentence in `what()`, and the facts in `problem`:
 | `stalled` | Rounding keeps an error above its tolerance | The same |
 | `overflowed` | A number was too large for a double | |
 
-A matrix is only called `indefinite` or `singular` once the diagonal alone has shown it. On a large or
-slender model that can take more than `max_iterations`, so after `out_of_iterations`, check that
-every part is held.
+**A missing support** is reported as `singular` in about the iterations that the held model takes, or
+two or three times that if the matrix is renumbered. But a loose model whose loads balance, as in
+solving for pressure, can be solved, so `solve` follows one rule when its levels meet a motion that
+nothing resists. The *push* is the part of the error that's along that motion. **It stops at once if
+the push alone would fail one of the two tests, and is over 1e-10 of the error that it started from.**
+Otherwise it goes on with the diagonal alone, and if that fails in any way, you get the evidence.
+
+That rule has limits. A smaller push is taken for balance, so it can use up `max_iterations` before
+it's called `singular`. So can a slender model that does balance, if the diagonal alone is too slow for
+it. And loads that miss balance by less than the tolerance, but by over about a thousandth of it, may
+be solved or `singular`. Fixing one unknown of each loose part avoids all three. Without levels, as with
+the least work, a large loose model can run out of iterations before it meets any evidence.
 
 The other kinds name a bad argument, and the generated sparse.h lists them. If an array that a call
 writes overlaps another argument, it throws `std::logic_error` and does nothing.

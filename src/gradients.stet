@@ -20,8 +20,12 @@ pub type Ending =
   | reached_goal
   | out_of_iterations
   // The matrix seems not to curve upward along `direction`.
-  | no_curvature
+  | no_curvature(Push)
   | overflowed
+
+// The part of the residual that's along a direction. If nothing resists that direction, then no
+// correction can take this much away, from the residual or from its scaled form.
+pub data Push { plain: F64, scaled: F64 }
 
 pub data Run { ending: Ending, iterations: Int }
 
@@ -100,7 +104,17 @@ fn iterate<width>(
     curvature = multiply<width>(rows, inverse_diagonal, direction, edit product)
     if not curvature.is_finite() { return Run { ending: :overflowed, iterations: done + 1 } }
 
-    if curvature <= flat_curvature { return Run { ending: :no_curvature, iterations: done + 1 } }
+    if curvature <= flat_curvature {
+      // For the direction v, v' r is `weighted`. The scaled push is over the mean diagonal along v,
+      // which is v' D v / v' v.
+      length = vectors.length(direction)
+      push = Push {
+        plain: weighted / length,
+        scaled: weighted / flat_curvature * clear_flatness * length,
+      }
+
+      return Run { ending: :no_curvature(push), iterations: done + 1 }
+    }
 
     (step, last_weighted) = (weighted / curvature, weighted)
     squares = update_residual(step, product, inverse_diagonal, edit residual)

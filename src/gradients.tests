@@ -42,7 +42,14 @@ test "a run says why it ended early" {
   expect run_on(chain(3, grounding: 1.0), [1.0, 0.0, 0.0], max_iterations: 2).run
     == Run { ending: :out_of_iterations, iterations: 2 }
 
-  expect run_on(dense([[1.0, 2.0], [2.0, 1.0]]), [1.0, -1.0]).run.ending == :no_curvature
-  expect run_on(chain(3), [1.0, 0.0, 0.0]).run.ending == :no_curvature
+  expect run_on(dense([[1.0, 2.0], [2.0, 1.0]]), [1.0, -1.0]).run.ending is :no_curvature(_)
+  expect run_on(chain(3), [1.0, 0.0, 0.0]).run.ending is :no_curvature(_)
   expect run_on(dense([[1e-300]]), [1e300]).run.ending == :overflowed
+}
+
+test "a push is the part of the loads that's along the flat direction" {
+  // The direction is all ones, and the mean diagonal is 4 / 3.
+  :no_curvature(push) = run_on(chain(3), [3.0, 0.0, -1.0]).run.ending else panic("it's loose")
+  expect push.plain.is_near(2.0 / F64(3).sqrt(), 1e-12)
+  expect push.scaled.is_near(0.75 * push.plain, 1e-12)
 }

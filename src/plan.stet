@@ -83,8 +83,8 @@ pub fn Plan.is_renumbered(self) -> Bool { @renumbered is not none }
 
 pub fn Plan.is_plain(self) -> Bool { @renumbered is none and @hierarchy.levels().is_empty() }
 
-// Does what `gradients.run` does, in the caller's numbering, and spoils `residual`. The direction
-// that it leaves in `scratch` is only of use if the plan is plain.
+// Does what `gradients.run` does, in the caller's numbering, and spoils `residual`. It only
+// leaves a direction in `scratch` if that had no curvature.
 pub fn Plan.run(
   self,
   matrix: Matrix,
@@ -142,5 +142,9 @@ pub fn Plan.run(
   })
 
   renumbered.to_old(memory, edit scratch[..size], edit residual)
+  if run.ending is :no_curvature(_) {
+    renumbered.to_old(memory, edit scratch[size..2 * size], edit residual)
+  }
+
   run
 }

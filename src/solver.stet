@@ -96,6 +96,7 @@ export fn solve(equations: Equations, options: Options, edit x: [F64], edit work
     scratch: edit work[3 * size..6 * size],
   )
 
+  var suspects: Size = 0
   report = improve(
     equations,
     options,
@@ -105,7 +106,14 @@ export fn solve(equations: Equations, options: Options, edit x: [F64], edit work
     residual: edit work[2 * size..3 * size],
     scratch: edit work[3 * size..6 * size],
     memory: edit work[6 * size..],
-  )
+    edit suspects,
+  ) catch problem {
+    if problem is :indefinite(_) | :singular(_) { fail problem }
+
+    // Evidence that the solve met on its way explains more than how it ended.
+    fail find_evidence(equations, suspects, edit work[size..][5 * size..], edit work[..size])
+      else problem
+  }
 
   x.copy_from(work[..size])
   report
@@ -248,7 +256,9 @@ fn prepare(
 // rounding outweighs the model's weakest links, and each further round would gain little.
 const max_renumbered_rounds = 2
 
-// Corrects `attempt` in rounds, until its measured errors are within the tolerances.
+// Corrects `attempt` in rounds, until its measured errors are within the tolerances. If it goes on
+// past directions that seem to have no curvature, it keeps them at the start of `memory`, and
+// counts them in `suspects`.
 fn improve(
   equations: Equations,
   options: Options,
@@ -258,6 +268,7 @@ fn improve(
   edit residual: [F64],
   edit scratch: [F64],
   edit memory: [F64],
+  edit suspects: Size,
 ) -> Report fails Problem {
   require options.max_iterations >= 0
   proved require has_fixed_values(attempt, equations.fixed), equations.are_sound(attempt.size)
@@ -293,7 +304,7 @@ fn improve(
         equations.matrix,
         inverse_diagonal,
         may_renumber: rounds == 0,
-        edit memory,
+        edit memory[suspects * size..],
         edit scratch,
       )
     }
@@ -306,16 +317,38 @@ fn improve(
       start.tolerances.limits_from(report, max_iterations),
       edit residual,
       edit scratch,
-      edit memory,
+      edit memory[suspects * size..],
     )
     (rounds, iterations) = (rounds + 1, iterations + run.iterations)
 
-    // A renumbered matrix may be indefinite where the caller's isn't. Levels could magnify mere
-    // rounding in a model that's loose but balanced, or overflow where the matrix doesn't. So the
-    // round is tried again without the one, and then the other, before anything is concluded.
-    if run.ending is :overflowed | :no_curvature and not plan.is_plain() {
+    // Levels magnify mere rounding in a model that's loose but balanced, which the diagonal alone
+    // may still solve. A renumbered matrix is rounded, so a push along it is no guide to that.
+    is_hopeless = run.ending is :no_curvature(push)
+      and (plan.is_plain()
+        or (not plan.is_renumbered() and start.tolerances.rule_out(push, report)))
+    if is_hopeless
+        and find_evidence(equations, 1, edit scratch[size..2 * size], edit attempt)
+          is some(verdict) {
+      fail verdict
+    }
+
+    // A renumbered matrix may be indefinite where the caller's isn't, and levels may overflow where
+    // the matrix doesn't. So the round is tried again without the one, and then the other.
+    if run.ending is :overflowed | :no_curvature(_) and not plan.is_plain() {
+      if run.ending is :no_curvature(_) {
+        // The plan that's given up took more memory than this.
+        memory.chunk(suspects, size).copy_from(scratch[size..2 * size])
+        suspects += 1
+      }
+
       plan = if plan.is_renumbered() {
-        Plan(equations.matrix, inverse_diagonal, may_renumber: false, edit memory, edit scratch)
+        Plan(
+          equations.matrix,
+          inverse_diagonal,
+          may_renumber: false,
+          edit memory[suspects * size..],
+          edit scratch,
+        )
       } else {
         Plan.plain(plan.width)
       }
@@ -325,20 +358,38 @@ fn improve(
     }
 
     if run.ending is :overflowed { fail :overflowed }
-    if run.ending is :no_curvature
-        and suitability.judge_direction(equations, edit scratch[size..2 * size]) is some(verdict) {
-      // This is the start of `work`, where the caller will look.
-      attempt.copy_from(scratch[size..2 * size])
-
-      // Saying this makes the proof quick.
-      prove identical(attempt, scratch[size..2 * size])
-        and suitability.is_shown_by(verdict, equations, attempt)
-      fail verdict
-    }
 
     vectors.add(report.error, scratch[..size], edit attempt)
     impose(equations.fixed, edit attempt)
     corrected = equations.measure(attempt, edit residual, edit scratch)
     (errors, is_stalled) = (corrected, has_stalled(errors, corrected))
   }
+}
+
+// Judges the first `count` directions. If one shows that the matrix is unsuitable, it's copied to
+// `evidence`, which is the start of `work`, where the caller will look.
+fn find_evidence(
+  equations: Equations,
+  count: Size,
+  edit directions: [F64],
+  edit evidence: [F64],
+) -> Problem? {
+  proved require equations.are_sound(evidence.size)
+  claim if result is none { identical(evidence, old evidence) }
+  claim if result is some(verdict) {
+    verdict is :indefinite(_) | :singular(_)
+      and suitability.is_shown_by(verdict, equations, evidence)
+  }
+
+  for k in 0..count {
+    edit direction = directions.chunk(k, evidence.size)
+    verdict = suitability.judge_direction(equations, edit direction) else continue
+    evidence.copy_from(direction)
+
+    // Saying this makes the proof quick.
+    prove identical(evidence, direction) and suitability.is_shown_by(verdict, equations, evidence)
+    return verdict
+  }
+
+  none
 }

@@ -346,8 +346,23 @@ test "a large loose model is singular in the iterations that it takes when it's 
   expect loose.problem() is :singular(_)
 }
 
+test "evidence that a solve went on past is given if it runs out of iterations" {
+  set_time_limit(120s)
+
+  // The loads miss balance by less than the tolerance, which the levels magnify.
+  var job = Job { ..net_job(1), fixed: [], rhs: List.filled(33 * 33, 0.0) }
+  (job.rhs[0], job.rhs[33 * 33 - 1]) = (-1.0, 1.0 + 1e-7)
+  job.options.max_iterations = 60
+  expect job.problem() is :singular(_)
+  expect job.work[..job.x.size].all(motion => motion.is_near(1.0, 1e-4))
+
+  job.options.max_iterations = default_max_iterations
+  expect job.solve().iterations > 60
+}
+
 test "a large model that's indefinite is found out" {
   var job = net_job(1)
+  job.options.max_iterations = each(3, default_max_iterations)
   for row in 0..job.x.size {
     for k in job.sample.row_starts[row]..job.sample.row_starts[row + 1] {
       if job.sample.columns[k] == row { job.sample.values[k] -= 0.1 }

@@ -2,7 +2,7 @@
 // the plain error hides all the others, so the scaled error has to be small too.
 
 import ./equations { Errors }
-import ./gradients { Limits }
+import ./gradients { Limits, Push }
 import ./problem { Report }
 
 // What the options allow of one set of equations.
@@ -50,6 +50,17 @@ const most_left = 0.25
 fn goal_for(error: F64, tolerance: F64) -> F64 {
   if error <= tolerance { return tolerance }
   min(max(tolerance, F64.epsilon() * error), most_left * error)
+}
+
+// A push that's less than this much of a round's starting error could be that round's own rounding.
+const min_push = 1e-10
+
+// Returns whether the loads clearly don't balance: the push that a round met, starting from this
+// report, is enough by itself to fail one of the tests.
+pub fn Tolerances.rule_out(self, push: Push, report: Report) -> Bool {
+  (plain, scaled) = (push.plain * report.error, push.scaled * report.error)
+  plain > max(report.tolerance, min_push * report.error)
+    or (plain > @absolute and scaled > max(report.scaled_tolerance, min_push * report.scaled_error))
 }
 
 // A round aims for a quarter of one error or less, so only rounding keeps both above a half.
