@@ -94,6 +94,10 @@ spec fn last_fixed_value(fixed: [Fixed], unknown: Int, otherwise: F64) -> F64 {
 // Gives each fixed unknown its value. One may be listed twice, as where two edges of a mesh meet,
 // but not with different values.
 pub fn impose(fixed: [Fixed], edit x: [F64]) fails Problem {
+  claim if fails problem {
+    problem is :fixed_outside(_) | :fixed_not_finite(_) | :fixed_twice(_)
+  }
+
   claim if succeeds { has_fixed_values(x, fixed) }
   claim if succeeds {
     every row in 0..x.size {
@@ -185,6 +189,10 @@ fn Equations.measure_into(
 
   blocks = Blocks.of(x.size)
   parallel.each_index(blocks.count, k => {
+    invariant every row in 0..min(k * blocks.size, x.size) {
+      @is_measured(row, x, residual[row], scaled[row], allowances[row])
+    }
+
     @measure_block(
       k * blocks.size,
       x,
@@ -194,23 +202,38 @@ fn Equations.measure_into(
     )
   })
 
-  for given in @fixed {
+  for position, given in @fixed {
+    invariant every row in 0..x.size {
+      if @fixed[..position].any(each => each.unknown == row) {
+        identical((residual[row], scaled[row], allowances[row]), (0.0, 0.0, 0.0))
+      } else {
+        @is_measured(row, x, residual[row], scaled[row], allowances[row])
+      }
+    }
+
     (residual[given.unknown], scaled[given.unknown], allowances[given.unknown]) = (0.0, 0.0, 0.0)
   }
 
-  // A length takes one thread, so large vectors are measured side by side.
-  var lengths = [0.0; 3]
-  lengths.parallel_chunks(if blocks.count > 1 { 1 } else { 3 }, (first, edit share) => {
-    for at, edit length in share {
-      length = match first + at {
-        0 => vectors.length(residual)
-        1 => vectors.length(scaled)
-        else => vectors.length(allowances)
-      }
-    }
-  })
+  prove identical(residual, @residual_of(x))
+  prove identical(scaled, @scaled_residual_of(x))
+  prove identical(allowances, @allowances_of(x))
 
+  lengths = vectors.three_lengths(residual, scaled, allowances)
   Errors { plain: lengths[0], scaled: lengths[1], allowance: lengths[2] }
+}
+
+spec fn Equations.is_measured(
+  self,
+  row: Int,
+  x: [F64],
+  error: F64,
+  scaled: F64,
+  allowance: F64,
+) -> Bool {
+  diagonal = @matrix.coefficient(row, row)
+  identical(error, @row_error(row, x))
+    and identical(scaled, @row_error(row, x) / diagonal)
+    and identical(allowance, @row_allowance(row, x) / diagonal)
 }
 
 fn Equations.measure_block(
@@ -224,6 +247,9 @@ fn Equations.measure_block(
   proved require scaled.size == residual.size, allowances.size == residual.size
   proved require first + residual.size <= x.size, @are_sound(x.size)
   claim never panics
+  claim every at in 0..residual.size {
+    @is_measured(first + at, x, residual[at], scaled[at], allowances[at])
+  }
 
   for at in 0..residual.size {
     row = first + at

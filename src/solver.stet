@@ -145,7 +145,7 @@ spec fn falls_short(
   is_report_on(attempt, report, equations, options)
     and report.error.is_finite()
     and report.error > options.absolute_tolerance
-    and (report.error > report.tolerance or report.scaled_error > report.scaled_tolerance)
+    and not (report.error <= report.tolerance and report.scaled_error <= report.scaled_tolerance)
 }
 
 // `x` has the fixed values, and each figure is what the equations and the options make it.

@@ -1,6 +1,7 @@
 // Adds and measures vectors whose items may be of any magnitude.
 
 import math
+import parallel
 import cpu/simd
 import ./blocks { Blocks }
 
@@ -65,6 +66,28 @@ pub fn length(items: [F64]) -> F64 {
   scale = largest(items)
   if scale == 0.0 or not scale.is_finite() { return scale }
   scale * math.sum_of(items, item => (item / scale) * (item / scale)).sqrt()
+}
+
+// Returns each one's length. A length takes one thread, so long vectors are measured side by side.
+pub fn three_lengths(first: [F64], second: [F64], third: [F64]) -> [F64; 3] {
+  claim identical(result, [length(first), length(second), length(third)])
+
+  if Blocks.of(first.size).count <= 1 { return [length(first), length(second), length(third)] }
+
+  var lengths = [0.0; 3]
+  parallel.each_index(3, k => {
+    invariant k <= 0 or identical(lengths[0], length(first))
+    invariant k <= 1 or identical(lengths[1], length(second))
+    invariant k <= 2 or identical(lengths[2], length(third))
+
+    lengths[k] = match k {
+      0 => length(first)
+      1 => length(second)
+      else => length(third)
+    }
+  })
+
+  lengths
 }
 
 expect length([]) == 0.0
