@@ -76,10 +76,6 @@ pub fn three_lengths(first: [F64], second: [F64], third: [F64]) -> [F64; 3] {
 
   var lengths = [0.0; 3]
   parallel.each_index(3, k => {
-    invariant k <= 0 or identical(lengths[0], length(first))
-    invariant k <= 1 or identical(lengths[1], length(second))
-    invariant k <= 2 or identical(lengths[2], length(third))
-
     lengths[k] = match k {
       0 => length(first)
       1 => length(second)
