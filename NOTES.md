@@ -1,7 +1,11 @@
 # Notes
 
 ## Open questions about the spec
-None.
+- **May a loose model be `singular` if its loads miss balance by less than the tolerance?** The
+  iteration can pass the first test and then break down before it passes the second. That was so for 13
+  of some 2,100 drawn models that the first test alone would have let through, mostly of very unequal
+  materials or with a miss of a third of the tolerance. Decided that rule 3 comes first, so they get
+  the evidence. Taking the miss off the loads before another try might solve them.
 
 ## What must always hold
 1. Each assembled row lists its columns in increasing order, once each.

@@ -37,7 +37,8 @@ out/springs
 hosts/cpp/sparse.hpp is the interface, and hosts/cpp/plate.cpp is a fuller caller, which draws the
 temperatures in a heated plate. `sh test/hosts.sh` builds and runs it, the C++ tests and the bench.
 test/more_work.sh compares sizes of `work` on meshes in many numberings, and slow/more_work.sh does so
-on large ones. test/contrast.sh compares them on very unequal materials.
+on large ones. test/contrast.sh compares them on very unequal materials. test/stiff.sh tries penalties,
+and test/loose.sh tries missing supports.
 
 ## Solving
 Give both triangles of the matrix. `x` holds your starting guess, and then the solution. The matrix
@@ -58,12 +59,14 @@ The report has `error` and `scaled_error`, and the most that they may be in `tol
 **Penalties work.** You may impose a value by a huge diagonal and load, and the second test keeps the
 other unknowns from passing unsolved, as it does beside a stiff part. Listing the value in `fixed` is
 still better: it's then exact, and with levels can take a third of the iterations. A penalty of over
-about 1e100 times the other coefficients may stall.
+about 1e150 times the other coefficients may stall.
 
 **The tests can't promise that `x` is close to the true solution.** They bound errors in the equations:
-- In an ill-conditioned system, `x` can be much further off than the tolerance. A stiff part that's
-  held only by soft ones, or unknowns that are tied to each other by a penalty, can be out of place as
-  a whole, since a force that would move them is divided by their large diagonals.
+- In an ill-conditioned system, `x` can be much further off than the tolerance.
+- A stiff part that's held only by soft ones, or two unknowns tied together by a penalty, can be out of
+  place as a whole. The second test hardly sees that, since it divides by their large diagonals. The
+  first does, and may stall on it, unless a penalty elsewhere has widened it. **So in such a model,
+  list known values in `fixed`.**
 - Each is one length over the whole model, so unknowns that are far smaller than the others, as in
   other units, may have few correct digits.
 - An `absolute_tolerance` that's as wide as a penalty's rounding can let the rest pass unsolved.
@@ -89,9 +92,9 @@ Otherwise it goes on with the diagonal alone, and if that fails in any way, you 
 
 That rule has limits. A smaller push is taken for balance, so it can use up `max_iterations` before
 it's called `singular`. So can a slender model that does balance, if the diagonal alone is too slow for
-it. And loads that miss balance by less than the tolerance, but by over about a thousandth of it, may
-be solved or `singular`. Fixing one unknown of each loose part avoids all three. Without levels, as with
-the least work, a large loose model can run out of iterations before it meets any evidence.
+it. And loads that miss balance by less than the tolerance, if only by rounding, may be solved or
+`singular`. Fixing one unknown of each loose part avoids all three. Without levels, as with the least
+work, a large loose model can run out of iterations before it meets any evidence.
 
 The other kinds name a bad argument, and the generated sparse.h lists them. If an array that a call
 writes overlaps another argument, it throws `std::logic_error` and does nothing.
@@ -162,9 +165,10 @@ lemmas are in src/proofs/.
 
 **A solve that succeeds**
 - Your matrix had well-formed rows and finite values. `best_work_size` accepts exactly those matrices.
-- The reported error is recomputed from your matrix and the `x` that you get, and is within the
-  tolerance that your options ask for. The arithmetic for one row's error, and for the length, is only
-  tested. Both are rounded, so the true error may differ in its last digits, and a force that's too
+- The reported error and scaled error are recomputed from your matrix and the `x` that you get, and
+  the tolerances are those that your options ask for. The error is within your absolute tolerance, or
+  both tests are passed. The arithmetic for one row's error and terms, and for a length, is only
+  tested. All are rounded, so the true figures may differ in their last digits, and a force that's too
   small for a double (under 5e-324) counts as none.
 - Each fixed unknown has the very bits of the last value that you gave it, so -0 stays -0.
 - Among the free unknowns, the diagonal is positive, and each coefficient was compared with its mirror
@@ -180,11 +184,12 @@ lemmas are in src/proofs/.
   Its curvature is the one reported, which is below -32 epsilons or within 32 epsilons of 0. The
   arithmetic for the curvature is only tested.
 - With `stalled` and `out_of_iterations`, the attempt in `work` has your fixed values and the reported
-  error, which is over your tolerance. The count of iterations is at your limit for the second, and
-  under it for the first. That rounding is the cause of a stall is only tested.
+  figures. Its error is over your absolute tolerance, and it fails one of the two tests. The count of
+  iterations is at your limit for the second, and under it for the first. That rounding is the cause
+  of a stall is only tested.
 
 **No input causes a panic** in `explain`, `best_work_size`, the checks of the entries, the matrix, the
-fixed unknowns and symmetry, measuring the error, judging a direction, or recognizing a solid. For the
+fixed unknowns and symmetry, measuring the errors, judging a direction, or recognizing a solid. For the
 rest of assembly, and for the iteration, its coarser levels and renumbering, that's only tested, as by
 test/odd.sh. Their indexes and sums are checked at run time, and a panic throws
 `std::logic_error`. It isn't proved that a call ends.
@@ -194,6 +199,8 @@ both piece by piece and in the answers and evidence of whole solves (src/outcome
 
 **Also only tested:** that suitable systems do get solved, as dense elimination solves them, and to the
 same answer within the tolerance with any size of `work`; which matrices gain from more work, and that
-other solids lose nothing by it; that `best_work_size` solves what `work_size` does; that indefinite
-and singular matrices are noticed; `overflowed`, and the details of a problem with an argument; the
+other solids lose nothing by it; that `best_work_size` solves what `work_size` does; that penalties
+give the answer that fixed unknowns do; that indefinite and singular matrices are noticed, how soon,
+that evidence once met isn't lost, and that balanced loads are solved;
+`overflowed`, and the details of a problem with an argument; the
 same bits on any number of threads; the use of memory and stack; and the C++ header.

@@ -62,7 +62,7 @@ export fn solve(equations: Equations, options: Options, edit x: [F64], edit work
     result.error <= result.tolerance and result.tolerance.is_finite()
   }
 
-  // However stiff one part of the model is, it doesn't let the others pass unsolved.
+  // This is the second test, in which a stiff part's large forces don't hide the other errors.
   claim if succeeds {
     result.error <= options.absolute_tolerance
       or (result.scaled_error <= result.scaled_tolerance and result.scaled_tolerance.is_finite())
