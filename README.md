@@ -201,6 +201,6 @@ both piece by piece and in the answers and evidence of whole solves (src/outcome
 same answer within the tolerance with any size of `work`; which matrices gain from more work, and that
 other solids lose nothing by it; that `best_work_size` solves what `work_size` does; that penalties
 give the answer that fixed unknowns do; that indefinite and singular matrices are noticed, how soon,
-that evidence once met isn't lost, and that balanced loads are solved;
-`overflowed`, and the details of a problem with an argument; the
-same bits on any number of threads; the use of memory and stack; and the C++ header.
+that evidence once met isn't lost, and that balanced loads are solved; `overflowed`, and the details of
+a problem with an argument; the same bits on any number of threads; the use of memory and stack; and
+the C++ header.

@@ -102,6 +102,21 @@ static void a_balanced_grid_is_solved_from_a_wild_guess() {
   for (size_t work_size : system.more_work()) EXPECT(system.solve(work_size).is_solved);
 }
 
+// The renumbered matrix meets this evidence in its own order, on the only iteration that's allowed.
+static void evidence_from_a_renumbered_matrix_is_kept() {
+  Model model = with_edge_fixed(linked_grid(330, 310), 330, 0);
+  for (int node = 0; node < 330 * 310; node++) model.entries.add(node, node, -1e-3), model.loads[node] = 1;
+  System system(scrambled(model));
+  vector<double> x(system.size()), work(sparse::best_work_size(system.matrix), NAN);
+  EXPECT(work.size() > sparse::work_size(x.size()));
+
+  sparse::Failure failure = thrown_by(
+      [&] { sparse::solve(system.matrix, system.model.loads, system.model.fixed, x, work, {.max_iterations = 1}); });
+  vector<long double> forces = product(system.matrix, work);
+  EXPECT(failure.problem.kind == sparse_Problem_indefinite);
+  EXPECT(std::inner_product(forces.begin(), forces.end(), work.begin(), 0.0L) < 0);
+}
+
 // A sheet, a strip, or a block that's solid or conducts heat, which is held on one side and loaded on
 // the other. It may be large and numbered at random.
 static Model draw_held(int seed) {
@@ -189,5 +204,6 @@ int main(int argc, char **argv) {
   a_loose_panel_is_singular();
   a_balanced_grid_is_solved_or_else_singular();
   a_balanced_grid_is_solved_from_a_wild_guess();
+  evidence_from_a_renumbered_matrix_is_kept();
   std::puts("The loose models were solved or explained.");
 }
