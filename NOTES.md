@@ -1,40 +1,45 @@
 # Notes
 
 ## Open questions about the spec
-- **May a loose model be `singular` if its loads miss balance by less than the tolerance?** The
-  iteration can pass the first test and then break down before it passes the second. That was so for 13
-  of some 2,100 drawn models that the first test alone would have let through, mostly of very unequal
-  materials or with a miss of a third of the tolerance. Decided that rule 3 comes first, so they get
-  the evidence. Taking the miss off the loads before another try might solve them.
+- **What does a leader that's named twice in a tie add to its diagonal?** Decided that "counts twice"
+  holds there too: each mention adds its own weight squared, and likewise for the terms. Adding the
+  weights first would give the same equations, but another scaled error.
+- **Which diagonal does a curvature use when there are ties?** Decided on the free unknowns' diagonals,
+  with their followers' added in, as in the two tests. The matrix's own can be 0 all along a motion that
+  the ties allow. The two agree if each tie has one leader.
 
 ## What must always hold
 1. Each assembled row lists its columns in increasing order, once each.
 2. No entry is lost or counted twice: each coefficient is the sum of the entries given for it.
-3. I'm told "solved" only if the answer that I get, checked afresh against my matrix, is within my
-   absolute tolerance or passes both tests: of the error, and of the scaled error.
+3. I'm told "solved" only if the answer that I get, checked afresh against my matrix and ties, is
+   within my absolute tolerance or passes both tests: of the error, and of the scaled error.
 4. My fixed unknowns come back with exactly the values that I gave.
 5. A failed solve leaves my starting guess as it was.
-6. If I'm told that my matrix is unsuitable, the evidence is true and I can check it myself. A solve
-   that has met such evidence is either solved or gives it to me.
+6. If I'm told that my matrix is unsuitable, the evidence is true of it and my ties, and I can check
+   it myself. A solve that has met such evidence is either solved or gives it to me.
 7. The memory is mine: however large the system, the library works in my arrays and keeps no copy.
 8. A solve gives the same bits on any number of threads.
+9. Each follower comes back as exactly what its tie gives from the leaders that come back with it,
+   rounded once.
 
 ## Other rules that a user would notice
-The owner has settled these eight readings of the spec:
-- A matrix is suitable if it's symmetric and positive definite once the fixed unknowns are left out,
-  with both triangles given.
-- The "remaining error" is the Euclidean length of `b - A x` over the free unknowns.
+The owner has settled these nine readings of the spec:
+- A matrix is suitable if it's symmetric and positive definite for the motions that the fixed
+  unknowns and the ties allow, with both triangles given.
+- The "remaining error" is the Euclidean length of `b - A x` over the free unknowns, once each
+  follower's item has passed to its leaders.
 - Fixing an unknown doesn't change the matrix, so one matrix serves many load cases, and reactions can
   still be worked out from it.
 - Tuning may change a solution's last digits. Any answer within the tolerance is right.
-- A renumbered matrix in the caller's `work` isn't a copy under rule 7. `best_work_size` makes room for
-  one, and `work_size` doesn't.
+- A renumbered or rewritten matrix in the caller's `work` isn't a copy under rule 7. The best size of
+  work makes room for one, and `work_size` doesn't.
 - Threads don't count as memory under rule 7. A large call starts helpers, which have their own stacks
   and some 50 KB of bookkeeping. The caller can limit it to one thread.
 - A solid whose nodes' unknowns are side by side keeps its levels, even where they don't pay. One of a
   few thousand unknowns, or with a heavy diagonal, can take twice as long as with the least work.
 - `best_work_size` may be slower than `work_size` on very unequal materials. With islands that are 1e5
   to 1e9 times stronger, it has taken 15 times the iterations.
+- A loose model whose loads miss balance by less than the tolerance may be `singular`.
 
 The rest:
 - Rows and columns count from 0 and are 32-bit. The number of entries isn't limited to 32 bits.
@@ -53,9 +58,9 @@ The rest:
 - Mirrored coefficients may differ by exactly what `symmetry_tolerance` allows, and by up to a few
   epsilons of that more, so that rounding doesn't condemn a matrix.
 - "Singular to within rounding" means that `|v' A v|` is at most 32 epsilons times `v' D v`, where D
-  is the diagonal.
+  is the diagonal of the free unknowns.
 - If zero for every free unknown is an exact solution, that's the answer. Otherwise a guess that's
-  already good enough by rule 3 comes back with only its fixed unknowns changed.
+  already good enough by rule 3 comes back with only its fixed unknowns and followers changed.
 - A solve has stalled when a round of improvement halves neither the error nor the scaled error.
 - If the scaled tolerance is too large for a double, the solve fails with `overflowed`, unless the
   error is within the absolute tolerance.
@@ -73,3 +78,17 @@ The rest:
 - Each row's error is exact but for one rounding, except that a product under 1e-291 may be off by
   the smallest double. So if every force is under 5e-324, as with stiffnesses and fixed values of
   1e-200, there seems to be no load, and the free unknowns come back as 0.
+
+Of ties:
+- Of two ties for one follower, the later is named. A tie whose leader is a follower is only named if no
+  tie has another fault.
+- A tie may have no leaders, and a weight may be 0.
+- A follower's load has to be finite, even if all of its leaders are fixed.
+- `symmetry_tolerance` goes by the two rows' own diagonals, so beside a diagonal of 0, mirrored
+  coefficients have to be equal.
+- A negative diagonal is named before one that's 0, since a follower's can spoil its leaders'.
+- The peak of a direction may be a follower.
+- A solve fails with `overflowed` if a follower's value, a product in its tie or a leader's diagonal is
+  too large for a double.
+- A leader's error is added up from its own row's and its followers' with twice a double's digits, and
+  then rounded.
