@@ -195,3 +195,63 @@ pub fn add_triple_product(edit sum: math.ExactSum, a: F64, b: F64, c: F64) {
   sum.add_product(rounded, c)
   sum.add_product(a.mul_add(b, -rounded), c)
 }
+
+// An exact sum that also keeps products which are too small for floats.
+pub type FineSum {
+  large: math.ExactSum = math.ExactSum.new(),
+  // The small products, times two to the power of `2 * magnification`.
+  small: math.ExactSum = math.ExactSum.new(),
+}
+
+// std's sum is exact for any product from this up.
+const min_large = 1e-290
+
+// Magnified by this many bits each, the factors of a small product neither overflow nor lose any.
+const magnification = 600
+
+pub fn FineSum.of(first: F64) -> FineSum {
+  var sum = FineSum {}
+  sum.large.add(first)
+  sum
+}
+
+pub fn FineSum.add_product(edit self, a: F64, b: F64) {
+  if (a * b).abs() < min_large and a != 0.0 and b != 0.0 {
+    @small.add_product(a.ldexp(magnification), b.ldexp(magnification))
+  } else {
+    @large.add_product(a, b)
+  }
+}
+
+// Returns the nearest F64 to the sum. It isn't finite if a product overflowed.
+pub fn FineSum.value(self) -> F64 {
+  var large = copy @large, small = copy @small
+
+  // Moving what floats can hold leaves about half of the smallest one, or less.
+  var rest = small.value()
+  while rest.ldexp(-2 * magnification) != 0.0 {
+    moved = rest.ldexp(-2 * magnification)
+    large.add(moved)
+    small.add(-moved.ldexp(2 * magnification))
+    rest = small.value()
+  }
+
+  nearest = large.value()
+  if rest == 0.0 or not nearest.is_finite() { return nearest }
+
+  // That can still carry the sum past the middle of two floats.
+  next = nearest.nextafter(F64.infinity().copysign(rest))
+  large.add(-nearest)
+  large.merge(copy large)
+  large.add(nearest - next)
+  small.merge(copy small)
+  small.add(large.value().ldexp(2 * magnification))
+  past_middle = small.value()
+  is_next = if past_middle == 0.0 {
+    next.bits() % 2 == 0
+  } else {
+    (past_middle > 0.0) == (rest > 0.0)
+  }
+
+  if is_next { next } else { nearest }
+}

@@ -104,3 +104,29 @@ test "an item that isn't finite never gives a finite shortfall" {
   coefficients = List.filled(size, each(0.0, 1.0))
   expect not shortfall(1.0, coefficients, List.filled_by(size, k => i32(k)), x).is_finite()
 }
+
+fn expect_nearest(first: F64, products: [(F64, F64)]) {
+  var sum = FineSum.of(first)
+  for (a, b) in products { sum.add_product(a, b) }
+  terms = products.map(((a, b)) => whole.product([a, b])) + [whole.product([first, 1.0])]
+  expect sum.value() == whole.nearest(whole.sum(terms), 2)
+}
+
+test "a fine sum is rounded once, however small its products" (seed: u32) {
+  var rng = random.new(seed)
+  for (low, high) in [(-2, 2), (-540, -533), (-530, -505), (-490, -475), (-1074, 100)] {
+    products = List.filled_by(rng.below(6), _ => {
+      (whole.drawn(edit rng, low, high), whole.drawn(edit rng, low, high))
+    })
+
+    canceling = -products.sum(((a, b)) => a * b)
+    for first in [0.0, canceling] { expect_nearest(first, products) }
+  }
+}
+
+test "a product that's too small for a float decides between two that are equally near" {
+  (unit, sign) = (F64(1).ldexp(each(-1074, -1073, -1000, -52, 900)), each(1.0, -1.0))
+  first = unit * each(0.0, 1.0, F64(1 << 52), F64((1 << 52) + 1), F64((1 << 53) - 1))
+  nudge = each(0.0, 1e-200, -1e-200)
+  expect_nearest(sign * first, [(sign * unit, 0.5), (nudge, 1e-200)])
+}
