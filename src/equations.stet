@@ -12,6 +12,10 @@ pub data Fixed { unknown: Int, value: F64 }
 
 pub data Equations { matrix: Matrix, rhs: [F64], fixed: [Fixed] }
 
+pub spec fn is_fixed(fixed: [Fixed], unknown: Int) -> Bool {
+  fixed.any(given => given.unknown == unknown)
+}
+
 // Each fixed unknown equals every value that it's given, and has the very bits of the last one. So
 // 0 won't do for -0.
 pub spec fn has_fixed_values(x: [F64], fixed: [Fixed]) -> Bool {

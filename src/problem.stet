@@ -70,6 +70,16 @@ pub type Problem =
   | stalled(Report)
   // The solution, or a number on the way to it, is too large for a float.
   | overflowed
+  // The tie at this position names an unknown that doesn't exist.
+  | tie_outside(Int)
+  // The tie at this position has a weight or a constant that's infinite or NaN.
+  | tie_not_finite(Int)
+  // The follower of the tie at this position is fixed.
+  | follower_fixed(Int)
+  // The follower of the tie at this position has an earlier tie too.
+  | follower_twice(Int)
+  // A leader of the tie at this position is a follower.
+  | leader_follows(Int)
 
 pub fn expect_size(array: Array, size: Int, needed: Int) fails Problem {
   if size != needed { fail :wrong_size(WrongSize { array, size, needed }) }
@@ -110,6 +120,11 @@ export fn explain(problem: Problem) -> Text {
     :out_of_iterations(report) => "max_iterations was reached: {describe_progress(report)}"
     :stalled(report) => "rounding prevents further improvement: {describe_progress(report)}"
     :overflowed => "a number overflowed: rescale the equations, or start from a smaller guess"
+    :tie_outside(position) => "tie {position} names an unknown that doesn't exist"
+    :tie_not_finite(position) => "tie {position} has a weight or a constant that isn't finite"
+    :follower_fixed(position) => "the follower of tie {position} is fixed"
+    :follower_twice(position) => "the follower of tie {position} has an earlier tie too"
+    :leader_follows(position) => "a leader of tie {position} is itself a follower"
   }
 }
 

@@ -49,3 +49,9 @@ expect explain(:indefinite(Direction { curvature: -0.5, peak: 8 }))
 
 expect explain(:singular(Direction { curvature: 0.0, peak: 8 }))
   .contains("nothing resists a motion that's largest at unknown 8")
+
+expect explain(:tie_outside(2)) == "tie 2 names an unknown that doesn't exist"
+expect explain(:tie_not_finite(2)) == "tie 2 has a weight or a constant that isn't finite"
+expect explain(:follower_fixed(2)) == "the follower of tie 2 is fixed"
+expect explain(:follower_twice(2)) == "the follower of tie 2 has an earlier tie too"
+expect explain(:leader_follows(2)) == "a leader of tie 2 is itself a follower"

@@ -1,6 +1,7 @@
-// Matrices for the tests.
+// Matrices and ties for the tests.
 
 import ./matrix { Matrix }
+import ./ties { Leader, Tie }
 
 // A matrix that owns its arrays.
 pub data Sample { row_starts: List<Int> = [0], columns: List<i32> = [], values: List<F64> = [] }
@@ -92,4 +93,25 @@ pub fn Sample.inverses(self, fixed_count: Int = 0) -> List<F64> {
 fn Sample.add(edit self, column: Int, value: F64) {
   @columns.push(i32(column))
   @values.push(value)
+}
+
+// A tie that owns its leaders.
+pub data Rule { follower: Int, constant: F64, leaders: List<Leader> }
+
+// Each leader is an unknown and its weight.
+pub fn rule(follower: Int, leaders: [(Int, F64)], constant: F64 = 0.0) -> Rule {
+  Rule {
+    follower,
+    constant,
+    leaders: leaders.map(((unknown, weight)) => Leader { unknown, weight }),
+  }
+}
+
+pub fn ties_of(rules: [Rule]) -> List<Tie> {
+  var ties = List<Tie>()
+  for given in rules {
+    ties.push(Tie { follower: given.follower, constant: given.constant, leaders: given.leaders })
+  }
+
+  ties
 }

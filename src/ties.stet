@@ -1,0 +1,150 @@
+// Ties, by which some unknowns follow others.
+
+import ./blocks { Blocks }
+import ./equations { Fixed, is_fixed }
+import ./exact { FineSum }
+import ./problem { Problem }
+
+pub data Leader { unknown: Int, weight: F64 }
+
+// Says that `follower` equals `constant` plus each leader times its weight. A leader may be fixed,
+// or be named twice, but it can't be a follower.
+pub data Tie { follower: Int, constant: F64 = 0.0, leaders: [Leader] }
+
+pub spec fn is_follower(ties: [Tie], unknown: Int) -> Bool {
+  ties.any(tie => tie.follower == unknown)
+}
+
+pub spec fn Tie.is_inside(self, size: Int) -> Bool {
+  0 <= @follower < size and every leader in @leaders { 0 <= leader.unknown < size }
+}
+
+pub spec fn Tie.is_finite(self) -> Bool {
+  @constant.is_finite() and every leader in @leaders { leader.weight.is_finite() }
+}
+
+// No follower is a leader, and there's no unknown in the ties but the first `size`.
+pub spec fn are_flat(ties: [Tie], size: Int) -> Bool {
+  every tie in ties {
+    tie.is_inside(size) and every leader in tie.leaders { not is_follower(ties, leader.unknown) }
+  }
+}
+
+pub spec fn are_valid(ties: [Tie], fixed: [Fixed], size: Int) -> Bool {
+  are_flat(ties, size) and every position, tie in ties {
+    tie.is_finite()
+      and not is_fixed(fixed, tie.follower)
+      and every earlier in 0..position { ties[earlier].follower != tie.follower }
+  }
+}
+
+// If the problem names a tie, then that tie has the fault.
+pub spec fn is_fault_in(problem: Problem, ties: [Tie], fixed: [Fixed], size: Int) -> Bool {
+  match problem {
+    :tie_outside(at) => 0 <= at < ties.size and not ties[at].is_inside(size)
+    :tie_not_finite(at) => 0 <= at < ties.size and not ties[at].is_finite()
+    :follower_fixed(at) => 0 <= at < ties.size and is_fixed(fixed, ties[at].follower)
+    :follower_twice(at) => 0 <= at < ties.size and is_follower(ties[..at], ties[at].follower)
+    :leader_follows(at) =>
+      0 <= at < ties.size and ties[at].leaders.any(leader => is_follower(ties, leader.unknown))
+    else => true
+  }
+}
+
+pub spec fn names_a_tie(problem: Problem) -> Bool {
+  problem is :tie_outside(_)
+    | :tie_not_finite(_)
+    | :follower_fixed(_)
+    | :follower_twice(_)
+    | :leader_follows(_)
+}
+
+// Fails unless every unknown that the ties name exists.
+pub fn check_inside(ties: [Tie], size: Int) fails Problem {
+  claim never panics
+  claim succeeds == ties.all(tie => tie.is_inside(size))
+  claim if fails problem {
+    problem is :tie_outside(at) and 0 <= at < ties.size and not ties[at].is_inside(size)
+  }
+
+  for position, tie in ties {
+    if not (0 <= tie.follower < size and tie.leaders.all(leader => 0 <= leader.unknown < size)) {
+      fail :tie_outside(position)
+    }
+  }
+}
+
+// What `check_ties` has found an unknown to be.
+const free_mark = 0.0
+const fixed_mark = 1.0
+const follower_mark = 2.0
+
+// The ties are the caller's, so nothing else may use them until they've passed this. `marks` is
+// scratch, with an item for each unknown.
+pub fn check_ties(ties: [Tie], fixed: [Fixed], edit marks: [F64]) fails Problem {
+  proved require every given in fixed { 0 <= given.unknown < marks.size }
+  claim never panics
+  claim if succeeds { are_valid(ties, fixed, marks.size) }
+  claim if fails problem {
+    names_a_tie(problem) and is_fault_in(problem, ties, fixed, marks.size)
+  }
+
+  if ties.is_empty() { return }
+
+  check_inside(ties, marks.size)
+  marks.fill(free_mark)
+  for given in fixed { marks[given.unknown] = fixed_mark }
+
+  for position, tie in ties {
+    if not (tie.constant.is_finite() and tie.leaders.all(leader => leader.weight.is_finite())) {
+      fail :tie_not_finite(position)
+    }
+
+    if marks[tie.follower] == fixed_mark { fail :follower_fixed(position) }
+    if marks[tie.follower] == follower_mark { fail :follower_twice(position) }
+    marks[tie.follower] = follower_mark
+  }
+
+  for position, tie in ties {
+    if tie.leaders.any(leader => marks[leader.unknown] == follower_mark) {
+      fail :leader_follows(position)
+    }
+  }
+}
+
+// Returns what the tie gives from the leaders in `x`. It's exact but for one rounding.
+pub fn Tie.value_in(self, x: [F64]) -> F64 {
+  if @leaders is [only] { return only.weight.mul_add(x[only.unknown], @constant) }
+
+  var sum = FineSum.of(@constant)
+  for leader in @leaders { sum.add_product(leader.weight, x[leader.unknown]) }
+  sum.value()
+}
+
+pub spec fn without_followers(ties: [Tie], x: [F64]) -> [F64] {
+  range_list(0, x.size).map(row => if is_follower(ties, row) { 0.0 } else { x[row] })
+}
+
+// Each follower is finite, and is what its tie gives from the other unknowns.
+pub spec fn are_followed(ties: [Tie], x: [F64]) -> Bool {
+  every tie in ties {
+    tie.is_inside(x.size)
+      and x[tie.follower].is_finite()
+      and identical(x[tie.follower], tie.value_in(without_followers(ties, x)))
+  }
+}
+
+// Gives each follower its value. `scratch` needs an item for each tie.
+pub fn follow(ties: [Tie], edit x: [F64], edit scratch: [F64]) fails Problem {
+  for tie in ties { x[tie.follower] = 0.0 }
+
+  edit values = scratch[..ties.size]
+  values.parallel_chunks(Blocks.of(values.size).size, (first, edit block) => {
+    for at, edit value in block { value = ties[first + at].value_in(x) }
+  })
+
+  for position, tie in ties {
+    if not values[position].is_finite() { fail :overflowed }
+    x[tie.follower] = values[position]
+  }
+}
