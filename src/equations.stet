@@ -4,13 +4,15 @@ import parallel
 import ./blocks { Blocks }
 import ./exact
 import ./matrix { Matrix }
+import ./passing
 import ./problem { Conflict, Problem }
+import ./ties { Tie, are_valid, is_follower, is_tied }
 import ./vectors
 
 // An unknown whose value is given. Its own equation is then left out.
 pub data Fixed { unknown: Int, value: F64 }
 
-pub data Equations { matrix: Matrix, rhs: [F64], fixed: [Fixed] }
+pub data Equations { matrix: Matrix, rhs: [F64], fixed: [Fixed], ties: [Tie] = [] }
 
 pub spec fn is_fixed(fixed: [Fixed], unknown: Int) -> Bool {
   fixed.any(given => given.unknown == unknown)
@@ -31,54 +33,67 @@ spec fn has_last_bits(x: [F64], fixed: [Fixed]) -> Bool {
   }
 }
 
-// The matrix is sound, and it, `rhs` and `fixed` are all for this many unknowns.
+// The matrix is sound, the ties are valid, and everything is for this many unknowns.
 pub spec fn Equations.are_sound(self, size: Int) -> Bool {
   @matrix.is_sound()
     and @matrix.row_starts.size == size + 1
     and @rhs.size == size
-    and every given in @fixed { 0 <= given.unknown < size }
+    and (every given in @fixed { 0 <= given.unknown < size })
+    and are_valid(@ties, @fixed, size)
+}
+
+// The unknown is free, or is a follower.
+pub spec fn Equations.is_unfixed(self, unknown: Int) -> Bool {
+  0 <= unknown < @matrix.row_starts.size - 1 and not is_fixed(@fixed, unknown)
 }
 
 pub spec fn Equations.is_free(self, unknown: Int) -> Bool {
-  0 <= unknown < @matrix.row_starts.size - 1 and not @fixed.any(given => given.unknown == unknown)
+  @is_unfixed(unknown) and not is_follower(@ties, unknown)
 }
 
-// The items of `b - A x`, with 0 for each fixed unknown.
+// Each unknown's diagonal coefficient, plus each of its followers' times the weight squared.
+pub spec fn Equations.diagonals(self) -> [F64] {
+  rows = range_list(0, @matrix.row_starts.size - 1)
+  own = rows.map(row => @matrix.coefficient(row, row))
+  rows.map(row => passing.total_of(row, own, :weight_squared, @ties))
+}
+
+// Each free unknown's item of `b - A x`, plus each of its followers' times the weight. The others
+// have 0.
 pub spec fn Equations.residual_of(self, x: [F64]) -> [F64] {
-  range_list(0, x.size).map(row => {
-    if @fixed.any(given => given.unknown == row) { 0.0 } else { @row_error(row, x) }
+  rows = range_list(0, x.size)
+  highs = rows.map(row => @row_error(row, x))
+  lows = rows.map(row => if is_tied(@ties, row) { @lost_from_error(row, x) } else { 0.0 })
+  rows.map(row => if @is_free(row) {
+    passing.total_error_of(row, highs, lows, @ties).high
+  } else {
+    0.0
   })
 }
 
 pub spec fn Equations.error_of(self, x: [F64]) -> F64 { vectors.length(@residual_of(x)) }
 
-// Each free unknown's item of `b - A x`, divided by its diagonal coefficient.
-spec fn Equations.scaled_residual_of(self, x: [F64]) -> [F64] {
-  range_list(0, x.size).map(row => {
-    if @fixed.any(given => given.unknown == row) {
-      0.0
-    } else {
-      @row_error(row, x) / @matrix.coefficient(row, row)
-    }
-  })
+// Each free unknown's item, divided by its diagonal.
+spec fn Equations.scaled(self, items: [F64]) -> [F64] {
+  diagonals = @diagonals()
+  range_list(0, items.size)
+    .map(row => if @is_free(row) { items[row] / diagonals[row] } else { 0.0 })
 }
 
 pub spec fn Equations.scaled_error_of(self, x: [F64]) -> F64 {
-  vectors.length(@scaled_residual_of(x))
+  vectors.length(@scaled(@residual_of(x)))
 }
 
-// The same, with what rounding can account for in place of each row's error.
+// What rounding can account for in each unknown's error.
 spec fn Equations.allowances_of(self, x: [F64]) -> [F64] {
-  range_list(0, x.size).map(row => {
-    if @fixed.any(given => given.unknown == row) {
-      0.0
-    } else {
-      @row_allowance(row, x) / @matrix.coefficient(row, row)
-    }
-  })
+  rows = range_list(0, x.size)
+  own = rows.map(row => @row_allowance(row, x))
+  rows.map(row => passing.total_of(row, own, :weight_unsigned, @ties))
 }
 
-pub spec fn Equations.allowance_of(self, x: [F64]) -> F64 { vectors.length(@allowances_of(x)) }
+pub spec fn Equations.allowance_of(self, x: [F64]) -> F64 {
+  vectors.length(@scaled(@allowances_of(x)))
+}
 
 // The vector that has the fixed values, and 0 for each free unknown.
 pub spec fn at_rest(fixed: [Fixed], size: Int) -> [F64] {
@@ -144,6 +159,11 @@ pub fn Equations.row_error(self, row: Int, x: [F64]) -> F64 {
   exact.shortfall(@rhs[row], @matrix.values_of(row), @matrix.columns_of(row), x)
 }
 
+// Returns what that rounding loses.
+fn Equations.lost_from_error(self, row: Int, x: [F64]) -> F64 {
+  exact.lost_from_shortfall(@rhs[row], @matrix.values_of(row), @matrix.columns_of(row), x)
+}
+
 // Rounding can account for an error of this fraction of a row's terms.
 pub const rounding = 16.0 * F64.epsilon()
 
@@ -168,28 +188,112 @@ pub spec fn Equations.errors_of(self, x: [F64]) -> Errors {
   Errors { plain: @error_of(x), scaled: @scaled_error_of(x), allowance: @allowance_of(x) }
 }
 
-// Sets `residual` to `b - A x`, with 0 for each fixed unknown. `scratch` needs two such vectors.
+// Sets `residual` to the free unknowns' errors, with 0 for the others. `scratch` needs three such
+// vectors.
 pub fn Equations.measure(self, x: [F64], edit residual: [F64], edit scratch: [F64]) -> Errors {
-  proved require residual.size == x.size, scratch.size >= 2 * x.size, @are_sound(x.size)
+  proved require residual.size == x.size, scratch.size >= 3 * x.size, @are_sound(x.size)
   claim never panics
   claim identical(residual, @residual_of(x))
   claim identical(result, @errors_of(x))
 
-  @measure_into(x, edit residual, edit scratch[..x.size], edit scratch[x.size..2 * x.size])
+  size = x.size
+  if @ties.is_empty() {
+    @measure_untied(x, edit residual, edit scratch[..size], edit scratch[size..2 * size])
+  } else {
+    @measure_tied(
+      x,
+      edit residual,
+      edit scratch[..size],
+      edit scratch[size..2 * size],
+      edit scratch[2 * size..3 * size],
+    )
+  }
+
+  lengths = vectors.three_lengths(residual, scratch[..size], scratch[size..2 * size])
+  Errors { plain: lengths[0], scaled: lengths[1], allowance: lengths[2] }
 }
 
-fn Equations.measure_into(
+fn Equations.measure_tied(
   self,
   x: [F64],
   edit residual: [F64],
   edit scaled: [F64],
   edit allowances: [F64],
-) -> Errors {
+  edit diagonals: [F64],
+) {
   proved require residual.size == x.size, scaled.size == x.size, allowances.size == x.size
-  proved require @are_sound(x.size)
+  proved require diagonals.size == x.size, @are_sound(x.size)
   claim never panics
   claim identical(residual, @residual_of(x))
-  claim identical(result, @errors_of(x))
+  claim identical(scaled, @scaled(@residual_of(x)))
+  claim identical(allowances, @scaled(@allowances_of(x)))
+
+  @find_tied_errors(x, edit residual, edit scaled, edit allowances)
+  @find_diagonals(edit diagonals)
+  vectors.fill_by(edit scaled, row => residual[row] / diagonals[row])
+  vectors.fill_by(edit allowances, row => @row_allowance(row, x))
+  passing.pass_amounts(@ties, :weight_unsigned, edit allowances)
+  for row, edit allowance in allowances { allowance /= diagonals[row] }
+
+  @fill_unfree(0.0, edit residual)
+  @fill_unfree(0.0, edit scaled)
+  @fill_unfree(0.0, edit allowances)
+}
+
+// Sets each unknown's error, with those of its followers. `lows` and `marks` are scratch.
+fn Equations.find_tied_errors(
+  self,
+  x: [F64],
+  edit errors: [F64],
+  edit lows: [F64],
+  edit marks: [F64],
+) {
+  marks.fill(0.0)
+  for tie in @ties {
+    marks[tie.follower] = 1.0
+    for leader in tie.leaders { marks[leader.unknown] = 1.0 }
+  }
+
+  vectors.fill_by(edit errors, row => @row_error(row, x))
+  vectors.fill_by(edit lows, row => if marks[row] == 1.0 { @lost_from_error(row, x) } else { 0.0 })
+  passing.pass_errors(@ties, edit errors, edit lows)
+}
+
+pub fn Equations.find_diagonals(self, edit diagonals: [F64]) {
+  proved require @are_sound(diagonals.size)
+  claim never panics
+  claim identical(diagonals, @diagonals())
+
+  vectors.fill_by(edit diagonals, row => @matrix.at(row, row))
+  passing.pass_amounts(@ties, :weight_squared, edit diagonals)
+}
+
+// Gives this value to the items of the fixed unknowns and the followers.
+pub fn Equations.fill_unfree(self, value: F64, edit items: [F64]) {
+  proved require @are_sound(items.size)
+  claim never panics
+  claim every row in 0..items.size {
+    identical(items[row], if @is_free(row) { (old items)[row] } else { value })
+  }
+
+  for given in @fixed { items[given.unknown] = value }
+  for tie in @ties { items[tie.follower] = value }
+}
+
+// Without ties it takes just one pass over the matrix.
+fn Equations.measure_untied(
+  self,
+  x: [F64],
+  edit residual: [F64],
+  edit scaled: [F64],
+  edit allowances: [F64],
+) {
+  proved require residual.size == x.size, scaled.size == x.size, allowances.size == x.size
+  proved require @are_sound(x.size), @ties.is_empty()
+  claim never panics
+  claim identical(residual, @residual_of(x))
+  claim identical(scaled, @scaled(@residual_of(x)))
+  claim identical(allowances, @scaled(@allowances_of(x)))
 
   blocks = Blocks.of(x.size)
   parallel.each_index(blocks.count, k => {
@@ -217,13 +321,6 @@ fn Equations.measure_into(
 
     (residual[given.unknown], scaled[given.unknown], allowances[given.unknown]) = (0.0, 0.0, 0.0)
   }
-
-  prove identical(residual, @residual_of(x))
-  prove identical(scaled, @scaled_residual_of(x))
-  prove identical(allowances, @allowances_of(x))
-
-  lengths = vectors.three_lengths(residual, scaled, allowances)
-  Errors { plain: lengths[0], scaled: lengths[1], allowance: lengths[2] }
 }
 
 spec fn Equations.is_measured(

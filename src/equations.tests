@@ -1,4 +1,4 @@
-import ./samples { dense }
+import ./samples { dense, rule, ties_of }
 
 fn fix(unknown: Int, value: F64) -> Fixed { Fixed { unknown, value } }
 
@@ -33,7 +33,7 @@ test "the error leaves out the fixed unknowns' equations, but not their values" 
     fixed: [fix(0, 1.0)],
   }
 
-  var residual = [9.0; 3], scratch = [9.0; 6]
+  var residual = [9.0; 3], scratch = [9.0; 9]
   errors = equations.measure([1.0, 1.0, 2.0], edit residual, edit scratch)
   expect errors.plain == 5.0 and errors.scaled == 2.5
   expect errors.allowance == rounding * vectors.length([8.0 / 2.0, 5.0 / 2.0])
@@ -43,7 +43,7 @@ test "the error leaves out the fixed unknowns' equations, but not their values" 
 test "an error isn't rounded away beside large terms" {
   sample = dense([[1.0, -1.0], [-1.0, 1.0]])
   equations = Equations { matrix: sample.matrix(), rhs: [3.0, 4.0], fixed: [] }
-  var residual = [0.0; 2], scratch = [0.0; 4]
+  var residual = [0.0; 2], scratch = [0.0; 6]
   expect equations.measure([1e30, 1e30], edit residual, edit scratch).plain == 5.0
 }
 
@@ -58,4 +58,41 @@ test "an error isn't lost in the rounding of a product" {
   sample = dense([[3.0]])
   equations = Equations { matrix: sample.matrix(), rhs: [1.0], fixed: [] }
   expect equations.row_error(0, [1.0 / 3.0]) == F64(1).ldexp(-54)
+}
+
+test "a follower's error, diagonal and terms pass to its leaders" {
+  sample = dense([[2.0, 0.0, 0.0], [0.0, 1.0, 0.0], [0.0, 0.0, 4.0]])
+  rules = [rule(2, [(0, -0.5), (1, 3.0)], 1.0)]
+  ties = ties_of(rules)
+  equations = Equations {
+    matrix: sample.matrix(),
+    rhs: [10.0, 7.0, 8.0],
+    fixed: [fix(1, 1.0)],
+    ties,
+  }
+
+  // The first row's own error is 6 and its terms are 14. The last row's are -4 and 20.
+  var residual = [9.0; 3], scratch = [9.0; 9]
+  errors = equations.measure([2.0, 1.0, 3.0], edit residual, edit scratch)
+  expect residual == [8.0, 0.0, 0.0]
+  expect errors == Errors { plain: 8.0, scaled: 8.0 / 3.0, allowance: rounding * 24.0 / 3.0 }
+}
+
+test "a leader that's named twice counts twice" {
+  sample = dense([[0.0, 0.0], [0.0, 1.0]])
+  rules = [rule(1, [(0, 3.0), (0, -1.0)])]
+  ties = ties_of(rules)
+  equations = Equations { matrix: sample.matrix(), rhs: [0.0, 5.0], fixed: [], ties }
+  var residual = [9.0; 2], scratch = [9.0; 6]
+  expect equations.measure([0.0, 0.0], edit residual, edit scratch)
+    == Errors { plain: 10.0, scaled: 1.0, allowance: rounding * 2.0 }
+}
+
+test "an error isn't rounded away beside the force that a tie carries" {
+  sample = dense([[1.0, 0.0], [0.0, 1.0]])
+  rules = [rule(1, [(0, 1.0)])]
+  ties = ties_of(rules)
+  equations = Equations { matrix: sample.matrix(), rhs: [1e30, -1e30], fixed: [], ties }
+  var residual = [9.0; 2], scratch = [9.0; 6]
+  expect equations.measure([3.0, 3.0], edit residual, edit scratch).plain == 6.0
 }

@@ -202,7 +202,7 @@ fn prepare(
   spec size = equations.matrix.size()
   proved require equations.matrix.is_sound()
   proved require equations.rhs.size == size, guess.size == size, attempt.size == size
-  proved require inverse_diagonal.size == size, residual.size == size, scratch.size >= 2 * size
+  proved require inverse_diagonal.size == size, residual.size == size, scratch.size >= 3 * size
   proved require is_tolerance(options.absolute_tolerance)
   claim never panics
   claim if fails problem {

@@ -1,9 +1,9 @@
 // Ties, by which some unknowns follow others.
 
-import ./blocks { Blocks }
 import ./equations { Fixed, is_fixed }
 import ./exact { FineSum }
 import ./problem { Problem }
+import ./vectors
 
 pub data Leader { unknown: Int, weight: F64 }
 
@@ -13,6 +13,11 @@ pub data Tie { follower: Int, constant: F64 = 0.0, leaders: [Leader] }
 
 pub spec fn is_follower(ties: [Tie], unknown: Int) -> Bool {
   ties.any(tie => tie.follower == unknown)
+}
+
+// The unknown is a follower or a leader.
+pub spec fn is_tied(ties: [Tie], unknown: Int) -> Bool {
+  ties.any(tie => tie.follower == unknown or tie.leaders.any(leader => leader.unknown == unknown))
 }
 
 pub spec fn Tie.is_inside(self, size: Int) -> Bool {
@@ -139,10 +144,7 @@ pub fn follow(ties: [Tie], edit x: [F64], edit scratch: [F64]) fails Problem {
   for tie in ties { x[tie.follower] = 0.0 }
 
   edit values = scratch[..ties.size]
-  values.parallel_chunks(Blocks.of(values.size).size, (first, edit block) => {
-    for at, edit value in block { value = ties[first + at].value_in(x) }
-  })
-
+  vectors.fill_by(edit values, position => ties[position].value_in(x))
   for position, tie in ties {
     if not values[position].is_finite() { fail :overflowed }
     x[tie.follower] = values[position]

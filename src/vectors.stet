@@ -21,6 +21,13 @@ pub simd fn add_here(factor: F64, amounts: [F64], edit items: [F64]) {
   for at, amount in amounts { items[at] += factor * amount }
 }
 
+// Sets each item from its position, on all threads.
+pub inline fn fill_by(edit items: [F64], item_at: pure fn(Int) -> F64) {
+  items.parallel_chunks(Blocks.of(items.size).size, (first, edit block) => {
+    for at, edit item in block { item = item_at(first + at) }
+  })
+}
+
 // Returns the items at eight positions. In a `simd fn` it's one instruction, after one check.
 pub inline fn gather(items: [F64], positions: [u32; 8]) -> [F64; 8] {
   simd.enable_gathers()
