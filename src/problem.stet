@@ -19,12 +19,14 @@ pub data Conflict { unknown: Int, one: F64, other: F64 }
 // The coefficient at `row` and `column` is `value`, and the one at `column` and `row` is `mirror`.
 pub data Asymmetry { row: Int, column: Int, value: F64, mirror: F64 }
 
-// A row's coefficient on the diagonal, which is 0 if it isn't stored.
+// A row's own coefficient on the diagonal, which is 0 if it isn't stored.
 pub data Diagonal { row: Int, value: F64 }
 
-// Describes a vector `v` that's left at the start of `work`. It's 0 at each fixed unknown.
+// Describes a vector `v` that's left at the start of `work`. It's 0 at each fixed unknown, and
+// obeys each tie without its constant, to within rounding.
 pub data Direction {
-  // `v' A v / v' D v`, where D is the diagonal of A. For a suitable matrix it's always positive.
+  // `v' A v / v' D v`, where D has the free unknowns' diagonals, with their followers' added in.
+  // For a suitable matrix it's always positive.
   curvature: F64,
   // The unknown that moves most along `v`, where `v` is 1.
   peak: Int,

@@ -1,5 +1,5 @@
 // Finds evidence that a matrix doesn't suit conjugate gradients, which need it to be symmetric and
-// positive definite. Only the rows and columns of free unknowns matter.
+// positive definite. The rows and columns of fixed unknowns don't matter.
 
 part proofs/suitability
 
@@ -11,16 +11,30 @@ import ./exact
 import ./matrix { Matrix, coefficient_is_stored_or_zero, stored_is_coefficient }
 import ./mirrors
 import ./problem { Asymmetry, Diagonal, Direction, Problem }
+import ./ties { Tie, are_obeyed, obey }
 
-// What a problem says of single coefficients is what the matrix holds, among its free unknowns, and
-// it does rule the matrix out.
+// What a problem says of single coefficients is what the matrix holds, among its unfixed unknowns,
+// and it does rule the matrix out.
 pub spec fn is_borne_out(problem: Problem, equations: Equations, tolerance: F64) -> Bool {
   match problem {
-    :diagonal_not_positive(found) => equations.is_free(found.row)
+    :diagonal_not_positive(found) => equations.is_unfixed(found.row)
       and identical(found.value, equations.matrix.coefficient(found.row, found.row))
-      and not (found.value > 0.0)
+      and (not is_fit(found.value, equations)
+        or (equations.is_free(found.row) and not (equations.diagonals()[found.row] > 0.0)))
     :not_symmetric(pair) => is_asymmetry(pair, equations, tolerance)
     else => true
+  }
+}
+
+// With ties, an unknown may have no coefficients of its own.
+inline fn is_fit(diagonal: F64, equations: Equations) -> Bool {
+  diagonal > 0.0 or (diagonal == 0.0 and not equations.ties.is_empty())
+}
+
+// Each free unknown's diagonal is positive, once its followers' are added in.
+pub spec fn has_positive_diagonals(equations: Equations) -> Bool {
+  every row, diagonal in equations.diagonals() {
+    if equations.is_free(row) { diagonal > 0.0 }
   }
 }
 
@@ -28,8 +42,8 @@ spec fn is_asymmetry(pair: Asymmetry, equations: Equations, tolerance: F64) -> B
   opaque
 
   matrix = equations.matrix
-  equations.is_free(pair.row)
-    and equations.is_free(pair.column)
+  equations.is_unfixed(pair.row)
+    and equations.is_unfixed(pair.column)
     and identical(pair.value, matrix.coefficient(pair.row, pair.column))
     and identical(pair.mirror, matrix.coefficient(pair.column, pair.row))
     and pair.value != pair.mirror
@@ -47,14 +61,14 @@ spec fn is_too_large(difference: F64, one: F64, other: F64, tolerance: F64) -> B
   difference.abs() > tolerance * (one.sqrt() * other.sqrt()) * (1.0 + 4.0 * F64.epsilon())
 }
 
-// Among the free unknowns, the diagonal is positive and no asymmetry is over the tolerance.
+// Among the unfixed unknowns, the diagonal is fit and no asymmetry is over the tolerance.
 pub spec fn seems_suitable(equations: Equations, tolerance: F64) -> Bool {
   opaque
 
   every row in 0..equations.matrix.row_starts.size - 1 {
-    if equations.is_free(row) {
-      equations.matrix.coefficient(row, row) > 0.0 and every column in 0..row {
-        if equations.is_free(column) { is_mirrored(equations.matrix, row, column, tolerance) }
+    if equations.is_unfixed(row) {
+      is_fit(equations.matrix.coefficient(row, row), equations) and every column in 0..row {
+        if equations.is_unfixed(column) { is_mirrored(equations.matrix, row, column, tolerance) }
       }
     }
   }
@@ -72,23 +86,24 @@ spec fn is_mirrored(matrix: Matrix, row: Int, column: Int, tolerance: F64) -> Bo
     or 2.0 * (value - mirror).abs() * max(inverse_of(one), inverse_of(other)) < tolerance
 }
 
-// It's 0 for each fixed unknown, and the inverse of a positive diagonal for each free one.
+// It's 0 for each fixed unknown, and the inverse of a fit diagonal for each other one.
 pub spec fn is_preconditioner(inverse: [F64], equations: Equations) -> Bool {
   inverse.size == equations.matrix.row_starts.size - 1 and every row, item in inverse {
     diagonal = equations.matrix.coefficient(row, row)
-    if equations.is_free(row) {
-      diagonal > 0.0 and item != 0.0 and identical(item, inverse_of(diagonal))
+    if equations.is_unfixed(row) {
+      is_fit(diagonal, equations) and item != 0.0 and identical(item, inverse_of(diagonal))
     } else {
       item == 0.0
     }
   }
 }
 
-// No finite number's inverse rounds to 0, but the prover needs the `max` to see that.
-inline fn inverse_of(diagonal: F64) -> F64 { max(1.0 / diagonal, 5e-324) }
+// No finite number's inverse rounds to 0, but the prover needs the `max` to see that. The
+// inverse of 0 is infinite, and so is that of -0.
+inline fn inverse_of(diagonal: F64) -> F64 { max(1.0 / diagonal.abs(), 5e-324) }
 
 // Computes the preconditioner, which is 1 over each diagonal coefficient. A fixed unknown gets 0,
-// and no free one can, so this is also how the solver tells them apart.
+// and no other one can, so this is also how the solver tells them apart.
 pub fn invert_diagonal(equations: Equations, edit inverse: [F64]) fails Problem {
   require inverse.size == equations.matrix.size()
   proved require equations.are_sound(inverse.size)
@@ -116,7 +131,7 @@ pub fn invert_diagonal(equations: Equations, edit inverse: [F64]) fails Problem 
     }
 
     invariant every row in first..inverse.size {
-      identical(inverse[row], if equations.is_free(row) { 1.0 } else { 0.0 })
+      identical(inverse[row], if equations.is_unfixed(row) { 1.0 } else { 0.0 })
     }
 
     invert_block(equations, first, edit block)
@@ -126,11 +141,11 @@ pub fn invert_diagonal(equations: Equations, edit inverse: [F64]) fails Problem 
   fail :diagonal_not_positive(Diagonal { row, value: equations.matrix.at(row, row) })
 }
 
-// Inverts the diagonal for each item that isn't 0, or writes -1 if it isn't positive.
+// Inverts the diagonal for each item that isn't 0, or writes -1 if it isn't fit.
 inline fn invert_block(equations: Equations, first: Size, edit block: [F64]) {
   proved require equations.matrix.is_sound(), first + block.size <= equations.matrix.size()
   proved require every at, item in block {
-    identical(item, if equations.is_free(first + at) { 1.0 } else { 0.0 })
+    identical(item, if equations.is_unfixed(first + at) { 1.0 } else { 0.0 })
   }
 
   claim every at, item in block { identical(item, marked(equations, first + at)) }
@@ -139,8 +154,31 @@ inline fn invert_block(equations: Equations, first: Size, edit block: [F64]) {
   for at, edit item in block {
     if item == 0.0 { continue }
     value = equations.matrix.at(first + at, first + at)
-    item = if value > 0.0 { inverse_of(value) } else { -1.0 }
+    item = if is_fit(value, equations) { inverse_of(value) } else { -1.0 }
   }
+}
+
+// Computes the preconditioner when there are ties, in which a follower gets 0 too. It fails at a
+// free unknown that has no diagonal of its own, and gets none from a follower.
+pub fn invert_tied_diagonal(equations: Equations, edit inverse: [F64]) fails Problem {
+  proved require equations.are_sound(inverse.size)
+  claim never panics
+  claim if succeeds { has_positive_diagonals(equations) }
+  claim if fails problem {
+    problem is :diagonal_not_positive(_) | :overflowed and is_borne_out(problem, equations, 0.0)
+  }
+
+  equations.find_diagonals(edit inverse)
+  equations.fill_unfree(1.0, edit inverse)
+  if inverse.find_where(diagonal => not (diagonal > 0.0)) is some(row) {
+    fail :diagonal_not_positive(Diagonal { row, value: equations.matrix.at(row, row) })
+  }
+
+  // An infinite diagonal would hide its row from the scaled error.
+  if inverse.any(diagonal => not diagonal.is_finite()) { fail :overflowed }
+
+  for edit item in inverse { item = inverse_of(item) }
+  equations.fill_unfree(0.0, edit inverse)
 }
 
 // Fails at the first coefficient that differs from its mirror image by more than `tolerance` times
@@ -211,7 +249,7 @@ fn is_clearly_symmetric(
 
   prove every row in 0..inverse_diagonal.size {
     every column in 0..row {
-      if is_matched and equations.is_free(row) and equations.is_free(column) {
+      if is_matched and equations.is_unfixed(row) and equations.is_unfixed(column) {
         is_mirrored(equations.matrix, row, column, tolerance)
       }
     }
@@ -302,16 +340,19 @@ pub spec fn is_shown_by(problem: Problem, equations: Equations, vector: [F64]) -
   }
 }
 
-// The vector moves a free unknown by 1, moves no fixed one, and has the curvature that's reported.
+// The vector moves an unknown by 1, moves no fixed one, obeys the ties, and has the curvature
+// that's reported.
 spec fn describes(found: Direction, equations: Equations, vector: [F64]) -> Bool {
-  equations.is_free(found.peak)
+  equations.is_unfixed(found.peak)
     and vector.get(found.peak) == 1.0
     and (every given in equations.fixed { vector.get(given.unknown) == 0.0 })
-    and curvature_of(equations.matrix, vector) == found.curvature
+    and are_obeyed(equations.ties, vector)
+    and curvature_of(equations.matrix, equations.ties, vector) == found.curvature
 }
 
 // Scales a suspect direction so that its largest item is 1, and returns what it shows of the
-// matrix, if anything. Nothing is taken on trust from the iteration, not even its zeros.
+// matrix, if anything. Nothing is taken on trust from the iteration, not even its zeros or
+// its followers.
 pub fn judge_direction(equations: Equations, edit direction: [F64]) -> Problem? {
   require direction.size == equations.matrix.size()
   proved require equations.are_sound(direction.size)
@@ -326,6 +367,30 @@ pub fn judge_direction(equations: Equations, edit direction: [F64]) -> Problem? 
     direction[given.unknown] = 0.0
   }
 
+  if not equations.ties.is_empty() {
+    // Once it's scaled, the direction isn't so small that its followers would lose digits.
+    _ = try scale_to_peak(edit direction)
+    obey(equations.ties, edit direction)
+  }
+
+  peak = try scale_to_peak(edit direction)
+  if not are_obeyed(equations.ties, direction) { return none }
+
+  found = Direction {
+    curvature: try curvature_of(equations.matrix, equations.ties, direction),
+    peak,
+  }
+
+  if found.curvature < -flatness { return :indefinite(found) }
+  if found.curvature <= flatness { :singular(found) } else { none }
+}
+
+// Divides a direction by its largest item, and returns where that is.
+fn scale_to_peak(edit direction: [F64]) -> Int? {
+  claim never panics
+  claim every at, item in old direction { item != 0.0 or direction[at] == 0.0 }
+  claim if result is some(peak) { direction.get(peak) == 1.0 }
+
   peak = try direction.find_max_by(item => item.abs())
   scale = direction[peak]
   if scale == 0.0 or not scale.is_finite() { return none }
@@ -339,22 +404,20 @@ pub fn judge_direction(equations: Equations, edit direction: [F64]) -> Problem? 
     item /= scale
   }
 
-  found = Direction { curvature: try curvature_of(equations.matrix, direction), peak }
-  if found.curvature < -flatness { return :indefinite(found) }
-  if found.curvature <= flatness { :singular(found) } else { none }
+  peak
 }
 
 // Returns `v' A v / v' D v`, unless floats can't tell. The sums are exact, so that rounding never
 // condemns a sound matrix.
-inline fn curvature_of(matrix: Matrix, direction: [F64]) -> F64? {
+inline fn curvature_of(matrix: Matrix, ties: [Tie], direction: [F64]) -> F64? {
   // The direction's length doesn't matter, so in extreme units another keeps the sums in range.
-  curvature_at_scale(matrix, direction, 1.0)
-    else curvature_at_scale(matrix, direction, F64(1).ldexp(300))
-    else curvature_at_scale(matrix, direction, F64(1).ldexp(-32))
+  curvature_at_scale(matrix, ties, direction, 1.0)
+    else curvature_at_scale(matrix, ties, direction, F64(1).ldexp(300))
+    else curvature_at_scale(matrix, ties, direction, F64(1).ldexp(-32))
 }
 
 // Returns none if, with the direction times `scale`, a sum is too small or too large.
-fn curvature_at_scale(matrix: Matrix, direction: [F64], scale: F64) -> F64? {
+fn curvature_at_scale(matrix: Matrix, ties: [Tie], direction: [F64], scale: F64) -> F64? {
   var whole = math.ExactSum.new(), diagonal = math.ExactSum.new()
   for row, unscaled in direction {
     (values, item) = (matrix.values_of(row), scale * unscaled)
@@ -363,6 +426,16 @@ fn curvature_at_scale(matrix: Matrix, direction: [F64], scale: F64) -> F64? {
       if column == row {
         exact.add_triple_product(edit diagonal, values[k], item, item)
       }
+    }
+  }
+
+  // A follower's diagonal counts at its leaders instead.
+  for tie in ties {
+    (value, item) = (matrix.at(tie.follower, tie.follower), scale * direction[tie.follower])
+    exact.add_triple_product(edit diagonal, -value, item, item)
+    for leader in tie.leaders {
+      part = leader.weight * (scale * direction[leader.unknown])
+      exact.add_triple_product(edit diagonal, value, part, part)
     }
   }
 

@@ -150,3 +150,25 @@ pub fn follow(ties: [Tie], edit x: [F64], edit scratch: [F64]) fails Problem {
     x[tie.follower] = values[position]
   }
 }
+
+// Returns how far the follower moves if the leaders move by this much.
+fn Tie.motion_in(self, motion: [F64]) -> F64 { Tie { ..self, constant: 0.0 }.value_in(motion) }
+
+// Makes a motion one that the ties allow.
+pub fn obey(ties: [Tie], edit motion: [F64]) {
+  proved require are_flat(ties, motion.size)
+  claim never panics
+  claim every row in 0..motion.size {
+    is_follower(ties, row) or identical(motion[row], (old motion)[row])
+  }
+
+  for tie in ties { motion[tie.follower] = tie.motion_in(motion) }
+}
+
+// Returns whether the ties allow a motion, to within the rounding of scaling it.
+pub fn are_obeyed(ties: [Tie], motion: [F64]) -> Bool {
+  ties.all(tie => {
+    terms = tie.leaders.sum(leader => (leader.weight * motion[leader.unknown]).abs())
+    (motion[tie.follower] - tie.motion_in(motion)).abs() <= 4.0 * F64.epsilon() * terms + 1e-300
+  })
+}

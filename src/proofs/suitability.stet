@@ -3,22 +3,22 @@ part of suitability
 // What `invert_diagonal` writes for a row.
 spec fn marked(equations: Equations, row: Int) -> F64 {
   diagonal = equations.matrix.coefficient(row, row)
-  if not equations.is_free(row) {
+  if not equations.is_unfixed(row) {
     0.0
-  } else if diagonal > 0.0 {
+  } else if is_fit(diagonal, equations) {
     inverse_of(diagonal)
   } else {
     -1.0
   }
 }
 
-// Each coefficient that the row stores for two free unknowns is mirrored.
+// Each coefficient that the row stores for two unfixed unknowns is mirrored.
 spec fn is_row_mirrored(equations: Equations, row: Int, tolerance: F64) -> Bool {
   matrix = equations.matrix
   every k in 0..matrix.columns.size {
     if matrix.is_in_row(k, row)
-        and equations.is_free(row)
-        and equations.is_free(matrix.columns[k]) {
+        and equations.is_unfixed(row)
+        and equations.is_unfixed(matrix.columns[k]) {
       is_mirrored(matrix, row, matrix.columns[k], tolerance)
     }
   }
@@ -31,7 +31,7 @@ proof fn rows_are_mirrored(equations: Equations, inverse: [F64], tolerance: F64)
 
   prove every row in 0..inverse.size {
     every column in 0..row {
-      if equations.is_free(row) and equations.is_free(column) {
+      if equations.is_unfixed(row) and equations.is_unfixed(column) {
         is_mirrored(equations.matrix, row, column, tolerance)
       }
     }
