@@ -6,7 +6,7 @@ import ./exact
 import ./matrix { Matrix }
 import ./passing
 import ./problem { Conflict, Problem }
-import ./ties { Tie, are_valid, is_follower, is_tied }
+import ./ties { Tie, are_followed, are_valid, is_follower, is_tied, with_followers }
 import ./vectors
 
 // An unknown whose value is given. Its own equation is then left out.
@@ -95,9 +95,14 @@ pub spec fn Equations.allowance_of(self, x: [F64]) -> F64 {
   vectors.length(@scaled(@allowances_of(x)))
 }
 
-// The vector that has the fixed values, and 0 for each free unknown.
-pub spec fn at_rest(fixed: [Fixed], size: Int) -> [F64] {
-  range_list(0, size).map(row => last_fixed_value(fixed, row, 0.0))
+// The vector that has the fixed values and 0 for each free unknown, with the followers following.
+pub spec fn Equations.at_rest(self, size: Int) -> [F64] {
+  with_followers(@ties, range_list(0, size).map(row => last_fixed_value(@fixed, row, 0.0)))
+}
+
+// `x` has the fixed values, and each follower has what its tie gives.
+pub spec fn Equations.are_kept_by(self, x: [F64]) -> Bool {
+  has_fixed_values(x, @fixed) and are_followed(@ties, x)
 }
 
 // The last value that `fixed` gives an unknown, if it gives any.

@@ -12,6 +12,7 @@ import ./levels { Hierarchy, Level }
 import ./multigrid
 import ./nodes { Rows }
 import ./suitability { flatness }
+import ./ties { Tie }
 import ./transfer
 import ./vectors
 import ./weights { words_per_node }
@@ -33,11 +34,15 @@ pub data Run { ending: Ending, iterations: Int }
 // divided by the diagonal. Within `absolute_goal`, the second doesn't matter.
 pub data Limits { goal: F64, scaled_goal: F64, absolute_goal: F64, max_iterations: Int }
 
+// The ties, and a vector that's 0 just for the fixed unknowns. With no ties, that may be empty too.
+pub data Tying { ties: [Tie] = [], own_inverses: [F64] = [] }
+
 // Looks for the correction that solves `A correction = residual`. `scratch` has three vectors, and
 // is left with the correction and then the last direction. `memory` has the levels. For a fixed
-// unknown `inverse_diagonal` and `residual` are 0, and so are the results.
+// unknown or a follower, `inverse_diagonal` and `residual` are 0, and so are the results.
 pub fn run<width>(
   rows: any Rows,
+  tying: Tying,
   inverse_diagonal: [F64],
   hierarchy: Hierarchy,
   limits: Limits,
@@ -51,6 +56,7 @@ pub fn run<width>(
   size = residual.size
   iterate<width>(
     rows,
+    tying,
     Preconditioner {
       inverse_diagonal,
       levels: hierarchy.levels(),
@@ -69,6 +75,7 @@ data Preconditioner { inverse_diagonal: [F64], levels: [Level], is_factored: Boo
 
 fn iterate<width>(
   rows: any Rows,
+  tying: Tying,
   preconditioner: Preconditioner,
   limits: Limits,
   edit residual: [F64],
@@ -101,7 +108,12 @@ fn iterate<width>(
       edit correction,
       edit direction,
     )
-    curvature = multiply<width>(rows, inverse_diagonal, direction, edit product)
+    curvature = if tying.ties.is_empty() {
+      multiply<width>(rows, inverse_diagonal, direction, edit product)
+    } else {
+      multiply_tied<width>(rows, tying, inverse_diagonal, edit direction, edit product)
+    }
+
     if not curvature.is_finite() { return Run { ending: :overflowed, iterations: done + 1 } }
 
     if curvature <= flat_curvature {
@@ -201,7 +213,33 @@ fn Preconditioner.run_cycle<width>(
   math.dot(memory[level.vectors_start()..][..level.size], multigrid.solution_in(memory, level))
 }
 
-// Sets `product` to `A direction` for the free unknowns, and returns `direction' product`.
+// Does what `multiply` does, with the followers moving too, and their forces passed to the leaders.
+fn multiply_tied<width>(
+  rows: any Rows,
+  tying: Tying,
+  inverse_diagonal: [F64],
+  edit direction: [F64],
+  edit product: [F64],
+) -> F64 {
+  for tie in tying.ties {
+    direction[tie.follower] = tie.leaders.sum(leader => leader.weight * direction[leader.unknown])
+  }
+
+  curvature = multiply<width>(rows, tying.own_inverses, direction, edit product)
+  for tie in tying.ties {
+    direction[tie.follower] = 0.0
+    force = replace(edit product[tie.follower], 0.0)
+    for leader in tie.leaders {
+      if inverse_diagonal[leader.unknown] != 0.0 {
+        product[leader.unknown] += leader.weight * force
+      }
+    }
+  }
+
+  curvature
+}
+
+// Sets `product` to `A direction` for the unfixed unknowns, and returns `direction' product`.
 fn multiply<width>(
   rows: any Rows,
   inverse_diagonal: [F64],

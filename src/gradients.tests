@@ -8,6 +8,7 @@ fn run_on(sample: Sample, rhs: [F64], max_iterations: Size = 100) -> Outcome {
   limits = Limits { goal: 1e-12, scaled_goal: 1e-12, absolute_goal: 0.0, max_iterations }
   ended = run<1>(
     sample.matrix(),
+    Tying {},
     inverse,
     Hierarchy.empty(),
     limits,

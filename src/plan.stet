@@ -1,7 +1,7 @@
 // Chooses how conjugate gradients are run on a matrix, by its shape and the memory that there is.
 
 import ./directions
-import ./gradients { Limits, Run }
+import ./gradients { Limits, Run, Tying }
 import ./levels { Hierarchy }
 import ./matrix { Matrix }
 import ./nodes { Width }
@@ -46,15 +46,16 @@ fn is_worth_renumbering(matrix: Matrix, width: Width) -> Bool {
 // Builds what it can in `memory`. `scratch` needs three items for each unknown.
 pub fn Plan.new(
   matrix: Matrix,
+  tying: Tying,
   inverses: [F64],
   may_renumber: Bool,
   edit memory: [F64],
   edit scratch: [F64],
 ) -> Plan {
-  proved require matrix.goes_with(inverses)
+  proved require matrix.is_sound(), matrix.goes_with(inverses) or not tying.ties.is_empty()
 
   var plan = Plan.plain(nodes.width_of(matrix))
-  if matrix.size() < min_coarsened { return plan }
+  if matrix.size() < min_coarsened or not tying.ties.is_empty() { return plan }
 
   // It isn't renumbered either, so that it takes exactly the iterations that the least work does.
   if directions.are_mixed(matrix, inverses, plan.width) { return plan }
@@ -88,6 +89,7 @@ pub fn Plan.is_plain(self) -> Bool { @renumbered is none and @hierarchy.levels()
 pub fn Plan.run(
   self,
   matrix: Matrix,
+  tying: Tying,
   inverses: [F64],
   limits: Limits,
   edit residual: [F64],
@@ -100,6 +102,7 @@ pub fn Plan.run(
   renumbered = @renumbered else return match @width {
     1 => gradients.run<1>(
       matrix,
+      tying,
       inverses,
       @hierarchy,
       limits,
@@ -109,6 +112,7 @@ pub fn Plan.run(
     )
     2 => gradients.run<2>(
       matrix,
+      tying,
       inverses,
       @hierarchy,
       limits,
@@ -118,6 +122,7 @@ pub fn Plan.run(
     )
     else => gradients.run<3>(
       matrix,
+      tying,
       inverses,
       @hierarchy,
       limits,
@@ -132,6 +137,7 @@ pub fn Plan.run(
   run = memory.edit_split(end, (edit front, edit rest) => {
     gradients.run<1>(
       renumbered.matrix(front),
+      Tying {},
       renumbered.inverses(front),
       @hierarchy,
       limits,

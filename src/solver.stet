@@ -1,15 +1,17 @@
 // Solves the equations by repeated improvement: it measures the error from the matrix, has
 // conjugate gradients propose a correction, and measures again.
 
-import ./equations { Equations, Errors, at_rest, has_fixed_values, impose }
+import ./equations { Equations, Errors, impose }
+import ./gradients { Tying }
 import ./plan { Plan, best_memory_size, level_items }
 import ./matrix { Matrix }
 import ./problem { Item, Problem, Report, expect_at_least, expect_size }
 import ./suitability
+import ./ties { Tie, are_valid, check_ties, follow, is_fault_in, names_a_tie }
 import ./tolerances { Tolerances, has_stalled }
 import ./vectors
 
-// `solve` needs this many items of `work` for each unknown.
+// `solve` needs this many items of `work` for each unknown, and one more if there are ties.
 export const min_work_per_unknown = 6
 
 // With this many it has room for coarser levels too, which save most iterations where they suit.
@@ -32,6 +34,13 @@ pub data Options {
   max_iterations: Int = default_max_iterations,
 }
 
+// Returns the least size of `work` that `solve` accepts.
+export fn least_work_size(unknowns: Size, ties: [Tie]) -> Int {
+  claim never panics
+
+  min_work_per_unknown * unknowns + if ties.is_empty() { 0 } else { unknowns }
+}
+
 // Returns the size of `work` with which `solve` is fastest. That's more than `work_per_unknown` for
 // each unknown if the matrix is large and its neighbors are far apart, to make room to renumber it.
 export fn best_work_size(matrix: Matrix) -> Int fails Problem {
@@ -51,8 +60,14 @@ export fn solve(equations: Equations, options: Options, edit x: [F64], edit work
     suitability.is_borne_out(problem, equations, options.symmetry_tolerance)
   }
 
+  claim if fails problem {
+    is_fault_in(problem, equations.ties, equations.fixed, x.size)
+  }
+
   claim if succeeds {
     equations.matrix.is_sound()
+      and are_valid(equations.ties, equations.fixed, x.size)
+      and suitability.has_positive_diagonals(equations)
       and suitability.seems_suitable(equations, options.symmetry_tolerance)
   }
 
@@ -84,7 +99,8 @@ export fn solve(equations: Equations, options: Options, edit x: [F64], edit work
   size = equations.matrix.size()
   expect_size(:rhs, equations.rhs.size, size)
   expect_size(:x, x.size, size)
-  expect_at_least(:work, work.size, min_work_per_unknown * size)
+  least = least_work_size(size, equations.ties)
+  expect_at_least(:work, work.size, least)
 
   start = prepare(
     equations,
@@ -94,6 +110,7 @@ export fn solve(equations: Equations, options: Options, edit x: [F64], edit work
     inverse_diagonal: edit work[size..2 * size],
     residual: edit work[2 * size..3 * size],
     scratch: edit work[3 * size..6 * size],
+    own_inverses: edit work[6 * size..least],
   )
 
   var suspects: Size = 0
@@ -105,13 +122,14 @@ export fn solve(equations: Equations, options: Options, edit x: [F64], edit work
     inverse_diagonal: work[size..2 * size],
     residual: edit work[2 * size..3 * size],
     scratch: edit work[3 * size..6 * size],
-    memory: edit work[6 * size..],
+    own_inverses: work[6 * size..least],
+    memory: edit work[least..],
     edit suspects,
   ) catch problem {
     if problem is :indefinite(_) | :singular(_) { fail problem }
 
     // Evidence that the solve met on its way explains more than how it ended.
-    fail find_evidence(equations, suspects, edit work[size..][5 * size..], edit work[..size])
+    fail find_evidence(equations, suspects, edit work[size..][least - size..], edit work[..size])
       else problem
   }
 
@@ -148,9 +166,10 @@ spec fn falls_short(
     and not (report.error <= report.tolerance and report.scaled_error <= report.scaled_tolerance)
 }
 
-// `x` has the fixed values, and each figure is what the equations and the options make it.
+// `x` has the fixed values and keeps the ties, and each figure is what the equations and the
+// options make it.
 spec fn is_report_on(x: [F64], report: Report, equations: Equations, options: Options) -> Bool {
-  has_fixed_values(x, equations.fixed)
+  equations.are_kept_by(x)
     and identical(report.error, equations.error_of(x))
     and identical(report.tolerance, options.tolerance_for(equations, x.size))
     and identical(report.scaled_error, equations.scaled_error_of(x))
@@ -158,11 +177,11 @@ spec fn is_report_on(x: [F64], report: Report, equations: Equations, options: Op
 }
 
 spec fn Options.tolerance_for(self, equations: Equations, size: Int) -> F64 {
-  max(@absolute_tolerance, @relative_tolerance * equations.error_of(at_rest(equations.fixed, size)))
+  max(@absolute_tolerance, @relative_tolerance * equations.error_of(equations.at_rest(size)))
 }
 
 spec fn Options.scaled_tolerance_for(self, equations: Equations, x: [F64]) -> F64 {
-  at_first = equations.scaled_error_of(at_rest(equations.fixed, x.size))
+  at_first = equations.scaled_error_of(equations.at_rest(x.size))
   max(@relative_tolerance * at_first, equations.allowance_of(x))
 }
 
@@ -179,7 +198,7 @@ fn is_tolerance(value: F64) -> Bool { value.is_finite() and value >= 0.0 }
 data Start { tolerances: Tolerances, errors: Errors }
 
 spec fn Start.is_for(self, attempt: [F64], equations: Equations, options: Options) -> Bool {
-  at_first = equations.scaled_error_of(at_rest(equations.fixed, attempt.size))
+  at_first = equations.scaled_error_of(equations.at_rest(attempt.size))
   identical(@errors, equations.errors_of(attempt))
     and identical(@tolerances.absolute, options.absolute_tolerance)
     and identical(@tolerances.plain, options.tolerance_for(equations, attempt.size))
@@ -189,7 +208,7 @@ spec fn Start.is_for(self, attempt: [F64], equations: Equations, options: Option
 }
 
 // Checks what it can of the equations, computes the preconditioner, and sets the first attempt.
-// Leaves that attempt's residual.
+// Leaves that attempt's residual. `own_inverses` is only for ties, and is empty without them.
 fn prepare(
   equations: Equations,
   options: Options,
@@ -198,11 +217,13 @@ fn prepare(
   edit inverse_diagonal: [F64],
   edit residual: [F64],
   edit scratch: [F64],
+  edit own_inverses: [F64],
 ) -> Start fails Problem {
   spec size = equations.matrix.size()
   proved require equations.matrix.is_sound()
   proved require equations.rhs.size == size, guess.size == size, attempt.size == size
   proved require inverse_diagonal.size == size, residual.size == size, scratch.size >= 3 * size
+  proved require own_inverses.size == if equations.ties.is_empty() { 0 } else { size }
   proved require is_tolerance(options.absolute_tolerance)
   claim never panics
   claim if fails problem {
@@ -213,20 +234,37 @@ fn prepare(
     suitability.is_borne_out(problem, equations, options.symmetry_tolerance)
   }
 
+  claim if fails problem { is_fault_in(problem, equations.ties, equations.fixed, size) }
+
   claim if succeeds {
-    suitability.seems_suitable(equations, options.symmetry_tolerance)
+    equations.are_sound(size)
+      and suitability.has_positive_diagonals(equations)
+      and suitability.seems_suitable(equations, options.symmetry_tolerance)
   }
 
-  claim if succeeds { equations.matrix.goes_with(inverse_diagonal) }
-  claim if succeeds { has_fixed_values(attempt, equations.fixed) }
+  claim if succeeds and equations.ties.is_empty() { equations.matrix.goes_with(inverse_diagonal) }
+  claim if succeeds { equations.are_kept_by(attempt) }
   claim if succeeds { result.is_for(attempt, equations, options) }
 
   attempt.fill(0.0)
   impose(equations.fixed, edit attempt)
-  suitability.invert_diagonal(equations, edit inverse_diagonal)
-  suitability.check_symmetry(equations, inverse_diagonal, options.symmetry_tolerance, edit residual)
+  check_ties(equations.ties, equations.fixed, edit residual)
+  if equations.ties.is_empty() {
+    suitability.invert_diagonal(equations, edit inverse_diagonal)
+    suitability.check_symmetry(
+      equations,
+      inverse_diagonal,
+      options.symmetry_tolerance,
+      edit residual,
+    )
+  } else {
+    suitability.invert_diagonal(equations, edit own_inverses)
+    suitability.invert_tied_diagonal(equations, edit inverse_diagonal)
+    suitability.check_symmetry(equations, own_inverses, options.symmetry_tolerance, edit residual)
+  }
 
-  // A fixed unknown's items of `rhs` and of the guess are never used, so they may be anything.
+  // A fixed unknown's items of `rhs` and of the guess are never used, so they may be anything. So
+  // may a follower's guess.
   var is_guess_zero = true
   for index, inverse in inverse_diagonal {
     if inverse == 0.0 { continue }
@@ -235,6 +273,12 @@ fn prepare(
     if not guess[index].is_finite() { fail :not_finite(Item { array: :x, index }) }
   }
 
+  for tie in equations.ties {
+    index = tie.follower
+    if not equations.rhs[index].is_finite() { fail :not_finite(Item { array: :rhs, index }) }
+  }
+
+  follow(equations.ties, edit attempt, edit residual)
   load = equations.measure(attempt, edit residual, edit scratch)
   allowed = Tolerances {
     absolute: options.absolute_tolerance,
@@ -249,6 +293,7 @@ fn prepare(
 
   attempt.copy_from(guess)
   impose(equations.fixed, edit attempt)
+  follow(equations.ties, edit attempt, edit residual)
   Start { tolerances: allowed, errors: equations.measure(attempt, edit residual, edit scratch) }
 }
 
@@ -267,26 +312,31 @@ fn improve(
   inverse_diagonal: [F64],
   edit residual: [F64],
   edit scratch: [F64],
+  own_inverses: [F64],
   edit memory: [F64],
   edit suspects: Size,
 ) -> Report fails Problem {
   require options.max_iterations >= 0
-  proved require has_fixed_values(attempt, equations.fixed), equations.are_sound(attempt.size)
+  proved require equations.are_kept_by(attempt), equations.are_sound(attempt.size)
   proved require start.is_for(attempt, equations, options)
-  proved require equations.matrix.goes_with(inverse_diagonal)
+  proved require equations.matrix.goes_with(inverse_diagonal) or not equations.ties.is_empty()
   proved require residual.size == attempt.size, scratch.size == 3 * attempt.size
   claim if succeeds { 0 <= result.iterations <= options.max_iterations }
   claim if fails problem { is_true_of(problem, equations, options, attempt) }
-  claim if fails problem { problem is not :diagonal_not_positive(_) | :not_symmetric(_) }
+  claim if fails problem {
+    problem is not :diagonal_not_positive(_) | :not_symmetric(_) and not names_a_tie(problem)
+  }
+
   claim if succeeds { is_report_on(attempt, result, equations, options) }
   claim if succeeds { start.tolerances.are_met_in(result) }
 
   (size, max_iterations) = (attempt.size, options.max_iterations)
+  tying = Tying { ties: equations.ties, own_inverses }
   var plan = Plan.plain()
   var rounds = 0, iterations = 0, errors = start.errors, is_stalled = false
   loop {
     invariant 0 <= iterations <= max_iterations
-    invariant has_fixed_values(attempt, equations.fixed)
+    invariant equations.are_kept_by(attempt)
     invariant identical(errors, equations.errors_of(attempt))
     invariant iterations > 0 or not is_stalled
     decreases max_iterations - iterations
@@ -302,6 +352,7 @@ fn improve(
     if rounds == 0 or is_held_back {
       plan = Plan(
         equations.matrix,
+        tying,
         inverse_diagonal,
         may_renumber: rounds == 0,
         edit memory[suspects * size..],
@@ -313,6 +364,7 @@ fn improve(
     vectors.divide(edit residual, report.error)
     run = plan.run(
       equations.matrix,
+      tying,
       inverse_diagonal,
       start.tolerances.limits_from(report, max_iterations),
       edit residual,
@@ -344,6 +396,7 @@ fn improve(
       plan = if plan.is_renumbered() {
         Plan(
           equations.matrix,
+          tying,
           inverse_diagonal,
           may_renumber: false,
           edit memory[suspects * size..],
@@ -361,6 +414,7 @@ fn improve(
 
     vectors.add(report.error, scratch[..size], edit attempt)
     impose(equations.fixed, edit attempt)
+    follow(equations.ties, edit attempt, edit residual)
     corrected = equations.measure(attempt, edit residual, edit scratch)
     (errors, is_stalled) = (corrected, has_stalled(errors, corrected))
   }

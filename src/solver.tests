@@ -1,6 +1,6 @@
 import ./equations { Fixed }
-import ./problem { Direction, WrongSize }
-import ./samples { Sample, chain, dense, line, net }
+import ./problem { Diagonal, Direction, WrongSize }
+import ./samples { Rule, Sample, chain, dense, line, net, rule, ties_of }
 
 // A solve's arguments.
 data Job {
@@ -9,6 +9,7 @@ data Job {
   x: List<F64>,
   work: List<F64>,
   fixed: List<Fixed> = [],
+  rules: List<Rule> = [],
   options: Options = Options {},
 }
 
@@ -19,7 +20,8 @@ fn Job.new(sample: Sample, rhs: [F64]) -> Job {
 }
 
 fn Job.solve(edit self) -> Report {
-  equations = Equations { matrix: @sample.matrix(), rhs: @rhs, fixed: @fixed }
+  ties = ties_of(@rules)
+  equations = Equations { matrix: @sample.matrix(), rhs: @rhs, fixed: @fixed, ties }
   solve(equations, @options, edit @x, edit @work)
 }
 
@@ -372,6 +374,119 @@ test "a large model that's indefinite is found out" {
   expect job.problem() is :indefinite(_)
 }
 
+// Gives it these ties, and the least work for them. With so few unknowns, that's also the best.
+fn Job.tied(self, rules: [Rule]) -> Job {
+  Job { ..self, rules, work: List.filled(least_work_size(@x.size, ties_of(rules)), F64.nan()) }
+}
+
+// Two springs that have no link between them. The first is held, and the second is loaded.
+fn two_springs(rules: [Rule]) -> Job {
+  springs = line([4.0, 0.0, 2.0])
+  Job { ..Job(springs, [0.0, 0.0, 0.0, 1.0]), fixed: [Fixed { unknown: 0, value: 0.5 }] }.tied(
+    rules
+  )
+}
+
+test "a part that's held only through a tie is held" {
+  expect problem_of(two_springs([])) is :singular(_)
+
+  var job = two_springs([rule(2, [(1, 1.0)])])
+  _ = job.solve()
+  expect are_near(job.x, [0.5, 0.75, 0.75, 1.25])
+}
+
+test "a tie's weight and constant count in the answer and the tolerances, and its guess doesn't" {
+  var job = two_springs([rule(2, [(1, 2.0)], 0.1)])
+  job.x[2] = each(0.0, F64.nan())
+  report = job.solve()
+  expect are_near(job.x, [0.5, 1.0, 2.1, 2.6])
+  expect report.tolerance.is_near(2e-8, 5e-13) and report.scaled_tolerance.is_near(6.1464e-9, 5e-14)
+}
+
+test "followers follow in a last attempt" {
+  var job = two_springs([rule(2, [(1, 2.0)], 0.1)])
+  job.options.max_iterations = 0
+  :out_of_iterations(report) = job.problem() else panic("zero isn't the answer")
+  expect report.error.is_near(2.0, 1e-6) and report.scaled_error.is_near(0.61464, 5e-6)
+  expect job.work[..4] == [0.5, 0.0, 0.1, 0.0]
+}
+
+test "followers follow in a guess that's good enough" {
+  var job = Job { ..two_springs([rule(2, [(1, 2.0)], 0.1)]), x: [9.0, 1.0, F64.nan(), 2.6] }
+  expect job.solve().iterations == 0 and job.x == [0.5, 1.0, 2.1, 2.6]
+}
+
+// A load on a follower that's between two leaders. Only the diagonal has entries.
+fn shared_load(diagonal: [F64]) -> Job {
+  rows =
+    List.filled_by(3, row => List.filled_by(3, at => if at == row { diagonal[row] } else { 0.0 }))
+  Job(dense(rows), [0.0, 0.0, 8.0]).tied([rule(2, [(0, 0.25), (1, 0.75)])])
+}
+
+test "a follower needs no coefficients, and its load passes to its leaders" {
+  var job = shared_load([1.0, 2.0, 0.0])
+  var held = Job { ..job, fixed: [Fixed { unknown: 1, value: 1.0 }] }
+  _ = (job.solve(), held.solve())
+  expect are_near(job.x, [2.0, 3.0, 2.75]) and are_near(held.x, [2.0, 1.0, 1.25])
+}
+
+test "a follower's diagonal can't be negative, and a leader has to get one from somewhere" {
+  expect problem_of(shared_load([1.0, 2.0, -1.0]))
+    == :diagonal_not_positive(Diagonal { row: 2, value: -1.0 })
+  expect problem_of(shared_load([0.0, 2.0, 0.0]))
+    == :diagonal_not_positive(Diagonal { row: 0, value: 0.0 })
+}
+
+test "an unknown that's in no tie still needs a diagonal" {
+  job = Job(dense([[1.0, 0.0, 0.0], [0.0, 0.0, 0.0], [0.0, 0.0, 1.0]]), [1.0; 3])
+  expect problem_of(job.tied([rule(2, [(0, 1.0)])]))
+    == :diagonal_not_positive(Diagonal { row: 1, value: 0.0 })
+}
+
+test "followers are rounded once" {
+  values = [1e16, 1.0, -1e16, 3.0]
+  var job = Job(Sample { row_starts: [0; 7] }, [0.0; 6])
+    .tied([rule(4, [(0, 1.0), (1, 1.0), (2, 1.0)]), rule(5, [(3, 0.1)], -0.3)])
+  job.fixed = List.filled_by(4, unknown => Fixed { unknown, value: values[unknown] })
+  _ = job.solve()
+  expect job.x[4] == 1.0 and job.x[5] == 2.7755575615628914e-17
+}
+
+test "bad ties are named" {
+  (glue, chained) = (rule(2, [(1, 1.0)]), rule(3, [(2, 1.0)]))
+  expect problem_of(two_springs([rule(4, [(1, 1.0)])])) == :tie_outside(0)
+  expect problem_of(two_springs([rule(2, [(-1, 1.0)])])) == :tie_outside(0)
+  expect problem_of(two_springs([rule(2, [(1, F64.nan())])])) == :tie_not_finite(0)
+  expect problem_of(two_springs([rule(2, [(1, 1.0)], F64.infinity())])) == :tie_not_finite(0)
+  expect problem_of(two_springs([rule(0, [(1, 1.0)])])) == :follower_fixed(0)
+  expect problem_of(two_springs([glue, glue])) == :follower_twice(1)
+  expect problem_of(two_springs([rule(2, [(2, 1.0)])])) == :leader_follows(0)
+  expect problem_of(two_springs([glue, chained])) == :leader_follows(1)
+  expect problem_of(two_springs([chained, glue])) == :leader_follows(0)
+}
+
+test "ties need more work, and finite loads on their followers" {
+  good = two_springs([rule(2, [(1, 1.0)])])
+  expect problem_of(Job { ..good, work: good.work[..27] })
+    == :wrong_size(WrongSize { array: :work, size: 27, needed: 28 })
+  expect problem_of(Job { ..good, rhs: [0.0, 0.0, F64.nan(), 1.0] })
+    == :not_finite(Item { array: :rhs, index: 2 })
+}
+
+test "a follower that overflows is never taken for success, though it has no coefficients" {
+  job = Job(dense([[1.0, 0.0], [0.0, 0.0]]), [1e200, 0.0]).tied([rule(1, [(0, 1e200)])])
+  expect problem_of(job) == :overflowed
+}
+
+test "the matrix only has to be positive definite for motions that the ties allow" {
+  job = Job(dense([[1.0, 2.0], [2.0, 1.0]]), [6.0, 0.0])
+  var together = job.tied([rule(1, [(0, 1.0)])]), opposed = job.tied([rule(1, [(0, -1.0)])])
+  _ = together.solve()
+  expect are_near(together.x, [1.0, 1.0])
+  expect opposed.problem() == :indefinite(Direction { curvature: -1.0, peak: 0 })
+  expect opposed.work[..2] == [1.0, -1.0]
+}
+
 // What a careless caller might write into one of a sound solve's arguments.
 type Position = Int where 0 <= it < 7
 
@@ -384,6 +499,8 @@ type Damage =
   | guess(Position, F64)
   | fix(Fixed)
   | tolerances(F64, F64, F64)
+  | tie(Position, Position, F64, F64)
+  | stray_tie(Int, Int)
 
 type Damages = List<Damage> where it.size <= 4
 
@@ -398,6 +515,9 @@ test "whatever a solve is given, it returns a finite answer or keeps the guess" 
       :load(row, value) => job.rhs[row] = value
       :guess(row, value) => job.x[row] = value
       :fix(given) => job.fixed.push(given)
+      :tie(follower, leader, weight, constant) =>
+        job.rules.push(rule(follower, [(leader, weight), (0, 0.5)], constant))
+      :stray_tie(follower, leader) => job.rules.push(rule(follower, [(leader, 1.0)]))
       :tolerances(relative_tolerance, absolute_tolerance, symmetry_tolerance) => {
         job.options = Options { relative_tolerance, absolute_tolerance, symmetry_tolerance }
       }

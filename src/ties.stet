@@ -130,6 +130,21 @@ pub spec fn without_followers(ties: [Tie], x: [F64]) -> [F64] {
   range_list(0, x.size).map(row => if is_follower(ties, row) { 0.0 } else { x[row] })
 }
 
+pub spec fn with_followers(ties: [Tie], x: [F64]) -> [F64] {
+  others = without_followers(ties, x)
+  range_list(0, x.size).map(row => last_value(ties, row, others))
+}
+
+// What an unknown's last tie gives from `x`, or its own item if it has none.
+spec fn last_value(ties: [Tie], unknown: Int, x: [F64]) -> F64 {
+  last = ties.last() else return x.get(unknown) else 0.0
+  if last.follower == unknown {
+    last.value_in(x)
+  } else {
+    last_value(ties[..ties.size - 1], unknown, x)
+  }
+}
+
 // Each follower is finite, and is what its tie gives from the other unknowns.
 pub spec fn are_followed(ties: [Tie], x: [F64]) -> Bool {
   every tie in ties {

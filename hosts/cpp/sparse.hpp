@@ -14,8 +14,12 @@
 namespace sparse {
 
 using Fixed = sparse_Fixed;
+using Leader = sparse_Leader;
 using Problem = sparse_Problem;
 using Report = sparse_Report;
+
+// Its `leaders` are a pointer and a count, so they can be part of any array of the caller's.
+using Tie = sparse_Tie;
 
 inline std::string explain(const Problem &problem) {
   sparse_Text text = sparse_explain(&problem);
@@ -88,13 +92,22 @@ inline size_t best_work_size(const Matrix &matrix) {
   return detail::result_of([&] { return sparse_best_work_size(&view); });
 }
 
-// Replaces the starting guess in `x` by the solution, or throws a Failure and leaves it alone.
-inline Report solve(const Matrix &matrix, std::span<const double> rhs, std::span<const Fixed> fixed,
-                    std::span<double> x, std::span<double> work, const Options &options = {}) {
+// The fewest doubles that `solve_tied` accepts in `work`.
+inline size_t least_tied_work_size(const Matrix &matrix, std::span<const Tie> ties) {
+  size_t unknowns = matrix.row_starts.empty() ? 0 : matrix.row_starts.size() - 1;
+  return sparse_least_work_size(unknowns, {ties.data(), ties.size()});
+}
+
+// Does what `solve` does, with some unknowns following others. These aren't overloads, so that a
+// program can still pass `solve` by name, as to a thread.
+inline Report solve_tied(const Matrix &matrix, std::span<const double> rhs, std::span<const Fixed> fixed,
+                         std::span<const Tie> ties, std::span<double> x, std::span<double> work,
+                         const Options &options = {}) {
   sparse_Equations equations = {
       .matrix = detail::view_of(matrix),
       .rhs = {rhs.data(), rhs.size()},
       .fixed = {fixed.data(), fixed.size()},
+      .ties = {ties.data(), ties.size()},
   };
   sparse_Options settings = {
       .relative_tolerance = options.relative_tolerance,
@@ -104,6 +117,12 @@ inline Report solve(const Matrix &matrix, std::span<const double> rhs, std::span
   };
   return detail::result_of(
       [&] { return sparse_solve(&equations, &settings, {x.data(), x.size()}, {work.data(), work.size()}); });
+}
+
+// Replaces the starting guess in `x` by the solution, or throws a Failure and leaves it alone.
+inline Report solve(const Matrix &matrix, std::span<const double> rhs, std::span<const Fixed> fixed,
+                    std::span<double> x, std::span<double> work, const Options &options = {}) {
+  return solve_tied(matrix, rhs, fixed, {}, x, work, options);
 }
 
 }  // namespace sparse

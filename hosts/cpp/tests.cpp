@@ -104,6 +104,23 @@ static void refuses_to_solve_over_its_own_input() {
   EXPECT(net.rhs == before);
 }
 
+static void solves_with_ties_in_the_callers_arrays() {
+  Net net(3);
+  const sparse::Leader leaders[] = {{.unknown = 1, .weight = 2}, {.unknown = 0, .weight = -1}};
+  vector<sparse::Tie> ties = {{.follower = 5, .constant = 0.5, .leaders = {leaders, 1}}, {4, 0, {leaders + 1, 1}}};
+  vector<double> x(9, 0.25), work(sparse::least_tied_work_size(net.matrix, ties));
+  sparse::solve_tied(net.matrix, net.rhs, net.fixed, ties, x, work);
+  EXPECT(work.size() == 7 * 9 && x[5] == 0.5 + 2 * x[1] && x[4] == -0.1);
+
+  ties[1].follower = 8;
+  sparse::Failure failure = thrown_by([&] { sparse::solve_tied(net.matrix, net.rhs, net.fixed, ties, x, work); });
+  EXPECT(failure.problem.kind == sparse_Problem_follower_fixed && failure.problem.follower_fixed == 1);
+
+  // Leaders that are kept in `work` would be overwritten.
+  ties[1] = {4, 0, {new (work.data()) sparse::Leader{0, 1}, 1}};
+  thrown_by<std::logic_error>([&] { sparse::solve_tied(net.matrix, net.rhs, net.fixed, ties, x, work); });
+}
+
 static void gives_the_same_bits_however_it_is_called() {
   const Net net(120);
   sparse_limit_threads(1);
@@ -127,6 +144,7 @@ int main() {
   reports_the_error_that_the_caller_finds();
   gives_evidence_and_keeps_the_guess();
   refuses_to_solve_over_its_own_input();
+  solves_with_ties_in_the_callers_arrays();
   gives_the_same_bits_however_it_is_called();
   std::puts("The C++ tests passed.");
 }
