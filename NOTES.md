@@ -90,5 +90,4 @@ Of ties:
 - The peak of a direction may be a follower.
 - A solve fails with `overflowed` if a follower's value, a product in its tie or a leader's diagonal is
   too large for a double.
-- A leader's error is added up from its own row's and its followers' with twice a double's digits, and
-  then rounded.
+- A leader's error, with its followers' added in, is as exact as a single row's.

@@ -1,12 +1,13 @@
 // The equations `A x = b`, and how far an `x` is from satisfying them.
 
+import math
 import parallel
 import ./blocks { Blocks }
 import ./exact
+import ./followers { Followers, Share, shares_of }
 import ./matrix { Matrix }
-import ./passing
 import ./problem { Conflict, Problem }
-import ./ties { Tie, are_followed, are_valid, is_follower, is_tied, with_followers }
+import ./ties { Tie, are_followed, are_valid, is_follower, with_followers }
 import ./vectors
 
 // An unknown whose value is given. Its own equation is then left out.
@@ -51,48 +52,67 @@ pub spec fn Equations.is_free(self, unknown: Int) -> Bool {
   @is_unfixed(unknown) and not is_follower(@ties, unknown)
 }
 
-// Each unknown's diagonal coefficient, plus each of its followers' times the weight squared.
-pub spec fn Equations.diagonals(self) -> [F64] {
-  rows = range_list(0, @matrix.row_starts.size - 1)
-  own = rows.map(row => @matrix.coefficient(row, row))
-  rows.map(row => passing.total_of(row, own, :weight_squared, @ties))
-}
-
-// Each free unknown's item of `b - A x`, plus each of its followers' times the weight. The others
-// have 0.
+// The free unknowns' errors, with 0 for the others.
 pub spec fn Equations.residual_of(self, x: [F64]) -> [F64] {
-  rows = range_list(0, x.size)
-  highs = rows.map(row => @row_error(row, x))
-  lows = rows.map(row => if is_tied(@ties, row) { @lost_from_error(row, x) } else { 0.0 })
-  rows.map(row => if @is_free(row) {
-    passing.total_error_of(row, highs, lows, @ties).high
-  } else {
-    0.0
-  })
+  range_list(0, x.size).map(row => if @is_free(row) { @error_at(row, x) } else { 0.0 })
 }
 
 pub spec fn Equations.error_of(self, x: [F64]) -> F64 { vectors.length(@residual_of(x)) }
 
-// Each free unknown's item, divided by its diagonal.
-spec fn Equations.scaled(self, items: [F64]) -> [F64] {
-  diagonals = @diagonals()
-  range_list(0, items.size)
-    .map(row => if @is_free(row) { items[row] / diagonals[row] } else { 0.0 })
+// Each free unknown's error, divided by its diagonal.
+spec fn Equations.scaled_residual_of(self, x: [F64]) -> [F64] {
+  range_list(0, x.size)
+    .map(row => if @is_free(row) { @error_at(row, x) / @diagonal_at(row) } else { 0.0 })
 }
 
 pub spec fn Equations.scaled_error_of(self, x: [F64]) -> F64 {
-  vectors.length(@scaled(@residual_of(x)))
+  vectors.length(@scaled_residual_of(x))
 }
 
-// What rounding can account for in each unknown's error.
+// The same, with what rounding can account for in place of each error.
 spec fn Equations.allowances_of(self, x: [F64]) -> [F64] {
-  rows = range_list(0, x.size)
-  own = rows.map(row => @row_allowance(row, x))
-  rows.map(row => passing.total_of(row, own, :weight_unsigned, @ties))
+  range_list(0, x.size)
+    .map(row => if @is_free(row) { @allowance_at(row, x) / @diagonal_at(row) } else { 0.0 })
 }
 
-pub spec fn Equations.allowance_of(self, x: [F64]) -> F64 {
-  vectors.length(@scaled(@allowances_of(x)))
+pub spec fn Equations.allowance_of(self, x: [F64]) -> F64 { vectors.length(@allowances_of(x)) }
+
+// An unknown's item of `b - A x`, plus each of its followers' times the weight.
+spec fn Equations.error_at(self, row: Int, x: [F64]) -> F64 {
+  shares = shares_of(row, @ties)
+  if shares.is_empty() { return @row_error(row, x) }
+  @plus_errors(@plus_error(math.ExactSum.new(), 1.0, row, x), shares, x).value()
+}
+
+spec fn Equations.plus_errors(
+  self,
+  sum: math.ExactSum,
+  shares: [Share],
+  x: [F64],
+) -> math.ExactSum {
+  share = shares.first() else return sum
+  @plus_errors(@plus_error(sum, share.weight, share.follower, x), shares[1..], x)
+}
+
+// An unknown's diagonal coefficient, plus each of its followers' times the weight squared.
+pub spec fn Equations.diagonal_at(self, row: Int) -> F64 {
+  @plus_diagonals(@matrix.coefficient(row, row), shares_of(row, @ties))
+}
+
+spec fn Equations.plus_diagonals(self, sum: F64, shares: [Share]) -> F64 {
+  share = shares.first() else return sum
+  diagonal = @matrix.coefficient(share.follower, share.follower)
+  @plus_diagonals(sum + share.weight * diagonal * share.weight, shares[1..])
+}
+
+// An unknown's row's allowance, plus each of its followers' times the weight without its sign.
+spec fn Equations.allowance_at(self, row: Int, x: [F64]) -> F64 {
+  @plus_allowances(@row_allowance(row, x), shares_of(row, @ties), x)
+}
+
+spec fn Equations.plus_allowances(self, sum: F64, shares: [Share], x: [F64]) -> F64 {
+  share = shares.first() else return sum
+  @plus_allowances(sum + share.weight.abs() * @row_allowance(share.follower, x), shares[1..], x)
 }
 
 // The vector that has the fixed values and 0 for each free unknown, with the followers following.
@@ -164,9 +184,39 @@ pub fn Equations.row_error(self, row: Int, x: [F64]) -> F64 {
   exact.shortfall(@rhs[row], @matrix.values_of(row), @matrix.columns_of(row), x)
 }
 
-// Returns what that rounding loses.
-fn Equations.lost_from_error(self, row: Int, x: [F64]) -> F64 {
-  exact.lost_from_shortfall(@rhs[row], @matrix.values_of(row), @matrix.columns_of(row), x)
+// Does the same for a leader. The forces that its ties carry cancel in the sum.
+fn Equations.leader_error(self, followers: Followers, row: Int, x: [F64]) -> F64 {
+  var sum = @plus_error(math.ExactSum.new(), 1.0, row, x)
+  followers.each(row, share => { sum = @plus_error(sum, share.weight, share.follower, x) })
+  sum.value()
+}
+
+// Adds `weight` times a row's error.
+fn Equations.plus_error(
+  self,
+  take sum: math.ExactSum,
+  weight: F64,
+  row: Int,
+  x: [F64],
+) -> math.ExactSum {
+  sum.add_product(weight, @rhs[row])
+  values = @matrix.values_of(row)
+  for k, column in @matrix.columns_of(row) {
+    exact.add_triple_product(edit sum, -values[k], x[column], weight)
+  }
+
+  sum
+}
+
+// Returns an unknown's diagonal, with its followers' added in.
+pub inline fn Equations.diagonal(self, followers: Followers, row: Int) -> F64 {
+  var sum = @matrix.at(row, row)
+  followers.each(row, share => {
+    // In this order a diagonal of 0 adds nothing, even if the weight's square would overflow.
+    sum += share.weight * @matrix.at(share.follower, share.follower) * share.weight
+  })
+
+  sum
 }
 
 // Rounding can account for an error of this fraction of a row's terms.
@@ -181,96 +231,14 @@ pub inline fn Equations.row_allowance(self, row: Int, x: [F64]) -> F64 {
   sum
 }
 
-// Three lengths over the free unknowns. In the last two, each row is divided by its diagonal.
-pub data Errors {
-  plain: F64,
-  scaled: F64,
-  // The scaled error that rounding can account for.
-  allowance: F64,
-}
+// Returns an unknown's allowance, with its followers' added in.
+inline fn Equations.allowance(self, followers: Followers, row: Int, x: [F64]) -> F64 {
+  var sum = @row_allowance(row, x)
+  followers.each(row, share => {
+    sum += share.weight.abs() * @row_allowance(share.follower, x)
+  })
 
-pub spec fn Equations.errors_of(self, x: [F64]) -> Errors {
-  Errors { plain: @error_of(x), scaled: @scaled_error_of(x), allowance: @allowance_of(x) }
-}
-
-// Sets `residual` to the free unknowns' errors, with 0 for the others. `scratch` needs three such
-// vectors.
-pub fn Equations.measure(self, x: [F64], edit residual: [F64], edit scratch: [F64]) -> Errors {
-  proved require residual.size == x.size, scratch.size >= 3 * x.size, @are_sound(x.size)
-  claim never panics
-  claim identical(residual, @residual_of(x))
-  claim identical(result, @errors_of(x))
-
-  size = x.size
-  if @ties.is_empty() {
-    @measure_untied(x, edit residual, edit scratch[..size], edit scratch[size..2 * size])
-  } else {
-    @measure_tied(
-      x,
-      edit residual,
-      edit scratch[..size],
-      edit scratch[size..2 * size],
-      edit scratch[2 * size..3 * size],
-    )
-  }
-
-  lengths = vectors.three_lengths(residual, scratch[..size], scratch[size..2 * size])
-  Errors { plain: lengths[0], scaled: lengths[1], allowance: lengths[2] }
-}
-
-fn Equations.measure_tied(
-  self,
-  x: [F64],
-  edit residual: [F64],
-  edit scaled: [F64],
-  edit allowances: [F64],
-  edit diagonals: [F64],
-) {
-  proved require residual.size == x.size, scaled.size == x.size, allowances.size == x.size
-  proved require diagonals.size == x.size, @are_sound(x.size)
-  claim never panics
-  claim identical(residual, @residual_of(x))
-  claim identical(scaled, @scaled(@residual_of(x)))
-  claim identical(allowances, @scaled(@allowances_of(x)))
-
-  @find_tied_errors(x, edit residual, edit scaled, edit allowances)
-  @find_diagonals(edit diagonals)
-  vectors.fill_by(edit scaled, row => residual[row] / diagonals[row])
-  vectors.fill_by(edit allowances, row => @row_allowance(row, x))
-  passing.pass_amounts(@ties, :weight_unsigned, edit allowances)
-  for row, edit allowance in allowances { allowance /= diagonals[row] }
-
-  @fill_unfree(0.0, edit residual)
-  @fill_unfree(0.0, edit scaled)
-  @fill_unfree(0.0, edit allowances)
-}
-
-// Sets each unknown's error, with those of its followers. `lows` and `marks` are scratch.
-fn Equations.find_tied_errors(
-  self,
-  x: [F64],
-  edit errors: [F64],
-  edit lows: [F64],
-  edit marks: [F64],
-) {
-  marks.fill(0.0)
-  for tie in @ties {
-    marks[tie.follower] = 1.0
-    for leader in tie.leaders { marks[leader.unknown] = 1.0 }
-  }
-
-  vectors.fill_by(edit errors, row => @row_error(row, x))
-  vectors.fill_by(edit lows, row => if marks[row] == 1.0 { @lost_from_error(row, x) } else { 0.0 })
-  passing.pass_errors(@ties, edit errors, edit lows)
-}
-
-pub fn Equations.find_diagonals(self, edit diagonals: [F64]) {
-  proved require @are_sound(diagonals.size)
-  claim never panics
-  claim identical(diagonals, @diagonals())
-
-  vectors.fill_by(edit diagonals, row => @matrix.at(row, row))
-  passing.pass_amounts(@ties, :weight_squared, edit diagonals)
+  sum
 }
 
 // Gives this value to the items of the fixed unknowns and the followers.
@@ -285,20 +253,54 @@ pub fn Equations.fill_unfree(self, value: F64, edit items: [F64]) {
   for tie in @ties { items[tie.follower] = value }
 }
 
-// Without ties it takes just one pass over the matrix.
-fn Equations.measure_untied(
+// Three lengths over the free unknowns. In the last two, each row is divided by its diagonal.
+pub data Errors {
+  plain: F64,
+  scaled: F64,
+  // The scaled error that rounding can account for.
+  allowance: F64,
+}
+
+pub spec fn Equations.errors_of(self, x: [F64]) -> Errors {
+  Errors { plain: @error_of(x), scaled: @scaled_error_of(x), allowance: @allowance_of(x) }
+}
+
+// Sets `residual` to the free unknowns' errors, with 0 for the others. `scratch` needs two such
+// vectors.
+pub fn Equations.measure(
   self,
+  followers: Followers,
+  x: [F64],
+  edit residual: [F64],
+  edit scratch: [F64],
+) -> Errors {
+  proved require residual.size == x.size, scratch.size >= 2 * x.size, @are_sound(x.size)
+  claim never panics
+  claim identical(residual, @residual_of(x))
+  claim identical(result, @errors_of(x))
+
+  @measure_into(
+    followers,
+    x,
+    edit residual,
+    edit scratch[..x.size],
+    edit scratch[x.size..2 * x.size],
+  )
+}
+
+fn Equations.measure_into(
+  self,
+  followers: Followers,
   x: [F64],
   edit residual: [F64],
   edit scaled: [F64],
   edit allowances: [F64],
-) {
+) -> Errors {
   proved require residual.size == x.size, scaled.size == x.size, allowances.size == x.size
-  proved require @are_sound(x.size), @ties.is_empty()
+  proved require @are_sound(x.size)
   claim never panics
   claim identical(residual, @residual_of(x))
-  claim identical(scaled, @scaled(@residual_of(x)))
-  claim identical(allowances, @scaled(@allowances_of(x)))
+  claim identical(result, @errors_of(x))
 
   blocks = Blocks.of(x.size)
   parallel.each_index(blocks.count, k => {
@@ -307,6 +309,7 @@ fn Equations.measure_untied(
     }
 
     @measure_block(
+      followers,
       k * blocks.size,
       x,
       edit residual.chunk_up_to(k, blocks.size),
@@ -315,17 +318,16 @@ fn Equations.measure_untied(
     )
   })
 
-  for position, given in @fixed {
-    invariant every row in 0..x.size {
-      if @fixed[..position].any(each => each.unknown == row) {
-        identical((residual[row], scaled[row], allowances[row]), (0.0, 0.0, 0.0))
-      } else {
-        @is_measured(row, x, residual[row], scaled[row], allowances[row])
-      }
-    }
+  @fill_unfree(0.0, edit residual)
+  @fill_unfree(0.0, edit scaled)
+  @fill_unfree(0.0, edit allowances)
 
-    (residual[given.unknown], scaled[given.unknown], allowances[given.unknown]) = (0.0, 0.0, 0.0)
-  }
+  prove identical(residual, @residual_of(x))
+  prove identical(scaled, @scaled_residual_of(x))
+  prove identical(allowances, @allowances_of(x))
+
+  lengths = vectors.three_lengths(residual, scaled, allowances)
+  Errors { plain: lengths[0], scaled: lengths[1], allowance: lengths[2] }
 }
 
 spec fn Equations.is_measured(
@@ -336,14 +338,14 @@ spec fn Equations.is_measured(
   scaled: F64,
   allowance: F64,
 ) -> Bool {
-  diagonal = @matrix.coefficient(row, row)
-  identical(error, @row_error(row, x))
-    and identical(scaled, @row_error(row, x) / diagonal)
-    and identical(allowance, @row_allowance(row, x) / diagonal)
+  identical(error, @error_at(row, x))
+    and identical(scaled, @error_at(row, x) / @diagonal_at(row))
+    and identical(allowance, @allowance_at(row, x) / @diagonal_at(row))
 }
 
 fn Equations.measure_block(
   self,
+  followers: Followers,
   first: Size,
   x: [F64],
   edit residual: [F64],
@@ -361,9 +363,14 @@ fn Equations.measure_block(
     row = first + at
     prove @matrix.is_sound_row(row)
     prove every column in @matrix.columns_of(row) { 0 <= column < x.size }
-    residual[at] = @row_error(row, x)
-    diagonal = @matrix.at(row, row)
+    residual[at] = if followers.has_any(row) {
+      @leader_error(followers, row, x)
+    } else {
+      @row_error(row, x)
+    }
+
+    diagonal = @diagonal(followers, row)
     scaled[at] = residual[at] / diagonal
-    allowances[at] = @row_allowance(row, x) / diagonal
+    allowances[at] = @allowance(followers, row, x) / diagonal
   }
 }

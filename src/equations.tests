@@ -1,4 +1,4 @@
-import ./samples { dense, rule, ties_of }
+import ./samples { Rule, dense, lists_for, rule, ties_of }
 
 fn fix(unknown: Int, value: F64) -> Fixed { Fixed { unknown, value } }
 
@@ -33,8 +33,8 @@ test "the error leaves out the fixed unknowns' equations, but not their values" 
     fixed: [fix(0, 1.0)],
   }
 
-  var residual = [9.0; 3], scratch = [9.0; 9]
-  errors = equations.measure([1.0, 1.0, 2.0], edit residual, edit scratch)
+  var residual = [9.0; 3], scratch = [9.0; 6]
+  errors = equations.measure(Followers {}, [1.0, 1.0, 2.0], edit residual, edit scratch)
   expect errors.plain == 5.0 and errors.scaled == 2.5
   expect errors.allowance == rounding * vectors.length([8.0 / 2.0, 5.0 / 2.0])
   expect residual == [0.0, 4.0, -3.0]
@@ -43,8 +43,8 @@ test "the error leaves out the fixed unknowns' equations, but not their values" 
 test "an error isn't rounded away beside large terms" {
   sample = dense([[1.0, -1.0], [-1.0, 1.0]])
   equations = Equations { matrix: sample.matrix(), rhs: [3.0, 4.0], fixed: [] }
-  var residual = [0.0; 2], scratch = [0.0; 6]
-  expect equations.measure([1e30, 1e30], edit residual, edit scratch).plain == 5.0
+  var residual = [0.0; 2], scratch = [0.0; 4]
+  expect equations.measure(Followers {}, [1e30, 1e30], edit residual, edit scratch).plain == 5.0
 }
 
 test "a row's allowance doesn't overflow when the sum of its terms would" {
@@ -60,39 +60,43 @@ test "an error isn't lost in the rounding of a product" {
   expect equations.row_error(0, [1.0 / 3.0]) == F64(1).ldexp(-54)
 }
 
-test "a follower's error, diagonal and terms pass to its leaders" {
-  sample = dense([[2.0, 0.0, 0.0], [0.0, 1.0, 0.0], [0.0, 0.0, 4.0]])
-  rules = [rule(2, [(0, -0.5), (1, 3.0)], 1.0)]
+// Returns the errors and the residual, for a matrix that has only a diagonal.
+fn measure_tied(
+  diagonal: [F64],
+  rhs: [F64],
+  fixed: [Fixed],
+  rules: [Rule],
+  x: [F64],
+) -> (Errors, List<F64>) {
+  size = x.size
+  sample = dense(
+    List.filled_by(size, row => List.filled_by(size, at => F64(Int(at == row)) * diagonal[row]))
+  )
   ties = ties_of(rules)
-  equations = Equations {
-    matrix: sample.matrix(),
-    rhs: [10.0, 7.0, 8.0],
-    fixed: [fix(1, 1.0)],
-    ties,
-  }
+  lists = lists_for(ties, size)
+  equations = Equations { matrix: sample.matrix(), rhs, fixed, ties }
+  var residual = List.filled(size, 9.0), scratch = List.filled(2 * size, 9.0)
+  errors = equations.measure(Followers.of(lists, size), x, edit residual, edit scratch)
+  (errors, residual)
+}
 
+test "a follower's error, diagonal and terms pass to its leaders" {
   // The first row's own error is 6 and its terms are 14. The last row's are -4 and 20.
-  var residual = [9.0; 3], scratch = [9.0; 9]
-  errors = equations.measure([2.0, 1.0, 3.0], edit residual, edit scratch)
+  rules = [rule(2, [(0, -0.5), (1, 3.0)], 1.0)]
+  (errors, residual) =
+    measure_tied([2.0, 1.0, 4.0], [10.0, 7.0, 8.0], [fix(1, 1.0)], rules, [2.0, 1.0, 3.0])
   expect residual == [8.0, 0.0, 0.0]
   expect errors == Errors { plain: 8.0, scaled: 8.0 / 3.0, allowance: rounding * 24.0 / 3.0 }
 }
 
 test "a leader that's named twice counts twice" {
-  sample = dense([[0.0, 0.0], [0.0, 1.0]])
   rules = [rule(1, [(0, 3.0), (0, -1.0)])]
-  ties = ties_of(rules)
-  equations = Equations { matrix: sample.matrix(), rhs: [0.0, 5.0], fixed: [], ties }
-  var residual = [9.0; 2], scratch = [9.0; 6]
-  expect equations.measure([0.0, 0.0], edit residual, edit scratch)
+  expect measure_tied([0.0, 1.0], [0.0, 5.0], [], rules, [0.0, 0.0]).0
     == Errors { plain: 10.0, scaled: 1.0, allowance: rounding * 2.0 }
 }
 
-test "an error isn't rounded away beside the force that a tie carries" {
-  sample = dense([[1.0, 0.0], [0.0, 1.0]])
-  rules = [rule(1, [(0, 1.0)])]
-  ties = ties_of(rules)
-  equations = Equations { matrix: sample.matrix(), rhs: [1e30, -1e30], fixed: [], ties }
-  var residual = [9.0; 2], scratch = [9.0; 6]
-  expect equations.measure([3.0, 3.0], edit residual, edit scratch).plain == 6.0
+test "an error isn't rounded away beside the forces that ties carry" {
+  (weight, force) = (each(1.0, 0.1), each(1e30, 1e200))
+  rules = [rule(1, [(0, weight)]), rule(2, [(0, weight)])]
+  expect measure_tied([1.0, 0.0, 0.0], [5.0, force, -force], [], rules, [2.0; 3]).0.plain == 3.0
 }

@@ -31,15 +31,6 @@ pub fn PairSum.plus(self, term: F64) -> (PairSum, F64) {
   (sum, lost)
 }
 
-// Returns the pair plus `factor` times another. This does round, but only the low floats.
-pub fn PairSum.plus_multiple(self, factor: F64, other: PairSum) -> PairSum {
-  product = factor * other.high
-  (high, carry) = two_sum(@high, product)
-  lost = factor.mul_add(other.high, -product) + factor * other.low
-  (new_high, low) = two_sum(high, (@low + carry) + lost)
-  PairSum { high: new_high, low }
-}
-
 pub spec fn pair_sum(terms: [F64]) -> PairSum {
   last = terms.last() else return PairSum {}
   pair_sum(terms[..terms.size - 1]).plus(last).0
@@ -192,27 +183,9 @@ inline fn long_shortfall(target: F64, coefficients: [F64], columns: [i32], x: [F
 const underflow_allowance = 1e-290
 
 fn slow_shortfall(target: F64, coefficients: [F64], columns: [i32], x: [F64]) -> F64 {
-  exact_shortfall(target, coefficients, columns, x).value()
-}
-
-inline fn exact_shortfall(
-  target: F64,
-  coefficients: [F64],
-  columns: [i32],
-  x: [F64],
-) -> math.ExactSum {
   var sum = math.ExactSum.new()
   sum.add(target)
   for k, coefficient in coefficients { sum.add_product(-coefficient, x[columns[k]]) }
-  sum
-}
-
-// Returns what `shortfall` loses by rounding.
-pub fn lost_from_shortfall(target: F64, coefficients: [F64], columns: [i32], x: [F64]) -> F64 {
-  require columns.size == coefficients.size
-
-  var sum = exact_shortfall(target, coefficients, columns, x)
-  sum.add(-sum.value())
   sum.value()
 }
 

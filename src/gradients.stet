@@ -12,8 +12,8 @@ import ./levels { Hierarchy, Level }
 import ./multigrid
 import ./nodes { Rows }
 import ./suitability { flatness }
-import ./ties { Tie }
 import ./transfer
+import ./tying { Tying }
 import ./vectors
 import ./weights { words_per_node }
 
@@ -33,9 +33,6 @@ pub data Run { ending: Ending, iterations: Int }
 // A run ends once the residual is no longer than `goal`, and no longer than `scaled_goal` when it's
 // divided by the diagonal. Within `absolute_goal`, the second doesn't matter.
 pub data Limits { goal: F64, scaled_goal: F64, absolute_goal: F64, max_iterations: Int }
-
-// The ties, and a vector that's 0 just for the fixed unknowns. With no ties, that may be empty too.
-pub data Tying { ties: [Tie] = [], own_inverses: [F64] = [] }
 
 // Looks for the correction that solves `A correction = residual`. `scratch` has three vectors, and
 // is left with the correction and then the last direction. `memory` has the levels. For a fixed

@@ -5,11 +5,17 @@ import big { Integer }
 import random
 import ./equations { Equations, Fixed }
 import ./problem { Direction, Problem, Report }
-import ./samples { dense }
-import ./solver { Options, min_work_per_unknown, solve }
+import ./samples { Rule, dense, rule, ties_of }
+import ./solver { Options, least_work_size, solve }
 import ./whole { drawn, product, sum }
 
-data System { rows: List<List<F64>>, rhs: List<F64>, fixed: List<Fixed>, options: Options }
+data System {
+  rows: List<List<F64>>,
+  rhs: List<F64>,
+  fixed: List<Fixed>,
+  options: Options,
+  rules: List<Rule> = [],
+}
 
 // Nodes joined by springs. It may be loose, have a negative spring, or be a little asymmetric.
 fn drawn_system(edit rng: random.Rng) -> System {
@@ -57,50 +63,101 @@ fn System.stiffen(edit self, edit rng: random.Rng) {
   }
 }
 
-fn System.free(self) -> List<Int> {
+// Makes some unknowns follow others, and may take all of one's coefficients away.
+fn System.tie(edit self, edit rng: random.Rng) {
+  unfixed = @unfixed()
+  followers = rng.sample(unfixed, min(rng.between(1, 4), min(unfixed.size, @rhs.size - 1)))
+  others = List.filled_by(@rhs.size, at => at).filter(at => not followers.has(at))
+  for follower in followers {
+    // Weights that add up to 1 leave a loose model loose.
+    choices: List<List<F64>> = [[1.0], [1.0], [0.25, 0.75], [0.1, -0.3, 1.2], [rng.normal()], []]
+    leaders = choices[rng.below(6)].map(weight => (others[rng.below(others.size)], weight))
+    @rules.push(rule(follower, leaders, F64(rng.below(2)) * rng.normal()))
+  }
+
+  if rng.below(4) == 0 {
+    bare = rng.below(@rhs.size)
+    for other in 0..@rhs.size { (@rows[bare][other], @rows[other][bare]) = (0.0, 0.0) }
+  }
+}
+
+fn System.unfixed(self) -> List<Int> {
   List.filled_by(@rhs.size, at => at).filter(at => not @fixed.any(given => given.unknown == at))
 }
 
-fn System.error(self, x: [F64]) -> F64 {
+fn System.free(self) -> List<Int> {
+  @unfixed().filter(at => not @rules.any(tie => tie.follower == at))
+}
+
+// The rows that pass to a free unknown, with their weights. Its own is one of them.
+fn System.shares(self, unknown: Int) -> List<(Int, F64)> {
+  [(unknown, 1.0)].list() + @rules.flat_map(tie => {
+    tie.leaders
+      .filter(leader => leader.unknown == unknown)
+      .map(leader => (tie.follower, leader.weight))
+  })
+}
+
+// This and the next two are products of three factors.
+fn System.error_at(self, unknown: Int, x: [F64]) -> Integer {
   columns = List.filled_by(x.size, at => i32(at))
-  errors = @free().map(row => whole.shortfall(@rhs[row], @rows[row], columns, x))
-  whole.nearest(whole.length(errors), 2) else panic("the error is finite")
+  sum(@shares(unknown).map(((row, weight)) => {
+    whole.shortfall(@rhs[row], @rows[row], columns, x).mul(whole.units(weight))
+  }))
+}
+
+fn System.diagonal_at(self, unknown: Int) -> Integer {
+  sum(@shares(unknown).map(((row, weight)) => product([weight, weight, @rows[row][row]])))
+}
+
+fn System.terms_at(self, unknown: Int, x: [F64]) -> Integer {
+  sum(@shares(unknown).map(((row, weight)) => {
+    products = List.filled_by(x.size, at => product([@rows[row][at].abs(), x[at].abs()]))
+    sum(products).add(product([@rhs[row].abs(), 1.0])).mul(whole.units(weight.abs()))
+  }))
+}
+
+fn System.error(self, x: [F64]) -> F64 {
+  errors = @free().map(row => @error_at(row, x))
+  whole.nearest(whole.length(errors), 3) else panic("the error is finite")
+}
+
+fn value_of(tie: Rule, constant: F64, x: [F64]) -> F64 {
+  products = tie.leaders.map(leader => product([leader.weight, x[leader.unknown]]))
+  whole.nearest(sum(products).add(product([constant, 1.0])), 2) else panic("the value is finite")
 }
 
 // Returns the length, over the free unknowns, of each row's amount divided by its diagonal.
 fn System.scaled_length(self, amount_in: fn(Int) -> Integer) -> F64 {
   var items = List<Integer>()
   for row in @free() {
-    item = amount_in(row).divide_to_float(product([@rows[row][row], 1.0]))
+    item = amount_in(row).divide_to_float(@diagonal_at(row))
     items.push(whole.units(item else panic("the item is finite")))
   }
 
   whole.nearest(whole.length(items), 1) else panic("the length is finite")
 }
 
-fn System.scaled_error(self, x: [F64]) -> F64 {
-  columns = List.filled_by(x.size, at => i32(at))
-  @scaled_length(row => whole.shortfall(@rhs[row], @rows[row], columns, x))
-}
+fn System.scaled_error(self, x: [F64]) -> F64 { @scaled_length(row => @error_at(row, x)) }
 
 fn System.scaled_tolerance(self, x: [F64]) -> F64 {
-  terms = @scaled_length(row => {
-    products = List.filled_by(x.size, at => product([@rows[row][at].abs(), x[at].abs()]))
-    sum(products).add(product([@rhs[row].abs(), 1.0]))
-  })
-
+  terms = @scaled_length(row => @terms_at(row, x))
   max(@options.relative_tolerance * @scaled_error(@at_rest()), 16.0 * F64.epsilon() * terms)
 }
 
 fn System.at_rest(self) -> List<F64> {
   var x = List.filled(@rhs.size, 0.0)
   for given in @fixed { x[given.unknown] = given.value }
+  for tie in @rules { x[tie.follower] = value_of(tie, tie.constant, x) }
   x
 }
 
 // Rounding `x` to floats can leave an error of about an epsilon of this.
 fn System.largest_force(self, x: [F64]) -> F64 {
-  forces = @free().map(row => List.filled_by(x.size, at => (@rows[row][at] * x[at]).abs()).sum())
+  forces = @free().map(unknown => @shares(unknown).sum(((row, weight)) => {
+    List.filled_by(x.size, at => (weight * @rows[row][at] * x[at]).abs()).sum()
+  }))
+
   forces.max() else panic("there's an error, so some unknown is free")
 }
 
@@ -120,14 +177,16 @@ fn System.is_asymmetric(self, row: Int, column: Int) -> Bool {
 
 fn System.expect_true_report(self, report: Report, x: [F64]) {
   for given in @fixed { expect x[given.unknown].bits() == given.value.bits() }
+  for tie in @rules { expect x[tie.follower] == value_of(tie, tie.constant, x) }
   expect are_close(report.error, @error(x))
   expect are_close(report.tolerance, @options.relative_tolerance * @error(@at_rest()))
   expect are_close(report.scaled_error, @scaled_error(x))
 
   // A row's terms are added in floats.
   expect report.scaled_tolerance.is_near(@scaled_tolerance(x), 1e-14 * report.scaled_tolerance)
-  for row in @free() {
-    expect @rows[row][row] > 0.0 and not @free().any(column => @is_asymmetric(row, column))
+  for row in @free() { expect @diagonal_at(row).compare(product([0.0])) > 0 }
+  for row in @unfixed() {
+    expect @rows[row][row] >= 0.0 and not @unfixed().any(column => @is_asymmetric(row, column))
   }
 }
 
@@ -136,15 +195,21 @@ fn System.curvature(self, found: Direction, v: [F64]) -> F64 {
   expect v[found.peak] == 1.0 and v.all(item => item.abs() <= 1.0)
   expect @fixed.all(given => v[given.unknown] == 0.0)
 
-  var terms = List<Integer>(), weights = List<Integer>()
+  for tie in @rules {
+    reach = tie.leaders.sum(leader => (leader.weight * v[leader.unknown]).abs())
+    expect v[tie.follower].is_near(value_of(tie, 0.0, v), 2.0 * F64.epsilon() * reach)
+  }
+
+  weights = @free().map(row => @diagonal_at(row).mul(product([v[row], v[row]])))
+  var terms = List<Integer>()
   for row, values in @rows {
-    weights.push(product([v[row], values[row], v[row]]))
     for column, value in values {
       if value != 0.0 { terms.push(product([v[row], value, v[column]])) }
     }
   }
 
-  expected = sum(terms).divide_to_float(sum(weights)) else panic("the diagonal is positive")
+  expected = sum(terms).mul(product([1.0, 1.0])).divide_to_float(sum(weights))
+    else panic("the diagonal is positive")
   expect are_close(found.curvature, expected)
   expected
 }
@@ -153,12 +218,12 @@ fn System.curvature(self, found: Direction, v: [F64]) -> F64 {
 fn System.judge(self, problem: Problem, vector: [F64]) -> Text {
   match problem {
     :diagonal_not_positive(found) => {
-      expect @free().has(found.row) and found.value == @rows[found.row][found.row]
-      expect found.value <= 0.0
+      expect @unfixed().has(found.row) and found.value == @rows[found.row][found.row]
+      expect found.value < 0.0 or (@free().has(found.row) and @diagonal_at(found.row).is_zero())
       "diagonal_not_positive"
     }
     :not_symmetric(pair) => {
-      expect @free().has(pair.row) and @free().has(pair.column)
+      expect @unfixed().has(pair.row) and @unfixed().has(pair.column)
       expect @is_asymmetric(pair.row, pair.column)
       "not_symmetric"
     }
@@ -186,14 +251,15 @@ fn System.judge(self, problem: Problem, vector: [F64]) -> Text {
 }
 
 // Solves a drawn system, checks the outcome, and returns its name.
-fn checked_outcome(seed: Int, has_stiff_part: Bool = false) -> Text {
+fn checked_outcome(seed: Int, has_stiff_part: Bool = false, has_ties: Bool = false) -> Text {
   var rng = random.new(seed)
   var system = drawn_system(edit rng)
   if has_stiff_part { system.stiffen(edit rng) }
-  (sample, size) = (dense(system.rows), system.rhs.size)
+  if has_ties { system.tie(edit rng) }
+  (sample, ties, size) = (dense(system.rows), ties_of(system.rules), system.rhs.size)
   guess = List.filled_by(size, _ => rng.normal())
-  var x = copy guess, work = List.filled(min_work_per_unknown * size, F64.nan())
-  equations = Equations { matrix: sample.matrix(), rhs: system.rhs, fixed: system.fixed }
+  var x = copy guess, work = List.filled(least_work_size(size, ties), F64.nan())
+  equations = Equations { matrix: sample.matrix(), rhs: system.rhs, fixed: system.fixed, ties }
   report = solve(equations, system.options, edit x, edit work) catch problem {
     expect x == guess
     return system.judge(problem, work[..size])
@@ -210,6 +276,16 @@ test "it's true with a penalty or a stiff spring too" (seed: u32) {
   _ = checked_outcome(seed, has_stiff_part: true)
 }
 
+test "it's true with ties too" (seed: u32, has_stiff_part: Bool) {
+  set_time_limit(120s)
+
+  _ = checked_outcome(seed, has_stiff_part, has_ties: true)
+}
+
+test "a leader's error is exact, though it's far less than the forces on its followers" {
+  expect checked_outcome(8_388_608, has_ties: true) == "solved"
+}
+
 test "a loose model in tiny units is singular, though its last direction is huge" {
   expect checked_outcome(3_127_648_874) == "singular"
 }
@@ -217,5 +293,6 @@ test "a loose model in tiny units is singular, though its last direction is huge
 test "the drawn systems end in all seven ways" {
   set_time_limit(120s)
 
-  expect Set.of(List.filled_by(150, seed => checked_outcome(seed))).size == 7
+  has_ties = each(false, true)
+  expect Set.of(List.filled_by(150, seed => checked_outcome(seed, has_ties: has_ties))).size == 7
 }

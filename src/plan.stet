@@ -1,11 +1,12 @@
 // Chooses how conjugate gradients are run on a matrix, by its shape and the memory that there is.
 
 import ./directions
-import ./gradients { Limits, Run, Tying }
+import ./gradients { Limits, Run }
 import ./levels { Hierarchy }
 import ./matrix { Matrix }
 import ./nodes { Width }
 import ./renumbering { Renumbered }
+import ./tying { Tying }
 
 // With fewer unknowns, coarser levels cost more than they save.
 const min_coarsened = 1_000

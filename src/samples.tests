@@ -1,5 +1,6 @@
 // Matrices and ties for the tests.
 
+import ./followers
 import ./matrix { Matrix }
 import ./ties { Leader, Tie }
 
@@ -114,4 +115,11 @@ pub fn ties_of(rules: [Rule]) -> List<Tie> {
   }
 
   ties
+}
+
+// The memory that `Followers.of` reads.
+pub fn lists_for(ties: [Tie], size: Size) -> List<F64> {
+  var memory = List.filled(followers.size_for(ties, size), F64.nan())
+  followers.list(ties, size, edit memory)
+  memory
 }

@@ -2,16 +2,17 @@
 // conjugate gradients propose a correction, and measures again.
 
 import ./equations { Equations, Errors, impose }
-import ./gradients { Tying }
+import ./followers
 import ./plan { Plan, best_memory_size, level_items }
 import ./matrix { Matrix }
 import ./problem { Item, Problem, Report, expect_at_least, expect_size }
 import ./suitability
 import ./ties { Tie, are_valid, check_ties, follow, is_fault_in, names_a_tie }
 import ./tolerances { Tolerances, has_stalled }
+import ./tying { Tying }
 import ./vectors
 
-// `solve` needs this many items of `work` for each unknown, and one more if there are ties.
+// `solve` needs this many items of `work` for each unknown, and more if there are ties.
 export const min_work_per_unknown = 6
 
 // With this many it has room for coarser levels too, which save most iterations where they suit.
@@ -36,9 +37,7 @@ pub data Options {
 
 // Returns the least size of `work` that `solve` accepts.
 export fn least_work_size(unknowns: Size, ties: [Tie]) -> Int {
-  claim never panics
-
-  min_work_per_unknown * unknowns + if ties.is_empty() { 0 } else { unknowns }
+  min_work_per_unknown * unknowns + Tying.size_for(ties, unknowns)
 }
 
 // Returns the size of `work` with which `solve` is fastest. That's more than `work_per_unknown` for
@@ -110,7 +109,7 @@ export fn solve(equations: Equations, options: Options, edit x: [F64], edit work
     inverse_diagonal: edit work[size..2 * size],
     residual: edit work[2 * size..3 * size],
     scratch: edit work[3 * size..6 * size],
-    own_inverses: edit work[6 * size..least],
+    tie_memory: edit work[6 * size..least],
   )
 
   var suspects: Size = 0
@@ -122,7 +121,7 @@ export fn solve(equations: Equations, options: Options, edit x: [F64], edit work
     inverse_diagonal: work[size..2 * size],
     residual: edit work[2 * size..3 * size],
     scratch: edit work[3 * size..6 * size],
-    own_inverses: work[6 * size..least],
+    tie_memory: work[6 * size..least],
     memory: edit work[least..],
     edit suspects,
   ) catch problem {
@@ -208,7 +207,7 @@ spec fn Start.is_for(self, attempt: [F64], equations: Equations, options: Option
 }
 
 // Checks what it can of the equations, computes the preconditioner, and sets the first attempt.
-// Leaves that attempt's residual. `own_inverses` is only for ties, and is empty without them.
+// Leaves that attempt's residual. `Tying.of` can then read `tie_memory`.
 fn prepare(
   equations: Equations,
   options: Options,
@@ -217,13 +216,13 @@ fn prepare(
   edit inverse_diagonal: [F64],
   edit residual: [F64],
   edit scratch: [F64],
-  edit own_inverses: [F64],
+  edit tie_memory: [F64],
 ) -> Start fails Problem {
   spec size = equations.matrix.size()
   proved require equations.matrix.is_sound()
   proved require equations.rhs.size == size, guess.size == size, attempt.size == size
-  proved require inverse_diagonal.size == size, residual.size == size, scratch.size >= 3 * size
-  proved require own_inverses.size == if equations.ties.is_empty() { 0 } else { size }
+  proved require inverse_diagonal.size == size, residual.size == size, scratch.size >= 2 * size
+  proved require tie_memory.size == Tying.size_for(equations.ties, size)
   proved require is_tolerance(options.absolute_tolerance)
   claim never panics
   claim if fails problem {
@@ -249,19 +248,14 @@ fn prepare(
   attempt.fill(0.0)
   impose(equations.fixed, edit attempt)
   check_ties(equations.ties, equations.fixed, edit residual)
-  if equations.ties.is_empty() {
-    suitability.invert_diagonal(equations, edit inverse_diagonal)
-    suitability.check_symmetry(
-      equations,
-      inverse_diagonal,
-      options.symmetry_tolerance,
-      edit residual,
-    )
-  } else {
-    suitability.invert_diagonal(equations, edit own_inverses)
-    suitability.invert_tied_diagonal(equations, edit inverse_diagonal)
-    suitability.check_symmetry(equations, own_inverses, options.symmetry_tolerance, edit residual)
-  }
+  check_matrix(
+    equations,
+    options.symmetry_tolerance,
+    edit inverse_diagonal,
+    edit tie_memory,
+    edit residual,
+  )
+  tying = Tying.of(equations.ties, tie_memory, attempt.size)
 
   // A fixed unknown's items of `rhs` and of the guess are never used, so they may be anything. So
   // may a follower's guess.
@@ -279,7 +273,7 @@ fn prepare(
   }
 
   follow(equations.ties, edit attempt, edit residual)
-  load = equations.measure(attempt, edit residual, edit scratch)
+  load = equations.measure(tying.followers, attempt, edit residual, edit scratch)
   allowed = Tolerances {
     absolute: options.absolute_tolerance,
     plain: max(options.absolute_tolerance, options.relative_tolerance * load.plain),
@@ -294,7 +288,31 @@ fn prepare(
   attempt.copy_from(guess)
   impose(equations.fixed, edit attempt)
   follow(equations.ties, edit attempt, edit residual)
-  Start { tolerances: allowed, errors: equations.measure(attempt, edit residual, edit scratch) }
+  Start {
+    tolerances: allowed,
+    errors: equations.measure(tying.followers, attempt, edit residual, edit scratch),
+  }
+}
+
+// Checks the diagonal and symmetry, and fills in the preconditioner and `tie_memory`.
+fn check_matrix(
+  equations: Equations,
+  tolerance: F64,
+  edit inverse_diagonal: [F64],
+  edit tie_memory: [F64],
+  edit scratch: [F64],
+) fails Problem {
+  if equations.ties.is_empty() {
+    suitability.invert_diagonal(equations, edit inverse_diagonal)
+    return suitability.check_symmetry(equations, inverse_diagonal, tolerance, edit scratch)
+  }
+
+  size = scratch.size
+  suitability.invert_diagonal(equations, edit tie_memory[..size])
+  followers.list(equations.ties, size, edit tie_memory[size..])
+  tying = Tying.of(equations.ties, tie_memory, size)
+  suitability.invert_tied_diagonal(equations, tying.followers, edit inverse_diagonal)
+  suitability.check_symmetry(equations, tying.own_inverses, tolerance, edit scratch)
 }
 
 // The second round on a renumbered matrix makes up for its rounding. If that isn't enough, the
@@ -312,7 +330,7 @@ fn improve(
   inverse_diagonal: [F64],
   edit residual: [F64],
   edit scratch: [F64],
-  own_inverses: [F64],
+  tie_memory: [F64],
   edit memory: [F64],
   edit suspects: Size,
 ) -> Report fails Problem {
@@ -331,7 +349,7 @@ fn improve(
   claim if succeeds { start.tolerances.are_met_in(result) }
 
   (size, max_iterations) = (attempt.size, options.max_iterations)
-  tying = Tying { ties: equations.ties, own_inverses }
+  tying = Tying.of(equations.ties, tie_memory, size)
   var plan = Plan.plain()
   var rounds = 0, iterations = 0, errors = start.errors, is_stalled = false
   loop {
@@ -406,7 +424,8 @@ fn improve(
         Plan.plain(plan.width)
       }
 
-      (errors, is_stalled) = (equations.measure(attempt, edit residual, edit scratch), false)
+      (errors, is_stalled) =
+        (equations.measure(tying.followers, attempt, edit residual, edit scratch), false)
       continue
     }
 
@@ -415,7 +434,7 @@ fn improve(
     vectors.add(report.error, scratch[..size], edit attempt)
     impose(equations.fixed, edit attempt)
     follow(equations.ties, edit attempt, edit residual)
-    corrected = equations.measure(attempt, edit residual, edit scratch)
+    corrected = equations.measure(tying.followers, attempt, edit residual, edit scratch)
     (errors, is_stalled) = (corrected, has_stalled(errors, corrected))
   }
 }

@@ -467,8 +467,8 @@ test "bad ties are named" {
 
 test "ties need more work, and finite loads on their followers" {
   good = two_springs([rule(2, [(1, 1.0)])])
-  expect problem_of(Job { ..good, work: good.work[..27] })
-    == :wrong_size(WrongSize { array: :work, size: 27, needed: 28 })
+  expect problem_of(Job { ..good, work: good.work[..34] })
+    == :wrong_size(WrongSize { array: :work, size: 34, needed: 35 })
   expect problem_of(Job { ..good, rhs: [0.0, 0.0, F64.nan(), 1.0] })
     == :not_finite(Item { array: :rhs, index: 2 })
 }

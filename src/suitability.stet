@@ -8,10 +8,12 @@ import parallel
 import ./blocks { Blocks, max_blocks }
 import ./equations { Equations }
 import ./exact
+import ./followers { Followers }
 import ./matrix { Matrix, coefficient_is_stored_or_zero, stored_is_coefficient }
 import ./mirrors
 import ./problem { Asymmetry, Diagonal, Direction, Problem }
 import ./ties { Tie, are_obeyed, obey }
+import ./vectors
 
 // What a problem says of single coefficients is what the matrix holds, among its unfixed unknowns,
 // and it does rule the matrix out.
@@ -20,7 +22,7 @@ pub spec fn is_borne_out(problem: Problem, equations: Equations, tolerance: F64)
     :diagonal_not_positive(found) => equations.is_unfixed(found.row)
       and identical(found.value, equations.matrix.coefficient(found.row, found.row))
       and (not is_fit(found.value, equations)
-        or (equations.is_free(found.row) and not (equations.diagonals()[found.row] > 0.0)))
+        or (equations.is_free(found.row) and not (equations.diagonal_at(found.row) > 0.0)))
     :not_symmetric(pair) => is_asymmetry(pair, equations, tolerance)
     else => true
   }
@@ -33,8 +35,8 @@ inline fn is_fit(diagonal: F64, equations: Equations) -> Bool {
 
 // Each free unknown's diagonal is positive, once its followers' are added in.
 pub spec fn has_positive_diagonals(equations: Equations) -> Bool {
-  every row, diagonal in equations.diagonals() {
-    if equations.is_free(row) { diagonal > 0.0 }
+  every row in 0..equations.matrix.row_starts.size - 1 {
+    if equations.is_free(row) { equations.diagonal_at(row) > 0.0 }
   }
 }
 
@@ -160,7 +162,8 @@ inline fn invert_block(equations: Equations, first: Size, edit block: [F64]) {
 
 // Computes the preconditioner when there are ties, in which a follower gets 0 too. It fails at a
 // free unknown that has no diagonal of its own, and gets none from a follower.
-pub fn invert_tied_diagonal(equations: Equations, edit inverse: [F64]) fails Problem {
+pub fn invert_tied_diagonal(equations: Equations, followers: Followers, edit inverse: [F64])
+    fails Problem {
   proved require equations.are_sound(inverse.size)
   claim never panics
   claim if succeeds { has_positive_diagonals(equations) }
@@ -168,7 +171,7 @@ pub fn invert_tied_diagonal(equations: Equations, edit inverse: [F64]) fails Pro
     problem is :diagonal_not_positive(_) | :overflowed and is_borne_out(problem, equations, 0.0)
   }
 
-  equations.find_diagonals(edit inverse)
+  vectors.fill_by(edit inverse, row => equations.diagonal(followers, row))
   equations.fill_unfree(1.0, edit inverse)
   if inverse.find_where(diagonal => not (diagonal > 0.0)) is some(row) {
     fail :diagonal_not_positive(Diagonal { row, value: equations.matrix.at(row, row) })

@@ -1,6 +1,6 @@
 import random
 import ./equations { Fixed }
-import ./samples { Rule, chain, dense, rule, ties_of }
+import ./samples { Rule, chain, dense, lists_for, rule, ties_of }
 import ./whole { drawn, product }
 
 // Runs both checks, and returns the preconditioner.
@@ -150,7 +150,8 @@ fn inspect_tied(rows: [List<F64>], rules: [Rule], tolerance: F64 = 0.0) -> List<
   var own = List.filled(rows.size, F64.nan()), inverse = copy own, scratch = copy own
   equations = Equations { matrix: sample.matrix(), rhs: copy own, fixed: [], ties }
   invert_diagonal(equations, edit own)
-  invert_tied_diagonal(equations, edit inverse)
+  lists = lists_for(ties, rows.size)
+  invert_tied_diagonal(equations, Followers.of(lists, rows.size), edit inverse)
   check_symmetry(equations, own, tolerance, edit scratch)
   inverse
 }

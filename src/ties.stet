@@ -15,11 +15,6 @@ pub spec fn is_follower(ties: [Tie], unknown: Int) -> Bool {
   ties.any(tie => tie.follower == unknown)
 }
 
-// The unknown is a follower or a leader.
-pub spec fn is_tied(ties: [Tie], unknown: Int) -> Bool {
-  ties.any(tie => tie.follower == unknown or tie.leaders.any(leader => leader.unknown == unknown))
-}
-
 pub spec fn Tie.is_inside(self, size: Int) -> Bool {
   0 <= @follower < size and every leader in @leaders { 0 <= leader.unknown < size }
 }

@@ -110,7 +110,7 @@ static void solves_with_ties_in_the_callers_arrays() {
   vector<sparse::Tie> ties = {{.follower = 5, .constant = 0.5, .leaders = {leaders, 1}}, {4, 0, {leaders + 1, 1}}};
   vector<double> x(9, 0.25), work(sparse::least_tied_work_size(net.matrix, ties));
   sparse::solve_tied(net.matrix, net.rhs, net.fixed, ties, x, work);
-  EXPECT(work.size() == 7 * 9 && x[5] == 0.5 + 2 * x[1] && x[4] == -0.1);
+  EXPECT(work.size() == 8 * 9 + 3 * 2 && x[5] == 0.5 + 2 * x[1] && x[4] == -0.1);
 
   ties[1].follower = 8;
   sparse::Failure failure = thrown_by([&] { sparse::solve_tied(net.matrix, net.rhs, net.fixed, ties, x, work); });

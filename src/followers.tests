@@ -1,0 +1,18 @@
+import ./samples { lists_for, rule, ties_of }
+
+test "each unknown's shares are listed" (drawn: List<List<(u8, i8)>>) {
+  rules = List.filled_by(drawn.size, at => {
+    rule(5 + at, drawn[at].map(((unknown, weight)) => (Int(unknown % 5), F64(weight))))
+  })
+
+  (ties, size) = (ties_of(rules), 5 + rules.size)
+  memory = lists_for(ties, size)
+  for unknown in 0..size {
+    var found = List<Share>()
+    Followers.of(memory, size).each(unknown, share => found.push(share))
+    expect found.reversed() == rules.flat_map(tie => {
+      named = tie.leaders.filter(leader => leader.unknown == unknown)
+      named.map(leader => Share { follower: tie.follower, weight: leader.weight })
+    })
+  }
+}
