@@ -210,7 +210,9 @@ fn System.curvature(self, found: Direction, v: [F64]) -> F64 {
 
   expected = sum(terms).mul(product([1.0, 1.0])).divide_to_float(sum(weights))
     else panic("the diagonal is positive")
-  expect are_close(found.curvature, expected)
+
+  // Products that underflow may each be off by 5e-324, in a sum that's divided by 1e-280 or more.
+  expect are_close(found.curvature, expected) or found.curvature.is_near(expected, 1e-40)
   expected
 }
 
@@ -288,6 +290,10 @@ test "a leader's error is exact, though it's far less than the forces on its fol
 
 test "a loose model in tiny units is singular, though its last direction is huge" {
   expect checked_outcome(3_127_648_874) == "singular"
+}
+
+test "a curvature in tiny units is true, though some of its products underflow" {
+  expect checked_outcome(1_766_318_432, has_stiff_part: true) == "singular"
 }
 
 test "the drawn systems end in all seven ways" {
