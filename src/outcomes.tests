@@ -152,10 +152,20 @@ fn System.at_rest(self) -> List<F64> {
   x
 }
 
+// A follower can only be placed to within an epsilon of this, since its leaders are rounded.
+fn reach_of(tie: Rule, x: [F64]) -> F64 {
+  tie.leaders.sum(leader => (leader.weight * x[leader.unknown]).abs())
+}
+
 // Rounding `x` to floats can leave an error of about an epsilon of this.
 fn System.largest_force(self, x: [F64]) -> F64 {
+  var sizes = x.map(item => item.abs())
+  for tie in @rules {
+    sizes[tie.follower] = max(sizes[tie.follower], reach_of(tie, x))
+  }
+
   forces = @free().map(unknown => @shares(unknown).sum(((row, weight)) => {
-    List.filled_by(x.size, at => (weight * @rows[row][at] * x[at]).abs()).sum()
+    List.filled_by(x.size, at => (weight * @rows[row][at] * sizes[at]).abs()).sum()
   }))
 
   forces.max() else panic("there's an error, so some unknown is free")
@@ -196,8 +206,7 @@ fn System.curvature(self, found: Direction, v: [F64]) -> F64 {
   expect @fixed.all(given => v[given.unknown] == 0.0)
 
   for tie in @rules {
-    reach = tie.leaders.sum(leader => (leader.weight * v[leader.unknown]).abs())
-    expect v[tie.follower].is_near(value_of(tie, 0.0, v), 2.0 * F64.epsilon() * reach)
+    expect v[tie.follower].is_near(value_of(tie, 0.0, v), 2.0 * F64.epsilon() * reach_of(tie, v))
   }
 
   weights = @free().map(row => @diagonal_at(row).mul(product([v[row], v[row]])))
@@ -290,6 +299,10 @@ test "a leader's error is exact, though it's far less than the forces on its fol
 
 test "a loose model in tiny units is singular, though its last direction is huge" {
   expect checked_outcome(3_127_648_874) == "singular"
+}
+
+test "rounding stalls a follower that's far smaller than its leader" {
+  expect checked_outcome(2_529_798_016, has_stiff_part: true, has_ties: true) == "stalled"
 }
 
 test "a curvature in tiny units is true, though some of its products underflow" {
