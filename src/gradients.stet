@@ -135,7 +135,8 @@ fn iterate<width>(
     // The answer's allowance for rounding wasn't known at the start. It costs a pass over the
     // matrix, so it's only estimated if it could matter, and only once.
     if not is_done and not has_allowance {
-      allowance = allowance_for<width>(rows, inverse_diagonal, correction, edit product)
+      in_nodes = product.size / width * width
+      allowance = allowance_for<width>(rows, inverse_diagonal, correction, edit product[..in_nodes])
       (scaled_goal, has_allowance) = (max(scaled_goal, allowance), true)
       is_done = is_scaled_within(scaled_goal, residual, inverse_diagonal)
     }
@@ -222,6 +223,8 @@ fn multiply_tied<width>(
     direction[tie.follower] = tie.leaders.sum(leader => leader.weight * direction[leader.unknown])
   }
 
+  // Any unknowns after the last whole node have no coefficients.
+  product[product.size / width * width..].fill(0.0)
   curvature = multiply<width>(rows, tying.own_inverses, direction, edit product)
   for tie in tying.ties {
     direction[tie.follower] = 0.0
@@ -316,7 +319,7 @@ fn advance<width>(
   edit correction: [F64],
   edit direction: [F64],
 ) -> F64 {
-  blocks = Blocks.of(residual.size / width)
+  blocks = Blocks.of(residual.size.ceil_div(width))
   size = width * blocks.size
   var sums = [0.0; max_blocks]
   parallel.each_index(blocks.count, k => {

@@ -38,11 +38,17 @@ pub inline fn Level.smoother(self, memory: [F64]) -> [F64] {
 const max_levels = 16
 
 // If `is_factored`, the last level's Cholesky factor follows it in memory.
-pub type Hierarchy { count: Size, slots: [Level; max_levels], pub readonly is_factored: Bool }
+pub type Hierarchy {
+  count: Size,
+  slots: [Level; max_levels],
+  pub readonly is_factored: Bool,
+  // It has all the levels that it should.
+  pub readonly is_complete: Bool,
+}
 
 pub fn Hierarchy.empty() -> Hierarchy {
   unused = Level { size: 0, weight_count: 0, coefficient_count: 0, windows: Windows.empty() }
-  Hierarchy { count: 0, slots: [unused; max_levels], is_factored: false }
+  Hierarchy { count: 0, slots: [unused; max_levels], is_factored: false, is_complete: false }
 }
 
 // The finest comes first.
@@ -55,22 +61,21 @@ pub fn build<width>(
   edit memory: [F64],
   edit scratch: [F64],
 ) -> Hierarchy {
-  (hierarchy, is_complete) = try_building<width>(rows, inverses, true, edit memory, edit scratch)
-  if is_complete {
+  hierarchy = try_building<width>(rows, inverses, true, edit memory, edit scratch)
+  if hierarchy.is_complete {
     hierarchy
   } else {
-    try_building<width>(rows, inverses, false, edit memory, edit scratch).0
+    try_building<width>(rows, inverses, false, edit memory, edit scratch)
   }
 }
 
-// Also returns whether it has all the levels that it should.
 fn try_building<width>(
   rows: any Rows,
   inverses: [F64],
   follows_grain: Bool,
   edit memory: [F64],
   edit scratch: [F64],
-) -> (Hierarchy, Bool) {
+) -> Hierarchy {
   var hierarchy = Hierarchy.empty(), start = 0
   var next = coarsen<width>(rows, inverses, follows_grain, edit memory, edit scratch)
 
@@ -99,7 +104,8 @@ fn try_building<width>(
     start = end
   }
 
-  (hierarchy, next is :not_needed)
+  hierarchy.is_complete = next is :not_needed
+  hierarchy
 }
 
 type Outcome = built(Level) | not_needed | too_large

@@ -30,23 +30,24 @@ pub Matrix is Rows {
   inline fn column_in(self, label: i32) -> Int { label }
 }
 
-// Returns the widest nodes that the matrix's pattern allows.
-pub fn width_of(matrix: Matrix) -> Width {
+// Returns the widest nodes that the matrix's pattern allows. If it's tied, the last node may be
+// followed by an unknown or two with no coefficients.
+pub fn width_of(matrix: Matrix, is_tied: Bool = false) -> Width {
   proved require matrix.is_sound()
   claim never panics
 
-  if has_width<3>(matrix) { 3 } else if has_width<2>(matrix) { 2 } else { 1 }
+  if has_width<3>(matrix, is_tied) { 3 } else if has_width<2>(matrix, is_tied) { 2 } else { 1 }
 }
 
-fn has_width<width>(matrix: Matrix) -> Bool {
+fn has_width<width>(matrix: Matrix, is_tied: Bool) -> Bool {
   proved require matrix.is_sound()
   claim never panics
 
-  if matrix.size() == 0 or matrix.size() % width != 0 or not is_node<width>(matrix, 0) {
-    return false
-  }
-
   nodes = matrix.size() / width
+  is_whole = matrix.size() % width == 0
+    or (is_tied and matrix.row_starts[width * nodes] == matrix.row_starts[matrix.size()])
+  if nodes == 0 or not is_whole or not is_node<width>(matrix, 0) { return false }
+
   blocks = Blocks.of(nodes)
   var are_nodes = [true; max_blocks]
   parallel.each_index(blocks.count, k => {

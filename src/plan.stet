@@ -6,7 +6,10 @@ import ./levels { Hierarchy }
 import ./matrix { Matrix }
 import ./nodes { Width }
 import ./renumbering { Renumbered }
+import ./rewriting
+import ./ties { Tie }
 import ./tying { Tying }
+import ./vectors
 
 // With fewer unknowns, coarser levels cost more than they save.
 const min_coarsened = 1_000
@@ -14,7 +17,8 @@ const min_coarsened = 1_000
 // This many items for each unknown hold the levels of most meshes.
 pub const level_items = 8
 
-// Renumbering has to leave at least this many, or it would cost the levels, which matter more.
+// Renumbering or rewriting has to leave at least this many, or it would cost the levels, which
+// matter more.
 const min_level_items = 5
 
 // The memory holds the renumbered matrix, if there is one, and then the levels.
@@ -37,6 +41,15 @@ pub fn best_memory_size(matrix: Matrix) -> Size {
   Renumbered { size, coefficient_count: renumbering.most_kept(matrix) }.end() + level_items * size
 }
 
+// Returns the same for a matrix that has ties.
+pub fn best_tied_memory_size(matrix: Matrix, ties: [Tie]) -> Size {
+  proved require matrix.is_sound()
+
+  if matrix.size() < min_coarsened { return 0 }
+  rewriting.likely_size(matrix, ties, nodes.width_of(matrix, is_tied: true))
+    + level_items * matrix.size()
+}
+
 // A wide node's unknowns share their cache lines, so there's less to gain.
 fn is_worth_renumbering(matrix: Matrix, width: Width) -> Bool {
   proved require matrix.is_sound()
@@ -55,8 +68,22 @@ pub fn Plan.new(
 ) -> Plan {
   proved require matrix.is_sound(), matrix.goes_with(inverses) or not tying.ties.is_empty()
 
-  var plan = Plan.plain(nodes.width_of(matrix))
-  if matrix.size() < min_coarsened or not tying.ties.is_empty() { return plan }
+  var plan = Plan.plain(nodes.width_of(matrix, is_tied: not tying.ties.is_empty()))
+  if matrix.size() < min_coarsened { return plan }
+
+  if not tying.ties.is_empty() {
+    if are_mixed_when_untied(matrix, tying, plan.width, edit scratch[..matrix.size()]) {
+      return plan
+    }
+
+    plan.hierarchy = match plan.width {
+      1 => build_tied<1>(matrix, tying, inverses, edit memory, edit scratch)
+      2 => build_tied<2>(matrix, tying, inverses, edit memory, edit scratch)
+      else => build_tied<3>(matrix, tying, inverses, edit memory, edit scratch)
+    }
+
+    return plan
+  }
 
   // It isn't renumbered either, so that it takes exactly the iterations that the least work does.
   if directions.are_mixed(matrix, inverses, plan.width) { return plan }
@@ -79,6 +106,51 @@ pub fn Plan.new(
   }
 
   plan
+}
+
+// The caller's own rows say whether it's a solid, so this goes by all that have a diagonal.
+fn are_mixed_when_untied(matrix: Matrix, tying: Tying, width: Width, edit inverses: [F64]) -> Bool {
+  proved require matrix.is_sound(), inverses.size == matrix.size(), inverses.size > 0
+
+  vectors.fill_by(edit inverses, row => if matrix.at(row, row) > 0.0 {
+    tying.own_inverses[row]
+  } else {
+    0.0
+  })
+
+  directions.are_mixed(matrix, inverses, width)
+}
+
+// Levels that take in every tie are best. But a hub can overfill them, and long ties the memory.
+fn build_tied<width>(
+  matrix: Matrix,
+  tying: Tying,
+  inverses: [F64],
+  edit memory: [F64],
+  edit scratch: [F64],
+) -> Hierarchy {
+  least = min_level_items * inverses.size
+  if memory.size < least { return Hierarchy.empty() }
+
+  var hierarchy = Hierarchy.empty()
+  for attempt, reach in rewriting.reaches {
+    rewritten = rewriting.rewrite<width>(
+      matrix,
+      tying,
+      inverses,
+      reach,
+      edit memory[least..],
+      edit scratch,
+    ) else continue
+
+    hierarchy = memory.edit_split(memory.size - rewritten.memory_size(), (edit front, edit own) => {
+      levels.build<width>(rewritten.matrix(own), rewritten.inverses(own), edit front, edit scratch)
+    })
+
+    if hierarchy.is_complete or (attempt > 0 and not hierarchy.levels().is_empty()) { break }
+  }
+
+  hierarchy
 }
 
 pub fn Plan.is_renumbered(self) -> Bool { @renumbered is not none }

@@ -3,11 +3,11 @@
 
 import ./equations { Equations, Errors, impose }
 import ./followers
-import ./plan { Plan, best_memory_size, level_items }
+import ./plan { Plan, best_memory_size, best_tied_memory_size, level_items }
 import ./matrix { Matrix }
 import ./problem { Item, Problem, Report, expect_at_least, expect_size }
 import ./suitability
-import ./ties { Tie, are_valid, check_ties, follow, is_fault_in, names_a_tie }
+import ./ties { Tie, are_valid, check_inside, check_ties, follow, is_fault_in, names_a_tie }
 import ./tolerances { Tolerances, has_stalled }
 import ./tying { Tying }
 import ./vectors
@@ -48,6 +48,17 @@ export fn best_work_size(matrix: Matrix) -> Int fails Problem {
 
   matrix.check()
   min_work_per_unknown * matrix.size() + best_memory_size(matrix)
+}
+
+// Returns the same for a solve with these ties, which makes room to rewrite the matrix for them.
+export fn best_tied_work_size(matrix: Matrix, ties: [Tie]) -> Int fails Problem {
+  claim succeeds == (matrix.is_sound() and ties.all(tie => tie.is_inside(matrix.size())))
+
+  if ties.is_empty() { return best_work_size(matrix) }
+
+  matrix.check()
+  check_inside(ties, matrix.size())
+  least_work_size(matrix.size(), ties) + best_tied_memory_size(matrix, ties)
 }
 
 // Replaces the starting guess in `x` by the solution, or fails and leaves it alone. `work` is

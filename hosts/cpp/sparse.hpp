@@ -98,6 +98,12 @@ inline size_t least_tied_work_size(const Matrix &matrix, std::span<const Tie> ti
   return sparse_least_work_size(unknowns, {ties.data(), ties.size()});
 }
 
+// How many doubles make `solve_tied` fastest. That has room to rewrite the matrix for the ties.
+inline size_t best_tied_work_size(const Matrix &matrix, std::span<const Tie> ties) {
+  sparse_Matrix view = detail::view_of(matrix);
+  return detail::result_of([&] { return sparse_best_tied_work_size(&view, {ties.data(), ties.size()}); });
+}
+
 // Does what `solve` does, with some unknowns following others. These aren't overloads, so that a
 // program can still pass `solve` by name, as to a thread.
 inline Report solve_tied(const Matrix &matrix, std::span<const double> rhs, std::span<const Fixed> fixed,
