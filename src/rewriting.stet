@@ -21,13 +21,14 @@ pub data Reach {
   max_gained: Int,
 }
 
-const max_leaders = 64
+const max_leaders = 32
 
-// These are tried in turn.
+// These are tried in turn. Long ties go before hubs do, or all of their leaders would be taken for
+// hubs.
 pub const reaches = [
   Reach { max_leaders, max_gained: max_degree },
-  Reach { max_leaders, max_gained: 100 },
-  Reach { max_leaders: 4, max_gained: 100 },
+  Reach { max_leaders: 8, max_gained: 100 },
+  Reach { max_leaders: 1, max_gained: 100 },
 ]
 
 // Returns the memory that `rewrite` needs, unless the ties more than double the coefficients.
