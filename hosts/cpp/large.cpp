@@ -5,7 +5,7 @@
 
 #include <pthread.h>
 
-#include "models.hpp"
+#include "ties.hpp"
 
 using std::vector;
 
@@ -124,6 +124,22 @@ static void agrees_with_any_work(Model model, bool is_scattered) {
   }
 }
 
+// Ties take no memory but `work`, and give the same bits on any number of threads.
+static void keeps_ties_in_work(TiedModel model) {
+  sparse::Matrix matrix = model.entries.assemble();
+  auto solution = [&](int threads) {
+    size_t work_size;
+    sparse_limit_threads(threads);
+    size_t bytes = cost_of([&] { work_size = sparse::best_tied_work_size(matrix, model.ties); }).bytes;
+    vector<double> x(model.loads.size()), work(work_size, NAN);
+    bytes += cost_of([&] { sparse::solve_tied(matrix, model.loads, model.fixed, model.ties, x, work); }).bytes;
+    std::printf("%zu ties: allocated: %zu bytes\n", model.ties.size(), bytes);
+    EXPECT(bytes < 64 * 1024);
+    return x;
+  };
+  EXPECT(solution(1) == solution(4));
+}
+
 // A renumbered matrix is rounded, and that mustn't decide the outcome.
 static void sees_past_renumbering() {
   Model model = scrambled(heated_sheet(320));
@@ -146,7 +162,12 @@ static void runs_on_the_stack_that_it_asks_for() {
   pthread_attr_init(&attributes);
   pthread_attr_setstacksize(&attributes, sparse_stet_stack);
   pthread_t thread;
-  auto work = [](void *) -> void * { return run(hub(200'000)), agrees_with_any_work(steel_bar(30, 9), false), nullptr; };
+  auto work = [](void *) -> void * {
+    run(hub(200'000));
+    agrees_with_any_work(steel_bar(30, 9), false);
+    keeps_ties_in_work(bar_with_a_plate({.bricks = {30, 9, 9}}));
+    return nullptr;
+  };
   EXPECT(pthread_create(&thread, &attributes, work, nullptr) == 0 && pthread_join(thread, nullptr) == 0);
 }
 
@@ -156,6 +177,7 @@ int main(int argc, char **argv) {
   agrees_with_any_work(mixed_cube(50), true);
   agrees_with_any_work(heated_sheet(200), false);
   agrees_with_any_work(scrambled(heated_sheet(320)), true);
+  keeps_ties_in_work(grid_with_terminal(5, 200'000));
   sees_past_renumbering();
   runs_on_the_stack_that_it_asks_for();
 }

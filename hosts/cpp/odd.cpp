@@ -1,6 +1,7 @@
 // Gives the library large inputs that no mesh would, for the parts that aren't proved never to panic:
-// assembly's sorts, the coarser levels and renumbering. A panic throws std::logic_error, which ends
-// this program. `sh test/odd.sh FIRST COUNT` tries those seeds, and names each.
+// assembly's sorts, the coarser levels, renumbering and rewriting. A panic throws std::logic_error,
+// which ends this program.
+// `sh test/odd.sh FIRST COUNT` tries those seeds, and names each.
 #include <algorithm>
 #include <cmath>
 #include <cstring>
@@ -86,28 +87,68 @@ static bool have_same_bits(const vector<double> &one, const vector<double> &othe
   return one.size() == other.size() && std::memcmp(one.data(), other.data(), 8 * one.size()) == 0;
 }
 
+// Few unknowns follow others, or most do. Their leaders may be near, anywhere or one of a few hubs.
+static vector<sparse::Tie> odd_ties(Draws &draws, int size, const vector<sparse::Fixed> &fixed, vector<sparse::Leader> &leaders) {
+  vector<bool> is_fixed(size);
+  for (sparse::Fixed given : fixed) is_fixed[given.unknown] = true;
+  int per_thousand = draws.one_of({1, 30, 800}), shape = draws.below(3), spread = draws.one_of({0, 0, 3, 200});
+  int longest = draws.one_of({1, 4, per_thousand == 1 ? 2'000 : per_thousand == 30 ? 40 : 2});
+  vector<int> others;
+  vector<sparse::Tie> ties;
+  for (int row = 0; row < size; row++) {
+    if (row > 0 && !is_fixed[row] && draws.below(1'000) < per_thousand) ties.push_back({row, draws.below(2) * 0.1, {}});
+    else others.push_back(row);
+  }
+
+  leaders.reserve(ties.size() * longest);
+  for (sparse::Tie &tie : ties) {
+    tie.leaders = {leaders.data() + leaders.size(), size_t(draws.below(longest + 1))};
+    int near = std::ranges::lower_bound(others, tie.follower) - others.begin(), count = others.size();
+    for (size_t k = 0; k < tie.leaders.size; k++) {
+      int choices[] = {near + draws.below(9), draws.below(count), count - 1 + draws.below(3)};
+      double weight = spread ? std::ldexp(draws.fraction() - 0.5, draws.below(2 * spread) - spread) : 1.0 / tie.leaders.size;
+      leaders.push_back({others[choices[shape] % count], weight});
+    }
+  }
+  std::ranges::shuffle(ties, draws.engine);
+  return ties;
+}
+
 // It may fail, but it has to keep the rules, and end alike on any threads, whatever `work` held.
-static void solves_odd_network(Draws &draws, bool is_large) {
+static void solves_odd_network(Draws &draws, bool is_large, bool is_tied) {
   int width = is_large ? 1 : draws.one_of({1, 1, 2, 3}), nodes = (is_large ? 100'000 : 1'000) + draws.below(4'000);
   int size = nodes * width, percent_fixed = draws.one_of({0, 1, 1, 50, 99});
   Entries entries = odd_network(draws, nodes, width);
+  int spares = is_tied ? draws.below(3) : 0;  // These have no entries, and each leads a follower or is fixed.
+  entries.row_starts.resize(size + spares + 1);
   sparse::Matrix matrix = entries.assemble();
-  vector<double> rhs(size), guess(size);
+  vector<double> rhs(size + spares), guess(size + spares);
   vector<sparse::Fixed> fixed;
   for (int row = 0; row < size; row++) {
     rhs[row] = matrix.values[0] * (draws.fraction() - 0.5), guess[row] = draws.fraction();
     if (draws.below(100) < percent_fixed) fixed.push_back({row, row % 2 ? -0.0 : 0.25});
   }
 
-  size_t least = sparse_min_work_per_unknown * size, best = sparse::best_work_size(matrix);
+  vector<sparse::Leader> leaders;
+  vector<sparse::Tie> ties = is_tied ? odd_ties(draws, size, fixed, leaders) : vector<sparse::Tie>();
+  for (int k = 0; k < spares; k++) {
+    if (size_t(k) < leaders.size()) leaders[k].unknown = size + k;
+    else fixed.push_back({size + k, 1});
+  }
+
+  size_t least = sparse::least_tied_work_size(matrix, ties), best = sparse::best_tied_work_size(matrix, ties);
   size_t work_size = draws.below(3) ? least + draws.below(2 * (best - least)) : draws.one_of({1, 5}) * best;
   auto outcome = [&](int threads, double litter) {
     vector<double> x = guess, work(work_size, litter);
     sparse_limit_threads(threads);
     try {
-      sparse::Report report = sparse::solve(matrix, rhs, fixed, x, work, {.max_iterations = 40});
+      sparse::Report report = sparse::solve_tied(matrix, rhs, fixed, ties, x, work, {.max_iterations = 40});
       EXPECT(report.error <= report.tolerance && report.scaled_error <= report.scaled_tolerance);
       for (sparse::Fixed given : fixed) EXPECT(have_same_bits({x[given.unknown]}, {given.value}));
+      for (const sparse::Tie &tie : ties) {
+        const sparse::Leader *only = tie.leaders.size == 1 ? tie.leaders.data : nullptr;
+        EXPECT(!only || x[tie.follower] == std::fma(only->weight, x[only->unknown], tie.constant));
+      }
       return std::pair(std::to_string(report.iterations), x);
     } catch (const sparse::Failure &failure) {
       EXPECT(have_same_bits(x, guess) && failure.problem.kind != sparse_Problem_not_symmetric);
@@ -125,7 +166,8 @@ int main(int argc, char **argv) {
     if (argc > 2) std::fprintf(stderr, "seed %d\n", static_cast<int>(seed));
     Draws draws{std::mt19937_64(seed)};
     assembles_lopsided_entries(draws);
-    solves_odd_network(draws, seed % 16 == 0);
+    solves_odd_network(draws, seed % 16 == 0, false);
+    solves_odd_network(draws, seed % 64 == 1, true);
   }
   std::printf("%d odd inputs were assembled and solved\n", static_cast<int>(count));
 }
