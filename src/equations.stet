@@ -186,8 +186,19 @@ pub fn Equations.row_error(self, row: Int, x: [F64]) -> F64 {
 
 // Does the same for a leader. The forces that its ties carry cancel in the sum.
 fn Equations.leader_error(self, followers: Followers, row: Int, x: [F64]) -> F64 {
+  spec whole = @plus_errors(@plus_error(math.ExactSum.new(), 1.0, row, x), shares_of(row, @ties), x)
+  proved require @are_sound(x.size), followers.are_for(@ties, x.size), 0 <= row < x.size
+  claim never panics
+  claim identical(result, whole.value())
+
   var sum = @plus_error(math.ExactSum.new(), 1.0, row, x)
-  followers.each(row, share => { sum = @plus_error(sum, share.weight, share.follower, x) })
+  for share in followers.of_leader(row) {
+    invariant _rest.are_linked()
+    invariant identical(@plus_errors(sum, _rest.remaining(), x), whole)
+
+    sum = @plus_error(sum, share.weight, share.follower, x)
+  }
+
   sum.value()
 }
 
@@ -210,11 +221,20 @@ fn Equations.plus_error(
 
 // Returns an unknown's diagonal, with its followers' added in.
 pub inline fn Equations.diagonal(self, followers: Followers, row: Int) -> F64 {
+  proved require @matrix.is_sound(),
+    followers.are_for(@ties, @matrix.size()),
+    0 <= row < @matrix.size()
+  claim never panics
+  claim identical(result, @diagonal_at(row))
+
   var sum = @matrix.at(row, row)
-  followers.each(row, share => {
+  for share in followers.of_leader(row) {
+    invariant _rest.are_linked()
+    invariant identical(@plus_diagonals(sum, _rest.remaining()), @diagonal_at(row))
+
     // In this order a diagonal of 0 adds nothing, even if the weight's square would overflow.
     sum += share.weight * @matrix.at(share.follower, share.follower) * share.weight
-  })
+  }
 
   sum
 }
@@ -233,10 +253,17 @@ pub inline fn Equations.row_allowance(self, row: Int, x: [F64]) -> F64 {
 
 // Returns an unknown's allowance, with its followers' added in.
 inline fn Equations.allowance(self, followers: Followers, row: Int, x: [F64]) -> F64 {
+  proved require @are_sound(x.size), followers.are_for(@ties, x.size), 0 <= row < x.size
+  claim never panics
+  claim identical(result, @allowance_at(row, x))
+
   var sum = @row_allowance(row, x)
-  followers.each(row, share => {
+  for share in followers.of_leader(row) {
+    invariant _rest.are_linked()
+    invariant identical(@plus_allowances(sum, _rest.remaining(), x), @allowance_at(row, x))
+
     sum += share.weight.abs() * @row_allowance(share.follower, x)
-  })
+  }
 
   sum
 }
@@ -275,6 +302,7 @@ pub fn Equations.measure(
   edit scratch: [F64],
 ) -> Errors {
   proved require residual.size == x.size, scratch.size >= 2 * x.size, @are_sound(x.size)
+  proved require followers.are_for(@ties, x.size)
   claim never panics
   claim identical(residual, @residual_of(x))
   claim identical(result, @errors_of(x))
@@ -297,7 +325,7 @@ fn Equations.measure_into(
   edit allowances: [F64],
 ) -> Errors {
   proved require residual.size == x.size, scaled.size == x.size, allowances.size == x.size
-  proved require @are_sound(x.size)
+  proved require @are_sound(x.size), followers.are_for(@ties, x.size)
   claim never panics
   claim identical(residual, @residual_of(x))
   claim identical(result, @errors_of(x))
@@ -354,6 +382,7 @@ fn Equations.measure_block(
 ) {
   proved require scaled.size == residual.size, allowances.size == residual.size
   proved require first + residual.size <= x.size, @are_sound(x.size)
+  proved require followers.are_for(@ties, x.size)
   claim never panics
   claim every at in 0..residual.size {
     @is_measured(first + at, x, residual[at], scaled[at], allowances[at])
@@ -363,10 +392,10 @@ fn Equations.measure_block(
     row = first + at
     prove @matrix.is_sound_row(row)
     prove every column in @matrix.columns_of(row) { 0 <= column < x.size }
-    residual[at] = if followers.has_any(row) {
-      @leader_error(followers, row, x)
-    } else {
+    residual[at] = if followers.of_leader(row).is_empty() {
       @row_error(row, x)
+    } else {
+      @leader_error(followers, row, x)
     }
 
     diagonal = @diagonal(followers, row)

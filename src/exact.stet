@@ -227,10 +227,13 @@ pub fn FineSum.add_product(edit self, a: F64, b: F64) {
 pub fn FineSum.value(self) -> F64 {
   var large = copy @large, small = copy @small
 
-  // Moving what floats can hold leaves about half of the smallest one, or less.
+  // Moving what floats can hold leaves about half of the smallest one, or less. There are under
+  // 200 bits to move, and each pass takes 53.
   var rest = small.value()
-  while rest.ldexp(-2 * magnification) != 0.0 {
+  for _ in 0..5 {
     moved = rest.ldexp(-2 * magnification)
+    if moved == 0.0 { break }
+
     large.add(moved)
     small.add(-moved.ldexp(2 * magnification))
     rest = small.value()

@@ -31,13 +31,47 @@ pub data Followers {
   weights: [F64] = [],
 }
 
+// The shares from a link on.
+spec fn chain(links: [F64], unknowns: [F64], weights: [F64], link: Int) -> [Share] {
+  decreases max(link, 0)
+
+  if not (0 < link <= min(links.size, min(unknowns.size, weights.size))) { return [] }
+
+  share = Share { follower: number_in(unknowns[link - 1]), weight: weights[link - 1] }
+  next = number_in(links[link - 1])
+  if next < link { [share] + chain(links, unknowns, weights, next) } else { [share] }
+}
+
+// Each link leads to an earlier share, and each share names an unknown that has a head.
+spec fn Followers.are_linked(self) -> Bool {
+  @unknowns.size == @links.size
+    and @weights.size == @links.size
+    and (every head in @heads { number_in(head) <= @links.size })
+    and every at in 0..@links.size {
+      number_in(@links[at]) <= at and number_in(@unknowns[at]) < @heads.size
+    }
+}
+
+// The lists have just the shares that the ties give.
+pub spec fn Followers.are_for(self, ties: [Tie], size: Int) -> Bool {
+  @are_linked()
+    and @heads.size == (if ties.is_empty() { 0 } else { size })
+    and every unknown, head in @heads {
+      identical(chain(@links, @unknowns, @weights, number_in(head)), shares_of(unknown, ties))
+    }
+}
+
+pub spec fn share_count(ties: [Tie]) -> Int { ties.sum(tie => tie.leaders.size) }
+
 // Returns how much memory the lists take.
 pub fn size_for(ties: [Tie], unknowns: Size) -> Size {
+  claim result == if ties.is_empty() { 0 } else { unknowns + 3 * share_count(ties) }
+
   if ties.is_empty() { 0 } else { unknowns + 3 * ties.sum(tie => tie.leaders.size) }
 }
 
 // Reads the lists that `list` has made.
-pub fn Followers.of(memory: [F64], unknowns: Size) -> Followers {
+pub inline fn Followers.of(memory: [F64], unknowns: Size) -> Followers {
   if memory.is_empty() { return Followers {} }
 
   count = (memory.size - unknowns) / 3
@@ -50,6 +84,11 @@ pub fn Followers.of(memory: [F64], unknowns: Size) -> Followers {
 }
 
 pub fn list(ties: [Tie], unknowns: Size, edit memory: [F64]) {
+  proved require are_flat(ties, unknowns)
+  proved require memory.size == if ties.is_empty() { 0 } else { unknowns + 3 * share_count(ties) }
+  claim never panics
+  claim Followers.of(memory, unknowns).are_for(ties, unknowns)
+
   if ties.is_empty() { return }
 
   count = (memory.size - unknowns) / 3
@@ -69,28 +108,170 @@ fn link_shares(
   edit unknowns: [F64],
   edit weights: [F64],
 ) {
+  proved require are_flat(ties, heads.size), not ties.is_empty(), links.size == share_count(ties)
+  proved require unknowns.size == links.size, weights.size == links.size
+  claim never panics
+  claim Followers { heads, links, unknowns, weights }.are_for(ties, heads.size)
+
   heads.fill(word(0))
   var used = 0
-  for tie in ties {
-    for leader in tie.leaders {
-      links[used] = replace(edit heads[leader.unknown], word(used + 1))
-      (unknowns[used], weights[used]) = (word(tie.follower), leader.weight)
+  for position, tie in ties {
+    invariant used == share_count(ties[..position]) and used <= links.size
+    invariant every at in 0..used {
+      number_in(links[at]) <= at and number_in(unknowns[at]) < heads.size
+    }
+
+    invariant every unknown, head in heads {
+      number_in(head) <= used
+        and identical(
+          chain(links, unknowns, weights, number_in(head)),
+          shares_of(unknown, ties[..position]),
+        )
+    }
+
+    prove used + tie.leaders.size <= links.size
+    for k, leader in tie.leaders {
+      invariant used == share_count(ties[..position]) + k
+      invariant every at in 0..used {
+        number_in(links[at]) <= at and number_in(unknowns[at]) < heads.size
+      }
+
+      invariant every unknown, head in heads {
+        number_in(head) <= used
+          and identical(
+            chain(links, unknowns, weights, number_in(head)),
+            with_shares(
+              shares_of(unknown, ties[..position]),
+              unknown,
+              tie.follower,
+              tie.leaders[..k],
+            ),
+          )
+      }
+
+      add_share(
+        leader.unknown,
+        Share { follower: tie.follower, weight: leader.weight },
+        used,
+        edit heads,
+        edit links,
+        edit unknowns,
+        edit weights,
+      )
       used += 1
     }
   }
 }
 
-inline fn Followers.head_of(self, unknown: Int) -> Int {
-  if @heads.is_empty() { 0 } else { number_in(@heads[unknown]) }
+// Stores a share at position `used`, and puts it first in its leader's list.
+inline fn add_share(
+  leader: Int,
+  share: Share,
+  used: Int,
+  edit heads: [F64],
+  edit links: [F64],
+  edit unknowns: [F64],
+  edit weights: [F64],
+) {
+  proved require 0 <= leader < heads.size, 0 <= share.follower < heads.size, 0 <= used < links.size
+  proved require unknowns.size == links.size, weights.size == links.size
+  proved require every head in heads { number_in(head) <= used }
+  proved require every at in 0..used {
+    number_in(links[at]) <= at and number_in(unknowns[at]) < heads.size
+  }
+
+  claim never panics
+  claim every at in 0..used + 1 {
+    number_in(links[at]) <= at and number_in(unknowns[at]) < heads.size
+  }
+
+  claim every unknown, head in heads {
+    before = chain(old links, old unknowns, old weights, number_in((old heads)[unknown]))
+    number_in(head) <= used + 1
+      and identical(
+        chain(links, unknowns, weights, number_in(head)),
+        if unknown == leader { [share] + before } else { before },
+      )
+  }
+
+  links[used] = replace(edit heads[leader], word(used + 1))
+  (unknowns[used], weights[used]) = (word(share.follower), share.weight)
+  prove every link in 0..used + 1 {
+    identical(
+      chain(links, unknowns, weights, link),
+      chain(old links, old unknowns, old weights, link),
+    )
+  } by {
+    chain_is_kept(links, unknowns, weights, old links, old unknowns, old weights, link)
+  }
 }
 
-pub inline fn Followers.has_any(self, unknown: Int) -> Bool { @head_of(unknown) != 0 }
-
-// Calls `visit` with each of an unknown's shares.
-pub inline fn Followers.each(self, unknown: Int, visit: fn(Share)) {
-  var link = @head_of(unknown)
-  while link != 0 {
-    visit(Share { follower: number_in(@unknowns[link - 1]), weight: @weights[link - 1] })
-    link = number_in(@links[link - 1])
+// A chain doesn't depend on later shares.
+proof fn chain_is_kept(
+  links: [F64],
+  unknowns: [F64],
+  weights: [F64],
+  old_links: [F64],
+  old_unknowns: [F64],
+  old_weights: [F64],
+  link: Int,
+) {
+  decreases max(link, 0)
+  require links.size == old_links.size,
+    unknowns.size == old_unknowns.size,
+    weights.size == old_weights.size
+  require 0 <= link <= min(links.size, min(unknowns.size, weights.size))
+  require every at in 0..link {
+    identical(
+      (links[at], unknowns[at], weights[at]),
+      (old_links[at], old_unknowns[at], old_weights[at]),
+    )
   }
+
+  claim identical(
+    chain(links, unknowns, weights, link),
+    chain(old_links, old_unknowns, old_weights, link),
+  )
+
+  if link > 0 and number_in(links[link - 1]) < link {
+    chain_is_kept(
+      links,
+      unknowns,
+      weights,
+      old_links,
+      old_unknowns,
+      old_weights,
+      number_in(links[link - 1]),
+    )
+  }
+}
+
+// The rest of one unknown's shares.
+pub type Shares { lists: Followers, link: Size }
+
+pub spec fn Shares.are_linked(self) -> Bool { @lists.are_linked() and @link <= @lists.links.size }
+
+pub spec fn Shares.remaining(self) -> [Share] {
+  chain(@lists.links, @lists.unknowns, @lists.weights, @link)
+}
+
+pub inline fn Shares.is_empty(self) -> Bool { @link == 0 }
+
+pub Shares is Iterator {
+  inline fn next(edit self) -> Share? {
+    claim if (old self).are_linked() {
+      @are_linked() and match result {
+        some(share) => identical((old self).remaining(), [share] + @remaining())
+        none => (old self).remaining().is_empty()
+      }
+    }
+
+    at = try Size.of(@link - 1)
+    @link = number_in(@lists.links[at])
+    Share { follower: number_in(@lists.unknowns[at]), weight: @lists.weights[at] }
+  }
+}
+
+pub inline fn Followers.of_leader(self, unknown: Int) -> Shares {
+  Shares { lists: self, link: if @heads.is_empty() { 0 } else { number_in(@heads[unknown]) } }
 }

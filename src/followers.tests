@@ -8,8 +8,7 @@ test "each unknown's shares are listed" (drawn: List<List<(u8, i8)>>) {
   (ties, size) = (ties_of(rules), 5 + rules.size)
   memory = lists_for(ties, size)
   for unknown in 0..size {
-    var found = List<Share>()
-    Followers.of(memory, size).each(unknown, share => found.push(share))
+    found = Followers.of(memory, size).of_leader(unknown).list()
     expect found.reversed() == rules.flat_map(tie => {
       named = tie.leaders.filter(leader => leader.unknown == unknown)
       named.map(leader => Share { follower: tie.follower, weight: leader.weight })

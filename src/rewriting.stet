@@ -201,11 +201,11 @@ fn gather<width>(source: Source, inverses: [F64], node: Int, edit links: Links<w
   for part in 0..width {
     if inverses[width * node + part] == 0.0 { continue }
 
-    source.tying.followers.each(width * node + part, share => {
-      if links.count > most or number_in(source.tie_numbers[share.follower]) == 0 { return }
+    for share in source.tying.followers.of_leader(width * node + part) {
+      if links.count > most or number_in(source.tie_numbers[share.follower]) == 0 { continue }
 
       // One that's after the last whole node has no coefficients.
-      if share.follower >= inverses.size { return }
+      if share.follower >= inverses.size { continue }
 
       nodes.each_link<width>(source.matrix, share.follower / width, (neighbor, link) => {
         var passed = [[0.0; width]; width]
@@ -215,7 +215,7 @@ fn gather<width>(source: Source, inverses: [F64], node: Int, edit links: Links<w
 
         add_link<width>(source, inverses, neighbor, passed, most, edit links)
       })
-    })
+    }
   }
 
   links.count <= most

@@ -233,7 +233,7 @@ fn prepare(
   proved require equations.matrix.is_sound()
   proved require equations.rhs.size == size, guess.size == size, attempt.size == size
   proved require inverse_diagonal.size == size, residual.size == size, scratch.size >= 2 * size
-  proved require tie_memory.size == Tying.size_for(equations.ties, size)
+  proved require Tying.fits(equations.ties, tie_memory, size)
   proved require is_tolerance(options.absolute_tolerance)
   claim never panics
   claim if fails problem {
@@ -253,6 +253,10 @@ fn prepare(
   }
 
   claim if succeeds and equations.ties.is_empty() { equations.matrix.goes_with(inverse_diagonal) }
+  claim if succeeds {
+    Tying.of(equations.ties, tie_memory, size).followers.are_for(equations.ties, size)
+  }
+
   claim if succeeds { equations.are_kept_by(attempt) }
   claim if succeeds { result.is_for(attempt, equations, options) }
 
@@ -313,6 +317,25 @@ fn check_matrix(
   edit tie_memory: [F64],
   edit scratch: [F64],
 ) fails Problem {
+  proved require equations.are_sound(scratch.size), inverse_diagonal.size == scratch.size
+  proved require Tying.fits(equations.ties, tie_memory, scratch.size)
+  claim never panics
+  claim if fails problem {
+    problem is :diagonal_not_positive(_) | :not_symmetric(_) | :overflowed
+      and suitability.is_borne_out(problem, equations, tolerance)
+  }
+
+  claim if succeeds {
+    suitability.has_positive_diagonals(equations)
+      and suitability.seems_suitable(equations, tolerance)
+  }
+
+  claim if succeeds and equations.ties.is_empty() { equations.matrix.goes_with(inverse_diagonal) }
+  claim if succeeds {
+    Tying.of(equations.ties, tie_memory, scratch.size).followers
+      .are_for(equations.ties, scratch.size)
+  }
+
   if equations.ties.is_empty() {
     suitability.invert_diagonal(equations, edit inverse_diagonal)
     return suitability.check_symmetry(equations, inverse_diagonal, tolerance, edit scratch)
@@ -348,6 +371,9 @@ fn improve(
   require options.max_iterations >= 0
   proved require equations.are_kept_by(attempt), equations.are_sound(attempt.size)
   proved require start.is_for(attempt, equations, options)
+  proved require Tying.fits(equations.ties, tie_memory, attempt.size)
+  proved require Tying.of(equations.ties, tie_memory, attempt.size).followers
+    .are_for(equations.ties, attempt.size)
   proved require equations.matrix.goes_with(inverse_diagonal) or not equations.ties.is_empty()
   proved require residual.size == attempt.size, scratch.size == 3 * attempt.size
   claim if succeeds { 0 <= result.iterations <= options.max_iterations }

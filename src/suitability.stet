@@ -13,7 +13,6 @@ import ./matrix { Matrix, coefficient_is_stored_or_zero, stored_is_coefficient }
 import ./mirrors
 import ./problem { Asymmetry, Diagonal, Direction, Problem }
 import ./ties { Tie, are_obeyed, obey }
-import ./vectors
 
 // What a problem says of single coefficients is what the matrix holds, among its unfixed unknowns,
 // and it does rule the matrix out.
@@ -28,8 +27,9 @@ pub spec fn is_borne_out(problem: Problem, equations: Equations, tolerance: F64)
   }
 }
 
-// With ties, an unknown may have no coefficients of its own.
-inline fn is_fit(diagonal: F64, equations: Equations) -> Bool {
+// With ties, an unknown may have no coefficients of its own. `has_positive_diagonals` says the
+// rest.
+spec fn is_fit(diagonal: F64, equations: Equations) -> Bool {
   diagonal > 0.0 or (diagonal == 0.0 and not equations.ties.is_empty())
 }
 
@@ -153,10 +153,11 @@ inline fn invert_block(equations: Equations, first: Size, edit block: [F64]) {
   claim every at, item in block { identical(item, marked(equations, first + at)) }
   claim never panics
 
+  has_ties = not equations.ties.is_empty()
   for at, edit item in block {
     if item == 0.0 { continue }
     value = equations.matrix.at(first + at, first + at)
-    item = if is_fit(value, equations) { inverse_of(value) } else { -1.0 }
+    item = if value > 0.0 or (value == 0.0 and has_ties) { inverse_of(value) } else { -1.0 }
   }
 }
 
@@ -164,14 +165,19 @@ inline fn invert_block(equations: Equations, first: Size, edit block: [F64]) {
 // free unknown that has no diagonal of its own, and gets none from a follower.
 pub fn invert_tied_diagonal(equations: Equations, followers: Followers, edit inverse: [F64])
     fails Problem {
-  proved require equations.are_sound(inverse.size)
+  proved require equations.are_sound(inverse.size), followers.are_for(equations.ties, inverse.size)
   claim never panics
   claim if succeeds { has_positive_diagonals(equations) }
   claim if fails problem {
     problem is :diagonal_not_positive(_) | :overflowed and is_borne_out(problem, equations, 0.0)
   }
 
-  vectors.fill_by(edit inverse, row => equations.diagonal(followers, row))
+  for row, edit item in inverse {
+    invariant every done in 0..row { identical(inverse[done], equations.diagonal_at(done)) }
+
+    item = equations.diagonal(followers, row)
+  }
+
   equations.fill_unfree(1.0, edit inverse)
   if inverse.find_where(diagonal => not (diagonal > 0.0)) is some(row) {
     fail :diagonal_not_positive(Diagonal { row, value: equations.matrix.at(row, row) })

@@ -30,12 +30,17 @@ pub spec fn are_flat(ties: [Tie], size: Int) -> Bool {
   }
 }
 
-pub spec fn are_valid(ties: [Tie], fixed: [Fixed], size: Int) -> Bool {
-  are_flat(ties, size) and every position, tie in ties {
-    tie.is_finite()
-      and not is_fixed(fixed, tie.follower)
-      and every earlier in 0..position { ties[earlier].follower != tie.follower }
+// No unknown has two ties.
+pub spec fn are_distinct(ties: [Tie]) -> Bool {
+  every position, tie in ties {
+    every earlier in 0..position { ties[earlier].follower != tie.follower }
   }
+}
+
+pub spec fn are_valid(ties: [Tie], fixed: [Fixed], size: Int) -> Bool {
+  are_flat(ties, size)
+    and are_distinct(ties)
+    and every tie in ties { tie.is_finite() and not is_fixed(fixed, tie.follower) }
 }
 
 // If the problem names a tie, then that tie has the fault.
@@ -93,9 +98,25 @@ pub fn check_ties(ties: [Tie], fixed: [Fixed], edit marks: [F64]) fails Problem 
 
   check_inside(ties, marks.size)
   marks.fill(free_mark)
-  for given in fixed { marks[given.unknown] = fixed_mark }
+  for position, given in fixed {
+    invariant every row, mark in marks {
+      mark == if is_fixed(fixed[..position], row) { fixed_mark } else { free_mark }
+    }
+
+    marks[given.unknown] = fixed_mark
+  }
 
   for position, tie in ties {
+    invariant every row, mark in marks {
+      (mark == fixed_mark) == is_fixed(fixed, row)
+        and (mark == follower_mark) == is_follower(ties[..position], row)
+    }
+
+    invariant are_distinct(ties[..position])
+    invariant every done in ties[..position] {
+      done.is_finite() and not is_fixed(fixed, done.follower)
+    }
+
     if not (tie.constant.is_finite() and tie.leaders.all(leader => leader.weight.is_finite())) {
       fail :tie_not_finite(position)
     }
@@ -149,10 +170,22 @@ pub spec fn are_followed(ties: [Tie], x: [F64]) -> Bool {
   }
 }
 
-// Gives each follower its value. `scratch` needs an item for each tie.
+// Gives each follower its value. `scratch` needs an item for each unknown.
 pub fn follow(ties: [Tie], edit x: [F64], edit scratch: [F64]) fails Problem {
+  proved require are_flat(ties, x.size), are_distinct(ties), scratch.size == x.size
+  claim never panics
+  claim if fails problem { problem is :overflowed }
+  claim if succeeds {
+    are_followed(ties, x) and identical(x, with_followers(ties, old x))
+  }
+
+  claim every row in 0..x.size { is_follower(ties, row) or identical(x[row], (old x)[row]) }
+
+  if ties.is_empty() { return }
+
   for tie in ties { x[tie.follower] = 0.0 }
 
+  proof pigeonhole_in_range(ties, tie => tie.follower, 0, x.size)
   edit values = scratch[..ties.size]
   vectors.fill_by(edit values, position => ties[position].value_in(x))
   for position, tie in ties {

@@ -10,11 +10,15 @@ pub data Tying {
   followers: Followers = Followers {},
 }
 
+pub spec fn Tying.fits(ties: [Tie], memory: [F64], unknowns: Int) -> Bool {
+  memory.size == if ties.is_empty() { 0 } else { 2 * unknowns + 3 * followers.share_count(ties) }
+}
+
 pub fn Tying.size_for(ties: [Tie], unknowns: Size) -> Size {
   if ties.is_empty() { 0 } else { unknowns + followers.size_for(ties, unknowns) }
 }
 
-pub fn Tying.of(ties: [Tie], memory: [F64], unknowns: Size) -> Tying {
+pub inline fn Tying.of(ties: [Tie], memory: [F64], unknowns: Size) -> Tying {
   if ties.is_empty() { return Tying {} }
   Tying {
     ties,
