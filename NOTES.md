@@ -87,7 +87,11 @@ Of ties:
 - `symmetry_tolerance` goes by the two rows' own diagonals, so beside a diagonal of 0, mirrored
   coefficients have to be equal.
 - A negative diagonal is named before one that's 0, since a follower's can spoil its leaders'.
+- The sizes of work don't know the fixed unknowns, so only a solve finds every bad tie. The best size
+  refuses one that names an unknown that doesn't exist.
 - The peak of a direction may be a follower.
-- A solve fails with `overflowed` if a follower's value, a product in its tie or a leader's diagonal is
-  too large for a double.
+- A solve fails with `overflowed` if a follower's value or a leader's diagonal is too large for a
+  double, and may if one product in a tie is.
+- The terms don't count rounding in a tie itself, so a follower that's far smaller than its leaders can
+  stall a solve with a very small tolerance.
 - A leader's error, with its followers' added in, is as exact as a single row's.

@@ -38,7 +38,7 @@ hosts/cpp/sparse.hpp is the interface, and hosts/cpp/plate.cpp is a fuller calle
 temperatures in a heated plate. `sh test/hosts.sh` builds and runs it, the C++ tests and the bench.
 test/more_work.sh compares sizes of `work` on meshes in many numberings, and slow/more_work.sh does so
 on large ones. test/contrast.sh compares them on very unequal materials. test/stiff.sh tries penalties,
-and test/loose.sh tries missing supports.
+test/loose.sh tries missing supports, and test/tied.sh tries ties.
 
 ## Solving
 Give both triangles of the matrix. `x` holds your starting guess, and then the solution. The matrix
@@ -66,7 +66,7 @@ about 1e150 times the other coefficients may stall.
 - A stiff part that's held only by soft ones, or two unknowns tied together by a penalty, can be out of
   place as a whole. The second test hardly sees that, since it divides by their large diagonals. The
   first does, and may stall on it, unless a penalty elsewhere has widened it. **So in such a model,
-  list known values in `fixed`.**
+  list known values in `fixed`, and join unknowns by ties.**
 - Each is one length over the whole model, so unknowns that are far smaller than the others, as in
   other units, may have few correct digits.
 - An `absolute_tolerance` that's as wide as a penalty's rounding can let the rest pass unsolved.
@@ -98,6 +98,40 @@ work, a large loose model can run out of iterations before it meets any evidence
 
 The other kinds name a bad argument, and the generated sparse.h lists them. If an array that a call
 writes overlaps another argument, it throws `std::logic_error` and does nothing.
+
+## Ties
+A *tie* says that one unknown, its *follower*, equals a constant plus a weight times each of its
+*leaders*. **Use ties, and not penalties,** for glued parts, edges that repeat, rigid plates and sloping
+supports. They're exact, and a bar that takes 112 iterations whole takes 114 when it's glued by ties,
+where penalties take thousands. With the matrix above, this keeps the second spring stretched by 0.1:
+
+```cpp
+std::vector<sparse::Leader> leaders = {{.unknown = 1, .weight = 1}};
+std::vector<sparse::Tie> ties = {{.follower = 2, .constant = 0.1, .leaders = {leaders.data(), 1}}};
+work.resize(sparse::best_tied_work_size(matrix, ties));
+sparse::solve_tied(matrix, loads, fixed, ties, x, work);  // x is 0.5, 0.75 and 0.85.
+```
+A tie's `leaders` are a pointer into any array of yours, and a count. The ties may be in any order, and
+the matrix isn't changed. A leader may be fixed, and may lead many followers. One that's named twice in
+a tie counts twice. Each follower comes back as exactly what its tie gives, rounded once.
+
+An unknown is *free* if it's neither fixed nor a follower. A follower's guess is ignored, but its row
+and load pass to its leaders. So in both tests, the report and a curvature, a free unknown's
+- error is its own row's, plus each of its followers' times the weight;
+- diagonal is its own, plus each of theirs times the weight squared;
+- terms are its own, plus each of theirs times the weight without its sign.
+
+An unknown that's in a tie needs no coefficients. Its own diagonal may be 0, but not negative unless
+it's fixed, and a free unknown's diagonal has to be positive. The matrix only has to be positive
+definite for motions that the ties allow, and the vector that comes with `indefinite` or `singular`
+obeys them, without their constants. A bad tie is refused with its position:
+
+| `problem.kind` is `sparse_Problem_`… | The tie |
+|-|-|
+| `tie_outside` | Names an unknown that doesn't exist |
+| `tie_not_finite` | Has a weight or a constant that's infinite or NaN |
+| `follower_fixed`, `follower_twice` | Has a follower that's fixed, or that has an earlier tie |
+| `leader_follows` | Has a leader that's a follower |
 
 ## Time and memory
 Assembly needs no extra array, and `rows` can be freed afterward. Solving needs `work`, and many
@@ -135,10 +169,35 @@ Renumbering rounds the coefficients that the iteration uses, and leads to other 
 materials differ by thousands of times, `best_work_size` can then be several times slower than
 `work_size`, so time both.
 
+**With ties,** ask for one of these sizes, since `work_size` seldom has room for levels:
+
+| Size of `work` | Doubles | What `solve_tied` does with it |
+|-|-|-|
+| `sparse::least_tied_work_size(matrix, ties)` | 8 for each unknown, and 3 for each leader of each tie | Preconditions by the diagonal alone |
+| `sparse::best_tied_work_size(matrix, ties)` | From 1,000 unknowns up, 10 more for each, and 1 to 2 for each coefficient | Adds levels, which it builds from a rewritten matrix |
+
+A model that gains from levels still does when it's tied, however many unknowns follow one leader.
+These are the limits:
+- **In a solid, number unknowns that have no entries last,** or in whole nodes. One or two that come
+  before a node put it out of line, and it gains nothing. So does an extra unknown that has entries,
+  unless it's padded as above.
+- A leader whose followers have over about 1,000 neighboring nodes is left out of the levels. So is any
+  with over about 100, if the levels can't hold them all. Each costs iterations: a sheet of 1.2 million
+  unknowns took 88 with 5 such leaders and 360 with 50, where the least work took 2,488 and 1,542.
+- A tie with over 32 leaders is left out too, and shorter ones may be if they more than double the
+  coefficients. A whole seam of them took twice the iterations.
+- Levels expect neighbors to move alike. A seam with a weight of -1 or 2 took three times the iterations
+  that a weight of 1 did, and a weight of 100 took eleven times. The least work took far more.
+- Thousands of ties between unrelated places leave little for levels to gain, so the least work can
+  be faster.
+- A tied matrix isn't renumbered.
+- Measuring the error reads a follower's row once for each leader. That's only slow if a row has
+  thousands of coefficients and its tie has thousands of leaders.
+
 Large calls use every core, unless you call `sparse_limit_threads(n)`, and give the same bits on any
 number of them. Most of assembly uses four at most. The threads take their stacks and some 50 KB of
 heap, whatever the size of the system. Leave a call `sparse_stet_stack` bytes of stack, which is
-about 650 KB.
+about 700 KB.
 
 These times are from four cores of a shared Xeon, and vary by a third from run to run. They're for
 `best_work_size`, and include allocating `work` (`dist/bench`, after test/hosts.sh).
@@ -165,42 +224,48 @@ lemmas are in src/proofs/.
 
 **A solve that succeeds**
 - Your matrix had well-formed rows and finite values. `best_work_size` accepts exactly those matrices.
-- The reported error and scaled error are recomputed from your matrix and the `x` that you get, and
-  the tolerances are those that your options ask for. The error is within your absolute tolerance, or
-  both tests are passed. The arithmetic for one row's error and terms, and for a length, is only
-  tested. All are rounded, so the true figures may differ in their last digits, and a force that's too
-  small for a double (under 5e-324) counts as none.
+- The reported error and scaled error are recomputed from your matrix, your ties and the `x` that you
+  get, and the tolerances are those that your options ask for. The error is within your absolute
+  tolerance, or both tests are passed. Each follower's row counts at just the leaders that its tie
+  names. The arithmetic for one row's error and terms, for adding an error to a leader's, and for a
+  length, is only tested. All are rounded, so the true figures may differ in their last digits, and a
+  force that's too small for a double (under 5e-324) counts as none.
 - Each fixed unknown has the very bits of the last value that you gave it, so -0 stays -0.
-- Among the free unknowns, the diagonal is positive, and each coefficient was compared with its mirror
-  image. Their difference is within `symmetry_tolerance`, as worked out in doubles, or passed a quick
-  bound. That the quick bound is the stricter of the two is only tested.
+- No tie has any of the five faults. Each follower is finite, and is worked out by its tie from the
+  leaders that you get. That this is exact but for one rounding is only tested.
+- Each free unknown's diagonal is positive, and no follower's or free unknown's own is negative. Among
+  those, each coefficient was compared with its mirror image. Their difference is within
+  `symmetry_tolerance`, as worked out in doubles, or passed a quick bound. That the quick bound is the
+  stricter of the two is only tested.
 
 **A solve that fails**
 - `x` is left as it was.
-- `not_symmetric` and `diagonal_not_positive` name free unknowns, and give the values that your arrays
-  hold there. The difference is over the tolerance, as worked out in doubles, and the diagonal isn't
-  positive.
+- A tie that's refused has the fault that's named.
+- `not_symmetric` and `diagonal_not_positive` name unknowns that aren't fixed, and give the values that
+  your arrays hold there. The difference is over the tolerance, as worked out in doubles. The diagonal
+  is negative, or is a free unknown's and isn't positive with its followers' added in.
 - With `indefinite` and `singular`, the vector in `work` is 0 at each fixed unknown and 1 at the peak.
   Its curvature is the one reported, which is below -32 epsilons or within 32 epsilons of 0. The
-  arithmetic for the curvature is only tested.
-- With `stalled` and `out_of_iterations`, the attempt in `work` has your fixed values and the reported
-  figures. Its error is over your absolute tolerance, and it fails one of the two tests. The count of
-  iterations is at your limit for the second, and under it for the first. That rounding is the cause
-  of a stall is only tested.
+  arithmetic for the curvature is only tested. That the vector obeys the ties is checked on every call.
+- With `stalled` and `out_of_iterations`, the attempt in `work` has your fixed values, its followers'
+  values and the reported figures. Its error is over your absolute tolerance, and it fails one of the
+  two tests. The count of iterations is at your limit for the second, and under it for the first. That
+  rounding is the cause of a stall is only tested.
 
 **No input causes a panic** in `explain`, `best_work_size`, the checks of the entries, the matrix, the
-fixed unknowns and symmetry, measuring the errors, judging a direction, or recognizing a solid. For the
-rest of assembly, and for the iteration, its coarser levels and renumbering, that's only tested, as by
-test/odd.sh. Their indexes and sums are checked at run time, and a panic throws
-`std::logic_error`. It isn't proved that a call ends.
+fixed unknowns, the ties and symmetry, working out the followers, measuring the errors, judging a
+direction, or recognizing a solid. For the rest of assembly, the sizes of work for ties, and the
+iteration, its coarser levels, renumbering and rewriting, that's only tested, as by test/odd.sh. Their
+indexes and sums are checked at run time, and a panic throws `std::logic_error`. It isn't proved that a
+call ends.
 
 The arithmetic that's only tested is compared with whole numbers that never round (src/whole.tests),
 both piece by piece and in the answers and evidence of whole solves (src/outcomes.tests).
 
 **Also only tested:** that suitable systems do get solved, as dense elimination solves them, and to the
-same answer within the tolerance with any size of `work`; which matrices gain from more work, and that
-other solids lose nothing by it; that `best_work_size` solves what `work_size` does; that penalties
-give the answer that fixed unknowns do; that indefinite and singular matrices are noticed, how soon,
-that evidence once met isn't lost, and that balanced loads are solved; `overflowed`, and the details of
-a problem with an argument; the same bits on any number of threads; the use of memory and stack; and
-the C++ header.
+same answer within the tolerance with any size of `work`; which matrices gain from more work, tied or
+not, and that other solids lose nothing by it; that `best_work_size` solves what `work_size` does; that
+penalties give the answer that fixed unknowns do; that indefinite and singular matrices are noticed,
+how soon, that evidence once met isn't lost, and that balanced loads are solved; `overflowed`, and the
+details of a problem with an argument; the same bits on any number of threads; the use of memory and
+stack; and the C++ header.
