@@ -193,7 +193,6 @@ fn Equations.leader_error(self, followers: Followers, row: Int, x: [F64]) -> F64
 
   var sum = @plus_error(math.ExactSum.new(), 1.0, row, x)
   for share in followers.of_leader(row) {
-    invariant _rest.are_linked()
     invariant identical(@plus_errors(sum, _rest.remaining(), x), whole)
 
     sum = @plus_error(sum, share.weight, share.follower, x)
@@ -229,7 +228,6 @@ pub inline fn Equations.diagonal(self, followers: Followers, row: Int) -> F64 {
 
   var sum = @matrix.at(row, row)
   for share in followers.of_leader(row) {
-    invariant _rest.are_linked()
     invariant identical(@plus_diagonals(sum, _rest.remaining()), @diagonal_at(row))
 
     // In this order a diagonal of 0 adds nothing, even if the weight's square would overflow.

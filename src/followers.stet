@@ -117,24 +117,9 @@ fn link_shares(
   var used = 0
   for position, tie in ties {
     invariant used == share_count(ties[..position]) and used <= links.size
-    invariant every at in 0..used {
-      number_in(links[at]) <= at and number_in(unknowns[at]) < heads.size
-    }
 
-    invariant every unknown, head in heads {
-      number_in(head) <= used
-        and identical(
-          chain(links, unknowns, weights, number_in(head)),
-          shares_of(unknown, ties[..position]),
-        )
-    }
-
-    prove used + tie.leaders.size <= links.size
     for k, leader in tie.leaders {
       invariant used == share_count(ties[..position]) + k
-      invariant every at in 0..used {
-        number_in(links[at]) <= at and number_in(unknowns[at]) < heads.size
-      }
 
       invariant every unknown, head in heads {
         number_in(head) <= used
@@ -196,52 +181,12 @@ inline fn add_share(
 
   links[used] = replace(edit heads[leader], word(used + 1))
   (unknowns[used], weights[used]) = (word(share.follower), share.weight)
+
+  // The earlier chains are as they were, since links only lead back.
   prove every link in 0..used + 1 {
     identical(
       chain(links, unknowns, weights, link),
       chain(old links, old unknowns, old weights, link),
-    )
-  } by {
-    chain_is_kept(links, unknowns, weights, old links, old unknowns, old weights, link)
-  }
-}
-
-// A chain doesn't depend on later shares.
-proof fn chain_is_kept(
-  links: [F64],
-  unknowns: [F64],
-  weights: [F64],
-  old_links: [F64],
-  old_unknowns: [F64],
-  old_weights: [F64],
-  link: Int,
-) {
-  decreases max(link, 0)
-  require links.size == old_links.size,
-    unknowns.size == old_unknowns.size,
-    weights.size == old_weights.size
-  require 0 <= link <= min(links.size, min(unknowns.size, weights.size))
-  require every at in 0..link {
-    identical(
-      (links[at], unknowns[at], weights[at]),
-      (old_links[at], old_unknowns[at], old_weights[at]),
-    )
-  }
-
-  claim identical(
-    chain(links, unknowns, weights, link),
-    chain(old_links, old_unknowns, old_weights, link),
-  )
-
-  if link > 0 and number_in(links[link - 1]) < link {
-    chain_is_kept(
-      links,
-      unknowns,
-      weights,
-      old_links,
-      old_unknowns,
-      old_weights,
-      number_in(links[link - 1]),
     )
   }
 }

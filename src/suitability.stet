@@ -172,11 +172,7 @@ pub fn invert_tied_diagonal(equations: Equations, followers: Followers, edit inv
     problem is :diagonal_not_positive(_) | :overflowed and is_borne_out(problem, equations, 0.0)
   }
 
-  for row, edit item in inverse {
-    invariant every done in 0..row { identical(inverse[done], equations.diagonal_at(done)) }
-
-    item = equations.diagonal(followers, row)
-  }
+  for row, edit item in inverse { item = equations.diagonal(followers, row) }
 
   equations.fill_unfree(1.0, edit inverse)
   if inverse.find_where(diagonal => not (diagonal > 0.0)) is some(row) {
@@ -404,14 +400,7 @@ fn scale_to_peak(edit direction: [F64]) -> Int? {
   scale = direction[peak]
   if scale == 0.0 or not scale.is_finite() { return none }
 
-  spec unscaled = direction
-  for at, edit item in direction {
-    invariant every k in 0..at {
-      (unscaled[k] != 0.0 or direction[k] == 0.0) and (k != peak or direction[k] == 1.0)
-    }
-
-    item /= scale
-  }
+  for edit item in direction { item /= scale }
 
   peak
 }

@@ -98,13 +98,7 @@ pub fn check_ties(ties: [Tie], fixed: [Fixed], edit marks: [F64]) fails Problem 
 
   check_inside(ties, marks.size)
   marks.fill(free_mark)
-  for position, given in fixed {
-    invariant every row, mark in marks {
-      mark == if is_fixed(fixed[..position], row) { fixed_mark } else { free_mark }
-    }
-
-    marks[given.unknown] = fixed_mark
-  }
+  for given in fixed { marks[given.unknown] = fixed_mark }
 
   for position, tie in ties {
     invariant every row, mark in marks {

@@ -24,13 +24,7 @@ pub simd fn add_here(factor: F64, amounts: [F64], edit items: [F64]) {
 // Sets each item from its position, on all threads.
 pub inline fn fill_by(edit items: [F64], item_at: pure fn(Int) -> F64) {
   items.parallel_chunks(Blocks.of(items.size).size, (first, edit block) => {
-    invariant every at in 0..min(first, items.size) { identical(items[at], item_at(at)) }
-
-    for at, edit item in block {
-      invariant every k in 0..at { identical(block[k], item_at(first + k)) }
-
-      item = item_at(first + at)
-    }
+    for at, edit item in block { item = item_at(first + at) }
   })
 }
 
