@@ -1,12 +1,11 @@
 # Notes
 
 ## Open questions about the spec
-- **What does a leader that's named twice in a tie add to its diagonal?** Decided that "counts twice"
-  holds there too: each mention adds its own weight squared, and likewise for the terms. Adding the
-  weights first would give the same equations, but another scaled error.
-- **Which diagonal does a curvature use when there are ties?** Decided on the free unknowns' diagonals,
-  with their followers' added in, as in the two tests. The matrix's own can be 0 all along a motion that
-  the ties allow. The two agree if each tie has one leader.
+- **What if an unused unknown has a load?** The ticket doesn't mention loads, and says that unused
+  unknowns don't stop a solve. But nothing can balance this load, so passing over it would say "solved"
+  of an answer that breaks rule 3. Decided to keep the rule: it's `diagonal_not_positive`, as it is with
+  the option off. That goes for any load but 0, even one within the absolute tolerance, since its scaled
+  error is infinite. To have a load ignored, set it to 0 or fix its unknown.
 
 ## What must always hold
 1. Each assembled row lists its columns in increasing order, once each.
@@ -21,9 +20,11 @@
 8. A solve gives the same bits on any number of threads.
 9. Each follower comes back as exactly what its tie gives from the leaders that come back with it,
    rounded once.
+10. An unused unknown comes back with exactly its guess.
+11. If no unknown is unused, `skip_unused` changes no bit of any answer or report.
 
 ## Other rules that a user would notice
-The owner has settled these nine readings of the spec:
+The owner has settled these eleven readings of the spec:
 - A matrix is suitable if it's symmetric and positive definite for the motions that the fixed
   unknowns and the ties allow, with both triangles given.
 - The "remaining error" is the Euclidean length of `b - A x` over the free unknowns, once each
@@ -40,6 +41,9 @@ The owner has settled these nine readings of the spec:
 - `best_work_size` may be slower than `work_size` on very unequal materials. With islands that are 1e5
   to 1e9 times stronger, it has taken 15 times the iterations.
 - A loose model whose loads miss balance by less than the tolerance may be `singular`.
+- Each mention of a leader in a tie adds its own weight squared to its diagonal, and likewise for the
+  terms.
+- With ties, a curvature goes by the free unknowns' diagonals, with their followers' added in.
 
 The rest:
 - Rows and columns count from 0 and are 32-bit. The number of entries isn't limited to 32 bits.
@@ -59,8 +63,9 @@ The rest:
   epsilons of that more, so that rounding doesn't condemn a matrix.
 - "Singular to within rounding" means that `|v' A v|` is at most 32 epsilons times `v' D v`, where D
   is the diagonal of the free unknowns.
-- If zero for every free unknown is an exact solution, that's the answer. Otherwise a guess that's
-  already good enough by rule 3 comes back with only its fixed unknowns and followers changed.
+- If zero for every free unknown is an exact solution, that's the answer, except at unused ones.
+  Otherwise a guess that's already good enough by rule 3 comes back with only its fixed unknowns and
+  followers changed.
 - A solve has stalled when a round of improvement halves neither the error nor the scaled error.
 - If the scaled tolerance is too large for a double, the solve fails with `overflowed`, unless the
   error is within the absolute tolerance.
@@ -95,3 +100,11 @@ Of ties:
 - The terms don't count rounding in a tie itself, so a follower that's far smaller than its leaders can
   stall a solve with a very small tolerance.
 - A leader's error, with its followers' added in, is as exact as a single row's.
+
+Of unused unknowns, with `skip_unused`:
+- A tie names its leaders even if their weights are 0, so those aren't unused.
+- An unused unknown's column has to be exactly 0, whatever `symmetry_tolerance` is, except in the rows
+  of fixed unknowns.
+- A load on one is only named once the other diagonals and symmetry have passed. If it's infinite or
+  NaN, it's `not_finite`.
+- A solid keeps its levels whichever zeros are stored in the rows of its unused nodes.
