@@ -7,7 +7,7 @@ import ./exact
 import ./followers { Followers, Share, shares_of }
 import ./matrix { Matrix }
 import ./problem { Conflict, Problem }
-import ./ties { Tie, are_followed, are_valid, is_follower, with_followers }
+import ./ties { Tie, are_followed, are_valid, is_follower, is_leader, with_followers }
 import ./vectors
 
 // An unknown whose value is given. Its own equation is then left out.
@@ -52,6 +52,23 @@ pub spec fn Equations.is_free(self, unknown: Int) -> Bool {
   @is_unfixed(unknown) and not is_follower(@ties, unknown)
 }
 
+// The unknown isn't fixed, no tie names it, and it has no coefficients. It still counts as free, so
+// its load is part of the error.
+pub spec fn Equations.is_unused(self, unknown: Int) -> Bool {
+  @is_free(unknown) and not is_leader(@ties, unknown) and @matrix.has_only_zeros(unknown)
+}
+
+// Returns whether an unknown has no coefficients and no followers. If it's free, it's then unused.
+pub fn Equations.is_bare(self, followers: Followers, row: Int) -> Bool {
+  followers.of_leader(row).is_empty() and @matrix.is_blank(row)
+}
+
+// An unused unknown's diagonal is 0, which leaves an error of 0 as it is, and makes any other
+// infinite.
+inline fn per_diagonal(amount: F64, diagonal: F64) -> F64 {
+  if amount == 0.0 { 0.0 } else { amount / diagonal }
+}
+
 // The free unknowns' errors, with 0 for the others.
 pub spec fn Equations.residual_of(self, x: [F64]) -> [F64] {
   range_list(0, x.size).map(row => if @is_free(row) { @error_at(row, x) } else { 0.0 })
@@ -61,8 +78,11 @@ pub spec fn Equations.error_of(self, x: [F64]) -> F64 { vectors.length(@residual
 
 // Each free unknown's error, divided by its diagonal.
 spec fn Equations.scaled_residual_of(self, x: [F64]) -> [F64] {
-  range_list(0, x.size)
-    .map(row => if @is_free(row) { @error_at(row, x) / @diagonal_at(row) } else { 0.0 })
+  range_list(0, x.size).map(row => if @is_free(row) {
+    per_diagonal(@error_at(row, x), @diagonal_at(row))
+  } else {
+    0.0
+  })
 }
 
 pub spec fn Equations.scaled_error_of(self, x: [F64]) -> F64 {
@@ -71,8 +91,11 @@ pub spec fn Equations.scaled_error_of(self, x: [F64]) -> F64 {
 
 // The same, with what rounding can account for in place of each error.
 spec fn Equations.allowances_of(self, x: [F64]) -> [F64] {
-  range_list(0, x.size)
-    .map(row => if @is_free(row) { @allowance_at(row, x) / @diagonal_at(row) } else { 0.0 })
+  range_list(0, x.size).map(row => if @is_free(row) {
+    per_diagonal(@allowance_at(row, x), @diagonal_at(row))
+  } else {
+    0.0
+  })
 }
 
 pub spec fn Equations.allowance_of(self, x: [F64]) -> F64 { vectors.length(@allowances_of(x)) }
@@ -365,8 +388,8 @@ spec fn Equations.is_measured(
   allowance: F64,
 ) -> Bool {
   identical(error, @error_at(row, x))
-    and identical(scaled, @error_at(row, x) / @diagonal_at(row))
-    and identical(allowance, @allowance_at(row, x) / @diagonal_at(row))
+    and identical(scaled, per_diagonal(@error_at(row, x), @diagonal_at(row)))
+    and identical(allowance, per_diagonal(@allowance_at(row, x), @diagonal_at(row)))
 }
 
 fn Equations.measure_block(
@@ -397,7 +420,7 @@ fn Equations.measure_block(
     }
 
     diagonal = @diagonal(followers, row)
-    scaled[at] = residual[at] / diagonal
-    allowances[at] = @allowance(followers, row, x) / diagonal
+    scaled[at] = per_diagonal(residual[at], diagonal)
+    allowances[at] = per_diagonal(@allowance(followers, row, x), diagonal)
   }
 }

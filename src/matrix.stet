@@ -56,6 +56,10 @@ spec fn Matrix.coefficient_before(self, end: Int, row: Int, column: Int) -> F64 
   @coefficient_before(end - 1, row, column)
 }
 
+pub spec fn Matrix.has_only_zeros(self, row: Int) -> Bool {
+  every column in 0..@row_starts.size - 1 { @coefficient(row, column) == 0.0 }
+}
+
 pub inline fn Matrix.size(self) -> Int { @row_starts.size - 1 }
 
 pub inline fn Matrix.columns_of(self, row: Int) -> [i32] {
@@ -74,6 +78,9 @@ pub fn Matrix.at(self, row: Int, column: Int) -> F64 {
   found = columns.partition_point(stored => stored < column)
   if found < columns.size and columns[found] == column { @values_of(row)[found] } else { 0.0 }
 }
+
+// Returns whether each of a row's coefficients is 0 or missing.
+pub fn Matrix.is_blank(self, row: Int) -> Bool { @values_of(row).all(value => value == 0.0) }
 
 // The arrays are the caller's, and needn't have come from `assemble`, so nothing else may read a
 // matrix until it has passed this.

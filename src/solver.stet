@@ -10,6 +10,7 @@ import ./suitability
 import ./ties { Tie, are_valid, check_inside, check_ties, follow, is_fault_in, names_a_tie }
 import ./tolerances { Tolerances, has_stalled }
 import ./tying { Tying }
+import ./unused
 import ./vectors
 
 // `solve` needs this many items of `work` for each unknown, and more if there are ties.
@@ -33,6 +34,9 @@ pub data Options {
   // their two diagonal coefficients.
   symmetry_tolerance: F64 = default_symmetry_tolerance,
   max_iterations: Int = default_max_iterations,
+  // Passes over each unknown that isn't fixed, is in no tie, and has only zeros in its row. It
+  // keeps its guess, and can't have a load.
+  skip_unused: Bool = false,
 }
 
 // Returns the least size of `work` that `solve` accepts.
@@ -77,7 +81,7 @@ export fn solve(equations: Equations, options: Options, edit x: [F64], edit work
   claim if succeeds {
     equations.matrix.is_sound()
       and are_valid(equations.ties, equations.fixed, x.size)
-      and suitability.has_positive_diagonals(equations)
+      and suitability.has_positive_diagonals(equations, options.skip_unused)
       and suitability.seems_suitable(equations, options.symmetry_tolerance)
   }
 
@@ -128,6 +132,7 @@ export fn solve(equations: Equations, options: Options, edit x: [F64], edit work
     equations,
     options,
     start,
+    guess: x,
     attempt: edit work[..size],
     inverse_diagonal: work[size..2 * size],
     residual: edit work[2 * size..3 * size],
@@ -139,8 +144,13 @@ export fn solve(equations: Equations, options: Options, edit x: [F64], edit work
     if problem is :indefinite(_) | :singular(_) { fail problem }
 
     // Evidence that the solve met on its way explains more than how it ended.
-    fail find_evidence(equations, suspects, edit work[size..][least - size..], edit work[..size])
-      else problem
+    fail find_evidence(
+      equations,
+      work[size..2 * size],
+      suspects,
+      edit work[2 * size..][least - 2 * size..],
+      edit work[..size],
+    ) else problem
   }
 
   x.copy_from(work[..size])
@@ -248,7 +258,7 @@ fn prepare(
 
   claim if succeeds {
     equations.are_sound(size)
-      and suitability.has_positive_diagonals(equations)
+      and suitability.has_positive_diagonals(equations, options.skip_unused)
       and suitability.seems_suitable(equations, options.symmetry_tolerance)
   }
 
@@ -263,13 +273,7 @@ fn prepare(
   attempt.fill(0.0)
   impose(equations.fixed, edit attempt)
   check_ties(equations.ties, equations.fixed, edit residual)
-  check_matrix(
-    equations,
-    options.symmetry_tolerance,
-    edit inverse_diagonal,
-    edit tie_memory,
-    edit residual,
-  )
+  check_matrix(equations, options, edit inverse_diagonal, edit tie_memory, edit residual)
   tying = Tying.of(equations.ties, tie_memory, attempt.size)
 
   // A fixed unknown's items of `rhs` and of the guess are never used, so they may be anything. So
@@ -287,6 +291,10 @@ fn prepare(
     if not equations.rhs[index].is_finite() { fail :not_finite(Item { array: :rhs, index }) }
   }
 
+  if options.skip_unused {
+    unused.mark(equations, tying.followers, edit inverse_diagonal)
+  }
+
   follow(equations.ties, edit attempt, edit residual)
   load = equations.measure(tying.followers, attempt, edit residual, edit scratch)
   allowed = Tolerances {
@@ -298,9 +306,16 @@ fn prepare(
   if not (load.plain.is_finite() and allowed.plain.is_finite()) { fail :overflowed }
 
   // With no load, zero is the exact solution, which iterating from a guess would only approach.
-  if is_guess_zero or load.plain == 0.0 { return Start { tolerances: allowed, errors: load } }
+  if is_guess_zero or (load.plain == 0.0 and not options.skip_unused) {
+    return Start { tolerances: allowed, errors: load }
+  }
 
-  attempt.copy_from(guess)
+  if load.plain == 0.0 {
+    unused.restore(inverse_diagonal, guess, edit attempt)
+  } else {
+    attempt.copy_from(guess)
+  }
+
   impose(equations.fixed, edit attempt)
   follow(equations.ties, edit attempt, edit residual)
   Start {
@@ -312,7 +327,7 @@ fn prepare(
 // Checks the diagonal and symmetry, and fills in the preconditioner and `tie_memory`.
 fn check_matrix(
   equations: Equations,
-  tolerance: F64,
+  options: Options,
   edit inverse_diagonal: [F64],
   edit tie_memory: [F64],
   edit scratch: [F64],
@@ -322,12 +337,12 @@ fn check_matrix(
   claim never panics
   claim if fails problem {
     problem is :diagonal_not_positive(_) | :not_symmetric(_) | :overflowed
-      and suitability.is_borne_out(problem, equations, tolerance)
+      and suitability.is_borne_out(problem, equations, options.symmetry_tolerance)
   }
 
   claim if succeeds {
-    suitability.has_positive_diagonals(equations)
-      and suitability.seems_suitable(equations, tolerance)
+    suitability.has_positive_diagonals(equations, options.skip_unused)
+      and suitability.seems_suitable(equations, options.symmetry_tolerance)
   }
 
   claim if succeeds and equations.ties.is_empty() { equations.matrix.goes_with(inverse_diagonal) }
@@ -336,8 +351,9 @@ fn check_matrix(
       .are_for(equations.ties, scratch.size)
   }
 
+  (tolerance, skips_unused) = (options.symmetry_tolerance, options.skip_unused)
   if equations.ties.is_empty() {
-    suitability.invert_diagonal(equations, edit inverse_diagonal)
+    suitability.invert_diagonal(equations, edit inverse_diagonal, skips_unused)
     return suitability.check_symmetry(equations, inverse_diagonal, tolerance, edit scratch)
   }
 
@@ -345,7 +361,7 @@ fn check_matrix(
   suitability.invert_diagonal(equations, edit tie_memory[..size])
   followers.list(equations.ties, size, edit tie_memory[size..])
   tying = Tying.of(equations.ties, tie_memory, size)
-  suitability.invert_tied_diagonal(equations, tying.followers, edit inverse_diagonal)
+  suitability.invert_tied_diagonal(equations, tying.followers, edit inverse_diagonal, skips_unused)
   suitability.check_symmetry(equations, tying.own_inverses, tolerance, edit scratch)
 }
 
@@ -360,6 +376,7 @@ fn improve(
   equations: Equations,
   options: Options,
   start: Start,
+  guess: [F64],
   edit attempt: [F64],
   inverse_diagonal: [F64],
   edit residual: [F64],
@@ -434,8 +451,13 @@ fn improve(
       and (plan.is_plain()
         or (not plan.is_renumbered() and start.tolerances.rule_out(push, report)))
     if is_hopeless
-        and find_evidence(equations, 1, edit scratch[size..2 * size], edit attempt)
-          is some(verdict) {
+        and find_evidence(
+          equations,
+          inverse_diagonal,
+          1,
+          edit scratch[size..2 * size],
+          edit attempt,
+        ) is some(verdict) {
       fail verdict
     }
 
@@ -469,6 +491,7 @@ fn improve(
     if run.ending is :overflowed { fail :overflowed }
 
     vectors.add(report.error, scratch[..size], edit attempt)
+    if options.skip_unused { unused.restore(inverse_diagonal, guess, edit attempt) }
     impose(equations.fixed, edit attempt)
     follow(equations.ties, edit attempt, edit residual)
     corrected = equations.measure(tying.followers, attempt, edit residual, edit scratch)
@@ -480,6 +503,7 @@ fn improve(
 // `evidence`, which is the start of `work`, where the caller will look.
 fn find_evidence(
   equations: Equations,
+  inverse_diagonal: [F64],
   count: Size,
   edit directions: [F64],
   edit evidence: [F64],
@@ -493,6 +517,7 @@ fn find_evidence(
 
   for k in 0..count {
     edit direction = directions.chunk(k, evidence.size)
+    unused.clear(inverse_diagonal, edit direction)
     verdict = suitability.judge_direction(equations, edit direction) else continue
     evidence.copy_from(direction)
 

@@ -1,5 +1,5 @@
 import ./equations { Fixed }
-import ./problem { Diagonal, Direction, WrongSize }
+import ./problem { Asymmetry, Diagonal, Direction, WrongSize }
 import ./samples { Rule, Sample, chain, dense, line, net, rule, ties_of }
 
 // A solve's arguments.
@@ -485,6 +485,115 @@ test "the matrix only has to be positive definite for motions that the ties allo
   expect are_near(together.x, [1.0, 1.0])
   expect opposed.problem() == :indefinite(Direction { curvature: -1.0, peak: 0 })
   expect opposed.work[..2] == [1.0, -1.0]
+}
+
+// Two springs with an unused unknown between them. The first is held, and the second is loaded.
+fn gapped_rows() -> List<List<F64>> {
+  [[4.0, -4.0, 0.0, 0.0], [-4.0, 6.0, 0.0, -2.0], [0.0, 0.0, 0.0, 0.0], [0.0, -2.0, 0.0, 2.0]]
+}
+
+// With so few unknowns, the least work is also the best.
+fn gapped_job(sample: Sample = dense(gapped_rows())) -> Job {
+  Job {
+    ..Job(sample, [0.0, 0.0, 0.0, 1.0]).with_least_work(),
+    x: [0.0, 0.0, 7.0, 0.0],
+    fixed: [Fixed { unknown: 0, value: 0.5 }],
+    options: Options { skip_unused: true },
+  }
+}
+
+// The same matrix, with links of strength 0 from the unused unknown to its neighbors.
+fn gapped_with_zeros() -> Sample {
+  Sample {
+    row_starts: [0, 2, 6, 9, 12],
+    columns: [0, 1, 0, 1, 2, 3, 1, 2, 3, 1, 2, 3],
+    values: [4.0, -4.0, -4.0, 6.0, -0.0, -2.0, -0.0, 0.0, -0.0, -2.0, -0.0, 2.0],
+  }
+}
+
+fn bits_of(items: [F64]) -> List<u64> { items.map(item => item.bits()) }
+
+test "an unused unknown stops a solve unless it's skipped, and then keeps its guess" {
+  var job = gapped_job(each(dense(gapped_rows()), gapped_with_zeros()))
+  expect problem_of(Job { ..job, options: Options {} })
+    == :diagonal_not_positive(Diagonal { row: 2, value: 0.0 })
+  expect best_work_size(job.sample.matrix()) == job.work.size
+
+  guess = each(7.0, -0.0, 5e-324, -F64.max_value())
+  job.x[2] = guess
+  report = job.solve()
+  expect are_near(job.x, [0.5, 0.75, guess, 1.25]) and job.x[2].bits() == guess.bits()
+  expect report.tolerance.is_near(2.2361e-8, 5e-13)
+  expect report.scaled_tolerance.is_near(6.0093e-9, 5e-14)
+}
+
+test "an unused unknown has its guess in a last attempt" {
+  var job = gapped_job()
+  job.options.max_iterations = 0
+  expect job.problem() is :out_of_iterations(_) and job.work[..4] == [0.5, 0.0, 7.0, 0.0]
+
+  (job.x[2], job.options.max_iterations) = (-0.0, 1)
+  expect job.problem() is :out_of_iterations(_) and job.work[2].bits() == F64(-0.0).bits()
+}
+
+test "an unused unknown keeps its guess where the rest of the answer is zero" {
+  var job = Job { ..gapped_job(), rhs: [0.0; 4], x: [1.0, 1.0, 7.0, 1.0] }
+  job.fixed[0].value = 0.0
+  _ = job.solve()
+  expect job.x == [0.0, 0.0, 7.0, 0.0]
+}
+
+test "every unknown may be unused" {
+  var job = Job(Sample { row_starts: [0; 4] }, [0.0; 3]).with_least_work()
+  (job.x, job.options.skip_unused) = ([1.0, -0.0, 3.0], true)
+  expect job.solve().iterations == 0 and bits_of(job.x) == bits_of([1.0, -0.0, 3.0])
+}
+
+test "an unused unknown is 0 in the evidence" {
+  var job = Job { ..gapped_job(), fixed: [] }
+  expect job.problem() is :singular(_) and are_near(job.work[..4], [1.0, 1.0, 0.0, 1.0])
+
+  var rows = gapped_rows()
+  (rows[1][3], rows[3][1]) = (-5.0, -5.0)
+  job = gapped_job(dense(rows))
+  expect job.problem() is :indefinite(_) and job.work[2] == 0.0
+}
+
+test "an unused unknown's guess has to be finite" {
+  var job = gapped_job()
+  job.x[2] = each(F64.nan(), F64.infinity())
+  expect job.problem() == :not_finite(Item { array: :x, index: 2 })
+}
+
+test "an unknown with any coefficient isn't unused, and an unused one's column is checked" {
+  var rows = gapped_rows()
+  rows[3][2] = 1.0
+  expect problem_of(gapped_job(dense(rows)))
+    == :not_symmetric(Asymmetry { row: 3, column: 2, value: 1.0, mirror: 0.0 })
+
+  rows[2][3] = 1.0
+  expect problem_of(gapped_job(dense(rows)))
+    == :diagonal_not_positive(Diagonal { row: 2, value: 0.0 })
+}
+
+// Adds a fifth unknown, which has no entries, and a tie.
+fn gapped_job_with(tie: Rule) -> Job {
+  var job = gapped_job()
+  job.sample.row_starts.push(job.sample.columns.size)
+  job.rhs.push(0.0)
+  job.x.push(9.0)
+  job.tied([tie])
+}
+
+test "an unused unknown is skipped beside ties" {
+  var job = gapped_job_with(rule(2, [(1, 1.0)], 1.0))
+  _ = job.solve()
+  expect are_near(job.x, [0.5, 0.75, 1.75, 1.25, 9.0]) and job.x[4] == 9.0
+}
+
+test "an unknown that a tie names isn't unused, whatever its weight" {
+  expect problem_of(gapped_job_with(rule(2, [(4, each(1.0, 0.0))])))
+    == :diagonal_not_positive(Diagonal { row: 4, value: 0.0 })
 }
 
 // What a careless caller might write into one of a sound solve's arguments.

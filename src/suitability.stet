@@ -20,23 +20,19 @@ pub spec fn is_borne_out(problem: Problem, equations: Equations, tolerance: F64)
   match problem {
     :diagonal_not_positive(found) => equations.is_unfixed(found.row)
       and identical(found.value, equations.matrix.coefficient(found.row, found.row))
-      and (not is_fit(found.value, equations)
+      and (found.value < 0.0
         or (equations.is_free(found.row) and not (equations.diagonal_at(found.row) > 0.0)))
     :not_symmetric(pair) => is_asymmetry(pair, equations, tolerance)
     else => true
   }
 }
 
-// With ties, an unknown may have no coefficients of its own. `has_positive_diagonals` says the
-// rest.
-spec fn is_fit(diagonal: F64, equations: Equations) -> Bool {
-  diagonal > 0.0 or (diagonal == 0.0 and not equations.ties.is_empty())
-}
-
-// Each free unknown's diagonal is positive, once its followers' are added in.
-pub spec fn has_positive_diagonals(equations: Equations) -> Bool {
+// Each free unknown's diagonal is positive, once its followers' are added in, unless it's skipped.
+pub spec fn has_positive_diagonals(equations: Equations, skips_unused: Bool) -> Bool {
   every row in 0..equations.matrix.row_starts.size - 1 {
-    if equations.is_free(row) { equations.diagonal_at(row) > 0.0 }
+    if equations.is_free(row) {
+      equations.diagonal_at(row) > 0.0 or (skips_unused and equations.is_unused(row))
+    }
   }
 }
 
@@ -63,13 +59,13 @@ spec fn is_too_large(difference: F64, one: F64, other: F64, tolerance: F64) -> B
   difference.abs() > tolerance * (one.sqrt() * other.sqrt()) * (1.0 + 4.0 * F64.epsilon())
 }
 
-// Among the unfixed unknowns, the diagonal is fit and no asymmetry is over the tolerance.
+// Among the unfixed unknowns, no diagonal is negative and no asymmetry is over the tolerance.
 pub spec fn seems_suitable(equations: Equations, tolerance: F64) -> Bool {
   opaque
 
   every row in 0..equations.matrix.row_starts.size - 1 {
     if equations.is_unfixed(row) {
-      is_fit(equations.matrix.coefficient(row, row), equations) and every column in 0..row {
+      equations.matrix.coefficient(row, row) >= 0.0 and every column in 0..row {
         if equations.is_unfixed(column) { is_mirrored(equations.matrix, row, column, tolerance) }
       }
     }
@@ -88,12 +84,12 @@ spec fn is_mirrored(matrix: Matrix, row: Int, column: Int, tolerance: F64) -> Bo
     or 2.0 * (value - mirror).abs() * max(inverse_of(one), inverse_of(other)) < tolerance
 }
 
-// It's 0 for each fixed unknown, and the inverse of a fit diagonal for each other one.
+// It's 0 for each fixed unknown, and the inverse of a diagonal that isn't negative for each other.
 pub spec fn is_preconditioner(inverse: [F64], equations: Equations) -> Bool {
   inverse.size == equations.matrix.row_starts.size - 1 and every row, item in inverse {
     diagonal = equations.matrix.coefficient(row, row)
     if equations.is_unfixed(row) {
-      is_fit(diagonal, equations) and item != 0.0 and identical(item, inverse_of(diagonal))
+      diagonal >= 0.0 and item != 0.0 and identical(item, inverse_of(diagonal))
     } else {
       item == 0.0
     }
@@ -106,11 +102,16 @@ inline fn inverse_of(diagonal: F64) -> F64 { max(1.0 / diagonal.abs(), 5e-324) }
 
 // Computes the preconditioner, which is 1 over each diagonal coefficient. A fixed unknown gets 0,
 // and no other one can, so this is also how the solver tells them apart.
-pub fn invert_diagonal(equations: Equations, edit inverse: [F64]) fails Problem {
+pub fn invert_diagonal(equations: Equations, edit inverse: [F64], skips_unused: Bool = false)
+    fails Problem {
   require inverse.size == equations.matrix.size()
   proved require equations.are_sound(inverse.size)
   claim never panics
   claim if succeeds { is_preconditioner(inverse, equations) }
+  claim if succeeds and equations.ties.is_empty() {
+    has_positive_diagonals(equations, skips_unused)
+  }
+
   claim if fails problem {
     problem is :diagonal_not_positive(_) and is_borne_out(problem, equations, 0.0)
   }
@@ -129,50 +130,60 @@ pub fn invert_diagonal(equations: Equations, edit inverse: [F64]) fails Problem 
 
   inverse.parallel_chunks(Blocks.of(inverse.size).size, (first, edit block) => {
     invariant every row in 0..min(first, inverse.size) {
-      identical(inverse[row], marked(equations, row))
+      identical(inverse[row], marked(equations, row, skips_unused))
     }
 
     invariant every row in first..inverse.size {
       identical(inverse[row], if equations.is_unfixed(row) { 1.0 } else { 0.0 })
     }
 
-    invert_block(equations, first, edit block)
+    invert_block(equations, first, skips_unused, edit block)
   })
 
   row = inverse.find_where(item => item < 0.0) else return
   fail :diagonal_not_positive(Diagonal { row, value: equations.matrix.at(row, row) })
 }
 
-// Inverts the diagonal for each item that isn't 0, or writes -1 if it isn't fit.
-inline fn invert_block(equations: Equations, first: Size, edit block: [F64]) {
+// Inverts the diagonal for each item that isn't 0, or writes -1 if it won't do. With ties, one of 0
+// is left to `invert_tied_diagonal`.
+inline fn invert_block(equations: Equations, first: Size, skips_unused: Bool, edit block: [F64]) {
   proved require equations.matrix.is_sound(), first + block.size <= equations.matrix.size()
   proved require every at, item in block {
     identical(item, if equations.is_unfixed(first + at) { 1.0 } else { 0.0 })
   }
 
-  claim every at, item in block { identical(item, marked(equations, first + at)) }
+  claim every at, item in block { identical(item, marked(equations, first + at, skips_unused)) }
   claim never panics
 
   has_ties = not equations.ties.is_empty()
   for at, edit item in block {
     if item == 0.0 { continue }
     value = equations.matrix.at(first + at, first + at)
-    item = if value > 0.0 or (value == 0.0 and has_ties) { inverse_of(value) } else { -1.0 }
+    is_fit = value > 0.0
+      or (value == 0.0 and (has_ties or (skips_unused and equations.matrix.is_blank(first + at))))
+    item = if is_fit { inverse_of(value) } else { -1.0 }
   }
 }
 
 // Computes the preconditioner when there are ties, in which a follower gets 0 too. It fails at a
-// free unknown that has no diagonal of its own, and gets none from a follower.
-pub fn invert_tied_diagonal(equations: Equations, followers: Followers, edit inverse: [F64])
-    fails Problem {
+// free unknown that has no diagonal of its own, and gets none from a follower, unless it's skipped.
+pub fn invert_tied_diagonal(
+  equations: Equations,
+  followers: Followers,
+  edit inverse: [F64],
+  skips_unused: Bool = false,
+) fails Problem {
   proved require equations.are_sound(inverse.size), followers.are_for(equations.ties, inverse.size)
   claim never panics
-  claim if succeeds { has_positive_diagonals(equations) }
+  claim if succeeds { has_positive_diagonals(equations, skips_unused) }
   claim if fails problem {
     problem is :diagonal_not_positive(_) | :overflowed and is_borne_out(problem, equations, 0.0)
   }
 
-  for row, edit item in inverse { item = equations.diagonal(followers, row) }
+  for row, edit item in inverse {
+    is_skipped = skips_unused and equations.is_bare(followers, row)
+    item = if is_skipped { 1.0 } else { equations.diagonal(followers, row) }
+  }
 
   equations.fill_unfree(1.0, edit inverse)
   if inverse.find_where(diagonal => not (diagonal > 0.0)) is some(row) {
@@ -345,19 +356,20 @@ pub spec fn is_shown_by(problem: Problem, equations: Equations, vector: [F64]) -
   }
 }
 
-// The vector moves an unknown by 1, moves no fixed one, obeys the ties, and has the curvature
-// that's reported.
+// The vector moves an unknown by 1, moves no fixed or unused one, obeys the ties, and has the
+// curvature that's reported.
 spec fn describes(found: Direction, equations: Equations, vector: [F64]) -> Bool {
   equations.is_unfixed(found.peak)
     and vector.get(found.peak) == 1.0
     and (every given in equations.fixed { vector.get(given.unknown) == 0.0 })
+    and (every row, item in vector { item == 0.0 or not equations.is_unused(row) })
     and are_obeyed(equations.ties, vector)
     and curvature_of(equations.matrix, equations.ties, vector) == found.curvature
 }
 
 // Scales a suspect direction so that its largest item is 1, and returns what it shows of the
 // matrix, if anything. Nothing is taken on trust from the iteration, not even its zeros or
-// its followers.
+// its followers. The unused unknowns have to have been set to 0.
 pub fn judge_direction(equations: Equations, edit direction: [F64]) -> Problem? {
   require direction.size == equations.matrix.size()
   proved require equations.are_sound(direction.size)

@@ -15,6 +15,10 @@ pub spec fn is_follower(ties: [Tie], unknown: Int) -> Bool {
   ties.any(tie => tie.follower == unknown)
 }
 
+pub spec fn is_leader(ties: [Tie], unknown: Int) -> Bool {
+  ties.any(tie => tie.leaders.any(leader => leader.unknown == unknown))
+}
+
 pub spec fn Tie.is_inside(self, size: Int) -> Bool {
   0 <= @follower < size and every leader in @leaders { 0 <= leader.unknown < size }
 }

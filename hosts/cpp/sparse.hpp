@@ -47,6 +47,8 @@ struct Options {
   double absolute_tolerance = 0;
   double symmetry_tolerance = sparse_default_symmetry_tolerance;
   int64_t max_iterations = sparse_default_max_iterations;
+  // Passes over each unknown that isn't fixed, is in no tie, and has only zeros in its row.
+  bool skip_unused = false;
 };
 
 namespace detail {
@@ -120,6 +122,7 @@ inline Report solve_tied(const Matrix &matrix, std::span<const double> rhs, std:
       .absolute_tolerance = options.absolute_tolerance,
       .symmetry_tolerance = options.symmetry_tolerance,
       .max_iterations = options.max_iterations,
+      .skip_unused = options.skip_unused,
   };
   return detail::result_of(
       [&] { return sparse_solve(&equations, &settings, {x.data(), x.size()}, {work.data(), work.size()}); });

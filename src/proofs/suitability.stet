@@ -1,11 +1,13 @@
 part of suitability
 
 // What `invert_diagonal` writes for a row.
-spec fn marked(equations: Equations, row: Int) -> F64 {
+spec fn marked(equations: Equations, row: Int, skips_unused: Bool) -> F64 {
   diagonal = equations.matrix.coefficient(row, row)
+  may_be_zero =
+    not equations.ties.is_empty() or (skips_unused and equations.matrix.has_only_zeros(row))
   if not equations.is_unfixed(row) {
     0.0
-  } else if is_fit(diagonal, equations) {
+  } else if diagonal > 0.0 or (diagonal == 0.0 and may_be_zero) {
     inverse_of(diagonal)
   } else {
     -1.0
