@@ -596,6 +596,18 @@ test "an unknown that a tie names isn't unused, whatever its weight" {
     == :diagonal_not_positive(Diagonal { row: 4, value: 0.0 })
 }
 
+test "a load on an unused unknown is never lost, with or without ties" {
+  var job = each(gapped_job(), gapped_job_with(rule(4, [(1, 1.0)])))
+  job.rhs[2] = each(1.0, -5e-324)
+  expect job.problem() == :diagonal_not_positive(Diagonal { row: 2, value: 0.0 })
+
+  job.rhs[2] = F64.nan()
+  expect job.problem() == :not_finite(Item { array: :rhs, index: 2 })
+
+  job.rhs[2] = -0.0
+  expect job.solve() succeeds
+}
+
 // What a careless caller might write into one of a sound solve's arguments.
 type Position = Int where 0 <= it < 7
 

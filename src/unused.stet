@@ -5,6 +5,7 @@
 
 import ./equations { Equations }
 import ./followers { Followers }
+import ./problem { Diagonal, Problem }
 
 pub inline fn is_mark(inverse: F64) -> Bool { inverse.bits() == 1 << 63 }
 
@@ -21,10 +22,16 @@ pub spec fn are_kept(x: [F64], guess: [F64], equations: Equations) -> Bool {
   }
 }
 
+// Marks the unused unknowns, or fails at one that has a load, since no answer could balance that.
 // `inverses` has to be 0 just for the fixed unknowns and the followers.
-pub fn mark(equations: Equations, followers: Followers, edit inverses: [F64]) {
+pub fn mark(equations: Equations, followers: Followers, edit inverses: [F64]) fails Problem {
   for row, edit inverse in inverses {
-    if inverse != 0.0 and equations.is_bare(followers, row) { inverse = -0.0 }
+    if inverse == 0.0 or not equations.is_bare(followers, row) { continue }
+    if equations.rhs[row] != 0.0 {
+      fail :diagonal_not_positive(Diagonal { row, value: equations.matrix.at(row, row) })
+    }
+
+    inverse = -0.0
   }
 }
 
