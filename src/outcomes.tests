@@ -5,7 +5,7 @@ import big { Integer }
 import random
 import ./equations { Equations, Fixed }
 import ./problem { Direction, Problem, Report }
-import ./samples { Rule, dense, rule, ties_of }
+import ./samples { Rule, bits_of, dense, rule, ties_of }
 import ./solver { Options, least_work_size, solve }
 import ./whole { drawn, product, sum }
 
@@ -81,12 +81,38 @@ fn System.tie(edit self, edit rng: random.Rng) {
   }
 }
 
+// Puts in unknowns that have no coefficients. One may be fixed or loaded, or be in another's row.
+fn System.add_blanks(edit self, edit rng: random.Rng) {
+  for _ in 0..rng.between(1, 3) {
+    at = rng.between(0, @rhs.size)
+    for edit row in @rows { row.insert(at, 0.0) }
+    for edit given in @fixed { given.unknown += Int(given.unknown >= at) }
+    @rhs.insert(at, 0.0)
+    @rows.insert(at, List.filled(@rhs.size, 0.0))
+    other = (at + 1) % @rhs.size
+    match rng.below(16) {
+      0 => @fixed.push(Fixed { unknown: at, value: rng.normal() })
+      1 => @rhs[at] = @rhs[other] * drawn(edit rng, -60, 0)
+      2 => @rows[other][at] = @rows[other][other] * drawn(edit rng, -60, 0)
+      else => {}
+    }
+  }
+}
+
 fn System.unfixed(self) -> List<Int> {
   List.filled_by(@rhs.size, at => at).filter(at => not @fixed.any(given => given.unknown == at))
 }
 
 fn System.free(self) -> List<Int> {
   @unfixed().filter(at => not @rules.any(tie => tie.follower == at))
+}
+
+fn System.unused(self) -> List<Int> {
+  @free().filter(at => @shares(at).size == 1 and @rows[at].all(value => value == 0.0))
+}
+
+fn System.skipped(self) -> List<Int> {
+  if @options.skip_unused { @unused() } else { [] }
 }
 
 // The rows that pass to a free unknown, with their weights. Its own is one of them.
@@ -130,7 +156,13 @@ fn value_of(tie: Rule, constant: F64, x: [F64]) -> F64 {
 // Returns the length, over the free unknowns, of each row's amount divided by its diagonal.
 fn System.scaled_length(self, amount_in: fn(Int) -> Integer) -> F64 {
   var items = List<Integer>()
+  skipped = @skipped()
   for row in @free() {
+    if skipped.has(row) {
+      expect amount_in(row).is_zero()
+      continue
+    }
+
     item = amount_in(row).divide_to_float(@diagonal_at(row))
     items.push(whole.units(item else panic("the item is finite")))
   }
@@ -185,7 +217,9 @@ fn System.is_asymmetric(self, row: Int, column: Int) -> Bool {
   difference.mul(difference).compare(allowed) > 0
 }
 
-fn System.expect_true_report(self, report: Report, x: [F64]) {
+fn System.expect_true_report(self, report: Report, x: [F64], guess: [F64]) {
+  skipped = @skipped()
+  for row in skipped { expect x[row].bits() == guess[row].bits() }
   for given in @fixed { expect x[given.unknown].bits() == given.value.bits() }
   for tie in @rules { expect x[tie.follower] == value_of(tie, tie.constant, x) }
   expect are_close(report.error, @error(x))
@@ -194,7 +228,10 @@ fn System.expect_true_report(self, report: Report, x: [F64]) {
 
   // A row's terms are added in floats.
   expect report.scaled_tolerance.is_near(@scaled_tolerance(x), 1e-14 * report.scaled_tolerance)
-  for row in @free() { expect @diagonal_at(row).compare(product([0.0])) > 0 }
+  for row in @free() {
+    expect @diagonal_at(row).compare(product([0.0])) > 0 or skipped.has(row)
+  }
+
   for row in @unfixed() {
     expect @rows[row][row] >= 0.0 and not @unfixed().any(column => @is_asymmetric(row, column))
   }
@@ -203,7 +240,7 @@ fn System.expect_true_report(self, report: Report, x: [F64]) {
 // Checks a direction, and returns its curvature.
 fn System.curvature(self, found: Direction, v: [F64]) -> F64 {
   expect v[found.peak] == 1.0 and v.all(item => item.abs() <= 1.0)
-  expect @fixed.all(given => v[given.unknown] == 0.0)
+  expect @fixed.all(given => v[given.unknown] == 0.0) and @unused().all(row => v[row] == 0.0)
 
   for tie in @rules {
     expect v[tie.follower].is_near(value_of(tie, 0.0, v), 2.0 * F64.epsilon() * reach_of(tie, v))
@@ -226,11 +263,12 @@ fn System.curvature(self, found: Direction, v: [F64]) -> F64 {
 }
 
 // Returns the name of the problem.
-fn System.judge(self, problem: Problem, vector: [F64]) -> Text {
+fn System.judge(self, problem: Problem, vector: [F64], guess: [F64]) -> Text {
   match problem {
     :diagonal_not_positive(found) => {
       expect @unfixed().has(found.row) and found.value == @rows[found.row][found.row]
       expect found.value < 0.0 or (@free().has(found.row) and @diagonal_at(found.row).is_zero())
+      expect not @skipped().has(found.row) or @rhs[found.row] != 0.0
       "diagonal_not_positive"
     }
     :not_symmetric(pair) => {
@@ -247,7 +285,7 @@ fn System.judge(self, problem: Problem, vector: [F64]) -> Text {
       "singular"
     }
     :stalled(report) | :out_of_iterations(report) => {
-      @expect_true_report(report, vector)
+      @expect_true_report(report, vector, guess)
       expect report.error > report.tolerance or report.scaled_error > report.scaled_tolerance
       if problem is :out_of_iterations(_) { return "out_of_iterations" }
 
@@ -262,21 +300,28 @@ fn System.judge(self, problem: Problem, vector: [F64]) -> Text {
 }
 
 // Solves a drawn system, checks the outcome, and returns its name.
-fn checked_outcome(seed: Int, has_stiff_part: Bool = false, has_ties: Bool = false) -> Text {
+fn checked_outcome(
+  seed: Int,
+  has_stiff_part: Bool = false,
+  has_ties: Bool = false,
+  has_blanks: Bool = false,
+) -> Text {
   var rng = random.new(seed)
   var system = drawn_system(edit rng)
   if has_stiff_part { system.stiffen(edit rng) }
+  if has_blanks { system.add_blanks(edit rng) }
   if has_ties { system.tie(edit rng) }
+  system.options.skip_unused = has_blanks
   (sample, ties, size) = (dense(system.rows), ties_of(system.rules), system.rhs.size)
   guess = List.filled_by(size, _ => rng.normal())
   var x = copy guess, work = List.filled(least_work_size(size, ties), F64.nan())
   equations = Equations { matrix: sample.matrix(), rhs: system.rhs, fixed: system.fixed, ties }
   report = solve(equations, system.options, edit x, edit work) catch problem {
     expect x == guess
-    return system.judge(problem, work[..size])
+    return system.judge(problem, work[..size], guess)
   }
 
-  system.expect_true_report(report, x)
+  system.expect_true_report(report, x, guess)
   expect report.error <= report.tolerance and report.scaled_error <= report.scaled_tolerance
   "solved"
 }
@@ -291,6 +336,58 @@ test "it's true with ties too" (seed: u32, has_stiff_part: Bool) {
   set_time_limit(120s)
 
   _ = checked_outcome(seed, has_stiff_part, has_ties: true)
+}
+
+test "it's true with unused unknowns too" (seed: u32, has_ties: Bool) {
+  set_time_limit(120s)
+
+  _ = checked_outcome(seed, has_ties: has_ties, has_blanks: true)
+}
+
+// All that a solve gives back, to the bit.
+data Ending { report: Report?, problem: Problem?, x: List<u64>, vector: List<u64> = [] }
+
+fn System.ending_from(self, guess: [F64]) -> Ending {
+  (sample, ties) = (dense(@rows), ties_of(@rules))
+  var x = copy guess, work = List.filled(least_work_size(x.size, ties), F64.nan())
+  equations = Equations { matrix: sample.matrix(), rhs: @rhs, fixed: @fixed, ties }
+  report = solve(equations, @options, edit x, edit work) catch problem {
+    has_vector = problem is :indefinite(_) | :singular(_) | :stalled(_) | :out_of_iterations(_)
+    vector = bits_of(work[..if has_vector { x.size } else { 0 }])
+    return Ending { report: none, problem, x: bits_of(x), vector }
+  }
+
+  Ending { report, problem: none, x: bits_of(x) }
+}
+
+// So if there are none, the option changes nothing.
+test "skipping unused unknowns gives the bits that fixing them at their guesses does" (
+  seed: u32,
+  has_ties: Bool,
+  has_blanks: Bool,
+) {
+  var rng = random.new(seed)
+  var system = drawn_system(edit rng)
+  if has_blanks { system.add_blanks(edit rng) }
+  if has_ties { system.tie(edit rng) }
+  if rng.below(8) == 0 {
+    system.rhs.fill(0.0)
+    for edit given in system.fixed { given.value = 0.0 }
+  }
+
+  // A fixed unknown's load and column aren't looked at.
+  unused = system.unused()
+  for at in unused {
+    system.rhs[at] = 0.0
+    for row in system.unfixed() { system.rows[row][at] = 0.0 }
+  }
+
+  scale = F64(rng.below(2))
+  guess = List.filled_by(system.rhs.size, _ => scale * rng.normal())
+  supports = unused.map(unknown => Fixed { unknown, value: guess[unknown] })
+  expected = System { ..system, fixed: system.fixed + supports }.ending_from(guess)
+  system.options.skip_unused = true
+  expect system.ending_from(guess) == expected
 }
 
 test "a leader's error is exact, though it's far less than the forces on its followers" {
@@ -312,6 +409,8 @@ test "a curvature in tiny units is true, though some of its products underflow" 
 test "the drawn systems end in all seven ways" {
   set_time_limit(120s)
 
-  has_ties = each(false, true)
-  expect Set.of(List.filled_by(150, seed => checked_outcome(seed, has_ties: has_ties))).size == 7
+  (has_ties, has_blanks) = each((false, false), (true, false), (false, true))
+  outcomes =
+    List.filled_by(150, seed => checked_outcome(seed, has_ties: has_ties, has_blanks: has_blanks))
+  expect Set.of(outcomes).size == 7
 }

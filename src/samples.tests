@@ -123,3 +123,5 @@ pub fn lists_for(ties: [Tie], size: Size) -> List<F64> {
   followers.list(ties, size, edit memory)
   memory
 }
+
+pub fn bits_of(items: [F64]) -> List<u64> { items.map(item => item.bits()) }

@@ -1,6 +1,6 @@
 import ./equations { Fixed }
 import ./problem { Asymmetry, Diagonal, Direction, WrongSize }
-import ./samples { Rule, Sample, chain, dense, line, net, rule, ties_of }
+import ./samples { Rule, Sample, bits_of, chain, dense, line, net, rule, ties_of }
 
 // A solve's arguments.
 data Job {
@@ -510,8 +510,6 @@ fn gapped_with_zeros() -> Sample {
     values: [4.0, -4.0, -4.0, 6.0, -0.0, -2.0, -0.0, 0.0, -0.0, -2.0, -0.0, 2.0],
   }
 }
-
-fn bits_of(items: [F64]) -> List<u64> { items.map(item => item.bits()) }
 
 test "an unused unknown stops a solve unless it's skipped, and then keeps its guess" {
   var job = gapped_job(each(dense(gapped_rows()), gapped_with_zeros()))
