@@ -1,0 +1,171 @@
+// Solves large models from which elements were left out, with the whole mesh's numbering.
+#include <cstring>
+#include <functional>
+
+#include "ties.hpp"
+
+using std::vector;
+
+// What's stored for an element that's gone.
+enum class Remains { nothing, zeros };
+constexpr Remains all_remains[] = {Remains::nothing, Remains::zeros};
+
+struct Outcome {
+  vector<double> x;
+  sparse::Report report;
+
+  bool operator==(const Outcome &other) const {
+    return std::memcmp(x.data(), other.x.data(), 8 * x.size()) == 0 && std::memcmp(&report, &other.report, sizeof report) == 0;
+  }
+};
+
+struct System {
+  TiedModel model;
+  std::function<bool(int)> is_gone;
+  vector<double> guess;
+  sparse::Matrix matrix;
+
+  // Leaves out each element that has an unknown that's gone, and those unknowns' loads and supports.
+  // The model has to have its entries element by element.
+  System(TiedModel whole, int element_size, Remains remains, double unused_guess, std::function<bool(int)> is_gone)
+      : model(std::move(whole)), is_gone(is_gone), guess(size()) {
+    Entries all = std::exchange(model.entries, Entries(size()));
+    size_t count = element_size * element_size;
+    for (size_t first = 0; first < all.rows.size(); first += count) {
+      bool is_kept = std::ranges::none_of(std::span(all.rows).subspan(first, count), is_gone);
+      for (size_t k = first; k < first + count; k++) {
+        if (is_kept || remains == Remains::zeros) model.entries.add(all.rows[k], all.columns[k], is_kept * all.values[k]);
+      }
+    }
+    matrix = model.entries.assemble();
+
+    std::erase_if(model.fixed, [&](sparse::Fixed given) { return is_gone(given.unknown); });
+    for (size_t at = 0; at < size(); at++) {
+      if (is_gone(at)) model.loads[at] = 0, guess[at] = unused_guess;
+    }
+  }
+
+  size_t size() const { return model.loads.size(); }
+  size_t least_work() const { return sparse::least_tied_work_size(matrix, model.ties); }
+  size_t best_work() const { return sparse::best_tied_work_size(matrix, model.ties); }
+
+  bool has_guesses(const vector<double> &x) const {
+    for (size_t at = 0; at < size(); at++) {
+      if (is_gone(at) && std::memcmp(&x[at], &guess[at], 8) != 0) return false;
+    }
+    return true;
+  }
+
+  Outcome solve(size_t work_size) const {
+    vector<double> x = guess, work(work_size, NAN);
+    sparse::Report report = sparse::solve_tied(matrix, model.loads, model.fixed, model.ties, x, work, {.skip_unused = true});
+    EXPECT(has_guesses(x));
+    return {x, report};
+  }
+
+  // With the option off, the caller has to fix the unused unknowns.
+  Outcome solve_by_fixing(size_t work_size) const {
+    vector<double> x = guess, work(work_size, NAN);
+    vector<sparse::Fixed> fixed = model.fixed;
+    for (size_t at = 0; at < size(); at++) {
+      if (is_gone(at)) fixed.push_back({int64_t(at), guess[at]});
+    }
+    sparse::Report report = sparse::solve_tied(matrix, model.loads, fixed, model.ties, x, work);
+    return {x, report};
+  }
+
+  // Returns the outcomes with the least work and the best.
+  std::array<Outcome, 2> solve_both(const char *name) const {
+    Outcome least = solve(least_work()), best = solve(best_work());
+    std::printf("%s: %lld iterations, and %lld with the least work\n", name, static_cast<long long>(best.report.iterations),
+                static_cast<long long>(least.report.iterations));
+    return {least, best};
+  }
+};
+
+static void a_grid_has_a_trench(Remains remains) {
+  Model model = with_edge_fixed(linked_grid(601, 400), 601, 300);
+  for (int y = 0; y < 400; y++) model.loads[601 * y + 600] = 0.1;
+  System system(model, 2, remains, 20, [](int node) { return node / 601 < 100; });
+  auto outcomes = system.solve_both("trench");
+  EXPECT(outcomes[1].report.iterations <= 60);
+  for (const Outcome &outcome : outcomes) {
+    EXPECT(std::ranges::count(outcome.x, 20) == 60'100);
+    for (int node = 60'100; node < 601 * 400; node++) EXPECT(std::abs(outcome.x[node] - (300 + 0.1 * (node % 601))) <= 0.01);
+  }
+}
+
+static void a_block_is_milled(Remains remains) {
+  const Mesh mesh{.bricks = {120, 24, 20}};
+  Model model = model_of(mesh);
+  for (double &load : model.loads) load = load != 0 ? 1000.0 / 441 : 0;
+  System system(model, 24, remains, 0, [](int unknown) { return unknown / 3 / 21 % 25 < 4; });
+  auto outcomes = system.solve_both("milled block");
+  EXPECT(outcomes[1].report.iterations <= 280);
+  for (const Outcome &outcome : outcomes) {
+    EXPECT(std::abs(outcome.x[far_unknown(mesh, 14, 10) + 2] / 2.07359e-5 - 1) <= 1e-5);
+    EXPECT(std::ranges::count(outcome.x, 0) == 30'492 + 3 * 441);
+  }
+}
+
+// It has to get the answer that the least work does, in this many times fewer iterations.
+static void gains_from_levels(const char *name, int times, const System &system) {
+  auto [least, best] = system.solve_both(name);
+  EXPECT(times * best.report.iterations < least.report.iterations);
+
+  double largest = std::abs(std::ranges::max(least.x, {}, [](double item) { return std::abs(item); }));
+  for (size_t at = 0; at < system.size(); at++) EXPECT(std::abs(best.x[at] - least.x[at]) <= 1e-5 * largest);
+
+  sparse_limit_threads(1);
+  EXPECT(system.solve(system.best_work()) == best);
+  sparse_limit_threads(0);
+  EXPECT(system.solve_by_fixing(system.best_work()) == best);
+}
+
+static void other_models_gain_too(Remains remains) {
+  gains_from_levels("holes", 8, System(heated_sheet(200), 2, remains, -0.0, [](int node) { return node % 5 == 2 && node / 200 % 5 == 2; }));
+  gains_from_levels("mostly gone", 8, System(heated_sheet(400), 2, remains, -0.0, [](int node) { return node / 400 < 380; }));
+  gains_from_levels("glued grids", 8, System(glued_grids(151, 150), 2, remains, 7, [](int node) { return node % 151 / 50 == 1 && node / 151 % 150 < 60; }));
+
+  // Its numbers are so scattered that it's renumbered.
+  System porous(scrambled(heated_sheet(340)), 2, remains, -0.0, [](int node) { return node % 97 == 0; });
+  EXPECT(porous.best_work() > sparse::work_size(porous.size()));
+  gains_from_levels("porous sheet", 8, porous);
+
+  auto is_in_notch = [](int unknown) { return unknown / 2 / 41 / 20 == 2 && unknown / 2 % 41 < 15; };
+  gains_from_levels("notched plane", 4, System(model_of({.bricks = {120, 40, 0}}), 8, remains, -0.0, is_in_notch));
+
+  auto is_in_slot = [](int unknown) { return unknown / 3 / 169 == 30 && unknown / 3 % 169 < 52; };
+  gains_from_levels("slotted bar with a plate", 2, System(bar_with_a_plate({.bricks = {60, 12, 12}}), 24, remains, -0.0, is_in_slot));
+}
+
+// With none gone, the option has to change nothing.
+static void whole_models_are_as_they_were() {
+  auto is_gone = [](int) { return false; };
+  gains_from_levels("whole sheet", 8, System(scrambled(heated_sheet(320)), 2, Remains::nothing, 0, is_gone));
+  gains_from_levels("whole bar", 2, System(glued_meshes({.bricks = {30, 10, 10}}), 24, Remains::nothing, 0, is_gone));
+}
+
+static void failures_leave_them_alone(System system) {
+  vector<double> x = system.guess, work(system.best_work(), NAN);
+  auto failure_of = [&](std::span<const sparse::Fixed> fixed, sparse::Options options) {
+    return thrown_by([&] { sparse::solve_tied(system.matrix, system.model.loads, fixed, system.model.ties, x, work, options); }).problem.kind;
+  };
+  EXPECT(failure_of(system.model.fixed, {}) == sparse_Problem_diagonal_not_positive);
+  EXPECT(failure_of(system.model.fixed, {.max_iterations = 5, .skip_unused = true}) == sparse_Problem_out_of_iterations);
+  EXPECT(system.has_guesses(work));
+  EXPECT(failure_of({}, {.skip_unused = true}) == sparse_Problem_singular && x == system.guess);
+  for (size_t at = 0; at < system.size(); at++) EXPECT(system.is_gone(at) ? work[at] == 0 : std::abs(work[at] - 1) < 1e-4);
+}
+
+int main() {
+  for (Remains remains : all_remains) {
+    a_grid_has_a_trench(remains);
+    a_block_is_milled(remains);
+    other_models_gain_too(remains);
+    failures_leave_them_alone(System(heated_sheet(200), 2, remains, -0.0, [](int node) { return node < 5'000; }));
+    failures_leave_them_alone(System(glued_grids(151, 150), 2, remains, 7, [](int node) { return node > 5 && node < 100; }));
+  }
+  whole_models_are_as_they_were();
+  std::puts("The unused unknowns were passed over.");
+}
