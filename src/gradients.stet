@@ -176,6 +176,11 @@ fn allowance_for<width>(
 ) -> F64 {
   scratch.parallel_chunks(width * Blocks.of(scratch.size / width).size, (first, edit block) => {
     for at in 0..block.size by width {
+      if nodes.is_unused<width>(inverse_diagonal, (first + at) / width) {
+        block[at..at + width].fill(0.0)
+        continue
+      }
+
       var sums = [0.0; width]
       nodes.each_link<width>(rows, (first + at) / width, (neighbor, link) => {
         for part in 0..width {

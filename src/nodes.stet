@@ -5,6 +5,7 @@
 import parallel
 import ./blocks { Blocks, max_blocks }
 import ./matrix { Matrix }
+import ./unused
 import ./vectors { gather }
 
 pub type Width = Int where 1 <= it <= 3
@@ -31,29 +32,43 @@ pub Matrix is Rows {
 }
 
 // Returns the widest nodes that the matrix's pattern allows. If it's tied, the last node may be
-// followed by an unknown or two with no coefficients.
-pub fn width_of(matrix: Matrix, is_tied: Bool = false) -> Width {
+// followed by an unknown or two with no coefficients. A node that `inverses` marks as unused may
+// have any pattern, so nothing may read its links.
+pub fn width_of(matrix: Matrix, is_tied: Bool = false, inverses: [F64] = []) -> Width {
   proved require matrix.is_sound()
   claim never panics
 
-  if has_width<3>(matrix, is_tied) { 3 } else if has_width<2>(matrix, is_tied) { 2 } else { 1 }
+  if has_width<3>(matrix, is_tied, inverses) {
+    3
+  } else if has_width<2>(matrix, is_tied, inverses) {
+    2
+  } else {
+    1
+  }
 }
 
-fn has_width<width>(matrix: Matrix, is_tied: Bool) -> Bool {
+fn has_width<width>(matrix: Matrix, is_tied: Bool, inverses: [F64]) -> Bool {
   proved require matrix.is_sound()
   claim never panics
 
   nodes = matrix.size() / width
   is_whole = matrix.size() % width == 0
     or (is_tied and matrix.row_starts[width * nodes] == matrix.row_starts[matrix.size()])
-  if nodes == 0 or not is_whole or not is_node<width>(matrix, 0) { return false }
+  if nodes == 0
+      or not is_whole
+      or not (is_node<width>(matrix, 0) or is_unused<width>(inverses, 0)) {
+    return false
+  }
 
   blocks = Blocks.of(nodes)
   var are_nodes = [true; max_blocks]
   parallel.each_index(blocks.count, k => {
     var node = k * blocks.size
     end = min(node + blocks.size, nodes)
-    while node < end and is_node<width>(matrix, node) { node += 1 }
+    while node < end and (is_node<width>(matrix, node) or is_unused<width>(inverses, node)) {
+      node += 1
+    }
+
     are_nodes[k] = node == end
   })
 
@@ -173,9 +188,14 @@ pub inline fn prefetch<width>(rows: any Rows, node: Int) {
   for line in 0..5 { rows.coefficients().prefetch(start + 7 * line) }
 }
 
-// A fixed unknown is one whose item of `inverses` is 0.
+// A fixed unknown is one whose item of `inverses` is 0, so an unused one counts too.
 pub inline fn is_fixed<width>(inverses: [F64], node: Int) -> Bool {
   inverses.chunk(node, width).all(inverse => inverse == 0.0)
+}
+
+// Returns false if `inverses` is empty.
+pub inline fn is_unused<width>(inverses: [F64], node: Int) -> Bool {
+  not inverses.is_empty() and inverses.chunk(node, width).all(inverse => unused.is_mark(inverse))
 }
 
 // How far ahead to fetch for each row. The processor's own prefetching stops at each page's end.

@@ -68,7 +68,7 @@ pub fn Plan.new(
 ) -> Plan {
   proved require matrix.is_sound(), matrix.goes_with(inverses) or not tying.ties.is_empty()
 
-  var plan = Plan.plain(nodes.width_of(matrix, is_tied: not tying.ties.is_empty()))
+  var plan = Plan.plain(nodes.width_of(matrix, is_tied: not tying.ties.is_empty(), inverses))
   if matrix.size() < min_coarsened { return plan }
 
   if not tying.ties.is_empty() {

@@ -274,7 +274,6 @@ fn prepare(
   impose(equations.fixed, edit attempt)
   check_ties(equations.ties, equations.fixed, edit residual)
   check_matrix(equations, options, edit inverse_diagonal, edit tie_memory, edit residual)
-  tying = Tying.of(equations.ties, tie_memory, attempt.size)
 
   // A fixed unknown's items of `rhs` and of the guess are never used, so they may be anything. So
   // may a follower's guess.
@@ -292,9 +291,10 @@ fn prepare(
   }
 
   if options.skip_unused {
-    unused.mark(equations, tying.followers, edit inverse_diagonal)
+    pass_over_unused(equations, edit inverse_diagonal, edit tie_memory)
   }
 
+  tying = Tying.of(equations.ties, tie_memory, attempt.size)
   follow(equations.ties, edit attempt, edit residual)
   load = equations.measure(tying.followers, attempt, edit residual, edit scratch)
   allowed = Tolerances {
@@ -363,6 +363,19 @@ fn check_matrix(
   tying = Tying.of(equations.ties, tie_memory, size)
   suitability.invert_tied_diagonal(equations, tying.followers, edit inverse_diagonal, skips_unused)
   suitability.check_symmetry(equations, tying.own_inverses, tolerance, edit scratch)
+}
+
+// Gives the unused unknowns inverses of 0. Any sooner, their columns and guesses would go
+// unchecked.
+fn pass_over_unused(equations: Equations, edit inverse_diagonal: [F64], edit tie_memory: [F64])
+    fails Problem {
+  size = inverse_diagonal.size
+  unused.mark(
+    equations,
+    Tying.of(equations.ties, tie_memory, size).followers,
+    edit inverse_diagonal,
+  )
+  if not equations.ties.is_empty() { unused.clear(inverse_diagonal, edit tie_memory[..size]) }
 }
 
 // The second round on a renumbered matrix makes up for its rounding. If that isn't enough, the

@@ -5,7 +5,7 @@ import ./ties { Tie }
 
 pub data Tying {
   ties: [Tie] = [],
-  // One over each row's own diagonal coefficient. It's 0 just for the fixed unknowns.
+  // One over each row's own diagonal coefficient. It's 0 just for the fixed and unused unknowns.
   own_inverses: [F64] = [],
   followers: Followers = Followers {},
 }

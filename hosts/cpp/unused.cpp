@@ -7,8 +7,8 @@
 using std::vector;
 
 // What's stored for an element that's gone.
-enum class Remains { nothing, zeros };
-constexpr Remains all_remains[] = {Remains::nothing, Remains::zeros};
+enum class Remains { nothing, zeros, diagonal_zeros };
+constexpr Remains all_remains[] = {Remains::nothing, Remains::zeros, Remains::diagonal_zeros};
 
 struct Outcome {
   vector<double> x;
@@ -21,6 +21,7 @@ struct Outcome {
 
 struct System {
   TiedModel model;
+  Remains remains;
   std::function<bool(int)> is_gone;
   vector<double> guess;
   sparse::Matrix matrix;
@@ -28,13 +29,14 @@ struct System {
   // Leaves out each element that has an unknown that's gone, and those unknowns' loads and supports.
   // The model has to have its entries element by element.
   System(TiedModel whole, int element_size, Remains remains, double unused_guess, std::function<bool(int)> is_gone)
-      : model(std::move(whole)), is_gone(is_gone), guess(size()) {
+      : model(std::move(whole)), remains(remains), is_gone(is_gone), guess(size()) {
     Entries all = std::exchange(model.entries, Entries(size()));
     size_t count = element_size * element_size;
     for (size_t first = 0; first < all.rows.size(); first += count) {
       bool is_kept = std::ranges::none_of(std::span(all.rows).subspan(first, count), is_gone);
       for (size_t k = first; k < first + count; k++) {
-        if (is_kept || remains == Remains::zeros) model.entries.add(all.rows[k], all.columns[k], is_kept * all.values[k]);
+        bool has_zero = remains == Remains::zeros || (remains == Remains::diagonal_zeros && all.rows[k] == all.columns[k]);
+        if (is_kept || has_zero) model.entries.add(all.rows[k], all.columns[k], is_kept * all.values[k]);
       }
     }
     matrix = model.entries.assemble();
@@ -119,7 +121,9 @@ static void gains_from_levels(const char *name, int times, const System &system)
   sparse_limit_threads(1);
   EXPECT(system.solve(system.best_work()) == best);
   sparse_limit_threads(0);
-  EXPECT(system.solve_by_fixing(system.best_work()) == best);
+
+  // A fixed node's zeros have to be in whole squares.
+  EXPECT(system.remains == Remains::diagonal_zeros || system.solve_by_fixing(system.best_work()) == best);
 }
 
 static void other_models_gain_too(Remains remains) {
