@@ -7,6 +7,7 @@
 #include <cstring>
 #include <random>
 #include <tuple>
+#include <utility>
 
 #include "testing.hpp"
 
@@ -83,6 +84,23 @@ static Entries odd_network(Draws &draws, int nodes, int width) {
   return entries;
 }
 
+// Takes all the coefficients from some nodes, or single unknowns, and leaves zeros for some of them.
+static vector<bool> leave_out(Draws &draws, Entries &entries, int width) {
+  int size = entries.row_starts.size() - 1, run = draws.one_of({1, width, width, 500 * width});
+  int percent = draws.one_of({1, 30, 99}), remains = draws.below(4);
+  vector<bool> is_gone(size);
+  for (int row = 0; row < size; row++) is_gone[row] = row % run ? is_gone[row - 1] : draws.below(100) < percent;
+
+  Entries all = std::exchange(entries, Entries(size));
+  for (size_t k = 0; k < all.rows.size(); k++) {
+    int row = all.rows[k], column = all.columns[k];
+    bool has_zero[] = {false, true, row == column, is_gone[row] && draws.below(2)};
+    if (!is_gone[row] && !is_gone[column]) entries.add(row, column, all.values[k]);
+    else if (has_zero[remains]) entries.add(row, column, 0);
+  }
+  return is_gone;
+}
+
 static bool have_same_bits(const vector<double> &one, const vector<double> &other) {
   return one.size() == other.size() && std::memcmp(one.data(), other.data(), 8 * one.size()) == 0;
 }
@@ -115,10 +133,12 @@ static vector<sparse::Tie> odd_ties(Draws &draws, int size, const vector<sparse:
 }
 
 // It may fail, but it has to keep the rules, and end alike on any threads, whatever `work` held.
-static void solves_odd_network(Draws &draws, bool is_large, bool is_tied) {
+static void solves_odd_network(Draws &draws, bool is_large, bool is_tied, bool has_unused = false) {
   int width = is_large ? 1 : draws.one_of({1, 1, 2, 3}), nodes = (is_large ? 100'000 : 1'000) + draws.below(4'000);
   int size = nodes * width, percent_fixed = draws.one_of({0, 1, 1, 50, 99});
   Entries entries = odd_network(draws, nodes, width);
+  vector<bool> is_gone = has_unused ? leave_out(draws, entries, width) : vector<bool>(size);
+  if (entries.rows.empty()) return;
   int spares = is_tied ? draws.below(3) : 0;  // These have no entries, and each leads a follower or is fixed.
   entries.row_starts.resize(size + spares + 1);
   sparse::Matrix matrix = entries.assemble();
@@ -126,6 +146,7 @@ static void solves_odd_network(Draws &draws, bool is_large, bool is_tied) {
   vector<sparse::Fixed> fixed;
   for (int row = 0; row < size; row++) {
     rhs[row] = matrix.values[0] * (draws.fraction() - 0.5), guess[row] = draws.fraction();
+    if (is_gone[row]) rhs[row] = 0, guess[row] = row % 2 ? -0.0 : 1e308;
     if (draws.below(100) < percent_fixed) fixed.push_back({row, row % 2 ? -0.0 : 0.25});
   }
 
@@ -136,13 +157,23 @@ static void solves_odd_network(Draws &draws, bool is_large, bool is_tied) {
     else fixed.push_back({size + k, 1});
   }
 
+  // Only the unused are left in `is_gone`. A leader that's gone might get no diagonal, so it's fixed.
+  for (sparse::Fixed given : fixed) {
+    if (given.unknown < size) is_gone[given.unknown] = false;
+  }
+  for (const sparse::Tie &tie : ties) is_gone[tie.follower] = false;
+  for (sparse::Leader leader : leaders) {
+    if (leader.unknown < size && is_gone[leader.unknown]) is_gone[leader.unknown] = false, fixed.push_back({leader.unknown, 0});
+  }
+
   size_t least = sparse::least_tied_work_size(matrix, ties), best = sparse::best_tied_work_size(matrix, ties);
   size_t work_size = draws.below(3) ? least + draws.below(2 * (best - least)) : draws.one_of({1, 5}) * best;
   auto outcome = [&](int threads, double litter) {
     vector<double> x = guess, work(work_size, litter);
     sparse_limit_threads(threads);
     try {
-      sparse::Report report = sparse::solve_tied(matrix, rhs, fixed, ties, x, work, {.max_iterations = 40});
+      sparse::Report report = sparse::solve_tied(matrix, rhs, fixed, ties, x, work, {.max_iterations = 40, .skip_unused = has_unused});
+      for (int row = 0; row < size; row++) EXPECT(!is_gone[row] || have_same_bits({x[row]}, {guess[row]}));
       EXPECT(report.error <= report.tolerance && report.scaled_error <= report.scaled_tolerance);
       for (sparse::Fixed given : fixed) EXPECT(have_same_bits({x[given.unknown]}, {given.value}));
       for (const sparse::Tie &tie : ties) {
@@ -168,6 +199,7 @@ int main(int argc, char **argv) {
     assembles_lopsided_entries(draws);
     solves_odd_network(draws, seed % 16 == 0, false);
     solves_odd_network(draws, seed % 64 == 1, true);
+    solves_odd_network(draws, seed % 64 == 2, seed % 2, true);
   }
   std::printf("%d odd inputs were assembled and solved\n", static_cast<int>(count));
 }
