@@ -52,6 +52,11 @@ pub spec fn Equations.is_free(self, unknown: Int) -> Bool {
   @is_unfixed(unknown) and not is_follower(@ties, unknown)
 }
 
+// The items are 0 just for the fixed unknowns and the followers.
+pub spec fn Equations.are_free_where_nonzero(self, items: [F64]) -> Bool {
+  every row, item in items { (item != 0.0) == @is_free(row) }
+}
+
 // The unknown isn't fixed, no tie names it, and it has no coefficients. It still counts as free, so
 // its load is part of the error.
 pub spec fn Equations.is_unused(self, unknown: Int) -> Bool {
@@ -60,6 +65,13 @@ pub spec fn Equations.is_unused(self, unknown: Int) -> Bool {
 
 // Returns whether an unknown has no coefficients and no followers. If it's free, it's then unused.
 pub fn Equations.is_bare(self, followers: Followers, row: Int) -> Bool {
+  proved require @matrix.is_sound(),
+    followers.are_for(@ties, @matrix.size()),
+    0 <= row < @matrix.size()
+  claim never panics
+  claim if @is_free(row) { result == @is_unused(row) }
+  claim if result { @diagonal_at(row) == 0.0 }
+
   followers.of_leader(row).is_empty() and @matrix.is_blank(row)
 }
 
@@ -150,6 +162,8 @@ pub spec fn Equations.are_kept_by(self, x: [F64]) -> Bool {
 
 // The last value that `fixed` gives an unknown, if it gives any.
 spec fn last_fixed_value(fixed: [Fixed], unknown: Int, otherwise: F64) -> F64 {
+  claim is_fixed(fixed, unknown) or identical(result, otherwise)
+
   last = fixed.last() else return otherwise
   if last.unknown == unknown {
     last.value
@@ -166,6 +180,10 @@ pub fn impose(fixed: [Fixed], edit x: [F64]) fails Problem {
   }
 
   claim if succeeds { has_fixed_values(x, fixed) }
+  claim if succeeds {
+    every row in 0..x.size { is_fixed(fixed, row) or identical(x[row], (old x)[row]) }
+  }
+
   claim if succeeds {
     every row in 0..x.size {
       identical(x[row], last_fixed_value(fixed, row, (old x)[row]))

@@ -1,6 +1,6 @@
 // Lists each unknown's followers, in the caller's memory.
 
-import ./ties { Leader, Tie, are_flat }
+import ./ties { Leader, Tie, are_flat, is_leader }
 import ./words { number_in, word }
 
 // A follower, and the weight that its tie gives one leader.
@@ -8,11 +8,16 @@ pub data Share { follower: Int, weight: F64 }
 
 // There's one for each time that a tie names the unknown as a leader. The last comes first.
 pub spec fn shares_of(unknown: Int, ties: [Tie]) -> [Share] {
+  claim result.is_empty() == not is_leader(ties, unknown)
+
   last = ties.last() else return []
   with_shares(shares_of(unknown, ties[..ties.size - 1]), unknown, last.follower, last.leaders)
 }
 
 spec fn with_shares(others: [Share], unknown: Int, follower: Int, leaders: [Leader]) -> [Share] {
+  claim result.is_empty()
+    == (others.is_empty() and not leaders.any(leader => leader.unknown == unknown))
+
   last = leaders.last() else return others
   earlier = with_shares(others, unknown, follower, leaders[..leaders.size - 1])
   if last.unknown == unknown {

@@ -57,6 +57,8 @@ spec fn Matrix.coefficient_before(self, end: Int, row: Int, column: Int) -> F64 
 }
 
 pub spec fn Matrix.has_only_zeros(self, row: Int) -> Bool {
+  opaque
+
   every column in 0..@row_starts.size - 1 { @coefficient(row, column) == 0.0 }
 }
 
@@ -80,7 +82,14 @@ pub fn Matrix.at(self, row: Int, column: Int) -> F64 {
 }
 
 // Returns whether each of a row's coefficients is 0 or missing.
-pub fn Matrix.is_blank(self, row: Int) -> Bool { @values_of(row).all(value => value == 0.0) }
+pub fn Matrix.is_blank(self, row: Int) -> Bool {
+  proved require @is_sound(), 0 <= row < @size()
+  claim never panics
+  claim result == @has_only_zeros(row)
+
+  proof zeros_are_stored(self, row)
+  @values_of(row).all(value => value == 0.0)
+}
 
 // The arrays are the caller's, and needn't have come from `assemble`, so nothing else may read a
 // matrix until it has passed this.

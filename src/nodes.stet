@@ -35,7 +35,7 @@ pub Matrix is Rows {
 // followed by an unknown or two with no coefficients. A node that `inverses` marks as unused may
 // have any pattern, so nothing may read its links.
 pub fn width_of(matrix: Matrix, is_tied: Bool = false, inverses: [F64] = []) -> Width {
-  proved require matrix.is_sound()
+  proved require matrix.is_sound(), inverses.is_empty() or inverses.size == matrix.size()
   claim never panics
 
   if has_width<3>(matrix, is_tied, inverses) {
@@ -48,7 +48,7 @@ pub fn width_of(matrix: Matrix, is_tied: Bool = false, inverses: [F64] = []) -> 
 }
 
 fn has_width<width>(matrix: Matrix, is_tied: Bool, inverses: [F64]) -> Bool {
-  proved require matrix.is_sound()
+  proved require matrix.is_sound(), inverses.is_empty() or inverses.size == matrix.size()
   claim never panics
 
   nodes = matrix.size() / width

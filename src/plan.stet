@@ -67,6 +67,7 @@ pub fn Plan.new(
   edit scratch: [F64],
 ) -> Plan {
   proved require matrix.is_sound(), matrix.goes_with(inverses) or not tying.ties.is_empty()
+  proved require inverses.size == matrix.size()
 
   var plan = Plan.plain(nodes.width_of(matrix, is_tied: not tying.ties.is_empty(), inverses))
   if matrix.size() < min_coarsened { return plan }

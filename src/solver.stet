@@ -103,6 +103,18 @@ export fn solve(equations: Equations, options: Options, edit x: [F64], edit work
     is_true_of(problem, equations, options, work[..min(x.size, work.size)])
   }
 
+  // An unused unknown comes back with exactly its guess, and has it in a last attempt too.
+  claim if succeeds { unused.are_kept(x, old x, equations) }
+  claim if fails problem {
+    if has_attempt(problem) {
+      unused.are_kept(work[..min(x.size, work.size)], x, equations)
+    }
+  }
+
+  // No load is lost on an unused unknown, and one without a load isn't blamed for its diagonal.
+  claim if succeeds { unused.are_zero(equations.rhs, equations) }
+  claim if fails problem { is_fair_to_unused(problem, equations, options) }
+
   // No single equation is left further off than the tolerance, however the errors are combined.
   tested claim if succeeds {
     every item in equations.residual_of(x) { item.abs() <= result.tolerance }
@@ -155,6 +167,18 @@ export fn solve(equations: Equations, options: Options, edit x: [F64], edit work
 
   x.copy_from(work[..size])
   report
+}
+
+spec fn has_attempt(problem: Problem) -> Bool { problem is :out_of_iterations(_) | :stalled(_) }
+
+spec fn is_fair_to_unused(problem: Problem, equations: Equations, options: Options) -> Bool {
+  if options.skip_unused
+      and problem is :diagonal_not_positive(found)
+      and equations.is_unused(found.row) {
+    equations.rhs.get(found.row) is some(load) and load != 0.0
+  } else {
+    true
+  }
 }
 
 // What a problem says of the vector that comes with it is true.
@@ -269,6 +293,13 @@ fn prepare(
 
   claim if succeeds { equations.are_kept_by(attempt) }
   claim if succeeds { result.is_for(attempt, equations, options) }
+  claim if fails problem { is_fair_to_unused(problem, equations, options) }
+  claim if succeeds {
+    unused.are_marked(inverse_diagonal, equations)
+      and unused.are_kept(attempt, guess, equations)
+      and unused.are_zero(equations.rhs, equations)
+      and (options.skip_unused or unused.are_absent(equations))
+  }
 
   attempt.fill(0.0)
   impose(equations.fixed, edit attempt)
@@ -279,6 +310,10 @@ fn prepare(
   // may a follower's guess.
   var is_guess_zero = true
   for index, inverse in inverse_diagonal {
+    invariant every row in 0..index {
+      if is_guess_zero and equations.is_free(row) { identical(guess[row], 0.0) }
+    }
+
     if inverse == 0.0 { continue }
     is_guess_zero &= guess[index].bits() == 0
     if not equations.rhs[index].is_finite() { fail :not_finite(Item { array: :rhs, index }) }
@@ -296,6 +331,10 @@ fn prepare(
 
   tying = Tying.of(equations.ties, tie_memory, attempt.size)
   follow(equations.ties, edit attempt, edit residual)
+  prove every row in 0..size {
+    if equations.is_free(row) { identical(attempt[row], 0.0) }
+  }
+
   load = equations.measure(tying.followers, attempt, edit residual, edit scratch)
   allowed = Tolerances {
     absolute: options.absolute_tolerance,
@@ -316,6 +355,7 @@ fn prepare(
     attempt.copy_from(guess)
   }
 
+  prove unused.are_kept(attempt, guess, equations)
   impose(equations.fixed, edit attempt)
   follow(equations.ties, edit attempt, edit residual)
   Start {
@@ -345,7 +385,11 @@ fn check_matrix(
       and suitability.seems_suitable(equations, options.symmetry_tolerance)
   }
 
-  claim if succeeds and equations.ties.is_empty() { equations.matrix.goes_with(inverse_diagonal) }
+  claim if fails problem {
+    suitability.spares_unused(problem, equations) or not options.skip_unused
+  }
+
+  claim if succeeds { equations.are_free_where_nonzero(inverse_diagonal) }
   claim if succeeds {
     Tying.of(equations.ties, tie_memory, scratch.size).followers
       .are_for(equations.ties, scratch.size)
@@ -369,13 +413,20 @@ fn check_matrix(
 // unchecked.
 fn pass_over_unused(equations: Equations, edit inverse_diagonal: [F64], edit tie_memory: [F64])
     fails Problem {
-  size = inverse_diagonal.size
+  spec size = inverse_diagonal.size
+  proved require equations.are_sound(size), equations.are_free_where_nonzero(inverse_diagonal)
+  proved require Tying.fits(equations.ties, tie_memory, size)
+  proved require Tying.of(equations.ties, tie_memory, size).followers.are_for(equations.ties, size)
+  claim never panics
+  claim Tying.of(equations.ties, tie_memory, size).followers.are_for(equations.ties, size)
+
+  unknowns = inverse_diagonal.size
   unused.mark(
     equations,
-    Tying.of(equations.ties, tie_memory, size).followers,
+    Tying.of(equations.ties, tie_memory, unknowns).followers,
     edit inverse_diagonal,
   )
-  if not equations.ties.is_empty() { unused.clear(inverse_diagonal, edit tie_memory[..size]) }
+  if not equations.ties.is_empty() { unused.clear(inverse_diagonal, edit tie_memory[..unknowns]) }
 }
 
 // The second round on a renumbered matrix makes up for its rounding. If that isn't enough, the
@@ -406,6 +457,15 @@ fn improve(
     .are_for(equations.ties, attempt.size)
   proved require equations.matrix.goes_with(inverse_diagonal) or not equations.ties.is_empty()
   proved require residual.size == attempt.size, scratch.size == 3 * attempt.size
+  proved require inverse_diagonal.size == attempt.size,
+    unused.are_marked(inverse_diagonal, equations)
+  proved require unused.are_kept(attempt, guess, equations)
+  proved require options.skip_unused or unused.are_absent(equations)
+  claim if succeeds { unused.are_kept(attempt, guess, equations) }
+  claim if fails problem {
+    if has_attempt(problem) { unused.are_kept(attempt, guess, equations) }
+  }
+
   claim if succeeds { 0 <= result.iterations <= options.max_iterations }
   claim if fails problem { is_true_of(problem, equations, options, attempt) }
   claim if fails problem {
@@ -422,6 +482,7 @@ fn improve(
   loop {
     invariant 0 <= iterations <= max_iterations
     invariant equations.are_kept_by(attempt)
+    invariant unused.are_kept(attempt, guess, equations)
     invariant identical(errors, equations.errors_of(attempt))
     invariant iterations > 0 or not is_stalled
     decreases max_iterations - iterations
@@ -521,7 +582,7 @@ fn find_evidence(
   edit directions: [F64],
   edit evidence: [F64],
 ) -> Problem? {
-  proved require equations.are_sound(evidence.size)
+  proved require equations.are_sound(evidence.size), unused.are_marked(inverse_diagonal, equations)
   claim if result is none { identical(evidence, old evidence) }
   claim if result is some(verdict) {
     verdict is :indefinite(_) | :singular(_)

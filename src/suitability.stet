@@ -13,6 +13,7 @@ import ./matrix { Matrix, coefficient_is_stored_or_zero, stored_is_coefficient }
 import ./mirrors
 import ./problem { Asymmetry, Diagonal, Direction, Problem }
 import ./ties { Tie, are_obeyed, obey }
+import ./unused
 
 // What a problem says of single coefficients is what the matrix holds, among its unfixed unknowns,
 // and it does rule the matrix out.
@@ -25,6 +26,11 @@ pub spec fn is_borne_out(problem: Problem, equations: Equations, tolerance: F64)
     :not_symmetric(pair) => is_asymmetry(pair, equations, tolerance)
     else => true
   }
+}
+
+// A problem with a diagonal doesn't name an unused unknown.
+pub spec fn spares_unused(problem: Problem, equations: Equations) -> Bool {
+  not (problem is :diagonal_not_positive(found) and equations.is_unused(found.row))
 }
 
 // Each free unknown's diagonal is positive, once its followers' are added in, unless it's skipped.
@@ -116,6 +122,10 @@ pub fn invert_diagonal(equations: Equations, edit inverse: [F64], skips_unused: 
     problem is :diagonal_not_positive(_) and is_borne_out(problem, equations, 0.0)
   }
 
+  claim if fails problem {
+    spares_unused(problem, equations) or (not skips_unused and equations.ties.is_empty())
+  }
+
   inverse.fill(1.0)
   for position, given in equations.fixed {
     invariant every row in 0..inverse.size {
@@ -179,6 +189,9 @@ pub fn invert_tied_diagonal(
   claim if fails problem {
     problem is :diagonal_not_positive(_) | :overflowed and is_borne_out(problem, equations, 0.0)
   }
+
+  claim if fails problem { spares_unused(problem, equations) or not skips_unused }
+  claim if succeeds { equations.are_free_where_nonzero(inverse) }
 
   for row, edit item in inverse {
     is_skipped = skips_unused and equations.is_bare(followers, row)
@@ -362,17 +375,17 @@ spec fn describes(found: Direction, equations: Equations, vector: [F64]) -> Bool
   equations.is_unfixed(found.peak)
     and vector.get(found.peak) == 1.0
     and (every given in equations.fixed { vector.get(given.unknown) == 0.0 })
-    and (every row, item in vector { item == 0.0 or not equations.is_unused(row) })
+    and unused.are_zero(vector, equations)
     and are_obeyed(equations.ties, vector)
     and curvature_of(equations.matrix, equations.ties, vector) == found.curvature
 }
 
 // Scales a suspect direction so that its largest item is 1, and returns what it shows of the
 // matrix, if anything. Nothing is taken on trust from the iteration, not even its zeros or
-// its followers. The unused unknowns have to have been set to 0.
+// its followers.
 pub fn judge_direction(equations: Equations, edit direction: [F64]) -> Problem? {
   require direction.size == equations.matrix.size()
-  proved require equations.are_sound(direction.size)
+  proved require equations.are_sound(direction.size), unused.are_zero(direction, equations)
   claim never panics
   claim if result is some(problem) {
     problem is :indefinite(_) | :singular(_) and is_shown_by(problem, equations, direction)
@@ -384,13 +397,17 @@ pub fn judge_direction(equations: Equations, edit direction: [F64]) -> Problem? 
     direction[given.unknown] = 0.0
   }
 
+  prove unused.are_zero(direction, equations)
   if not equations.ties.is_empty() {
     // Once it's scaled, the direction isn't so small that its followers would lose digits.
     _ = try scale_to_peak(edit direction)
+    prove unused.are_zero(direction, equations)
     obey(equations.ties, edit direction)
+    prove unused.are_zero(direction, equations)
   }
 
   peak = try scale_to_peak(edit direction)
+  prove unused.are_zero(direction, equations)
   if not are_obeyed(equations.ties, direction) { return none }
 
   found = Direction {

@@ -9,10 +9,12 @@ import ./problem { Diagonal, Problem }
 
 pub inline fn is_mark(inverse: F64) -> Bool { inverse.bits() == 1 << 63 }
 
-// Just the unused unknowns are marked.
+pub spec fn are_absent(equations: Equations) -> Bool {
+  every row in 0..equations.matrix.row_starts.size - 1 { not equations.is_unused(row) }
+}
+
 pub spec fn are_marked(inverses: [F64], equations: Equations) -> Bool {
-  inverses.size == equations.matrix.row_starts.size - 1
-    and every row, inverse in inverses { is_mark(inverse) == equations.is_unused(row) }
+  every row, inverse in inverses { is_mark(inverse) or not equations.is_unused(row) }
 }
 
 // Each unused unknown has the very bits of its guess.
@@ -22,9 +24,32 @@ pub spec fn are_kept(x: [F64], guess: [F64], equations: Equations) -> Bool {
   }
 }
 
+// Each unused unknown's item is 0.
+pub spec fn are_zero(items: [F64], equations: Equations) -> Bool {
+  every row, item in items { item == 0.0 or not equations.is_unused(row) }
+}
+
 // Marks the unused unknowns, or fails at one that has a load, since no answer could balance that.
 // `inverses` has to be 0 just for the fixed unknowns and the followers.
 pub fn mark(equations: Equations, followers: Followers, edit inverses: [F64]) fails Problem {
+  proved require equations.are_sound(inverses.size),
+    followers.are_for(equations.ties, inverses.size)
+  proved require equations.are_free_where_nonzero(inverses)
+  claim never panics
+  claim if succeeds {
+    are_zero(equations.rhs, equations) and every row, inverse in inverses {
+      identical(inverse, if equations.is_unused(row) { -0.0 } else { (old inverses)[row] })
+    }
+  }
+
+  claim if fails problem {
+    problem is :diagonal_not_positive(found)
+      and equations.is_unused(found.row)
+      and equations.rhs[found.row] != 0.0
+      and identical(found.value, equations.matrix.coefficient(found.row, found.row))
+      and equations.diagonal_at(found.row) == 0.0
+  }
+
   for row, edit inverse in inverses {
     if inverse == 0.0 or not equations.is_bare(followers, row) { continue }
     if equations.rhs[row] != 0.0 {
@@ -37,6 +62,11 @@ pub fn mark(equations: Equations, followers: Followers, edit inverses: [F64]) fa
 
 // Gives each marked unknown its guess. Even adding a correction of 0 would spoil a guess of -0.
 pub fn restore(inverses: [F64], guess: [F64], edit x: [F64]) {
+  require inverses.size == x.size, guess.size == x.size
+  claim every row, item in x {
+    identical(item, if is_mark(inverses[row]) { guess[row] } else { (old x)[row] })
+  }
+
   for row, inverse in inverses {
     if is_mark(inverse) { x[row] = guess[row] }
   }
@@ -44,6 +74,9 @@ pub fn restore(inverses: [F64], guess: [F64], edit x: [F64]) {
 
 // Sets each marked unknown's item to 0.
 pub fn clear(inverses: [F64], edit items: [F64]) {
+  require inverses.size == items.size
+  claim every row, item in items { item == 0.0 or not is_mark(inverses[row]) }
+
   for row, inverse in inverses {
     if is_mark(inverse) { items[row] = 0.0 }
   }

@@ -45,3 +45,23 @@ pub proof fn coefficient_is_stored_or_zero(matrix: Matrix, row: Int, column: Int
   claim identical(matrix.coefficient(row, column), 0.0)
     or any k in 0..matrix.columns.size { matrix.is_in_row(k, row) and matrix.columns[k] == column }
 }
+
+proof fn zeros_are_stored(matrix: Matrix, row: Int) {
+  require matrix.is_sound(), 0 <= row < matrix.row_starts.size - 1
+  claim matrix.has_only_zeros(row)
+    == every k in matrix.row_starts[row]..matrix.row_starts[row + 1] { matrix.values[k] == 0.0 }
+
+  unfold matrix.has_only_zeros(row)
+  prove every k in matrix.row_starts[row]..matrix.row_starts[row + 1] {
+    identical(matrix.coefficient(row, matrix.columns[k]), matrix.values[k])
+  } by {
+    stored_is_coefficient(matrix, k, row)
+  }
+
+  prove every column in 0..matrix.row_starts.size - 1 {
+    matrix.coefficient(row, column) == 0.0
+      or any k in matrix.row_starts[row]..matrix.row_starts[row + 1] { matrix.columns[k] == column }
+  } by {
+    coefficient_is_stored_or_zero(matrix, row, column)
+  }
+}
