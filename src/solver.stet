@@ -482,7 +482,7 @@ fn improve(
   loop {
     invariant 0 <= iterations <= max_iterations
     invariant equations.are_kept_by(attempt)
-    invariant unused.are_kept(attempt, guess, equations)
+    invariant unused.are_kept(attempt, guess, equations)  // So any attempt can be handed back.
     invariant identical(errors, equations.errors_of(attempt))
     invariant iterations > 0 or not is_stalled
     decreases max_iterations - iterations

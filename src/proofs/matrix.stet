@@ -51,17 +51,9 @@ proof fn zeros_are_stored(matrix: Matrix, row: Int) {
   claim matrix.has_only_zeros(row)
     == every k in matrix.row_starts[row]..matrix.row_starts[row + 1] { matrix.values[k] == 0.0 }
 
-  unfold matrix.has_only_zeros(row)
   prove every k in matrix.row_starts[row]..matrix.row_starts[row + 1] {
     identical(matrix.coefficient(row, matrix.columns[k]), matrix.values[k])
   } by {
     stored_is_coefficient(matrix, k, row)
-  }
-
-  prove every column in 0..matrix.row_starts.size - 1 {
-    matrix.coefficient(row, column) == 0.0
-      or any k in matrix.row_starts[row]..matrix.row_starts[row + 1] { matrix.columns[k] == column }
-  } by {
-    coefficient_is_stored_or_zero(matrix, row, column)
   }
 }
