@@ -4,8 +4,9 @@
 - **What if an unused unknown has a load?** The ticket doesn't mention loads, and says that unused
   unknowns don't stop a solve. But nothing can balance this load, so passing over it would say "solved"
   of an answer that breaks rule 3. Decided to keep the rule: it's `diagonal_not_positive`, as it is with
-  the option off. That goes for any load but 0, even one within the absolute tolerance, since its scaled
-  error is infinite. To have a load ignored, set it to 0 or fix its unknown.
+  the option off. That goes for any load but 0. Rule 3 could allow one that's within the absolute
+  tolerance, but the report's scaled error and scaled tolerance would then be infinite, so it's refused
+  too. To have a load ignored, set it to 0 or fix its unknown.
 
 ## What must always hold
 1. Each assembled row lists its columns in increasing order, once each.

@@ -38,7 +38,8 @@ hosts/cpp/sparse.hpp is the interface, and hosts/cpp/plate.cpp is a fuller calle
 temperatures in a heated plate. `sh test/hosts.sh` builds and runs it, the C++ tests and the bench.
 test/more_work.sh compares sizes of `work` on meshes in many numberings, and slow/more_work.sh does so
 on large ones. test/contrast.sh compares them on very unequal materials. test/stiff.sh tries penalties,
-test/loose.sh tries missing supports, and test/tied.sh tries ties.
+test/loose.sh tries missing supports, test/tied.sh tries ties, and test/unused.sh tries meshes with
+elements left out.
 
 ## Solving
 Give both triangles of the matrix. `x` holds your starting guess, and then the solution. The matrix
@@ -133,6 +134,28 @@ obeys them, without their constants. A bad tie is refused with its position:
 | `follower_fixed`, `follower_twice` | Has a follower that's fixed, or that has an earlier tie |
 | `leader_follows` | Has a leader that's a follower |
 
+## Unused unknowns
+If you leave elements out of a mesh and keep its numbering, some unknowns have no coefficients, and the
+solve stops at the first with `diagonal_not_positive`. The option `skip_unused`, which is off by
+default, passes over them:
+
+```cpp
+sparse::solve(matrix, loads, fixed, x, work, {.skip_unused = true});  // solve_tied takes it too.
+```
+An unknown is *unused* if it isn't fixed, no tie names it, and every coefficient in its row is 0 or
+missing. With the option on:
+- It comes back with the very bits of its guess, and has them in a last attempt too. That guess still
+  has to be finite.
+- It's 0 in the vector that comes with `singular` or `indefinite`.
+- **Its load has to be 0,** since nothing could balance any other. With a load it's still
+  `diagonal_not_positive`, so take the loads off when you take the elements out.
+- Its column is still checked for symmetry, and so has to be 0 in each row that isn't fixed.
+- Any other diagonal that isn't positive is refused as usual.
+
+The sizes of work are the same, and a model that gains from levels still does when whole nodes are
+unused. You may store zeros for the missing elements, but leaving them out is faster. If no unknown is
+unused, the option changes no bit of the answer or the report.
+
 ## Time and memory
 Assembly needs no extra array, and `rows` can be freed afterward. Solving needs `work`, and many
 matrices are solved faster with more of it:
@@ -153,7 +176,7 @@ unless they would mix a solid's directions.**
   taken out. To gain, number it node by node, keep supported displacements in the system and list
   them in `fixed`, and pad an extra unknown to a whole node with fixed ones, storing the zeros of its
   links.
-- A row with over 1,024 neighbors rules out levels too, unless its unknown is fixed.
+- A row with over 1,024 neighbors rules out levels too, unless its unknown is fixed or unused.
 
 `solve` knows a solid from a sample of its rows: they have the same columns as a neighbor's, or many
 equal and opposite coefficients. That can mislead it. A solid whose zeros were left out may pass for
@@ -233,10 +256,11 @@ lemmas are in src/proofs/.
 - Each fixed unknown has the very bits of the last value that you gave it, so -0 stays -0.
 - No tie has any of the five faults. Each follower is finite, and is worked out by its tie from the
   leaders that you get. That this is exact but for one rounding is only tested.
-- Each free unknown's diagonal is positive, and no follower's or free unknown's own is negative. Among
-  those, each coefficient was compared with its mirror image. Their difference is within
-  `symmetry_tolerance`, as worked out in doubles, or passed a quick bound. That the quick bound is the
-  stricter of the two is only tested.
+- Each unused unknown has the very bits of its guess, and its load was 0.
+- Each free unknown's diagonal is positive, unless it's unused and you asked to skip those. No
+  follower's or free unknown's own is negative. Among all of those, each coefficient was compared with
+  its mirror image. Their difference is within `symmetry_tolerance`, as worked out in doubles, or passed
+  a quick bound. That the quick bound is the stricter of the two is only tested.
 
 **A solve that fails**
 - `x` is left as it was.
@@ -244,13 +268,15 @@ lemmas are in src/proofs/.
 - `not_symmetric` and `diagonal_not_positive` name unknowns that aren't fixed, and give the values that
   your arrays hold there. The difference is over the tolerance, as worked out in doubles. The diagonal
   is negative, or is a free unknown's and isn't positive with its followers' added in.
-- With `indefinite` and `singular`, the vector in `work` is 0 at each fixed unknown and 1 at the peak.
-  Its curvature is the one reported, which is below -32 epsilons or within 32 epsilons of 0. The
-  arithmetic for the curvature is only tested. That the vector obeys the ties is checked on every call.
+- With `skip_unused`, `diagonal_not_positive` only names an unused unknown if it has a load.
+- With `indefinite` and `singular`, the vector in `work` is 0 at each fixed or unused unknown, and 1 at
+  the peak. Its curvature is the one reported, which is below -32 epsilons or within 32 epsilons of 0.
+  The arithmetic for the curvature is only tested. That the vector obeys the ties is checked on every
+  call.
 - With `stalled` and `out_of_iterations`, the attempt in `work` has your fixed values, its followers'
-  values and the reported figures. Its error is over your absolute tolerance, and it fails one of the
-  two tests. The count of iterations is at your limit for the second, and under it for the first. That
-  rounding is the cause of a stall is only tested.
+  values, your guesses for unused unknowns and the reported figures. Its error is over your absolute
+  tolerance, and it fails one of the two tests. The count of iterations is at your limit for the second,
+  and under it for the first. That rounding is the cause of a stall is only tested.
 
 **No input causes a panic** in `explain`, `best_work_size`, the checks of the entries, the matrix, the
 fixed unknowns, the ties and symmetry, working out the followers, measuring the errors, judging a
@@ -266,6 +292,7 @@ both piece by piece and in the answers and evidence of whole solves (src/outcome
 same answer within the tolerance with any size of `work`; which matrices gain from more work, tied or
 not, and that other solids lose nothing by it; that `best_work_size` solves what `work_size` does; that
 penalties give the answer that fixed unknowns do; that indefinite and singular matrices are noticed,
-how soon, that evidence once met isn't lost, and that balanced loads are solved; `overflowed`, and the
-details of a problem with an argument; the same bits on any number of threads; the use of memory and
-stack; and the C++ header.
+how soon, that evidence once met isn't lost, and that balanced loads are solved; that skipping unused
+unknowns solves what fixing them does, keeps the levels, and changes nothing if there are none;
+`overflowed`, and the details of a problem with an argument; the same bits on any number of threads;
+the use of memory and stack; and the C++ header.
