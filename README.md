@@ -233,50 +233,58 @@ These times are from four cores of a shared Xeon, and vary by a third from run t
 | A heated sheet | 1,000,000 | 8 million | 0.07 s | 0.6 s | 25 | 112 MB |
 
 ## What's proved
-These hold of every call that returns. The claims are at the top of `assemble` and `solve`, and most
-lemmas are in src/proofs/.
+These hold of every call that returns or throws a `sparse::Failure`. The claims are at the top of
+`assemble` and `solve`, and most lemmas are in src/proofs/.
+
+**The arithmetic itself is only tested.** The proofs say which numbers go into a coefficient, a
+follower, a row's error and terms, a length and a curvature. That each is then worked out rightly is
+tested against whole numbers that never round (src/whole.tests), both piece by piece and in whole
+solves (src/outcomes.tests). The figures are rounded, so their last digits may be off, and a force
+that's too small for a double (under 5e-324) counts as none.
 
 **Assembly**
 - It accepts exactly those entries that are finite and inside the matrix, in arrays of matching sizes.
   If it refuses, it changes nothing.
 - Each row lists its columns in increasing order, once each, and they're inside the matrix.
 - Every entry has a coefficient at its place, and every coefficient is added up from just the entries
-  at its place, each once. That this addition is exact but for one rounding is only tested.
+  at its place, each once.
 - That the first passes send each entry to the right bucket of rows isn't proved, but is checked on
   every call. A slip there would throw `std::logic_error`, and couldn't give you a wrong matrix.
 
 **A solve that succeeds**
 - Your matrix had well-formed rows and finite values. `best_work_size` accepts exactly those matrices.
-- The reported error and scaled error are recomputed from your matrix, your ties and the `x` that you
-  get, and the tolerances are those that your options ask for. The error is within your absolute
-  tolerance, or both tests are passed. Each follower's row counts at just the leaders that its tie
-  names. The arithmetic for one row's error and terms, for adding an error to a leader's, and for a
-  length, is only tested. All are rounded, so the true figures may differ in their last digits, and a
-  force that's too small for a double (under 5e-324) counts as none.
+- The reported errors are recomputed from your matrix, your ties and the `x` that you get. Each
+  follower's row counts at just the leaders that its tie names.
+- The error is within your absolute tolerance, or both tests are passed, with the tolerances that
+  "Solving" describes. **That doesn't prove that `x` is right, or that the model is held.** A penalty
+  widens the first test, and a huge `x` widens the second. So beside a penalty, a loose part that has
+  drifted far away can pass both (REVIEWS.md has a case).
 - Each fixed unknown has the very bits of the last value that you gave it, so -0 stays -0.
 - No tie has any of the five faults. Each follower is finite, and is worked out by its tie from the
-  leaders that you get. That this is exact but for one rounding is only tested.
+  leaders that you get.
 - Each unused unknown has the very bits of its guess, and its load was 0.
-- Each free unknown's diagonal is positive, unless it's unused and you asked to skip those. No
-  follower's or free unknown's own is negative. Among all of those, each coefficient was compared with
-  its mirror image. Their difference is within `symmetry_tolerance`, as worked out in doubles, or passed
-  a quick bound. That the quick bound is the stricter of the two is only tested.
+- Each free unknown's diagonal is positive with its followers' added in, unless it's unused and you
+  asked to skip those. No diagonal coefficient is negative, except a fixed unknown's.
+- Outside the fixed unknowns' rows and columns, each coefficient was compared with its mirror image.
+  Their difference is within `symmetry_tolerance`, or passed a quicker check. That the quicker one is
+  stricter is only tested.
 
 **A solve that fails**
 - `x` is left as it was.
 - A tie that's refused has the fault that's named.
 - `not_symmetric` and `diagonal_not_positive` name unknowns that aren't fixed, and give the values that
-  your arrays hold there. The difference is over the tolerance, as worked out in doubles. The diagonal
-  is negative, or is a free unknown's and isn't positive with its followers' added in.
+  your arrays hold there. For the first, the difference is over the tolerance. For the second, the
+  diagonal is negative, or the unknown is free and its diagonal isn't positive with its followers'
+  added in.
 - With `skip_unused`, `diagonal_not_positive` only names an unused unknown if it has a load.
 - With `indefinite` and `singular`, the vector in `work` is 0 at each fixed or unused unknown, and 1 at
-  the peak. Its curvature is the one reported, which is below -32 epsilons or within 32 epsilons of 0.
-  The arithmetic for the curvature is only tested. That the vector obeys the ties is checked on every
-  call.
-- With `stalled` and `out_of_iterations`, the attempt in `work` has your fixed values, its followers'
-  values, your guesses for unused unknowns and the reported figures. Its error is over your absolute
-  tolerance, and it fails one of the two tests. The count of iterations is at your limit for the second,
-  and under it for the first. That rounding is the cause of a stall is only tested.
+  the reported `peak`. It has the reported `curvature`, which is below -32 epsilons for `indefinite`,
+  and within 32 epsilons of 0 for `singular`. That it obeys the ties is checked on every call.
+- With `stalled` and `out_of_iterations`, the attempt in `work` has your fixed values, followers that
+  keep their ties, and your guesses for unused unknowns. The report is of that attempt, which is over
+  your absolute tolerance and fails one of the two tests.
+- `out_of_iterations` used all the iterations that you allowed, and `stalled` used fewer. That rounding
+  is the cause of a stall is only tested.
 
 **No input causes a panic** in `explain`, `best_work_size`, the checks of the entries, the matrix, the
 fixed unknowns, the ties and symmetry, working out the followers, measuring the errors, judging a
@@ -285,14 +293,15 @@ iteration, its coarser levels, renumbering and rewriting, that's only tested, as
 indexes and sums are checked at run time, and a panic throws `std::logic_error`. It isn't proved that a
 call ends.
 
-The arithmetic that's only tested is compared with whole numbers that never round (src/whole.tests),
-both piece by piece and in the answers and evidence of whole solves (src/outcomes.tests).
-
-**Also only tested:** that suitable systems do get solved, as dense elimination solves them, and to the
-same answer within the tolerance with any size of `work`; which matrices gain from more work, tied or
-not, and that other solids lose nothing by it; that `best_work_size` solves what `work_size` does; that
-penalties give the answer that fixed unknowns do; that indefinite and singular matrices are noticed,
-how soon, that evidence once met isn't lost, and that balanced loads are solved; that skipping unused
-unknowns solves what fixing them does, keeps the levels, and changes nothing if there are none;
-`overflowed`, and the details of a problem with an argument; the same bits on any number of threads;
-the use of memory and stack; and the C++ header.
+**Also only tested**
+- Suitable systems do get solved, as dense elimination solves them, and to the same answer within the
+  tolerance with any size of `work`.
+- Which matrices gain from more work, tied or not, that other solids lose nothing by it, and that
+  `best_work_size` solves what `work_size` does. REVIEWS.md has exceptions.
+- Penalties give the answer that fixed unknowns do.
+- Indefinite and singular matrices are noticed, and how soon. Evidence once met isn't lost, and
+  balanced loads are solved.
+- Skipping unused unknowns solves what fixing them does, keeps the levels, and changes nothing if there
+  are none.
+- `overflowed`, and the details of a problem with an argument.
+- The same bits on any number of threads, the use of memory and stack, and the C++ header.
