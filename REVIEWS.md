@@ -66,3 +66,73 @@ README.md, NOTES.md or a test names each of these, but they could hurt.
   that takes an element's load off by subtracting it will meet this. It's NOTES.md's open question.
 - **Milling can leave heat in a single warped layer, which may get no levels.** A hollowed block with
   ties and shuffled nodes took 260 iterations, as with the least work, and 32 when numbered without gaps.
+
+## 2027-01-07, of e42c9bf
+This is a second look at the same code, run the same way. Grids have x changing fastest. A *sheet* is a
+square grid with links of 1, the edge x = 0 fixed at 300, and a load of 0.1 on each node of the opposite
+edge. The work is the best size, unless another is given.
+
+**Tried, with nothing wrong:** heat and solids of linear and quadratic triangles and tetrahedra; such
+solids loose, pinned or free to slide; trusses, long lines, random materials, and units from 1e-300 to
+1e300; 337 meshes with random ties, supports and unused unknowns, in random sizes of `work` that was
+full of rubbish; 400 assemblies of up to 5 million skewed or nearly sorted entries, against 128-bit
+sums; and calls on fibers, under a profiler's signals, from destructors at exit, from 2,000 short
+threads, with many limits on threads, and after 100,000 refused overlaps.
+
+### Bugs, worst first
+**1. Two stiff parts with a soft one between get a wholly wrong answer, even with `fixed` and no
+penalty.**
+- Input: four unknowns in a line, with links of 1e9, 1 and 1e9. u0 is fixed at 300, and there are no
+  loads.
+- Right: 300 for all four, or a failure. README.md says that the first test sees a stiff part that's out
+  of place "unless a penalty elsewhere has widened it", and that the cure is to list known values in
+  `fixed`. This model does, so it goes beyond the last review's first gap.
+- Seen: "solved" after one iteration, as 300, 300, 0 and 0. Links of 1e8 do the same.
+- It happens on a mesh too, as with two metal plates and an insulator. Take a sheet of 300×300 with no
+  loads, in which a node's links to the ones before it are 1e11 if x < 100 or x > 200. The far third is
+  "solved" as 1e-9, where 300 is right. With 1e10, the best work gives 300.006 and the least gives 1e-8,
+  and both succeed. A `relative_tolerance` of 1e-12 brought all of these to within 0.03.
+
+**2. A network with many dead ends gains nothing from more work, and so goes unsolved.**
+- Input: a pipe of 20,000 junctions in a line, each with one dead-end branch, whose end is unknown
+  20,000 + i. Every link is 1. u0 is fixed at 300, and the last end has a load of 0.1.
+- Right: 2,300 at that end, in some 20 iterations. README.md says that models with one unknown at each
+  node gain, and this is none of its exceptions. The pipe takes 17 iterations without its branches, and
+  24 if their ends are joined in pairs by links of 0.001.
+- Seen: `out_of_iterations`, with that end at 493. The last attempt is the same as the least work's.
+  Random trees of 200,000 nodes can fail too. A sheet of 500×500 takes 27 iterations with one dead end
+  at each node, and 1,932 with two.
+
+**3. Heat by finite differences gains nothing if the material's grain is tilted.**
+- Input: a sheet in which each cell also has a link of 0.15 from (x, y) to (x + 1, y + 1), and one of
+  -0.15 from (x + 1, y) to (x, y + 1). That's the usual nine-point scheme for a conductivity of 1 with a
+  cross term of 0.3, and it's positive definite.
+- Right: a few dozen iterations. README.md says that heat gains, and that it only passes for a solid in
+  a single layer of warped, quadratic or cubic elements. With no cross term, 2,000×2,000 takes 25
+  iterations and 2.8 s.
+- Seen: 2,000×2,000 takes 9,735 iterations and 366 s. 500×500 takes 2,540, as with the least work, and
+  2,090 with cross links of just 0.001.
+
+**4. One unknown with 144 neighbors rules out levels.**
+- Input: a sheet of 500×500 and one more unknown, as for a frame that touches it at 12×12 points. That
+  has a link of 1 to each node (20i, 20j), for i and j from 1 to 12.
+- Right: about the bare sheet's 24 iterations. README.md puts the limit at "over 1,024 neighbors", and
+  1,000 of them along one edge of a grid do take just 39.
+- Seen: 2,207 iterations and 3 s, as with the least work, where the bare sheet takes 0.2 s. With 10×10
+  points it takes 796, and as long.
+
+**5. `best_work_size` can be 20 times slower than a slightly larger `work`.**
+- Input: a grid of 1,000×1,000 with links of 1 along x and 10,000 along y, as cells of 100 to 1 give.
+  The edge x = 0 is fixed at 0, the last node has a load of 1, and `relative_tolerance` is 1e-6.
+- Right: about the fastest solve, which is what sparse.h and sparse.hpp promise of that size. README.md
+  only suggests less work for flat elements, and never more.
+- Seen: it asks for 14 doubles for each unknown, which take 1,038 iterations and 15 s. With 16, it takes
+  18 and 0.7 s. With links of 100 along y, those are 99 and 15. Ordinary meshes lose too: a shuffled
+  plane solid of quadratic triangles took 892 iterations, and 92 with more work.
+
+### Gaps for the owner to decide
+- **A tie that makes the mean 0 stalls a large solve at the default tolerance.** Take a grid of 500×500
+  with links of 1, nothing fixed, and a load of cos(π (x + 0.5) / 500) at each node. u0 follows every
+  other unknown with a weight of -1, as for a pressure. It's `stalled`, at 11 times the tolerance, and
+  1,000×1,000 at 276 times. Fixing u0 instead solves both. NOTES.md names rounding in a tie, but only
+  for "a very small tolerance", and README.md doesn't.
