@@ -1,12 +1,7 @@
 # Notes
 
 ## Open questions about the spec
-- **What if an unused unknown has a load?** The ticket doesn't mention loads, and says that unused
-  unknowns don't stop a solve. But nothing can balance this load, so passing over it would say "solved"
-  of an answer that breaks rule 3. Decided to keep the rule: it's `diagonal_not_positive`, as it is with
-  the option off. That goes for any load but 0. Rule 3 could allow one that's within the absolute
-  tolerance, but the report's scaled error and scaled tolerance would then be infinite, so it's refused
-  too. To have a load ignored, set it to 0 or fix its unknown.
+None.
 
 ## What must always hold
 1. Each assembled row lists its columns in increasing order, once each.
@@ -25,7 +20,7 @@
 11. If no unknown is unused, `skip_unused` changes no bit of any answer or report.
 
 ## Other rules that a user would notice
-The owner has settled these eleven readings of the spec:
+The owner has settled these twelve readings of the spec:
 - A matrix is suitable if it's symmetric and positive definite for the motions that the fixed
   unknowns and the ties allow, with both triangles given.
 - The "remaining error" is the Euclidean length of `b - A x` over the free unknowns, once each
@@ -45,6 +40,8 @@ The owner has settled these eleven readings of the spec:
 - Each mention of a leader in a tie adds its own weight squared to its diagonal, and likewise for the
   terms.
 - With ties, a curvature goes by the free unknowns' diagonals, with their followers' added in.
+- Any load but 0 on an unused unknown is refused as `diagonal_not_positive`, even one that's within the
+  absolute tolerance.
 
 The rest:
 - Rows and columns count from 0 and are 32-bit. The number of entries isn't limited to 32 bits.
