@@ -121,6 +121,12 @@ test "a tolerance that floats can't meet is reported, though plain arithmetic wo
   expect report.error == F64(1).ldexp(-54) and job.work[0] == 1.0 / 3.0
 }
 
+test "an answer that's too small for a float stalls at once" {
+  var job = Job(dense([[1e300]]), [1e-300])
+  job.work.truncate(each(min_work_per_unknown, work_per_unknown))
+  expect job.problem() is :stalled(report) and report.iterations <= 10
+}
+
 test "overflow is never taken for success" {
   var huge_solution = small_job(1e-200, 1e200)
   var huge_load = Job(chain(2, grounding: 1.0), [1.5e308, 1.5e308])
