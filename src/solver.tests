@@ -1,3 +1,4 @@
+import random
 import ./equations { Fixed }
 import ./problem { Asymmetry, Diagonal, Direction, WrongSize }
 import ./samples { Rule, Sample, bits_of, chain, dense, line, net, rule, ties_of }
@@ -125,6 +126,20 @@ test "an answer that's too small for a float stalls at once" {
   var job = Job(dense([[1e300]]), [1e-300])
   job.work.truncate(each(min_work_per_unknown, work_per_unknown))
   expect job.problem() is :stalled(report) and report.iterations <= 10
+}
+
+test "no units are so extreme that a few unknowns use up their iterations" (seed: u32) {
+  var rng = random.new(seed)
+  size = rng.between(1, 6)
+  stiffness = rng.between(-1_000, 1_020)
+  load = max(stiffness + [rng.between(-1_200, -1_000), rng.between(-50, 50)][rng.below(2)], -1_074)
+  var job = Job(chain(size, grounding: 0.5), List.filled_by(size, _ => rng.normal().ldexp(load)))
+  for edit value in job.sample.values { value = value.ldexp(stiffness) }
+  job.options = Options { relative_tolerance: [1e-8, 0.0][rng.below(2)], max_iterations: 200 }
+  _ = job.solve() catch problem {
+    expect problem is not :out_of_iterations(_)
+    return
+  }
 }
 
 test "overflow is never taken for success" {

@@ -65,5 +65,8 @@ pub fn Tolerances.rule_out(self, push: Push, report: Report) -> Bool {
 
 // A round aims for a quarter of one error or less, so only rounding keeps both above a half.
 pub fn has_stalled(before: Errors, after: Errors) -> Bool {
+  // A solve never goes on after a round that gained nothing.
+  claim result or after.plain < before.plain or after.scaled < before.scaled
+
   after.plain > before.plain / 2.0 and after.scaled > before.scaled / 2.0
 }
