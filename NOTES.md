@@ -64,7 +64,8 @@ The rest:
 - If zero for every free unknown is an exact solution, that's the answer, except at unused ones.
   Otherwise a guess that's already good enough by rule 3 comes back with only its fixed unknowns and
   followers changed.
-- A solve has stalled when a round of improvement halves neither the error nor the scaled error.
+- A solve has stalled when a round of improvement halves neither the error nor the scaled error. So
+  an answer that's too small for a double is `stalled`.
 - If the scaled tolerance is too large for a double, the solve fails with `overflowed`, unless the
   error is within the absolute tolerance.
 - A solution's last digits, and the number of iterations, can depend on the size of `work`. `solve`

@@ -68,5 +68,8 @@ pub fn has_stalled(before: Errors, after: Errors) -> Bool {
   // A solve never goes on after a round that gained nothing.
   claim result or after.plain < before.plain or after.scaled < before.scaled
 
-  after.plain > before.plain / 2.0 and after.scaled > before.scaled / 2.0
+  not (is_halved(before.plain, after.plain) or is_halved(before.scaled, after.scaled))
 }
+
+// An error that stays at 0 or infinity is its own half, but that's no gain.
+fn is_halved(before: F64, after: F64) -> Bool { after < before and after <= before / 2.0 }
