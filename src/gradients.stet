@@ -18,6 +18,7 @@ import ./vectors
 import ./weights { words_per_node }
 
 pub type Ending =
+  // Or it got as near as floats allow.
   | reached_goal
   | out_of_iterations
   // The matrix seems not to curve upward along `direction`.
@@ -69,6 +70,9 @@ pub fn run<width>(
 }
 
 data Preconditioner { inverse_diagonal: [F64], levels: [Level], is_factored: Bool }
+
+// Below this, r' M r has too few digits to steer by. The next round scales the residual up again.
+const min_weighted = 1e-316
 
 fn iterate<width>(
   rows: any Rows,
@@ -127,9 +131,11 @@ fn iterate<width>(
 
     (step, last_weighted) = (weighted / curvature, weighted)
     squares = update_residual(step, product, inverse_diagonal, edit residual)
-    if not (squares.plain <= limits.goal * limits.goal) { continue }
+    is_spent = squares.weighted < min_weighted
+    if not (is_spent or squares.plain <= limits.goal * limits.goal) { continue }
 
-    var is_done = squares.plain <= limits.absolute_goal * limits.absolute_goal
+    var is_done = is_spent
+      or squares.plain <= limits.absolute_goal * limits.absolute_goal
       or is_scaled_within(scaled_goal, residual, inverse_diagonal)
 
     // The answer's allowance for rounding wasn't known at the start. It costs a pass over the

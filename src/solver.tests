@@ -349,19 +349,6 @@ test "a large model is solved with any amount of work, in any units" {
   expect job.solve() succeeds
 }
 
-test "a large model stalls promptly too, however much too small its answer is" {
-  set_time_limit(120s)
-
-  var job = net_job(1)
-  if each(false, true) { job = job.with_least_work() }
-  for edit value in job.sample.values { value *= 1e300 }
-  for edit given in job.fixed { given.value = 0.0 }
-  job.rhs.fill(0.0)
-  job.rhs[job.rhs.size - 1] = each(1e-21, 1e-22, 1e-23, 1e-300)
-  job.options.max_iterations = if job.work.size > 6 * job.x.size { 100 } else { 500 }
-  expect job.problem() is :stalled(_)
-}
-
 test "a large loose model is solved if its loads balance, and is singular if they don't" {
   set_time_limit(120s)
 

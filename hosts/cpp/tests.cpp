@@ -96,6 +96,21 @@ static void gives_evidence_and_keeps_the_guess() {
   EXPECT(x == vector(900, 0.25));
 }
 
+static void stalls_promptly_if_the_answer_is_too_small() {
+  Net net(60);
+  for (double &value : net.entries.values) value *= 1e300;
+  net.fixed[0].value = 0;
+  std::ranges::fill(net.rhs, 0);
+  for (double load : {1e-21, 1e-22, 1e-23, 1e-300}) {
+    net.rhs[30] = load;
+    for (bool is_least : {true, false}) {
+      vector<double> x(3'600), work(is_least ? sparse_min_work_per_unknown * x.size() : sparse::work_size(x.size()));
+      sparse::Options options{.max_iterations = is_least ? 1'000 : 100};
+      EXPECT(thrown_by([&] { sparse::solve(net.matrix, net.rhs, net.fixed, x, work, options); }).problem.kind == sparse_Problem_stalled);
+    }
+  }
+}
+
 static void refuses_to_solve_over_its_own_input() {
   Net net(3);
   vector<double> before = net.rhs, work(sparse::work_size(9));
@@ -143,6 +158,7 @@ int main() {
   refuses_overlapping_entries();
   reports_the_error_that_the_caller_finds();
   gives_evidence_and_keeps_the_guess();
+  stalls_promptly_if_the_answer_is_too_small();
   refuses_to_solve_over_its_own_input();
   solves_with_ties_in_the_callers_arrays();
   gives_the_same_bits_however_it_is_called();
