@@ -97,16 +97,39 @@ static void a_grid_has_a_trench(Remains remains) {
   }
 }
 
-static void a_block_is_milled(Remains remains) {
-  const Mesh mesh{.bricks = {120, 24, 20}};
-  Model model = model_of(mesh);
+constexpr Mesh block{.bricks = {120, 24, 20}};
+
+static System milled_block(Remains remains) {
+  Model model = model_of(block);
   for (double &load : model.loads) load = load != 0 ? 1000.0 / 441 : 0;
-  System system(model, 24, remains, 0, [](int unknown) { return unknown / 3 / 21 % 25 < 4; });
+  return System(model, 24, remains, 0, [](int unknown) { return unknown / 3 / 21 % 25 < 4; });
+}
+
+static bool bends_rightly(const Outcome &outcome) {
+  return std::abs(outcome.x[far_unknown(block, 14, 10) + 2] / 2.07359e-5 - 1) <= 1e-5;
+}
+
+static void a_block_is_milled(Remains remains) {
+  System system = milled_block(remains);
   auto outcomes = system.solve_both("milled block");
   EXPECT(outcomes[1].report.iterations <= 280);
   for (const Outcome &outcome : outcomes) {
-    EXPECT(std::abs(outcome.x[far_unknown(mesh, 14, 10) + 2] / 2.07359e-5 - 1) <= 1e-5);
+    EXPECT(bends_rightly(outcome));
     EXPECT(std::ranges::count(outcome.x, 0) == 30'492 + 3 * 441);
+  }
+}
+
+// The removed nodes at x = 0 have the first 252 unknowns.
+static void a_milled_block_keeps_its_old_supports() {
+  System system = milled_block(Remains::diagonal_zeros);
+  const vector<sparse::Fixed> remaining = system.model.fixed;
+  for (int count : {252, 1, 0}) {
+    system.model.fixed = remaining;
+    for (int unknown = 0; unknown < count; unknown++) system.model.fixed.push_back({unknown, 0});
+    if (count == 0) system.model.tie(0, {{252, 1}});
+
+    Outcome outcome = system.solve(system.best_work());
+    EXPECT(bends_rightly(outcome) && outcome.report.iterations <= 150);
   }
 }
 
@@ -170,6 +193,7 @@ int main() {
     failures_leave_them_alone(System(heated_sheet(200), 2, remains, -0.0, [](int node) { return node < 5'000; }));
     failures_leave_them_alone(System(glued_grids(151, 150), 2, remains, 7, [](int node) { return node > 5 && node < 100; }));
   }
+  a_milled_block_keeps_its_old_supports();
   whole_models_are_as_they_were();
   std::puts("The unused unknowns were passed over.");
 }
