@@ -21,7 +21,6 @@ struct Outcome {
 
 struct System {
   TiedModel model;
-  Remains remains;
   std::function<bool(int)> is_gone;
   vector<double> guess;
   sparse::Matrix matrix;
@@ -29,7 +28,7 @@ struct System {
   // Leaves out each element that has an unknown that's gone, and those unknowns' loads and supports.
   // The model has to have its entries element by element.
   System(TiedModel whole, int element_size, Remains remains, double unused_guess, std::function<bool(int)> is_gone)
-      : model(std::move(whole)), remains(remains), is_gone(is_gone), guess(size()) {
+      : model(std::move(whole)), is_gone(is_gone), guess(size()) {
     Entries all = std::exchange(model.entries, Entries(size()));
     size_t count = element_size * element_size;
     for (size_t first = 0; first < all.rows.size(); first += count) {
@@ -145,8 +144,7 @@ static void gains_from_levels(const char *name, int times, const System &system)
   EXPECT(system.solve(system.best_work()) == best);
   sparse_limit_threads(0);
 
-  // A fixed node's zeros have to be in whole squares.
-  EXPECT(system.remains == Remains::diagonal_zeros || system.solve_by_fixing(system.best_work()) == best);
+  EXPECT(system.solve_by_fixing(system.best_work()) == best);
 }
 
 static void other_models_gain_too(Remains remains) {
@@ -164,6 +162,47 @@ static void other_models_gain_too(Remains remains) {
 
   auto is_in_slot = [](int unknown) { return unknown / 3 / 169 == 30 && unknown / 3 % 169 < 52; };
   gains_from_levels("slotted bar with a plate", 2, System(bar_with_a_plate({.bricks = {60, 12, 12}}), 24, remains, -0.0, is_in_slot));
+}
+
+// Some of a solid's removed unknowns are fixed, or follow others, or take a follower's place. It may
+// end in one more that's only a stored zero. None of that changes the answer or costs the levels.
+static void removed_nodes_may_be_put_to_any_use(int seed) {
+  std::mt19937_64 random(seed);
+  const Mesh mesh{.bricks = seed % 2 ? std::array{30, 9, 8} : std::array{70, 30, 0}};
+  const int parts = mesh.parts(), layer = parts * mesh.nodes_along(2), count = parts * mesh.node_count();
+  TiedModel whole(model_of(mesh));
+  bool is_tied = seed / 2 % 3 > 0, has_one_more = is_tied && random() % 2;
+  if (has_one_more) whole.add_unknowns(1);
+  auto is_gone = [=](int unknown) { return unknown >= count || unknown / layer % mesh.nodes_along(1) < 2; };
+  System system(std::move(whole), parts << parts, Remains::nothing, 0, is_gone);
+
+  // Each removed row stores zeros of its own choosing.
+  Entries stored(system.size());
+  for (size_t row = 0; row < system.size(); row++) {
+    const sparse::Matrix &matrix = system.matrix;
+    for (int64_t k = matrix.row_starts[row]; k < matrix.row_starts[row + 1]; k++) stored.add(row, matrix.columns[k], matrix.values[k]);
+    for (int k = 0; is_gone(row) && k < 1 + int(random() % 4); k++) stored.add(row, k ? random() % system.size() : row, 0);
+  }
+  system.matrix = stored.assemble();
+  System reference(TiedModel(model_of(mesh)), parts << parts, Remains::nothing, 0, is_gone);
+  Outcome expected = reference.solve(reference.best_work());
+
+  for (int unknown = system.size() - 1; unknown >= 0; unknown -= 1 + random() % 9) {
+    if (!is_gone(unknown)) continue;
+    int kept = std::min(unknown, count - 1) / (layer * mesh.nodes_along(1)) * layer * mesh.nodes_along(1) + 2 * layer + unknown % layer;
+    auto names_it = [&](const sparse::Tie &tie) { return tie.follower == kept || tie.leaders.data->unknown == kept; };
+    bool is_free = kept >= layer * mesh.nodes_along(1) && std::ranges::none_of(system.model.ties, names_it);
+    int use = is_tied && is_free ? random() % 3 : 0;
+    if (use == 0) system.model.fixed.push_back({unknown, 1});
+    else if (use == 1) system.model.tie(unknown, {{kept, 1}});
+    else if (seed / 2 % 3 == 2 && system.model.ties.size() < 6) system.model.tie(kept, {{unknown, 1}});
+  }
+
+  system.is_gone = [](int) { return false; };
+  Outcome found = system.solve(system.best_work());
+  EXPECT(found.report.iterations <= 1.5 * expected.report.iterations);
+  double largest = std::ranges::max(expected.x);
+  for (int at = 0; at < count; at++) EXPECT(is_gone(at) || std::abs(found.x[at] - expected.x[at]) <= 1e-5 * largest);
 }
 
 // With none gone, the option has to change nothing.
@@ -193,6 +232,7 @@ int main() {
     failures_leave_them_alone(System(heated_sheet(200), 2, remains, -0.0, [](int node) { return node < 5'000; }));
     failures_leave_them_alone(System(glued_grids(151, 150), 2, remains, 7, [](int node) { return node > 5 && node < 100; }));
   }
+  for (int seed = 0; seed < 24; seed++) removed_nodes_may_be_put_to_any_use(seed);
   a_milled_block_keeps_its_old_supports();
   whole_models_are_as_they_were();
   std::puts("The unused unknowns were passed over.");
