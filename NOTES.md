@@ -106,4 +106,5 @@ Of unused unknowns, with `skip_unused`:
   of fixed unknowns.
 - A load on one is only named once the other diagonals and symmetry have passed. If it's infinite or
   NaN, it's `not_finite`.
-- A solid keeps its levels whichever zeros are stored in the rows of its unused nodes.
+- A solid keeps its levels whichever zeros are stored in the rows of its removed nodes, even if some of
+  their unknowns are fixed or tied. That holds with the option off too.

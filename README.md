@@ -153,8 +153,9 @@ missing. With the option on:
 - Any other diagonal that isn't positive is refused as usual.
 
 The sizes of work are the same, and a model that gains from levels still does when whole nodes are
-unused. You may store zeros for the missing elements, but leaving them out is faster. If no unknown is
-unused, the option changes no bit of the answer or the report.
+removed, even if you leave supports or ties on them. You may store zeros for the missing elements, or
+just on the diagonal, but leaving them out is faster. If no unknown is unused, the option changes no
+bit of the answer or the report.
 
 ## Time and memory
 Assembly needs no extra array, and `rows` can be freed afterward. Solving needs `work`, and many

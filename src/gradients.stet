@@ -142,7 +142,8 @@ fn iterate<width>(
     // matrix, so it's only estimated if it could matter, and only once.
     if not is_done and not has_allowance {
       in_nodes = product.size / width * width
-      allowance = allowance_for<width>(rows, inverse_diagonal, correction, edit product[..in_nodes])
+      allowance =
+        allowance_for<width>(rows, tying, inverse_diagonal, correction, edit product[..in_nodes])
       (scaled_goal, has_allowance) = (max(scaled_goal, allowance), true)
       is_done = is_scaled_within(scaled_goal, residual, inverse_diagonal)
     }
@@ -176,13 +177,15 @@ fn is_scaled_within(goal: F64, residual: [F64], inverse_diagonal: [F64]) -> Bool
 // Returns the scaled error that rounding can account for in `A correction`.
 fn allowance_for<width>(
   rows: any Rows,
+  tying: Tying,
   inverse_diagonal: [F64],
   correction: [F64],
   edit scratch: [F64],
 ) -> F64 {
+  own_inverses = if tying.ties.is_empty() { inverse_diagonal } else { tying.own_inverses }
   scratch.parallel_chunks(width * Blocks.of(scratch.size / width).size, (first, edit block) => {
     for at in 0..block.size by width {
-      if nodes.is_unused<width>(inverse_diagonal, (first + at) / width) {
+      if nodes.is_fixed<width>(own_inverses, (first + at) / width) {
         block[at..at + width].fill(0.0)
         continue
       }

@@ -5,7 +5,6 @@
 import parallel
 import ./blocks { Blocks, max_blocks }
 import ./matrix { Matrix }
-import ./unused
 import ./vectors { gather }
 
 pub type Width = Int where 1 <= it <= 3
@@ -31,48 +30,50 @@ pub Matrix is Rows {
   inline fn column_in(self, label: i32) -> Int { label }
 }
 
-// Returns the widest nodes that the matrix's pattern allows. If it's tied, the last node may be
-// followed by an unknown or two with no coefficients. A node that `inverses` marks as unused may
-// have any pattern, so nothing may read its links.
-pub fn width_of(matrix: Matrix, is_tied: Bool = false, inverses: [F64] = []) -> Width {
-  proved require matrix.is_sound(), inverses.is_empty() or inverses.size == matrix.size()
+// Returns the widest nodes that the matrix's pattern allows. A node whose rows have only zeros may
+// have any pattern, so nothing may read its links. If the matrix is tied, the last node may be
+// followed by an unknown or two with such rows.
+pub fn width_of(matrix: Matrix, is_tied: Bool = false) -> Width {
+  proved require matrix.is_sound()
   claim never panics
 
-  if has_width<3>(matrix, is_tied, inverses) {
-    3
-  } else if has_width<2>(matrix, is_tied, inverses) {
-    2
-  } else {
-    1
-  }
+  if has_width<3>(matrix, is_tied) { 3 } else if has_width<2>(matrix, is_tied) { 2 } else { 1 }
 }
 
-fn has_width<width>(matrix: Matrix, is_tied: Bool, inverses: [F64]) -> Bool {
-  proved require matrix.is_sound(), inverses.is_empty() or inverses.size == matrix.size()
+fn has_width<width>(matrix: Matrix, is_tied: Bool) -> Bool {
+  proved require matrix.is_sound()
   claim never panics
 
   nodes = matrix.size() / width
-  is_whole = matrix.size() % width == 0
-    or (is_tied and matrix.row_starts[width * nodes] == matrix.row_starts[matrix.size()])
-  if nodes == 0
-      or not is_whole
-      or not (is_node<width>(matrix, 0) or is_unused<width>(inverses, 0)) {
-    return false
-  }
+  is_whole =
+    matrix.size() % width == 0 or (is_tied and are_blank(matrix, width * nodes, matrix.size()))
+  if nodes == 0 or not is_whole or not fits<width>(matrix, 0) { return false }
 
   blocks = Blocks.of(nodes)
   var are_nodes = [true; max_blocks]
   parallel.each_index(blocks.count, k => {
     var node = k * blocks.size
     end = min(node + blocks.size, nodes)
-    while node < end and (is_node<width>(matrix, node) or is_unused<width>(inverses, node)) {
-      node += 1
-    }
-
+    while node < end and fits<width>(matrix, node) { node += 1 }
     are_nodes[k] = node == end
   })
 
   are_nodes.all(verdict => verdict)
+}
+
+inline fn fits<width>(matrix: Matrix, node: Int) -> Bool {
+  is_node<width>(matrix, node) or are_blank(matrix, width * node, width * node + width)
+}
+
+fn are_blank(matrix: Matrix, first: Int, end: Int) -> Bool {
+  proved require matrix.is_sound(), 0 <= first, end <= matrix.size()
+  claim never panics
+
+  for row in first..end {
+    if not matrix.is_blank(row) { return false }
+  }
+
+  true
 }
 
 inline fn is_node<width>(matrix: Matrix, node: Int) -> Bool {
@@ -191,11 +192,6 @@ pub inline fn prefetch<width>(rows: any Rows, node: Int) {
 // A fixed unknown is one whose item of `inverses` is 0, so an unused one counts too.
 pub inline fn is_fixed<width>(inverses: [F64], node: Int) -> Bool {
   inverses.chunk(node, width).all(inverse => inverse == 0.0)
-}
-
-// Returns false if `inverses` is empty.
-pub inline fn is_unused<width>(inverses: [F64], node: Int) -> Bool {
-  not inverses.is_empty() and inverses.chunk(node, width).all(inverse => unused.is_mark(inverse))
 }
 
 // How far ahead to fetch for each row. The processor's own prefetching stops at each page's end.

@@ -45,13 +45,14 @@ test "rows that agree aren't a node if their columns aren't whole nodes" {
   expect width_of(Sample {}.matrix()) == 1
 }
 
-test "a node may have any pattern if all of it is unused, but not if it's fixed" {
-  sample = Sample {
+test "a node may have any pattern if all of its coefficients are 0, and only then" {
+  var sample = Sample {
     row_starts: [0, 1, 2, 4, 6],
     columns: [0, 1, 2, 3, 2, 3],
-    values: [0.0, 0.0, 2.0, 1.0, 1.0, 2.0],
+    values: [0.0, -0.0, 2.0, 1.0, 1.0, 2.0],
   }
 
-  expect width_of(sample.matrix(), inverses: [-0.0, -0.0, 0.5, 0.5]) == 2
-  expect width_of(sample.matrix(), inverses: [each(0.0, -0.0), 0.0, 0.5, 0.5]) == 1
+  expect width_of(sample.matrix()) == 2
+  sample.values[each(0, 1)] = 1.0
+  expect width_of(sample.matrix()) == 1
 }

@@ -69,7 +69,7 @@ pub fn Plan.new(
   proved require matrix.is_sound(), matrix.goes_with(inverses) or not tying.ties.is_empty()
   proved require inverses.size == matrix.size()
 
-  var plan = Plan.plain(nodes.width_of(matrix, is_tied: not tying.ties.is_empty(), inverses))
+  var plan = Plan.plain(nodes.width_of(matrix, is_tied: not tying.ties.is_empty()))
   if matrix.size() < min_coarsened { return plan }
 
   if not tying.ties.is_empty() {

@@ -194,9 +194,11 @@ fn gather<width>(source: Source, inverses: [F64], node: Int, edit links: Links<w
   if nodes.is_fixed<width>(inverses, node) { return true }
 
   most = min(nodes.degree<width>(source.matrix, node) + source.max_gained, max_degree - 1)
-  nodes.each_link<width>(source.matrix, node, (neighbor, link) => {
-    add_link<width>(source, inverses, neighbor, link, most, edit links)
-  })
+  if not nodes.is_fixed<width>(source.tying.own_inverses, node) {
+    nodes.each_link<width>(source.matrix, node, (neighbor, link) => {
+      add_link<width>(source, inverses, neighbor, link, most, edit links)
+    })
+  }
 
   for part in 0..width {
     if inverses[width * node + part] == 0.0 { continue }
@@ -204,8 +206,8 @@ fn gather<width>(source: Source, inverses: [F64], node: Int, edit links: Links<w
     for share in source.tying.followers.of_leader(width * node + part) {
       if links.count > most or number_in(source.tie_numbers[share.follower]) == 0 { continue }
 
-      // One that's after the last whole node has no coefficients.
-      if share.follower >= inverses.size { continue }
+      // One that has no coefficients may not be in a whole node.
+      if source.tying.own_inverses[share.follower] == 0.0 { continue }
 
       nodes.each_link<width>(source.matrix, share.follower / width, (neighbor, link) => {
         var passed = [[0.0; width]; width]

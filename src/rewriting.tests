@@ -11,8 +11,9 @@ data Dense { rows: List<List<F64>>, is_kept: List<Bool> }
 fn rewritten<width>(sample: Sample, rules: [Rule], reach: Reach, room: Size = 5_000) -> Dense? {
   (ties, size) = (ties_of(rules), sample.matrix().size())
   lists = lists_for(ties, size)
-  tying = Tying { ties, followers: Followers.of(lists, size) }
-  var inverses = sample.inverses(fixed_count: 1)
+  own_inverses = sample.inverses(fixed_count: 1)
+  tying = Tying { ties, own_inverses, followers: Followers.of(lists, size) }
+  var inverses = copy own_inverses
   for tie in ties { inverses[tie.follower] = 0.0 }
 
   var memory = List.filled(room, F64.nan()), scratch = List.filled(size, F64.nan())

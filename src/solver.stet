@@ -9,7 +9,7 @@ import ./problem { Item, Problem, Report, expect_at_least, expect_size }
 import ./suitability
 import ./ties { Tie, are_valid, check_inside, check_ties, follow, is_fault_in, names_a_tie }
 import ./tolerances { Tolerances, has_stalled }
-import ./tying { Tying }
+import ./tying { Tying, clear_blank }
 import ./unused
 import ./vectors
 
@@ -325,11 +325,12 @@ fn prepare(
     if not equations.rhs[index].is_finite() { fail :not_finite(Item { array: :rhs, index }) }
   }
 
+  // If the unused unknowns were marked any sooner, their columns and guesses would go unchecked.
+  tying = Tying.of(equations.ties, tie_memory, attempt.size)
   if options.skip_unused {
-    pass_over_unused(equations, edit inverse_diagonal, edit tie_memory)
+    unused.mark(equations, tying.followers, edit inverse_diagonal)
   }
 
-  tying = Tying.of(equations.ties, tie_memory, attempt.size)
   follow(equations.ties, edit attempt, edit residual)
   prove every row in 0..size {
     if equations.is_free(row) { identical(attempt[row], 0.0) }
@@ -407,26 +408,7 @@ fn check_matrix(
   tying = Tying.of(equations.ties, tie_memory, size)
   suitability.invert_tied_diagonal(equations, tying.followers, edit inverse_diagonal, skips_unused)
   suitability.check_symmetry(equations, tying.own_inverses, tolerance, edit scratch)
-}
-
-// Gives the unused unknowns inverses of 0. Any sooner, their columns and guesses would go
-// unchecked.
-fn pass_over_unused(equations: Equations, edit inverse_diagonal: [F64], edit tie_memory: [F64])
-    fails Problem {
-  spec size = inverse_diagonal.size
-  proved require equations.are_sound(size), equations.are_free_where_nonzero(inverse_diagonal)
-  proved require Tying.fits(equations.ties, tie_memory, size)
-  proved require Tying.of(equations.ties, tie_memory, size).followers.are_for(equations.ties, size)
-  claim never panics
-  claim Tying.of(equations.ties, tie_memory, size).followers.are_for(equations.ties, size)
-
-  unknowns = inverse_diagonal.size
-  unused.mark(
-    equations,
-    Tying.of(equations.ties, tie_memory, unknowns).followers,
-    edit inverse_diagonal,
-  )
-  if not equations.ties.is_empty() { unused.clear(inverse_diagonal, edit tie_memory[..unknowns]) }
+  clear_blank(equations.matrix, edit tie_memory[..size])
 }
 
 // The second round on a renumbered matrix makes up for its rounding. If that isn't enough, the

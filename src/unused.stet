@@ -7,7 +7,7 @@ import ./equations { Equations }
 import ./followers { Followers }
 import ./problem { Diagonal, Problem }
 
-pub inline fn is_mark(inverse: F64) -> Bool { inverse.bits() == 1 << 63 }
+inline fn is_mark(inverse: F64) -> Bool { inverse.bits() == 1 << 63 }
 
 pub spec fn are_absent(equations: Equations) -> Bool {
   every row in 0..equations.matrix.row_starts.size - 1 { not equations.is_unused(row) }
