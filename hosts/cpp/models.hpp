@@ -20,6 +20,19 @@ struct Model {
     entries.columns.reserve(entry_count);
     entries.values.reserve(entry_count);
   }
+
+  // Adds unknowns that have no entries, and returns the first.
+  int add_unknowns(int count) {
+    loads.resize(loads.size() + count);
+    entries.row_starts.resize(loads.size() + 1);
+    return loads.size() - count;
+  }
+
+  void link(int a, int b, double strength) {
+    if (strength == 0) return;
+    entries.add(a, a, strength), entries.add(a, b, -strength);
+    entries.add(b, a, -strength), entries.add(b, b, strength);
+  }
 };
 
 inline void shuffle(Entries &entries) {
@@ -145,15 +158,10 @@ inline Model heated_sheet(int side, double grain = 1) {
 template <class Strength>
 Model linked_grid(int width, int height, Strength strength) {
   Model model("grid", width * height, size_t{8} * width * height);
-  auto link = [&](int a, int b, double value) {
-    if (value == 0) return;
-    model.entries.add(a, a, value), model.entries.add(a, b, -value);
-    model.entries.add(b, a, -value), model.entries.add(b, b, value);
-  };
   for (int node = 0; node < width * height; node++) {
     int x = node % width, y = node / width;
-    if (x > 0) link(node, node - 1, strength(x, y, 0));
-    if (y > 0) link(node, node - width, strength(x, y, 1));
+    if (x > 0) model.link(node, node - 1, strength(x, y, 0));
+    if (y > 0) model.link(node, node - width, strength(x, y, 1));
   }
   return model;
 }
@@ -166,6 +174,13 @@ inline Model linked_grid(int width, int height) {
 inline Model with_edge_fixed(Model model, int width, double value) {
   for (size_t node = 0; node < model.loads.size(); node += width) model.fixed.push_back({int64_t(node), value});
   return model;
+}
+
+// A grid whose edge x = 0 is fixed at 300, with a load of 0.1 on each node of the opposite edge.
+inline Model loaded_sheet(int width, int height, double strength_along_y = 1) {
+  Model model = linked_grid(width, height, [&](int, int, int axis) { return axis == 0 ? 1 : strength_along_y; });
+  for (int y = 0; y < height; y++) model.loads[width * y + width - 1] = 0.1;
+  return with_edge_fixed(model, width, 300);
 }
 
 // Imposes the known values by a large diagonal and load, and leaves nothing fixed.

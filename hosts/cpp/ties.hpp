@@ -17,13 +17,6 @@ struct TiedModel : Model {
     ties.push_back({follower, constant, {leaders.back().data(), leaders.back().size()}});
   }
 
-  // Adds unknowns that have no entries, and returns the first.
-  int add_unknowns(int count) {
-    loads.resize(loads.size() + count);
-    entries.row_starts.resize(loads.size() + 1);
-    return loads.size() - count;
-  }
-
   // Numbers another model after this one, without its supports, and returns its first unknown.
   int append(const Model &other) {
     int first = add_unknowns(other.loads.size());
