@@ -88,6 +88,22 @@ expect not chain(50).is_mixed()
 expect not net(7, grain: 40.0).is_mixed()
 expect not net(7, width: 3).is_mixed()
 
+test "no tree of springs is taken for a solid, whatever its shape" (seed: u32) {
+  var rng = random.new(seed)
+  size = rng.between(4, 30)
+  var rows = List.filled(size, List.filled(size, 0.0))
+  for one in 1..size {
+    other = rng.below([1, min(one, 3), one][rng.below(3)])
+    stiffness = [1.0, 1.0, 0.1 + rng.float()][rng.below(3)]
+    for (row, column) in [(one, other), (other, one)] {
+      rows[row][row] += stiffness
+      rows[row][column] -= stiffness
+    }
+  }
+
+  expect not dense(rows).is_mixed()
+}
+
 test "a row that's too long to tally is passed over" {
   size = max_degree + 1
   var sample = Sample { row_starts: List.filled(size + 1, size) }

@@ -44,7 +44,42 @@ static void a_sheet_has_two_ends_at_each_node() {
   }
 }
 
-int main() {
+// A main, a sheet or a random tree, with branches of several lengths and strengths. It may be numbered
+// at random.
+static Model draw_network(int seed) {
+  std::mt19937_64 random(seed);
+  auto between = [&](int low, int high) { return low + int(random() % (high - low + 1)); };
+  Model model = seed % 3 == 0 ? loaded_sheet(between(5'000, 9'000), 1)
+                : seed % 3 == 1 ? loaded_sheet(between(150, 200), between(40, 80)) : loaded_sheet(2, 1);
+  for (int reach = 3 << between(0, 14), node = 2; seed % 3 == 2 && node < 30'000; node++) {
+    model.link(node - between(1, std::min(node, reach)), model.add_unknowns(1), 1);
+  }
+
+  int stems = model.loads.size(), count = between(1, 3), longest = between(1, 6), shortest = between(1, longest);
+  double strength = std::pow(10, between(-2, 1)), unevenness = between(0, 1);
+  for (int branch = 0; branch < count * stems; branch++) {
+    for (int left = between(shortest, longest), last = branch % stems; left > 0; left--) {
+      int next = model.add_unknowns(1);
+      model.link(std::exchange(last, next), next, strength * (1 + unevenness * between(0, 99) / 50));
+    }
+    model.loads.back() = 1e-4 * between(0, 9);
+  }
+  return seed / 3 % 2 ? scrambled(model) : model;
+}
+
+// The diagonal alone takes a thousand iterations or far more on these.
+static void any_network_gains(int seed) {
+  System system(draw_network(seed));
+  for (size_t work_size : system.more_work()) system.solve(work_size, 250);
+}
+
+// `sh test/gains.sh COUNT` draws that many models.
+int main(int argc, char **argv) {
+  for (int seed = 0; seed < (argc > 1 ? std::atoi(argv[1]) : 24); seed++) {
+    if (argc > 1) std::fprintf(stderr, "seed %d\n", seed);
+    any_network_gains(seed);
+  }
+
   a_main_has_a_branch_at_each_junction();
   a_sheet_has_two_ends_at_each_node();
   std::puts("The models gained from more work.");
