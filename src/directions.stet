@@ -40,7 +40,7 @@ pub fn are_mixed(matrix: Matrix, inverses: [F64], width: Width) -> Bool {
     corner = corner_near(matrix, inverses, row)
     mixed += Int(
       has_unlike_twin(matrix, corner, inverses[corner], edit sums)
-        or cancels_in_pairs(matrix.values_of(row), inverses[row], edit signs)
+        or cancels_in_pairs(matrix, row, inverses[row], edit signs)
     )
   }
 
@@ -107,24 +107,32 @@ data Signs { positive: u16 = 0, negative: u16 = 0 }
 
 // Returns whether a third of a row's coefficients are in equal and opposite pairs, as those between
 // two directions are in a regular mesh. Such a mesh has no twins if its many zeros were left out.
-fn cancels_in_pairs(values: [F64], inverse: F64, edit signs: Tally<Signs, slots>) -> Bool {
-  proved require values.size <= max_degree, signs.is_clear(Signs {})
+// The diagonal is left out, since at a dead end it's opposite to the only other coefficient.
+fn cancels_in_pairs(
+  matrix: Matrix,
+  row: Int,
+  inverse: F64,
+  edit signs: Tally<Signs, slots>,
+) -> Bool {
+  proved require matrix.is_sound(), 0 <= row < matrix.size(), signs.is_clear(Signs {})
+  proved require matrix.row_starts[row + 1] - matrix.row_starts[row] <= max_degree
   claim never panics
   claim signs.is_clear(Signs {})
 
-  for k, value in values {
+  columns = matrix.columns_of(row)
+  for k, value in matrix.values_of(row) {
     invariant signs.count <= k and signs.is_valid(Signs {})
     invariant every count in signs.all_sums() { count.positive <= k and count.negative <= k }
 
     // Rounding to 24 bits hides the error of assembly, and turns what should be zero into 0.
     size = (value.abs() * inverse * F64(1 << 24) + 0.5).to_int_clamped(0, i32.max_value())
-    if size == 0 { continue }
+    if size == 0 or columns[k] == row { continue }
     signs.update(i32(size), (edit count) => {
       if value > 0.0 { count.positive += 1 } else { count.negative += 1 }
     })
   }
 
-  var paired = 0, others = -1  // The diagonal is left out.
+  var paired = 0, others = 0
   signs.drain((_, count) => {
     others += Int(count.positive) + count.negative
     if count.positive == count.negative { paired += 2 * Int(count.positive) }
