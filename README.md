@@ -37,9 +37,9 @@ out/springs
 hosts/cpp/sparse.hpp is the interface, and hosts/cpp/plate.cpp is a fuller caller, which draws the
 temperatures in a heated plate. `sh test/hosts.sh` builds and runs it, the C++ tests and the bench.
 test/more_work.sh compares sizes of `work` on meshes in many numberings, and slow/more_work.sh does so
-on large ones. test/contrast.sh compares them on very unequal materials. test/stiff.sh tries penalties,
-test/loose.sh tries missing supports, test/tied.sh tries ties, and test/unused.sh tries meshes with
-elements left out.
+on large ones. test/contrast.sh compares them on very unequal materials, and test/gains.sh tries
+networks. test/stiff.sh tries penalties, test/loose.sh tries missing supports, test/tied.sh tries ties,
+and test/unused.sh tries meshes with elements left out.
 
 ## Solving
 Give both triangles of the matrix. `x` holds your starting guess, and then the solution. The matrix
@@ -169,9 +169,10 @@ matrices are solved faster with more of it:
 
 Any size from the least up will do, and `solve` builds what fits. It follows one rule: **it adds levels
 unless they would mix a solid's directions.**
-- **These gain from more work:** heat and other models with one unknown at each node, and solids in
-  which every node's two or three displacements are side by side, in the same order. Give each link's
-  whole square of entries, zeros too, so that `solve` can find the nodes.
+- **These gain from more work:** heat, networks of pipes or wires with any number of dead ends, other
+  models with one unknown at each node, and solids in which every node's two or three displacements are
+  side by side, in the same order. Give each link's whole square of entries, zeros too, so that `solve`
+  can find the nodes.
 - **Any other solid gains nothing,** and is solved just as with the least work. That's so if it's
   numbered by component or shuffled, has an extra unknown, or has some of a node's displacements
   taken out. To gain, number it node by node, keep supported displacements in the system and list
@@ -186,8 +187,9 @@ the least work. Heat in a single layer of elements may pass for a solid if they'
 or cubic, and then gains nothing until it has a second layer.
 
 Levels also cost more than they save on some models that get them, such as those with a few thousand
-unknowns, very flat bricks or a heavy diagonal. **If more work is slower, or runs out of iterations,
-give the least.**
+unknowns, very flat bricks or a heavy diagonal, and trees that are only a few dozen links deep. **If
+more work is slower, or runs out of iterations, give the least.** But a large random tree may just be
+short of room: one took 3,424 iterations with the best work, and 54 with 40 doubles for each unknown.
 
 Renumbering rounds the coefficients that the iteration uses, and leads to other levels. Where
 materials differ by thousands of times, `best_work_size` can then be several times slower than

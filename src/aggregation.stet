@@ -12,38 +12,75 @@ const fixed = unplaced + 1
 // Returns the aggregate that an item of `aggregates` names, if any.
 pub inline fn aggregate_in(item: F64) -> i32? { i32.of(number_in(item)) }
 
+// Each of these makes fewer aggregates than the one before, but worse ones.
+pub type Style =
+  | along_grain
+  | ignoring_grain
+  // A dead end would make an aggregate of just two nodes. So junctions go first, and take in their
+  // branches.
+  | from_junctions
+
 // Sets each node's item of `aggregates`, and returns how many aggregates there are. Fixed nodes,
-// and those that their neighbors hardly affect, get none. Following the material's grain makes
-// better aggregates, but more of them.
+// and those that their neighbors hardly affect, get none.
 pub fn aggregate<width>(
   rows: any Rows,
   inverses: [F64],
-  follows_grain: Bool,
+  style: Style,
   edit aggregates: [F64],
   edit scratch: [F64],
 ) -> Size {
   require scratch.size == aggregates.size
 
-  block_size = Blocks.of(aggregates.size).size
-  scratch.parallel_chunks(block_size, (first, edit block) => {
+  scratch.parallel_chunks(Blocks.of(aggregates.size).size, (first, edit block) => {
     for at, edit item in block {
       item = word(if nodes.is_fixed<width>(inverses, first + at) { fixed } else { unplaced })
     }
   })
 
-  count = plant_roots<width>(rows, follows_grain, edit scratch)
-  aggregates.parallel_chunks(block_size, (first, edit block) => {
-    attach_all<width>(rows, first, scratch, edit block)
-  })
+  var count = 0
+  if style is :from_junctions {
+    count = plant_roots<width>(rows, style, junction_degree, count, edit scratch)
+    for _ in 0..2 {
+      attach_all<width>(rows, scratch, strong, edit aggregates)
+      scratch.copy_from(aggregates)
+    }
+  }
 
+  count = plant_roots<width>(rows, style, 0, count, edit scratch)
+  attach_all<width>(rows, scratch, 0.0, edit aggregates)
   count
 }
 
-// Makes a root of each node in turn whose ties are all to nodes that are still unplaced.
-simd fn plant_roots<width>(rows: any Rows, follows_grain: Bool, edit aggregates: [F64]) -> Size {
+// A degree counts the node itself.
+const dead_end_degree = 2
+const junction_degree = 4
+
+// Returns whether over one node in a hundred has a single neighbor.
+pub fn has_many_dead_ends<width>(rows: any Rows, node_count: Size) -> Bool {
   var count = 0
+  for node in 0..node_count {
+    count += Int(nodes.degree<width>(rows, node) == dead_end_degree)
+  }
+
+  100 * count > node_count
+}
+
+// Makes a root of each node in turn whose ties are all to nodes that are still unplaced. Returns
+// how many aggregates there are now, counting the `earlier` ones.
+simd fn plant_roots<width>(
+  rows: any Rows,
+  style: Style,
+  min_degree: Int,
+  earlier: Size,
+  edit aggregates: [F64],
+) -> Size {
+  follows_grain = style is :along_grain
+  var count = earlier
   for node in 0..aggregates.size {
-    if number_in(aggregates[node]) != unplaced { continue }
+    if number_in(aggregates[node]) != unplaced or nodes.degree<width>(rows, node) < min_degree {
+      continue
+    }
+
     nodes.prefetch<width>(rows, min(node + 16, aggregates.size - 1))
 
     // Most nodes are ruled out here, by one of their first few neighbors.
@@ -103,15 +140,29 @@ inline fn weakest_tie<width>(
   if has_grain and follows_grain { strong * strongest } else { -F64.infinity() }
 }
 
-simd fn attach_all<width>(rows: any Rows, first: Size, planted: [F64], edit block: [F64]) {
+// Has each unplaced node join the placed neighbor that pulls it most, if that's by at least `share`
+// of its strongest pull.
+fn attach_all<width>(rows: any Rows, planted: [F64], share: F64, edit aggregates: [F64]) {
+  aggregates.parallel_chunks(Blocks.of(aggregates.size).size, (first, edit block) => {
+    attach_block<width>(rows, first, planted, share, edit block)
+  })
+}
+
+simd fn attach_block<width>(
+  rows: any Rows,
+  first: Size,
+  planted: [F64],
+  share: F64,
+  edit block: [F64],
+) {
   for at, edit item in block {
     nodes.prefetch<width>(rows, min(first + at + 16, planted.size - 1))
-    item = attach<width>(rows, first + at, planted)
+    item = attach<width>(rows, first + at, planted, share)
   }
 }
 
-// Returns a node's final item. One that's unplaced joins the placed neighbor that pulls it most.
-inline fn attach<width>(rows: any Rows, node: Int, planted: [F64]) -> F64 {
+// Returns a node's new item.
+inline fn attach<width>(rows: any Rows, node: Int, planted: [F64], share: F64) -> F64 {
   var item = planted[node], strongest = 0.0
   if number_in(item) != unplaced { return item }
 
@@ -122,5 +173,6 @@ inline fn attach<width>(rows: any Rows, node: Int, planted: [F64]) -> F64 {
     strongest = if counted > strongest { counted } else { strongest }
   })
 
-  item
+  is_weak = share > 0.0 and strongest < share * nodes.strongest_pull<width>(rows, node)
+  if is_weak { planted[node] } else { item }
 }

@@ -46,13 +46,15 @@ pub fn multiply<width>(
   edit starts: [F64],
   edit room: [F64],
   edit scratch: [F64],
+  is_lopsided: Bool = false,
 ) -> Size? {
   aggregate_count = (starts.size - 1) / width
   list_supports<width>(weights, edit scratch[..aggregate_count], edit scratch[aggregate_count..])
   supports = Supports { ends: scratch[..aggregate_count], halves: scratch[aggregate_count..] }
 
   // Each part writes to its own share of the room, and puts its rows' lengths in `starts`.
-  part_size = max(aggregate_count.ceil_div(max_parts), 16)
+  // Equal shares won't do if the long rows all come together.
+  part_size = max(aggregate_count.ceil_div(if is_lopsided { 1 } else { max_parts }), 16)
   parts = aggregate_count.ceil_div(part_size)
   share = room.size / parts
   var counts: [Size?; max_parts] = [0; max_parts]

@@ -12,8 +12,13 @@ fn interpolation<width>(sample: Sample, inverses: [F64]) -> Interpolation {
   count = inverses.size / width
   var aggregates = List.filled(count, F64.nan()), scratch = copy aggregates
   var weights = List.filled(words_per_node(width) * count, F64.nan())
-  size = width
-    * aggregation.aggregate<width>(sample.matrix(), inverses, true, edit aggregates, edit scratch)
+  size = width * aggregation.aggregate<width>(
+    sample.matrix(),
+    inverses,
+    :along_grain,
+    edit aggregates,
+    edit scratch,
+  )
   weighing.find<width>(sample.matrix(), inverses, aggregates, edit weights)
   dense = List.filled_by(inverses.size, row => {
     var items = List.filled(size, 0.0)

@@ -2,7 +2,7 @@
 // out, or the matrix won't coarsen, there are simply fewer levels, or none.
 
 import math
-import ./aggregation
+import ./aggregation { Style, has_many_dead_ends }
 import ./blocks { Blocks }
 import ./cholesky
 import ./coarse { Packed }
@@ -61,23 +61,28 @@ pub fn build<width>(
   edit memory: [F64],
   edit scratch: [F64],
 ) -> Hierarchy {
-  hierarchy = try_building<width>(rows, inverses, true, edit memory, edit scratch)
-  if hierarchy.is_complete {
-    hierarchy
-  } else {
-    try_building<width>(rows, inverses, false, edit memory, edit scratch)
+  var hierarchy = Hierarchy.empty()
+  for style in Style.all {
+    if style is :from_junctions and not has_many_dead_ends<width>(rows, inverses.size / width) {
+      break
+    }
+
+    hierarchy = try_building<width>(rows, inverses, style, edit memory, edit scratch)
+    if hierarchy.is_complete { break }
   }
+
+  hierarchy
 }
 
 fn try_building<width>(
   rows: any Rows,
   inverses: [F64],
-  follows_grain: Bool,
+  style: Style,
   edit memory: [F64],
   edit scratch: [F64],
 ) -> Hierarchy {
   var hierarchy = Hierarchy.empty(), start = 0
-  var next = coarsen<width>(rows, inverses, follows_grain, edit memory, edit scratch)
+  var next = coarsen<width>(rows, inverses, style, edit memory, edit scratch)
 
   // Factoring this many unknowns costs about as much as a few iterations.
   max_factored = min(inverses.size.isqrt(), 640)
@@ -90,7 +95,7 @@ fn try_building<width>(
         return coarsen<width>(
           level.matrix(own),
           level.smoother(own),
-          follows_grain,
+          style,
           edit rest,
           edit scratch,
         )
@@ -114,7 +119,7 @@ type Outcome = built(Level) | not_needed | too_large
 fn coarsen<width>(
   rows: any Rows,
   inverses: [F64],
-  follows_grain: Bool,
+  style: Style,
   edit memory: [F64],
   edit scratch: [F64],
 ) -> Outcome {
@@ -131,7 +136,7 @@ fn coarsen<width>(
   aggregates = aggregation.aggregate<width>(
     rows,
     inverses,
-    follows_grain,
+    style,
     edit scratch[..node_count],
     edit scratch[node_count..2 * node_count],
   )
@@ -152,6 +157,7 @@ fn coarsen<width>(
     edit memory[weight_count..values_start],
     edit memory[values_start..values_end],
     edit scratch,
+    is_lopsided: style is :from_junctions,
   ) else return :too_large
 
   windows = transfer.plan<width>(memory[..weight_count], node_count)

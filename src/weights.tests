@@ -8,7 +8,13 @@ fn weights_of<width>(sample: Sample, fixed_count: Int = 0) -> List<List<(Int, F6
   inverses = sample.inverses(fixed_count)
   var aggregates = List.filled(count, F64.nan()), scratch = copy aggregates
   var weights = List.filled(words_per_node(width) * count, F64.nan())
-  _ = aggregation.aggregate<width>(sample.matrix(), inverses, true, edit aggregates, edit scratch)
+  _ = aggregation.aggregate<width>(
+    sample.matrix(),
+    inverses,
+    :along_grain,
+    edit aggregates,
+    edit scratch,
+  )
   find<width>(sample.matrix(), inverses, aggregates, edit weights)
   List.filled_by(count, node => {
     var found = List<(Int, F64)>()

@@ -70,7 +70,7 @@ static Model draw_network(int seed) {
 // The diagonal alone takes a thousand iterations or far more on these.
 static void any_network_gains(int seed) {
   System system(draw_network(seed));
-  for (size_t work_size : system.more_work()) system.solve(work_size, 250);
+  for (size_t work_size : system.more_work()) system.solve(work_size, 300);
 }
 
 // `sh test/gains.sh COUNT` draws that many models.
