@@ -44,6 +44,15 @@ static void a_sheet_has_two_ends_at_each_node() {
   }
 }
 
+static void the_best_work_suits_stretched_cells() {
+  for (double strength : {1e4, 100.0}) {
+    System system(loaded_sheet(1'000, 1'000, strength));
+    vector<double> x = system.solve(system.best_work(), 40);
+    for (size_t at = 0; at < x.size(); at++) EXPECT(std::abs(x[at] - (300 + 0.1 * (at % 1'000))) <= 0.01);
+  }
+  EXPECT(System(loaded_sheet(1'000, 1'000)).best_work() == 14'000'000);
+}
+
 // A main, a sheet or a random tree, with branches of several lengths and strengths. It may be numbered
 // at random.
 static Model draw_network(int seed) {
@@ -82,5 +91,6 @@ int main(int argc, char **argv) {
 
   a_main_has_a_branch_at_each_junction();
   a_sheet_has_two_ends_at_each_node();
+  the_best_work_suits_stretched_cells();
   std::puts("The models gained from more work.");
 }
