@@ -1,4 +1,4 @@
-// Checks that more work helps models with one unknown at each node, where they aren't even meshes.
+// Checks that more work helps models with one unknown at each node, be they networks or stretched cells.
 #include <set>
 
 #include "ties.hpp"
@@ -82,10 +82,66 @@ static void any_network_gains(int seed) {
   for (size_t work_size : system.more_work()) system.solve(work_size, 300);
 }
 
+// A sheet or a box of cells, with a link across each face. They're stretched along one axis or two, in
+// all of it or most. It may be numbered at random, and have a tie.
+static TiedModel draw_cells(int seed, double stretch) {
+  std::mt19937_64 random(seed);
+  auto between = [&](int low, int high) { return low + int(random() % (high - low + 1)); };
+  bool is_box = seed % 2;
+  const int side = is_box ? between(30, 50) : between(150, 350), steps[] = {1, side, side * side};
+  int strong_axes = is_box ? between(1, 6) : between(1, 2), even_layers = between(0, 1) * side / 4, unevenness = between(0, 1);
+  Model model("cells", steps[2] * (is_box ? side : 1), 0);
+  for (int node = 0; node < int(model.loads.size()); node++) {
+    for (int axis = 0; axis < 3; axis++) {
+      bool is_strong = strong_axes >> axis & 1 && node / side % side >= even_layers;
+      double material = 1 + unevenness * between(0, 99) / 100.0;
+      if (node / steps[axis] % side > 0) model.link(node, node - steps[axis], material * (is_strong ? stretch * stretch : 1));
+    }
+    model.loads[node] = 1;
+  }
+
+  model = with_edge_fixed(model, side, 0);
+  TiedModel tied(seed / 2 % 3 == 1 ? scrambled(model) : model);
+  if (seed / 2 % 3 == 2) tied.tie(1, {{2, 1}});
+  return tied;
+}
+
+// However much more work it's given, it doesn't save a third of the iterations.
+static void no_size_beats_the_best(int seed) {
+  TiedModel model = draw_cells(seed, seed % 5 ? 10 * (seed % 5) : 100);
+  sparse::Matrix matrix = model.entries.assemble();
+  auto iterations_with = [&](size_t work_size) {
+    vector<double> x(model.loads.size()), work(work_size, NAN);
+    return sparse::solve_tied(matrix, model.loads, model.fixed, model.ties, x, work, {.relative_tolerance = 1e-5}).iterations;
+  };
+  size_t best = sparse::best_tied_work_size(matrix, model.ties);
+  EXPECT(2 * iterations_with(best) < 3 * iterations_with(5 * best));
+}
+
+static void even_cells_take_no_more_work(int seed) {
+  std::mt19937_64 random(seed);
+  auto is_plain = [](Model model) {
+    size_t size = model.loads.size();
+    return size >= 100'000 || System(std::move(model)).best_work() == sparse::work_size(size);  // It isn't renumbered.
+  };
+  EXPECT(is_plain(draw_cells(seed, 1)));
+
+  // Each link is one of two materials, or anything between them.
+  double contrast = std::pow(10, 1 + seed % 6);
+  auto material = [&](int, int, int) { return std::pow(contrast, seed % 4 ? random() % 100 / 100.0 : random() % 2); };
+  EXPECT(is_plain(linked_grid(60, 60, material)));
+
+  int degree = 1 + seed % 3, count = (seed % 2 ? 12 : 42) / degree;
+  EXPECT(is_plain(model_of({.bricks = {count, count, seed % 2 * count}, .is_solid = seed % 7 == 0, .degree = degree,
+                            .jitter = 0.1 * (seed / 3 % 3) / degree, .contrast = seed % 5 ? contrast : 1})));
+}
+
 // `sh test/gains.sh COUNT` draws that many models.
 int main(int argc, char **argv) {
   for (int seed = 0; seed < (argc > 1 ? std::atoi(argv[1]) : 24); seed++) {
     if (argc > 1) std::fprintf(stderr, "seed %d\n", seed);
+    no_size_beats_the_best(seed);
+    even_cells_take_no_more_work(seed);
     any_network_gains(seed);
   }
 
