@@ -38,8 +38,8 @@ hosts/cpp/sparse.hpp is the interface, and hosts/cpp/plate.cpp is a fuller calle
 temperatures in a heated plate. `sh test/hosts.sh` builds and runs it, the C++ tests and the bench.
 test/more_work.sh compares sizes of `work` on meshes in many numberings, and slow/more_work.sh does so
 on large ones. test/contrast.sh compares them on very unequal materials, and test/gains.sh tries
-networks. test/stiff.sh tries penalties, test/loose.sh tries missing supports, test/tied.sh tries ties,
-and test/unused.sh tries meshes with elements left out.
+networks and stretched cells. test/stiff.sh tries penalties, test/loose.sh tries missing supports,
+test/tied.sh tries ties, and test/unused.sh tries meshes with elements left out.
 
 ## Solving
 Give both triangles of the matrix. `x` holds your starting guess, and then the solution. The matrix
@@ -165,7 +165,7 @@ matrices are solved faster with more of it:
 |-|-|-|
 | `sparse_min_work_per_unknown * unknowns` | 6 | Preconditions by the diagonal alone |
 | `sparse::work_size(unknowns)` | 14 | Adds coarser levels, from 1,000 unknowns up. On a large mesh that often takes a tenth of the iterations, or fewer |
-| `sparse::best_work_size(matrix)` | 14 (6 under 1,000 unknowns), or 17 and a row's nonzero coefficients | Also renumbers a large matrix whose neighbors are far apart, as a mesher leaves them |
+| `sparse::best_work_size(matrix)` | 14 (6 under 1,000 unknowns), or 17 and a row's nonzero coefficients. It's 14 more for stretched cells | Also renumbers a large matrix whose neighbors are far apart, as a mesher leaves them |
 
 Any size from the least up will do, and `solve` builds what fits. It follows one rule: **it adds levels
 unless they would mix a solid's directions.**
@@ -191,6 +191,20 @@ unknowns, very flat bricks or a heavy diagonal, and trees that are only a few do
 more work is slower, or runs out of iterations, give the least.** But a large random tree may just be
 short of room: one took 3,424 iterations with the best work, and 54 with 40 doubles for each unknown.
 
+**Stretched cells,** as in boundary layers and strata, need more room for their levels, so use the best
+size. It has to guess, and follows one rule: **cells are stretched if over 3% of the sampled
+unknowns have two strong links and two weak ones, and so do all their neighbors.** A link is weak if
+it's under a quarter of the row's strongest, and no two strong ones lead to the same neighbor. That
+rule has limits:
+- It's for finite differences, finite volumes and linear triangles, with one unknown at each node, and
+  passes over rows of more than 16 entries. Stretched bricks, quadrilaterals and solids take many
+  iterations with any size.
+- It can miss a layer that's under 5% of the model or only a few cells thick, and cells that are badly
+  skewed or of wildly mixed materials too. If it does, add the 14 doubles for each unknown yourself.
+- In three dimensions, a sudden step from even cells to a thick layer of very flat ones can defeat the
+  levels with any size.
+- A material's grain looks the same on even cells, and gets the room that it needs too.
+
 Renumbering rounds the coefficients that the iteration uses, and leads to other levels. Where
 materials differ by thousands of times, `best_work_size` can then be several times slower than
 `work_size`, so time both.
@@ -200,7 +214,7 @@ materials differ by thousands of times, `best_work_size` can then be several tim
 | Size of `work` | Doubles | What `solve_tied` does with it |
 |-|-|-|
 | `sparse::least_tied_work_size(matrix, ties)` | 8 for each unknown, and 3 for each leader of each tie | Preconditions by the diagonal alone |
-| `sparse::best_tied_work_size(matrix, ties)` | From 1,000 unknowns up, 10 more for each, and 1 to 2 for each coefficient | Adds levels, which it builds from a rewritten matrix |
+| `sparse::best_tied_work_size(matrix, ties)` | From 1,000 unknowns up, 10 more for each (24 for stretched cells), and 1 to 2 for each coefficient | Adds levels, which it builds from a rewritten matrix |
 
 A model that gains from levels still does when it's tied, however many unknowns follow one leader.
 These are the limits:

@@ -115,7 +115,7 @@ inline fn is_tied_to_placed<width>(
 }
 
 // A pull is strong if it's at least this fraction of the node's strongest.
-const strong = 0.25
+pub const strong = 0.25
 
 // Returns the least pull that ties a neighbor to the node, or none if it shouldn't be a root.
 inline fn weakest_tie<width>(

@@ -15,7 +15,7 @@ import ./tally { Tally }
 const sample_count = 64
 
 // Steps of this fraction never fall in with a mesh's own period.
-const golden_ratio = 0.618033988749895
+pub const golden_ratio = 0.618033988749895
 
 // Holds a sum for each coefficient of a row.
 const slots = 2 * max_degree

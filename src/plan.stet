@@ -1,6 +1,7 @@
 // Chooses how conjugate gradients are run on a matrix, by its shape and the memory that there is.
 
 import ./directions
+import ./grain
 import ./gradients { Limits, Run }
 import ./levels { Hierarchy }
 import ./matrix { Matrix }
@@ -16,6 +17,9 @@ const min_coarsened = 1_000
 
 // This many items for each unknown hold the levels of most meshes.
 pub const level_items = 8
+
+// Those of stretched cells take up to this many.
+const stretched_level_items = 22
 
 // Renumbering or rewriting has to leave at least this many, or it would cost the levels, which
 // matter more.
@@ -36,9 +40,12 @@ pub fn best_memory_size(matrix: Matrix) -> Size {
 
   size = matrix.size()
   if size < min_coarsened { return 0 }
-  if not is_worth_renumbering(matrix, nodes.width_of(matrix)) { return level_items * size }
 
-  Renumbered { size, coefficient_count: renumbering.most_kept(matrix) }.end() + level_items * size
+  width = nodes.width_of(matrix)
+  for_levels = best_levels_size(matrix, width)
+  if not is_worth_renumbering(matrix, width) { return for_levels }
+
+  Renumbered { size, coefficient_count: renumbering.most_kept(matrix) }.end() + for_levels
 }
 
 // Returns the same for a matrix that has ties.
@@ -46,8 +53,16 @@ pub fn best_tied_memory_size(matrix: Matrix, ties: [Tie]) -> Size {
   proved require matrix.is_sound()
 
   if matrix.size() < min_coarsened { return 0 }
-  rewriting.likely_size(matrix, ties, nodes.width_of(matrix, is_tied: true))
-    + level_items * matrix.size()
+
+  width = nodes.width_of(matrix, is_tied: true)
+  rewriting.likely_size(matrix, ties, width) + best_levels_size(matrix, width)
+}
+
+fn best_levels_size(matrix: Matrix, width: Width) -> Size {
+  proved require matrix.is_sound(), matrix.size() > 0
+
+  is_stretched = width == 1 and grain.is_stretched(matrix)
+  matrix.size() * if is_stretched { stretched_level_items } else { level_items }
 }
 
 // A wide node's unknowns share their cache lines, so there's less to gain.

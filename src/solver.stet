@@ -45,7 +45,8 @@ export fn least_work_size(unknowns: Size, ties: [Tie]) -> Int {
 }
 
 // Returns the size of `work` with which `solve` is fastest. That's more than `work_per_unknown` for
-// each unknown if the matrix is large and its neighbors are far apart, to make room to renumber it.
+// each unknown if the matrix is large and its neighbors are far apart, to make room to renumber it,
+// or if its cells seem to be stretched.
 export fn best_work_size(matrix: Matrix) -> Int fails Problem {
   claim succeeds == matrix.is_sound()
   claim never panics

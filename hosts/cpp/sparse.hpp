@@ -88,7 +88,8 @@ inline Matrix assemble(std::span<int32_t> rows, std::span<int32_t> columns, std:
 constexpr size_t work_size(size_t unknowns) { return sparse_work_per_unknown * unknowns; }
 
 // How many doubles make `solve` fastest on this matrix. For a large one whose unknowns are numbered
-// irregularly, that's more than `work_size`, so that there's room to renumber them.
+// irregularly, that's more than `work_size`, so that there's room to renumber them. So it is for
+// stretched cells.
 inline size_t best_work_size(const Matrix &matrix) {
   sparse_Matrix view = detail::view_of(matrix);
   return detail::result_of([&] { return sparse_best_work_size(&view); });
