@@ -311,6 +311,20 @@ test "a good conductor doesn't let a poor one pass unsolved" {
   for at, found in job.x { expect found.is_near(F64(min(100, 200 - at)), 0.01) }
 }
 
+// Two good conductors with an insulator between them. The first is fixed at 300.
+fn insulated_job(strength: F64) -> Job {
+  conductors = line([strength, 1.0, strength])
+  Job { ..Job(conductors, [0.0; 4]), fixed: [Fixed { unknown: 0, value: 300.0 }] }
+}
+
+test "a good conductor isn't left out of place beyond a poor one, even by the guess" {
+  var job = insulated_job(each(1e8, 1e9))
+  job.work.truncate(each(min_work_per_unknown, work_per_unknown) * 4)
+  job.x = each([0.0; 4], [300.0, 300.0, 0.0, 0.0])
+  _ = job.solve()
+  expect job.x.all(found => found.is_near(300.0, 0.01))
+}
+
 // A net that's large enough for coarser levels, with its first line of nodes held.
 fn net_job(width: Int, grain: F64 = 1.0) -> Job {
   side = [33, 23, 19][width - 1]

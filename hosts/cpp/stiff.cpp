@@ -1,7 +1,7 @@
 // Solves models in which a penalty or one stiff part has far larger forces than the rest.
 #include <set>
 
-#include "meshes.hpp"
+#include "ties.hpp"
 
 using std::vector;
 
@@ -18,6 +18,17 @@ struct System {
   sparse::Report solve(vector<double> &x, size_t work_size, sparse::Options options = {}) const {
     vector<double> work(work_size, NAN);
     return sparse::solve(matrix, model.loads, model.fixed, x, work, options);
+  }
+
+  // A failure has to leave the guess alone.
+  bool is_solved(vector<double> &x, size_t work_size, sparse::Options options = {}) const {
+    const vector<double> guess = x;
+    try {
+      return solve(x, work_size, options), true;
+    } catch (const sparse::Failure &) {
+      EXPECT(x == guess);
+      return false;
+    }
   }
 };
 
@@ -72,6 +83,44 @@ static void takes_no_longer_on_an_ordinary_sheet() {
   EXPECT(system.solve(x, sparse::work_size(system.size())).iterations <= 24);
 }
 
+static void takes_no_longer_with_a_light_load() {
+  for (bool has_penalties : {false, true}) {
+    System system(has_penalties ? with_penalties(loaded_sheet(300, 300), 1e20) : loaded_sheet(300, 300));
+    for (size_t work_size : system.work_sizes()) {
+      vector<double> x(system.size());
+      int64_t iterations = system.solve(x, work_size).iterations;
+      for (size_t node = 0; node < x.size(); node++) EXPECT(std::abs(x[node] - (300 + 0.1 * (node % 300))) <= 0.01);
+      EXPECT(work_size == system.least_work() || iterations <= (has_penalties ? 249 : 24));
+    }
+  }
+}
+
+static void a_plate_is_not_left_cold_beyond_an_insulator(double strength) {
+  System system(with_edge_fixed(linked_grid(300, 300, [&](int x, int, int) { return x < 100 || x > 200 ? strength : 1; }), 300, 300));
+  for (size_t work_size : system.work_sizes()) {
+    vector<double> x(system.size());
+    if (!system.is_solved(x, work_size)) EXPECT(strength > 1e8);
+    else for (double found : x) EXPECT(std::abs(found - 300) <= (strength > 1e8 ? 1 : 0.01));
+  }
+}
+
+static void a_loose_part_is_not_solved_from_a_last_attempt(double penalty) {
+  TiedModel model(with_penalties(loaded_sheet(17, 18), penalty));
+  model.append(loaded_sheet(17, 18));
+  System system(model);
+  for (size_t work_size : system.work_sizes()) {
+    vector<double> x(system.size()), work(work_size, NAN);
+    auto failure_with = [&](sparse::Options options) {
+      return thrown_by([&] { sparse::solve(system.matrix, model.loads, {}, x, work, options); }).problem.kind;
+    };
+    EXPECT(failure_with({}) == sparse_Problem_singular);
+    if (failure_with({.max_iterations = 100}) != sparse_Problem_out_of_iterations) continue;
+
+    x.assign(work.begin(), work.begin() + x.size());
+    EXPECT(!system.is_solved(x, work_size));
+  }
+}
+
 // A sheet or a solid with known values on one side. It may be large and numbered at random.
 static Model draw_model(int seed) {
   std::mt19937_64 random(seed);
@@ -110,5 +159,8 @@ int main(int argc, char **argv) {
   says_which_test_is_unmet();
   moves_a_bar_held_by_penalties();
   takes_no_longer_on_an_ordinary_sheet();
+  takes_no_longer_with_a_light_load();
+  for (double penalty : {1e12, 1e20, 1e30}) a_loose_part_is_not_solved_from_a_last_attempt(penalty);
+  for (double strength : {1e4, 1e8, 1e10, 1e11}) a_plate_is_not_left_cold_beyond_an_insulator(strength);
   std::puts("The stiff models were solved.");
 }
