@@ -141,7 +141,7 @@ spec fn Equations.plus_diagonals(self, sum: F64, shares: [Share]) -> F64 {
 }
 
 // An unknown's row's allowance, plus each of its followers' times the weight without its sign.
-spec fn Equations.allowance_at(self, row: Int, x: [F64]) -> F64 {
+pub spec fn Equations.allowance_at(self, row: Int, x: [F64]) -> F64 {
   @plus_allowances(@row_allowance(row, x), shares_of(row, @ties), x)
 }
 

@@ -1,6 +1,7 @@
 // Solves the equations by repeated improvement: it measures the error from the matrix, has
 // conjugate gradients propose a correction, and measures again.
 
+import ./balance
 import ./equations { Equations, Errors, impose }
 import ./followers
 import ./plan { Plan, best_memory_size, best_tied_memory_size, level_items }
@@ -96,6 +97,12 @@ export fn solve(equations: Equations, options: Options, edit x: [F64], edit work
   claim if succeeds {
     result.error <= options.absolute_tolerance
       or (result.scaled_error <= result.scaled_tolerance and result.scaled_tolerance.is_finite())
+  }
+
+  // This is the third, which neither a known value nor a part that has drifted can widen.
+  claim if succeeds {
+    result.error <= options.absolute_tolerance
+      or balance.is_kept_by(x, equations, options.relative_tolerance)
   }
 
   claim if succeeds { 0 <= result.iterations <= options.max_iterations }

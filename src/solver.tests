@@ -325,6 +325,59 @@ test "a good conductor isn't left out of place beyond a poor one, even by the gu
   expect job.x.all(found => found.is_near(300.0, 0.01))
 }
 
+// Holds an unknown at a value, by a penalty unless that's 0.
+fn Job.hold(edit self, unknown: Int, value: F64, penalty: F64) {
+  if penalty == 0.0 { return @fixed.push(Fixed { unknown, value }) }
+
+  for k in @sample.row_starts[unknown]..@sample.row_starts[unknown + 1] {
+    if @sample.columns[k] == unknown { @sample.values[k] += penalty }
+  }
+
+  @rhs[unknown] += penalty * value
+}
+
+test "each layer of a wall is put in its place, however the wall is held" (seed: u32) {
+  var rng = random.new(seed)
+  (unit, strength) = (F64(1).ldexp(rng.between(-200, 200)), F64(10).powi(rng.between(0, 10)))
+  links = List.filled_by(rng.between(2, 12), _ => unit * [1.0, strength][rng.below(2)])
+  var job = Job(line(links), List.filled(links.size + 1, 0.0))
+  (known, penalty) = (300.0 * rng.normal(), [0.0, 1e25 * unit][rng.below(2)])
+  job.hold(0, known, penalty)
+
+  // The same flow passes through every link, if the far side is held too or has a load.
+  resistance = links.sum(link => 1.0 / link)
+  rise = [0.0, 0.1, -1.0][rng.below(3)] * known
+  if rise != 0.0 and rng.below(2) == 0 {
+    job.hold(links.size, known + rise, penalty)
+  } else {
+    job.rhs[links.size] = rise / resistance
+  }
+
+  job.x.fill([0.0, 0.97, 1.0][rng.below(3)] * known)
+  _ = job.solve() catch problem {
+    // Where the first test isn't widened, rounding in a stiff link can be too much for it.
+    expect problem is :stalled(report) and report.error > report.tolerance
+    return
+  }
+
+  for at, found in job.x {
+    expected = known + rise * links[..at].sum(link => 1.0 / link) / resistance
+    expect found.is_near(expected, 1e-3 * known.abs())
+  }
+}
+
+test "a loose part with a load is never solved, wherever its guess has drifted" (seed: u32) {
+  var rng = random.new(seed)
+  (held, loose) = (rng.between(1, 6), rng.between(1, 6))
+  links = List.filled(held, 1.0) + [0.0] + List.filled(loose, F64(1).ldexp(rng.between(-9, 9)))
+  var job = Job(line(links), List.filled(links.size + 1, 0.0))
+  job.hold(0, 300.0, F64(10).powi(rng.between(10, 30)))
+  job.rhs[links.size] = 0.1 + rng.float()
+  job.x[..held + 1].fill(300.0)
+  job.x[held + 1..].fill(F64(1).ldexp(rng.between(0, 80)))
+  _ = job.problem()
+}
+
 // A net that's large enough for coarser levels, with its first line of nodes held.
 fn net_job(width: Int, grain: F64 = 1.0) -> Job {
   side = [33, 23, 19][width - 1]

@@ -152,9 +152,43 @@ static void penalties_act_as_fixed_values(int seed) {
   }
 }
 
+// A bar's middle third is far softer than its ends, and it has no load. Its support is moved, and all
+// of it has to follow. It may conduct heat instead, or be held by penalties, or be glued by ties.
+static void a_bar_follows_its_support(int seed) {
+  std::mt19937_64 random(seed);
+  const Mesh mesh{.bricks = {12, 9, 3 * int(random() % 3)}, .is_solid = seed % 2 == 0, .jitter = random() % 2 * 0.2};
+  Model part = model_of(mesh);
+  double softness = std::pow(10, -3 - int(random() % 7)), stiffness = std::ranges::max(part.entries.values);
+  for (size_t k = part.entries.values.size() / 3; k < 2 * part.entries.values.size() / 3; k++) part.entries.values[k] *= softness;
+  std::ranges::fill(part.loads, 0);
+  auto motion = [&](size_t unknown) { return unknown % mesh.parts() == 0 ? 1e-3 : 0; };
+  for (sparse::Fixed &given : part.fixed) given.value = motion(given.unknown);
+
+  TiedModel model(seed % 3 == 1 ? with_penalties(part, 1e20 * stiffness) : part);
+  if (seed % 3 == 2) {
+    int second = model.append(part), far = far_unknown(mesh, 0, 0);
+    for (int k = 0; k < second - far; k++) model.tie(second + k, {{far + k, 1}});
+  }
+
+  sparse::Matrix matrix = model.entries.assemble();
+  for (size_t work_size : {sparse::least_tied_work_size(matrix, model.ties), sparse::best_tied_work_size(matrix, model.ties)}) {
+    vector<double> x(model.loads.size()), work(work_size, NAN);
+    sparse::solve_tied(matrix, model.loads, model.fixed, model.ties, x, work);
+    for (size_t unknown = 0; unknown < x.size(); unknown++) EXPECT(std::abs(x[unknown] - motion(unknown)) < 1e-6);
+
+    // Whatever decides on an answer decides on a guess.
+    EXPECT(sparse::solve_tied(matrix, model.loads, model.fixed, model.ties, x, work).iterations == 0);
+  }
+}
+
 // `sh test/stiff.sh COUNT` draws that many models.
 int main(int argc, char **argv) {
-  for (int seed = 0; seed < (argc > 1 ? std::atoi(argv[1]) : 40); seed++) penalties_act_as_fixed_values(seed);
+  for (int seed = 0; seed < (argc > 1 ? std::atoi(argv[1]) : 40); seed++) {
+    if (argc > 1) std::fprintf(stderr, "seed %d\n", seed);
+    penalties_act_as_fixed_values(seed);
+    a_bar_follows_its_support(seed);
+  }
+
   for (double penalty : {1e8, 1e12, 1e20, 1e30}) solves_a_sheet_held_by(penalty);
   says_which_test_is_unmet();
   moves_a_bar_held_by_penalties();
