@@ -1,13 +1,19 @@
 # Notes
 
 ## Open questions about the spec
-None.
+- **Is a mesh with a very light load "ordinary"?** Ordinary loaded models may take only a tenth longer
+  for the third test. But where the first test allows an error of over a thousandth of the real forces,
+  and some coefficients are nearly 0, a mesh of one material looks just like the fault. Decided to solve
+  it further, which has taken a third longer for a rise of 0.03 K on 300 K. Grids of links are spared.
+- **Should the report have figures for the third test?** Decided not, since more fields would break a
+  program that unpacks a report by position. The failure's sentence names the test.
 
 ## What must always hold
 1. Each assembled row lists its columns in increasing order, once each.
 2. No entry is lost or counted twice: each coefficient is the sum of the entries given for it.
 3. I'm told "solved" only if the answer that I get, checked afresh against my matrix and ties, is
-   within my absolute tolerance or passes both tests: of the error, and of the scaled error.
+   within my absolute tolerance or passes every test that README.md gives: of the error, the scaled
+   error and the imbalance.
 4. My fixed unknowns come back with exactly the values that I gave.
 5. A failed solve leaves my starting guess as it was.
 6. If I'm told that my matrix is unsuitable, the evidence is true of it and my ties, and I can check
@@ -64,8 +70,9 @@ The rest:
 - If zero for every free unknown is an exact solution, that's the answer, except at unused ones.
   Otherwise a guess that's already good enough by rule 3 comes back with only its fixed unknowns and
   followers changed.
-- A solve has stalled when a round of improvement halves neither the error nor the scaled error. So
-  an answer that's too small for a double is `stalled`.
+- A solve has stalled when a round of improvement halves neither the error nor the scaled error, nor
+  the least imbalance so far. The imbalance is only measured once the other two tests are passed.
+- Fixed rows count in the third test's forces and weakest link, since they give the reactions.
 - If the scaled tolerance is too large for a double, the solve fails with `overflowed`, unless the
   error is within the absolute tolerance.
 - A solution's last digits, and the number of iterations, can depend on the size of `work`. `solve`
@@ -97,7 +104,7 @@ Of ties:
 - A solve fails with `overflowed` if a follower's value or a leader's diagonal is too large for a
   double, and may if one product in a tie is.
 - The terms don't count rounding in a tie itself, so a follower that's far smaller than its leaders can
-  stall a solve with a very small tolerance.
+  stall a solve with a very small tolerance, or with no loads and a very stiff link to that follower.
 - A leader's error, with its followers' added in, is as exact as a single row's.
 
 Of unused unknowns, with `skip_unused`:

@@ -45,7 +45,7 @@ test/tied.sh tries ties, and test/unused.sh tries meshes with elements left out.
 Give both triangles of the matrix. `x` holds your starting guess, and then the solution. The matrix
 isn't changed, so it can serve many loads and sets of fixed unknowns, on several threads at once.
 
-An answer is accepted if its error is within `absolute_tolerance` (0 by default), or if it passes two
+An answer is accepted if its error is within `absolute_tolerance` (0 by default), or if it passes three
 tests:
 1. The *error* is the Euclidean length of `b - A x` over the free unknowns. It has to be within
    `relative_tolerance` (1e-8) times the error that there is when every free unknown is 0.
@@ -53,9 +53,25 @@ tests:
    It too has to be within `relative_tolerance` times what it is when every free unknown is 0. To allow
    for rounding, it may instead be within 16 epsilons of that length taken with each row's terms: its
    load and each coefficient times its unknown, added without their signs.
+3. The *imbalance* is the error again, without the rows that are excused. **It has to be within a
+   thousandth of the forces that the answer really carries.** Those are its loads and reactions: the
+   length, over all rows `i`, of the sum of `A[i][j] * (x[j] - x[i])`. The thousandth is 10 times the
+   square root of `relative_tolerance`.
 
 The report has `error` and `scaled_error`, and the most that they may be in `tolerance` and
-`scaled_tolerance`. The same rule decides whether your guess is already good enough.
+`scaled_tolerance`. If just the third test is unmet, the failure's sentence says so. The same rule
+decides whether your guess is already good enough.
+
+The third test is for penalties and very unequal materials, which widen the first until a whole part
+can be out of place. Here's its fine print, in which S is the scaled error when every free unknown is 0.
+W is the *weakest link*: the smallest coefficient that isn't 0, where none counts as less than its row's
+sum.
+- A model is even enough to pass it if its error, when every free unknown is 0, is within 1,000 W S.
+- A model may carry no forces, so the imbalance may instead be within 10 W S times `relative_tolerance`.
+- A row is excused if its error is within its sum times S times `relative_tolerance`, as a penalty's is.
+- So is one that's within 2 epsilons of its terms, or of its diagonal times its unknown. That excuse
+  stays between 1e-20 and 1e-8 of its diagonal times the larger of S and the largest fixed value, so a
+  part gains nothing by drifting far away.
 
 **Penalties work.** You may impose a value by a huge diagonal and load, and the second test keeps the
 other unknowns from passing unsolved, as it does beside a stiff part. Listing the value in `fixed` is
@@ -64,13 +80,22 @@ about 1e150 times the other coefficients may stall.
 
 **The tests can't promise that `x` is close to the true solution.** They bound errors in the equations:
 - In an ill-conditioned system, `x` can be much further off than the tolerance.
-- A stiff part that's held only by soft ones, or two unknowns tied together by a penalty, can be out of
-  place as a whole. The second test hardly sees that, since it divides by their large diagonals. The
-  first does, and may stall on it, unless a penalty elsewhere has widened it. **So in such a model,
-  list known values in `fixed`, and join unknowns by ties.**
+- A stiff part that's held only by soft ones can be out of place as a whole, if what holds it there
+  hides from the third test. That happens in three ways:
+  - It's under about a thousandth of the model's forces, as when another stiff part carries a large flow.
+    A loose part with so light a load can pass too, if its guess is huge and another part has penalties.
+  - It's as small as the stiff part's own rounding. With links 1e12 times stronger, a guess of 293 has
+    passed for 300.
+  - The forces are overstated, as they are for beams and shells, whose rows don't add up to 0.
+
+  **So in such a model, join unknowns by ties and not by stiff links, and try a smaller tolerance.**
 - Each is one length over the whole model, so unknowns that are far smaller than the others, as in
   other units, may have few correct digits.
 - An `absolute_tolerance` that's as wide as a penalty's rounding can let the rest pass unsolved.
+
+Where the third test calls for more iterations, it's usually under twice as many. It can do so in a
+mesh of one material too, if some coefficients are nearly 0 and the loads hardly change the known
+values. Bricks held at 300 took 26 iterations in place of 18 for a rise of 0.03, and no more for 0.3.
 
 A `sparse::Failure` has a sentence in `what()`, and the facts in `problem`:
 
@@ -81,15 +106,15 @@ A `sparse::Failure` has a sentence in `what()`, and the facts in `problem`:
 | `indefinite` | The same | `work` starts with a vector `v` for which `v' A v` is negative |
 | `singular` | Something isn't held in place, or is held too weakly for doubles to tell | `work` starts with a `v` for which `v' A v` is 0 to within rounding |
 | `out_of_iterations` | `max_iterations` (10,000) wasn't enough | The report, and `work` starts with the last attempt |
-| `stalled` | Rounding keeps an error above its tolerance | The same |
+| `stalled` | Rounding keeps an error above its tolerance, or the answer is too small for a double | The same |
 | `overflowed` | A number was too large for a double | |
 
 **A missing support** is reported as `singular` in about the iterations that the held model takes, or
 two or three times that if the matrix is renumbered. But a loose model whose loads balance, as in
 solving for pressure, can be solved, so `solve` follows one rule when its levels meet a motion that
 nothing resists. The *push* is the part of the error that's along that motion. **It stops at once if
-the push alone would fail one of the two tests, and is over 1e-10 of the error that it started from.**
-Otherwise it goes on with the diagonal alone, and if that fails in any way, you get the evidence.
+the push alone would fail one of the first two tests, and is over 1e-10 of the error that it started
+from.** Otherwise it goes on with the diagonal alone, and if that fails in any way, you get the evidence.
 
 That rule has limits. A smaller push is taken for balance, so it can use up `max_iterations` before
 it's called `singular`. So can a slender model that does balance, if the diagonal alone is too slow for
@@ -117,7 +142,7 @@ the matrix isn't changed. A leader may be fixed, and may lead many followers. On
 a tie counts twice. Each follower comes back as exactly what its tie gives, rounded once.
 
 An unknown is *free* if it's neither fixed nor a follower. A follower's guess is ignored, but its row
-and load pass to its leaders. So in both tests, the report and a curvature, a free unknown's
+and load pass to its leaders. So in the tests, the report and a curvature, a free unknown's
 - error is its own row's, plus each of its followers' times the weight;
 - diagonal is its own, plus each of theirs times the weight squared;
 - terms are its own, plus each of theirs times the weight without its sign.
@@ -272,10 +297,10 @@ that's too small for a double (under 5e-324) counts as none.
 - Your matrix had well-formed rows and finite values. `best_work_size` accepts exactly those matrices.
 - The reported errors are recomputed from your matrix, your ties and the `x` that you get. Each
   follower's row counts at just the leaders that its tie names.
-- The error is within your absolute tolerance, or both tests are passed, with the tolerances that
-  "Solving" describes. **That doesn't prove that `x` is right, or that the model is held.** A penalty
-  widens the first test, and a huge `x` widens the second. So beside a penalty, a loose part that has
-  drifted far away can pass both (REVIEWS.md has a case).
+- The error is within your absolute tolerance, or all three tests are passed by the `x` that you get.
+  The first two have the tolerances that "Solving" describes. For the third, the claim shares the code's
+  formulas for a row's force, its excuse, the weakest link and the tolerance, and that those are as
+  described is only tested. **None of this proves that `x` is right, or that the model is held.**
 - Each fixed unknown has the very bits of the last value that you gave it, so -0 stays -0.
 - No tie has any of the five faults. Each follower is finite, and is worked out by its tie from the
   leaders that you get.
@@ -299,9 +324,9 @@ that's too small for a double (under 5e-324) counts as none.
   and within 32 epsilons of 0 for `singular`. That it obeys the ties is checked on every call.
 - With `stalled` and `out_of_iterations`, the attempt in `work` has your fixed values, followers that
   keep their ties, and your guesses for unused unknowns. The report is of that attempt, which is over
-  your absolute tolerance and fails one of the two tests.
+  your absolute tolerance and fails one of the three tests.
 - `out_of_iterations` used all the iterations that you allowed, and `stalled` used fewer. That rounding
-  is the cause of a stall is only tested.
+  is the cause of a stall, and that a stall is noticed promptly, are only tested.
 
 **No input causes a panic** in `explain`, `best_work_size`, the checks of the entries, the matrix, the
 fixed unknowns, the ties and symmetry, working out the followers, measuring the errors, judging a
@@ -314,8 +339,10 @@ call ends.
 - Suitable systems do get solved, as dense elimination solves them, and to the same answer within the
   tolerance with any size of `work`.
 - Which matrices gain from more work, tied or not, that other solids lose nothing by it, and that
-  `best_work_size` solves what `work_size` does. REVIEWS.md has exceptions.
-- Penalties give the answer that fixed unknowns do.
+  `best_work_size` solves what `work_size` does, and is enough for stretched cells. REVIEWS.md has
+  exceptions.
+- Penalties give the answer that fixed unknowns do. Stiff parts beyond soft ones come to their places,
+  and a loaded loose part isn't solved from a guess that has drifted.
 - Indefinite and singular matrices are noticed, and how soon. Evidence once met isn't lost, and
   balanced loads are solved.
 - Skipping unused unknowns solves what fixing them does, keeps the levels, and changes nothing if there

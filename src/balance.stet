@@ -1,9 +1,13 @@
-// The third test of an answer: its errors have to be small beside the forces that it really carries.
+// The third test of an answer: its errors have to be small beside the forces that it really
+// carries.
 //
 // The first test goes by the error at rest. A known value beside a stiff link, or a penalty, makes
 // that far larger than any real force, and so larger than what holds a whole part out of place.
 
-import ./equations { Equations, Errors }
+import parallel
+import ./blocks { Blocks, max_blocks }
+import ./equations { Equations, Errors, rounding }
+import ./followers { Followers }
 import ./matrix { Matrix }
 import ./vectors
 
@@ -13,22 +17,87 @@ pub spec fn is_kept_by(x: [F64], equations: Equations, relative_tolerance: F64) 
   rule = Rule { relative_tolerance, at_rest }
   weakest = weakest_link(equations.matrix)
   forces = vectors.length(range_list(0, x.size).map(row => force_at(equations.matrix, row, x)))
-  tolerance = max(rule.tolerance_by(forces), rule.least_tolerance(weakest))
+  imbalance = vectors.length(unexcused_errors(x, equations, rule))
 
-  // The imbalance is a part of the error.
+  // The imbalance is a part of the error, and one reaction is a part of the forces. So either of
+  // those may stand in for the other.
   rule.is_even(weakest)
-    or equations.error_of(x) <= tolerance
-    or vectors.length(unexcused_errors(x, equations, rule)) <= tolerance
+    or rule.is_met_by_a_reaction(equations, x, equations.error_of(x))
+    or any length in [equations.error_of(x), imbalance] {
+      length <= rule.tolerance_by(forces) or length <= rule.least_tolerance(weakest)
+    }
 }
 
 spec fn unexcused_errors(x: [F64], equations: Equations, rule: Rule) -> [F64] {
   known = rule.known_size(equations)
-  range_list(0, x.size).map(row => rule.unless_excused(
-    equations.residual_of(x)[row],
-    equations.allowance_at(row, x),
-    known * equations.diagonal_at(row),
-    equations.matrix.values_of(row),
-  ))
+  range_list(0, x.size).map(row => rule.unless_excused(known, Row {
+    error: equations.residual_of(x)[row],
+    allowance: equations.allowance_at(row, x),
+    diagonal: equations.diagonal_at(row),
+    unknown: x[row],
+    sum: equations.matrix.values_of(row).sum(),
+  }))
+}
+
+// How an attempt fails the test, and what the next round should aim for.
+pub data Imbalance {
+  // The length of the errors that aren't excused.
+  amount: F64,
+  goal: F64,
+  // The round needn't count a row whose error, divided by its diagonal, is within this.
+  noise: F64,
+}
+
+// Returns none if `x` passes. `errors` and `residual` are what `measure` found of it.
+pub fn check(
+  equations: Equations,
+  followers: Followers,
+  rule: Rule,
+  x: [F64],
+  errors: Errors,
+  residual: [F64],
+  edit scratch: [F64],
+) -> Imbalance? {
+  proved require equations.are_sound(x.size), followers.are_for(equations.ties, x.size)
+  proved require identical(rule.at_rest, equations.errors_of(equations.at_rest(x.size)))
+  proved require identical(errors, equations.errors_of(x))
+  proved require identical(residual, equations.residual_of(x)), scratch.size == x.size
+  claim (result is none) == is_kept_by(x, equations, rule.relative_tolerance)
+
+  // Each step costs more than the one before, and most models need only the first.
+  if rule.is_met_by_a_reaction(equations, x, errors.plain) { return none }
+
+  weakest = weakest_link(equations.matrix)
+  least = rule.least_tolerance(weakest)
+  if rule.is_even(weakest) or errors.plain <= least { return none }
+
+  vectors.fill_by(edit scratch, row => force_at(equations.matrix, row, x))
+  by_forces = rule.tolerance_by(vectors.length(scratch))
+  if errors.plain <= by_forces { return none }
+
+  known = rule.known_size(equations)
+  vectors.fill_by(edit scratch, row => rule.unless_excused(known, Row {
+    error: residual[row],
+    allowance: equations.allowance(followers, row, x),
+    diagonal: equations.diagonal(followers, row),
+    unknown: x[row],
+    sum: equations.matrix.values_of(row).sum(),
+  }))
+
+  amount = vectors.length(scratch)
+  if amount <= by_forces or amount <= least { return none }
+
+  // If the attempt is far off, its forces are mostly its own errors, and will shrink with them.
+  goal = max(by_forces * min((by_forces / amount).powi(2), 0.25), least / 4.0)
+
+  // The noise is under what rounding excuses in a typical row, and under the worst row's error.
+  worst = scratch.find_max_by(error => error.abs()) else panic("an empty model has no imbalance")
+  noise = min(
+    errors.allowance / F64(x.size).sqrt() / 32.0,
+    scratch[worst].abs() / equations.diagonal(followers, worst) / 16.0,
+  )
+
+  Imbalance { amount, goal, noise }
 }
 
 // The option and the errors that set the test's tolerance.
@@ -36,6 +105,12 @@ pub data Rule { relative_tolerance: F64, at_rest: Errors }
 
 // By default it's a thousandth of the forces, which the first test already gives a plain model.
 fn Rule.tolerance_by(self, forces: F64) -> F64 { 10.0 * @relative_tolerance.sqrt() * forces }
+
+fn Rule.is_met_by_a_reaction(self, equations: Equations, x: [F64], error: F64) -> Bool {
+  equations.fixed.any(
+    given => error <= @tolerance_by(force_at(equations.matrix, given.unknown, x).abs())
+  )
+}
 
 // A model may carry no forces at all. This much would hardly stretch even its weakest link.
 fn Rule.least_tolerance(self, weakest: F64) -> F64 { 10.0 * @scaled_tolerance() * weakest }
@@ -52,22 +127,22 @@ fn Rule.known_size(self, equations: Equations) -> F64 {
   largest
 }
 
-// Returns a row's error, or 0 if it's excused. `allowance` is the second test's for the row, and
-// `known_force` is its diagonal times the size of the known values.
-inline fn Rule.unless_excused(
-  self,
-  error: F64,
-  allowance: F64,
-  known_force: F64,
-  values: [F64],
-) -> F64 {
+// The first three have the row's followers' added in. `allowance` is the second test's, and `sum`
+// is of the row's coefficients.
+data Row { error: F64, allowance: F64, diagonal: F64, unknown: F64, sum: F64 }
+
+// Returns a row's error, or 0 if it's excused.
+inline fn Rule.unless_excused(self, known_size: F64, row: Row) -> F64 {
+  // A leader's rounding moves its followers, even if they're near 0 and so add no terms.
+  by_terms = max(row.allowance, rounding * row.diagonal * row.unknown.abs()) / 8.0
+
   // The ceiling stops a loose part from earning an excuse by drifting. Without the floor, an
   // unknown that should be 0 would never be near enough.
-  by_rounding = max(min(allowance / 8.0, 1e-8 * known_force), 1e-20 * known_force)
+  (floor, ceiling) = (1e-20 * known_size * row.diagonal, 1e-8 * known_size * row.diagonal)
+  by_rounding = max(min(by_terms, ceiling), floor)
 
-  // A row's sum ties it to the ground, as a penalty does, and the second test suits that.
-  by_ground = values.sum() * @scaled_tolerance()
-  if error.abs() <= max(by_rounding, by_ground) { 0.0 } else { error }
+  // The second test is enough for a row that's held by the ground, as a penalty's is.
+  if row.error.abs() <= max(by_rounding, row.sum * @scaled_tolerance()) { 0.0 } else { row.error }
 }
 
 // Returns the net force of a row's links, which is its load or its reaction. Moving the whole model
@@ -83,12 +158,29 @@ inline fn force_at(matrix: Matrix, row: Int, x: [F64]) -> F64 {
   sum
 }
 
-// Returns the size of the smallest coefficient that isn't 0.
-simd fn weakest_link(matrix: Matrix) -> F64 {
-  var least = F64.infinity()
-  for value in matrix.values[..matrix.row_starts[matrix.size()]] {
-    least = if value != 0.0 and value.abs() < least { value.abs() } else { least }
+// Returns the size of the smallest coefficient that isn't 0. A row's sum ties it to the ground, so
+// none of its coefficients counts as less than that.
+fn weakest_link(matrix: Matrix) -> F64 {
+  blocks = Blocks.of(matrix.size())
+  var found = [F64.infinity(); max_blocks]
+  parallel.each_index(blocks.count, k => {
+    found[k] = weakest_in(matrix, k * blocks.size, min((k + 1) * blocks.size, matrix.size()))
+  })
+
+  found[..blocks.count].min() else F64.infinity()
+}
+
+simd fn weakest_in(matrix: Matrix, first: Int, end: Int) -> F64 {
+  var weakest = F64.infinity()
+  for row in first..end {
+    var least = F64.infinity(), sum = 0.0
+    for value in matrix.values_of(row) {
+      least = if value != 0.0 and value.abs() < least { value.abs() } else { least }
+      sum += value
+    }
+
+    if least < weakest and sum < weakest { weakest = max(least, sum) }
   }
 
-  least
+  weakest
 }

@@ -291,7 +291,7 @@ pub inline fn Equations.row_allowance(self, row: Int, x: [F64]) -> F64 {
 }
 
 // Returns an unknown's allowance, with its followers' added in.
-inline fn Equations.allowance(self, followers: Followers, row: Int, x: [F64]) -> F64 {
+pub inline fn Equations.allowance(self, followers: Followers, row: Int, x: [F64]) -> F64 {
   proved require @are_sound(x.size), followers.are_for(@ties, x.size), 0 <= row < x.size
   claim never panics
   claim identical(result, @allowance_at(row, x))

@@ -32,8 +32,19 @@ pub data Push { plain: F64, scaled: F64 }
 pub data Run { ending: Ending, iterations: Int }
 
 // A run ends once the residual is no longer than `goal`, and no longer than `scaled_goal` when it's
-// divided by the diagonal. Within `absolute_goal`, the second doesn't matter.
-pub data Limits { goal: F64, scaled_goal: F64, absolute_goal: F64, max_iterations: Int }
+// divided by the diagonal, and meets any goal for `balance`. Within `absolute_goal`, the last two
+// don't matter.
+pub data Limits {
+  goal: F64,
+  scaled_goal: F64,
+  absolute_goal: F64,
+  max_iterations: Int,
+  balance: BalanceGoal? = none,
+}
+
+// The residual is to be no longer than `length`, without the items that are within `noise` when
+// they're divided by the diagonal.
+pub data BalanceGoal { length: F64, noise: F64 }
 
 // Looks for the correction that solves `A correction = residual`. `scratch` has three vectors, and
 // is left with the correction and then the last direction. `memory` has the levels. For a fixed
@@ -131,12 +142,16 @@ fn iterate<width>(
 
     (step, last_weighted) = (weighted / curvature, weighted)
     squares = update_residual(step, product, inverse_diagonal, edit residual)
-    is_spent = squares.weighted < min_weighted
-    if not (is_spent or squares.plain <= limits.goal * limits.goal) { continue }
-
-    var is_done = is_spent
+    is_enough = squares.weighted < min_weighted
       or squares.plain <= limits.absolute_goal * limits.absolute_goal
-      or is_scaled_within(scaled_goal, residual, inverse_diagonal)
+    if not is_enough {
+      if not (squares.plain <= limits.goal * limits.goal) { continue }
+      if limits.balance is some(goal) and not goal.is_met_by(residual, inverse_diagonal) {
+        continue
+      }
+    }
+
+    var is_done = is_enough or is_scaled_within(scaled_goal, residual, inverse_diagonal)
 
     // The answer's allowance for rounding wasn't known at the start. It costs a pass over the
     // matrix, so it's only estimated if it could matter, and only once.
@@ -158,16 +173,31 @@ fn iterate<width>(
   Run { ending: :out_of_iterations, iterations: limits.max_iterations }
 }
 
-// Returns whether the residual, divided by the diagonal, is no longer than `goal`. As a multiple of
-// the goal, an item's square is only out of range where that can't change the answer.
+// Returns whether the residual, divided by the diagonal, is no longer than `goal`.
 fn is_scaled_within(goal: F64, residual: [F64], inverse_diagonal: [F64]) -> Bool {
+  is_within_one(residual, inverse_diagonal, (item, inverse) => item * inverse / goal)
+}
+
+fn BalanceGoal.is_met_by(self, residual: [F64], inverse_diagonal: [F64]) -> Bool {
+  is_within_one(residual, inverse_diagonal, (item, inverse) => {
+    if item.abs() * inverse <= @noise { 0.0 } else { item / @length }
+  })
+}
+
+// Returns whether the items' multiples of a goal have a length of 1 at most. The square of such a
+// multiple is only out of range where that can't change the answer.
+inline fn is_within_one(
+  residual: [F64],
+  inverse_diagonal: [F64],
+  multiple_of: pure fn(F64, F64) -> F64,
+) -> Bool {
   blocks = Blocks.of(residual.size)
   var sums = [0.0; max_blocks]
   parallel.each_index(blocks.count, k => {
     sums[k] = math.sum_of_pairs(
       residual.chunk_up_to(k, blocks.size),
       inverse_diagonal.chunk_up_to(k, blocks.size),
-      (item, inverse) => (item * inverse / goal).powi(2),
+      (item, inverse) => multiple_of(item, inverse).powi(2),
     )
   })
 

@@ -177,6 +177,40 @@ fn System.scaled_tolerance(self, x: [F64]) -> F64 {
   max(@options.relative_tolerance * @scaled_error(@at_rest()), 16.0 * F64.epsilon() * terms)
 }
 
+// Applies README.md's third test, with its tolerances and excuses all times `margin`.
+fn System.is_balanced(self, x: [F64], margin: F64) -> Bool {
+  (relative, at_rest) = (@options.relative_tolerance, @scaled_error(@at_rest()))
+  grounds = @rows.map(row => rounded(sum(row.map(whole.units)), 1))
+  sizes = List.filled_by(x.size, at => at).flat_map(row => {
+    @rows[row].filter(value => value != 0.0).map(value => max(value.abs(), grounds[row]))
+  })
+
+  weakest = margin * (sizes.min() else return true)
+  if @error(@at_rest()) <= 1_000.0 * at_rest * weakest { return true }
+
+  known = max(at_rest, @fixed.map(given => given.value.abs()).max() else 0.0)
+  errors = @free().filter_map(row => {
+    diagonal = rounded(@diagonal_at(row), 3)
+    terms = max(rounded(@terms_at(row, x), 3), diagonal * x[row].abs())
+    known_force = known * diagonal
+    for_rounding = (2.0 * F64.epsilon() * terms).clamp(1e-20 * known_force, 1e-8 * known_force)
+    for_ground = grounds[row] * relative * at_rest
+    error = @error_at(row, x)
+    if rounded(error, 3).abs() > margin * max(for_rounding, for_ground) { error } else { none }
+  })
+
+  forces = List.filled_by(x.size, row => sum(List.filled_by(x.size, at => {
+    product([@rows[row][at], x[at]]).sub(product([@rows[row][at], x[row]]))
+  })))
+
+  by_forces = margin * relative.sqrt() * rounded(whole.length(forces), 2)
+  rounded(whole.length(errors), 3) <= 10.0 * max(by_forces, relative * at_rest * weakest)
+}
+
+fn rounded(number: Integer, factors: Int) -> F64 {
+  whole.nearest(number, factors) else panic("it's finite")
+}
+
 fn System.at_rest(self) -> List<F64> {
   var x = List.filled(@rhs.size, 0.0)
   for given in @fixed { x[given.unknown] = given.value }
@@ -286,11 +320,13 @@ fn System.judge(self, problem: Problem, vector: [F64], guess: [F64]) -> Text {
     }
     :stalled(report) | :out_of_iterations(report) => {
       @expect_true_report(report, vector, guess)
-      expect report.error > report.tolerance or report.scaled_error > report.scaled_tolerance
+      expect report.error > report.tolerance
+        or report.scaled_error > report.scaled_tolerance
+        or not @is_balanced(vector, margin: 0.999)
       if problem is :out_of_iterations(_) { return "out_of_iterations" }
 
-      // Rounding is blamed only for an error that's small enough to be its doing. The scaled
-      // tolerance already allows for it.
+      // Rounding is blamed only for an error that's small enough to be its doing. The other two
+      // tests already allow for it.
       expect report.error > report.tolerance
       expect report.error <= 16.0 * F64.epsilon() * @largest_force(vector)
       "stalled"
@@ -323,6 +359,7 @@ fn checked_outcome(
 
   system.expect_true_report(report, x, guess)
   expect report.error <= report.tolerance and report.scaled_error <= report.scaled_tolerance
+  expect system.is_balanced(x, margin: 1.001)
   "solved"
 }
 
@@ -400,6 +437,10 @@ test "a loose model in tiny units is singular, though its last direction is huge
 
 test "rounding stalls a follower that's far smaller than its leader" {
   expect checked_outcome(2_529_798_016, has_stiff_part: true, has_ties: true) == "stalled"
+}
+
+test "rounding is excused in a leader whose follower a penalty holds near 0" {
+  expect checked_outcome(3_772_076_806, has_stiff_part: true, has_ties: true) == "solved"
 }
 
 test "a curvature in tiny units is true, though some of its products underflow" {

@@ -32,7 +32,8 @@ pub data Direction {
   peak: Int,
 }
 
-// How far a solve got.
+// How far a solve got. If it failed with both errors within their tolerances, then its forces are
+// out of balance, which is the third test.
 pub data Report {
   // The Euclidean length of `b - A x` over the free unknowns, recomputed from the matrix.
   error: F64,
@@ -134,13 +135,16 @@ fn describe(entry: Entry) -> Text {
   "entry {entry.position} is {entry.value} at row {entry.row}, column {entry.column}"
 }
 
-// Gives the figures of the first test that isn't passed.
+// Names the first test that isn't passed. A report has no figures for the third.
 fn describe_progress(report: Report) -> Text {
   after = "after {report.iterations.with_noun("iteration", "iterations")}"
   if report.error > report.tolerance {
     "{after} the error is {report.error}, and the tolerance is {report.tolerance}"
-  } else {
+  } else if report.scaled_error > report.scaled_tolerance {
     "{after} the scaled error is {report.scaled_error}, "
       + "and the scaled tolerance is {report.scaled_tolerance}"
+  } else {
+    "{after} the imbalance is too large beside the loads and reactions, "
+      + "so a whole part may be out of place, or not held"
   }
 }

@@ -41,6 +41,9 @@ expect explain(:out_of_iterations(report))
 expect explain(:out_of_iterations(Report { ..report, tolerance: 0.5 }))
   .ends_with("after 20 iterations the scaled error is 0.25, and the scaled tolerance is 1e-7")
 
+expect explain(:stalled(Report { ..report, tolerance: 0.5, scaled_tolerance: 0.25 }))
+  .contains("after 20 iterations the imbalance is too large beside the loads and reactions")
+
 expect explain(:stalled(report)).starts_with("rounding prevents further improvement: after 20 ")
 expect explain(:overflowed).starts_with("a number overflowed")
 

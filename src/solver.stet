@@ -9,7 +9,7 @@ import ./matrix { Matrix }
 import ./problem { Item, Problem, Report, expect_at_least, expect_size }
 import ./suitability
 import ./ties { Tie, are_valid, check_inside, check_ties, follow, is_fault_in, names_a_tie }
-import ./tolerances { Tolerances, has_stalled }
+import ./tolerances { Tolerances, has_stalled, is_halved }
 import ./tying { Tying, clear_blank }
 import ./unused
 import ./vectors
@@ -24,8 +24,8 @@ export const default_relative_tolerance = 1e-8
 export const default_symmetry_tolerance = 1e-10
 export const default_max_iterations = 10_000
 
-// The error has to be within the absolute tolerance, or both it and the scaled error within the
-// relative one. No option may be negative, infinite or NaN.
+// The error has to be within the absolute tolerance, or else pass the three tests that the relative
+// one sets. No option may be negative, infinite or NaN.
 pub data Options {
   // As a fraction of what each error is when every free unknown is 0.
   relative_tolerance: F64 = default_relative_tolerance,
@@ -99,7 +99,7 @@ export fn solve(equations: Equations, options: Options, edit x: [F64], edit work
       or (result.scaled_error <= result.scaled_tolerance and result.scaled_tolerance.is_finite())
   }
 
-  // This is the third, which neither a known value nor a part that has drifted can widen.
+  // This is the third, which goes by the forces that the answer really carries.
   claim if succeeds {
     result.error <= options.absolute_tolerance
       or balance.is_kept_by(x, equations, options.relative_tolerance)
@@ -205,7 +205,7 @@ spec fn is_true_of(
   }
 }
 
-// The report is true of the attempt, and shows that it fails one of the two tests.
+// The report is true of the attempt, and shows that it fails one of the three tests.
 spec fn falls_short(
   attempt: [F64],
   report: Report,
@@ -215,7 +215,9 @@ spec fn falls_short(
   is_report_on(attempt, report, equations, options)
     and report.error.is_finite()
     and report.error > options.absolute_tolerance
-    and not (report.error <= report.tolerance and report.scaled_error <= report.scaled_tolerance)
+    and not (report.error <= report.tolerance
+      and report.scaled_error <= report.scaled_tolerance
+      and balance.is_kept_by(attempt, equations, options.relative_tolerance))
 }
 
 // `x` has the fixed values and keeps the ties, and each figure is what the equations and the
@@ -247,11 +249,13 @@ fn Options.check(self) fails Problem {
 fn is_tolerance(value: F64) -> Bool { value.is_finite() and value >= 0.0 }
 
 // What a solve has to reach, and the errors of its first attempt.
-data Start { tolerances: Tolerances, errors: Errors }
+data Start { tolerances: Tolerances, rule: balance.Rule, errors: Errors }
 
 spec fn Start.is_for(self, attempt: [F64], equations: Equations, options: Options) -> Bool {
   at_first = equations.scaled_error_of(equations.at_rest(attempt.size))
   identical(@errors, equations.errors_of(attempt))
+    and identical(@rule.at_rest, equations.errors_of(equations.at_rest(attempt.size)))
+    and identical(@rule.relative_tolerance, options.relative_tolerance)
     and identical(@tolerances.absolute, options.absolute_tolerance)
     and identical(@tolerances.plain, options.tolerance_for(equations, attempt.size))
     and identical(@tolerances.scaled, options.relative_tolerance * at_first)
@@ -301,6 +305,7 @@ fn prepare(
 
   claim if succeeds { equations.are_kept_by(attempt) }
   claim if succeeds { result.is_for(attempt, equations, options) }
+  claim if succeeds { identical(residual, equations.residual_of(attempt)) }
   claim if fails problem { is_fair_to_unused(problem, equations, options) }
   claim if succeeds {
     unused.are_marked(inverse_diagonal, equations)
@@ -353,9 +358,11 @@ fn prepare(
 
   if not (load.plain.is_finite() and allowed.plain.is_finite()) { fail :overflowed }
 
+  rule = balance.Rule { relative_tolerance: options.relative_tolerance, at_rest: load }
+
   // With no load, zero is the exact solution, which iterating from a guess would only approach.
   if is_guess_zero or (load.plain == 0.0 and not options.skip_unused) {
-    return Start { tolerances: allowed, errors: load }
+    return Start { tolerances: allowed, rule, errors: load }
   }
 
   if load.plain == 0.0 {
@@ -369,6 +376,7 @@ fn prepare(
   follow(equations.ties, edit attempt, edit residual)
   Start {
     tolerances: allowed,
+    rule,
     errors: equations.measure(tying.followers, attempt, edit residual, edit scratch),
   }
 }
@@ -442,6 +450,7 @@ fn improve(
   require options.max_iterations >= 0
   proved require equations.are_kept_by(attempt), equations.are_sound(attempt.size)
   proved require start.is_for(attempt, equations, options)
+  proved require identical(residual, equations.residual_of(attempt))
   proved require Tying.fits(equations.ties, tie_memory, attempt.size)
   proved require Tying.of(equations.ties, tie_memory, attempt.size).followers
     .are_for(equations.ties, attempt.size)
@@ -464,21 +473,48 @@ fn improve(
 
   claim if succeeds { is_report_on(attempt, result, equations, options) }
   claim if succeeds { start.tolerances.are_met_in(result) }
+  claim if succeeds {
+    result.error <= options.absolute_tolerance
+      or balance.is_kept_by(attempt, equations, options.relative_tolerance)
+  }
 
   (size, max_iterations) = (attempt.size, options.max_iterations)
   tying = Tying.of(equations.ties, tie_memory, size)
   var plan = Plan.plain()
   var rounds = 0, iterations = 0, errors = start.errors, is_stalled = false
+  var least_imbalance = F64.infinity()
   loop {
     invariant 0 <= iterations <= max_iterations
     invariant equations.are_kept_by(attempt)
     invariant unused.are_kept(attempt, guess, equations)  // So any attempt can be handed back.
     invariant identical(errors, equations.errors_of(attempt))
+    invariant identical(residual, equations.residual_of(attempt))
     invariant iterations > 0 or not is_stalled
     decreases max_iterations - iterations
 
     report = start.tolerances.report(errors, iterations)
-    if start.tolerances.are_met_in(report) { return report }
+    if report.error <= options.absolute_tolerance { return report }
+
+    var imbalance: balance.Imbalance? = none
+    if start.tolerances.are_met_in(report) {
+      found = balance.check(
+        equations,
+        tying.followers,
+        start.rule,
+        attempt,
+        errors,
+        residual,
+        edit scratch[..size],
+      ) else return report
+
+      // The other two errors may be down to rounding while this one still falls.
+      if is_halved(least_imbalance, found.amount) {
+        (least_imbalance, is_stalled) = (found.amount, false)
+      }
+
+      imbalance = found
+    }
+
     if not (report.error.is_finite() and report.scaled_tolerance.is_finite()) { fail :overflowed }
     if iterations == max_iterations { fail :out_of_iterations(report) }
     if is_stalled and not plan.is_renumbered() { fail :stalled(report) }
@@ -502,7 +538,7 @@ fn improve(
       equations.matrix,
       tying,
       inverse_diagonal,
-      start.tolerances.limits_from(report, max_iterations),
+      start.tolerances.limits_from(report, imbalance, max_iterations),
       edit residual,
       edit scratch,
       edit memory[suspects * size..],

@@ -1,6 +1,6 @@
 import random
 import ./equations { Fixed }
-import ./problem { Asymmetry, Diagonal, Direction, WrongSize }
+import ./problem { Asymmetry, Diagonal, Direction, WrongSize, explain }
 import ./samples { Rule, Sample, bits_of, chain, dense, line, net, rule, ties_of }
 
 // A solve's arguments.
@@ -323,6 +323,26 @@ test "a good conductor isn't left out of place beyond a poor one, even by the gu
   job.x = each([0.0; 4], [300.0, 300.0, 0.0, 0.0])
   _ = job.solve()
   expect job.x.all(found => found.is_near(300.0, 0.01))
+}
+
+test "a guess that passes just the first two tests isn't enough, and the sentence says why" {
+  var job = Job { ..insulated_job(1e9), x: [300.0, 300.0, 0.0, 0.0] }
+  job.options.max_iterations = 0
+  problem = job.problem()
+  :out_of_iterations(report) = problem else panic("the far conductor is out of place")
+  expect report.error <= report.tolerance and report.scaled_error <= report.scaled_tolerance
+  expect explain(problem).contains("the imbalance is too large")
+
+  job.options.absolute_tolerance = 500.0
+  expect job.solve().iterations == 0 and job.x == [300.0, 300.0, 0.0, 0.0]
+}
+
+test "rounding is excused beside a fixed value that only a weak link passes on" {
+  var job = Job(line([1.0, 1e9, 0.5, 0.25]), [0.0; 5])
+  job.fixed = [Fixed { unknown: 0, value: 300.0 }]
+  job.x = [300.0, 300.0, 300.0, 300.0, 300.0 + 1e-13]
+  job.options.max_iterations = 0
+  expect job.solve() succeeds
 }
 
 // Holds an unknown at a value, by a penalty unless that's 0.

@@ -1,8 +1,9 @@
-// The two tests that an answer has to pass. A stiff part or a penalty has such large forces that
-// the plain error hides all the others, so the scaled error has to be small too.
+// The first two tests that an answer has to pass. A stiff part or a penalty has such large forces
+// that the plain error hides all the others, so the scaled error has to be small too.
 
+import ./balance { Imbalance }
 import ./equations { Errors }
-import ./gradients { Limits, Push }
+import ./gradients { BalanceGoal, Limits, Push }
 import ./problem { Report }
 
 // What the options allow of one set of equations.
@@ -32,7 +33,12 @@ pub fn Tolerances.are_met_in(self, report: Report) -> Bool {
 }
 
 // Says when to end a round that starts from this report, with its residual scaled to length 1.
-pub fn Tolerances.limits_from(self, report: Report, max_iterations: Int) -> Limits {
+pub fn Tolerances.limits_from(
+  self,
+  report: Report,
+  imbalance: Imbalance?,
+  max_iterations: Int,
+) -> Limits {
   Limits {
     goal: goal_for(1.0, report.tolerance / report.error),
     scaled_goal: goal_for(
@@ -41,6 +47,10 @@ pub fn Tolerances.limits_from(self, report: Report, max_iterations: Int) -> Limi
     ),
     absolute_goal: min(@absolute / report.error, most_left),
     max_iterations: max_iterations - report.iterations,
+    balance: imbalance.map(found => BalanceGoal {
+      length: found.goal / report.error,
+      noise: found.noise / report.error,
+    }),
   }
 }
 
@@ -56,7 +66,7 @@ fn goal_for(error: F64, tolerance: F64) -> F64 {
 const min_push = 1e-10
 
 // Returns whether the loads clearly don't balance: the push that a round met, starting from this
-// report, is enough by itself to fail one of the tests.
+// report, is enough by itself to fail one of these two tests.
 pub fn Tolerances.rule_out(self, push: Push, report: Report) -> Bool {
   (plain, scaled) = (push.plain * report.error, push.scaled * report.error)
   plain > max(report.tolerance, min_push * report.error)
@@ -72,4 +82,4 @@ pub fn has_stalled(before: Errors, after: Errors) -> Bool {
 }
 
 // An error that stays at 0 or infinity is its own half, but that's no gain.
-fn is_halved(before: F64, after: F64) -> Bool { after < before and after <= before / 2.0 }
+pub fn is_halved(before: F64, after: F64) -> Bool { after < before and after <= before / 2.0 }

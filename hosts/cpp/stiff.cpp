@@ -121,6 +121,18 @@ static void a_loose_part_is_not_solved_from_a_last_attempt(double penalty) {
   }
 }
 
+// A penalty's own row takes far longer to balance than to come to its value.
+static void a_penalty_for_zero_costs_no_more(double penalty) {
+  auto iterations_for = [&](double far_value) {
+    Model model = with_edge_fixed(linked_grid(100, 100), 100, 300);
+    for (int y = 0; y < 100; y++) model.fixed.push_back({100 * y + 99, far_value});
+    System system(with_penalties(model, penalty));
+    vector<double> x(system.size());
+    return system.solve(x, system.least_work()).iterations;
+  };
+  EXPECT(iterations_for(0) <= 1.1 * iterations_for(100));
+}
+
 // A sheet or a solid with known values on one side. It may be large and numbered at random.
 static Model draw_model(int seed) {
   std::mt19937_64 random(seed);
@@ -194,6 +206,7 @@ int main(int argc, char **argv) {
   moves_a_bar_held_by_penalties();
   takes_no_longer_on_an_ordinary_sheet();
   takes_no_longer_with_a_light_load();
+  for (double penalty : {1e12, 1e16, 1e20, 1e30}) a_penalty_for_zero_costs_no_more(penalty);
   for (double penalty : {1e12, 1e20, 1e30}) a_loose_part_is_not_solved_from_a_last_attempt(penalty);
   for (double strength : {1e4, 1e8, 1e10, 1e11}) a_plate_is_not_left_cold_beyond_an_insulator(strength);
   std::puts("The stiff models were solved.");
