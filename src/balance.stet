@@ -13,10 +13,14 @@ import ./vectors
 
 // `x` passes the third test, or the model is too even to need it.
 pub spec fn is_kept_by(x: [F64], equations: Equations, relative_tolerance: F64) -> Bool {
+  opaque
+
+  if not equations.are_sound(x.size) { return false }
+
   at_rest = equations.errors_of(equations.at_rest(x.size))
   rule = Rule { relative_tolerance, at_rest }
   weakest = weakest_link(equations.matrix)
-  forces = vectors.length(range_list(0, x.size).map(row => force_at(equations.matrix, row, x)))
+  forces = vectors.length(forces_of(x, equations.matrix))
   imbalance = vectors.length(unexcused_errors(x, equations, rule))
 
   // The imbalance is a part of the error, and one reaction is a part of the forces. So either of
@@ -28,15 +32,25 @@ pub spec fn is_kept_by(x: [F64], equations: Equations, relative_tolerance: F64) 
     }
 }
 
+spec fn forces_of(x: [F64], matrix: Matrix) -> [F64] {
+  require matrix.is_sound(), x.size == matrix.size()
+
+  range_list(0, x.size).map(row => force_at(matrix, row, x))
+}
+
 spec fn unexcused_errors(x: [F64], equations: Equations, rule: Rule) -> [F64] {
   known = rule.known_size(equations)
-  range_list(0, x.size).map(row => rule.unless_excused(known, Row {
-    error: equations.residual_of(x)[row],
+  range_list(0, x.size).map(row => rule.unless_excused(known, row_of(x, equations, row)))
+}
+
+spec fn row_of(x: [F64], equations: Equations, row: Int) -> Row {
+  Row {
+    error: if equations.is_free(row) { equations.error_at(row, x) } else { 0.0 },
     allowance: equations.allowance_at(row, x),
     diagonal: equations.diagonal_at(row),
     unknown: x[row],
     sum: equations.matrix.values_of(row).sum(),
-  }))
+  }
 }
 
 // How an attempt fails the test, and what the next round should aim for.
@@ -72,18 +86,11 @@ pub fn check(
   if rule.is_even(weakest) or errors.plain <= least { return none }
 
   vectors.fill_by(edit scratch, row => force_at(equations.matrix, row, x))
+  prove identical(scratch, forces_of(x, equations.matrix))
   by_forces = rule.tolerance_by(vectors.length(scratch))
   if errors.plain <= by_forces { return none }
 
-  known = rule.known_size(equations)
-  vectors.fill_by(edit scratch, row => rule.unless_excused(known, Row {
-    error: residual[row],
-    allowance: equations.allowance(followers, row, x),
-    diagonal: equations.diagonal(followers, row),
-    unknown: x[row],
-    sum: equations.matrix.values_of(row).sum(),
-  }))
-
+  find_unexcused(equations, followers, rule, x, residual, edit scratch)
   amount = vectors.length(scratch)
   if amount <= by_forces or amount <= least { return none }
 
@@ -100,6 +107,34 @@ pub fn check(
   Imbalance { amount, goal, noise }
 }
 
+fn find_unexcused(
+  equations: Equations,
+  followers: Followers,
+  rule: Rule,
+  x: [F64],
+  residual: [F64],
+  edit errors: [F64],
+) {
+  proved require equations.are_sound(x.size), followers.are_for(equations.ties, x.size)
+  proved require identical(residual, equations.residual_of(x)), errors.size == x.size
+  claim identical(errors, unexcused_errors(x, equations, rule))
+
+  known = rule.known_size(equations)
+  errors.parallel_chunks(Blocks.of(x.size).size, (first, edit block) => {
+    invariant every row in 0..min(first, x.size) {
+      identical(errors[row], rule.unless_excused(known, row_of(x, equations, row)))
+    }
+
+    for at in 0..block.size {
+      invariant every done in 0..at {
+        identical(block[done], rule.unless_excused(known, row_of(x, equations, first + done)))
+      }
+
+      block[at] = rule.unless_excused(known, Row.of(equations, followers, x, residual, first + at))
+    }
+  })
+}
+
 // The option and the errors that set the test's tolerance.
 pub data Rule { relative_tolerance: F64, at_rest: Errors }
 
@@ -107,6 +142,9 @@ pub data Rule { relative_tolerance: F64, at_rest: Errors }
 fn Rule.tolerance_by(self, forces: F64) -> F64 { 10.0 * @relative_tolerance.sqrt() * forces }
 
 fn Rule.is_met_by_a_reaction(self, equations: Equations, x: [F64], error: F64) -> Bool {
+  proved require equations.are_sound(x.size)
+  claim never panics
+
   equations.fixed.any(
     given => error <= @tolerance_by(force_at(equations.matrix, given.unknown, x).abs())
   )
@@ -131,8 +169,23 @@ fn Rule.known_size(self, equations: Equations) -> F64 {
 // is of the row's coefficients.
 data Row { error: F64, allowance: F64, diagonal: F64, unknown: F64, sum: F64 }
 
+fn Row.of(equations: Equations, followers: Followers, x: [F64], residual: [F64], row: Int) -> Row {
+  proved require equations.are_sound(x.size), followers.are_for(equations.ties, x.size)
+  proved require identical(residual, equations.residual_of(x)), 0 <= row < x.size
+  claim never panics
+  claim identical(result, row_of(x, equations, row))
+
+  Row {
+    error: residual[row],
+    allowance: equations.allowance(followers, row, x),
+    diagonal: equations.diagonal(followers, row),
+    unknown: x[row],
+    sum: equations.matrix.values_of(row).sum(),
+  }
+}
+
 // Returns a row's error, or 0 if it's excused.
-inline fn Rule.unless_excused(self, known_size: F64, row: Row) -> F64 {
+fn Rule.unless_excused(self, known_size: F64, row: Row) -> F64 {
   // A leader's rounding moves its followers, even if they're near 0 and so add no terms.
   by_terms = max(row.allowance, rounding * row.diagonal * row.unknown.abs()) / 8.0
 
@@ -148,6 +201,9 @@ inline fn Rule.unless_excused(self, known_size: F64, row: Row) -> F64 {
 // Returns the net force of a row's links, which is its load or its reaction. Moving the whole model
 // adds nothing to it, and nor does a penalty.
 inline fn force_at(matrix: Matrix, row: Int, x: [F64]) -> F64 {
+  proved require matrix.is_sound(), x.size == matrix.size(), 0 <= row < x.size
+  claim never panics
+
   values = matrix.values_of(row)
   var sum = 0.0
   for k, column in matrix.columns_of(row) {
@@ -161,6 +217,9 @@ inline fn force_at(matrix: Matrix, row: Int, x: [F64]) -> F64 {
 // Returns the size of the smallest coefficient that isn't 0. A row's sum ties it to the ground, so
 // none of its coefficients counts as less than that.
 fn weakest_link(matrix: Matrix) -> F64 {
+  proved require matrix.is_sound()
+  claim never panics
+
   blocks = Blocks.of(matrix.size())
   var found = [F64.infinity(); max_blocks]
   parallel.each_index(blocks.count, k => {
@@ -171,6 +230,9 @@ fn weakest_link(matrix: Matrix) -> F64 {
 }
 
 simd fn weakest_in(matrix: Matrix, first: Int, end: Int) -> F64 {
+  proved require matrix.is_sound(), 0 <= first, end <= matrix.size()
+  claim never panics
+
   var weakest = F64.infinity()
   for row in first..end {
     var least = F64.infinity(), sum = 0.0

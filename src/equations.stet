@@ -113,7 +113,7 @@ spec fn Equations.allowances_of(self, x: [F64]) -> [F64] {
 pub spec fn Equations.allowance_of(self, x: [F64]) -> F64 { vectors.length(@allowances_of(x)) }
 
 // An unknown's item of `b - A x`, plus each of its followers' times the weight.
-spec fn Equations.error_at(self, row: Int, x: [F64]) -> F64 {
+pub spec fn Equations.error_at(self, row: Int, x: [F64]) -> F64 {
   shares = shares_of(row, @ties)
   if shares.is_empty() { return @row_error(row, x) }
   @plus_errors(@plus_error(math.ExactSum.new(), 1.0, row, x), shares, x).value()
