@@ -329,11 +329,11 @@ that's too small for a double (under 5e-324) counts as none.
   is the cause of a stall, and that a stall is noticed promptly, are only tested.
 
 **No input causes a panic** in `explain`, `best_work_size`, the checks of the entries, the matrix, the
-fixed unknowns, the ties and symmetry, working out the followers, measuring the errors, judging a
-direction, or recognizing a solid. For the rest of assembly, the sizes of work for ties, and the
-iteration, its coarser levels, renumbering and rewriting, that's only tested, as by test/odd.sh. Their
-indexes and sums are checked at run time, and a panic throws `std::logic_error`. It isn't proved that a
-call ends.
+fixed unknowns, the ties and symmetry, working out the followers, measuring the first two errors,
+judging a direction, or recognizing a solid. For the rest of assembly, the sizes of work for ties, the
+third test, and the iteration, its coarser levels, renumbering and rewriting, that's only tested, as by
+test/odd.sh. Their indexes and sums are checked at run time, and a panic throws `std::logic_error`. It
+isn't proved that a call ends.
 
 **Also only tested**
 - Suitable systems do get solved, as dense elimination solves them, and to the same answer within the
