@@ -487,6 +487,8 @@ fn improve(
     invariant 0 <= iterations <= max_iterations
     invariant equations.are_kept_by(attempt)
     invariant unused.are_kept(attempt, guess, equations)  // So any attempt can be handed back.
+
+    // So each test judges this very attempt, and never a stale measurement.
     invariant identical(errors, equations.errors_of(attempt))
     invariant identical(residual, equations.residual_of(attempt))
     invariant iterations > 0 or not is_stalled
