@@ -337,6 +337,22 @@ test "a guess that passes just the first two tests isn't enough, and the sentenc
   expect job.solve().iterations == 0 and job.x == [300.0, 300.0, 0.0, 0.0]
 }
 
+test "a guess may be out of balance by half a thousandth of its forces, but not by two" {
+  var job = Job { ..insulated_job(1e6), rhs: [0.0, 0.0, 0.0, 1.0] }
+  job.options.max_iterations = 0
+  (near, far) =
+    ([300.0, 300.000001, 301.000501, 301.000502], [300.0, 300.000001, 301.002001, 301.002002])
+  job.x = near
+  expect job.solve() succeeds and bits_of(job.x) == bits_of(near)
+
+  job.x = far
+  problem = job.problem()
+  expect problem is :out_of_iterations(_) and explain(problem).contains("the imbalance")
+
+  job.options.absolute_tolerance = 0.003
+  expect job.solve() succeeds and bits_of(job.x) == bits_of(far)
+}
+
 test "rounding is excused beside a fixed value that only a weak link passes on" {
   var job = Job(line([1.0, 1e9, 0.5, 0.25]), [0.0; 5])
   job.fixed = [Fixed { unknown: 0, value: 300.0 }]
@@ -695,6 +711,27 @@ test "an unused unknown is skipped beside ties" {
   var job = gapped_job_with(rule(2, [(1, 1.0)], 1.0))
   _ = job.solve()
   expect are_near(job.x, [0.5, 0.75, 1.75, 1.25, 9.0]) and job.x[4] == 9.0
+}
+
+test "the third test sees a part that's out of place beyond a tie, beside an unused unknown" {
+  var job = Job {
+    ..Job(line([1e9, 1.0, 0.0, 1e9, 0.0]), [0.0; 6]).tied([rule(3, [(2, 1.0)], 5.0)]),
+    x: [300.0, 300.0, 0.0, 0.0, 5.0, 7.0],
+    fixed: [Fixed { unknown: 0, value: 300.0 }],
+    options: Options { max_iterations: 0, skip_unused: true },
+  }
+
+  problem = job.problem()
+  expect problem is :out_of_iterations(_) and explain(problem).contains("the imbalance")
+  expect job.work[..6] == [300.0, 300.0, 0.0, 5.0, 5.0, 7.0]
+
+  job.options.max_iterations = default_max_iterations
+  _ = job.solve()
+  for at, expected in [300.0, 300.0, 300.0, 305.0, 305.0] {
+    expect job.x[at].is_near(expected, 0.01)
+  }
+
+  expect job.x[5] == 7.0
 }
 
 test "an unknown that a tie names isn't unused, whatever its weight" {
