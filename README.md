@@ -265,7 +265,7 @@ heap, whatever the size of the system. Leave a call `sparse_stet_stack` bytes of
 about 700 KB.
 
 These times are from four cores of a shared Xeon, and vary by a third from run to run. They're for
-`best_work_size`, and include allocating `work` (`dist/bench`, after test/hosts.sh).
+`best_work_size`, and include allocating `work` (`sh hosts/cpp/run.sh bench`).
 
 | Model | Unknowns | Entries | Assembly | Solving | Iterations | `work` |
 |-|-|-|-|-|-|-|

@@ -1,5 +1,5 @@
-// Times the library on finite element models: `dist/bench bar cube sheet`. With no arguments it
-// runs those three, which are the ones that it was tuned on.
+// Times the library on finite element models: `sh hosts/cpp/run.sh bench bar cube sheet`. With no
+// models named it runs those three, which are the ones that it was tuned on.
 #include <chrono>
 
 #include "models.hpp"
