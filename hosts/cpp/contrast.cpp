@@ -11,13 +11,8 @@ static Model sheet(int length, int width, Conductance conductance) {
   Model model("sheet", length * width, size_t{8} * length * width);
   for (int node = 0; node < length * width; node++) {
     int x = node / width, y = node % width;
-    auto link = [&](int other) {
-      double value = conductance(x, y);
-      model.entries.add(node, node, value), model.entries.add(node, other, -value);
-      model.entries.add(other, node, -value), model.entries.add(other, other, value);
-    };
-    if (x > 0) link(node - width);
-    if (y > 0) link(node - 1);
+    if (x > 0) model.link(node, node - width, conductance(x, y));
+    if (y > 0) model.link(node, node - 1, conductance(x, y));
     if (x == 0 || x == length - 1) model.fixed.push_back({node, x == 0 ? 0.0 : 1.0});
   }
   return scrambled(model);

@@ -56,22 +56,22 @@ static void the_best_work_suits_stretched_cells() {
 // A main, a sheet or a random tree, with branches of several lengths and strengths. It may be numbered
 // at random.
 static Model draw_network(int seed) {
-  std::mt19937_64 random(seed);
-  auto between = [&](int low, int high) { return low + int(random() % (high - low + 1)); };
-  Model model = seed % 3 == 0 ? loaded_sheet(between(5'000, 9'000), 1)
-                : seed % 3 == 1 ? loaded_sheet(between(150, 200), between(40, 80)) : loaded_sheet(2, 1);
-  for (int reach = 3 << between(0, 14), node = 2; seed % 3 == 2 && node < 30'000; node++) {
-    model.link(node - between(1, std::min(node, reach)), model.add_unknowns(1), 1);
+  Random random(seed);
+  Model model = seed % 3 == 0 ? loaded_sheet(random.between(5'000, 9'000), 1)
+                : seed % 3 == 1 ? loaded_sheet(random.between(150, 200), random.between(40, 80)) : loaded_sheet(2, 1);
+  for (int reach = 3 << random.between(0, 14), node = 2; seed % 3 == 2 && node < 30'000; node++) {
+    model.link(node - random.between(1, std::min(node, reach)), model.add_unknowns(1), 1);
   }
 
-  int stems = model.loads.size(), count = between(1, 3), longest = between(1, 6), shortest = between(1, longest);
-  double strength = std::pow(10, between(-2, 1)), unevenness = between(0, 1);
+  int stems = model.loads.size(), count = random.between(1, 3);
+  int longest = random.between(1, 6), shortest = random.between(1, longest);
+  double strength = std::pow(10, random.between(-2, 1)), unevenness = random.between(0, 1);
   for (int branch = 0; branch < count * stems; branch++) {
-    for (int left = between(shortest, longest), last = branch % stems; left > 0; left--) {
+    for (int left = random.between(shortest, longest), last = branch % stems; left > 0; left--) {
       int next = model.add_unknowns(1);
-      model.link(std::exchange(last, next), next, strength * (1 + unevenness * between(0, 99) / 50));
+      model.link(std::exchange(last, next), next, strength * (1 + unevenness * random.between(0, 99) / 50));
     }
-    model.loads.back() = 1e-4 * between(0, 9);
+    model.loads.back() = 1e-4 * random.between(0, 9);
   }
   return seed / 3 % 2 ? scrambled(model) : model;
 }
@@ -85,16 +85,16 @@ static void any_network_gains(int seed) {
 // A sheet or a box of cells, with a link across each face. They're stretched along one axis or two, in
 // all of it or most. It may be numbered at random, and have a tie.
 static TiedModel draw_cells(int seed, double stretch) {
-  std::mt19937_64 random(seed);
-  auto between = [&](int low, int high) { return low + int(random() % (high - low + 1)); };
+  Random random(seed);
   bool is_box = seed % 2;
-  const int side = is_box ? between(30, 50) : between(150, 350), steps[] = {1, side, side * side};
-  int strong_axes = is_box ? between(1, 6) : between(1, 2), even_layers = between(0, 1) * side / 4, unevenness = between(0, 1);
+  const int side = is_box ? random.between(30, 50) : random.between(150, 350), steps[] = {1, side, side * side};
+  int strong_axes = is_box ? random.between(1, 6) : random.between(1, 2);
+  int even_layers = random.between(0, 1) * side / 4, unevenness = random.between(0, 1);
   Model model("cells", steps[2] * (is_box ? side : 1), 0);
   for (int node = 0; node < int(model.loads.size()); node++) {
     for (int axis = 0; axis < 3; axis++) {
       bool is_strong = strong_axes >> axis & 1 && node / side % side >= even_layers;
-      double material = 1 + unevenness * between(0, 99) / 100.0;
+      double material = 1 + unevenness * random.between(0, 99) / 100.0;
       if (node / steps[axis] % side > 0) model.link(node, node - steps[axis], material * (is_strong ? stretch * stretch : 1));
     }
     model.loads[node] = 1;

@@ -32,18 +32,16 @@ static Cost cost_of(Call call) {
   return {std::chrono::duration<double>(std::chrono::steady_clock::now() - start).count(), allocated_bytes - before};
 }
 
-struct Known {
-  const char *name;
-  Entries entries;
-  vector<sparse::Fixed> fixed;
-  vector<double> expected;  // The solution when there are no loads.
+// A model that has no loads, with its solution.
+struct Known : Model {
+  vector<double> expected;
 };
 
 // A cube of trilinear bricks that conduct heat, with 64 entries for each. Its surface is held at
 // temperatures that vary linearly, so the inside has to do the same.
 static Known cube(int bricks) {
   int side = bricks + 1;
-  Known model{"cube of bricks", Entries(side * side * side), {}, {}};
+  Known model{Model("cube of bricks", side * side * side, 0), {}};
   const double by_distance[] = {1.0 / 3, 0, -1.0 / 12, -1.0 / 12};
   for (int node = 0; node < side * side * side; node++) {
     int x = node % side, y = node / side % side, z = node / side / side;
@@ -61,18 +59,16 @@ static Known cube(int bricks) {
 
 // A hub with a spring to every other node, so one row is full. Holding one spoke holds them all.
 static Known hub(int size) {
-  Known model{"hub and spokes", Entries(size), {{1, 2.5}}, vector(size, 2.5)};
-  for (int spoke = 1; spoke < size; spoke++) {
-    model.entries.add(0, 0, 1), model.entries.add(spoke, spoke, 1);
-    model.entries.add(0, spoke, -1), model.entries.add(spoke, 0, -1);
-  }
+  Known model{Model("hub and spokes", size, 0), vector(size, 2.5)};
+  model.fixed = {{1, 2.5}};
+  for (int spoke = 1; spoke < size; spoke++) model.link(0, spoke, 1);
   return model;
 }
 
 static void run(const Known &model, int threads) {
   size_t size = model.expected.size();
   Entries entries = model.entries;
-  vector<double> rhs(size), x(size), work(sparse::work_size(size));
+  vector<double> x(size), work(sparse::work_size(size));
   sparse::Matrix matrix;
   sparse::Report report;
 
@@ -80,7 +76,7 @@ static void run(const Known &model, int threads) {
   sparse::Options options{.relative_tolerance = 1e-9};
   sparse_limit_threads(threads);
   Cost assembly = cost_of([&] { matrix = entries.assemble(); });
-  Cost solving = cost_of([&] { report = sparse::solve(matrix, rhs, model.fixed, x, work, options); });
+  Cost solving = cost_of([&] { report = sparse::solve(matrix, model.loads, model.fixed, x, work, options); });
   std::printf("  threads: %d, assembly: %.2f s, %lld iterations: %.2f s, allocated: %zu bytes\n", threads,
               assembly.seconds, static_cast<long long>(report.iterations), solving.seconds,
               assembly.bytes + solving.bytes);

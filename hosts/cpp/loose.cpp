@@ -120,33 +120,25 @@ static void evidence_from_a_renumbered_matrix_is_kept() {
 // A sheet, a strip, or a block that's solid or conducts heat, which is held on one side and loaded on
 // the other. It may be large and numbered at random.
 static Model draw_held(int seed) {
-  std::mt19937_64 random(seed);
-  auto between = [&](int low, int high) { return low + int(random() % (high - low + 1)); };
+  Random random(seed);
   if (seed % 2) {
     bool is_solid = seed % 4 == 1;
-    return model_of({.bricks = {between(24, 40), between(12, 20), is_solid ? 3 * between(1, 2) : 4},
-                     .is_solid = is_solid, .jitter = 0.1 * between(0, 2), .contrast = double(between(1, 10))});
+    return model_of({.bricks = {random.between(24, 40), random.between(12, 20), is_solid ? 3 * random.between(1, 2) : 4},
+                     .is_solid = is_solid, .jitter = 0.1 * random.between(0, 2), .contrast = double(random.between(1, 10))});
   }
 
   bool is_large = seed % 10 == 0;
-  int height = seed % 4 ? between(4, 9) : between(40, 90), width = (is_large ? 110'000 : 6'000) / height;
-  double strength = 0.1 * between(5, 30), unevenness = between(0, 1);
-  Model model = linked_grid(width, height, [&](int, int, int) { return strength + unevenness * between(0, 99) / 33; });
+  int height = seed % 4 ? random.between(4, 9) : random.between(40, 90), width = (is_large ? 110'000 : 6'000) / height;
+  double strength = 0.1 * random.between(5, 30), unevenness = random.between(0, 1);
+  Model model = linked_grid(width, height, [&](int, int, int) { return strength + unevenness * random.between(0, 99) / 33; });
   model.loads.back() = 1;
   return is_large ? scrambled(with_edge_fixed(model, width, 0)) : with_edge_fixed(model, width, 0);
 }
 
 // Puts a copy of a model beside it, with no link between them and none of its supports.
-static Model with_loose_copy(const Model &held, const Model &loose) {
-  int size = held.loads.size();
-  Model both("both", 2 * size, 0);
-  for (auto [model, first] : {std::pair(&held, 0), std::pair(&loose, size)}) {
-    const Entries &own = model->entries;
-    for (size_t k = 0; k < own.rows.size(); k++) both.entries.add(first + own.rows[k], first + own.columns[k], own.values[k]);
-    std::ranges::copy(model->loads, both.loads.begin() + first);
-  }
-  both.fixed = held.fixed;
-  return both;
+static Model with_loose_copy(Model held, const Model &loose) {
+  held.append(loose);
+  return held;
 }
 
 // Whether it's alone, or beside a part that's fixed or held by penalties, a loaded loose part is named

@@ -9,6 +9,13 @@
 
 #include "testing.hpp"
 
+// The numbers that a seed gives, from which a test draws its model.
+struct Random : std::mt19937_64 {
+  using std::mt19937_64::mt19937_64;
+
+  int between(int low, int high) { return low + int((*this)() % (high - low + 1)); }
+};
+
 struct Model {
   const char *name;
   Entries entries;
@@ -33,6 +40,17 @@ struct Model {
     entries.add(a, a, strength), entries.add(a, b, -strength);
     entries.add(b, a, -strength), entries.add(b, b, strength);
   }
+
+  // Numbers another model after this one, without its supports, and returns its first unknown.
+  int append(const Model &other) {
+    int first = add_unknowns(other.loads.size());
+    const Entries &its = other.entries;
+    for (size_t k = 0; k < its.rows.size(); k++) entries.add(first + its.rows[k], first + its.columns[k], its.values[k]);
+    std::ranges::copy(other.loads, loads.begin() + first);
+    return first;
+  }
+
+  void unload() { std::ranges::fill(loads, 0); }
 };
 
 inline void shuffle(Entries &entries) {
@@ -140,13 +158,9 @@ inline Model mixed_cube(int bricks, double contrast = 100) {
 // that cross that edge's direction conduct `grain` times as well as the others.
 inline Model heated_sheet(int side, double grain = 1) {
   Model model("heated sheet", side * side, size_t{8} * side * (side - 1));
-  auto link = [&](int a, int b, double conductance) {
-    model.entries.add(a, a, conductance), model.entries.add(a, b, -conductance);
-    model.entries.add(b, a, -conductance), model.entries.add(b, b, conductance);
-  };
   for (int node = 0; node < side * side; node++) {
-    if (node % side > 0) link(node, node - 1, 0.8 * grain);
-    if (node >= side) link(node, node - side, 0.8);
+    if (node % side > 0) model.link(node, node - 1, 0.8 * grain);
+    if (node >= side) model.link(node, node - side, 0.8);
     if (node % side == 0) model.fixed.push_back({node, 20});
     model.loads[node] = 1e-4;
   }

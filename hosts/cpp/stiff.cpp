@@ -65,7 +65,7 @@ static void says_which_test_is_unmet() {
 
 static void moves_a_bar_held_by_penalties() {
   Model model = steel_bar(60, 10);
-  std::ranges::fill(model.loads, 0);
+  model.unload();
   auto motion = [](size_t unknown) { return unknown % 3 == 2 ? 1e-3 : 0; };
   for (sparse::Fixed &given : model.fixed) given.value = motion(given.unknown);
 
@@ -105,7 +105,7 @@ static void a_plate_is_not_left_cold_beyond_an_insulator(double strength) {
 }
 
 static void a_loose_part_is_not_solved_from_a_last_attempt(double penalty) {
-  TiedModel model(with_penalties(loaded_sheet(17, 18), penalty));
+  Model model = with_penalties(loaded_sheet(17, 18), penalty);
   model.append(loaded_sheet(17, 18));
   System system(model);
   for (size_t work_size : system.work_sizes()) {
@@ -135,14 +135,13 @@ static void a_penalty_for_zero_costs_no_more(double penalty) {
 
 // A sheet or a solid with known values on one side. It may be large and numbered at random.
 static Model draw_model(int seed) {
-  std::mt19937_64 random(seed);
-  auto between = [&](int low, int high) { return low + int(random() % (high - low + 1)); };
+  Random random(seed);
   bool is_large = seed % 8 == 0;
-  int width = is_large ? 330 : between(20, 90), height = is_large ? 310 : between(20, 90);
-  Model model = seed % 2 ? model_of({.bricks = {between(8, 30), between(6, 20), 3 * between(0, 1)}})
+  int width = is_large ? 330 : random.between(20, 90), height = is_large ? 310 : random.between(20, 90);
+  Model model = seed % 2 ? model_of({.bricks = {random.between(8, 30), random.between(6, 20), 3 * random.between(0, 1)}})
                          : with_edge_fixed(linked_grid(width, height), width, 0);
   double size = seed % 2 ? 1e-6 : 100;
-  for (sparse::Fixed &given : model.fixed) given.value = size * between(900, 1100) / 999;
+  for (sparse::Fixed &given : model.fixed) given.value = size * random.between(900, 1100) / 999;
   model.loads.back() += 1;
   return is_large ? scrambled(model) : model;
 }
@@ -172,7 +171,7 @@ static void a_bar_follows_its_support(int seed) {
   Model part = model_of(mesh);
   double softness = std::pow(10, -3 - int(random() % 7)), stiffness = std::ranges::max(part.entries.values);
   for (size_t k = part.entries.values.size() / 3; k < 2 * part.entries.values.size() / 3; k++) part.entries.values[k] *= softness;
-  std::ranges::fill(part.loads, 0);
+  part.unload();
   auto motion = [&](size_t unknown) { return unknown % mesh.parts() == 0 ? 1e-3 : 0; };
   for (sparse::Fixed &given : part.fixed) given.value = motion(given.unknown);
 

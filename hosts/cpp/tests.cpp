@@ -4,7 +4,7 @@
 #include <cmath>
 #include <thread>
 
-#include "testing.hpp"
+#include "models.hpp"
 
 using std::vector;
 using std::ranges::equal;
@@ -42,29 +42,17 @@ static void refuses_overlapping_entries() {
 }
 
 // A square net of unit springs, held at two corners and loaded unevenly.
-struct Net {
-  Entries entries;
+struct Net : Model {
   sparse::Matrix matrix;
-  vector<double> rhs;
-  vector<sparse::Fixed> fixed;
 
-  explicit Net(int side) : entries(side * side), fixed{{0, 0.1}, {side * side - 1, -0.0}} {
-    for (int node = 0; node < side * side; node++) {
-      if (node % side > 0) join(node, node - 1);
-      if (node >= side) join(node, node - side);
-      rhs.push_back(0.001 * (node % 7));
-    }
-    matrix = entries.assemble();
-  }
-
-  void join(int a, int b) {
-    entries.add(a, a, 1), entries.add(b, b, 1);
-    entries.add(a, b, -1), entries.add(b, a, -1);
+  explicit Net(int side) : Model(linked_grid(side, side)), matrix(entries.assemble()) {
+    fixed = {{0, 0.1}, {side * side - 1, -0.0}};
+    for (int node = 0; node < side * side; node++) loads[node] = 0.001 * (node % 7);
   }
 
   vector<double> solution() const {
-    vector<double> x(rhs.size()), work(sparse::work_size(x.size()));
-    sparse::solve(matrix, rhs, fixed, x, work);
+    vector<double> x(loads.size()), work(sparse::work_size(x.size()));
+    sparse::solve(matrix, loads, fixed, x, work);
     return x;
   }
 };
@@ -73,11 +61,11 @@ static void reports_the_error_that_the_caller_finds() {
   Net net(30);
   Entries before = net.entries;
   vector<double> x(900), work(sparse::work_size(900));
-  sparse::Report report = sparse::solve(net.matrix, net.rhs, net.fixed, x, work, {.relative_tolerance = 1e-6});
+  sparse::Report report = sparse::solve(net.matrix, net.loads, net.fixed, x, work, {.relative_tolerance = 1e-6});
 
   vector<long double> forces = product(net.matrix, x);
   long double squares = 0;
-  for (int row = 1; row < 899; row++) squares += std::pow(net.rhs[row] - forces[row], 2);
+  for (int row = 1; row < 899; row++) squares += std::pow(net.loads[row] - forces[row], 2);
   EXPECT(std::abs(std::sqrt(squares) / report.error - 1) < 1e-5 && report.error <= report.tolerance);
   EXPECT(x.front() == 0.1 && x.back() == 0 && std::signbit(x.back()));
   EXPECT(net.entries == before);
@@ -86,12 +74,12 @@ static void reports_the_error_that_the_caller_finds() {
 static void gives_evidence_and_keeps_the_guess() {
   Net net(30);
   vector<double> x(900, 0.25), work(sparse::work_size(900));
-  sparse::Failure failure = thrown_by([&] { sparse::solve(net.matrix, net.rhs, {}, x, work); });
+  sparse::Failure failure = thrown_by([&] { sparse::solve(net.matrix, net.loads, {}, x, work); });
   EXPECT(failure.problem.kind == sparse_Problem_singular);
   for (long double force : product(net.matrix, work)) EXPECT(std::abs(force) < 1e-5);
   EXPECT(work[failure.problem.singular.peak] == 1 && x == vector(900, 0.25));
 
-  failure = thrown_by([&] { sparse::solve(net.matrix, net.rhs, net.fixed, x, work, {.max_iterations = 5}); });
+  failure = thrown_by([&] { sparse::solve(net.matrix, net.loads, net.fixed, x, work, {.max_iterations = 5}); });
   EXPECT(failure.problem.kind == sparse_Problem_out_of_iterations && failure.problem.out_of_iterations.iterations == 5);
   EXPECT(x == vector(900, 0.25));
 }
@@ -100,23 +88,23 @@ static void stalls_promptly_if_the_answer_is_too_small() {
   Net net(60);
   for (double &value : net.entries.values) value *= 1e300;
   net.fixed[0].value = 0;
-  std::ranges::fill(net.rhs, 0);
+  net.unload();
   for (double load : {1e-21, 1e-22, 1e-23, 1e-300}) {
-    net.rhs[30] = load;
+    net.loads[30] = load;
     for (bool is_least : {true, false}) {
       vector<double> x(3'600), work(is_least ? sparse_min_work_per_unknown * x.size() : sparse::work_size(x.size()));
       sparse::Options options{.max_iterations = is_least ? 1'000 : 100};
-      EXPECT(thrown_by([&] { sparse::solve(net.matrix, net.rhs, net.fixed, x, work, options); }).problem.kind == sparse_Problem_stalled);
+      EXPECT(thrown_by([&] { sparse::solve(net.matrix, net.loads, net.fixed, x, work, options); }).problem.kind == sparse_Problem_stalled);
     }
   }
 }
 
 static void refuses_to_solve_over_its_own_input() {
   Net net(3);
-  vector<double> before = net.rhs, work(sparse::work_size(9));
-  thrown_by<std::logic_error>([&] { sparse::solve(net.matrix, net.rhs, net.fixed, net.rhs, work); });
-  thrown_by<std::logic_error>([&] { sparse::solve(net.matrix, net.rhs, net.fixed, std::span(work).first(9), work); });
-  EXPECT(net.rhs == before);
+  vector<double> before = net.loads, work(sparse::work_size(9));
+  thrown_by<std::logic_error>([&] { sparse::solve(net.matrix, net.loads, net.fixed, net.loads, work); });
+  thrown_by<std::logic_error>([&] { sparse::solve(net.matrix, net.loads, net.fixed, std::span(work).first(9), work); });
+  EXPECT(net.loads == before);
 }
 
 static void solves_with_ties_in_the_callers_arrays() {
@@ -124,16 +112,16 @@ static void solves_with_ties_in_the_callers_arrays() {
   const sparse::Leader leaders[] = {{.unknown = 1, .weight = 2}, {.unknown = 0, .weight = -1}};
   vector<sparse::Tie> ties = {{.follower = 5, .constant = 0.5, .leaders = {leaders, 1}}, {4, 0, {leaders + 1, 1}}};
   vector<double> x(9, 0.25), work(sparse::least_tied_work_size(net.matrix, ties));
-  sparse::solve_tied(net.matrix, net.rhs, net.fixed, ties, x, work);
+  sparse::solve_tied(net.matrix, net.loads, net.fixed, ties, x, work);
   EXPECT(work.size() == 8 * 9 + 3 * 2 && x[5] == 0.5 + 2 * x[1] && x[4] == -0.1);
 
   ties[1].follower = 8;
-  sparse::Failure failure = thrown_by([&] { sparse::solve_tied(net.matrix, net.rhs, net.fixed, ties, x, work); });
+  sparse::Failure failure = thrown_by([&] { sparse::solve_tied(net.matrix, net.loads, net.fixed, ties, x, work); });
   EXPECT(failure.problem.kind == sparse_Problem_follower_fixed && failure.problem.follower_fixed == 1);
 
   // Leaders that are kept in `work` would be overwritten.
   ties[1] = {4, 0, {new (work.data()) sparse::Leader{0, 1}, 1}};
-  thrown_by<std::logic_error>([&] { sparse::solve_tied(net.matrix, net.rhs, net.fixed, ties, x, work); });
+  thrown_by<std::logic_error>([&] { sparse::solve_tied(net.matrix, net.loads, net.fixed, ties, x, work); });
 }
 
 static void gives_the_same_bits_however_it_is_called() {

@@ -16,17 +16,6 @@ struct TiedModel : Model {
     leaders.push_back(std::move(own));
     ties.push_back({follower, constant, {leaders.back().data(), leaders.back().size()}});
   }
-
-  // Numbers another model after this one, without its supports, and returns its first unknown.
-  int append(const Model &other) {
-    int first = add_unknowns(other.loads.size());
-    const Entries &its = other.entries;
-    for (size_t k = 0; k < its.rows.size(); k++) entries.add(first + its.rows[k], first + its.columns[k], its.values[k]);
-    std::ranges::copy(other.loads, loads.begin() + first);
-    return first;
-  }
-
-  void unload() { std::ranges::fill(loads, 0); }
 };
 
 // Two grids side by side. The first's near edge is fixed at 300, and the second's far edge is loaded.
