@@ -1,6 +1,6 @@
 // Solves large sheets of very unequal materials, numbered at random. With the best work those are
 // renumbered, which rounds their coefficients, and a strong link's rounding can outweigh a weak link.
-#include "models.hpp"
+#include "system.hpp"
 
 using std::vector;
 
@@ -20,13 +20,12 @@ static Model sheet(int length, int width, Conductance conductance) {
 
 // Two bands of metal part three equal ones of insulator, each of which takes a third of the drop.
 static void solves_bands_of_metal() {
-  Model model = sheet(15001, 8, [](int x, int) { return (x - 1) / 3000 % 2 ? 0.8e5 : 0.8; });
-  sparse::Matrix matrix = model.entries.assemble();
-  for (size_t work_size : {sparse::work_size(model.loads.size()), sparse::best_work_size(matrix)}) {
-    vector<double> x(model.loads.size()), work(work_size, NAN);
-    sparse::Report report = sparse::solve(matrix, model.loads, model.fixed, x, work, {.relative_tolerance = 1e-6});
-    std::printf("bands of metal: %lld iterations\n", static_cast<long long>(report.iterations));
+  System system(sheet(15001, 8, [](int x, int) { return (x - 1) / 3000 % 2 ? 0.8e5 : 0.8; }));
+  for (size_t work_size : system.more_work()) {
+    Outcome outcome = system.solve(work_size, {.relative_tolerance = 1e-6});
+    std::printf("bands of metal: %lld iterations\n", static_cast<long long>(outcome.report.iterations));
 
+    vector<double> &x = outcome.x;
     std::ranges::sort(x);
     EXPECT(std::abs(x[8 * 4500] - 1.0 / 3) < 1e-3 && std::abs(x[8 * 10500] - 2.0 / 3) < 1e-3);
   }
@@ -51,18 +50,13 @@ static Model draw_sheet(int seed, double contrast) {
 static void best_work_keeps_up(int seed) {
   // With more contrast than these, a sheet could be singular to within rounding. A strip is sooner.
   double contrast = std::pow(10, (seed % 4 == 0 ? 6 : 9) - seed % 5);
-  Model model = draw_sheet(seed, contrast);
-  size_t size = model.loads.size();
-  sparse::Matrix matrix = model.entries.assemble();
-  EXPECT(sparse::best_work_size(matrix) > sparse::work_size(size));
+  System system(draw_sheet(seed, contrast));
+  EXPECT(system.best_work() > system.recommended_work());
 
   // Doubles can't hold the answer to much better than this tolerance.
   sparse::Options options{.relative_tolerance = std::max(1e-8, 1e-13 * contrast)};
-  vector<double> x(size), work(sparse::work_size(size), NAN);
-  int64_t recommended = sparse::solve(matrix, model.loads, model.fixed, x, work, options).iterations;
-
-  x.assign(size, 0), work.assign(sparse::best_work_size(matrix), NAN);
-  int64_t best = sparse::solve(matrix, model.loads, model.fixed, x, work, options).iterations;
+  int64_t recommended = system.solve(system.recommended_work(), options).report.iterations;
+  int64_t best = system.solve(system.best_work(), options).report.iterations;
   std::fprintf(stderr, "seed %d, contrast %g: %lld iterations, and %lld with the recommended work\n", seed, contrast,
                static_cast<long long>(best), static_cast<long long>(recommended));
   EXPECT(best <= 20 * recommended);

@@ -1,26 +1,7 @@
 // Checks that more work helps models with one unknown at each node, be they networks or stretched cells.
-#include <set>
-
-#include "ties.hpp"
+#include "system.hpp"
 
 using std::vector;
-
-struct System {
-  Model model;
-  sparse::Matrix matrix;
-
-  explicit System(Model given) : model(std::move(given)), matrix(model.entries.assemble()) {}
-
-  size_t size() const { return model.loads.size(); }
-  size_t best_work() const { return sparse::best_work_size(matrix); }
-  std::set<size_t> more_work() const { return {sparse::work_size(size()), best_work()}; }
-
-  vector<double> solve(size_t work_size, int64_t max_iterations) const {
-    vector<double> x(size()), work(work_size, NAN);
-    sparse::solve(matrix, model.loads, model.fixed, x, work, {.max_iterations = max_iterations});
-    return x;
-  }
-};
 
 static void a_main_has_a_branch_at_each_junction() {
   Model model = with_edge_fixed(linked_grid(20'000, 1), 20'000, 300);
@@ -28,7 +9,7 @@ static void a_main_has_a_branch_at_each_junction() {
   model.loads.back() = 0.1;
   System system(model);
   for (size_t work_size : system.more_work()) {
-    vector<double> x = system.solve(work_size, 100);
+    vector<double> x = system.solve(work_size, {.max_iterations = 100}).x;
     for (int junction = 0; junction < 20'000; junction++) EXPECT(std::abs(x[junction] - (300 + 0.1 * junction)) <= 0.1);
     EXPECT(std::abs(x.back() - 2'300) <= 0.1);
   }
@@ -39,7 +20,7 @@ static void a_sheet_has_two_ends_at_each_node() {
   for (int end = 0; end < 500'000; end++) model.link(end % 250'000, model.add_unknowns(1), 1);
   System system(model);
   for (size_t work_size : system.more_work()) {
-    vector<double> x = system.solve(work_size, 100);
+    vector<double> x = system.solve(work_size, {.max_iterations = 100}).x;
     for (size_t at = 0; at < x.size(); at++) EXPECT(std::abs(x[at] - (300 + 0.1 * (at % 500))) <= 0.01);
   }
 }
@@ -47,7 +28,7 @@ static void a_sheet_has_two_ends_at_each_node() {
 static void the_best_work_suits_stretched_cells() {
   for (double strength : {1e4, 100.0}) {
     System system(loaded_sheet(1'000, 1'000, strength));
-    vector<double> x = system.solve(system.best_work(), 40);
+    vector<double> x = system.solve(system.best_work(), {.max_iterations = 40}).x;
     for (size_t at = 0; at < x.size(); at++) EXPECT(std::abs(x[at] - (300 + 0.1 * (at % 1'000))) <= 0.01);
   }
   EXPECT(System(loaded_sheet(1'000, 1'000)).best_work() == 14'000'000);
@@ -79,7 +60,7 @@ static Model draw_network(int seed) {
 // The diagonal alone takes a thousand iterations or far more on these.
 static void any_network_gains(int seed) {
   System system(draw_network(seed));
-  for (size_t work_size : system.more_work()) system.solve(work_size, 300);
+  for (size_t work_size : system.more_work()) system.solve(work_size, {.max_iterations = 300});
 }
 
 // A sheet or a box of cells, with a link across each face. They're stretched along one axis or two, in
@@ -108,13 +89,9 @@ static TiedModel draw_cells(int seed, double stretch) {
 
 // However much more work it's given, it doesn't save a third of the iterations.
 static void no_size_beats_the_best(int seed) {
-  TiedModel model = draw_cells(seed, seed % 5 ? 10 * (seed % 5) : 100);
-  sparse::Matrix matrix = model.entries.assemble();
-  auto iterations_with = [&](size_t work_size) {
-    vector<double> x(model.loads.size()), work(work_size, NAN);
-    return sparse::solve_tied(matrix, model.loads, model.fixed, model.ties, x, work, {.relative_tolerance = 1e-5}).iterations;
-  };
-  size_t best = sparse::best_tied_work_size(matrix, model.ties);
+  System system(draw_cells(seed, seed % 5 ? 10 * (seed % 5) : 100));
+  auto iterations_with = [&](size_t work_size) { return system.solve(work_size, {.relative_tolerance = 1e-5}).report.iterations; };
+  size_t best = system.best_work();
   EXPECT(2 * iterations_with(best) < 3 * iterations_with(5 * best));
 }
 

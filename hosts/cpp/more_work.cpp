@@ -1,77 +1,55 @@
 // Checks that more work does a solid no harm, however its unknowns are numbered, and that it helps
 // the models that it should. slow/more_work.sh runs the largest ones.
-#include <chrono>
-#include <set>
-
-#include "meshes.hpp"
+#include "system.hpp"
 
 using enum Numbering;
-using std::vector;
 
-struct Outcome {
-  vector<double> x;
-  int64_t iterations;
-  double seconds;
-};
-
-struct System {
-  MeshModel model;
-  sparse::Matrix matrix;
-
-  explicit System(const Mesh &mesh) : model(model_of(mesh)), matrix(model.entries.assemble()) {}
-
-  // Leaves out the coefficients that are zero, or are no more than this fraction of the largest.
-  void drop_zeros(double fraction) {
-    double limit = fraction * std::ranges::max(matrix.values);
-    Entries kept(size());
-    for (size_t row = 0; row < size(); row++) {
-      for (int64_t k = matrix.row_starts[row]; k < matrix.row_starts[row + 1]; k++) {
-        if (std::abs(matrix.values[k]) > limit) kept.add(row, matrix.columns[k], matrix.values[k]);
-      }
+// Leaves out the coefficients that are zero, or are no more than this fraction of the largest.
+static System without_zeros(System system, double fraction) {
+  const sparse::Matrix &matrix = system.matrix;
+  double limit = fraction * std::ranges::max(matrix.values);
+  Entries kept(system.size());
+  for (size_t row = 0; row < system.size(); row++) {
+    for (int64_t k = matrix.row_starts[row]; k < matrix.row_starts[row + 1]; k++) {
+      if (std::abs(matrix.values[k]) > limit) kept.add(row, matrix.columns[k], matrix.values[k]);
     }
-    model.entries = kept;
-    matrix = model.entries.assemble();
   }
-
-  size_t size() const { return model.loads.size(); }
-  size_t least_work() const { return sparse_min_work_per_unknown * size(); }
-  std::set<size_t> more_work() const { return {sparse::work_size(size()), sparse::best_work_size(matrix)}; }
-
-  Outcome solve(size_t work_size, sparse::Options options = {}) const {
-    vector<double> x(size()), work(work_size, NAN);
-    auto start = std::chrono::steady_clock::now();
-    int64_t iterations = sparse::solve(matrix, model.loads, model.fixed, x, work, options).iterations;
-    return {x, iterations, std::chrono::duration<double>(std::chrono::steady_clock::now() - start).count()};
-  }
-};
+  system.model.entries = kept;
+  return System(std::move(system.model));
+}
 
 static Mesh panel() { return {.bricks = {50, 50, 4}, .sides = {0.025, 0.025, 0.005}, .numbering = by_component}; }
 static Mesh rubber(Numbering numbering) { return {.bricks = {100, 16, 16}, .poisson = 0.499, .numbering = numbering}; }
 static Mesh bar(Numbering numbering) { return {.bricks = {160, 24, 24}, .numbering = numbering}; }
 static Mesh block(double length) { return {.bricks = {60, 60, 60}, .sides = {length, 1, 1}, .is_solid = false}; }
 
-// One unit of a number's sixth digit.
-static double sixth_digit(double number) { return std::pow(10, std::floor(std::log10(number)) - 5); }
+static bool is_right_to_six_digits(double found, double expected) {
+  return std::abs(found - expected) <= std::pow(10, std::floor(std::log10(expected)) - 5);
+}
 
 static void is_solved(const char *name, const Mesh &mesh, double tip, int64_t iterations_under = INT64_MAX) {
-  System system(mesh);
+  MeshModel model = model_of(mesh);
+  const int at_tip = model.tip;
+  System system(std::move(model));
   for (size_t work_size : system.more_work()) {
     Outcome outcome = system.solve(work_size);
-    std::printf("%s: %lld iterations, %.2f s\n", name, static_cast<long long>(outcome.iterations), outcome.seconds);
-    EXPECT(std::abs(outcome.x[system.model.tip] - tip) <= sixth_digit(tip) && outcome.iterations < iterations_under);
+    std::printf("%s: %lld iterations, %.2f s\n", name, static_cast<long long>(outcome.report.iterations), outcome.seconds);
+    EXPECT(is_right_to_six_digits(outcome.x[at_tip], tip) && outcome.report.iterations < iterations_under);
   }
 }
 
 // The machine's speed drifts, so this compares the best times of three, which are taken in turn.
 static void takes_at_most_a_quarter_longer(const char *name, const Mesh &mesh, double tip) {
-  System system(mesh);
+  MeshModel model = model_of(mesh);
+  const int at_tip = model.tip;
+  System system(std::move(model));
   for (size_t work_size : system.more_work()) {
     double least = INFINITY, more = INFINITY;
     for (int turn = 0; turn < 3; turn++) {
       least = std::min(least, system.solve(system.least_work()).seconds);
       Outcome outcome = system.solve(work_size);
       more = std::min(more, outcome.seconds);
-      EXPECT(std::abs(outcome.x[system.model.tip] - tip) <= sixth_digit(tip));
+      EXPECT(is_right_to_six_digits(outcome.x[at_tip], tip));
     }
     std::printf("%s: %.2f s with %zu doubles for each unknown, and %.2f s with the least\n", name, more,
                 work_size / system.size(), least);
@@ -80,13 +58,10 @@ static void takes_at_most_a_quarter_longer(const char *name, const Mesh &mesh, d
 }
 
 static void the_limit_counts_every_iteration() {
-  System system(panel());
+  System system(model_of(panel()));
   for (size_t work_size : system.more_work()) {
-    vector<double> x(system.size()), work(work_size);
-    sparse::Failure failure = thrown_by(
-        [&] { sparse::solve(system.matrix, system.model.loads, system.model.fixed, x, work, {.max_iterations = 500}); });
-    EXPECT(failure.problem.kind == sparse_Problem_out_of_iterations);
-    EXPECT(failure.problem.out_of_iterations.iterations == 500 && x == vector<double>(system.size()));
+    Outcome outcome = system.fail_as(sparse_Problem_out_of_iterations, work_size, {.max_iterations = 500});
+    EXPECT(outcome.failure->problem.out_of_iterations.iterations == 500);
   }
 }
 
@@ -109,14 +84,14 @@ static Mesh draw_mesh(int seed, bool is_solid, Numbering numbering) {
 }
 
 // Checks each outcome of more work against the least work's.
-template <class Rule>
-static void expect_of(const System &system, int seed, Rule holds) {
+template <class Check>
+static void expect_of(const System &system, int seed, Check holds) {
   Outcome least = system.solve(system.least_work(), {.relative_tolerance = 1e-6});
   for (size_t work_size : system.more_work()) {
     Outcome more = system.solve(work_size, {.relative_tolerance = 1e-6});
     if (!holds(more, least)) {
       std::fprintf(stderr, "seed %d: %lld iterations, and %lld with the least work\n", seed,
-                   static_cast<long long>(more.iterations), static_cast<long long>(least.iterations));
+                   static_cast<long long>(more.report.iterations), static_cast<long long>(least.report.iterations));
     }
     EXPECT(holds(more, least));
   }
@@ -125,35 +100,34 @@ static void expect_of(const System &system, int seed, Rule holds) {
 // An iteration with levels costs about twice as much. So more work has to halve the iterations, or
 // else do just what the least work does. Either way, any limit that the least meets is enough.
 static bool does_no_harm(const Outcome &more, const Outcome &least) {
-  return (more.iterations == least.iterations && more.x == least.x) || 2 * more.iterations < least.iterations;
+  bool is_the_same = more.report.iterations == least.report.iterations && more.x == least.x;
+  return is_the_same || 2 * more.report.iterations < least.report.iterations;
 }
 
 // Doing without levels everywhere would do no harm, but would fail these two.
 static bool uses_levels(const Outcome &more, const Outcome &least) { return more.x != least.x; }
-static bool gains(const Outcome &more, const Outcome &least) { return more.iterations < least.iterations; }
+static bool gains(const Outcome &more, const Outcome &least) { return more.report.iterations < least.report.iterations; }
 
 static void try_drawn_meshes(int rounds) {
   for (int round = 0, seed = 0; round < rounds; round++) {
     for (Numbering numbering : {by_component, one_more, with_rollers, shuffled, parts_shuffled}) {
       seed++;
-      expect_of(System(draw_mesh(seed, true, numbering)), seed, does_no_harm);
+      expect_of(System(model_of(draw_mesh(seed, true, numbering))), seed, does_no_harm);
     }
     for (Numbering numbering : {by_node, nodes_shuffled, without_clamped}) {
       seed++;
-      expect_of(System(draw_mesh(seed, true, numbering)), seed, uses_levels);
+      expect_of(System(model_of(draw_mesh(seed, true, numbering))), seed, uses_levels);
     }
     for (Numbering numbering : {by_node, shuffled}) {
       seed++;
-      expect_of(System(draw_mesh(seed, false, numbering)), seed, gains);
+      expect_of(System(model_of(draw_mesh(seed, false, numbering))), seed, gains);
     }
 
     // Without its zeros, README.md only answers for a solid of equal linear elements.
     Mesh mesh = draw_mesh(++seed, true, round % 3 == 0 ? shuffled : by_component);
     for (int &count : mesh.bricks) count *= mesh.degree;
     mesh.degree = 1, mesh.jitter = 0, mesh.contrast = 1;
-    System system(mesh);
-    system.drop_zeros(round % 2 * 1e-12);
-    expect_of(system, seed, does_no_harm);
+    expect_of(without_zeros(System(model_of(mesh)), round % 2 * 1e-12), seed, does_no_harm);
   }
 }
 
@@ -162,7 +136,7 @@ static void heat_in_one_layer_gains() {
   for (double thickness : {0.3, 1.0, 3.0}) {
     for (Numbering numbering : {by_node, shuffled}) {
       Mesh mesh{.bricks = {50, 1, 50}, .sides = {1, thickness, 1}, .is_solid = false, .numbering = numbering};
-      expect_of(System(mesh), 0, gains);
+      expect_of(System(model_of(mesh)), 0, gains);
     }
   }
 }

@@ -4,7 +4,6 @@
 // `sh test/odd.sh FIRST COUNT` tries those seeds, and names each.
 #include <algorithm>
 #include <cmath>
-#include <cstring>
 #include <random>
 #include <tuple>
 #include <utility>
@@ -99,10 +98,6 @@ static vector<bool> leave_out(Draws &draws, Entries &entries, int width) {
     else if (has_zero[remains]) entries.add(row, column, 0);
   }
   return is_gone;
-}
-
-static bool have_same_bits(const vector<double> &one, const vector<double> &other) {
-  return one.size() == other.size() && std::memcmp(one.data(), other.data(), 8 * one.size()) == 0;
 }
 
 // Few unknowns follow others, or most do. Their leaders may be near, anywhere or one of a few hubs.

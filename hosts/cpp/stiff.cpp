@@ -1,36 +1,7 @@
 // Solves models in which a penalty or one stiff part has far larger forces than the rest.
-#include <set>
-
-#include "ties.hpp"
+#include "system.hpp"
 
 using std::vector;
-
-struct System {
-  Model model;
-  sparse::Matrix matrix;
-
-  explicit System(Model given) : model(std::move(given)), matrix(model.entries.assemble()) {}
-
-  size_t size() const { return model.loads.size(); }
-  size_t least_work() const { return sparse_min_work_per_unknown * size(); }
-  std::set<size_t> work_sizes() const { return {least_work(), sparse::work_size(size()), sparse::best_work_size(matrix)}; }
-
-  sparse::Report solve(vector<double> &x, size_t work_size, sparse::Options options = {}) const {
-    vector<double> work(work_size, NAN);
-    return sparse::solve(matrix, model.loads, model.fixed, x, work, options);
-  }
-
-  // A failure has to leave the guess alone.
-  bool is_solved(vector<double> &x, size_t work_size, sparse::Options options = {}) const {
-    const vector<double> guess = x;
-    try {
-      return solve(x, work_size, options), true;
-    } catch (const sparse::Failure &) {
-      EXPECT(x == guess);
-      return false;
-    }
-  }
-};
 
 // Its edge x = 0 is at 300, and the heat that enters opposite brings that edge to 350.
 static Model warm_sheet() {
@@ -42,20 +13,17 @@ static Model warm_sheet() {
 static void solves_a_sheet_held_by(double penalty) {
   System system(with_penalties(warm_sheet(), penalty));
   for (size_t work_size : system.work_sizes()) {
-    vector<double> x(system.size());
-    sparse::Report report = system.solve(x, work_size);
+    Outcome outcome = system.solve(work_size);
+    const vector<double> &x = outcome.x;
     for (size_t node = 0; node < x.size(); node++) EXPECT(std::abs(x[node] - (300 + 50.0 * (node % 300) / 299)) < 0.05);
-    EXPECT(work_size == system.least_work() || report.iterations < 250);
+    EXPECT(work_size == system.least_work() || outcome.report.iterations < 250);
   }
 }
 
 static void says_which_test_is_unmet() {
   System system(with_penalties(warm_sheet(), 1e20));
   for (size_t work_size : system.work_sizes()) {
-    vector<double> x(system.size());
-    sparse::Failure failure = thrown_by([&] { system.solve(x, work_size, {.max_iterations = 3}); });
-    EXPECT(failure.problem.kind == sparse_Problem_out_of_iterations && x == vector<double>(system.size()));
-
+    sparse::Failure failure = *system.fail_as(sparse_Problem_out_of_iterations, work_size, {.max_iterations = 3}).failure;
     double figure = 0, limit = 0;
     std::sscanf(failure.what(), "max_iterations was reached: after 3 iterations the scaled error is %lf, and the "
                                 "scaled tolerance is %lf", &figure, &limit);
@@ -71,26 +39,24 @@ static void moves_a_bar_held_by_penalties() {
 
   System system(with_penalties(model, 1e20));
   for (size_t work_size : system.work_sizes()) {
-    vector<double> x(system.size());
-    system.solve(x, work_size);
+    vector<double> x = system.solve(work_size).x;
     for (size_t unknown = 0; unknown < x.size(); unknown++) EXPECT(std::abs(x[unknown] - motion(unknown)) < 1e-6);
   }
 }
 
 static void takes_no_longer_on_an_ordinary_sheet() {
   System system(warm_sheet());
-  vector<double> x(system.size());
-  EXPECT(system.solve(x, sparse::work_size(system.size())).iterations <= 24);
+  EXPECT(system.solve(system.recommended_work()).report.iterations <= 24);
 }
 
 static void takes_no_longer_with_a_light_load() {
   for (bool has_penalties : {false, true}) {
     System system(has_penalties ? with_penalties(loaded_sheet(300, 300), 1e20) : loaded_sheet(300, 300));
     for (size_t work_size : system.work_sizes()) {
-      vector<double> x(system.size());
-      int64_t iterations = system.solve(x, work_size).iterations;
+      Outcome outcome = system.solve(work_size);
+      const vector<double> &x = outcome.x;
       for (size_t node = 0; node < x.size(); node++) EXPECT(std::abs(x[node] - (300 + 0.1 * (node % 300))) <= 0.01);
-      EXPECT(work_size == system.least_work() || iterations <= (has_penalties ? 249 : 24));
+      EXPECT(work_size == system.least_work() || outcome.report.iterations <= (has_penalties ? 249 : 24));
     }
   }
 }
@@ -98,9 +64,9 @@ static void takes_no_longer_with_a_light_load() {
 static void a_plate_is_not_left_cold_beyond_an_insulator(double strength) {
   System system(with_edge_fixed(linked_grid(300, 300, [&](int x, int, int) { return x < 100 || x > 200 ? strength : 1; }), 300, 300));
   for (size_t work_size : system.work_sizes()) {
-    vector<double> x(system.size());
-    if (!system.is_solved(x, work_size)) EXPECT(strength > 1e8);
-    else for (double found : x) EXPECT(std::abs(found - 300) <= (strength > 1e8 ? 1 : 0.01));
+    Outcome outcome = system.try_solving(work_size);
+    if (!outcome.is_solved()) EXPECT(strength > 1e8);
+    else for (double found : outcome.x) EXPECT(std::abs(found - 300) <= (strength > 1e8 ? 1 : 0.01));
   }
 }
 
@@ -109,15 +75,14 @@ static void a_loose_part_is_not_solved_from_a_last_attempt(double penalty) {
   model.append(loaded_sheet(17, 18));
   System system(model);
   for (size_t work_size : system.work_sizes()) {
-    vector<double> x(system.size()), work(work_size, NAN);
-    auto failure_with = [&](sparse::Options options) {
-      return thrown_by([&] { sparse::solve(system.matrix, model.loads, {}, x, work, options); }).problem.kind;
-    };
-    EXPECT(failure_with({}) == sparse_Problem_singular);
-    if (failure_with({.max_iterations = 100}) != sparse_Problem_out_of_iterations) continue;
+    system.guess.assign(system.size(), 0);
+    system.fail_as(sparse_Problem_singular, work_size);
+    Outcome limited = system.try_solving(work_size, {.max_iterations = 100});
+    EXPECT(limited.failure);
+    if (limited.failure->problem.kind != sparse_Problem_out_of_iterations) continue;
 
-    x.assign(work.begin(), work.begin() + x.size());
-    EXPECT(!system.is_solved(x, work_size));
+    system.guess = limited.in_work;
+    EXPECT(!system.try_solving(work_size).is_solved());
   }
 }
 
@@ -127,8 +92,7 @@ static void a_penalty_for_zero_costs_no_more(double penalty) {
     Model model = with_edge_fixed(linked_grid(100, 100), 100, 300);
     for (int y = 0; y < 100; y++) model.fixed.push_back({100 * y + 99, far_value});
     System system(with_penalties(model, penalty));
-    vector<double> x(system.size());
-    return system.solve(x, system.least_work()).iterations;
+    return system.solve(system.least_work()).report.iterations;
   };
   EXPECT(iterations_for(0) <= 1.1 * iterations_for(100));
 }
@@ -150,15 +114,13 @@ static Model draw_model(int seed) {
 static void penalties_act_as_fixed_values(int seed) {
   Model model = draw_model(seed);
   System fixed(model);
-  vector<double> expected(fixed.size());
-  fixed.solve(expected, sparse::work_size(fixed.size()));
+  vector<double> expected = fixed.solve(fixed.recommended_work()).x;
 
   double penalty = std::ranges::max(fixed.matrix.values) * std::pow(10, 8 + seed * 7 % 90);
   double largest = std::ranges::max(expected);
   System system(with_penalties(model, penalty));
   for (size_t work_size : system.work_sizes()) {
-    vector<double> x(system.size());
-    system.solve(x, work_size);
+    vector<double> x = system.solve(work_size).x;
     for (size_t at = 0; at < x.size(); at++) EXPECT(std::abs(x[at] - expected[at]) < 1e-4 * largest);
   }
 }
@@ -181,14 +143,15 @@ static void a_bar_follows_its_support(int seed) {
     for (int k = 0; k < second - far; k++) model.tie(second + k, {{far + k, 1}});
   }
 
-  sparse::Matrix matrix = model.entries.assemble();
-  for (size_t work_size : {sparse::least_tied_work_size(matrix, model.ties), sparse::best_tied_work_size(matrix, model.ties)}) {
-    vector<double> x(model.loads.size()), work(work_size, NAN);
-    sparse::solve_tied(matrix, model.loads, model.fixed, model.ties, x, work);
+  System system(std::move(model));
+  for (size_t work_size : {system.least_work(), system.best_work()}) {
+    system.guess.assign(system.size(), 0);
+    vector<double> x = system.solve(work_size).x;
     for (size_t unknown = 0; unknown < x.size(); unknown++) EXPECT(std::abs(x[unknown] - motion(unknown)) < 1e-6);
 
     // Whatever decides on an answer decides on a guess.
-    EXPECT(sparse::solve_tied(matrix, model.loads, model.fixed, model.ties, x, work).iterations == 0);
+    system.guess = x;
+    EXPECT(system.solve(work_size).report.iterations == 0);
   }
 }
 

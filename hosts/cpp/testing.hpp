@@ -3,6 +3,7 @@
 
 #include <cstdio>
 #include <cstdlib>
+#include <cstring>
 #include <vector>
 
 #include "sparse.hpp"
@@ -41,6 +42,10 @@ inline std::vector<long double> product(const sparse::Matrix &matrix, std::span<
     }
   }
   return sums;
+}
+
+inline bool have_same_bits(const std::vector<double> &one, const std::vector<double> &other) {
+  return one.size() == other.size() && std::memcmp(one.data(), other.data(), 8 * one.size()) == 0;
 }
 
 // Returns what `call` throws, which it has to.
