@@ -1,69 +1,25 @@
 // Solves large models that aren't held, or have a part that isn't.
-#include <set>
-
-#include "meshes.hpp"
+#include "system.hpp"
 
 using std::vector;
 
-struct Outcome {
-  bool is_solved;
-  int64_t iterations;  // If it's solved.
-  int64_t peak;        // If it's singular, as is the next.
-  vector<double> motion;
-};
+// It has to be solved, or be singular with true evidence.
+static Outcome solve_or_explain(const System &system, size_t work_size, sparse::Options options = {}) {
+  Outcome outcome = system.try_solving(work_size, options);
+  if (!outcome.is_solved()) expect_singular(system, outcome);
+  return outcome;
+}
 
-struct System {
-  Model model;
-  sparse::Matrix matrix;
-  vector<double> guess;
-
-  explicit System(Model given) : model(std::move(given)), matrix(model.entries.assemble()), guess(size()) {}
-
-  size_t size() const { return model.loads.size(); }
-  std::set<size_t> more_work() const { return {sparse::work_size(size()), sparse::best_work_size(matrix)}; }
-
-  // It has to be solved, or be singular with true evidence and the guess left alone.
-  Outcome solve(size_t work_size, sparse::Options options = {}) const {
-    vector<double> x = guess, work(work_size, NAN);
-    try {
-      return {true, sparse::solve(matrix, model.loads, model.fixed, x, work, options).iterations, -1, {}};
-    } catch (const sparse::Failure &failure) {
-      if (failure.problem.kind != sparse_Problem_singular) std::fprintf(stderr, "%s\n", failure.what());
-      EXPECT(failure.problem.kind == sparse_Problem_singular && x == guess);
-      EXPECT(work[failure.problem.singular.peak] == 1);
-      expect_flat(work);
-      work.resize(size());
-      return {false, -1, failure.problem.singular.peak, work};
-    }
-  }
-
-  bool is_solved_by_the_diagonal(sparse::Options options) const {
-    vector<double> x = guess, work(sparse_min_work_per_unknown * size());
-    try {
-      return sparse::solve(matrix, model.loads, model.fixed, x, work, options), true;
-    } catch (const sparse::Failure &) {
-      return false;
-    }
-  }
-
-  void expect_flat(const vector<double> &motion) const {
-    vector<long double> forces = product(matrix, motion);
-    long double energy = 0, weight = 0;
-    for (size_t row = 0; row < size(); row++) {
-      energy += motion[row] * forces[row];
-      for (int64_t k = matrix.row_starts[row]; k < matrix.row_starts[row + 1]; k++) {
-        if (matrix.columns[k] == int64_t(row)) weight += matrix.values[k] * motion[row] * motion[row];
-      }
-    }
-    EXPECT(std::abs(energy) <= 32.1 * 0x1p-52 * weight);
-    for (sparse::Fixed given : model.fixed) EXPECT(motion[given.unknown] == 0);
-  }
-};
+// It has to be singular, and this returns the unknown that's named.
+static int64_t peak_of(const System &system, const Outcome &outcome) {
+  expect_singular(system, outcome);
+  return outcome.failure->problem.singular.peak;
+}
 
 static void a_loose_grid_is_singular(int width, int height) {
   System system(linked_grid(width, height));
   system.model.loads.back() = 1;
-  for (size_t work_size : system.more_work()) EXPECT(!system.solve(work_size, {.max_iterations = 200}).is_solved);
+  for (size_t work_size : system.more_work()) expect_singular(system, system.try_solving(work_size, {.max_iterations = 200}));
 }
 
 static void a_loose_half_is_named_if_it_has_a_load() {
@@ -71,16 +27,16 @@ static void a_loose_half_is_named_if_it_has_a_load() {
   System system(with_edge_fixed(cut, 20'000, 300));
   for (size_t work_size : system.more_work()) {
     system.model.loads.back() = 1;
-    EXPECT(system.solve(work_size, {.max_iterations = 200}).peak % 20'000 >= 10'000);
+    EXPECT(peak_of(system, system.try_solving(work_size, {.max_iterations = 200})) % 20'000 >= 10'000);
     system.model.loads.back() = 0;
-    EXPECT(system.solve(work_size, {.max_iterations = 200}).is_solved);
+    system.solve(work_size, {.max_iterations = 200});
   }
 }
 
 static void a_loose_panel_is_singular() {
   System system(model_of({.bricks = {50, 50, 4}, .sides = {0.025, 0.025, 0.005}}));
   system.model.fixed.clear();
-  for (size_t work_size : system.more_work()) EXPECT(!system.solve(work_size).is_solved);
+  for (size_t work_size : system.more_work()) expect_singular(system, system.try_solving(work_size));
 }
 
 static System balanced_grid(int width, int height) {
@@ -91,15 +47,17 @@ static System balanced_grid(int width, int height) {
 
 static void a_balanced_grid_is_solved_or_else_singular() {
   System wide = balanced_grid(1'000, 40), slender = balanced_grid(40'000, 5);
-  for (size_t work_size : wide.more_work()) EXPECT(wide.solve(work_size, {.relative_tolerance = 1e-10}).is_solved);
-  for (size_t work_size : slender.more_work()) slender.solve(work_size, {.relative_tolerance = 1e-10, .max_iterations = 1'000});
+  for (size_t work_size : wide.more_work()) wide.solve(work_size, {.relative_tolerance = 1e-10});
+  for (size_t work_size : slender.more_work()) {
+    solve_or_explain(slender, work_size, {.relative_tolerance = 1e-10, .max_iterations = 1'000});
+  }
 }
 
 // The rounding of so large a correction is over the tolerance, and mustn't pass for a push.
 static void a_balanced_grid_is_solved_from_a_wild_guess() {
   System system = balanced_grid(100, 100);
   for (size_t at = 0; at < system.size(); at++) system.guess[at] = 1e12 * (at / (system.size() - 1.0) - 0.5);
-  for (size_t work_size : system.more_work()) EXPECT(system.solve(work_size).is_solved);
+  for (size_t work_size : system.more_work()) system.solve(work_size);
 }
 
 // The renumbered matrix meets this evidence in its own order, on the only iteration that's allowed.
@@ -107,14 +65,11 @@ static void evidence_from_a_renumbered_matrix_is_kept() {
   Model model = with_edge_fixed(linked_grid(330, 310), 330, 0);
   for (int node = 0; node < 330 * 310; node++) model.entries.add(node, node, -1e-3), model.loads[node] = 1;
   System system(scrambled(model));
-  vector<double> x(system.size()), work(sparse::best_work_size(system.matrix), NAN);
-  EXPECT(work.size() > sparse::work_size(x.size()));
+  EXPECT(system.best_work() > system.recommended_work());
 
-  sparse::Failure failure = thrown_by(
-      [&] { sparse::solve(system.matrix, system.model.loads, system.model.fixed, x, work, {.max_iterations = 1}); });
-  vector<long double> forces = product(system.matrix, work);
-  EXPECT(failure.problem.kind == sparse_Problem_indefinite);
-  EXPECT(std::inner_product(forces.begin(), forces.end(), work.begin(), 0.0L) < 0);
+  vector<double> v = system.fail_as(sparse_Problem_indefinite, system.best_work(), {.max_iterations = 1}).in_work;
+  vector<long double> forces = product(system.matrix, v);
+  EXPECT(std::inner_product(forces.begin(), forces.end(), v.begin(), 0.0L) < 0);
 }
 
 // A sheet, a strip, or a block that's solid or conducts heat, which is held on one side and loaded on
@@ -153,13 +108,13 @@ static void a_pushed_part_is_singular_at_once(int seed) {
   int company = seed % 3;
   System system(company == 0 ? loose : with_loose_copy(company == 1 ? held : with_penalties(held, 1e20 * stiffness), loose));
   for (size_t work_size : system.more_work()) {
-    int64_t times = (company == 2 ? 4 : 2) + (work_size > sparse::work_size(system.size()) ? 2 : 0);
-    int64_t limit = times * reference.solve(sparse::work_size(reference.size())).iterations;
-    Outcome limited = system.solve(work_size, {.max_iterations = limit});
-    EXPECT(limited.peak >= int64_t(system.size() - loose.loads.size()));
+    int64_t times = (company == 2 ? 4 : 2) + (work_size > system.recommended_work() ? 2 : 0);
+    int64_t limit = times * reference.solve(reference.recommended_work()).report.iterations;
+    Outcome limited = system.try_solving(work_size, {.max_iterations = limit});
+    EXPECT(peak_of(system, limited) >= int64_t(system.size() - loose.loads.size()));
 
     // Had it gone on with the diagonal alone, that would have found other evidence.
-    EXPECT(system.solve(work_size).motion == limited.motion);
+    EXPECT(solve_or_explain(system, work_size).in_work == limited.in_work);
   }
 }
 
@@ -175,10 +130,10 @@ static void balanced_loads_are_solved(int seed) {
   system.model.fixed.clear();
   for (size_t at = 0; at < answer.size(); at++) system.guess[at] = seed % 7 / 4 * std::cos(at);
 
-  if (!system.is_solved_by_the_diagonal(options)) return;
+  if (!system.try_solving(system.least_work(), options).is_solved()) return;
   for (size_t work_size : system.more_work()) {
-    EXPECT(system.solve(work_size, options).is_solved);
-    system.solve(work_size, {.relative_tolerance = options.relative_tolerance, .max_iterations = 1'000});
+    system.solve(work_size, options);
+    solve_or_explain(system, work_size, {.relative_tolerance = options.relative_tolerance, .max_iterations = 1'000});
   }
 }
 

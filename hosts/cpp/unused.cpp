@@ -1,8 +1,7 @@
 // Solves large models from which elements were left out, with the whole mesh's numbering.
-#include <cstring>
 #include <functional>
 
-#include "ties.hpp"
+#include "system.hpp"
 
 using std::vector;
 
@@ -10,45 +9,40 @@ using std::vector;
 enum class Remains { nothing, zeros, diagonal_zeros };
 constexpr Remains all_remains[] = {Remains::nothing, Remains::zeros, Remains::diagonal_zeros};
 
-struct Outcome {
-  vector<double> x;
-  sparse::Report report;
+const sparse::Options skipping{.skip_unused = true};
 
-  bool operator==(const Outcome &other) const {
-    return std::memcmp(x.data(), other.x.data(), 8 * x.size()) == 0 && std::memcmp(&report, &other.report, sizeof report) == 0;
-  }
-};
+using IsGone = std::function<bool(int)>;
 
-struct System {
-  TiedModel model;
-  std::function<bool(int)> is_gone;
-  vector<double> guess;
-  sparse::Matrix matrix;
-
-  // Leaves out each element that has an unknown that's gone, and those unknowns' loads and supports.
-  // The model has to have its entries element by element.
-  System(TiedModel whole, int element_size, Remains remains, double unused_guess, std::function<bool(int)> is_gone)
-      : model(std::move(whole)), is_gone(is_gone), guess(size()) {
-    Entries all = std::exchange(model.entries, Entries(size()));
-    size_t count = element_size * element_size;
-    for (size_t first = 0; first < all.rows.size(); first += count) {
-      bool is_kept = std::ranges::none_of(std::span(all.rows).subspan(first, count), is_gone);
-      for (size_t k = first; k < first + count; k++) {
-        bool has_zero = remains == Remains::zeros || (remains == Remains::diagonal_zeros && all.rows[k] == all.columns[k]);
-        if (is_kept || has_zero) model.entries.add(all.rows[k], all.columns[k], is_kept * all.values[k]);
-      }
+// Leaves out each element that has an unknown that's gone, and those unknowns' loads and supports.
+// The model has to have its entries element by element.
+static TiedModel without_elements(TiedModel model, int element_size, Remains remains, IsGone is_gone) {
+  Entries all = std::exchange(model.entries, Entries(model.loads.size()));
+  size_t count = element_size * element_size;
+  for (size_t first = 0; first < all.rows.size(); first += count) {
+    bool is_kept = std::ranges::none_of(std::span(all.rows).subspan(first, count), is_gone);
+    for (size_t k = first; k < first + count; k++) {
+      bool has_zero = remains == Remains::zeros || (remains == Remains::diagonal_zeros && all.rows[k] == all.columns[k]);
+      if (is_kept || has_zero) model.entries.add(all.rows[k], all.columns[k], is_kept * all.values[k]);
     }
-    matrix = model.entries.assemble();
+  }
 
-    std::erase_if(model.fixed, [&](sparse::Fixed given) { return is_gone(given.unknown); });
+  std::erase_if(model.fixed, [&](sparse::Fixed given) { return is_gone(given.unknown); });
+  for (size_t at = 0; at < model.loads.size(); at++) {
+    if (is_gone(at)) model.loads[at] = 0;
+  }
+  return model;
+}
+
+// What's left of a model, with a guess of its own for the unknowns that are gone.
+struct Remnant : System {
+  IsGone is_gone;
+
+  Remnant(TiedModel whole, int element_size, Remains remains, double unused_guess, IsGone is_gone)
+      : System(without_elements(std::move(whole), element_size, remains, is_gone)), is_gone(is_gone) {
     for (size_t at = 0; at < size(); at++) {
-      if (is_gone(at)) model.loads[at] = 0, guess[at] = unused_guess;
+      if (is_gone(at)) guess[at] = unused_guess;
     }
   }
-
-  size_t size() const { return model.loads.size(); }
-  size_t least_work() const { return sparse::least_tied_work_size(matrix, model.ties); }
-  size_t best_work() const { return sparse::best_tied_work_size(matrix, model.ties); }
 
   bool has_guesses(const vector<double> &x) const {
     for (size_t at = 0; at < size(); at++) {
@@ -56,52 +50,26 @@ struct System {
     }
     return true;
   }
-
-  Outcome solve(size_t work_size) const {
-    vector<double> x = guess, work(work_size, NAN);
-    sparse::Report report = sparse::solve_tied(matrix, model.loads, model.fixed, model.ties, x, work, {.skip_unused = true});
-    EXPECT(has_guesses(x));
-    return {x, report};
-  }
-
-  // With the option off, the caller has to fix the unused unknowns.
-  Outcome solve_by_fixing(size_t work_size) const {
-    vector<double> x = guess, work(work_size, NAN);
-    vector<sparse::Fixed> fixed = model.fixed;
-    for (size_t at = 0; at < size(); at++) {
-      if (is_gone(at)) fixed.push_back({int64_t(at), guess[at]});
-    }
-    sparse::Report report = sparse::solve_tied(matrix, model.loads, fixed, model.ties, x, work);
-    return {x, report};
-  }
-
-  // Returns the outcomes with the least work and the best.
-  std::array<Outcome, 2> solve_both(const char *name) const {
-    Outcome least = solve(least_work()), best = solve(best_work());
-    std::printf("%s: %lld iterations, and %lld with the least work\n", name, static_cast<long long>(best.report.iterations),
-                static_cast<long long>(least.report.iterations));
-    return {least, best};
-  }
 };
 
 static void a_grid_has_a_trench(Remains remains) {
   Model model = with_edge_fixed(linked_grid(601, 400), 601, 300);
   for (int y = 0; y < 400; y++) model.loads[601 * y + 600] = 0.1;
-  System system(model, 2, remains, 20, [](int node) { return node / 601 < 100; });
-  auto outcomes = system.solve_both("trench");
+  Remnant system(model, 2, remains, 20, [](int node) { return node / 601 < 100; });
+  auto outcomes = solve_both("trench", system, skipping);
   EXPECT(outcomes[1].report.iterations <= 60);
   for (const Outcome &outcome : outcomes) {
-    EXPECT(std::ranges::count(outcome.x, 20) == 60'100);
+    EXPECT(system.has_guesses(outcome.x) && std::ranges::count(outcome.x, 20) == 60'100);
     for (int node = 60'100; node < 601 * 400; node++) EXPECT(std::abs(outcome.x[node] - (300 + 0.1 * (node % 601))) <= 0.01);
   }
 }
 
 constexpr Mesh block{.bricks = {120, 24, 20}};
 
-static System milled_block(Remains remains) {
+static Remnant milled_block(Remains remains) {
   Model model = model_of(block);
   for (double &load : model.loads) load = load != 0 ? 1000.0 / 441 : 0;
-  return System(model, 24, remains, 0, [](int unknown) { return unknown / 3 / 21 % 25 < 4; });
+  return Remnant(model, 24, remains, 0, [](int unknown) { return unknown / 3 / 21 % 25 < 4; });
 }
 
 static bool bends_rightly(const Outcome &outcome) {
@@ -109,59 +77,59 @@ static bool bends_rightly(const Outcome &outcome) {
 }
 
 static void a_block_is_milled(Remains remains) {
-  System system = milled_block(remains);
-  auto outcomes = system.solve_both("milled block");
+  Remnant system = milled_block(remains);
+  auto outcomes = solve_both("milled block", system, skipping);
   EXPECT(outcomes[1].report.iterations <= 280);
   for (const Outcome &outcome : outcomes) {
-    EXPECT(bends_rightly(outcome));
+    EXPECT(system.has_guesses(outcome.x) && bends_rightly(outcome));
     EXPECT(std::ranges::count(outcome.x, 0) == 30'492 + 3 * 441);
   }
 }
 
 // The removed nodes at x = 0 have the first 252 unknowns.
 static void a_milled_block_keeps_its_old_supports() {
-  System system = milled_block(Remains::diagonal_zeros);
+  Remnant system = milled_block(Remains::diagonal_zeros);
   const vector<sparse::Fixed> remaining = system.model.fixed;
   for (int count : {252, 1, 0}) {
     system.model.fixed = remaining;
     for (int unknown = 0; unknown < count; unknown++) system.model.fixed.push_back({unknown, 0});
     if (count == 0) system.model.tie(0, {{252, 1}});
 
-    Outcome outcome = system.solve(system.best_work());
-    EXPECT(bends_rightly(outcome) && outcome.report.iterations <= 150);
+    Outcome outcome = system.solve(system.best_work(), skipping);
+    EXPECT(system.has_guesses(outcome.x) && bends_rightly(outcome) && outcome.report.iterations <= 150);
   }
 }
 
-// It has to get the answer that the least work does, in this many times fewer iterations.
-static void gains_from_levels(const char *name, int times, const System &system) {
-  auto [least, best] = system.solve_both(name);
-  EXPECT(times * best.report.iterations < least.report.iterations);
-
-  double largest = std::abs(std::ranges::max(least.x, {}, [](double item) { return std::abs(item); }));
-  for (size_t at = 0; at < system.size(); at++) EXPECT(std::abs(best.x[at] - least.x[at]) <= 1e-5 * largest);
+// It has to gain, with the same bits on one thread, and with the option off and the unused unknowns fixed.
+static void gains_as_if_fixed(const char *name, int times, Remnant system) {
+  auto [least, best] = gains_from_levels(name, times, system, skipping);
+  EXPECT(system.has_guesses(least.x) && system.has_guesses(best.x));
 
   sparse_limit_threads(1);
-  EXPECT(system.solve(system.best_work()) == best);
+  EXPECT(system.solve(system.best_work(), skipping).has_same_bits(best));
   sparse_limit_threads(0);
 
-  EXPECT(system.solve_by_fixing(system.best_work()) == best);
+  for (size_t at = 0; at < system.size(); at++) {
+    if (system.is_gone(at)) system.model.fixed.push_back({int64_t(at), system.guess[at]});
+  }
+  EXPECT(system.solve(system.best_work()).has_same_bits(best));
 }
 
 static void other_models_gain_too(Remains remains) {
-  gains_from_levels("holes", 8, System(heated_sheet(200), 2, remains, -0.0, [](int node) { return node % 5 == 2 && node / 200 % 5 == 2; }));
-  gains_from_levels("mostly gone", 8, System(heated_sheet(400), 2, remains, -0.0, [](int node) { return node / 400 < 380; }));
-  gains_from_levels("glued grids", 8, System(glued_grids(151, 150), 2, remains, 7, [](int node) { return node % 151 / 50 == 1 && node / 151 % 150 < 60; }));
+  gains_as_if_fixed("holes", 8, Remnant(heated_sheet(200), 2, remains, -0.0, [](int node) { return node % 5 == 2 && node / 200 % 5 == 2; }));
+  gains_as_if_fixed("mostly gone", 8, Remnant(heated_sheet(400), 2, remains, -0.0, [](int node) { return node / 400 < 380; }));
+  gains_as_if_fixed("glued grids", 8, Remnant(glued_grids(151, 150), 2, remains, 7, [](int node) { return node % 151 / 50 == 1 && node / 151 % 150 < 60; }));
 
   // Its numbers are so scattered that it's renumbered.
-  System porous(scrambled(heated_sheet(340)), 2, remains, -0.0, [](int node) { return node % 97 == 0; });
-  EXPECT(porous.best_work() > sparse::work_size(porous.size()));
-  gains_from_levels("porous sheet", 8, porous);
+  Remnant porous(scrambled(heated_sheet(340)), 2, remains, -0.0, [](int node) { return node % 97 == 0; });
+  EXPECT(porous.best_work() > porous.recommended_work());
+  gains_as_if_fixed("porous sheet", 8, std::move(porous));
 
   auto is_in_notch = [](int unknown) { return unknown / 2 / 41 / 20 == 2 && unknown / 2 % 41 < 15; };
-  gains_from_levels("notched plane", 4, System(model_of({.bricks = {120, 40, 0}}), 8, remains, -0.0, is_in_notch));
+  gains_as_if_fixed("notched plane", 4, Remnant(model_of({.bricks = {120, 40, 0}}), 8, remains, -0.0, is_in_notch));
 
   auto is_in_slot = [](int unknown) { return unknown / 3 / 169 == 30 && unknown / 3 % 169 < 52; };
-  gains_from_levels("slotted bar with a plate", 2, System(bar_with_a_plate({.bricks = {60, 12, 12}}), 24, remains, -0.0, is_in_slot));
+  gains_as_if_fixed("slotted bar with a plate", 2, Remnant(bar_with_a_plate({.bricks = {60, 12, 12}}), 24, remains, -0.0, is_in_slot));
 }
 
 // Some of a solid's removed unknowns are fixed, or follow others, or take a follower's place. It may
@@ -174,7 +142,7 @@ static void removed_nodes_may_be_put_to_any_use(int seed) {
   bool is_tied = seed / 2 % 3 > 0, has_one_more = is_tied && random() % 2;
   if (has_one_more) whole.add_unknowns(1);
   auto is_gone = [=](int unknown) { return unknown >= count || unknown / layer % mesh.nodes_along(1) < 2; };
-  System system(std::move(whole), parts << parts, Remains::nothing, 0, is_gone);
+  Remnant system(std::move(whole), parts << parts, Remains::nothing, 0, is_gone);
 
   // Each removed row stores zeros of its own choosing.
   Entries stored(system.size());
@@ -184,8 +152,9 @@ static void removed_nodes_may_be_put_to_any_use(int seed) {
     for (int k = 0; is_gone(row) && k < 1 + int(random() % 4); k++) stored.add(row, k ? random() % system.size() : row, 0);
   }
   system.matrix = stored.assemble();
-  System reference(TiedModel(model_of(mesh)), parts << parts, Remains::nothing, 0, is_gone);
-  Outcome expected = reference.solve(reference.best_work());
+  Remnant reference(TiedModel(model_of(mesh)), parts << parts, Remains::nothing, 0, is_gone);
+  Outcome expected = reference.solve(reference.best_work(), skipping);
+  EXPECT(reference.has_guesses(expected.x));
 
   for (int unknown = system.size() - 1; unknown >= 0; unknown -= 1 + random() % 9) {
     if (!is_gone(unknown)) continue;
@@ -198,8 +167,7 @@ static void removed_nodes_may_be_put_to_any_use(int seed) {
     else if (seed / 2 % 3 == 2 && system.model.ties.size() < 6) system.model.tie(kept, {{unknown, 1}});
   }
 
-  system.is_gone = [](int) { return false; };
-  Outcome found = system.solve(system.best_work());
+  Outcome found = system.solve(system.best_work(), skipping);
   EXPECT(found.report.iterations <= 1.5 * expected.report.iterations);
   double largest = std::ranges::max(expected.x);
   for (int at = 0; at < count; at++) EXPECT(is_gone(at) || std::abs(found.x[at] - expected.x[at]) <= 1e-5 * largest);
@@ -208,20 +176,19 @@ static void removed_nodes_may_be_put_to_any_use(int seed) {
 // With none gone, the option has to change nothing.
 static void whole_models_are_as_they_were() {
   auto is_gone = [](int) { return false; };
-  gains_from_levels("whole sheet", 8, System(scrambled(heated_sheet(320)), 2, Remains::nothing, 0, is_gone));
-  gains_from_levels("whole bar", 2, System(glued_meshes({.bricks = {30, 10, 10}}), 24, Remains::nothing, 0, is_gone));
+  gains_as_if_fixed("whole sheet", 8, Remnant(scrambled(heated_sheet(320)), 2, Remains::nothing, 0, is_gone));
+  gains_as_if_fixed("whole bar", 2, Remnant(glued_meshes({.bricks = {30, 10, 10}}), 24, Remains::nothing, 0, is_gone));
 }
 
-static void failures_leave_them_alone(System system) {
-  vector<double> x = system.guess, work(system.best_work(), NAN);
-  auto failure_of = [&](std::span<const sparse::Fixed> fixed, sparse::Options options) {
-    return thrown_by([&] { sparse::solve_tied(system.matrix, system.model.loads, fixed, system.model.ties, x, work, options); }).problem.kind;
-  };
-  EXPECT(failure_of(system.model.fixed, {}) == sparse_Problem_diagonal_not_positive);
-  EXPECT(failure_of(system.model.fixed, {.max_iterations = 5, .skip_unused = true}) == sparse_Problem_out_of_iterations);
-  EXPECT(system.has_guesses(work));
-  EXPECT(failure_of({}, {.skip_unused = true}) == sparse_Problem_singular && x == system.guess);
-  for (size_t at = 0; at < system.size(); at++) EXPECT(system.is_gone(at) ? work[at] == 0 : std::abs(work[at] - 1) < 1e-4);
+static void failures_leave_them_alone(Remnant system) {
+  const size_t work_size = system.best_work();
+  system.fail_as(sparse_Problem_diagonal_not_positive, work_size);
+  Outcome limited = system.fail_as(sparse_Problem_out_of_iterations, work_size, {.max_iterations = 5, .skip_unused = true});
+  EXPECT(system.has_guesses(limited.in_work));
+
+  system.model.fixed.clear();
+  vector<double> v = system.fail_as(sparse_Problem_singular, work_size, skipping).in_work;
+  for (size_t at = 0; at < system.size(); at++) EXPECT(system.is_gone(at) ? v[at] == 0 : std::abs(v[at] - 1) < 1e-4);
 }
 
 int main() {
@@ -229,8 +196,8 @@ int main() {
     a_grid_has_a_trench(remains);
     a_block_is_milled(remains);
     other_models_gain_too(remains);
-    failures_leave_them_alone(System(heated_sheet(200), 2, remains, -0.0, [](int node) { return node < 5'000; }));
-    failures_leave_them_alone(System(glued_grids(151, 150), 2, remains, 7, [](int node) { return node > 5 && node < 100; }));
+    failures_leave_them_alone(Remnant(heated_sheet(200), 2, remains, -0.0, [](int node) { return node < 5'000; }));
+    failures_leave_them_alone(Remnant(glued_grids(151, 150), 2, remains, 7, [](int node) { return node > 5 && node < 100; }));
   }
   for (int seed = 0; seed < 24; seed++) removed_nodes_may_be_put_to_any_use(seed);
   a_milled_block_keeps_its_old_supports();
