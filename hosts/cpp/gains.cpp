@@ -34,6 +34,19 @@ static void the_best_work_suits_stretched_cells() {
   EXPECT(System(loaded_sheet(1'000, 1'000)).best_work() == 14'000'000);
 }
 
+// A link is weak if it's under a quarter of the strongest. A small model gets no levels either way.
+static void cells_are_stretched_past_four_to_one() {
+  System even(loaded_sheet(100, 100, 4)), stretched(loaded_sheet(100, 100, 5));
+  EXPECT(sparse::best_work_size(even.matrix) == 140'000 && sparse::best_work_size(stretched.matrix) == 280'000);
+  EXPECT(sparse::best_tied_work_size(stretched.matrix, {}) == 280'000);
+
+  for (System *system : {&even, &stretched}) system->model.tie(1, {{2, 1}});
+  EXPECT(even.least_work() == 80'003 && stretched.least_work() == 80'003);
+  EXPECT(stretched.best_work() == even.best_work() + 140'000);
+
+  EXPECT(System(loaded_sheet(31, 32, 5)).best_work() == 5'952);
+}
+
 // A main, a sheet or a random tree, with branches of several lengths and strengths. It may be numbered
 // at random.
 static Model draw_network(int seed) {
@@ -125,5 +138,6 @@ int main(int argc, char **argv) {
   a_main_has_a_branch_at_each_junction();
   a_sheet_has_two_ends_at_each_node();
   the_best_work_suits_stretched_cells();
+  cells_are_stretched_past_four_to_one();
   std::puts("The models gained from more work.");
 }

@@ -61,13 +61,29 @@ static void takes_no_longer_with_a_light_load() {
   }
 }
 
+// Two good conductors with an insulator between them. The first has its edge fixed at 300.
+static Model insulated_plates(double strength) {
+  Model model = linked_grid(300, 300, [&](int x, int, int) { return x < 100 || x > 200 ? strength : 1; });
+  return with_edge_fixed(model, 300, 300);
+}
+
 static void a_plate_is_not_left_cold_beyond_an_insulator(double strength) {
-  System system(with_edge_fixed(linked_grid(300, 300, [&](int x, int, int) { return x < 100 || x > 200 ? strength : 1; }), 300, 300));
+  System system(insulated_plates(strength));
   for (size_t work_size : system.work_sizes()) {
     Outcome outcome = system.try_solving(work_size);
     if (!outcome.is_solved()) EXPECT(strength > 1e8);
     else for (double found : outcome.x) EXPECT(std::abs(found - 300) <= (strength > 1e8 ? 1 : 0.01));
   }
+}
+
+static void the_third_test_gives_the_same_bits_on_any_threads() {
+  System system(insulated_plates(1e8));
+  sparse_limit_threads(1);
+  Outcome alone = system.solve(system.best_work());
+  sparse_limit_threads(4);
+  EXPECT(system.solve(system.best_work()).has_same_bits(alone));
+  sparse_limit_threads(0);
+  for (double found : alone.x) EXPECT(std::abs(found - 300) <= 0.01);
 }
 
 static void a_loose_part_is_not_solved_from_a_last_attempt(double penalty) {
@@ -171,5 +187,6 @@ int main(int argc, char **argv) {
   for (double penalty : {1e12, 1e16, 1e20, 1e30}) a_penalty_for_zero_costs_no_more(penalty);
   for (double penalty : {1e12, 1e20, 1e30}) a_loose_part_is_not_solved_from_a_last_attempt(penalty);
   for (double strength : {1e4, 1e8, 1e10, 1e11}) a_plate_is_not_left_cold_beyond_an_insulator(strength);
+  the_third_test_gives_the_same_bits_on_any_threads();
   std::puts("The stiff models were solved.");
 }

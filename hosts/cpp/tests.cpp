@@ -2,6 +2,7 @@
 #include <algorithm>
 #include <cfenv>
 #include <cmath>
+#include <latch>
 #include <thread>
 
 #include "models.hpp"
@@ -21,6 +22,37 @@ static void assembles_in_the_callers_arrays() {
   EXPECT(equal(matrix.columns, vector{0, 2, 1}));
   EXPECT(equal(matrix.values, vector{2.0, 1.0, 5.5}));
   EXPECT(matrix.columns.data() == entries.columns.data() && matrix.values.data() == entries.values.data());
+}
+
+// The row is too long to merge, and its columns are spread over 25 bits.
+static void assembles_one_long_row_among_many_empty_ones() {
+  Entries entries(20'000'000);
+  for (int k = 999; k >= 0; k--) entries.add(7, 20'000 * k, 1), entries.add(7, 20'000 * k, k);
+
+  sparse::Matrix matrix = entries.assemble();
+  EXPECT(matrix.values.size() == 1'000);
+  for (int k = 0; k < 1'000; k++) EXPECT(matrix.columns[k] == 20'000 * k && matrix.values[k] == k + 1);
+  for (int row = 0; row <= 20'000'000; row++) EXPECT(matrix.row_starts[row] == (row <= 7 ? 0 : 1'000));
+}
+
+static void names_a_sum_that_overflows() {
+  Entries entries(2);
+  entries.add(1, 1, 1e308);
+  entries.add(0, 0, 1);
+  entries.add(1, 1, 1e308);
+  sparse::Matrix matrix = entries.assemble();
+  EXPECT(equal(matrix.values, vector<double>{1, INFINITY}));
+
+  auto is_named_in = [](const sparse::Failure &failure) {
+    const sparse::Problem &problem = failure.problem;
+    return problem.kind == sparse_Problem_entry_not_finite && problem.entry_not_finite.row == 1 &&
+           problem.entry_not_finite.column == 1;
+  };
+  EXPECT(is_named_in(thrown_by([&] { sparse::best_work_size(matrix); })));
+
+  vector<double> loads(2), x = {3, 4}, work(sparse::work_size(2));
+  EXPECT(is_named_in(thrown_by([&] { sparse::solve(matrix, loads, {}, x, work); })));
+  EXPECT(equal(x, vector{3, 4}));
 }
 
 static void names_a_bad_entry() {
@@ -140,8 +172,34 @@ static void gives_the_same_bits_however_it_is_called() {
   for (int i = 0; i < 3; i++) callers.emplace_back([&] { EXPECT(net.solution() == expected); });
 }
 
+static void solves_two_cases_with_one_matrix_at_once() {
+  Model loaded = loaded_sheet(200, 200), held = loaded;
+  held.unload();
+  for (int y = 0; y < 200; y++) held.fixed.push_back({200 * y + 199, 499});
+  const sparse::Matrix matrix = loaded.entries.assemble();
+  auto solution = [&](const Model &model) {
+    vector<double> x(200 * 200), work(sparse::best_work_size(matrix));
+    sparse::solve(matrix, model.loads, model.fixed, x, work);
+    return x;
+  };
+
+  vector<double> by_load, by_support;
+  {
+    std::latch start(2);
+    std::jthread first([&] { start.arrive_and_wait(), by_load = solution(loaded); });
+    std::jthread second([&] { start.arrive_and_wait(), by_support = solution(held); });
+  }
+  EXPECT(have_same_bits(by_load, solution(loaded)) && have_same_bits(by_support, solution(held)));
+  for (int node = 0; node < 200 * 200; node++) {
+    EXPECT(std::abs(by_load[node] - (300 + 0.1 * (node % 200))) <= 0.001);
+    EXPECT(std::abs(by_support[node] - (300 + node % 200)) <= 0.001);
+  }
+}
+
 int main() {
   assembles_in_the_callers_arrays();
+  assembles_one_long_row_among_many_empty_ones();
+  names_a_sum_that_overflows();
   names_a_bad_entry();
   refuses_overlapping_entries();
   reports_the_error_that_the_caller_finds();
@@ -150,5 +208,6 @@ int main() {
   refuses_to_solve_over_its_own_input();
   solves_with_ties_in_the_callers_arrays();
   gives_the_same_bits_however_it_is_called();
+  solves_two_cases_with_one_matrix_at_once();
   std::puts("The C++ tests passed.");
 }

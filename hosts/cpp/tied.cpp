@@ -131,6 +131,20 @@ static void a_loose_model_is_singular_as_soon(TiedModel model) {
   expect_singular(system, system.try_solving(system.best_work(), {.max_iterations = 2 * held}));
 }
 
+// The best size doesn't know the fixed unknowns, so only a solve finds every bad tie.
+static void the_best_size_only_refuses_a_tie_that_is_outside() {
+  System system(loaded_sheet(100, 100, 4));
+  system.model.unload();
+  system.model.tie(1, {{2, 1}});
+  system.model.tie(3, {{10'000, 1}});
+  sparse::Problem problem = thrown_by([&] { system.best_work(); }).problem;
+  EXPECT(problem.kind == sparse_Problem_tie_outside && problem.tie_outside == 1);
+
+  system.model.ties.clear();
+  system.model.tie(0, {{2, 1}});
+  EXPECT(system.fail_as(sparse_Problem_follower_fixed, system.best_work()).failure->problem.follower_fixed == 0);
+}
+
 int main() {
   glued_grids_are_one();
   an_edge_repeats();
@@ -144,5 +158,6 @@ int main() {
   a_loose_model_is_singular_as_soon(grid_with_terminal(100, 2'000));
   a_loose_model_is_singular_as_soon(glued_meshes({.bricks = {30, 10, 10}}));
   a_loose_model_is_singular_as_soon(bar_with_a_plate({.bricks = {60, 12, 12}}));
+  the_best_size_only_refuses_a_tie_that_is_outside();
   std::puts("The tied models were solved or explained.");
 }
