@@ -2,12 +2,13 @@
 // a root, the neighbors that it's tied to, and some of the nodes that are left between those.
 
 import ./blocks { Blocks }
+import ./inverse_diagonal { is_node_still }
 import ./nodes { Rows }
 import ./words { number_in, word }
 
 // These stand in place of an aggregate's number.
 const unplaced = 1 << 32
-const fixed = unplaced + 1
+const left_out = unplaced + 1
 
 // Returns the aggregate that an item of `aggregates` names, if any.
 pub inline fn aggregate_in(item: F64) -> i32? { i32.of(number_in(item)) }
@@ -20,7 +21,7 @@ pub type Style =
   // branches.
   | from_junctions
 
-// Sets each node's item of `aggregates`, and returns how many aggregates there are. Fixed nodes,
+// Sets each node's item of `aggregates`, and returns how many aggregates there are. Still nodes,
 // and those that their neighbors hardly affect, get none.
 pub fn aggregate<width>(
   rows: any Rows,
@@ -33,7 +34,7 @@ pub fn aggregate<width>(
 
   scratch.parallel_chunks(Blocks.of(aggregates.size).size, (first, edit block) => {
     for at, edit item in block {
-      item = word(if nodes.is_fixed<width>(inverses, first + at) { fixed } else { unplaced })
+      item = word(if is_node_still<width>(inverses, first + at) { left_out } else { unplaced })
     }
   })
 

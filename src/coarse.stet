@@ -1,6 +1,7 @@
 // Computes a coarser level's matrix, `P' A P`, where P is the matrix of the weights.
 
 import parallel
+import ./inverse_diagonal { is_still }
 import ./nodes { Link, Rows }
 import ./tally { Tally }
 import ./weights { each_weight, words_per_node }
@@ -154,7 +155,7 @@ simd fn multiply_part<width>(
       })
 
       for part in 0..width {
-        factors[part] = if width == 1 or inverses[width * node + part] != 0.0 {
+        factors[part] = if width == 1 or not is_still(inverses[width * node + part]) {
           weight
         } else {
           0.0
@@ -207,7 +208,7 @@ inline fn spread<width>(
   by_node.drain((node, sum) => {
     var link = sum
     for lane in 0..width {
-      if width > 1 and inverses[width * Int(node) + lane] == 0.0 {
+      if width > 1 and is_still(inverses[width * Int(node) + lane]) {
         for part in 0..width { link[part][lane] = 0.0 }
       }
     }

@@ -8,6 +8,7 @@
 // guide. This looks for two other marks. It's a guess, which only chooses the preconditioner.
 
 import ./coarse { max_degree }
+import ./inverse_diagonal { is_still }
 import ./matrix { Matrix, coefficient_is_stored_or_zero }
 import ./nodes { Width }
 import ./tally { Tally }
@@ -21,7 +22,7 @@ pub const golden_ratio = 0.618033988749895
 const slots = 2 * max_degree
 
 // Returns whether over a quarter of the sampled rows are a solid's, and out of line with nodes of
-// this width. `inverses` is 0 for each fixed unknown.
+// this width. It passes over still unknowns.
 pub fn are_mixed(matrix: Matrix, inverses: [F64], width: Width) -> Bool {
   proved require matrix.goes_with(inverses), inverses.size > 0
   claim never panics
@@ -48,7 +49,7 @@ pub fn are_mixed(matrix: Matrix, inverses: [F64], width: Width) -> Bool {
 }
 
 fn is_usable(matrix: Matrix, inverses: [F64], row: Int) -> Bool {
-  inverses[row] != 0.0 and matrix.columns_of(row).size <= max_degree
+  not is_still(inverses[row]) and matrix.columns_of(row).size <= max_degree
 }
 
 // Returns whether a wide node's other parts are other directions. Sliding the whole solid along one

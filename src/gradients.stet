@@ -8,6 +8,7 @@ import math
 import parallel
 import ./blocks { Blocks, max_blocks }
 import ./equations { rounding }
+import ./inverse_diagonal { is_node_still, is_still }
 import ./levels { Hierarchy, Level }
 import ./multigrid
 import ./nodes { Rows }
@@ -47,8 +48,8 @@ pub data Limits {
 pub data BalanceGoal { length: F64, noise: F64 }
 
 // Looks for the correction that solves `A correction = residual`. `scratch` has three vectors, and
-// is left with the correction and then the last direction. `memory` has the levels. For a fixed
-// unknown or a follower, `inverse_diagonal` and `residual` are 0, and so are the results.
+// is left with the correction and then the last direction. `memory` has the levels. A still
+// unknown's item of `residual` has to be 0, and so are its results.
 pub fn run<width>(
   rows: any Rows,
   tying: Tying,
@@ -215,7 +216,7 @@ fn allowance_for<width>(
   own_inverses = if tying.ties.is_empty() { inverse_diagonal } else { tying.own_inverses }
   scratch.parallel_chunks(width * Blocks.of(scratch.size / width).size, (first, edit block) => {
     for at in 0..block.size by width {
-      if nodes.is_fixed<width>(own_inverses, (first + at) / width) {
+      if is_node_still<width>(own_inverses, (first + at) / width) {
         block[at..at + width].fill(0.0)
         continue
       }
@@ -274,7 +275,7 @@ fn multiply_tied<width>(
     direction[tie.follower] = 0.0
     force = replace(edit product[tie.follower], 0.0)
     for leader in tie.leaders {
-      if inverse_diagonal[leader.unknown] != 0.0 {
+      if not is_still(inverse_diagonal[leader.unknown]) {
         product[leader.unknown] += leader.weight * force
       }
     }
@@ -283,7 +284,7 @@ fn multiply_tied<width>(
   curvature
 }
 
-// Sets `product` to `A direction` for the unfixed unknowns, and returns `direction' product`.
+// Sets `product` to `A direction` for the unknowns that move, and returns `direction' product`.
 fn multiply<width>(
   rows: any Rows,
   inverse_diagonal: [F64],
@@ -312,8 +313,7 @@ simd fn multiply_block<width>(
   require inverses.size == product.size
 
   for at in 0..product.size / width {
-    is_fixed = nodes.is_fixed<width>(inverses, at)
-    sums = if is_fixed {
+    sums = if is_node_still<width>(inverses, at) {
       [0.0; width]
     } else {
       nodes.product<width>(rows, first_node + at, direction)
@@ -321,7 +321,7 @@ simd fn multiply_block<width>(
 
     for part in 0..width {
       row = width * at + part
-      product[row] = if inverses[row] == 0.0 { 0.0 } else { sums[part] }
+      product[row] = if is_still(inverses[row]) { 0.0 } else { sums[part] }
     }
   }
 }
@@ -388,7 +388,7 @@ fn advance<width>(
       )
     }
 
-    sums[k] = math.sum_of_pairs(turned, inverses, (item, inverse) => if inverse == 0.0 {
+    sums[k] = math.sum_of_pairs(turned, inverses, (item, inverse) => if is_still(inverse) {
       0.0
     } else {
       item / inverse * (clear_flatness * item)

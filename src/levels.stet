@@ -6,6 +6,7 @@ import ./aggregation { Style, has_many_dead_ends }
 import ./blocks { Blocks }
 import ./cholesky
 import ./coarse { Packed }
+import ./inverse_diagonal { is_node_still, still }
 import ./nodes { Rows }
 import ./transfer { Windows }
 import ./weights { max_aggregates, words_per_node }
@@ -29,7 +30,7 @@ pub inline fn Level.matrix(self, memory: [F64]) -> Packed {
 }
 
 // One over the sum of each row's magnitudes. Unlike the diagonal, that never overshoots. It's 0 for
-// an unknown that stands only for fixed ones.
+// an unknown that stands only for still ones.
 pub inline fn Level.smoother(self, memory: [F64]) -> [F64] {
   memory[@smoother_start()..@vectors_start()]
 }
@@ -54,7 +55,7 @@ pub fn Hierarchy.empty() -> Hierarchy {
 // The finest comes first.
 pub fn Hierarchy.levels(self) -> [Level] { @slots[..@count] }
 
-// `inverses` is 0 for each fixed unknown. `scratch` needs three items for each unknown.
+// Still unknowns are left out. `scratch` needs three items for each unknown.
 pub fn build<width>(
   rows: any Rows,
   inverses: [F64],
@@ -128,7 +129,7 @@ fn coarsen<width>(
   if weight_count >= memory.size { return :too_large }
   for node in 0..node_count {
     if nodes.degree<width>(rows, node) > coarse.max_degree
-        and not nodes.is_fixed<width>(inverses, node) {
+        and not is_node_still<width>(inverses, node) {
       return :too_large
     }
   }
@@ -177,7 +178,7 @@ fn find_smoother(matrix: Packed, edit smoother: [F64]) {
     for at, edit item in block {
       row = matrix.values[matrix.start_of(first + at)..matrix.start_of(first + at + 1)]
       magnitude = math.sum_of(row, value => value.abs())
-      item = if magnitude > min_magnitude { 1.0 / magnitude } else { 0.0 }
+      item = if magnitude > min_magnitude { 1.0 / magnitude } else { still }
     }
   })
 }

@@ -189,11 +189,6 @@ pub inline fn prefetch<width>(rows: any Rows, node: Int) {
   for line in 0..5 { rows.coefficients().prefetch(start + 7 * line) }
 }
 
-// A fixed unknown is one whose item of `inverses` is 0, so an unused one counts too.
-pub inline fn is_fixed<width>(inverses: [F64], node: Int) -> Bool {
-  inverses.chunk(node, width).all(inverse => inverse == 0.0)
-}
-
 // How far ahead to fetch for each row. The processor's own prefetching stops at each page's end.
 const lookahead = 384
 

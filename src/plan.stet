@@ -3,6 +3,7 @@
 import ./directions
 import ./grain
 import ./gradients { Limits, Run }
+import ./inverse_diagonal { still }
 import ./levels { Hierarchy }
 import ./matrix { Matrix }
 import ./nodes { Width }
@@ -131,7 +132,7 @@ fn are_mixed_when_untied(matrix: Matrix, tying: Tying, width: Width, edit invers
   vectors.fill_by(edit inverses, row => if matrix.at(row, row) > 0.0 {
     tying.own_inverses[row]
   } else {
-    0.0
+    still
   })
 
   directions.are_mixed(matrix, inverses, width)

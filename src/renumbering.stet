@@ -70,7 +70,7 @@ fn gather(order: [F64], items: [F64], edit gathered: [F64]) {
   })
 }
 
-// Zeros and mere rounding are left out, and so are the rows of fixed unknowns.
+// Zeros and mere rounding are left out, and so are the rows of still unknowns.
 inline fn is_kept(value: F64, inverse_diagonal: F64) -> Bool {
   value.abs() * inverse_diagonal > 1e-14
 }

@@ -6,6 +6,7 @@
 import parallel
 import ./blocks { Blocks, max_blocks }
 import ./coarse { Packed, labeled, mask_for, max_degree }
+import ./inverse_diagonal { is_node_still, is_still, still }
 import ./matrix { Matrix }
 import ./nodes { Link, Width }
 import ./tally { Tally }
@@ -47,7 +48,7 @@ pub fn likely_size(matrix: Matrix, ties: [Tie], width: Width) -> Size {
   Rewritten { size: matrix.size(), coefficient_count: count + min(gained, count) }.memory_size()
 }
 
-// The end of the memory has the values, the row starts, and 0 for each unknown that's held still.
+// The end of the memory has the values, the row starts, and which unknowns are still.
 pub data Rewritten { size: Size, coefficient_count: Size }
 
 pub fn Rewritten.memory_size(self) -> Size { @coefficient_count + 2 * @size + 1 }
@@ -109,8 +110,7 @@ const slots = 2 * max_degree
 // This stands in place of a hub's length.
 const too_long = 1 << 40
 
-// Sets where each row starts, and returns where the last one ends. It gives each hub an inverse
-// of 0.
+// Sets where each row starts, and returns where the last one ends. It makes each hub still.
 fn find_starts<width>(source: Source, edit starts: [F64], edit inverses: [F64]) -> Size {
   // Leaving hubs out only shortens the other rows, so a second count finds no more.
   loop {
@@ -123,7 +123,7 @@ fn find_starts<width>(source: Source, edit starts: [F64], edit inverses: [F64]) 
 
     if not starts[1..].any(length => number_in(length) == too_long) { break }
     for row, length in starts[1..] {
-      if number_in(length) == too_long { inverses[row] = 0.0 }
+      if number_in(length) == too_long { inverses[row] = still }
     }
   }
 
@@ -191,23 +191,23 @@ fn fill_block<width>(
 
 // Adds up a node's links: its own, and those of its followers. Returns false if it's a hub.
 fn gather<width>(source: Source, inverses: [F64], node: Int, edit links: Links<width>) -> Bool {
-  if nodes.is_fixed<width>(inverses, node) { return true }
+  if is_node_still<width>(inverses, node) { return true }
 
   most = min(nodes.degree<width>(source.matrix, node) + source.max_gained, max_degree - 1)
-  if not nodes.is_fixed<width>(source.tying.own_inverses, node) {
+  if not is_node_still<width>(source.tying.own_inverses, node) {
     nodes.each_link<width>(source.matrix, node, (neighbor, link) => {
       add_link<width>(source, inverses, neighbor, link, most, edit links)
     })
   }
 
   for part in 0..width {
-    if inverses[width * node + part] == 0.0 { continue }
+    if is_still(inverses[width * node + part]) { continue }
 
     for share in source.tying.followers.of_leader(width * node + part) {
       if links.count > most or number_in(source.tie_numbers[share.follower]) == 0 { continue }
 
       // One that has no coefficients may not be in a whole node.
-      if source.tying.own_inverses[share.follower] == 0.0 { continue }
+      if is_still(source.tying.own_inverses[share.follower]) { continue }
 
       nodes.each_link<width>(source.matrix, share.follower / width, (neighbor, link) => {
         var passed = [[0.0; width]; width]
@@ -237,7 +237,7 @@ inline fn add_link<width>(
   // With a label, a zero would be a subnormal number, which is slow to multiply.
   if width == 1 and link[0][0] == 0.0 { return }
 
-  if links.count <= most and not nodes.is_fixed<width>(inverses, neighbor) {
+  if links.count <= most and not is_node_still<width>(inverses, neighbor) {
     links.update(i32(neighbor), (edit sum) => {
       for part in 0..width {
         for lane in 0..width { sum[part][lane] += link[part][lane] }
@@ -250,7 +250,9 @@ inline fn add_link<width>(
     if number == 0 { continue }
 
     for leader in source.tying.ties[number - 1].leaders {
-      if links.count > most or leader.unknown >= inverses.size or inverses[leader.unknown] == 0.0 {
+      if links.count > most
+          or leader.unknown >= inverses.size
+          or is_still(inverses[leader.unknown]) {
         continue
       }
 

@@ -4,6 +4,7 @@
 import ./balance
 import ./equations { Equations, Errors, impose }
 import ./followers
+import ./inverse_diagonal { is_still }
 import ./plan { Plan, best_memory_size, best_tied_memory_size, level_items }
 import ./matrix { Matrix }
 import ./problem { Item, Problem, Report, expect_at_least, expect_size }
@@ -327,7 +328,7 @@ fn prepare(
       if is_guess_zero and equations.is_free(row) { identical(guess[row], 0.0) }
     }
 
-    if inverse == 0.0 { continue }
+    if is_still(inverse) { continue }
     is_guess_zero &= guess[index].bits() == 0
     if not equations.rhs[index].is_finite() { fail :not_finite(Item { array: :rhs, index }) }
     if not guess[index].is_finite() { fail :not_finite(Item { array: :x, index }) }

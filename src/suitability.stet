@@ -9,6 +9,7 @@ import ./blocks { Blocks, max_blocks }
 import ./equations { Equations }
 import ./exact
 import ./followers { Followers }
+import ./inverse_diagonal { inverse_of, is_still, is_unfit, still, unfit }
 import ./matrix { Matrix, coefficient_is_stored_or_zero, stored_is_coefficient }
 import ./mirrors
 import ./problem { Asymmetry, Diagonal, Direction, Problem }
@@ -102,12 +103,7 @@ pub spec fn is_preconditioner(inverse: [F64], equations: Equations) -> Bool {
   }
 }
 
-// No finite number's inverse rounds to 0, but the prover needs the `max` to see that. The
-// inverse of 0 is infinite, and so is that of -0.
-inline fn inverse_of(diagonal: F64) -> F64 { max(1.0 / diagonal.abs(), 5e-324) }
-
-// Computes the preconditioner, which is 1 over each diagonal coefficient. A fixed unknown gets 0,
-// and no other one can, so this is also how the solver tells them apart.
+// Computes the inverse diagonal, in which just the fixed unknowns are still.
 pub fn invert_diagonal(equations: Equations, edit inverse: [F64], skips_unused: Bool = false)
     fails Problem {
   require inverse.size == equations.matrix.size()
@@ -135,7 +131,7 @@ pub fn invert_diagonal(equations: Equations, edit inverse: [F64], skips_unused: 
       )
     }
 
-    inverse[given.unknown] = 0.0
+    inverse[given.unknown] = still
   }
 
   inverse.parallel_chunks(Blocks.of(inverse.size).size, (first, edit block) => {
@@ -150,11 +146,11 @@ pub fn invert_diagonal(equations: Equations, edit inverse: [F64], skips_unused: 
     invert_block(equations, first, skips_unused, edit block)
   })
 
-  row = inverse.find_where(item => item < 0.0) else return
+  row = inverse.find_where(item => is_unfit(item)) else return
   fail :diagonal_not_positive(Diagonal { row, value: equations.matrix.at(row, row) })
 }
 
-// Inverts the diagonal for each item that isn't 0, or writes -1 if it won't do. With ties, one of 0
+// Inverts the diagonal of each unknown that isn't still, or marks it as unfit. With ties, one of 0
 // is left to `invert_tied_diagonal`.
 inline fn invert_block(equations: Equations, first: Size, skips_unused: Bool, edit block: [F64]) {
   proved require equations.matrix.is_sound(), first + block.size <= equations.matrix.size()
@@ -167,16 +163,16 @@ inline fn invert_block(equations: Equations, first: Size, skips_unused: Bool, ed
 
   has_ties = not equations.ties.is_empty()
   for at, edit item in block {
-    if item == 0.0 { continue }
+    if is_still(item) { continue }
     value = equations.matrix.at(first + at, first + at)
     is_fit = value > 0.0
       or (value == 0.0 and (has_ties or (skips_unused and equations.matrix.is_blank(first + at))))
-    item = if is_fit { inverse_of(value) } else { -1.0 }
+    item = if is_fit { inverse_of(value) } else { unfit }
   }
 }
 
-// Computes the preconditioner when there are ties, in which a follower gets 0 too. It fails at a
-// free unknown that has no diagonal of its own, and gets none from a follower, unless it's skipped.
+// Computes it with ties, so that the followers are still too. It fails at a free unknown that has
+// no diagonal of its own, and gets none from a follower, unless it's skipped.
 pub fn invert_tied_diagonal(
   equations: Equations,
   followers: Followers,
@@ -207,7 +203,7 @@ pub fn invert_tied_diagonal(
   if inverse.any(diagonal => not diagonal.is_finite()) { fail :overflowed }
 
   for edit item in inverse { item = inverse_of(item) }
-  equations.fill_unfree(0.0, edit inverse)
+  equations.fill_unfree(still, edit inverse)
 }
 
 // Fails at the first coefficient that differs from its mirror image by more than `tolerance` times
@@ -327,13 +323,13 @@ fn find_in_row(
   proved require 0 <= row < inverse_diagonal.size
 
   matrix = equations.matrix
-  if inverse_diagonal[row] == 0.0 { return none }
+  if is_still(inverse_diagonal[row]) { return none }
 
   values = matrix.values_of(row)
   for k, column in matrix.columns_of(row) {
     proof stored_is_coefficient(matrix, matrix.row_starts[row] + k, row)
     (value, mirror) = (values[k], matrix.at(column, row))
-    if value == mirror or inverse_diagonal[column] == 0.0 { continue }
+    if value == mirror or is_still(inverse_diagonal[column]) { continue }
 
     // The inverses won't do here, since that of a tiny diagonal overflows.
     mean = matrix.at(row, row).sqrt() * matrix.at(column, column).sqrt()
@@ -348,7 +344,7 @@ fn find_in_row(
 // Returns true only if `find_in_row` would allow the difference between two unknowns, whose
 // inverse diagonals are given. It leaves a close call to that, and so needs no root or division.
 inline fn is_clearly_allowed(difference: F64, one: F64, other: F64, tolerance: F64) -> Bool {
-  one == 0.0 or other == 0.0 or 2.0 * difference.abs() * max(one, other) < tolerance
+  is_still(one) or is_still(other) or 2.0 * difference.abs() * max(one, other) < tolerance
 }
 
 // A direction `v` is flat if `v' A v` is at most this times `v' D v`, where D is the diagonal. The

@@ -3,6 +3,7 @@
 import parallel
 import cpu/simd512
 import ./blocks { Blocks }
+import ./inverse_diagonal { is_still }
 import ./vectors
 import ./weights { draw_four, each_weight, words_per_node }
 
@@ -116,7 +117,7 @@ simd fn restrict_part<width>(
   }
 }
 
-// Adds `P coarse` to a block of nodes, except where `inverses` says that an unknown is fixed.
+// Adds `P coarse` to a block of nodes, except at its still unknowns.
 // `weights` and `inverses` start at the same node as the block.
 pub simd fn interpolate<width>(weights: [F64], inverses: [F64], coarse: [F64], edit block: [F64]) {
   simd512.enable()
@@ -139,9 +140,9 @@ pub simd fn interpolate<width>(weights: [F64], inverses: [F64], coarse: [F64], e
       for part in 0..width { sums[part] += weight * items[part] }
     })
 
-    // A node that's wholly fixed has no weights.
+    // A node that's wholly still has no weights.
     for part in 0..width {
-      if width == 1 or inverses[width * node + part] != 0.0 {
+      if width == 1 or not is_still(inverses[width * node + part]) {
         block[width * node + part] += sums[part]
       }
     }

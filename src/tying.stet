@@ -1,13 +1,14 @@
 // What a solve keeps of its ties, in `work`. Without ties it takes none.
 
 import ./followers { Followers }
+import ./inverse_diagonal { still }
 import ./matrix { Matrix }
 import ./ties { Tie }
 
 pub data Tying {
   ties: [Tie] = [],
-  // One over each row's own diagonal coefficient. It's 0 just for the fixed unknowns, and for
-  // rows that have only zeros.
+  // One over each row's own diagonal coefficient. Just the fixed unknowns are still, and those
+  // whose rows have only zeros.
   own_inverses: [F64] = [],
   followers: Followers = Followers {},
 }
@@ -29,12 +30,12 @@ pub inline fn Tying.of(ties: [Tie], memory: [F64], unknowns: Size) -> Tying {
   }
 }
 
-// Gives an inverse of 0 to each row that has only zeros, so that the iteration never reads it.
+// Makes each unknown still if its row has only zeros, so that the iteration never reads that row.
 pub fn clear_blank(matrix: Matrix, edit own_inverses: [F64]) {
   proved require matrix.is_sound(), own_inverses.size == matrix.size()
   claim never panics
 
   for row, edit inverse in own_inverses {
-    if not inverse.is_finite() and matrix.is_blank(row) { inverse = 0.0 }
+    if not inverse.is_finite() and matrix.is_blank(row) { inverse = still }
   }
 }

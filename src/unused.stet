@@ -1,20 +1,18 @@
 // Passes over unknowns that nothing uses, as those of a mesh's missing elements are.
 //
-// The iteration holds one still as it does a fixed unknown, by an inverse diagonal of 0. An unused
-// one's is -0, which tells the two apart without any more memory.
+// Each is marked in the inverse diagonal, so the iteration holds it still as it does a fixed one.
 
 import ./equations { Equations }
 import ./followers { Followers }
+import ./inverse_diagonal { is_marked_unused, is_still, unused_mark }
 import ./problem { Diagonal, Problem }
-
-inline fn is_mark(inverse: F64) -> Bool { inverse.bits() == 1 << 63 }
 
 pub spec fn are_absent(equations: Equations) -> Bool {
   every row in 0..equations.matrix.row_starts.size - 1 { not equations.is_unused(row) }
 }
 
 pub spec fn are_marked(inverses: [F64], equations: Equations) -> Bool {
-  every row, inverse in inverses { is_mark(inverse) or not equations.is_unused(row) }
+  every row, inverse in inverses { is_marked_unused(inverse) or not equations.is_unused(row) }
 }
 
 // Each unused unknown has the very bits of its guess.
@@ -30,7 +28,7 @@ pub spec fn are_zero(items: [F64], equations: Equations) -> Bool {
 }
 
 // Marks the unused unknowns, or fails at one that has a load, since no answer could balance that.
-// `inverses` has to be 0 just for the fixed unknowns and the followers.
+// So far, just the fixed unknowns and the followers have to be still.
 pub fn mark(equations: Equations, followers: Followers, edit inverses: [F64]) fails Problem {
   proved require equations.are_sound(inverses.size),
     followers.are_for(equations.ties, inverses.size)
@@ -51,12 +49,12 @@ pub fn mark(equations: Equations, followers: Followers, edit inverses: [F64]) fa
   }
 
   for row, edit inverse in inverses {
-    if inverse == 0.0 or not equations.is_bare(followers, row) { continue }
+    if is_still(inverse) or not equations.is_bare(followers, row) { continue }
     if equations.rhs[row] != 0.0 {
       fail :diagonal_not_positive(Diagonal { row, value: equations.matrix.at(row, row) })
     }
 
-    inverse = -0.0
+    inverse = unused_mark
   }
 }
 
@@ -64,20 +62,20 @@ pub fn mark(equations: Equations, followers: Followers, edit inverses: [F64]) fa
 pub fn restore(inverses: [F64], guess: [F64], edit x: [F64]) {
   require inverses.size == x.size, guess.size == x.size
   claim every row, item in x {
-    identical(item, if is_mark(inverses[row]) { guess[row] } else { (old x)[row] })
+    identical(item, if is_marked_unused(inverses[row]) { guess[row] } else { (old x)[row] })
   }
 
   for row, inverse in inverses {
-    if is_mark(inverse) { x[row] = guess[row] }
+    if is_marked_unused(inverse) { x[row] = guess[row] }
   }
 }
 
 // Sets each marked unknown's item to 0.
 pub fn clear(inverses: [F64], edit items: [F64]) {
   require inverses.size == items.size
-  claim every row, item in items { item == 0.0 or not is_mark(inverses[row]) }
+  claim every row, item in items { item == 0.0 or not is_marked_unused(inverses[row]) }
 
   for row, inverse in inverses {
-    if is_mark(inverse) { items[row] = 0.0 }
+    if is_marked_unused(inverse) { items[row] = 0.0 }
   }
 }

@@ -6,6 +6,7 @@
 
 import ./aggregation { aggregate_in }
 import ./blocks { Blocks }
+import ./inverse_diagonal { is_node_still }
 import ./nodes { Rows }
 import ./tally { Tally }
 import ./vectors { gather }
@@ -80,7 +81,7 @@ simd fn weigh_all<width>(
   block.fill(word(0))
   for at in 0..block.size / words_per_node(width) {
     nodes.prefetch<width>(rows, min(first + at + 16, aggregates.size - 1))
-    if nodes.is_fixed<width>(inverses, first + at) { continue }
+    if is_node_still<width>(inverses, first + at) { continue }
     weigh<width>(
       rows,
       first + at,
