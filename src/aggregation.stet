@@ -1,5 +1,5 @@
 // Gathers nodes into aggregates, each of which becomes one node of a coarser level. An aggregate is
-// a root, the neighbors that it's tied to, and some of the nodes that are left between those.
+// a root, its strongly linked neighbors, and some of the nodes that are left between those.
 
 import ./blocks { Blocks }
 import ./inverse_diagonal { is_node_still }
@@ -66,8 +66,8 @@ pub fn has_many_dead_ends<width>(rows: any Rows, node_count: Size) -> Bool {
   100 * count > node_count
 }
 
-// Makes a root of each node in turn whose ties are all to nodes that are still unplaced. Returns
-// how many aggregates there are now, counting the `earlier` ones.
+// Makes a root of each node in turn whose strong links are all to unplaced nodes. Returns how
+// many aggregates there are now, counting the `earlier` ones.
 simd fn plant_roots<width>(
   rows: any Rows,
   style: Style,
@@ -86,10 +86,10 @@ simd fn plant_roots<width>(
 
     // Most nodes are ruled out here, by one of their first few neighbors.
     strongest = nodes.strongest_pull<width>(rows, node)
-    if is_tied_to_placed<width>(rows, node, strong * strongest, aggregates) { continue }
+    if is_pulled_by_placed<width>(rows, node, strong * strongest, aggregates) { continue }
 
-    weakest = weakest_tie<width>(rows, node, follows_grain, strongest) else continue
-    if is_tied_to_placed<width>(rows, node, weakest, aggregates) { continue }
+    weakest = least_strong_pull<width>(rows, node, follows_grain, strongest) else continue
+    if is_pulled_by_placed<width>(rows, node, weakest, aggregates) { continue }
 
     aggregates[node] = word(count)
     _ = nodes.each_pull<width>(rows, node, (neighbor, pull) => {
@@ -104,7 +104,7 @@ simd fn plant_roots<width>(
   count
 }
 
-inline fn is_tied_to_placed<width>(
+inline fn is_pulled_by_placed<width>(
   rows: any Rows,
   node: Int,
   weakest: F64,
@@ -118,8 +118,8 @@ inline fn is_tied_to_placed<width>(
 // A pull is strong if it's at least this fraction of the node's strongest.
 pub const strong = 0.25
 
-// Returns the least pull that ties a neighbor to the node, or none if it shouldn't be a root.
-inline fn weakest_tie<width>(
+// Returns the least pull that counts as a strong link, or none if the node shouldn't be a root.
+inline fn least_strong_pull<width>(
   rows: any Rows,
   node: Int,
   follows_grain: Bool,

@@ -214,7 +214,7 @@ inline fn force_at(matrix: Matrix, row: Int, x: [F64]) -> F64 {
   sum
 }
 
-// Returns the size of the smallest coefficient that isn't 0. A row's sum ties it to the ground, so
+// Returns the size of the smallest coefficient that isn't 0. A row's sum links it to the ground, so
 // none of its coefficients counts as less than that.
 fn weakest_link(matrix: Matrix) -> F64 {
   proved require matrix.is_sound()

@@ -1,7 +1,7 @@
 // Notices a solid whose directions coarser levels would mix up.
 //
 // A level has neighboring nodes move together, part by part. That suits temperatures, and a solid's
-// displacements if each part of a node is one direction. Otherwise it ties x to y, and then takes
+// displacements if each part of a node is one direction. Otherwise it binds x to y, and then takes
 // more iterations than the diagonal alone, and dearer ones.
 //
 // Heat in flat bricks has as much that's positive off the diagonal as a solid does, so that's no

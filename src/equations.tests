@@ -1,4 +1,4 @@
-import ./samples { Rule, dense, lists_for, rule, ties_of }
+import ./samples { OwnedTie, borrowed, dense, follows, lists_for }
 
 fn fix(unknown: Int, value: F64) -> Fixed { Fixed { unknown, value } }
 
@@ -65,14 +65,14 @@ fn measure_tied(
   diagonal: [F64],
   rhs: [F64],
   fixed: [Fixed],
-  rules: [Rule],
+  owned: [OwnedTie],
   x: [F64],
 ) -> (Errors, List<F64>) {
   size = x.size
   sample = dense(
     List.filled_by(size, row => List.filled_by(size, at => F64(Int(at == row)) * diagonal[row]))
   )
-  ties = ties_of(rules)
+  ties = borrowed(owned)
   lists = lists_for(ties, size)
   equations = Equations { matrix: sample.matrix(), rhs, fixed, ties }
   var residual = List.filled(size, 9.0), scratch = List.filled(2 * size, 9.0)
@@ -82,21 +82,21 @@ fn measure_tied(
 
 test "a follower's error, diagonal and terms pass to its leaders" {
   // The first row's own error is 6 and its terms are 14. The last row's are -4 and 20.
-  rules = [rule(2, [(0, -0.5), (1, 3.0)], 1.0)]
+  ties = [follows(2, [(0, -0.5), (1, 3.0)], 1.0)]
   (errors, residual) =
-    measure_tied([2.0, 1.0, 4.0], [10.0, 7.0, 8.0], [fix(1, 1.0)], rules, [2.0, 1.0, 3.0])
+    measure_tied([2.0, 1.0, 4.0], [10.0, 7.0, 8.0], [fix(1, 1.0)], ties, [2.0, 1.0, 3.0])
   expect residual == [8.0, 0.0, 0.0]
   expect errors == Errors { plain: 8.0, scaled: 8.0 / 3.0, allowance: rounding * 24.0 / 3.0 }
 }
 
 test "a leader that's named twice counts twice" {
-  rules = [rule(1, [(0, 3.0), (0, -1.0)])]
-  expect measure_tied([0.0, 1.0], [0.0, 5.0], [], rules, [0.0, 0.0]).0
+  ties = [follows(1, [(0, 3.0), (0, -1.0)])]
+  expect measure_tied([0.0, 1.0], [0.0, 5.0], [], ties, [0.0, 0.0]).0
     == Errors { plain: 10.0, scaled: 1.0, allowance: rounding * 2.0 }
 }
 
 test "an error isn't rounded away beside the forces that ties carry" {
   (weight, force) = (each(1.0, 0.1), each(1e30, 1e200))
-  rules = [rule(1, [(0, weight)]), rule(2, [(0, weight)])]
-  expect measure_tied([1.0, 0.0, 0.0], [5.0, force, -force], [], rules, [2.0; 3]).0.plain == 3.0
+  ties = [follows(1, [(0, weight)]), follows(2, [(0, weight)])]
+  expect measure_tied([1.0, 0.0, 0.0], [5.0, force, -force], [], ties, [2.0; 3]).0.plain == 3.0
 }

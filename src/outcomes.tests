@@ -5,7 +5,7 @@ import big { Integer }
 import random
 import ./equations { Equations, Fixed }
 import ./problem { Direction, Problem, Report }
-import ./samples { Rule, bits_of, dense, rule, ties_of }
+import ./samples { OwnedTie, bits_of, borrowed, dense, follows }
 import ./solver { Options, least_work_size, solve }
 import ./whole { drawn, product, sum }
 
@@ -14,7 +14,7 @@ data System {
   rhs: List<F64>,
   fixed: List<Fixed>,
   options: Options,
-  rules: List<Rule> = [],
+  ties: List<OwnedTie> = [],
 }
 
 // Nodes joined by springs. It may be loose, have a negative spring, or be a little asymmetric.
@@ -72,7 +72,7 @@ fn System.tie(edit self, edit rng: random.Rng) {
     // Weights that add up to 1 leave a loose model loose.
     choices: List<List<F64>> = [[1.0], [1.0], [0.25, 0.75], [0.1, -0.3, 1.2], [rng.normal()], []]
     leaders = choices[rng.below(6)].map(weight => (others[rng.below(others.size)], weight))
-    @rules.push(rule(follower, leaders, F64(rng.below(2)) * rng.normal()))
+    @ties.push(follows(follower, leaders, F64(rng.below(2)) * rng.normal()))
   }
 
   if rng.below(4) == 0 {
@@ -104,7 +104,7 @@ fn System.unfixed(self) -> List<Int> {
 }
 
 fn System.free(self) -> List<Int> {
-  @unfixed().filter(at => not @rules.any(tie => tie.follower == at))
+  @unfixed().filter(at => not @ties.any(tie => tie.follower == at))
 }
 
 fn System.unused(self) -> List<Int> {
@@ -117,7 +117,7 @@ fn System.skipped(self) -> List<Int> {
 
 // The rows that pass to a free unknown, with their weights. Its own is one of them.
 fn System.shares(self, unknown: Int) -> List<(Int, F64)> {
-  [(unknown, 1.0)].list() + @rules.flat_map(tie => {
+  [(unknown, 1.0)].list() + @ties.flat_map(tie => {
     tie.leaders
       .filter(leader => leader.unknown == unknown)
       .map(leader => (tie.follower, leader.weight))
@@ -148,7 +148,7 @@ fn System.error(self, x: [F64]) -> F64 {
   whole.nearest(whole.length(errors), 3) else panic("the error is finite")
 }
 
-fn value_of(tie: Rule, constant: F64, x: [F64]) -> F64 {
+fn value_of(tie: OwnedTie, constant: F64, x: [F64]) -> F64 {
   products = tie.leaders.map(leader => product([leader.weight, x[leader.unknown]]))
   whole.nearest(sum(products).add(product([constant, 1.0])), 2) else panic("the value is finite")
 }
@@ -214,19 +214,19 @@ fn rounded(number: Integer, factors: Int) -> F64 {
 fn System.at_rest(self) -> List<F64> {
   var x = List.filled(@rhs.size, 0.0)
   for given in @fixed { x[given.unknown] = given.value }
-  for tie in @rules { x[tie.follower] = value_of(tie, tie.constant, x) }
+  for tie in @ties { x[tie.follower] = value_of(tie, tie.constant, x) }
   x
 }
 
 // A follower can only be placed to within an epsilon of this, since its leaders are rounded.
-fn reach_of(tie: Rule, x: [F64]) -> F64 {
+fn reach_of(tie: OwnedTie, x: [F64]) -> F64 {
   tie.leaders.sum(leader => (leader.weight * x[leader.unknown]).abs())
 }
 
 // Rounding `x` to floats can leave an error of about an epsilon of this.
 fn System.largest_force(self, x: [F64]) -> F64 {
   var sizes = x.map(item => item.abs())
-  for tie in @rules {
+  for tie in @ties {
     sizes[tie.follower] = max(sizes[tie.follower], reach_of(tie, x))
   }
 
@@ -255,7 +255,7 @@ fn System.expect_true_report(self, report: Report, x: [F64], guess: [F64]) {
   skipped = @skipped()
   for row in skipped { expect x[row].bits() == guess[row].bits() }
   for given in @fixed { expect x[given.unknown].bits() == given.value.bits() }
-  for tie in @rules { expect x[tie.follower] == value_of(tie, tie.constant, x) }
+  for tie in @ties { expect x[tie.follower] == value_of(tie, tie.constant, x) }
   expect are_close(report.error, @error(x))
   expect are_close(report.tolerance, @options.relative_tolerance * @error(@at_rest()))
   expect are_close(report.scaled_error, @scaled_error(x))
@@ -276,7 +276,7 @@ fn System.curvature(self, found: Direction, v: [F64]) -> F64 {
   expect v[found.peak] == 1.0 and v.all(item => item.abs() <= 1.0)
   expect @fixed.all(given => v[given.unknown] == 0.0) and @unused().all(row => v[row] == 0.0)
 
-  for tie in @rules {
+  for tie in @ties {
     expect v[tie.follower].is_near(value_of(tie, 0.0, v), 2.0 * F64.epsilon() * reach_of(tie, v))
   }
 
@@ -348,7 +348,7 @@ fn checked_outcome(
   if has_blanks { system.add_blanks(edit rng) }
   if has_ties { system.tie(edit rng) }
   system.options.skip_unused = has_blanks
-  (sample, ties, size) = (dense(system.rows), ties_of(system.rules), system.rhs.size)
+  (sample, ties, size) = (dense(system.rows), borrowed(system.ties), system.rhs.size)
   guess = List.filled_by(size, _ => rng.normal())
   var x = copy guess, work = List.filled(least_work_size(size, ties), F64.nan())
   equations = Equations { matrix: sample.matrix(), rhs: system.rhs, fixed: system.fixed, ties }
@@ -385,7 +385,7 @@ test "it's true with unused unknowns too" (seed: u32, has_ties: Bool) {
 data Ending { report: Report?, problem: Problem?, x: List<u64>, vector: List<u64> = [] }
 
 fn System.ending_from(self, guess: [F64]) -> Ending {
-  (sample, ties) = (dense(@rows), ties_of(@rules))
+  (sample, ties) = (dense(@rows), borrowed(@ties))
   var x = copy guess, work = List.filled(least_work_size(x.size, ties), F64.nan())
   equations = Equations { matrix: sample.matrix(), rhs: @rhs, fixed: @fixed, ties }
   report = solve(equations, @options, edit x, edit work) catch problem {

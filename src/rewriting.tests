@@ -1,5 +1,5 @@
 import random
-import ./samples { Rule, Sample, lists_for, net, rule, ties_of }
+import ./samples { OwnedTie, Sample, borrowed, follows, lists_for, net }
 import ./followers { Followers }
 
 const everything = Reach { max_leaders: 64, max_gained: 1_000 }
@@ -8,8 +8,8 @@ const everything = Reach { max_leaders: 64, max_gained: 1_000 }
 data Dense { rows: List<List<F64>>, is_kept: List<Bool> }
 
 // The first unknown is fixed.
-fn rewritten<width>(sample: Sample, rules: [Rule], reach: Reach, room: Size = 5_000) -> Dense? {
-  (ties, size) = (ties_of(rules), sample.matrix().size())
+fn rewritten<width>(sample: Sample, owned: [OwnedTie], reach: Reach, room: Size = 5_000) -> Dense? {
+  (ties, size) = (borrowed(owned), sample.matrix().size())
   lists = lists_for(ties, size)
   own_inverses = sample.inverses(fixed_count: 1)
   tying = Tying { ties, own_inverses, followers: Followers.of(lists, size) }
@@ -32,8 +32,8 @@ fn rewritten<width>(sample: Sample, rules: [Rule], reach: Reach, room: Size = 5_
 }
 
 // How far each unknown moves when this free one moves by 1.
-fn motion_of(unknown: Int, rules: [Rule]) -> List<(Int, F64)> {
-  [(unknown, 1.0)].list() + rules.flat_map(tie => {
+fn motion_of(unknown: Int, ties: [OwnedTie]) -> List<(Int, F64)> {
+  [(unknown, 1.0)].list() + ties.flat_map(tie => {
     named = tie.leaders.filter(leader => leader.unknown == unknown)
     named.map(leader => (tie.follower, leader.weight))
   })
@@ -44,21 +44,20 @@ fn expect_tied_matrix<width>(edit rng: random.Rng) {
   var unknowns = List.filled_by(9 * width - 1, at => at + 1)
   rng.shuffle(edit unknowns)
   (followers, others) = (unknowns[..3 * width], unknowns[3 * width..] + [0])
-  rules = followers.map(follower => {
-    rule(
+  ties = followers.map(follower => {
+    follows(
       follower,
       List.filled_by(rng.below(4), _ => (others[rng.below(others.size)], rng.normal())),
     )
   })
 
-  found = rewritten<width>(sample, rules, everything) else panic("there's room")
+  found = rewritten<width>(sample, ties, everything) else panic("there's room")
   free = unknowns[3 * width..]
   expect found.is_kept == List.filled_by(9 * width, at => free.has(at))
   for row in free {
     for column in free {
-      expected = motion_of(row, rules).sum(((one, weight)) => {
-        motion_of(column, rules)
-          .sum(((other, its)) => weight * sample.matrix().at(one, other) * its)
+      expected = motion_of(row, ties).sum(((one, weight)) => {
+        motion_of(column, ties).sum(((other, its)) => weight * sample.matrix().at(one, other) * its)
       })
 
       expect found.rows[row][column].is_near(expected, 1e-10)
@@ -74,12 +73,12 @@ test "among the free unknowns, it's the matrix of the motions that the ties allo
 }
 
 // The last line of a net of 16 follows unknown 1, which gains the four neighbors before that line.
-fn hub_rules() -> List<Rule> { List.filled_by(4, at => rule(12 + at, [(1, 1.0)])) }
+fn hub_ties() -> List<OwnedTie> { List.filled_by(4, at => follows(12 + at, [(1, 1.0)])) }
 
 test "a leader that gains too many neighbors is left out, and so are the links to it" {
   max_gained = each(2, 3)
   found =
-    rewritten<1>(net(4), hub_rules(), Reach { ..everything, max_gained }) else panic("there's room")
+    rewritten<1>(net(4), hub_ties(), Reach { ..everything, max_gained }) else panic("there's room")
 
   // It loses its fixed neighbor.
   expect found.is_kept[1] == (max_gained == 3)
@@ -87,16 +86,16 @@ test "a leader that gains too many neighbors is left out, and so are the links t
 }
 
 test "a tie with too many leaders passes them nothing" {
-  rules = [rule(15, [(1, 1.0), (2, 1.0)])]
+  ties = [follows(15, [(1, 1.0), (2, 1.0)])]
   (most, diagonal) = each((1, 3.0), (2, 5.0))
-  found = rewritten<1>(net(4), rules, Reach { ..everything, max_leaders: most })
-    else panic("there's room")
+  found =
+    rewritten<1>(net(4), ties, Reach { ..everything, max_leaders: most }) else panic("there's room")
   expect found.rows[1][1].is_near(diagonal, 1e-10)
 }
 
 test "the likely size is enough, and a size that's too small is refused" {
-  (sample, rules) = (net(4), hub_rules())
-  expect rewritten<1>(sample, rules, everything, likely_size(sample.matrix(), ties_of(rules), 1))
+  (sample, ties) = (net(4), hub_ties())
+  expect rewritten<1>(sample, ties, everything, likely_size(sample.matrix(), borrowed(ties), 1))
     is not none
-  expect rewritten<1>(sample, rules, everything, each(0, 32, 33, 60)) is none
+  expect rewritten<1>(sample, ties, everything, each(0, 32, 33, 60)) is none
 }

@@ -97,20 +97,20 @@ fn Sample.add(edit self, column: Int, value: F64) {
 }
 
 // A tie that owns its leaders.
-pub data Rule { follower: Int, constant: F64, leaders: List<Leader> }
+pub data OwnedTie { follower: Int, constant: F64, leaders: List<Leader> }
 
 // Each leader is an unknown and its weight.
-pub fn rule(follower: Int, leaders: [(Int, F64)], constant: F64 = 0.0) -> Rule {
-  Rule {
+pub fn follows(follower: Int, leaders: [(Int, F64)], constant: F64 = 0.0) -> OwnedTie {
+  OwnedTie {
     follower,
     constant,
     leaders: leaders.map(((unknown, weight)) => Leader { unknown, weight }),
   }
 }
 
-pub fn ties_of(rules: [Rule]) -> List<Tie> {
+pub fn borrowed(owned: [OwnedTie]) -> List<Tie> {
   var ties = List<Tie>()
-  for given in rules {
+  for given in owned {
     ties.push(Tie { follower: given.follower, constant: given.constant, leaders: given.leaders })
   }
 

@@ -1,7 +1,7 @@
 import random
 import ./equations { Fixed }
 import ./problem { Asymmetry, Diagonal, Direction, WrongSize, explain }
-import ./samples { Rule, Sample, bits_of, chain, dense, line, net, rule, ties_of }
+import ./samples { OwnedTie, Sample, bits_of, borrowed, chain, dense, follows, line, net }
 
 // A solve's arguments.
 data Job {
@@ -10,7 +10,7 @@ data Job {
   x: List<F64>,
   work: List<F64>,
   fixed: List<Fixed> = [],
-  rules: List<Rule> = [],
+  ties: List<OwnedTie> = [],
   options: Options = Options {},
 }
 
@@ -21,7 +21,7 @@ fn Job.new(sample: Sample, rhs: [F64]) -> Job {
 }
 
 fn Job.solve(edit self) -> Report {
-  ties = ties_of(@rules)
+  ties = borrowed(@ties)
   equations = Equations { matrix: @sample.matrix(), rhs: @rhs, fixed: @fixed, ties }
   solve(equations, @options, edit @x, edit @work)
 }
@@ -499,28 +499,26 @@ test "a large model that's indefinite is found out" {
 }
 
 // Gives it these ties, and the least work for them. With so few unknowns, that's also the best.
-fn Job.tied(self, rules: [Rule]) -> Job {
-  Job { ..self, rules, work: List.filled(least_work_size(@x.size, ties_of(rules)), F64.nan()) }
+fn Job.tied(self, ties: [OwnedTie]) -> Job {
+  Job { ..self, ties, work: List.filled(least_work_size(@x.size, borrowed(ties)), F64.nan()) }
 }
 
 // Two springs that have no link between them. The first is held, and the second is loaded.
-fn two_springs(rules: [Rule]) -> Job {
+fn two_springs(ties: [OwnedTie]) -> Job {
   springs = line([4.0, 0.0, 2.0])
-  Job { ..Job(springs, [0.0, 0.0, 0.0, 1.0]), fixed: [Fixed { unknown: 0, value: 0.5 }] }.tied(
-    rules
-  )
+  Job { ..Job(springs, [0.0, 0.0, 0.0, 1.0]), fixed: [Fixed { unknown: 0, value: 0.5 }] }.tied(ties)
 }
 
 test "a part that's held only through a tie is held" {
   expect problem_of(two_springs([])) is :singular(_)
 
-  var job = two_springs([rule(2, [(1, 1.0)])])
+  var job = two_springs([follows(2, [(1, 1.0)])])
   _ = job.solve()
   expect are_near(job.x, [0.5, 0.75, 0.75, 1.25])
 }
 
 test "a tie's weight and constant count in the answer and the tolerances, and its guess doesn't" {
-  var job = two_springs([rule(2, [(1, 2.0)], 0.1)])
+  var job = two_springs([follows(2, [(1, 2.0)], 0.1)])
   job.x[2] = each(0.0, F64.nan())
   report = job.solve()
   expect are_near(job.x, [0.5, 1.0, 2.1, 2.6])
@@ -528,7 +526,7 @@ test "a tie's weight and constant count in the answer and the tolerances, and it
 }
 
 test "followers follow in a last attempt" {
-  var job = two_springs([rule(2, [(1, 2.0)], 0.1)])
+  var job = two_springs([follows(2, [(1, 2.0)], 0.1)])
   job.options.max_iterations = 0
   :out_of_iterations(report) = job.problem() else panic("zero isn't the answer")
   expect report.error.is_near(2.0, 1e-6) and report.scaled_error.is_near(0.61464, 5e-6)
@@ -536,7 +534,7 @@ test "followers follow in a last attempt" {
 }
 
 test "followers follow in a guess that's good enough" {
-  var job = Job { ..two_springs([rule(2, [(1, 2.0)], 0.1)]), x: [9.0, 1.0, F64.nan(), 2.6] }
+  var job = Job { ..two_springs([follows(2, [(1, 2.0)], 0.1)]), x: [9.0, 1.0, F64.nan(), 2.6] }
   expect job.solve().iterations == 0 and job.x == [0.5, 1.0, 2.1, 2.6]
 }
 
@@ -544,7 +542,7 @@ test "followers follow in a guess that's good enough" {
 fn shared_load(diagonal: [F64]) -> Job {
   rows =
     List.filled_by(3, row => List.filled_by(3, at => if at == row { diagonal[row] } else { 0.0 }))
-  Job(dense(rows), [0.0, 0.0, 8.0]).tied([rule(2, [(0, 0.25), (1, 0.75)])])
+  Job(dense(rows), [0.0, 0.0, 8.0]).tied([follows(2, [(0, 0.25), (1, 0.75)])])
 }
 
 test "a follower needs no coefficients, and its load passes to its leaders" {
@@ -563,34 +561,34 @@ test "a follower's diagonal can't be negative, and a leader has to get one from 
 
 test "an unknown that's in no tie still needs a diagonal" {
   job = Job(dense([[1.0, 0.0, 0.0], [0.0, 0.0, 0.0], [0.0, 0.0, 1.0]]), [1.0; 3])
-  expect problem_of(job.tied([rule(2, [(0, 1.0)])]))
+  expect problem_of(job.tied([follows(2, [(0, 1.0)])]))
     == :diagonal_not_positive(Diagonal { row: 1, value: 0.0 })
 }
 
 test "followers are rounded once" {
   values = [1e16, 1.0, -1e16, 3.0]
   var job = Job(Sample { row_starts: [0; 7] }, [0.0; 6])
-    .tied([rule(4, [(0, 1.0), (1, 1.0), (2, 1.0)]), rule(5, [(3, 0.1)], -0.3)])
+    .tied([follows(4, [(0, 1.0), (1, 1.0), (2, 1.0)]), follows(5, [(3, 0.1)], -0.3)])
   job.fixed = List.filled_by(4, unknown => Fixed { unknown, value: values[unknown] })
   _ = job.solve()
   expect job.x[4] == 1.0 and job.x[5] == 2.7755575615628914e-17
 }
 
 test "bad ties are named" {
-  (glue, chained) = (rule(2, [(1, 1.0)]), rule(3, [(2, 1.0)]))
-  expect problem_of(two_springs([rule(4, [(1, 1.0)])])) == :tie_outside(0)
-  expect problem_of(two_springs([rule(2, [(-1, 1.0)])])) == :tie_outside(0)
-  expect problem_of(two_springs([rule(2, [(1, F64.nan())])])) == :tie_not_finite(0)
-  expect problem_of(two_springs([rule(2, [(1, 1.0)], F64.infinity())])) == :tie_not_finite(0)
-  expect problem_of(two_springs([rule(0, [(1, 1.0)])])) == :follower_fixed(0)
+  (glue, chained) = (follows(2, [(1, 1.0)]), follows(3, [(2, 1.0)]))
+  expect problem_of(two_springs([follows(4, [(1, 1.0)])])) == :tie_outside(0)
+  expect problem_of(two_springs([follows(2, [(-1, 1.0)])])) == :tie_outside(0)
+  expect problem_of(two_springs([follows(2, [(1, F64.nan())])])) == :tie_not_finite(0)
+  expect problem_of(two_springs([follows(2, [(1, 1.0)], F64.infinity())])) == :tie_not_finite(0)
+  expect problem_of(two_springs([follows(0, [(1, 1.0)])])) == :follower_fixed(0)
   expect problem_of(two_springs([glue, glue])) == :follower_twice(1)
-  expect problem_of(two_springs([rule(2, [(2, 1.0)])])) == :leader_follows(0)
+  expect problem_of(two_springs([follows(2, [(2, 1.0)])])) == :leader_follows(0)
   expect problem_of(two_springs([glue, chained])) == :leader_follows(1)
   expect problem_of(two_springs([chained, glue])) == :leader_follows(0)
 }
 
 test "ties need more work, and finite loads on their followers" {
-  good = two_springs([rule(2, [(1, 1.0)])])
+  good = two_springs([follows(2, [(1, 1.0)])])
   expect problem_of(Job { ..good, work: good.work[..34] })
     == :wrong_size(WrongSize { array: :work, size: 34, needed: 35 })
   expect problem_of(Job { ..good, rhs: [0.0, 0.0, F64.nan(), 1.0] })
@@ -598,13 +596,13 @@ test "ties need more work, and finite loads on their followers" {
 }
 
 test "a follower that overflows is never taken for success, though it has no coefficients" {
-  job = Job(dense([[1.0, 0.0], [0.0, 0.0]]), [1e200, 0.0]).tied([rule(1, [(0, 1e200)])])
+  job = Job(dense([[1.0, 0.0], [0.0, 0.0]]), [1e200, 0.0]).tied([follows(1, [(0, 1e200)])])
   expect problem_of(job) == :overflowed
 }
 
 test "the matrix only has to be positive definite for motions that the ties allow" {
   job = Job(dense([[1.0, 2.0], [2.0, 1.0]]), [6.0, 0.0])
-  var together = job.tied([rule(1, [(0, 1.0)])]), opposed = job.tied([rule(1, [(0, -1.0)])])
+  var together = job.tied([follows(1, [(0, 1.0)])]), opposed = job.tied([follows(1, [(0, -1.0)])])
   _ = together.solve()
   expect are_near(together.x, [1.0, 1.0])
   expect opposed.problem() == :indefinite(Direction { curvature: -1.0, peak: 0 })
@@ -699,7 +697,7 @@ test "an unknown with any coefficient isn't unused, and an unused one's column i
 }
 
 // Adds a fifth unknown, which has no entries, and a tie.
-fn gapped_job_with(tie: Rule) -> Job {
+fn gapped_job_with(tie: OwnedTie) -> Job {
   var job = gapped_job()
   job.sample.row_starts.push(job.sample.columns.size)
   job.rhs.push(0.0)
@@ -708,14 +706,14 @@ fn gapped_job_with(tie: Rule) -> Job {
 }
 
 test "an unused unknown is skipped beside ties" {
-  var job = gapped_job_with(rule(2, [(1, 1.0)], 1.0))
+  var job = gapped_job_with(follows(2, [(1, 1.0)], 1.0))
   _ = job.solve()
   expect are_near(job.x, [0.5, 0.75, 1.75, 1.25, 9.0]) and job.x[4] == 9.0
 }
 
 test "the third test sees a part that's out of place beyond a tie, beside an unused unknown" {
   var job = Job {
-    ..Job(line([1e9, 1.0, 0.0, 1e9, 0.0]), [0.0; 6]).tied([rule(3, [(2, 1.0)], 5.0)]),
+    ..Job(line([1e9, 1.0, 0.0, 1e9, 0.0]), [0.0; 6]).tied([follows(3, [(2, 1.0)], 5.0)]),
     x: [300.0, 300.0, 0.0, 0.0, 5.0, 7.0],
     fixed: [Fixed { unknown: 0, value: 300.0 }],
     options: Options { max_iterations: 0, skip_unused: true },
@@ -735,12 +733,12 @@ test "the third test sees a part that's out of place beyond a tie, beside an unu
 }
 
 test "an unknown that a tie names isn't unused, whatever its weight" {
-  expect problem_of(gapped_job_with(rule(2, [(4, each(1.0, 0.0))])))
+  expect problem_of(gapped_job_with(follows(2, [(4, each(1.0, 0.0))])))
     == :diagonal_not_positive(Diagonal { row: 4, value: 0.0 })
 }
 
 test "a load on an unused unknown is never lost, with or without ties" {
-  var job = each(gapped_job(), gapped_job_with(rule(4, [(1, 1.0)])))
+  var job = each(gapped_job(), gapped_job_with(follows(4, [(1, 1.0)])))
   job.rhs[2] = each(1.0, -5e-324)
   expect job.problem() == :diagonal_not_positive(Diagonal { row: 2, value: 0.0 })
 
@@ -780,8 +778,8 @@ test "whatever a solve is given, it returns a finite answer or keeps the guess" 
       :guess(row, value) => job.x[row] = value
       :fix(given) => job.fixed.push(given)
       :tie(follower, leader, weight, constant) =>
-        job.rules.push(rule(follower, [(leader, weight), (0, 0.5)], constant))
-      :stray_tie(follower, leader) => job.rules.push(rule(follower, [(leader, 1.0)]))
+        job.ties.push(follows(follower, [(leader, weight), (0, 0.5)], constant))
+      :stray_tie(follower, leader) => job.ties.push(follows(follower, [(leader, 1.0)]))
       :tolerances(relative_tolerance, absolute_tolerance, symmetry_tolerance) => {
         job.options = Options { relative_tolerance, absolute_tolerance, symmetry_tolerance }
       }

@@ -1,6 +1,6 @@
 import random
 import ./equations { Fixed }
-import ./samples { Rule, chain, dense, lists_for, rule, ties_of }
+import ./samples { OwnedTie, borrowed, chain, dense, follows, lists_for }
 import ./whole { drawn, product }
 
 // Runs both checks, and returns the preconditioner.
@@ -144,9 +144,9 @@ test "a direction can't use a fixed unknown to condemn the free ones" {
 }
 
 // Runs the checks as a solve with ties does, and returns the preconditioner.
-fn inspect_tied(rows: [List<F64>], rules: [Rule], tolerance: F64 = 0.0) -> List<F64> {
+fn inspect_tied(rows: [List<F64>], owned: [OwnedTie], tolerance: F64 = 0.0) -> List<F64> {
   sample = dense(rows)
-  ties = ties_of(rules)
+  ties = borrowed(owned)
   var own = List.filled(rows.size, F64.nan()), inverse = copy own, scratch = copy own
   equations = Equations { matrix: sample.matrix(), rhs: copy own, fixed: [], ties }
   invert_diagonal(equations, edit own)
@@ -157,10 +157,10 @@ fn inspect_tied(rows: [List<F64>], rules: [Rule], tolerance: F64 = 0.0) -> List<
 }
 
 test "a leader or a follower may have no diagonal, but not both" {
-  rules = [rule(1, [(0, 2.0)])]
-  expect inspect_tied([[0.0, 0.0], [0.0, 1.0]], rules) == [0.25, 0.0]
-  expect inspect_tied([[2.0, 0.0], [0.0, 0.0]], rules) == [0.5, 0.0]
-  expect inspect_tied([[0.0, 1.0], [1.0, 0.0]], rules) fails :diagonal_not_positive(Diagonal {
+  ties = [follows(1, [(0, 2.0)])]
+  expect inspect_tied([[0.0, 0.0], [0.0, 1.0]], ties) == [0.25, 0.0]
+  expect inspect_tied([[2.0, 0.0], [0.0, 0.0]], ties) == [0.5, 0.0]
+  expect inspect_tied([[0.0, 1.0], [1.0, 0.0]], ties) fails :diagonal_not_positive(Diagonal {
     row: 0,
     ..,
   })
@@ -170,7 +170,7 @@ test "a negative diagonal is named in a tie, whatever the other adds to it" {
   (row, other) = (each(0, 1), each(1.0, 9.0))
   var rows = [[other, 0.0].list(), [0.0, other]]
   rows[row][row] = -2.0
-  _ = inspect_tied(rows, [rule(1, [(0, 1.0)])]) catch problem {
+  _ = inspect_tied(rows, [follows(1, [(0, 1.0)])]) catch problem {
     expect problem == :diagonal_not_positive(Diagonal { row, value: -2.0 })
     return
   }
@@ -179,35 +179,35 @@ test "a negative diagonal is named in a tie, whatever the other adds to it" {
 }
 
 test "a leader's diagonal may not overflow, though its weight's square may" {
-  rules = [rule(1, [(0, 1e200)])]
-  expect inspect_tied([[1.0, 0.0], [0.0, 1.0]], rules) fails :overflowed
-  expect inspect_tied([[1.0, 0.0], [0.0, 0.0]], rules) == [1.0, 0.0]
+  ties = [follows(1, [(0, 1e200)])]
+  expect inspect_tied([[1.0, 0.0], [0.0, 1.0]], ties) fails :overflowed
+  expect inspect_tied([[1.0, 0.0], [0.0, 0.0]], ties) == [1.0, 0.0]
 }
 
 test "a follower's row is checked for symmetry, by its own diagonal" {
-  rules = [rule(1, [(0, 100.0)])]
-  expect inspect_tied([[4.0, 1.0], [1.5, 4.0]], rules, tolerance: 0.125) succeeds
+  ties = [follows(1, [(0, 100.0)])]
+  expect inspect_tied([[4.0, 1.0], [1.5, 4.0]], ties, tolerance: 0.125) succeeds
   expect inspect_tied(
     [[4.0, 1.0], [1.5, each(0.0, 3.9)]],
-    rules,
+    ties,
     tolerance: 0.125,
   ) fails :not_symmetric(_)
 }
 
-fn tied_verdict_on(rows: [List<F64>], rules: [Rule], edit direction: [F64]) -> Problem? {
-  (sample, ties) = (dense(rows), ties_of(rules))
+fn tied_verdict_on(rows: [List<F64>], owned: [OwnedTie], edit direction: [F64]) -> Problem? {
+  (sample, ties) = (dense(rows), borrowed(owned))
   judge_direction(Equations { matrix: sample.matrix(), rhs: [], fixed: [], ties }, edit direction)
 }
 
 test "a direction can't break a tie to condemn the matrix" {
   var direction = [1.0, -1.0]
-  expect tied_verdict_on([[1.0, 2.0], [2.0, 1.0]], [rule(1, [(0, 1.0)], -2.0)], edit direction)
+  expect tied_verdict_on([[1.0, 2.0], [2.0, 1.0]], [follows(1, [(0, 1.0)], -2.0)], edit direction)
     is none
 }
 
 test "a direction's peak may be a follower" {
   var direction = [each(3.0, 5e-324), 0.0]
-  expect tied_verdict_on([[4.0, 2.0], [2.0, 1.0]], [rule(1, [(0, -2.0)], 7.0)], edit direction)
+  expect tied_verdict_on([[4.0, 2.0], [2.0, 1.0]], [follows(1, [(0, -2.0)], 7.0)], edit direction)
     == :singular(Direction { curvature: 0.0, peak: 1 })
   expect direction == [-0.5, 1.0]
 }
@@ -215,5 +215,5 @@ test "a direction's peak may be a follower" {
 test "a direction that moves only unknowns with no coefficients is flat" {
   var direction = [1.0, -1.0, 0.0]
   rows: List<List<F64>> = [[0.0, 0.0, 0.0], [0.0, 0.0, 0.0], [0.0, 0.0, 1.0]]
-  expect tied_verdict_on(rows, [rule(2, [(0, 1.0), (1, 1.0)])], edit direction) is :singular(_)
+  expect tied_verdict_on(rows, [follows(2, [(0, 1.0), (1, 1.0)])], edit direction) is :singular(_)
 }

@@ -1,44 +1,44 @@
 import random
-import ./samples { Rule, rule, ties_of }
+import ./samples { OwnedTie, borrowed, follows }
 import ./whole { drawn, product }
 
 // Checks ties among four unknowns, of which the first is fixed.
-fn check(rules: [Rule]) {
+fn check(ties: [OwnedTie]) {
   var marks = [F64.nan(); 4]
-  check_ties(ties_of(rules), [Fixed { unknown: 0, value: 0.5 }], edit marks)
+  check_ties(borrowed(ties), [Fixed { unknown: 0, value: 0.5 }], edit marks)
 }
 
 test "a leader may be fixed, lead many followers or be named twice, and there may be none" {
-  expect check([rule(3, [(0, 1.0), (1, 0.0), (1, 2.0)]), rule(2, [(1, -1.0)])]) succeeds
-  expect check([rule(2, [], 7.0)]) succeeds
+  expect check([follows(3, [(0, 1.0), (1, 0.0), (1, 2.0)]), follows(2, [(1, -1.0)])]) succeeds
+  expect check([follows(2, [], 7.0)]) succeeds
 }
 
 test "a bad tie is named, with the reason" {
-  (good, outside, bad) = (rule(2, [(1, 1.0)]), each(-1, 4), each(F64.nan(), -F64.infinity()))
-  expect check([good, rule(outside, [(1, 1.0)])]) fails :tie_outside(1)
-  expect check([good, rule(3, [(1, 1.0), (outside, 1.0)])]) fails :tie_outside(1)
-  expect check([good, rule(3, [(1, 1.0), (0, bad)])]) fails :tie_not_finite(1)
-  expect check([good, rule(3, [(1, 1.0)], bad)]) fails :tie_not_finite(1)
-  expect check([good, rule(0, [(1, 1.0)])]) fails :follower_fixed(1)
+  (good, outside, bad) = (follows(2, [(1, 1.0)]), each(-1, 4), each(F64.nan(), -F64.infinity()))
+  expect check([good, follows(outside, [(1, 1.0)])]) fails :tie_outside(1)
+  expect check([good, follows(3, [(1, 1.0), (outside, 1.0)])]) fails :tie_outside(1)
+  expect check([good, follows(3, [(1, 1.0), (0, bad)])]) fails :tie_not_finite(1)
+  expect check([good, follows(3, [(1, 1.0)], bad)]) fails :tie_not_finite(1)
+  expect check([good, follows(0, [(1, 1.0)])]) fails :follower_fixed(1)
   expect check([good, good]) fails :follower_twice(1)
-  expect check([good, rule(3, [(3, 1.0)])]) fails :leader_follows(1)
-  expect check([rule(3, [(1, 1.0), (2, 0.0)]), good]) fails :leader_follows(0)
+  expect check([good, follows(3, [(3, 1.0)])]) fails :leader_follows(1)
+  expect check([follows(3, [(1, 1.0), (2, 0.0)]), good]) fails :leader_follows(0)
 }
 
-fn followed(rules: [Rule], take x: List<F64>) -> List<F64> {
-  var scratch = List.filled(rules.size, F64.nan())
-  follow(ties_of(rules), edit x, edit scratch)
+fn followed(ties: [OwnedTie], take x: List<F64>) -> List<F64> {
+  var scratch = List.filled(ties.size, F64.nan())
+  follow(borrowed(ties), edit x, edit scratch)
   x
 }
 
 test "followers get their values, whatever they had, and the others keep theirs" {
-  rules = [rule(3, [(1, 2.0), (1, 0.5)], 1.0), rule(0, [], -4.0)]
-  expect followed(rules, [F64.nan(), 2.0, 3.0, F64.infinity()]) == [-4.0, 2.0, 3.0, 6.0]
+  ties = [follows(3, [(1, 2.0), (1, 0.5)], 1.0), follows(0, [], -4.0)]
+  expect followed(ties, [F64.nan(), 2.0, 3.0, F64.infinity()]) == [-4.0, 2.0, 3.0, 6.0]
 }
 
 test "a follower that's too large for a float is refused" {
   leaders: List<(Int, F64)> = each([(0, 2.0)].list(), [(0, 1.0), (0, 1.0)])
-  expect followed([rule(1, leaders)], [1e308, 0.0]) fails :overflowed
+  expect followed([follows(1, leaders)], [1e308, 0.0]) fails :overflowed
 }
 
 test "a follower is rounded once, however nearly its terms cancel" (seed: u32) {
@@ -49,6 +49,6 @@ test "a follower is rounded once, however nearly its terms cancel" (seed: u32) {
     constant = -F64(rng.below(2)) * leaders.sum(((unknown, weight)) => weight * x[unknown])
     terms = leaders.map(((unknown, weight)) => product([weight, x[unknown]]))
     expected = whole.nearest(whole.sum(terms).add(product([constant, 1.0])), 2)
-    expect followed([rule(4, leaders, constant)], x)[4] == expected
+    expect followed([follows(4, leaders, constant)], x)[4] == expected
   }
 }
