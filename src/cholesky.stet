@@ -2,8 +2,8 @@
 // inverse of each diagonal item in its place.
 
 import math
-import ./coarse { Packed }
 import ./nodes
+import ./packed { Packed }
 
 pub fn triangle_size(size: Int) -> Int { size * (size + 1) / 2 }
 

@@ -3,32 +3,10 @@
 import parallel
 import ./inverse_diagonal { is_still }
 import ./nodes { Link, Rows }
+import ./packed { lengths_to_starts, mask_for, write_node }
 import ./tally { Tally }
 import ./weights { each_weight, words_per_node }
 import ./words { number_in, word }
-
-// Compressed rows in words. The first coefficient of each link has its column in place of its last
-// few bits, which a preconditioner can spare. A row's links are in no order.
-pub data Packed { starts: [F64], values: [F64], column_mask: Size }
-
-pub fn Packed.of(starts: [F64], values: [F64]) -> Packed {
-  Packed { starts, values, column_mask: mask_for(starts.size - 1) }
-}
-
-pub fn mask_for(size: Int) -> Size { (1 << u64(size).bit_width()) - 1 }
-
-pub Packed is Rows {
-  Label = F64
-  inline fn start_of(self, row: Int) -> Int { number_in(@starts[row]) }
-  inline fn prefetch_start(self, row: Int) { @starts.prefetch(row) }
-  inline fn coefficients(self) -> [F64] { @values }
-  inline fn labels(self) -> [F64] { @values }
-  inline fn column_in(self, label: F64) -> Int { Int(label.bits() & u64(@column_mask)) }
-}
-
-pub inline fn labeled(value: F64, column: Int, mask: Size) -> F64 {
-  F64.from_bits((value.bits() & ~u64(mask)) | u64(column))
-}
 
 const max_parts = 32
 
@@ -36,6 +14,7 @@ const max_parts = 32
 pub const max_degree = 1024
 
 const node_slots = 2 * max_degree
+const aggregate_slots = 1024
 
 // Writes the matrix to `starts` and the start of `room`, and returns how many coefficients it has.
 // Returns none if they don't fit or aren't finite, or a row is too long to be worth having.
@@ -79,12 +58,7 @@ pub fn multiply<width>(
     total += count
   }
 
-  starts[0] = word(0)
-  for row in 1..starts.size {
-    starts[row] = word(number_in(starts[row - 1]) + number_in(starts[row]))
-  }
-
-  total
+  lengths_to_starts(edit starts)
 }
 
 // The nodes that draw on each aggregate, two to a word.
@@ -131,7 +105,7 @@ simd fn multiply_part<width>(
 ) -> Size? {
   // These hold an aggregate's row of `P' A`, and of `P' A P`.
   var by_node = Tally<Link<width>, node_slots>.new([[0.0; width]; width])
-  var by_aggregate = Tally<Link<width>, 1024>.new([[0.0; width]; width])
+  var by_aggregate = Tally<Link<width>, aggregate_slots>.new([[0.0; width]; width])
   var used = 0, is_finite = true
   mask = mask_for(width * supports.ends.size)
   last = supports.start_of(supports.ends.size) - 1
@@ -175,19 +149,7 @@ simd fn multiply_part<width>(
     length = width * by_aggregate.count
     if width * length > room.size - used { return none }
 
-    var k = used
-    by_aggregate.drain((other, link) => {
-      for part in 0..width {
-        for lane in 0..width {
-          room[k + part * length + lane] = link[part][lane]
-          is_finite &= link[part][lane].is_finite()
-        }
-      }
-
-      room[k] = labeled(link[0][0], width * Int(other), mask)
-      k += width
-    })
-
+    is_finite &= write_node<width, aggregate_slots>(edit by_aggregate, mask, edit room[used..])
     lengths.chunk(offset, width).fill(word(length))
     used += width * length
   }
@@ -200,7 +162,7 @@ inline fn spread<width>(
   inverses: [F64],
   weights: [F64],
   edit by_node: Tally<Link<width>, node_slots>,
-  edit by_aggregate: Tally<Link<width>, 1024>,
+  edit by_aggregate: Tally<Link<width>, aggregate_slots>,
 ) -> Bool {
   by_node.each_key((_, node) => weights.prefetch(words_per_node(width) * Int(node)))
 

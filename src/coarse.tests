@@ -1,6 +1,7 @@
 import math
 import random
 import ./aggregation
+import ./packed { Packed }
 import ./samples { Sample, net }
 import ./transfer
 import ./weights as weighing

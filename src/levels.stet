@@ -5,9 +5,10 @@ import math
 import ./aggregation { Style, has_many_dead_ends }
 import ./blocks { Blocks }
 import ./cholesky
-import ./coarse { Packed }
+import ./coarse
 import ./inverse_diagonal { is_node_still, still }
 import ./nodes { Rows }
+import ./packed { Packed }
 import ./transfer { Windows }
 import ./weights { max_aggregates, words_per_node }
 

@@ -2,9 +2,9 @@
 // positive semidefinite whatever the matrix, so adding it to the inverse diagonal is always safe.
 
 import ./cholesky
-import ./coarse { Packed }
 import ./levels { Level }
 import ./nodes
+import ./packed { Packed }
 import ./transfer
 import ./weights { words_per_node }
 

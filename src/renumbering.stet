@@ -8,9 +8,9 @@
 
 import parallel
 import ./blocks { Blocks, max_blocks }
-import ./coarse { Packed, labeled, mask_for }
 import ./matrix { Matrix }
 import ./nodes
+import ./packed { Packed, labeled, lengths_to_starts, mask_for }
 import ./tally { Tally }
 import ./words { number_in, word }
 
@@ -121,14 +121,8 @@ pub fn renumber(
 
   find_order(matrix, edit memory[..size], edit scratch[size..2 * size])
   gather(memory[..size], inverses, edit memory[size..2 * size])
-  gather(memory[..2 * size][..size], scratch[..size], edit memory[2 * size..3 * size])
-
-  var total = 0
-  for edit start in memory[2 * size..3 * size] {
-    total += number_in(replace(edit start, word(total)))
-  }
-
-  memory[3 * size] = word(total)
+  gather(memory[..2 * size][..size], scratch[..size], edit memory[2 * size + 1..3 * size + 1])
+  _ = lengths_to_starts(edit memory[2 * size..3 * size + 1])
 
   memory.edit_split(3 * size + 1, (edit front, edit values) => {
     values[..count].parallel_chunks(1 << 17, (start, edit chunk) => {

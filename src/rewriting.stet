@@ -5,10 +5,11 @@
 
 import parallel
 import ./blocks { Blocks, max_blocks }
-import ./coarse { Packed, labeled, mask_for, max_degree }
+import ./coarse { max_degree }
 import ./inverse_diagonal { is_node_still, is_still, still }
 import ./matrix { Matrix }
 import ./nodes { Link, Width }
+import ./packed { Packed, lengths_to_starts, mask_for, write_node }
 import ./tally { Tally }
 import ./ties { Tie }
 import ./tying { Tying }
@@ -127,12 +128,7 @@ fn find_starts<width>(source: Source, edit starts: [F64], edit inverses: [F64]) 
     }
   }
 
-  starts[0] = word(0)
-  for row in 1..starts.size {
-    starts[row] = word(number_in(starts[row - 1]) + number_in(starts[row]))
-  }
-
-  number_in(starts[inverses.size])
+  lengths_to_starts(edit starts)
 }
 
 fn count_block<width>(source: Source, inverses: [F64], first_node: Int, edit lengths: [F64]) {
@@ -175,16 +171,7 @@ fn fill_block<width>(
   for node in first_node..end {
     _ = gather<width>(source, inverses, node, edit links)
     length = width * links.count
-    var k = used
-    links.drain((neighbor, link) => {
-      for part in 0..width {
-        for lane in 0..width { values[k + part * length + lane] = link[part][lane] }
-      }
-
-      values[k] = labeled(link[0][0], width * Int(neighbor), mask)
-      k += width
-    })
-
+    _ = write_node<width, slots>(edit links, mask, edit values[used..])
     used += width * length
   }
 }
