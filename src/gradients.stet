@@ -47,32 +47,32 @@ pub data Limits {
 // they're divided by the diagonal.
 pub data BalanceGoal { length: F64, noise: F64 }
 
+// All that a run reads, apart from the matrix's rows.
+pub data Round { tying: Tying, inverse_diagonal: [F64], hierarchy: read Hierarchy, limits: Limits }
+
 // Looks for the correction that solves `A correction = residual`. `scratch` has three vectors, and
 // is left with the correction and then the last direction. `memory` has the levels. A still
 // unknown's item of `residual` has to be 0, and so are its results.
 pub fn run<width>(
   rows: any Rows,
-  tying: Tying,
-  inverse_diagonal: [F64],
-  hierarchy: Hierarchy,
-  limits: Limits,
+  round: Round,
   edit residual: [F64],
   edit scratch: [F64],
   edit memory: [F64],
 ) -> Run {
-  require limits.max_iterations > 0
-  claim 1 <= result.iterations <= limits.max_iterations
+  require round.limits.max_iterations > 0
+  claim 1 <= result.iterations <= round.limits.max_iterations
 
   size = residual.size
   iterate<width>(
     rows,
-    tying,
+    round.tying,
     Preconditioner {
-      inverse_diagonal,
-      levels: hierarchy.levels(),
-      is_factored: hierarchy.is_factored,
+      inverse_diagonal: round.inverse_diagonal,
+      levels: round.hierarchy.levels(),
+      is_factored: round.hierarchy.is_factored,
     },
-    limits,
+    round.limits,
     edit residual,
     correction: edit scratch[..size],
     direction: edit scratch[size..2 * size],

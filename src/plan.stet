@@ -2,7 +2,7 @@
 
 import ./directions
 import ./grain
-import ./gradients { Limits, Run }
+import ./gradients { Limits, Round, Run }
 import ./inverse_diagonal { still }
 import ./levels { Hierarchy }
 import ./matrix { Matrix }
@@ -25,6 +25,18 @@ const stretched_level_items = 22
 // Renumbering or rewriting has to leave at least this many, or it would cost the levels, which
 // matter more.
 const min_level_items = 5
+
+// The caller's matrix, with what says how its unknowns may move.
+pub data Operator { matrix: Matrix, tying: Tying, inverse_diagonal: [F64] }
+
+// With ties, an unknown that moves needn't have a diagonal of its own.
+pub spec fn Operator.is_sound(self) -> Bool {
+  @matrix.is_sound()
+    and @inverse_diagonal.size == @matrix.size()
+    and (@matrix.goes_with(@inverse_diagonal) or @is_tied())
+}
+
+fn Operator.is_tied(self) -> Bool { not @tying.ties.is_empty() }
 
 // The memory holds the renumbered matrix, if there is one, and then the levels.
 pub type Plan { pub readonly width: Width, renumbered: Renumbered?, hierarchy: Hierarchy }
@@ -75,86 +87,102 @@ fn is_worth_renumbering(matrix: Matrix, width: Width) -> Bool {
 
 // Builds what it can in `memory`. `scratch` needs three items for each unknown.
 pub fn Plan.new(
-  matrix: Matrix,
-  tying: Tying,
-  inverses: [F64],
+  operator: Operator,
   may_renumber: Bool,
   edit memory: [F64],
   edit scratch: [F64],
 ) -> Plan {
-  proved require matrix.is_sound(), matrix.goes_with(inverses) or not tying.ties.is_empty()
-  proved require inverses.size == matrix.size()
+  proved require operator.is_sound()
 
-  var plan = Plan.plain(nodes.width_of(matrix, is_tied: not tying.ties.is_empty()))
-  if matrix.size() < min_coarsened { return plan }
+  size = operator.matrix.size()
+  var plan = Plan.plain(nodes.width_of(operator.matrix, is_tied: operator.is_tied()))
 
-  if not tying.ties.is_empty() {
-    if are_mixed_when_untied(matrix, tying, plan.width, edit scratch[..matrix.size()]) {
-      return plan
-    }
-
-    plan.hierarchy = match plan.width {
-      1 => build_tied<1>(matrix, tying, inverses, edit memory, edit scratch)
-      2 => build_tied<2>(matrix, tying, inverses, edit memory, edit scratch)
-      else => build_tied<3>(matrix, tying, inverses, edit memory, edit scratch)
-    }
-
+  // These aren't renumbered either, so they take exactly the iterations that the least work does.
+  if size < min_coarsened or mixes_directions(operator, plan.width, edit scratch[..size]) {
     return plan
   }
 
-  // It isn't renumbered either, so that it takes exactly the iterations that the least work does.
-  if directions.are_mixed(matrix, inverses, plan.width) { return plan }
-
-  room = memory.size - min_level_items * matrix.size()
-  if may_renumber and room > 0 and is_worth_renumbering(matrix, plan.width) {
-    plan.renumbered = renumbering.renumber(matrix, inverses, edit memory[..room], edit scratch)
+  if may_renumber {
+    plan.renumbered = renumber(operator, plan.width, edit memory, edit scratch)
   }
 
-  plan.hierarchy = if plan.renumbered is some(renumbered) {
-    memory.edit_split(renumbered.end(), (edit front, edit rest) => {
-      levels.build<1>(renumbered.matrix(front), renumbered.inverses(front), edit rest, edit scratch)
-    })
-  } else {
-    match plan.width {
-      1 => levels.build<1>(matrix, inverses, edit memory, edit scratch)
-      2 => levels.build<2>(matrix, inverses, edit memory, edit scratch)
-      else => levels.build<3>(matrix, inverses, edit memory, edit scratch)
-    }
+  plan.hierarchy = match plan.width {
+    1 => build_levels<1>(operator, plan.renumbered, edit memory, edit scratch)
+    2 => build_levels<2>(operator, plan.renumbered, edit memory, edit scratch)
+    else => build_levels<3>(operator, plan.renumbered, edit memory, edit scratch)
   }
 
   plan
 }
 
-// The caller's own rows say whether it's a solid, so this goes by all that have a diagonal.
-fn are_mixed_when_untied(matrix: Matrix, tying: Tying, width: Width, edit inverses: [F64]) -> Bool {
-  proved require matrix.is_sound(), inverses.size == matrix.size(), inverses.size > 0
+// Returns whether levels would mix a solid's directions. The caller's own rows say that, so with
+// ties it goes by all that have a diagonal, even a follower's.
+fn mixes_directions(operator: Operator, width: Width, edit scratch: [F64]) -> Bool {
+  proved require operator.is_sound(), scratch.size == operator.matrix.size(), scratch.size > 0
 
-  vectors.fill_by(edit inverses, row => if matrix.at(row, row) > 0.0 {
-    tying.own_inverses[row]
+  (matrix, own_inverses) = (operator.matrix, operator.tying.own_inverses)
+  if not operator.is_tied() {
+    return directions.are_mixed(matrix, operator.inverse_diagonal, width)
+  }
+
+  vectors.fill_by(edit scratch, row => if matrix.at(row, row) > 0.0 {
+    own_inverses[row]
   } else {
     still
   })
 
-  directions.are_mixed(matrix, inverses, width)
+  directions.are_mixed(matrix, scratch, width)
 }
 
-// Levels that take in every tie are best. But a hub can overfill them, and long ties the memory.
-fn build_tied<width>(
-  matrix: Matrix,
-  tying: Tying,
-  inverses: [F64],
+// Returns none if that isn't worthwhile, or wouldn't leave room for the levels, or there are ties.
+fn renumber(
+  operator: Operator,
+  width: Width,
+  edit memory: [F64],
+  edit scratch: [F64],
+) -> Renumbered? {
+  proved require operator.is_sound()
+
+  matrix = operator.matrix
+  room = memory.size - min_level_items * matrix.size()
+  if operator.is_tied() or room <= 0 or not is_worth_renumbering(matrix, width) { return none }
+  renumbering.renumber(matrix, operator.inverse_diagonal, edit memory[..room], edit scratch)
+}
+
+// The levels are built from a renumbered matrix, or one that's rewritten for the ties, or else the
+// caller's own.
+fn build_levels<width>(
+  operator: Operator,
+  renumbered: Renumbered?,
   edit memory: [F64],
   edit scratch: [F64],
 ) -> Hierarchy {
-  least = min_level_items * inverses.size
+  if renumbered is some(found) {
+    memory.edit_split(found.end(), (edit own, edit rest) => {
+      levels.build<1>(found.matrix(own), found.inverses(own), edit rest, edit scratch)
+    })
+  } else if operator.is_tied() {
+    build_from_rewritten<width>(operator, edit memory, edit scratch)
+  } else {
+    levels.build<width>(operator.matrix, operator.inverse_diagonal, edit memory, edit scratch)
+  }
+}
+
+// Levels that take in every tie are best. But a hub can overfill them, and long ties the memory.
+fn build_from_rewritten<width>(
+  operator: Operator,
+  edit memory: [F64],
+  edit scratch: [F64],
+) -> Hierarchy {
+  least = min_level_items * operator.inverse_diagonal.size
   if memory.size < least { return Hierarchy.empty() }
 
   var hierarchy = Hierarchy.empty()
   for attempt, reach in rewriting.reaches {
     rewritten = rewriting.rewrite<width>(
-      matrix,
-      tying,
-      inverses,
+      operator.matrix,
+      operator.tying,
+      operator.inverse_diagonal,
       reach,
       edit memory[least..],
       edit scratch,
@@ -178,9 +206,7 @@ pub fn Plan.is_plain(self) -> Bool { @renumbered is none and @hierarchy.levels()
 // leaves a direction in `scratch` if that had no curvature.
 pub fn Plan.run(
   self,
-  matrix: Matrix,
-  tying: Tying,
-  inverses: [F64],
+  operator: Operator,
   limits: Limits,
   edit residual: [F64],
   edit scratch: [F64],
@@ -189,52 +215,40 @@ pub fn Plan.run(
   require limits.max_iterations > 0
   claim 1 <= result.iterations <= limits.max_iterations
 
-  renumbered = @renumbered else return match @width {
-    1 => gradients.run<1>(
-      matrix,
-      tying,
-      inverses,
-      @hierarchy,
-      limits,
-      edit residual,
-      edit scratch,
-      edit memory,
-    )
-    2 => gradients.run<2>(
-      matrix,
-      tying,
-      inverses,
-      @hierarchy,
-      limits,
-      edit residual,
-      edit scratch,
-      edit memory,
-    )
-    else => gradients.run<3>(
-      matrix,
-      tying,
-      inverses,
-      @hierarchy,
-      limits,
-      edit residual,
-      edit scratch,
-      edit memory,
-    )
+  round = Round {
+    tying: operator.tying,
+    inverse_diagonal: operator.inverse_diagonal,
+    hierarchy: @hierarchy,
+    limits,
   }
 
-  (size, end) = (residual.size, renumbered.end())
+  if @renumbered is some(renumbered) {
+    return run_renumbered(renumbered, round, edit residual, edit scratch, edit memory)
+  }
+
+  match @width {
+    1 => gradients.run<1>(operator.matrix, round, edit residual, edit scratch, edit memory)
+    2 => gradients.run<2>(operator.matrix, round, edit residual, edit scratch, edit memory)
+    else => gradients.run<3>(operator.matrix, round, edit residual, edit scratch, edit memory)
+  }
+}
+
+// Carries the residual to the new numbering, and the results back.
+fn run_renumbered(
+  renumbered: Renumbered,
+  round: Round,
+  edit residual: [F64],
+  edit scratch: [F64],
+  edit memory: [F64],
+) -> Run {
+  require round.limits.max_iterations > 0
+  claim 1 <= result.iterations <= round.limits.max_iterations
+
+  size = residual.size
   renumbered.to_new(memory, edit residual, edit scratch[..size])
-  run = memory.edit_split(end, (edit front, edit rest) => {
-    gradients.run<1>(
-      renumbered.matrix(front),
-      Tying {},
-      renumbered.inverses(front),
-      @hierarchy,
-      limits,
-      edit residual,
-      edit scratch,
-      edit rest,
-    )
+  run = memory.edit_split(renumbered.end(), (edit own, edit rest) => {
+    in_new_order = Round { ..round, inverse_diagonal: renumbered.inverses(own) }
+    gradients.run<1>(renumbered.matrix(own), in_new_order, edit residual, edit scratch, edit rest)
   })
 
   renumbered.to_old(memory, edit scratch[..size], edit residual)

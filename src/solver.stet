@@ -5,7 +5,7 @@ import ./balance
 import ./equations { Equations, Errors, impose }
 import ./followers
 import ./inverse_diagonal { is_still }
-import ./plan { Plan, best_memory_size, best_tied_memory_size, level_items }
+import ./plan { Operator, Plan, best_memory_size, best_tied_memory_size, level_items }
 import ./matrix { Matrix }
 import ./problem { Item, Problem, Report, expect_at_least, expect_size }
 import ./suitability
@@ -481,6 +481,7 @@ fn improve(
 
   (size, max_iterations) = (attempt.size, options.max_iterations)
   tying = Tying.of(equations.ties, tie_memory, size)
+  operator = Operator { matrix: equations.matrix, tying, inverse_diagonal }
   var plan = Plan.plain()
   var rounds = 0, iterations = 0, errors = start.errors, is_stalled = false
   var least_imbalance = F64.infinity()
@@ -525,22 +526,13 @@ fn improve(
     // A renumbered matrix is rounded. Once that holds the solve back, the caller's own takes over.
     is_held_back = plan.is_renumbered() and (is_stalled or rounds == max_renumbered_rounds)
     if rounds == 0 or is_held_back {
-      plan = Plan(
-        equations.matrix,
-        tying,
-        inverse_diagonal,
-        may_renumber: rounds == 0,
-        edit memory[suspects * size..],
-        edit scratch,
-      )
+      plan = Plan(operator, may_renumber: rounds == 0, edit memory[suspects * size..], edit scratch)
     }
 
     // At length 1, the residual's squares stay in range whatever units the caller uses.
     vectors.divide(edit residual, report.error)
     run = plan.run(
-      equations.matrix,
-      tying,
-      inverse_diagonal,
+      operator,
       start.tolerances.limits_from(report, imbalance, max_iterations),
       edit residual,
       edit scratch,
@@ -574,14 +566,7 @@ fn improve(
       }
 
       plan = if plan.is_renumbered() {
-        Plan(
-          equations.matrix,
-          tying,
-          inverse_diagonal,
-          may_renumber: false,
-          edit memory[suspects * size..],
-          edit scratch,
-        )
+        Plan(operator, may_renumber: false, edit memory[suspects * size..], edit scratch)
       } else {
         Plan.plain(plan.width)
       }
