@@ -9,6 +9,7 @@ import ./blocks { Blocks, max_blocks }
 import ./equations { Equations, Errors, rounding }
 import ./followers { Followers }
 import ./matrix { Matrix }
+import ./tolerances { Tolerances, most_left }
 import ./vectors
 
 // `x` passes the third test, or the model is too even to need it.
@@ -18,17 +19,17 @@ pub spec fn is_kept_by(x: [F64], equations: Equations, relative_tolerance: F64) 
   if not equations.are_sound(x.size) { return false }
 
   at_rest = equations.errors_of(equations.at_rest(x.size))
-  rule = Rule { relative_tolerance, at_rest }
+  tolerances = Tolerances { absolute: 0.0, relative: relative_tolerance, at_rest }
   weakest = weakest_link(equations.matrix)
   forces = vectors.length(forces_of(x, equations.matrix))
-  imbalance = vectors.length(unexcused_errors(x, equations, rule))
+  imbalance = vectors.length(unexcused_errors(x, equations, tolerances))
 
   // The imbalance is a part of the error, and one reaction is a part of the forces. So either of
   // those may stand in for the other.
-  rule.is_even(weakest)
-    or rule.is_met_by_a_reaction(equations, x, equations.error_of(x))
+  is_even(tolerances, weakest)
+    or is_met_by_a_reaction(tolerances, equations, x, equations.error_of(x))
     or any length in [equations.error_of(x), imbalance] {
-      length <= rule.tolerance_by(forces) or length <= rule.least_tolerance(weakest)
+      length <= tolerance_by(tolerances, forces) or length <= least_tolerance(tolerances, weakest)
     }
 }
 
@@ -38,9 +39,9 @@ spec fn forces_of(x: [F64], matrix: Matrix) -> [F64] {
   range_list(0, x.size).map(row => force_at(matrix, row, x))
 }
 
-spec fn unexcused_errors(x: [F64], equations: Equations, rule: Rule) -> [F64] {
-  known = rule.known_size(equations)
-  range_list(0, x.size).map(row => rule.unless_excused(known, row_of(x, equations, row)))
+spec fn unexcused_errors(x: [F64], equations: Equations, tolerances: Tolerances) -> [F64] {
+  known = known_size(tolerances, equations)
+  range_list(0, x.size).map(row => unless_excused(tolerances, known, row_of(x, equations, row)))
 }
 
 spec fn row_of(x: [F64], equations: Equations, row: Int) -> Row {
@@ -66,101 +67,122 @@ pub data Imbalance {
 pub fn check(
   equations: Equations,
   followers: Followers,
-  rule: Rule,
+  tolerances: Tolerances,
   x: [F64],
   errors: Errors,
   residual: [F64],
   edit scratch: [F64],
 ) -> Imbalance? {
   proved require equations.are_sound(x.size), followers.are_for(equations.ties, x.size)
-  proved require identical(rule.at_rest, equations.errors_of(equations.at_rest(x.size)))
+  proved require identical(tolerances.at_rest, equations.errors_of(equations.at_rest(x.size)))
   proved require identical(errors, equations.errors_of(x))
   proved require identical(residual, equations.residual_of(x)), scratch.size == x.size
-  claim (result is none) == is_kept_by(x, equations, rule.relative_tolerance)
+  claim (result is none) == is_kept_by(x, equations, tolerances.relative)
 
   // Each step costs more than the one before, and most models need only the first.
-  if rule.is_met_by_a_reaction(equations, x, errors.plain) { return none }
+  if is_met_by_a_reaction(tolerances, equations, x, errors.plain) { return none }
 
   weakest = weakest_link(equations.matrix)
-  least = rule.least_tolerance(weakest)
-  if rule.is_even(weakest) or errors.plain <= least { return none }
+  least = least_tolerance(tolerances, weakest)
+  if is_even(tolerances, weakest) or errors.plain <= least { return none }
 
   vectors.fill_by(edit scratch, row => force_at(equations.matrix, row, x))
   prove identical(scratch, forces_of(x, equations.matrix))
-  by_forces = rule.tolerance_by(vectors.length(scratch))
+  by_forces = tolerance_by(tolerances, vectors.length(scratch))
   if errors.plain <= by_forces { return none }
 
-  find_unexcused(equations, followers, rule, x, residual, edit scratch)
+  find_unexcused(equations, followers, tolerances, x, residual, edit scratch)
   amount = vectors.length(scratch)
   if amount <= by_forces or amount <= least { return none }
 
-  // If the attempt is far off, its forces are mostly its own errors, and will shrink with them.
-  goal = max(by_forces * min((by_forces / amount).powi(2), 0.25), least / 4.0)
-
-  // The noise is under what rounding excuses in a typical row, and under the worst row's error.
   worst = scratch.find_max_by(error => error.abs()) else panic("an empty model has no imbalance")
-  noise = min(
-    errors.allowance / F64(x.size).sqrt() / 32.0,
-    scratch[worst].abs() / equations.diagonal(followers, worst) / 16.0,
-  )
+  Imbalance {
+    amount,
+    goal: goal_for(amount, by_forces, least),
+    noise: noise_for(
+      typical_allowance: errors.allowance / F64(x.size).sqrt(),
+      worst_error: scratch[worst].abs() / equations.diagonal(followers, worst),
+    ),
+  }
+}
 
-  Imbalance { amount, goal, noise }
+// A round aims well inside either tolerance, so that it seldom takes another. If the attempt is far
+// off, its forces are mostly its own errors, and will shrink with them, so it aims further still.
+fn goal_for(amount: F64, by_forces: F64, least: F64) -> F64 {
+  max(by_forces * min((by_forces / amount).powi(2), most_left), least * most_left)
+}
+
+// A row that a round passes over has to be well inside what rounding excuses in a typical one. The
+// worst row may not be typical, so it has to count until it's well below what a round may leave of
+// it. Each of these is divided by the row's diagonal.
+fn noise_for(typical_allowance: F64, worst_error: F64) -> F64 {
+  min(typical_allowance * (excused_share * most_left), worst_error * (most_left * most_left))
 }
 
 fn find_unexcused(
   equations: Equations,
   followers: Followers,
-  rule: Rule,
+  tolerances: Tolerances,
   x: [F64],
   residual: [F64],
   edit errors: [F64],
 ) {
   proved require equations.are_sound(x.size), followers.are_for(equations.ties, x.size)
   proved require identical(residual, equations.residual_of(x)), errors.size == x.size
-  claim identical(errors, unexcused_errors(x, equations, rule))
+  claim identical(errors, unexcused_errors(x, equations, tolerances))
 
-  known = rule.known_size(equations)
+  known = known_size(tolerances, equations)
   errors.parallel_chunks(Blocks.of(x.size).size, (first, edit block) => {
     invariant every row in 0..min(first, x.size) {
-      identical(errors[row], rule.unless_excused(known, row_of(x, equations, row)))
+      identical(errors[row], unless_excused(tolerances, known, row_of(x, equations, row)))
     }
 
     for at in 0..block.size {
       invariant every done in 0..at {
-        identical(block[done], rule.unless_excused(known, row_of(x, equations, first + done)))
+        identical(
+          block[done],
+          unless_excused(tolerances, known, row_of(x, equations, first + done)),
+        )
       }
 
-      block[at] = rule.unless_excused(known, Row.of(equations, followers, x, residual, first + at))
+      block[at] =
+        unless_excused(tolerances, known, Row.of(equations, followers, x, residual, first + at))
     }
   })
 }
 
-// The option and the errors that set the test's tolerance.
-pub data Rule { relative_tolerance: F64, at_rest: Errors }
-
 // By default it's a thousandth of the forces, which the first test already gives a plain model.
-fn Rule.tolerance_by(self, forces: F64) -> F64 { 10.0 * @relative_tolerance.sqrt() * forces }
+fn tolerance_by(tolerances: Tolerances, forces: F64) -> F64 {
+  10.0 * tolerances.relative.sqrt() * forces
+}
 
-fn Rule.is_met_by_a_reaction(self, equations: Equations, x: [F64], error: F64) -> Bool {
+fn is_met_by_a_reaction(
+  tolerances: Tolerances,
+  equations: Equations,
+  x: [F64],
+  error: F64,
+) -> Bool {
   proved require equations.are_sound(x.size)
   claim never panics
 
   equations.fixed.any(
-    given => error <= @tolerance_by(force_at(equations.matrix, given.unknown, x).abs())
+    given => error <= tolerance_by(tolerances, force_at(equations.matrix, given.unknown, x).abs())
   )
 }
 
 // A model may carry no forces at all. This much would hardly stretch even its weakest link.
-fn Rule.least_tolerance(self, weakest: F64) -> F64 { 10.0 * @scaled_tolerance() * weakest }
+fn least_tolerance(tolerances: Tolerances, weakest: F64) -> F64 {
+  10.0 * tolerances.scaled() * weakest
+}
 
 // The first test is little wider than if every link were as weak as the weakest.
-fn Rule.is_even(self, weakest: F64) -> Bool { @at_rest.plain <= 1e3 * @at_rest.scaled * weakest }
-
-fn Rule.scaled_tolerance(self) -> F64 { @relative_tolerance * @at_rest.scaled }
+fn is_even(tolerances: Tolerances, weakest: F64) -> Bool {
+  tolerances.at_rest.plain <= 1e3 * tolerances.at_rest.scaled * weakest
+}
 
 // Returns about the size of the values that are given, as fixed ones or by penalties.
-fn Rule.known_size(self, equations: Equations) -> F64 {
-  var largest = @at_rest.scaled
+fn known_size(tolerances: Tolerances, equations: Equations) -> F64 {
+  var largest = tolerances.at_rest.scaled
   for given in equations.fixed { largest = max(largest, given.value.abs()) }
   largest
 }
@@ -184,18 +206,22 @@ fn Row.of(equations: Equations, followers: Followers, x: [F64], residual: [F64],
   }
 }
 
+// Rounding excuses 2 epsilons of a row's terms here, where the second test allows 16. A wider
+// excuse hides more of a force that holds a stiff part out of place.
+const excused_share = 2.0 * F64.epsilon() / rounding
+
 // Returns a row's error, or 0 if it's excused.
-fn Rule.unless_excused(self, known_size: F64, row: Row) -> F64 {
+fn unless_excused(tolerances: Tolerances, known: F64, row: Row) -> F64 {
   // A leader's rounding moves its followers, even if they're near 0 and so add no terms.
-  by_terms = max(row.allowance, rounding * row.diagonal * row.unknown.abs()) / 8.0
+  by_terms = max(row.allowance, rounding * row.diagonal * row.unknown.abs()) * excused_share
 
   // The ceiling stops a loose part from earning an excuse by drifting. Without the floor, an
   // unknown that should be 0 would never be near enough.
-  (floor, ceiling) = (1e-20 * known_size * row.diagonal, 1e-8 * known_size * row.diagonal)
+  (floor, ceiling) = (1e-20 * known * row.diagonal, 1e-8 * known * row.diagonal)
   by_rounding = max(min(by_terms, ceiling), floor)
 
   // The second test is enough for a row that's held by the ground, as a penalty's is.
-  if row.error.abs() <= max(by_rounding, row.sum * @scaled_tolerance()) { 0.0 } else { row.error }
+  if row.error.abs() <= max(by_rounding, row.sum * tolerances.scaled()) { 0.0 } else { row.error }
 }
 
 // Returns the net force of a row's links, which is its load or its reaction. Moving the whole model

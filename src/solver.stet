@@ -1,6 +1,7 @@
 // Solves the equations by repeated improvement: it measures the error from the matrix, has
 // conjugate gradients propose a correction, and measures again.
 
+import ./acceptance
 import ./balance
 import ./equations { Equations, Errors, impose }
 import ./followers
@@ -250,18 +251,15 @@ fn Options.check(self) fails Problem {
 fn is_tolerance(value: F64) -> Bool { value.is_finite() and value >= 0.0 }
 
 // What a solve has to reach, and the errors of its first attempt.
-data Start { tolerances: Tolerances, rule: balance.Rule, errors: Errors }
+data Start { tolerances: Tolerances, errors: Errors }
 
 spec fn Start.is_for(self, attempt: [F64], equations: Equations, options: Options) -> Bool {
-  at_first = equations.scaled_error_of(equations.at_rest(attempt.size))
   identical(@errors, equations.errors_of(attempt))
-    and identical(@rule.at_rest, equations.errors_of(equations.at_rest(attempt.size)))
-    and identical(@rule.relative_tolerance, options.relative_tolerance)
+    and identical(@tolerances.at_rest, equations.errors_of(equations.at_rest(attempt.size)))
+    and identical(@tolerances.relative, options.relative_tolerance)
     and identical(@tolerances.absolute, options.absolute_tolerance)
-    and identical(@tolerances.plain, options.tolerance_for(equations, attempt.size))
-    and identical(@tolerances.scaled, options.relative_tolerance * at_first)
-    and @tolerances.plain.is_finite()
-    and @tolerances.absolute <= @tolerances.plain
+    and @tolerances.plain().is_finite()
+    and @tolerances.absolute <= @tolerances.plain()
 }
 
 // Checks what it can of the equations, computes the preconditioner, and sets the first attempt.
@@ -353,17 +351,15 @@ fn prepare(
   load = equations.measure(tying.followers, attempt, edit residual, edit scratch)
   allowed = Tolerances {
     absolute: options.absolute_tolerance,
-    plain: max(options.absolute_tolerance, options.relative_tolerance * load.plain),
-    scaled: options.relative_tolerance * load.scaled,
+    relative: options.relative_tolerance,
+    at_rest: load,
   }
 
-  if not (load.plain.is_finite() and allowed.plain.is_finite()) { fail :overflowed }
-
-  rule = balance.Rule { relative_tolerance: options.relative_tolerance, at_rest: load }
+  if not (load.plain.is_finite() and allowed.plain().is_finite()) { fail :overflowed }
 
   // With no load, zero is the exact solution, which iterating from a guess would only approach.
   if is_guess_zero or (load.plain == 0.0 and not options.skip_unused) {
-    return Start { tolerances: allowed, rule, errors: load }
+    return Start { tolerances: allowed, errors: load }
   }
 
   if load.plain == 0.0 {
@@ -377,7 +373,6 @@ fn prepare(
   follow(equations.ties, edit attempt, edit residual)
   Start {
     tolerances: allowed,
-    rule,
     errors: equations.measure(tying.followers, attempt, edit residual, edit scratch),
   }
 }
@@ -473,11 +468,7 @@ fn improve(
   }
 
   claim if succeeds { is_report_on(attempt, result, equations, options) }
-  claim if succeeds { start.tolerances.are_met_in(result) }
-  claim if succeeds {
-    result.error <= options.absolute_tolerance
-      or balance.is_kept_by(attempt, equations, options.relative_tolerance)
-  }
+  claim if succeeds { acceptance.is_answer(attempt, equations, start.tolerances) }
 
   (size, max_iterations) = (attempt.size, options.max_iterations)
   tying = Tying.of(equations.ties, tie_memory, size)
@@ -497,26 +488,24 @@ fn improve(
     decreases max_iterations - iterations
 
     report = start.tolerances.report(errors, iterations)
-    if report.error <= options.absolute_tolerance { return report }
+    verdict = acceptance.judge(
+      equations,
+      tying.followers,
+      start.tolerances,
+      attempt,
+      errors,
+      residual,
+      edit scratch[..size],
+    )
+    imbalance: balance.Imbalance? = match verdict {
+      :accepted => return report
+      :too_far => none
+      :unbalanced(found) => found
+    }
 
-    var imbalance: balance.Imbalance? = none
-    if start.tolerances.are_met_in(report) {
-      found = balance.check(
-        equations,
-        tying.followers,
-        start.rule,
-        attempt,
-        errors,
-        residual,
-        edit scratch[..size],
-      ) else return report
-
-      // The other two errors may be down to rounding while this one still falls.
-      if is_halved(least_imbalance, found.amount) {
-        (least_imbalance, is_stalled) = (found.amount, false)
-      }
-
-      imbalance = found
+    // The other two errors may be down to rounding while this one still falls.
+    if imbalance is some(found) and is_halved(least_imbalance, found.amount) {
+      (least_imbalance, is_stalled) = (found.amount, false)
     }
 
     if not (report.error.is_finite() and report.scaled_tolerance.is_finite()) { fail :overflowed }
@@ -552,8 +541,8 @@ fn improve(
           1,
           edit scratch[size..2 * size],
           edit attempt,
-        ) is some(verdict) {
-      fail verdict
+        ) is some(evidence) {
+      fail evidence
     }
 
     // A renumbered matrix may be indefinite where the caller's isn't, and levels may overflow where

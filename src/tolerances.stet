@@ -1,35 +1,37 @@
-// The first two tests that an answer has to pass. A stiff part or a penalty has such large forces
-// that the plain error hides all the others, so the scaled error has to be small too.
+// How much error the options allow of one set of equations. `acceptance` judges an attempt by this.
 
 import ./balance { Imbalance }
 import ./equations { Errors }
 import ./gradients { BalanceGoal, Limits, Push }
 import ./problem { Report }
 
-// What the options allow of one set of equations.
 pub data Tolerances {
   // An error within this is enough by itself.
   absolute: F64,
-  plain: F64,
-  // This is before any allowance for rounding, which depends on the answer.
-  scaled: F64,
+  relative: F64,
+  // The errors when every free unknown is 0.
+  at_rest: Errors,
+}
+
+// Returns the most that the error may be.
+pub fn Tolerances.plain(self) -> F64 { max(@absolute, @relative * @at_rest.plain) }
+
+// Returns the most that the scaled error may be, before any allowance for rounding.
+pub fn Tolerances.scaled(self) -> F64 { @relative * @at_rest.scaled }
+
+// Returns the same with the allowance, which depends on the attempt.
+pub fn Tolerances.scaled_allowing_for(self, errors: Errors) -> F64 {
+  max(@scaled(), errors.allowance)
 }
 
 pub fn Tolerances.report(self, errors: Errors, iterations: Int) -> Report {
   Report {
     error: errors.plain,
-    tolerance: @plain,
+    tolerance: @plain(),
     iterations,
     scaled_error: errors.scaled,
-    scaled_tolerance: max(@scaled, errors.allowance),
+    scaled_tolerance: @scaled_allowing_for(errors),
   }
-}
-
-pub fn Tolerances.are_met_in(self, report: Report) -> Bool {
-  report.error <= @absolute
-    or (report.error <= report.tolerance
-      and report.scaled_error <= report.scaled_tolerance
-      and report.scaled_tolerance.is_finite())
 }
 
 // Says when to end a round that starts from this report, with its residual scaled to length 1.
@@ -55,7 +57,7 @@ pub fn Tolerances.limits_from(
 }
 
 // A round aims to leave at most this much of an error that's over its tolerance.
-const most_left = 0.25
+pub const most_left = 0.25
 
 fn goal_for(error: F64, tolerance: F64) -> F64 {
   if error <= tolerance { return tolerance }
