@@ -8,6 +8,7 @@ import math
 import parallel
 import ./blocks { Blocks, max_blocks }
 import ./equations { rounding }
+import ./goals { Goals, Squares }
 import ./inverse_diagonal { is_node_still, is_still }
 import ./levels { Hierarchy, Level }
 import ./multigrid
@@ -32,20 +33,7 @@ pub data Push { plain: F64, scaled: F64 }
 
 pub data Run { ending: Ending, iterations: Int }
 
-// A run ends once the residual is no longer than `goal`, and no longer than `scaled_goal` when it's
-// divided by the diagonal, and meets any goal for `balance`. Within `absolute_goal`, the last two
-// don't matter.
-pub data Limits {
-  goal: F64,
-  scaled_goal: F64,
-  absolute_goal: F64,
-  max_iterations: Int,
-  balance: BalanceGoal? = none,
-}
-
-// The residual is to be no longer than `length`, without the items that are within `noise` when
-// they're divided by the diagonal.
-pub data BalanceGoal { length: F64, noise: F64 }
+pub data Limits { goals: Goals, max_iterations: Int }
 
 // All that a run reads, apart from the matrix's rows.
 pub data Round { tying: Tying, inverse_diagonal: [F64], hierarchy: read Hierarchy, limits: Limits }
@@ -83,9 +71,6 @@ pub fn run<width>(
 
 data Preconditioner { inverse_diagonal: [F64], levels: [Level], is_factored: Bool }
 
-// Below this, r' M r has too few digits to steer by. The next round scales the residual up again.
-const min_weighted = 1e-316
-
 fn iterate<width>(
   rows: any Rows,
   tying: Tying,
@@ -106,8 +91,7 @@ fn iterate<width>(
 
   // The first step is of nothing, and carries nothing over.
   var squares = update_residual(0.0, direction, inverse_diagonal, edit residual)
-  var step = 0.0, last_weighted = F64.infinity()
-  var scaled_goal = limits.scaled_goal, has_allowance = false
+  var step = 0.0, last_weighted = F64.infinity(), goals = limits.goals
   for done in 0..limits.max_iterations {
     // This is r' M r, for the residual r and the preconditioner M.
     weighted = preconditioner.diagonal_share(width) * squares.weighted
@@ -143,26 +127,10 @@ fn iterate<width>(
 
     (step, last_weighted) = (weighted / curvature, weighted)
     squares = update_residual(step, product, inverse_diagonal, edit residual)
-    is_enough = squares.weighted < min_weighted
-      or squares.plain <= limits.absolute_goal * limits.absolute_goal
-    if not is_enough {
-      if not (squares.plain <= limits.goal * limits.goal) { continue }
-      if limits.balance is some(goal) and not goal.is_met_by(residual, inverse_diagonal) {
-        continue
-      }
-    }
-
-    var is_done = is_enough or is_scaled_within(scaled_goal, residual, inverse_diagonal)
-
-    // The answer's allowance for rounding wasn't known at the start. It costs a pass over the
-    // matrix, so it's only estimated if it could matter, and only once.
-    if not is_done and not has_allowance {
+    is_done = goals.are_reached(squares, residual, inverse_diagonal, () => {
       in_nodes = product.size / width * width
-      allowance =
-        allowance_for<width>(rows, tying, inverse_diagonal, correction, edit product[..in_nodes])
-      (scaled_goal, has_allowance) = (max(scaled_goal, allowance), true)
-      is_done = is_scaled_within(scaled_goal, residual, inverse_diagonal)
-    }
+      allowance_for<width>(rows, tying, inverse_diagonal, correction, edit product[..in_nodes])
+    })
 
     if is_done {
       vectors.add(step, direction, edit correction)
@@ -172,37 +140,6 @@ fn iterate<width>(
 
   vectors.add(step, direction, edit correction)
   Run { ending: :out_of_iterations, iterations: limits.max_iterations }
-}
-
-// Returns whether the residual, divided by the diagonal, is no longer than `goal`.
-fn is_scaled_within(goal: F64, residual: [F64], inverse_diagonal: [F64]) -> Bool {
-  is_within_one(residual, inverse_diagonal, (item, inverse) => item * inverse / goal)
-}
-
-fn BalanceGoal.is_met_by(self, residual: [F64], inverse_diagonal: [F64]) -> Bool {
-  is_within_one(residual, inverse_diagonal, (item, inverse) => {
-    if item.abs() * inverse <= @noise { 0.0 } else { item / @length }
-  })
-}
-
-// Returns whether the items' multiples of a goal have a length of 1 at most. The square of such a
-// multiple is only out of range where that can't change the answer.
-inline fn is_within_one(
-  residual: [F64],
-  inverse_diagonal: [F64],
-  multiple_of: pure fn(F64, F64) -> F64,
-) -> Bool {
-  blocks = Blocks.of(residual.size)
-  var sums = [0.0; max_blocks]
-  parallel.each_index(blocks.count, k => {
-    sums[k] = math.sum_of_pairs(
-      residual.chunk_up_to(k, blocks.size),
-      inverse_diagonal.chunk_up_to(k, blocks.size),
-      (item, inverse) => multiple_of(item, inverse).powi(2),
-    )
-  })
-
-  math.sum(sums[..blocks.count]) <= 1.0
 }
 
 // Returns the scaled error that rounding can account for in `A correction`.
@@ -325,9 +262,6 @@ simd fn multiply_block<width>(
     }
   }
 }
-
-// The sum of a residual's squares, as they are and divided by the diagonal.
-data Squares { plain: F64, weighted: F64 }
 
 fn update_residual(
   step: F64,

@@ -5,7 +5,7 @@ data Outcome { run: Run, correction: List<F64> }
 fn run_on(sample: Sample, rhs: [F64], max_iterations: Size = 100) -> Outcome {
   inverse = List.filled_by(rhs.size, row => 1.0 / sample.matrix().at(row, row))
   var residual = copy rhs, scratch = List.filled(3 * rhs.size, F64.nan()), memory = List<F64>()
-  limits = Limits { goal: 1e-12, scaled_goal: 1e-12, absolute_goal: 0.0, max_iterations }
+  limits = Limits { goals: Goals { absolute: 0.0, plain: 1e-12, scaled: 1e-12 }, max_iterations }
   hierarchy = Hierarchy.empty()
   round = Round { tying: Tying {}, inverse_diagonal: inverse, hierarchy, limits }
   ended = run<1>(sample.matrix(), round, edit residual, edit scratch, edit memory)

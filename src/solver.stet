@@ -5,6 +5,8 @@ import ./acceptance
 import ./balance
 import ./equations { Equations, Errors, impose }
 import ./followers
+import ./goals { Goals }
+import ./gradients { Limits }
 import ./inverse_diagonal { is_still }
 import ./plan { Operator, Plan, best_memory_size, best_tied_memory_size, level_items }
 import ./matrix { Matrix }
@@ -497,14 +499,10 @@ fn improve(
       residual,
       edit scratch[..size],
     )
-    imbalance: balance.Imbalance? = match verdict {
-      :accepted => return report
-      :too_far => none
-      :unbalanced(found) => found
-    }
+    if verdict is :accepted { return report }
 
     // The other two errors may be down to rounding while this one still falls.
-    if imbalance is some(found) and is_halved(least_imbalance, found.amount) {
+    if verdict is :unbalanced(found) and is_halved(least_imbalance, found.amount) {
       (least_imbalance, is_stalled) = (found.amount, false)
     }
 
@@ -522,7 +520,10 @@ fn improve(
     vectors.divide(edit residual, report.error)
     run = plan.run(
       operator,
-      start.tolerances.limits_from(report, imbalance, max_iterations),
+      Limits {
+        goals: Goals.after(report, verdict, start.tolerances),
+        max_iterations: max_iterations - iterations,
+      },
       edit residual,
       edit scratch,
       edit memory[suspects * size..],

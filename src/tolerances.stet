@@ -1,8 +1,7 @@
 // How much error the options allow of one set of equations. `acceptance` judges an attempt by this.
 
-import ./balance { Imbalance }
 import ./equations { Errors }
-import ./gradients { BalanceGoal, Limits, Push }
+import ./gradients { Push }
 import ./problem { Report }
 
 pub data Tolerances {
@@ -34,35 +33,8 @@ pub fn Tolerances.report(self, errors: Errors, iterations: Int) -> Report {
   }
 }
 
-// Says when to end a round that starts from this report, with its residual scaled to length 1.
-pub fn Tolerances.limits_from(
-  self,
-  report: Report,
-  imbalance: Imbalance?,
-  max_iterations: Int,
-) -> Limits {
-  Limits {
-    goal: goal_for(1.0, report.tolerance / report.error),
-    scaled_goal: goal_for(
-      report.scaled_error / report.error,
-      report.scaled_tolerance / report.error,
-    ),
-    absolute_goal: min(@absolute / report.error, most_left),
-    max_iterations: max_iterations - report.iterations,
-    balance: imbalance.map(found => BalanceGoal {
-      length: found.goal / report.error,
-      noise: found.noise / report.error,
-    }),
-  }
-}
-
 // A round aims to leave at most this much of an error that's over its tolerance.
 pub const most_left = 0.25
-
-fn goal_for(error: F64, tolerance: F64) -> F64 {
-  if error <= tolerance { return tolerance }
-  min(max(tolerance, F64.epsilon() * error), most_left * error)
-}
 
 // A push that's less than this much of a round's starting error could be that round's own rounding.
 const min_push = 1e-10
