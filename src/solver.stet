@@ -17,9 +17,10 @@ import ./tolerances { Tolerances, has_stalled, is_halved }
 import ./tying { Tying, clear_blank }
 import ./unused
 import ./vectors
+import ./workspace
 
 // `solve` needs this many items of `work` for each unknown, and more if there are ties.
-export const min_work_per_unknown = 6
+export const min_work_per_unknown = workspace.vector_count
 
 // With this many it has room for coarser levels too, which save most iterations where they suit.
 export const work_per_unknown = min_work_per_unknown + level_items
@@ -46,7 +47,7 @@ pub data Options {
 
 // Returns the least size of `work` that `solve` accepts.
 export fn least_work_size(unknowns: Size, ties: [Tie]) -> Int {
-  min_work_per_unknown * unknowns + Tying.size_for(ties, unknowns)
+  workspace.least_size(unknowns, ties)
 }
 
 // Returns the size of `work` with which `solve` is fastest. That's more than `work_per_unknown` for
@@ -137,48 +138,56 @@ export fn solve(equations: Equations, options: Options, edit x: [F64], edit work
   size = equations.matrix.size()
   expect_size(:rhs, equations.rhs.size, size)
   expect_size(:x, x.size, size)
-  least = least_work_size(size, equations.ties)
-  expect_at_least(:work, work.size, least)
+  expect_at_least(:work, work.size, least_work_size(size, equations.ties))
 
-  start = prepare(
-    equations,
-    options,
-    guess: x,
-    attempt: edit work[..size],
-    inverse_diagonal: edit work[size..2 * size],
-    residual: edit work[2 * size..3 * size],
-    scratch: edit work[3 * size..6 * size],
-    tie_memory: edit work[6 * size..least],
+  workspace.cut_up(
+    edit work,
+    size,
+    equations.ties,
+    (
+      edit attempt,
+      edit inverse_diagonal,
+      edit residual,
+      edit scratch,
+      edit tie_memory,
+      edit spare,
+    ) => {
+      start = prepare(
+        equations,
+        options,
+        guess: x,
+        edit attempt,
+        edit inverse_diagonal,
+        edit residual,
+        edit scratch,
+        edit tie_memory,
+      )
+
+      var suspects: Size = 0
+      report = improve(
+        equations,
+        options,
+        start,
+        guess: x,
+        edit attempt,
+        inverse_diagonal,
+        edit residual,
+        edit scratch,
+        tie_memory,
+        memory: edit spare,
+        edit suspects,
+      ) catch problem {
+        if problem is :indefinite(_) | :singular(_) { fail problem }
+
+        // Evidence that the solve met on its way explains more than how it ended.
+        fail find_evidence(equations, inverse_diagonal, suspects, edit spare, edit attempt)
+          else problem
+      }
+
+      x.copy_from(attempt)
+      report
+    },
   )
-
-  var suspects: Size = 0
-  report = improve(
-    equations,
-    options,
-    start,
-    guess: x,
-    attempt: edit work[..size],
-    inverse_diagonal: work[size..2 * size],
-    residual: edit work[2 * size..3 * size],
-    scratch: edit work[3 * size..6 * size],
-    tie_memory: work[6 * size..least],
-    memory: edit work[least..],
-    edit suspects,
-  ) catch problem {
-    if problem is :indefinite(_) | :singular(_) { fail problem }
-
-    // Evidence that the solve met on its way explains more than how it ended.
-    fail find_evidence(
-      equations,
-      work[size..2 * size],
-      suspects,
-      edit work[2 * size..][least - 2 * size..],
-      edit work[..size],
-    ) else problem
-  }
-
-  x.copy_from(work[..size])
-  report
 }
 
 spec fn has_attempt(problem: Problem) -> Bool { problem is :out_of_iterations(_) | :stalled(_) }
