@@ -4,11 +4,12 @@
 import ./acceptance
 import ./balance
 import ./equations { Equations, Errors, impose }
+import ./fallbacks { Planner }
 import ./followers
 import ./goals { Goals }
 import ./gradients { Limits }
 import ./inverse_diagonal { is_still }
-import ./plan { Operator, Plan, best_memory_size, best_tied_memory_size, level_items }
+import ./plan { Operator, best_memory_size, best_tied_memory_size, level_items }
 import ./matrix { Matrix }
 import ./problem { Item, Problem, Report, expect_at_least, expect_size }
 import ./suitability
@@ -163,7 +164,7 @@ export fn solve(equations: Equations, options: Options, edit x: [F64], edit work
         edit tie_memory,
       )
 
-      var suspects: Size = 0
+      var planner = Planner.new()
       report = improve(
         equations,
         options,
@@ -174,14 +175,19 @@ export fn solve(equations: Equations, options: Options, edit x: [F64], edit work
         edit residual,
         edit scratch,
         tie_memory,
-        memory: edit spare,
-        edit suspects,
+        edit spare,
+        edit planner,
       ) catch problem {
         if problem is :indefinite(_) | :singular(_) { fail problem }
 
         // Evidence that the solve met on its way explains more than how it ended.
-        fail find_evidence(equations, inverse_diagonal, suspects, edit spare, edit attempt)
-          else problem
+        fail find_evidence(
+          equations,
+          inverse_diagonal,
+          planner.suspect_count,
+          edit spare,
+          edit attempt,
+        ) else problem
       }
 
       x.copy_from(attempt)
@@ -434,13 +440,7 @@ fn check_matrix(
   clear_blank(equations.matrix, edit tie_memory[..size])
 }
 
-// The second round on a renumbered matrix makes up for its rounding. If that isn't enough, the
-// rounding outweighs the model's weakest links, and each further round would gain little.
-const max_renumbered_rounds = 2
-
-// Corrects `attempt` in rounds, until its measured errors are within the tolerances. If it goes on
-// past directions that seem to have no curvature, it keeps them at the start of `memory`, and
-// counts them in `suspects`.
+// Corrects `attempt` in rounds, until it's accepted. `planner` is left with any suspects.
 fn improve(
   equations: Equations,
   options: Options,
@@ -451,8 +451,8 @@ fn improve(
   edit residual: [F64],
   edit scratch: [F64],
   tie_memory: [F64],
-  edit memory: [F64],
-  edit suspects: Size,
+  edit spare: [F64],
+  edit planner: Planner,
 ) -> Report fails Problem {
   require options.max_iterations >= 0
   proved require equations.are_kept_by(attempt), equations.are_sound(attempt.size)
@@ -484,8 +484,7 @@ fn improve(
   (size, max_iterations) = (attempt.size, options.max_iterations)
   tying = Tying.of(equations.ties, tie_memory, size)
   operator = Operator { matrix: equations.matrix, tying, inverse_diagonal }
-  var plan = Plan.plain()
-  var rounds = 0, iterations = 0, errors = start.errors, is_stalled = false
+  var iterations = 0, errors = start.errors, is_stalled = false
   var least_imbalance = F64.infinity()
   loop {
     invariant 0 <= iterations <= max_iterations
@@ -517,17 +516,11 @@ fn improve(
 
     if not (report.error.is_finite() and report.scaled_tolerance.is_finite()) { fail :overflowed }
     if iterations == max_iterations { fail :out_of_iterations(report) }
-    if is_stalled and not plan.is_renumbered() { fail :stalled(report) }
-
-    // A renumbered matrix is rounded. Once that holds the solve back, the caller's own takes over.
-    is_held_back = plan.is_renumbered() and (is_stalled or rounds == max_renumbered_rounds)
-    if rounds == 0 or is_held_back {
-      plan = Plan(operator, may_renumber: rounds == 0, edit memory[suspects * size..], edit scratch)
-    }
+    if is_stalled and not planner.fall_back_from_stall() { fail :stalled(report) }
 
     // At length 1, the residual's squares stay in range whatever units the caller uses.
     vectors.divide(edit residual, report.error)
-    run = plan.run(
+    run = planner.run_round(
       operator,
       Limits {
         goals: Goals.after(report, verdict, start.tolerances),
@@ -535,16 +528,12 @@ fn improve(
       },
       edit residual,
       edit scratch,
-      edit memory[suspects * size..],
+      edit spare,
     )
-    (rounds, iterations) = (rounds + 1, iterations + run.iterations)
+    iterations += run.iterations
 
-    // Levels magnify mere rounding in a model that's loose but balanced, which the diagonal alone
-    // may still solve. A renumbered matrix is rounded, so a push along it is no guide to that.
-    is_hopeless = run.ending is :no_curvature(push)
-      and (plan.is_plain()
-        or (not plan.is_renumbered() and start.tolerances.rule_out(push, report)))
-    if is_hopeless
+    if run.ending is :no_curvature(push)
+        and planner.is_hopeless(push, report, start.tolerances)
         and find_evidence(
           equations,
           inverse_diagonal,
@@ -555,21 +544,8 @@ fn improve(
       fail evidence
     }
 
-    // A renumbered matrix may be indefinite where the caller's isn't, and levels may overflow where
-    // the matrix doesn't. So the round is tried again without the one, and then the other.
-    if run.ending is :overflowed | :no_curvature(_) and not plan.is_plain() {
-      if run.ending is :no_curvature(_) {
-        // The plan that's given up took more memory than this.
-        memory.chunk(suspects, size).copy_from(scratch[size..2 * size])
-        suspects += 1
-      }
-
-      plan = if plan.is_renumbered() {
-        Plan(operator, may_renumber: false, edit memory[suspects * size..], edit scratch)
-      } else {
-        Plan.plain(plan.width)
-      }
-
+    if run.ending is :overflowed | :no_curvature(_)
+        and planner.fall_back_from_breakdown(run.ending, scratch[size..2 * size], edit spare) {
       (errors, is_stalled) =
         (equations.measure(tying.followers, attempt, edit residual, edit scratch), false)
       continue

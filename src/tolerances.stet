@@ -1,7 +1,6 @@
 // How much error the options allow of one set of equations. `acceptance` judges an attempt by this.
 
 import ./equations { Errors }
-import ./gradients { Push }
 import ./problem { Report }
 
 pub data Tolerances {
@@ -35,17 +34,6 @@ pub fn Tolerances.report(self, errors: Errors, iterations: Int) -> Report {
 
 // A round aims to leave at most this much of an error that's over its tolerance.
 pub const most_left = 0.25
-
-// A push that's less than this much of a round's starting error could be that round's own rounding.
-const min_push = 1e-10
-
-// Returns whether the loads clearly don't balance: the push that a round met, starting from this
-// report, is enough by itself to fail one of these two tests.
-pub fn Tolerances.rule_out(self, push: Push, report: Report) -> Bool {
-  (plain, scaled) = (push.plain * report.error, push.scaled * report.error)
-  plain > max(report.tolerance, min_push * report.error)
-    or (plain > @absolute and scaled > max(report.scaled_tolerance, min_push * report.scaled_error))
-}
 
 // A round aims for a quarter of one error or less, so only rounding keeps both above a half.
 pub fn has_stalled(before: Errors, after: Errors) -> Bool {
