@@ -33,6 +33,8 @@ pub data Push { plain: F64, scaled: F64 }
 
 pub data Run { ending: Ending, iterations: Int }
 
+pub fn Run.has_broken_down(self) -> Bool { @ending is :no_curvature(_) | :overflowed }
+
 pub data Limits { goals: Goals, max_iterations: Int }
 
 // All that a run reads, apart from the matrix's rows.

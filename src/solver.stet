@@ -1,7 +1,7 @@
 // Solves the equations by repeated improvement: it measures the error from the matrix, has
 // conjugate gradients propose a correction, and measures again.
 
-import ./acceptance
+import ./acceptance { Verdict }
 import ./balance
 import ./equations { Equations, Errors, impose }
 import ./fallbacks { Planner }
@@ -12,9 +12,10 @@ import ./inverse_diagonal { is_still }
 import ./plan { Operator, best_memory_size, best_tied_memory_size, level_items }
 import ./matrix { Matrix }
 import ./problem { Item, Problem, Report, expect_at_least, expect_size }
+import ./progress { Progress }
 import ./suitability
 import ./ties { Tie, are_valid, check_inside, check_ties, follow, is_fault_in, names_a_tie }
-import ./tolerances { Tolerances, has_stalled, is_halved }
+import ./tolerances { Tolerances }
 import ./tying { Tying, clear_blank }
 import ./unused
 import ./vectors
@@ -164,30 +165,28 @@ export fn solve(equations: Equations, options: Options, edit x: [F64], edit work
         edit tie_memory,
       )
 
-      var planner = Planner.new()
-      report = improve(
+      setup = Setup {
         equations,
         options,
-        start,
         guess: x,
-        edit attempt,
+        tolerances: start.tolerances,
+        tying: Tying.of(equations.ties, tie_memory, size),
         inverse_diagonal,
+      }
+
+      var planner = Planner.new()
+      report = setup.improve(
+        start.errors,
+        edit planner,
+        edit attempt,
         edit residual,
         edit scratch,
-        tie_memory,
         edit spare,
-        edit planner,
       ) catch problem {
         if problem is :indefinite(_) | :singular(_) { fail problem }
 
         // Evidence that the solve met on its way explains more than how it ended.
-        fail find_evidence(
-          equations,
-          inverse_diagonal,
-          planner.suspect_count,
-          edit spare,
-          edit attempt,
-        ) else problem
+        fail setup.find_evidence(planner.suspect_count, edit spare, edit attempt) else problem
       }
 
       x.copy_from(attempt)
@@ -270,13 +269,12 @@ fn is_tolerance(value: F64) -> Bool { value.is_finite() and value >= 0.0 }
 // What a solve has to reach, and the errors of its first attempt.
 data Start { tolerances: Tolerances, errors: Errors }
 
-spec fn Start.is_for(self, attempt: [F64], equations: Equations, options: Options) -> Bool {
-  identical(@errors, equations.errors_of(attempt))
-    and identical(@tolerances.at_rest, equations.errors_of(equations.at_rest(attempt.size)))
-    and identical(@tolerances.relative, options.relative_tolerance)
-    and identical(@tolerances.absolute, options.absolute_tolerance)
-    and @tolerances.plain().is_finite()
-    and @tolerances.absolute <= @tolerances.plain()
+spec fn Options.give(self, tolerances: Tolerances, equations: Equations, size: Int) -> Bool {
+  identical(tolerances.at_rest, equations.errors_of(equations.at_rest(size)))
+    and identical(tolerances.relative, @relative_tolerance)
+    and identical(tolerances.absolute, @absolute_tolerance)
+    and tolerances.plain().is_finite()
+    and tolerances.absolute <= tolerances.plain()
 }
 
 // Checks what it can of the equations, computes the preconditioner, and sets the first attempt.
@@ -320,7 +318,8 @@ fn prepare(
   }
 
   claim if succeeds { equations.are_kept_by(attempt) }
-  claim if succeeds { result.is_for(attempt, equations, options) }
+  claim if succeeds { options.give(result.tolerances, equations, size) }
+  claim if succeeds { identical(result.errors, equations.errors_of(attempt)) }
   claim if succeeds { identical(residual, equations.residual_of(attempt)) }
   claim if fails problem { is_fair_to_unused(problem, equations, options) }
   claim if succeeds {
@@ -440,153 +439,174 @@ fn check_matrix(
   clear_blank(equations.matrix, edit tie_memory[..size])
 }
 
-// Corrects `attempt` in rounds, until it's accepted. `planner` is left with any suspects.
-fn improve(
+// What stays the same through all of a solve's rounds.
+data Setup {
   equations: Equations,
   options: Options,
-  start: Start,
   guess: [F64],
-  edit attempt: [F64],
+  tolerances: Tolerances,
+  tying: Tying,
   inverse_diagonal: [F64],
+}
+
+// It's as `prepare` leaves it, for this many unknowns.
+spec fn Setup.is_sound(self, size: Int) -> Bool {
+  @equations.are_sound(size)
+    and @options.give(@tolerances, @equations, size)
+    and @tying.followers.are_for(@equations.ties, size)
+    and @operator().is_sound()
+    and @guess.size == size
+    and unused.are_marked(@inverse_diagonal, @equations)
+    and (@options.skip_unused or unused.are_absent(@equations))
+}
+
+// The attempt has the fixed values, keeps the ties, and has each unused unknown's guess.
+spec fn Setup.can_hand_back(self, attempt: [F64]) -> Bool {
+  @equations.are_kept_by(attempt) and unused.are_kept(attempt, @guess, @equations)
+}
+
+spec fn Setup.is_measured(self, attempt: [F64], errors: Errors, residual: [F64]) -> Bool {
+  identical(errors, @equations.errors_of(attempt))
+    and identical(residual, @equations.residual_of(attempt))
+}
+
+fn Setup.operator(self) -> Operator {
+  Operator { matrix: @equations.matrix, tying: @tying, inverse_diagonal: @inverse_diagonal }
+}
+
+// Corrects `attempt` in rounds, until it's accepted. `planner` is left with any suspects.
+fn Setup.improve(
+  self,
+  first_errors: Errors,
+  edit planner: Planner,
+  edit attempt: [F64],
   edit residual: [F64],
   edit scratch: [F64],
-  tie_memory: [F64],
   edit spare: [F64],
-  edit planner: Planner,
 ) -> Report fails Problem {
-  require options.max_iterations >= 0
-  proved require equations.are_kept_by(attempt), equations.are_sound(attempt.size)
-  proved require start.is_for(attempt, equations, options)
-  proved require identical(residual, equations.residual_of(attempt))
-  proved require Tying.fits(equations.ties, tie_memory, attempt.size)
-  proved require Tying.of(equations.ties, tie_memory, attempt.size).followers
-    .are_for(equations.ties, attempt.size)
-  proved require equations.matrix.goes_with(inverse_diagonal) or not equations.ties.is_empty()
+  require @options.max_iterations >= 0
+  proved require @is_sound(attempt.size), @can_hand_back(attempt)
+  proved require @is_measured(attempt, first_errors, residual)
   proved require residual.size == attempt.size, scratch.size == 3 * attempt.size
-  proved require inverse_diagonal.size == attempt.size,
-    unused.are_marked(inverse_diagonal, equations)
-  proved require unused.are_kept(attempt, guess, equations)
-  proved require options.skip_unused or unused.are_absent(equations)
-  claim if succeeds { unused.are_kept(attempt, guess, equations) }
+  claim if succeeds { unused.are_kept(attempt, @guess, @equations) }
   claim if fails problem {
-    if has_attempt(problem) { unused.are_kept(attempt, guess, equations) }
+    if has_attempt(problem) { unused.are_kept(attempt, @guess, @equations) }
   }
 
-  claim if succeeds { 0 <= result.iterations <= options.max_iterations }
-  claim if fails problem { is_true_of(problem, equations, options, attempt) }
+  claim if succeeds { 0 <= result.iterations <= @options.max_iterations }
+  claim if fails problem { is_true_of(problem, @equations, @options, attempt) }
   claim if fails problem {
     problem is not :diagonal_not_positive(_) | :not_symmetric(_) and not names_a_tie(problem)
   }
 
-  claim if succeeds { is_report_on(attempt, result, equations, options) }
-  claim if succeeds { acceptance.is_answer(attempt, equations, start.tolerances) }
+  claim if succeeds { is_report_on(attempt, result, @equations, @options) }
+  claim if succeeds { acceptance.is_answer(attempt, @equations, @tolerances) }
 
-  (size, max_iterations) = (attempt.size, options.max_iterations)
-  tying = Tying.of(equations.ties, tie_memory, size)
-  operator = Operator { matrix: equations.matrix, tying, inverse_diagonal }
-  var iterations = 0, errors = start.errors, is_stalled = false
-  var least_imbalance = F64.infinity()
+  (size, max_iterations) = (attempt.size, @options.max_iterations)
+  var progress = Progress.new(first_errors), iterations = 0
   loop {
     invariant 0 <= iterations <= max_iterations
-    invariant equations.are_kept_by(attempt)
-    invariant unused.are_kept(attempt, guess, equations)  // So any attempt can be handed back.
+    invariant @can_hand_back(attempt)  // So the solve can end at any round.
 
     // So each test judges this very attempt, and never a stale measurement.
-    invariant identical(errors, equations.errors_of(attempt))
-    invariant identical(residual, equations.residual_of(attempt))
-    invariant iterations > 0 or not is_stalled
+    invariant @is_measured(attempt, progress.errors, residual)
+    invariant iterations > 0 or not progress.is_stalled
     decreases max_iterations - iterations
 
-    report = start.tolerances.report(errors, iterations)
-    verdict = acceptance.judge(
-      equations,
-      tying.followers,
-      start.tolerances,
-      attempt,
-      errors,
-      residual,
-      edit scratch[..size],
-    )
+    report = @tolerances.report(progress.errors, iterations)
+    verdict = @judge(attempt, progress.errors, residual, edit scratch[..size])
     if verdict is :accepted { return report }
 
-    // The other two errors may be down to rounding while this one still falls.
-    if verdict is :unbalanced(found) and is_halved(least_imbalance, found.amount) {
-      (least_imbalance, is_stalled) = (found.amount, false)
-    }
-
+    progress.note_verdict(verdict)
     if not (report.error.is_finite() and report.scaled_tolerance.is_finite()) { fail :overflowed }
     if iterations == max_iterations { fail :out_of_iterations(report) }
-    if is_stalled and not planner.fall_back_from_stall() { fail :stalled(report) }
+    if progress.is_stalled and not planner.fall_back_from_stall() { fail :stalled(report) }
 
     // At length 1, the residual's squares stay in range whatever units the caller uses.
     vectors.divide(edit residual, report.error)
-    run = planner.run_round(
-      operator,
-      Limits {
-        goals: Goals.after(report, verdict, start.tolerances),
-        max_iterations: max_iterations - iterations,
-      },
-      edit residual,
-      edit scratch,
-      edit spare,
-    )
+    goals = Goals.after(report, verdict, @tolerances)
+    limits = Limits { goals, max_iterations: max_iterations - iterations }
+    run = planner.run_round(@operator(), limits, edit residual, edit scratch, edit spare)
     iterations += run.iterations
 
-    if run.ending is :no_curvature(push)
-        and planner.is_hopeless(push, report, start.tolerances)
-        and find_evidence(
-          equations,
-          inverse_diagonal,
-          1,
-          edit scratch[size..2 * size],
-          edit attempt,
-        ) is some(evidence) {
-      fail evidence
+    edit direction = scratch[size..2 * size]
+    if run.ending is :no_curvature(push) and planner.is_hopeless(push, report, @tolerances) {
+      if @find_evidence(1, edit direction, edit attempt) is some(evidence) { fail evidence }
     }
 
-    if run.ending is :overflowed | :no_curvature(_)
-        and planner.fall_back_from_breakdown(run.ending, scratch[size..2 * size], edit spare) {
-      (errors, is_stalled) =
-        (equations.measure(tying.followers, attempt, edit residual, edit scratch), false)
-      continue
+    if run.has_broken_down()
+        and planner.fall_back_from_breakdown(run.ending, direction, edit spare) {
+      progress.note_breakdown(@measure(attempt, edit residual, edit scratch))
+    } else if run.ending is :overflowed {
+      fail :overflowed
+    } else {
+      @correct(report.error, scratch[..size], edit attempt, edit residual)
+      progress.note_round(@measure(attempt, edit residual, edit scratch))
     }
-
-    if run.ending is :overflowed { fail :overflowed }
-
-    vectors.add(report.error, scratch[..size], edit attempt)
-    if options.skip_unused { unused.restore(inverse_diagonal, guess, edit attempt) }
-    impose(equations.fixed, edit attempt)
-    follow(equations.ties, edit attempt, edit residual)
-    corrected = equations.measure(tying.followers, attempt, edit residual, edit scratch)
-    (errors, is_stalled) = (corrected, has_stalled(errors, corrected))
   }
+}
+
+inline fn Setup.measure(self, attempt: [F64], edit residual: [F64], edit scratch: [F64]) -> Errors {
+  @equations.measure(@tying.followers, attempt, edit residual, edit scratch)
+}
+
+inline fn Setup.judge(
+  self,
+  attempt: [F64],
+  errors: Errors,
+  residual: [F64],
+  edit scratch: [F64],
+) -> Verdict {
+  acceptance.judge(
+    @equations,
+    @tying.followers,
+    @tolerances,
+    attempt,
+    errors,
+    residual,
+    edit scratch,
+  )
+}
+
+// Adds `factor` times the correction to the attempt, and then sets each unknown that's still.
+fn Setup.correct(self, factor: F64, correction: [F64], edit attempt: [F64], edit scratch: [F64])
+    fails Problem {
+  proved require @is_sound(attempt.size), scratch.size == attempt.size
+  claim if succeeds { @can_hand_back(attempt) }
+  claim if fails problem {
+    problem is :fixed_outside(_) | :fixed_not_finite(_) | :fixed_twice(_) | :overflowed
+  }
+
+  vectors.add(factor, correction, edit attempt)
+  if @options.skip_unused { unused.restore(@inverse_diagonal, @guess, edit attempt) }
+  impose(@equations.fixed, edit attempt)
+  follow(@equations.ties, edit attempt, edit scratch)
 }
 
 // Judges the first `count` directions. If one shows that the matrix is unsuitable, it's copied to
 // `evidence`, which is the start of `work`, where the caller will look.
-fn find_evidence(
-  equations: Equations,
-  inverse_diagonal: [F64],
+fn Setup.find_evidence(
+  self,
   count: Size,
   edit directions: [F64],
   edit evidence: [F64],
 ) -> Problem? {
-  proved require equations.are_sound(evidence.size), unused.are_marked(inverse_diagonal, equations)
+  proved require @equations.are_sound(evidence.size),
+    unused.are_marked(@inverse_diagonal, @equations)
   claim if result is none { identical(evidence, old evidence) }
-  claim if result is some(verdict) {
-    verdict is :indefinite(_) | :singular(_)
-      and suitability.is_shown_by(verdict, equations, evidence)
+  claim if result is some(found) {
+    found is :indefinite(_) | :singular(_) and suitability.is_shown_by(found, @equations, evidence)
   }
 
   for k in 0..count {
     edit direction = directions.chunk(k, evidence.size)
-    unused.clear(inverse_diagonal, edit direction)
-    verdict = suitability.judge_direction(equations, edit direction) else continue
+    unused.clear(@inverse_diagonal, edit direction)
+    found = suitability.judge_direction(@equations, edit direction) else continue
     evidence.copy_from(direction)
 
     // Saying this makes the proof quick.
-    prove identical(evidence, direction) and suitability.is_shown_by(verdict, equations, evidence)
-    return verdict
+    prove identical(evidence, direction) and suitability.is_shown_by(found, @equations, evidence)
+    return found
   }
 
   none

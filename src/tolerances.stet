@@ -34,14 +34,3 @@ pub fn Tolerances.report(self, errors: Errors, iterations: Int) -> Report {
 
 // A round aims to leave at most this much of an error that's over its tolerance.
 pub const most_left = 0.25
-
-// A round aims for a quarter of one error or less, so only rounding keeps both above a half.
-pub fn has_stalled(before: Errors, after: Errors) -> Bool {
-  // A solve never goes on after a round that gained nothing.
-  claim result or after.plain < before.plain or after.scaled < before.scaled
-
-  not (is_halved(before.plain, after.plain) or is_halved(before.scaled, after.scaled))
-}
-
-// An error that stays at 0 or infinity is its own half, but that's no gain.
-pub fn is_halved(before: F64, after: F64) -> Bool { after < before and after <= before / 2.0 }
