@@ -1,5 +1,11 @@
 // Solves the equations by repeated improvement: it measures the error from the matrix, has
 // conjugate gradients propose a correction, and measures again.
+//
+// This file has what callers see, with its claims, and its two parts do the work. `workspace` lays
+// out `work`, `acceptance` says what counts as an answer, and `fallbacks` says what's tried in
+// turn.
+
+part preparation, rounds
 
 import ./acceptance { Verdict }
 import ./balance
@@ -265,349 +271,3 @@ fn Options.check(self) fails Problem {
 }
 
 fn is_tolerance(value: F64) -> Bool { value.is_finite() and value >= 0.0 }
-
-// What a solve has to reach, and the errors of its first attempt.
-data Start { tolerances: Tolerances, errors: Errors }
-
-spec fn Options.give(self, tolerances: Tolerances, equations: Equations, size: Int) -> Bool {
-  identical(tolerances.at_rest, equations.errors_of(equations.at_rest(size)))
-    and identical(tolerances.relative, @relative_tolerance)
-    and identical(tolerances.absolute, @absolute_tolerance)
-    and tolerances.plain().is_finite()
-    and tolerances.absolute <= tolerances.plain()
-}
-
-// Checks what it can of the equations, computes the preconditioner, and sets the first attempt.
-// Leaves that attempt's residual. `Tying.of` can then read `tie_memory`.
-fn prepare(
-  equations: Equations,
-  options: Options,
-  guess: [F64],
-  edit attempt: [F64],
-  edit inverse_diagonal: [F64],
-  edit residual: [F64],
-  edit scratch: [F64],
-  edit tie_memory: [F64],
-) -> Start fails Problem {
-  spec size = equations.matrix.size()
-  proved require equations.matrix.is_sound()
-  proved require equations.rhs.size == size, guess.size == size, attempt.size == size
-  proved require inverse_diagonal.size == size, residual.size == size, scratch.size >= 2 * size
-  proved require Tying.fits(equations.ties, tie_memory, size)
-  proved require is_tolerance(options.absolute_tolerance)
-  claim never panics
-  claim if fails problem {
-    problem is not :indefinite(_) | :singular(_) | :stalled(_) | :out_of_iterations(_)
-  }
-
-  claim if fails problem {
-    suitability.is_borne_out(problem, equations, options.symmetry_tolerance)
-  }
-
-  claim if fails problem { is_fault_in(problem, equations.ties, equations.fixed, size) }
-
-  claim if succeeds {
-    equations.are_sound(size)
-      and suitability.has_positive_diagonals(equations, options.skip_unused)
-      and suitability.seems_suitable(equations, options.symmetry_tolerance)
-  }
-
-  claim if succeeds and equations.ties.is_empty() { equations.matrix.goes_with(inverse_diagonal) }
-  claim if succeeds {
-    Tying.of(equations.ties, tie_memory, size).followers.are_for(equations.ties, size)
-  }
-
-  claim if succeeds { equations.are_kept_by(attempt) }
-  claim if succeeds { options.give(result.tolerances, equations, size) }
-  claim if succeeds { identical(result.errors, equations.errors_of(attempt)) }
-  claim if succeeds { identical(residual, equations.residual_of(attempt)) }
-  claim if fails problem { is_fair_to_unused(problem, equations, options) }
-  claim if succeeds {
-    unused.are_marked(inverse_diagonal, equations)
-      and unused.are_kept(attempt, guess, equations)
-      and unused.are_zero(equations.rhs, equations)
-      and (options.skip_unused or unused.are_absent(equations))
-  }
-
-  attempt.fill(0.0)
-  impose(equations.fixed, edit attempt)
-  check_ties(equations.ties, equations.fixed, edit residual)
-  check_matrix(equations, options, edit inverse_diagonal, edit tie_memory, edit residual)
-
-  // A fixed unknown's items of `rhs` and of the guess are never used, so they may be anything. So
-  // may a follower's guess.
-  var is_guess_zero = true
-  for index, inverse in inverse_diagonal {
-    invariant every row in 0..index {
-      if is_guess_zero and equations.is_free(row) { identical(guess[row], 0.0) }
-    }
-
-    if is_still(inverse) { continue }
-    is_guess_zero &= guess[index].bits() == 0
-    if not equations.rhs[index].is_finite() { fail :not_finite(Item { array: :rhs, index }) }
-    if not guess[index].is_finite() { fail :not_finite(Item { array: :x, index }) }
-  }
-
-  for tie in equations.ties {
-    index = tie.follower
-    if not equations.rhs[index].is_finite() { fail :not_finite(Item { array: :rhs, index }) }
-  }
-
-  // If the unused unknowns were marked any sooner, their columns and guesses would go unchecked.
-  tying = Tying.of(equations.ties, tie_memory, attempt.size)
-  if options.skip_unused {
-    unused.mark(equations, tying.followers, edit inverse_diagonal)
-  }
-
-  follow(equations.ties, edit attempt, edit residual)
-  prove every row in 0..size {
-    if equations.is_free(row) { identical(attempt[row], 0.0) }
-  }
-
-  load = equations.measure(tying.followers, attempt, edit residual, edit scratch)
-  allowed = Tolerances {
-    absolute: options.absolute_tolerance,
-    relative: options.relative_tolerance,
-    at_rest: load,
-  }
-
-  if not (load.plain.is_finite() and allowed.plain().is_finite()) { fail :overflowed }
-
-  // With no load, zero is the exact solution, which iterating from a guess would only approach.
-  if is_guess_zero or (load.plain == 0.0 and not options.skip_unused) {
-    return Start { tolerances: allowed, errors: load }
-  }
-
-  if load.plain == 0.0 {
-    unused.restore(inverse_diagonal, guess, edit attempt)
-  } else {
-    attempt.copy_from(guess)
-  }
-
-  prove unused.are_kept(attempt, guess, equations)
-  impose(equations.fixed, edit attempt)
-  follow(equations.ties, edit attempt, edit residual)
-  Start {
-    tolerances: allowed,
-    errors: equations.measure(tying.followers, attempt, edit residual, edit scratch),
-  }
-}
-
-// Checks the diagonal and symmetry, and fills in the preconditioner and `tie_memory`.
-fn check_matrix(
-  equations: Equations,
-  options: Options,
-  edit inverse_diagonal: [F64],
-  edit tie_memory: [F64],
-  edit scratch: [F64],
-) fails Problem {
-  proved require equations.are_sound(scratch.size), inverse_diagonal.size == scratch.size
-  proved require Tying.fits(equations.ties, tie_memory, scratch.size)
-  claim never panics
-  claim if fails problem {
-    problem is :diagonal_not_positive(_) | :not_symmetric(_) | :overflowed
-      and suitability.is_borne_out(problem, equations, options.symmetry_tolerance)
-  }
-
-  claim if succeeds {
-    suitability.has_positive_diagonals(equations, options.skip_unused)
-      and suitability.seems_suitable(equations, options.symmetry_tolerance)
-  }
-
-  claim if fails problem {
-    suitability.spares_unused(problem, equations) or not options.skip_unused
-  }
-
-  claim if succeeds { equations.are_free_where_nonzero(inverse_diagonal) }
-  claim if succeeds {
-    Tying.of(equations.ties, tie_memory, scratch.size).followers
-      .are_for(equations.ties, scratch.size)
-  }
-
-  (tolerance, skips_unused) = (options.symmetry_tolerance, options.skip_unused)
-  if equations.ties.is_empty() {
-    suitability.invert_diagonal(equations, edit inverse_diagonal, skips_unused)
-    return suitability.check_symmetry(equations, inverse_diagonal, tolerance, edit scratch)
-  }
-
-  size = scratch.size
-  suitability.invert_diagonal(equations, edit tie_memory[..size])
-  followers.list(equations.ties, size, edit tie_memory[size..])
-  tying = Tying.of(equations.ties, tie_memory, size)
-  suitability.invert_tied_diagonal(equations, tying.followers, edit inverse_diagonal, skips_unused)
-  suitability.check_symmetry(equations, tying.own_inverses, tolerance, edit scratch)
-  clear_blank(equations.matrix, edit tie_memory[..size])
-}
-
-// What stays the same through all of a solve's rounds.
-data Setup {
-  equations: Equations,
-  options: Options,
-  guess: [F64],
-  tolerances: Tolerances,
-  tying: Tying,
-  inverse_diagonal: [F64],
-}
-
-// It's as `prepare` leaves it, for this many unknowns.
-spec fn Setup.is_sound(self, size: Int) -> Bool {
-  @equations.are_sound(size)
-    and @options.give(@tolerances, @equations, size)
-    and @tying.followers.are_for(@equations.ties, size)
-    and @operator().is_sound()
-    and @guess.size == size
-    and unused.are_marked(@inverse_diagonal, @equations)
-    and (@options.skip_unused or unused.are_absent(@equations))
-}
-
-// The attempt has the fixed values, keeps the ties, and has each unused unknown's guess.
-spec fn Setup.can_hand_back(self, attempt: [F64]) -> Bool {
-  @equations.are_kept_by(attempt) and unused.are_kept(attempt, @guess, @equations)
-}
-
-spec fn Setup.is_measured(self, attempt: [F64], errors: Errors, residual: [F64]) -> Bool {
-  identical(errors, @equations.errors_of(attempt))
-    and identical(residual, @equations.residual_of(attempt))
-}
-
-fn Setup.operator(self) -> Operator {
-  Operator { matrix: @equations.matrix, tying: @tying, inverse_diagonal: @inverse_diagonal }
-}
-
-// Corrects `attempt` in rounds, until it's accepted. `planner` is left with any suspects.
-fn Setup.improve(
-  self,
-  first_errors: Errors,
-  edit planner: Planner,
-  edit attempt: [F64],
-  edit residual: [F64],
-  edit scratch: [F64],
-  edit spare: [F64],
-) -> Report fails Problem {
-  require @options.max_iterations >= 0
-  proved require @is_sound(attempt.size), @can_hand_back(attempt)
-  proved require @is_measured(attempt, first_errors, residual)
-  proved require residual.size == attempt.size, scratch.size == 3 * attempt.size
-  claim if succeeds { unused.are_kept(attempt, @guess, @equations) }
-  claim if fails problem {
-    if has_attempt(problem) { unused.are_kept(attempt, @guess, @equations) }
-  }
-
-  claim if succeeds { 0 <= result.iterations <= @options.max_iterations }
-  claim if fails problem { is_true_of(problem, @equations, @options, attempt) }
-  claim if fails problem {
-    problem is not :diagonal_not_positive(_) | :not_symmetric(_) and not names_a_tie(problem)
-  }
-
-  claim if succeeds { is_report_on(attempt, result, @equations, @options) }
-  claim if succeeds { acceptance.is_answer(attempt, @equations, @tolerances) }
-
-  (size, max_iterations) = (attempt.size, @options.max_iterations)
-  var progress = Progress.new(first_errors), iterations = 0
-  loop {
-    invariant 0 <= iterations <= max_iterations
-    invariant @can_hand_back(attempt)  // So the solve can end at any round.
-
-    // So each test judges this very attempt, and never a stale measurement.
-    invariant @is_measured(attempt, progress.errors, residual)
-    invariant iterations > 0 or not progress.is_stalled
-    decreases max_iterations - iterations
-
-    report = @tolerances.report(progress.errors, iterations)
-    verdict = @judge(attempt, progress.errors, residual, edit scratch[..size])
-    if verdict is :accepted { return report }
-
-    progress.note_verdict(verdict)
-    if not (report.error.is_finite() and report.scaled_tolerance.is_finite()) { fail :overflowed }
-    if iterations == max_iterations { fail :out_of_iterations(report) }
-    if progress.is_stalled and not planner.fall_back_from_stall() { fail :stalled(report) }
-
-    // At length 1, the residual's squares stay in range whatever units the caller uses.
-    vectors.divide(edit residual, report.error)
-    goals = Goals.after(report, verdict, @tolerances)
-    limits = Limits { goals, max_iterations: max_iterations - iterations }
-    run = planner.run_round(@operator(), limits, edit residual, edit scratch, edit spare)
-    iterations += run.iterations
-
-    edit direction = scratch[size..2 * size]
-    if run.ending is :no_curvature(push) and planner.is_hopeless(push, report, @tolerances) {
-      if @find_evidence(1, edit direction, edit attempt) is some(evidence) { fail evidence }
-    }
-
-    if run.has_broken_down()
-        and planner.fall_back_from_breakdown(run.ending, direction, edit spare) {
-      progress.note_breakdown(@measure(attempt, edit residual, edit scratch))
-    } else if run.ending is :overflowed {
-      fail :overflowed
-    } else {
-      @correct(report.error, scratch[..size], edit attempt, edit residual)
-      progress.note_round(@measure(attempt, edit residual, edit scratch))
-    }
-  }
-}
-
-inline fn Setup.measure(self, attempt: [F64], edit residual: [F64], edit scratch: [F64]) -> Errors {
-  @equations.measure(@tying.followers, attempt, edit residual, edit scratch)
-}
-
-inline fn Setup.judge(
-  self,
-  attempt: [F64],
-  errors: Errors,
-  residual: [F64],
-  edit scratch: [F64],
-) -> Verdict {
-  acceptance.judge(
-    @equations,
-    @tying.followers,
-    @tolerances,
-    attempt,
-    errors,
-    residual,
-    edit scratch,
-  )
-}
-
-// Adds `factor` times the correction to the attempt, and then sets each unknown that's still.
-fn Setup.correct(self, factor: F64, correction: [F64], edit attempt: [F64], edit scratch: [F64])
-    fails Problem {
-  proved require @is_sound(attempt.size), scratch.size == attempt.size
-  claim if succeeds { @can_hand_back(attempt) }
-  claim if fails problem {
-    problem is :fixed_outside(_) | :fixed_not_finite(_) | :fixed_twice(_) | :overflowed
-  }
-
-  vectors.add(factor, correction, edit attempt)
-  if @options.skip_unused { unused.restore(@inverse_diagonal, @guess, edit attempt) }
-  impose(@equations.fixed, edit attempt)
-  follow(@equations.ties, edit attempt, edit scratch)
-}
-
-// Judges the first `count` directions. If one shows that the matrix is unsuitable, it's copied to
-// `evidence`, which is the start of `work`, where the caller will look.
-fn Setup.find_evidence(
-  self,
-  count: Size,
-  edit directions: [F64],
-  edit evidence: [F64],
-) -> Problem? {
-  proved require @equations.are_sound(evidence.size),
-    unused.are_marked(@inverse_diagonal, @equations)
-  claim if result is none { identical(evidence, old evidence) }
-  claim if result is some(found) {
-    found is :indefinite(_) | :singular(_) and suitability.is_shown_by(found, @equations, evidence)
-  }
-
-  for k in 0..count {
-    edit direction = directions.chunk(k, evidence.size)
-    unused.clear(@inverse_diagonal, edit direction)
-    found = suitability.judge_direction(@equations, edit direction) else continue
-    evidence.copy_from(direction)
-
-    // Saying this makes the proof quick.
-    prove identical(evidence, direction) and suitability.is_shown_by(found, @equations, evidence)
-    return found
-  }
-
-  none
-}
