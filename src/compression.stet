@@ -9,11 +9,11 @@ part proofs/compression
 import parallel
 import ./compressed { are_rows, hold, is_row }
 import ./dealing { Bands }
-import ./entries
 import ./exact
 import ./halving
 import ./keyed { Cell, Triple, triples, under, zip }
 import ./merging { Merger, max_row_entries }
+import ./sorting { are_cells, are_ordered }
 
 // Moves the coefficients to the start of `columns` and `values`, and returns how many there are.
 // The entries' rows have to be those from `first_row` on that `lengths` has an item for, and each
@@ -213,7 +213,7 @@ simd fn compress_with<size>(
       )
       kept += compress_bucket(
         start - kept,
-        edit rows[kept..end],
+        rows[kept..end],
         edit columns[kept..end],
         edit values[kept..end],
         first_row + low,
@@ -254,7 +254,7 @@ simd fn compress_with<size>(
 // there are. Either those entries fit in the buffer, or they're all in one row.
 fn compress_bucket<size>(
   start: Int,
-  edit rows: [i32],
+  rows: [i32],
   edit columns: [i32],
   edit values: [F64],
   first_row: Int,
@@ -264,7 +264,7 @@ fn compress_bucket<size>(
 ) -> Int {
   require 0 <= start <= rows.size, columns.size == rows.size, values.size == rows.size
   proved require have_columns(triples(rows, columns, values)[start..]), merger.is_clear()
-  spec given = triples(old rows, old columns, old values)[start..]
+  spec given = triples(rows, old columns, old values)[start..]
   claim 0 <= result <= rows.size and merger.is_clear()
   claim hold(given, first_row, lengths, columns[..result], values[..result])
 
@@ -275,7 +275,7 @@ fn compress_bucket<size>(
     }
 
     spec cells = zip(columns[start..], values[start..])
-    lengths[0] = compress_long_row(start, edit rows, edit columns, edit values)
+    lengths[0] = compress_long_row(start, edit columns, edit values)
     proof compressed.one_row(
       given,
       cells,
@@ -301,15 +301,7 @@ fn compress_bucket<size>(
     rows_have_columns(given, first_row, lengths.size)
   }
 
-  merge_rows(
-    buffer.columns,
-    buffer.values,
-    edit rows,
-    edit columns,
-    edit values,
-    edit lengths,
-    edit merger,
-  )
+  merge_rows(buffer.columns, buffer.values, edit columns, edit values, edit lengths, edit merger)
 }
 
 // Merges each row of the grouped entries into the start of `columns` and `values`, and replaces
@@ -317,7 +309,6 @@ fn compress_bucket<size>(
 simd fn merge_rows(
   grouped_columns: [i32],
   grouped_values: [F64],
-  edit scratch: [i32],
   edit columns: [i32],
   edit values: [F64],
   edit ends: [Int],
@@ -340,7 +331,6 @@ simd fn merge_rows(
     length = merge_row(
       row_columns,
       row_values,
-      edit scratch,
       edit columns[kept..kept + row_columns.size],
       edit values[kept..kept + row_columns.size],
       edit merger,
@@ -356,7 +346,6 @@ simd fn merge_rows(
 inline fn merge_row(
   columns: [i32],
   values: [F64],
-  edit scratch: [i32],
   edit to_columns: [i32],
   edit to_values: [F64],
   edit merger: Merger,
@@ -374,35 +363,19 @@ inline fn merge_row(
 
   to_columns.copy_from(columns)
   to_values.copy_from(values)
-  compress_long_row(0, edit scratch[..columns.size], edit to_columns, edit to_values)
+  compress_long_row(0, edit to_columns, edit to_values)
 }
 
 // Sorts one row's entries, which are those from `start` on, and moves their sums to the arrays'
 // start. Returns how many sums there are.
-fn compress_long_row(
-  start: Int,
-  edit scratch: [i32],
-  edit columns: [i32],
-  edit values: [F64],
-) -> Int {
-  require 0 <= start <= columns.size, scratch.size == columns.size, values.size == columns.size
+fn compress_long_row(start: Int, edit columns: [i32], edit values: [F64]) -> Int {
+  require 0 <= start <= columns.size, values.size == columns.size
   proved require every k in start..columns.size { columns[k] >= 0 }
   spec given = zip((old columns)[start..], (old values)[start..])
   claim 0 <= result <= columns.size and is_row(given, columns[..result], values[..result])
 
-  scratch[start..].fill(0)
-  spec zeros = scratch[start..]
-  entries.sort(edit scratch[start..], edit columns[start..], edit values[start..])
-
+  sorting.sort(edit columns[start..], edit values[start..])
   spec cells = zip(columns[start..], values[start..])
-  proof cells_are_sorted(
-    zeros,
-    (old columns)[start..],
-    (old values)[start..],
-    scratch[start..],
-    columns[start..],
-    values[start..],
-  )
 
   var at = start, kept = 0
   while at < columns.size {

@@ -50,7 +50,7 @@ pub proof fn split(rows: [i32], columns: [i32], values: [F64], start: Int, end: 
 }
 
 // Exchanging two ranges of the same length loses nothing, unless they partly overlap.
-pub proof fn exchanged(before: [Triple], after: [Triple], one: Int, other: Int, length: Int) {
+pub proof fn exchanged<T: Exact>(before: [T], after: [T], one: Int, other: Int, length: Int) {
   require after.size == before.size, length >= 0
   require 0 <= one <= before.size - length, 0 <= other <= before.size - length
   require one == other or (one - other).abs() >= length

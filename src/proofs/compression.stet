@@ -3,10 +3,6 @@ part of compression
 // No column is negative.
 pub spec fn have_columns(given: [Triple]) -> Bool { keyed.have_columns_below(given, 1 << 31) }
 
-spec fn are_cells(cells: [Cell]) -> Bool {
-  every cell in cells { cell.0 >= 0 }
-}
-
 proof fn parts_have_columns(given: [Triple], front: [Triple], back: [Triple]) {
   require have_columns(given), is_permutation(front + back, given)
   claim have_columns(front) and have_columns(back)
@@ -75,37 +71,6 @@ proof fn bucket_is_added(
     columns[front..],
     values[front..],
   )
-}
-
-spec fn are_ordered(cells: [Cell]) -> Bool {
-  every j in 0..cells.size {
-    every i in 0..j { cells[i].0 <= cells[j].0 }
-  }
-}
-
-proof fn cells_are_sorted(
-  zeros: [i32],
-  columns: [i32],
-  values: [F64],
-  new_rows: [i32],
-  new_columns: [i32],
-  new_values: [F64],
-) {
-  spec before = triples(zeros, columns, values)
-  spec after = triples(new_rows, new_columns, new_values)
-
-  require columns.size == zeros.size, values.size == zeros.size, every row in zeros { row == 0 }
-  require new_rows.size == zeros.size, new_columns.size == zeros.size, new_values.size == zeros.size
-  require is_permutation(after, before), entries.is_ordered(entries.keys_of(new_rows, new_columns))
-
-  claim is_permutation(zip(new_columns, new_values), zip(columns, values))
-  claim are_ordered(zip(new_columns, new_values))
-
-  prove identical(before.map(entry => entry.1), zip(columns, values))
-  prove identical(after.map(entry => entry.1), zip(new_columns, new_values))
-  prove every k in 0..after.size {
-    entries.keys_of(new_rows, new_columns)[k] == zip(new_columns, new_values)[k].0
-  }
 }
 
 proof fn run_has_terms(cells: [Cell], at: Int, terms: [F64], column: i32) {
