@@ -27,6 +27,8 @@ pub fn Progress.note_breakdown(edit self, errors: Errors) {
 
 // The other two errors may be down to rounding while the imbalance still falls.
 pub fn Progress.note_verdict(edit self, verdict: Verdict) {
+  claim identical(@errors, old @errors) and (old @is_stalled or not @is_stalled)
+
   if verdict is :unbalanced(found) and is_halved(@least_imbalance, found.amount) {
     (@least_imbalance, @is_stalled) = (found.amount, false)
   }
