@@ -40,7 +40,6 @@ pub fn sort(edit columns: [i32], edit values: [F64]) {
 
   var waiting = [(0, 0); max_waiting], count = 1
   waiting[0] = (0, columns.size)
-  proof all_is_waiting(keys_of(columns), waiting[..1])
   while count > 0 {
     invariant 0 <= count <= max_waiting and are_cells(zip(columns, values))
     invariant is_ordered_but_for(keys_of(columns), waiting[..count])
@@ -98,11 +97,7 @@ simd fn varying_bits(columns: [i32]) -> u32 {
   claim vary_only_in(columns, result)
 
   var bits: i32 = 0
-  for at, column in columns {
-    invariant bits >= 0 and every k in 0..at { is_within(columns[k], columns[0], bits) }
-
-    bits |= column ^ columns[0]
-  }
+  for column in columns { bits |= column ^ columns[0] }
 
   u32(bits)
 }
@@ -134,8 +129,6 @@ fn distribute(edit columns: [i32], edit values: [F64], shift: Shift) -> [Int; bu
     invariant every home in 0..bucket {
       next[home] == below(given, home) and ends[home] == below(given, home + 1)
     }
-
-    invariant every home in bucket..bucket_count { ends[home] == given.count_of(home) }
 
     next[bucket] = ends[bucket - 1]
     ends[bucket] += ends[bucket - 1]
@@ -203,7 +196,6 @@ simd fn sort_few(edit columns: [i32], edit values: [F64]) {
     unsorted_values[at] = values[at]
   }
 
-  prove every k in 0..given.size { below(given, given[k]) <= places[k] < few }
   for at, key in keys[..columns.size] {
     invariant every key_given in given {
       equals[min(below(given, key_given), few - 1)] == given[..at].count_of(key_given)

@@ -41,11 +41,6 @@ spec fn share_range(waiting: [(Int, Int)], i: Int, j: Int) -> Bool {
   any range in waiting { range.0 <= i and j < range.1 }
 }
 
-proof fn all_is_waiting(keys: [Int], waiting: [(Int, Int)]) {
-  require waiting.size == 1, waiting[0] == (0, keys.size)
-  claim is_ordered_but_for(keys, waiting)
-}
-
 proof fn none_is_waiting(keys: [Int], waiting: [(Int, Int)]) {
   require waiting.size == 0, is_ordered_but_for(keys, waiting)
   claim is_ordered(keys)
@@ -113,10 +108,6 @@ proof fn part_is_shuffled(
   require is_ordered_but_for(keys_in(before), waiting + [(start, end)])
   claim is_permutation(after, before) and are_cells(after)
   claim is_ordered_but_for(keys_in(after), waiting + [(start, end)])
-
-  prove is_permutation(after, before) by {
-    prove identical(after, before[..start] + after[start..end] + before[end..])
-  }
 
   last_is_apart(keys_in(before), waiting, start, end)
 }
