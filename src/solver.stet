@@ -1,9 +1,8 @@
 // Solves the equations by repeated improvement: it measures the error from the matrix, has
 // conjugate gradients propose a correction, and measures again.
 //
-// This file has what callers see, with its claims, and its two parts do the work. `workspace` lays
-// out `work`, `acceptance` says what counts as an answer, and `fallbacks` says what's tried in
-// turn.
+// This file has what callers see, and its two parts do the work. `workspace` lays out `work`,
+// `acceptance` says what counts as an answer, and `fallbacks` says what's tried in turn.
 
 part preparation, rounds
 
@@ -58,9 +57,9 @@ export fn least_work_size(unknowns: Size, ties: [Tie]) -> Int {
   workspace.least_size(unknowns, ties)
 }
 
-// Returns the size of `work` with which `solve` is fastest. That's more than `work_per_unknown` for
-// each unknown if the matrix is large and its neighbors are far apart, to make room to renumber it,
-// or if its cells seem to be stretched.
+// Returns the size of `work` with which `solve` is usually fastest. That's more than
+// `work_per_unknown` for each unknown if the matrix is large and its neighbors are far apart, to
+// make room to renumber it, or if its cells seem to be stretched.
 export fn best_work_size(matrix: Matrix) -> Int fails Problem {
   claim succeeds == matrix.is_sound()
   claim never panics

@@ -27,8 +27,7 @@ pub spec fn are_cells(cells: [Cell]) -> Bool {
   every cell in cells { cell.0 >= 0 }
 }
 
-// Each pass over a bucket settles one more digit of a column, so no more than this are ever
-// waiting.
+// Each pass over a bucket settles one more digit, so no more than this are ever waiting.
 const max_waiting = 32 / digit_bits * bucket_count
 
 // Cells in the same column end up in no particular order.

@@ -87,9 +87,9 @@ inline Matrix assemble(std::span<int32_t> rows, std::span<int32_t> columns, std:
 // How many doubles to give `solve` in `work`.
 constexpr size_t work_size(size_t unknowns) { return sparse_work_per_unknown * unknowns; }
 
-// How many doubles make `solve` fastest on this matrix. For a large one whose unknowns are numbered
-// irregularly, that's more than `work_size`, so that there's room to renumber them. So it is for
-// stretched cells.
+// How many doubles usually make `solve` fastest on this matrix. For a large one whose unknowns are
+// numbered irregularly, that's more than `work_size`, so that there's room to renumber them. So it is
+// for stretched cells.
 inline size_t best_work_size(const Matrix &matrix) {
   sparse_Matrix view = detail::view_of(matrix);
   return detail::result_of([&] { return sparse_best_work_size(&view); });
@@ -101,7 +101,7 @@ inline size_t least_tied_work_size(const Matrix &matrix, std::span<const Tie> ti
   return sparse_least_work_size(unknowns, {ties.data(), ties.size()});
 }
 
-// How many doubles make `solve_tied` fastest. That has room to rewrite the matrix for the ties.
+// How many doubles usually make `solve_tied` fastest. That has room to rewrite the matrix for the ties.
 inline size_t best_tied_work_size(const Matrix &matrix, std::span<const Tie> ties) {
   sparse_Matrix view = detail::view_of(matrix);
   return detail::result_of([&] { return sparse_best_tied_work_size(&view, {ties.data(), ties.size()}); });
